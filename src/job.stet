@@ -1,0 +1,4 @@
+// All that the crew knows before it starts.
+import ./yards { Yards }
+
+pub data Job { yards: Yards = Yards.new() }

@@ -1,0 +1,45 @@
+// The yards: the places where cattle can be, and the lanes between them.
+
+// A position in `Yards.places`.
+pub type PlaceId = Size
+
+// The places that cattle go through, in order, including both ends.
+pub type Route = List<PlaceId>
+
+pub type Kind =
+  | pen       // holds one mob, and can be walked through while it's clear
+  | paddock   // takes the groups that are bound for it, which then stay there
+  | junction  // where lanes meet, and cattle can't stop
+  | fixture   // the gate, one of its exits or the ramp, where a route can only begin or end
+
+pub data Place {
+  name: Text,
+  kind: Kind,
+  capacity: Size = 0,
+  has_water: Bool = false,
+  neighbors: List<PlaceId> = [],
+}
+
+// Every set of yards begins with the same fixtures, in this order.
+const fixture_names: List<Text> = ["gate", "left", "middle", "right", "ramp"]
+pub const gate: PlaceId = 0
+pub const exits: [PlaceId; 3] = [1, 2, 3]
+pub const ramp: PlaceId = 4
+
+pub data Yards { places: List<Place> }
+
+pub fn Yards.new() -> Yards {
+  Yards { places: fixture_names.map(name => Place { name, kind: :fixture }) }
+}
+
+pub fn Yards.find(self, name: Str) -> PlaceId? { @places.find_where(place => place.name == name) }
+
+// Lanes run both ways.
+pub fn Yards.add_lane(edit self, a: PlaceId, b: PlaceId) {
+  @places[a].neighbors.push_unique(b)
+  @places[b].neighbors.push_unique(a)
+}
+
+pub fn Yards.route_text(self, route: [PlaceId]) -> Text {
+  route.map(place => @places[place].name).join(" > ")
+}
