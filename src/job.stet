@@ -1,4 +1,71 @@
-// All that the crew knows before it starts.
-import ./yards { Yards }
+// All that the crew knows before it starts: the yards, the herd, the trucks and its own pace.
+import ./yards { PlaceId, Yards }
 
-pub data Job { yards: Yards = Yards.new() }
+pub type GroupId = Size  // A position in `Job.groups`.
+pub type TruckId = Size  // A position in `Job.trucks`.
+
+// Minutes since the midnight before day 1.
+pub type Time = Int
+
+const minutes_per_day = 24 * 60
+
+pub fn time_at(day: Int, minute: Int) -> Time { (day - 1) * minutes_per_day + minute }
+pub fn day_of(time: Time) -> Int { time / minutes_per_day + 1 }
+
+pub fn clock_text(time: Time) -> Text {
+  minute = time % minutes_per_day
+  "{(minute / 60).zero_pad(2)}:{(minute % 60).zero_pad(2)}"
+}
+
+pub data Group {
+  name: Text,
+  estimate: Size,
+  stays_with: GroupId? = none,  // the mothers of young calves that aren't being weaned
+  paddock: PlaceId? = none,     // where the group has to end up
+}
+
+// A mixed mob as it was brought in. It fills its pens in order.
+pub data Muster { pens: List<PlaceId>, groups: List<GroupId> = [] }
+
+pub data Truck { arrives: Time, room: Size, group: GroupId }
+
+pub type HeadPerHour = Int where it >= 1
+pub data Pace { gate: HeadPerHour = 400, ramp: HeadPerHour = 300, walk: HeadPerHour = 2000 }
+
+pub fn minutes_for(head: Int, pace: HeadPerHour) -> Int { (head * 60).ceil_div(pace) }
+
+pub data Job {
+  yards: Yards = Yards.new(),
+  groups: List<Group> = [],
+  musters: List<Muster> = [],
+  trucks: List<Truck> = [],  // in order of arrival
+  margin_percent: Size = 0,
+  day_starts: Int = 6 * 60,  // minutes since midnight
+  day_ends: Int = 18 * 60,
+  pace: Pace = Pace {},
+}
+
+// The most head that a group may turn out to have. A plan needs room and time for this many.
+pub fn Job.most(self, group: GroupId) -> Size {
+  (@groups[group].estimate * (100 + @margin_percent)).ceil_div(100)
+}
+
+pub fn Job.estimates(self) -> List<Size> { @groups.map(group => group.estimate) }
+pub fn Job.top_counts(self) -> List<Size> { List.filled_by(@groups.size, group => @most(group)) }
+
+// Cows and their young calves are one family, which is known by the cows' group.
+pub fn Job.family(self, group: GroupId) -> GroupId { @groups[group].stays_with else group }
+
+// Whether two groups end up together, so that they needn't be sorted from each other.
+pub fn Job.go_together(self, a: GroupId, b: GroupId) -> Bool {
+  @family(a) == @family(b)
+    or (@groups[a].paddock is not none and @groups[a].paddock == @groups[b].paddock)
+}
+
+pub fn Job.has_young_calves(self, groups: [GroupId]) -> Bool {
+  groups.any(group => @groups[group].stays_with is not none)
+}
+
+pub fn Job.group_names(self, groups: [GroupId]) -> Text {
+  groups.map(group => @groups[group].name).join(", ")
+}

@@ -1,5 +1,6 @@
 // Reads a job file. README.md describes its lines.
-import ./job { Job }
+import time
+import ./job { Group, GroupId, Job, Muster, Truck, time_at }
 import ./yards { Kind, Place, PlaceId }
 
 // Far more than any station needs, and small enough that no total can overflow.
@@ -15,6 +16,12 @@ table Keyword | usage: Str {
   paddock     | "paddock NAME CAPACITY [water]"
   junction    | "junction NAME"
   lane        | "lane PLACE PLACE..."
+  muster      | "muster PEN..."
+  group       | "group NAME COUNT [mothers GROUP [wean]] [to PADDOCK]"
+  truck       | "truck day DAY HH:MM takes COUNT GROUP"
+  margin      | "margin PERCENT%, from 0% to 100%"
+  hours       | "hours HH:MM HH:MM"
+  pace        | "pace gate|ramp|walk HEAD_PER_HOUR"
 }
 
 fn bad(message: Str) -> BadLine { BadLine { message } }
@@ -25,7 +32,16 @@ fn read_number(word: Str, what: Str) -> Size {
   fail bad("{what} has to be a whole number from 1 to {max_number}, not '{word}'")
 }
 
-type Reader { job: Job = Job {} }
+// Returns the minutes since midnight.
+fn read_clock(word: Str) -> Int {
+  if word.size == 5 and time.TimeOfDay.parse(word) is some(clock) {
+    return clock.hour * 60 + clock.minute
+  }
+
+  fail bad("'{word}' isn't a time of day such as 06:30")
+}
+
+type Reader { job: Job = Job {}, settings_seen: Set<Text> = Set() }
 
 fn Reader.place_named(self, name: Str) -> PlaceId {
   @job.yards.find(name) else fail bad("no place named '{name}' is declared above this line")
@@ -60,6 +76,130 @@ fn Reader.read_lane(edit self, words: [Str]) {
   }
 }
 
+fn Reader.place_of_kind(self, name: Str, kind: Kind) -> PlaceId {
+  place = @place_named(name)
+  if @job.yards.places[place].kind != kind { fail bad("'{name}' isn't a {kind.name}") }
+  place
+}
+
+fn Reader.group_named(self, name: Str) -> GroupId {
+  @job.groups.find_where(group => group.name == name)
+    else fail bad("no group named '{name}' is declared above this line")
+}
+
+fn Reader.read_muster(edit self, names: [Str]) {
+  if names.is_empty() { fail Keyword.muster.misused() }
+  var pens = List<PlaceId>()
+  for name in names {
+    pen = @place_of_kind(name, :pen)
+    if pens.has(pen) or @job.musters.any(muster => muster.pens.has(pen)) {
+      fail bad("'{name}' is already in a muster")
+    }
+
+    pens.push(pen)
+  }
+
+  @job.musters.push(Muster { pens })
+}
+
+fn Reader.read_group(edit self, words: [Str]) {
+  [name, count, ..] = words else fail Keyword.group.misused()
+  if @job.musters.is_empty() { fail bad("a group needs a muster line above it") }
+  if @job.groups.any(other => other.name == name) {
+    fail bad("there's already a group named '{name}'")
+  }
+
+  var group = Group { name, estimate: read_number(count, "a count") }, rest = words[2..]
+  if rest is [.., "to", paddock] {
+    group.paddock = @place_of_kind(paddock, :paddock)
+    rest = rest[..rest.size - 2]
+  }
+
+  match rest {
+    [] => {}
+    ["mothers", cows] => @keep_with_mothers(edit group, @mothers_named(cows))
+    ["mothers", cows, "wean"] => {
+      mothers = @job.groups[@mothers_named(cows)]
+      if group.paddock is not none and group.paddock == mothers.paddock {
+        fail bad("calves that are being weaned can't go to their mothers' paddock")
+      }
+    }
+    else => fail Keyword.group.misused()
+  }
+
+  @job.musters[@job.musters.size - 1].groups.push(@job.groups.size)
+  @job.groups.push(group)
+}
+
+fn Reader.mothers_named(self, name: Str) -> GroupId {
+  mothers = @group_named(name)
+  if @job.has_young_calves([mothers]) { fail bad("'{name}' are young calves, and not mothers") }
+  mothers
+}
+
+fn Reader.keep_with_mothers(self, edit calves: Group, mothers: GroupId) {
+  muster = @job.musters[@job.musters.size - 1]
+  if not muster.groups.has(mothers) {
+    fail bad("young calves have to be in the same muster as their mothers")
+  }
+
+  if muster.pens.size > 1 {
+    fail bad("young calves need a muster in one pen, or some could be apart from their mothers")
+  }
+
+  if calves.paddock is not none and calves.paddock != @job.groups[mothers].paddock {
+    fail bad("young calves go where their mothers go, unless they're marked 'wean'")
+  }
+
+  calves.stays_with = mothers
+  calves.paddock = @job.groups[mothers].paddock
+}
+
+fn Reader.read_truck(edit self, words: [Str]) {
+  ["day", day, clock, "takes", room, name] = words else fail Keyword.truck.misused()
+  group = @group_named(name)
+  if @job.has_young_calves([group]) {
+    fail bad("young calves travel on their mothers' truck, unless they're marked 'wean'")
+  }
+
+  if @job.groups[group].paddock is not none { fail bad("'{name}' are going to a paddock") }
+  arrives = time_at(read_number(day, "a day"), read_clock(clock))
+  @job.trucks.push(Truck { arrives, room: read_number(room, "a count"), group })
+}
+
+fn Reader.set_once(edit self, setting: Str) {
+  if not @settings_seen.add(setting) { fail bad("'{setting}' is already set") }
+}
+
+fn Reader.read_margin(edit self, words: [Str]) {
+  [word] = words else fail Keyword.margin.misused()
+  percent = word.strip_suffix("%")?.to_int() else fail Keyword.margin.misused()
+  if not 0 <= percent <= 100 { fail Keyword.margin.misused() }
+  @set_once("margin")
+  @job.margin_percent = percent
+}
+
+fn Reader.read_hours(edit self, words: [Str]) {
+  [starts, ends] = words else fail Keyword.hours.misused()
+  @set_once("hours")
+  @job.day_starts = read_clock(starts)
+  @job.day_ends = read_clock(ends)
+  if @job.day_ends <= @job.day_starts { fail bad("the day has to end after it starts") }
+}
+
+fn Reader.read_pace(edit self, words: [Str]) {
+  [work, number] = words else fail Keyword.pace.misused()
+  pace = read_number(number, "a pace")
+  match work {
+    "gate" => @job.pace.gate = pace
+    "ramp" => @job.pace.ramp = pace
+    "walk" => @job.pace.walk = pace
+    else => fail Keyword.pace.misused()
+  }
+
+  @set_once("pace {work}")
+}
+
 fn Reader.read_line(edit self, line: Str) {
   all_words = line.cut('#').0.words().list()
   first = all_words.first() else return
@@ -79,6 +219,12 @@ fn Reader.read_line(edit self, line: Str) {
       @add_place(Place { name, kind: :junction })
     }
     :lane => @read_lane(words)
+    :muster => @read_muster(words)
+    :group => @read_group(words)
+    :truck => @read_truck(words)
+    :margin => @read_margin(words)
+    :hours => @read_hours(words)
+    :pace => @read_pace(words)
   }
 }
 
@@ -88,5 +234,6 @@ pub fn parse(text: Str) -> Job {
     reader.read_line(line) catch e { fail Mistake { line: index + 1, message: e.message } }
   }
 
+  reader.job.trucks.sort_by(truck => truck.arrives)
   reader.job
 }

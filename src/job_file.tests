@@ -38,3 +38,90 @@ test "a number has to be in range" {
   expect mistake("pen A {word}")
     == "1: a capacity has to be a whole number from 1 to 1000000, not '{word}'"
 }
+
+// A herd's own lines begin at line 5.
+const few_yards = "pen A 900\npen B 900\npaddock P 900\nmuster A\n"
+
+test "young calves go where their mothers go, and weaners don't" {
+  job = parse(
+    few_yards + """
+      group cows 100 to P
+      group calves 60 mothers cows
+      group weaners 30 mothers cows wean
+      muster B
+      group bulls 5 to P
+      """
+  )
+  expect job.groups == [
+    Group { name: "cows", estimate: 100, paddock: 7 },
+    Group { name: "calves", estimate: 60, stays_with: 0, paddock: 7 },
+    Group { name: "weaners", estimate: 30 },
+    Group { name: "bulls", estimate: 5, paddock: 7 },
+  ]
+  expect job.musters == [Muster { pens: [5], groups: [0, 1, 2] }, Muster { pens: [6], groups: [3] }]
+  expect job.go_together(1, 0) and job.go_together(1, 3) and not job.go_together(0, 2)
+}
+
+test "trucks are put in order of arrival" {
+  job = parse(few_yards + "group s 9\ntruck day 2 07:00 takes 5 s\ntruck day 1 15:30 takes 4 s")
+  expect job.trucks
+    == [Truck { arrives: 930, room: 4, group: 0 }, Truck { arrives: 1860, room: 5, group: 0 }]
+}
+
+test "settings, and a margin that rounds up" {
+  job = parse(
+    few_yards + """
+      group a 100
+      group b 1
+      margin 10%
+      hours 05:30 19:00
+      pace gate 1
+      pace ramp 2
+      pace walk 3
+      """
+  )
+  expect job.top_counts() == [110, 2]
+  expect (job.day_starts, job.day_ends) == (330, 1140)
+  expect (job.pace.gate, job.pace.ramp, job.pace.walk) == (1, 2, 3)
+}
+
+test "mistakes in the herd" {
+  expect mistake("group a 1") == "1: a group needs a muster line above it"
+  expect mistake(few_yards + "muster P") == "5: 'P' isn't a pen"
+  expect mistake(few_yards + "muster B A") == "5: 'A' is already in a muster"
+  expect mistake(few_yards + "muster B B") == "5: 'B' is already in a muster"
+  expect mistake(few_yards + "group a 1 to B") == "5: 'B' isn't a paddock"
+  expect mistake(few_yards + "group a 1\ngroup a 2") == "6: there's already a group named 'a'"
+  expect mistake(few_yards + "group a 1 wean").starts_with("5: expected: group NAME COUNT")
+  expect mistake(few_yards + "group a 1 mothers a")
+    == "5: no group named 'a' is declared above this line"
+}
+
+test "a file can't part young calves from their mothers, or keep weaners with them" {
+  cows = few_yards + "group cows 9\n"
+  expect mistake(cows + "muster B\ngroup calves 5 mothers cows")
+    == "7: young calves have to be in the same muster as their mothers"
+  expect mistake(cows + "group calves 5 mothers cows to P")
+    == "6: young calves go where their mothers go, unless they're marked 'wean'"
+  expect mistake(cows + "group calves 5 mothers cows\ntruck day 1 09:00 takes 9 calves")
+    == "7: young calves travel on their mothers' truck, unless they're marked 'wean'"
+  expect mistake(cows + "group calves 5 mothers cows\ngroup more 1 mothers calves")
+    == "7: 'calves' are young calves, and not mothers"
+  expect mistake("pen A 9\npen B 9\nmuster A B\ngroup cows 9\ngroup calves 5 mothers cows")
+    == "5: young calves need a muster in one pen, or some could be apart from their mothers"
+  expect mistake(few_yards + "group cows 9 to P\ngroup weaners 5 mothers cows wean to P")
+    == "6: calves that are being weaned can't go to their mothers' paddock"
+}
+
+test "mistakes in trucks and settings" {
+  expect mistake("truck 1 09:00 5 a") == "1: expected: truck day DAY HH:MM takes COUNT GROUP"
+  expect mistake(few_yards + "group a 1 to P\ntruck day 1 09:00 takes 5 a")
+    == "6: 'a' are going to a paddock"
+  expect mistake("hours 06:00 24:00") == "1: '24:00' isn't a time of day such as 06:30"
+  expect mistake("hours 06:00:30 18:00") == "1: '06:00:30' isn't a time of day such as 06:30"
+  expect mistake("hours 06:00 06:00") == "1: the day has to end after it starts"
+  expect mistake("margin {each("5", "-1%", "101%", "")}")
+    == "1: expected: margin PERCENT%, from 0% to 100%"
+  expect mistake("pace run 5") == "1: expected: pace gate|ramp|walk HEAD_PER_HOUR"
+  expect mistake("pace gate 5\npace ramp 5\npace gate 6") == "3: 'pace gate' is already set"
+}
