@@ -8,7 +8,7 @@ fn mistake(text: Str) -> Text {
 
 test "a lane joins each place to the next, both ways" {
   places = parse("pen A 50 water\njunction J\npaddock P 9\nlane gate A J P\nlane J A").yards.places
-  expect places[yards.gate].neighbors == [5]
+  expect places[yards.gate].neighbors == [1, 2, 3, 5]
   expect places[5..] == [
     Place { name: "A", kind: :pen, capacity: 50, has_water: true, neighbors: [yards.gate, 6] },
     Place { name: "J", kind: :junction, neighbors: [5, 7] },

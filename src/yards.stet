@@ -29,7 +29,9 @@ pub const ramp: PlaceId = 4
 pub data Yards { places: List<Place> }
 
 pub fn Yards.new() -> Yards {
-  Yards { places: fixture_names.map(name => Place { name, kind: :fixture }) }
+  var yards = Yards { places: fixture_names.map(name => Place { name, kind: :fixture }) }
+  for exit in exits { yards.add_lane(gate, exit) }
+  yards
 }
 
 pub fn Yards.find(self, name: Str) -> PlaceId? { @places.find_where(place => place.name == name) }
