@@ -56,6 +56,10 @@ pub fn Job.top_counts(self) -> List<Size> { List.filled_by(@groups.size, group =
 // Cows and their young calves are one family, which is known by the cows' group.
 pub fn Job.family(self, group: GroupId) -> GroupId { @groups[group].stays_with else group }
 
+pub fn Job.family_members(self, group: GroupId) -> List<GroupId> {
+  List.filled_by(@groups.size, id => GroupId(id)).filter(other => @family(other) == @family(group))
+}
+
 // Whether two groups end up together, so that they needn't be sorted from each other.
 pub fn Job.go_together(self, a: GroupId, b: GroupId) -> Bool {
   @family(a) == @family(b)

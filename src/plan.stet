@@ -1,0 +1,21 @@
+// A plan: what the crew does, one step at a time. It names no head counts, so that the same
+// instructions work however the estimates turn out.
+import ./job { GroupId, Time, TruckId }
+import ./yards { PlaceId, Route }
+
+// One of the gate's three ways. Each route is used until the pen at its end is full.
+pub data Way { exit: PlaceId, groups: List<GroupId>, routes: List<Route> }
+
+// A whole mob goes through the gate. Each feed empties one of its pens, in order.
+pub data Pass { feeds: List<Route>, ways: List<Way> }
+
+// One pen is emptied into others, without the gate. Each is filled before the next.
+pub data Walk { groups: List<GroupId>, routes: List<Route> }
+
+// A truck is filled from its group's pens. Each is emptied before the next.
+pub data Load { truck: TruckId, routes: List<Route> }
+
+pub type Work = pass(Pass) | walk(Walk) | load(Load)
+pub data Step { starts: Time, ends: Time, work: Work }
+
+pub fn Pass.groups(self) -> List<GroupId> { @ways.flat_map(way => way.groups).sorted() }

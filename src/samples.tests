@@ -1,0 +1,66 @@
+// A small job, and ways to write its steps by name, for tests of the checks.
+import ./job { GroupId, Job }
+import ./job_file
+import ./plan { Load, Pass, Walk, Way, Work }
+import ./yards { Route }
+
+pub fn small_job() -> Job {
+  job_file.parse("""
+    pen Yard 300 water
+    pen A 100 water
+    pen B 60
+    pen C 60 water
+    paddock River 200 water
+    junction J
+    lane Yard gate
+    lane left A ramp
+    lane middle B C ramp
+    lane right J River
+    lane A J B ramp
+    lane A Yard
+    muster Yard
+    group cows 60 to River
+    group calves 40 mothers cows
+    group steers 110
+    group bulls 10
+    truck day 1 09:00 takes 70 steers
+    """)
+}
+
+// Reads routes such as "A J B, A Yard".
+pub fn routes(text: Str) -> List<Route> {
+  yards = small_job().yards
+  text.split(',').map(route => route.words().map(name => yards.find(name) else panic("a typo")))
+}
+
+pub fn groups(names: Str) -> List<GroupId> {
+  known = small_job().groups
+  names.words().map(name => known.find_where(group => group.name == name) else panic("a typo"))
+}
+
+// Each way is its groups and its routes.
+pub fn pass(feeds: Str, ways: [(Str, Str)]) -> Work {
+  :pass(Pass {
+    feeds: routes(feeds),
+    ways: ways.map(((names, to)) => Way {
+      exit: routes(to)[0][0],
+      groups: groups(names),
+      routes: routes(to),
+    }),
+  })
+}
+
+pub fn walk(names: Str, to: Str) -> Work {
+  :walk(Walk { groups: groups(names), routes: routes(to) })
+}
+
+pub fn load(from: Str) -> Work { :load(Load { truck: 0, routes: routes(from) }) }
+
+// Leaves the bulls in A, and the steers in C (60) and B (50).
+pub fn sorting_pass() -> Work {
+  pass("Yard gate", [
+    ("bulls", "left A"),
+    ("steers", "middle B C, middle B"),
+    ("cows calves", "right J River"),
+  ])
+}

@@ -1,0 +1,178 @@
+// Carries out a plan's work on paper, and refuses any that the crew couldn't or mustn't do. It
+// shares no code with the planner, whose mistakes it's there to catch.
+import ./job { GroupId, Job, minutes_for }
+import ./plan { Load, Pass, Walk, Work }
+import ./stock { Stock }
+import ./yards { PlaceId, Route, exits, gate, ramp }
+
+pub table Breach   | message: Str {
+  blocked_route    | "a route has no lane, or goes through cattle"
+  wrong_route      | "a route begins or ends in the wrong place"
+  streams_meet     | "two streams of a pass share a place"
+  wrong_cattle     | "a pen doesn't hold the groups that a step takes from it"
+  mobs_mixed       | "cattle are sent in with others, or to the wrong paddock"
+  miscounted       | "the head that leave the gate aren't those that enter it"
+  overfull         | "cattle are sent to pens that can't hold them"
+  truck_not_filled | "a truck has room for cattle that it leaves behind"
+  calves_parted    | "young calves could be parted from their mothers"
+}
+
+// The yards between two steps.
+pub data Stage {
+  stock: Stock,
+  // The groups in each pen or paddock, in order. If a mixed mob is spread over several pens, any of
+  // them may hold any of its groups.
+  groups: List<List<GroupId>>,
+  // How many of each group haven't left on a truck.
+  on_hand: List<Size>,
+}
+
+// `counts` has the number of head in each group.
+pub fn Stage.at_muster(job: Job, counts: [Size]) -> Stage {
+  claim if succeeds { result.stock.yards.places == job.yards.places }
+  claim if succeeds { result.stock.mustered == counts.sum() }
+
+  var stock = Stock.empty(job.yards), groups = List.filled(job.yards.places.size, List<GroupId>())
+  for muster in job.musters {
+    var waiting = muster.groups.sum(group => counts[group])
+    for pen in muster.pens {
+      if waiting > 0 { groups[pen] = muster.groups }
+      waiting -= stock.bring_in(pen, waiting)
+    }
+  }
+
+  if stock.mustered != counts.sum() { fail Breach.overfull }
+  Stage { stock, groups, on_hand: copy counts }
+}
+
+pub fn Stage.head_of(self, groups: [GroupId]) -> Size { groups.sum(group => @on_hand[group]) }
+
+pub fn Stage.places_of(self, group: GroupId) -> List<PlaceId> {
+  List.filled_by(@groups.size, at => PlaceId(at)).filter(place => @groups[place].has(group))
+}
+
+// The stock has already refused any route with fewer than two places.
+fn ends_of(route: [PlaceId]) -> (PlaceId, PlaceId) { (route[0], route[route.size - 1]) }
+
+fn Stage.drive(edit self, route: [PlaceId], limit: Size) -> Size {
+  @stock.drive(route, limit) catch _ { fail Breach.blocked_route }
+}
+
+// Drives up to `limit` of these groups out of their pen, to the gate or the ramp.
+fn Stage.let_out(
+  edit self,
+  route: [PlaceId],
+  fixture: PlaceId,
+  groups: [GroupId],
+  limit: Size,
+) -> Size {
+  moved = @drive(route, limit)
+  (from, to) = ends_of(route)
+  if to != fixture { fail Breach.wrong_route }
+  @note_departure(from, groups)
+  moved
+}
+
+fn Stage.note_departure(edit self, pen: PlaceId, groups: [GroupId]) {
+  if @stock.yards.places[pen].kind is not :pen { fail Breach.wrong_route }
+  if not @groups[pen].is_empty() and @groups[pen] != groups { fail Breach.wrong_cattle }
+  if @stock.heads[pen] == 0 { @groups[pen].clear() }
+}
+
+// Drives all the cattle at `source` along the routes, filling each one's pen in turn.
+fn Stage.let_in(edit self, job: Job, source: PlaceId, routes: [Route], groups: [GroupId]) -> Size {
+  head = @stock.heads[source]
+  for route in routes {
+    moved = @drive(route, head)
+    (from, to) = ends_of(route)
+    if from != source { fail Breach.wrong_route }
+    is_welcome = match job.yards.places[to].kind {
+      :pen => @groups[to].is_empty() or @groups[to] == groups
+      :paddock => groups.all(group => job.groups[group].paddock == to)
+      :junction | :fixture => fail Breach.wrong_route
+    }
+
+    if not is_welcome { fail Breach.mobs_mixed }
+    if moved > 0 {
+      for group in groups { @groups[to].push_unique(group) }
+      @groups[to].sort()
+    }
+  }
+
+  if @stock.heads[source] > 0 { fail Breach.overfull }
+  head
+}
+
+// Cattle use all of a pass's routes at once, so those of different streams mustn't touch.
+fn streams_are_apart(pass: Pass) -> Bool {
+  var used = Set.of(pass.feeds.flat_map(route => route))
+  for way in pass.ways {
+    stream = Set.of(way.routes.flat_map(route => route))
+    if used.has_any(stream) { return false }
+    used.add_all(stream)
+  }
+
+  true
+}
+
+fn Stage.run_pass(edit self, job: Job, pass: Pass) -> Size {
+  if not streams_are_apart(pass) { fail Breach.streams_meet }
+  groups = pass.groups()
+  head = @head_of(groups)
+  var fed = 0
+  for route in pass.feeds { fed += @let_out(route, gate, groups, Size(@stock.mustered)) }
+  if fed != head { fail Breach.miscounted }
+  for way in pass.ways {
+    if not exits.has(way.exit) { fail Breach.wrong_route }
+    _ = @drive([gate, way.exit], @head_of(way.groups))
+    _ = @let_in(job, way.exit, way.routes, way.groups)
+  }
+
+  head
+}
+
+fn Stage.run_walk(edit self, job: Job, walk: Walk) -> Size {
+  pen = walk.routes.first()?.first() else fail Breach.wrong_route
+  head = @let_in(job, pen, walk.routes, walk.groups)
+  @note_departure(pen, walk.groups)
+  head
+}
+
+fn Stage.run_load(edit self, job: Job, load: Load) -> Size {
+  truck = job.trucks[load.truck]
+  groups = job.family_members(truck.group)
+  head = @head_of(groups)
+
+  // With fewer cattle than expected, the truck reaches pens that it otherwise wouldn't. So try all
+  // the routes, as if it had room for the whole group.
+  var trial = copy self, reached = 0
+  for route in load.routes { reached += trial.let_out(route, ramp, groups, head) }
+  if reached != head { fail Breach.truck_not_filled }
+
+  var room = truck.room
+  for route in load.routes {
+    if room > 0 { room -= @let_out(route, ramp, groups, room) }
+  }
+
+  if head <= truck.room {
+    for group in groups { @on_hand[group] = 0 }
+  } else if job.has_young_calves(groups) {
+    fail Breach.calves_parted
+  } else {
+    @on_hand[truck.group] -= truck.room
+  }
+
+  truck.room - room
+}
+
+// Does the work, and returns how many minutes it needs.
+pub fn Stage.run(edit self, job: Job, work: Work) -> Int {
+  claim @stock.mustered == old @stock.mustered
+  claim @stock.yards.places == old @stock.yards.places
+
+  match work {
+    :pass(pass) => minutes_for(@run_pass(job, pass), job.pace.gate)
+    :walk(walk) => minutes_for(@run_walk(job, walk), job.pace.walk)
+    :load(load) => minutes_for(@run_load(job, load), job.pace.ramp)
+  }
+}

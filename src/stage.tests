@@ -1,0 +1,82 @@
+import ./samples { load, pass, small_job, sorting_pass, walk }
+
+// Returns the head on trucks, and then in Yard, A, B, C and River.
+fn heads_after(works: [Work], job: Job = small_job()) -> List<Size> {
+  var stage = Stage.at_muster(job, job.estimates())
+  for work in works { _ = stage.run(job, work) }
+  copy stage.stock.heads[ramp..ramp + 6]
+}
+
+test "a pass, a load and a walk" {
+  expect heads_after([]) == [0, 220, 0, 0, 0, 0]
+  expect heads_after([sorting_pass()]) == [0, 0, 10, 50, 60, 100]
+  expect heads_after([sorting_pass(), load("B ramp, C B ramp")]) == [70, 0, 10, 0, 40, 100]
+  expect heads_after([sorting_pass(), walk("bulls", "A Yard")]) == [0, 10, 0, 50, 60, 100]
+}
+
+test "a walk can join cattle to the rest of their mob" {
+  works = [
+    sorting_pass(),
+    walk("bulls", "A Yard"),
+    walk("steers", "B J A"),
+    walk("steers", "C B J A, C B"),
+  ]
+  expect heads_after(works) == [0, 10, 100, 10, 0, 100]
+}
+
+test "a muster has to fit its pens" {
+  expect Stage.at_muster(small_job(), [60, 40, 191, 10]) fails Breach.overfull
+}
+
+fn first_pass(bulls: Str, steers: Str, cows: Str) -> List<Size> {
+  heads_after([pass("Yard gate", [("bulls", bulls), ("steers", steers), ("cows calves", cows)])])
+}
+
+test "passes that can't be done" {
+  expect first_pass("left A", "middle B, middle B C", "right J River") fails Breach.blocked_route
+  expect first_pass("left A", "middle B", "right J River") fails Breach.overfull
+  expect first_pass("left A", "middle B C, middle B", "right J") fails Breach.wrong_route
+  expect first_pass("middle B", "left A J B C, left A", "right J River") fails Breach.streams_meet
+  expect first_pass(
+    "left A Yard",
+    "middle B C, middle B",
+    "right J River",
+  ) fails Breach.streams_meet
+  expect first_pass("right J River", "middle B C, middle B", "left A") fails Breach.mobs_mixed
+}
+
+test "a pass takes a whole mob, and gives each group one way" {
+  expect heads_after([pass("Yard gate", [("cows calves", "left A")])]) fails Breach.wrong_cattle
+  expect heads_after([
+    pass("Yard gate", [("cows calves bulls", "left A"), ("steers bulls", "middle B")]),
+  ]) fails Breach.wrong_cattle
+  works = [sorting_pass(), walk("steers", "B J River")]
+  expect heads_after(works) fails Breach.mobs_mixed
+  part = [sorting_pass(), load("B ramp, C ramp"), pass("Yard gate", [("steers", "middle B")])]
+  expect heads_after(part) fails Breach.miscounted
+}
+
+test "walks that can't be done" {
+  expect heads_after([sorting_pass(), walk("bulls", "A J B")]) fails Breach.mobs_mixed
+  expect heads_after([sorting_pass(), walk("steers", "A Yard")]) fails Breach.wrong_cattle
+  expect heads_after([sorting_pass(), walk("steers", "B J A Yard")]) fails Breach.blocked_route
+  expect heads_after([sorting_pass(), walk("bulls", "A ramp")]) fails Breach.wrong_route
+}
+
+test "a truck takes only its own group, and needs a route from each of its pens" {
+  expect heads_after([sorting_pass(), load("A ramp")]) fails Breach.wrong_cattle
+  expect heads_after([sorting_pass(), load("B ramp")]) fails Breach.truck_not_filled
+  expect heads_after([sorting_pass(), load("C B ramp, B ramp")]) fails Breach.blocked_route
+}
+
+test "a truck takes all of a mob with young calves, or none of it" {
+  var job = small_job()
+  job.trucks[0].group = 0
+  works = [
+    pass("Yard gate", [("cows calves", "left A"), ("steers bulls", "middle B C, middle B")]),
+    load("A ramp"),
+  ]
+  expect heads_after(works, job) fails Breach.calves_parted
+  job.trucks[0].room = 100
+  expect heads_after(works, job) == [100, 0, 0, 60, 60, 0]
+}
