@@ -73,3 +73,10 @@ pub fn Job.has_young_calves(self, groups: [GroupId]) -> Bool {
 pub fn Job.group_names(self, groups: [GroupId]) -> Text {
   groups.map(group => @groups[group].name).join(", ")
 }
+
+// A truck isn't needed if the earlier ones have room for all of its group.
+pub fn Job.is_needed(self, truck: TruckId) -> Bool {
+  group = @trucks[truck].group
+  earlier_room = @trucks[..truck].sum(other => if other.group == group { other.room } else { 0 })
+  earlier_room < @family_members(group).sum(member => @most(member))
+}

@@ -15,6 +15,10 @@ pub table Breach   | message: Str {
   overfull         | "cattle are sent to pens that can't hold them"
   truck_not_filled | "a truck has room for cattle that it leaves behind"
   calves_parted    | "young calves could be parted from their mothers"
+  dry_night        | "cattle spend a night without water"
+  bad_timing       | "a step is hurried, out of hours or overlaps another"
+  truck_missed     | "a truck isn't loaded exactly once, on its day and after it arrives"
+  unfinished       | "a group is left mixed, or short of its paddock"
 }
 
 // The yards between two steps.

@@ -1,0 +1,108 @@
+// Follows a whole plan from the muster to the last night, and checks every rule on the way.
+import ./job { Job, day_of, time_at }
+import ./plan { Step }
+import ./stage { Breach, Stage }
+import ./yards { ramp }
+
+// Whether the cattle spend a night where the first `done` steps leave them.
+pub fn is_night_after(steps: [Step], done: Size) -> Bool {
+  if done >= steps.size { return true }
+  today = if done == 0 { 1 } else { day_of(steps[done - 1].ends) }
+  day_of(steps[done].starts) > today
+}
+
+// Each of these rules is stated once for the claims, and once more below as the code that tests it.
+spec fn all_can_drink(job: Job, stage: Stage) -> Bool {
+  every at, head in stage.stock.heads {
+    if head > 0 and at != ramp { job.yards.places.get(at)?.has_water == true }
+  }
+}
+
+// Young calves are in at most one place, and their mothers are in that place and no other.
+spec fn calves_are_with_mothers(job: Job, stage: Stage) -> Bool {
+  every calves, group in job.groups {
+    if group.stays_with is some(mothers) {
+      stage.groups.count(held => held.has(calves)) <= 1
+        and every held in stage.groups { held.has(calves) == held.has(mothers) }
+    }
+  }
+}
+
+fn check_water(job: Job, stage: Stage) {
+  claim succeeds == all_can_drink(job, stage)
+
+  for at, head in stage.stock.heads {
+    if head > 0 and at != ramp and job.yards.places.get(at)?.has_water != true {
+      fail Breach.dry_night
+    }
+  }
+}
+
+fn check_calves(job: Job, stage: Stage) {
+  claim succeeds == calves_are_with_mothers(job, stage)
+
+  for calves, group in job.groups {
+    mothers = group.stays_with else continue
+    is_spread = stage.groups.count(held => held.has(calves)) > 1
+    if is_spread or stage.groups.any(held => held.has(calves) != held.has(mothers)) {
+      fail Breach.calves_parted
+    }
+  }
+}
+
+fn check_hours(job: Job, steps: [Step]) {
+  var free_from = 0
+  for step in steps {
+    day = day_of(step.starts)
+    earliest = max(free_from, time_at(day, job.day_starts))
+    if step.starts < earliest or step.ends > time_at(day, job.day_ends) { fail Breach.bad_timing }
+    free_from = step.ends
+  }
+}
+
+fn check_trucks(job: Job, steps: [Step]) {
+  for id, truck in job.trucks {
+    loads = steps.filter(step => step.work is :load(load) and load.truck == id)
+    is_on_time =
+      loads.all(step => step.starts >= truck.arrives and day_of(step.ends) == day_of(truck.arrives))
+    if loads.size != Int(job.is_needed(id)) or not is_on_time { fail Breach.truck_missed }
+  }
+}
+
+fn check_finished(job: Job, stage: Stage) {
+  for place, held in stage.groups {
+    for group in held {
+      is_home = job.groups[group].paddock is none or job.groups[group].paddock == place
+      if not is_home or not job.go_together(group, held[0]) { fail Breach.unfinished }
+    }
+  }
+}
+
+// Returns the yards at the muster and after each step, if each group turns out to have `counts`.
+pub fn replay(job: Job, steps: [Step], counts: [Size]) -> List<Stage> {
+  claim if succeeds { result.size == steps.size + 1 }
+  claim if succeeds {
+    every done, stage in result {
+      stage.stock.heads.sum() == counts.sum()
+        and stage.stock.yards.places == job.yards.places
+        and calves_are_with_mothers(job, stage)
+        and if is_night_after(steps, done) { all_can_drink(job, stage) }
+    }
+  }
+
+  var stage = Stage.at_muster(job, counts), stages: List<Stage> = [stage]
+  for step in steps {
+    if stage.run(job, step.work) > step.ends - step.starts { fail Breach.bad_timing }
+    stages.push(stage)
+  }
+
+  check_hours(job, steps)
+  for done, reached in stages {
+    check_calves(job, reached)
+    if is_night_after(steps, done) { check_water(job, reached) }
+  }
+
+  check_trucks(job, steps)
+  check_finished(job, stage)
+  stages
+}

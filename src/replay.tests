@@ -1,0 +1,95 @@
+import ./plan { Work }
+import ./samples { load, pass, small_job, sorting_pass, walk }
+
+// A step that takes one hour.
+fn step_at(day: Int, hour: Int, work: Work) -> Step {
+  Step { starts: time_at(day, hour * 60), ends: time_at(day, hour * 60 + 60), work }
+}
+
+fn follow(steps: [Step], job: Job = small_job()) -> Int { replay(job, steps, job.estimates()).size }
+
+// This empties B, which has no water.
+fn loading() -> Work { load("B ramp, C ramp") }
+fn good_plan() -> List<Step> { [step_at(1, 6, sorting_pass()), step_at(1, 9, loading())] }
+
+test "a good plan also works with fewer cattle" (short: [u8; 4]) {
+  job = small_job()
+  counts = List.filled_by(4, group => Size(job.groups[group].estimate * Int(short[group]) / 255))
+  stages = replay(job, good_plan(), counts.map(count => max(count, 1)))
+  expect stages[2].stock.heads[ramp] == counts[2].clamp(1, 70)
+}
+
+test "every night needs water: the first, the last and those between" {
+  var job = small_job()
+  job.trucks[0].arrives = time_at(2, 0)
+  expect follow([step_at(2, 6, sorting_pass()), step_at(2, 9, loading())], job) == 3
+  expect follow(
+    [step_at(1, 6, sorting_pass()), step_at(2, 9, loading())],
+    job,
+  ) fails Breach.dry_night
+  expect follow(
+    [step_at(2, 6, sorting_pass()), step_at(2, 9, load("C ramp, B ramp"))],
+    job,
+  ) fails Breach.dry_night
+  job.yards.places[job.musters[0].pens[0]].has_water = false
+  expect follow(
+    [step_at(2, 6, sorting_pass()), step_at(2, 9, loading())],
+    job,
+  ) fails Breach.dry_night
+}
+
+test "young calves can't take another way than their mothers" {
+  apart = pass("Yard gate", [
+    ("calves steers", "middle B C, middle B"),
+    ("bulls", "left A"),
+    ("cows", "right J River"),
+  ])
+  var job = small_job()
+  job.groups[2].estimate = 10
+  expect follow([step_at(1, 6, apart)], job) fails Breach.calves_parted
+}
+
+test "a mob with young calves can't be spread over two pens" {
+  spread = pass("Yard gate", [("cows calves", "middle B C, middle B"), ("steers bulls", "left A")])
+  var job = small_job()
+  job.groups[2].estimate = 10
+  expect follow([step_at(1, 6, spread)], job) fails Breach.calves_parted
+}
+
+test "steps are in order, in working hours and long enough" {
+  expect follow([step_at(1, 5, sorting_pass()), step_at(1, 9, loading())]) fails Breach.bad_timing
+  expect follow([step_at(1, 6, sorting_pass()), step_at(1, 18, loading())]) fails Breach.bad_timing
+  expect follow([step_at(1, 9, sorting_pass()), step_at(1, 9, loading())]) fails Breach.bad_timing
+  expect follow([step_at(1, 16, sorting_pass()), step_at(1, 17, loading())]) == 3
+  var job = small_job()
+  job.pace.gate = 220
+  expect follow(good_plan(), job) == 3
+  job.pace.gate = 219
+  expect follow(good_plan(), job) fails Breach.bad_timing
+}
+
+test "a truck is loaded once, after it arrives and on that day" {
+  var job = small_job()
+  for edit place in job.yards.places { place.has_water = true }
+  sort = step_at(1, 6, sorting_pass())
+  expect follow([sort], job) fails Breach.truck_missed
+  expect follow([sort, step_at(1, 8, loading())], job) fails Breach.truck_missed
+  expect follow([sort, step_at(2, 9, loading())], job) fails Breach.truck_missed
+  expect follow(good_plan() + [step_at(1, 10, loading())], job) fails Breach.truck_missed
+}
+
+test "a plan has to finish the job" {
+  var job = small_job()
+  job.trucks.clear()
+  for edit place in job.yards.places { place.has_water = true }
+  expect follow([], job) fails Breach.unfinished
+  job.groups[2].estimate = 10
+  short = pass("Yard gate", [
+    ("cows calves", "left A"),
+    ("steers", "middle B C"),
+    ("bulls", "right J River"),
+  ])
+  job.groups[3].paddock = job.groups[0].paddock
+  expect follow([step_at(1, 6, short)], job) fails Breach.unfinished
+  expect follow([step_at(1, 6, short), step_at(1, 7, walk("cows calves", "A J River"))], job) == 3
+}
