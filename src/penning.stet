@@ -1,0 +1,136 @@
+// Chooses the pens that a mob goes into, and the routes to them.
+import ./routing { Reach }
+import ./yards { PlaceId, Route, Yards, exits }
+
+pub data Need {
+  head: Size,
+  paddock: PlaceId? = none,  // one that the mob may go to, in place of pens
+  needs_one_pen: Bool = false,
+  wants_water: Bool = false,
+}
+
+// Routes to fill in order. The lower its waste, the more of the yards it leaves for other mobs.
+pub data Penning { routes: List<Route>, waste: Int }
+
+data OpenPen { place: PlaceId, room: Size, has_water: Bool, distance_rank: Int }
+
+// Waste is counted in head of room. Taking a pen at all wastes as much again as the mob needs, and
+// so does a dry pen that the mob may have to leave by nightfall.
+fn waste_of(pens: [OpenPen], need: Need) -> Int {
+  pens.sum(
+    pen => pen.room + need.head + if need.wants_water and not pen.has_water { need.head } else { 0 }
+  )
+}
+
+// Takes pens in order until they hold `head`, and then gives back any that aren't needed. They come
+// back farthest first, since a route may go through a nearer one.
+fn enough_of(pens: [OpenPen], head: Size) -> List<OpenPen>? {
+  var taken = List<OpenPen>(), spare = -head
+  for pen in pens {
+    if spare >= 0 { break }
+    taken.push(pen)
+    spare += pen.room
+  }
+
+  if spare < 0 { return none }
+  while taken.find_where(pen => pen.room <= spare) is some(at) { spare -= taken.remove(at).room }
+  taken.sorted_by(pen => -pen.distance_rank)
+}
+
+// Each pen that holds the whole mob, and a few sets of smaller ones. `open` is nearest first.
+fn pen_sets(open: [OpenPen], need: Need) -> List<List<OpenPen>> {
+  // Among equals a farther pen is better, since cattle there are less often in the way.
+  var sets = List<List<OpenPen>>()
+  for pen in reverse open {
+    if pen.room >= need.head { sets.push([pen]) }
+  }
+
+  small = open.filter(pen => pen.room < need.head)
+  if need.needs_one_pen or small.sum(pen => pen.room) < need.head { return sets }
+  largest_first = small.sorted_by(pen => -pen.room)
+  for order in [small, largest_first, largest_first.sorted_by(pen => not pen.has_water)] {
+    if enough_of(order, need.head) is some(pens) { sets.push_unique(pens) }
+  }
+
+  sets
+}
+
+// The least wasteful places for a mob within reach, up to `limit` of them. `room` says how many of
+// this mob a pen can take.
+pub fn choices(
+  yards: Yards,
+  need: Need,
+  reached: Reach,
+  room: fn(PlaceId) -> Size,
+  limit: Size,
+) -> List<Penning> {
+  var open = List<OpenPen>(), found = List<Penning>()
+  for distance_rank, place in reached.nearest_first[1..] {
+    if yards.places[place].kind is :pen and room(place) > 0 {
+      has_water = yards.places[place].has_water
+      open.push(OpenPen { place, room: room(place), has_water, distance_rank })
+    }
+  }
+
+  if need.paddock is some(paddock) and reached.has(paddock) {
+    found.push(Penning { routes: [reached.route_to(paddock)], waste: 0 })
+  }
+
+  var sets = pen_sets(open, need)
+  sets.sort_by(pens => waste_of(pens, need))
+  for pens in sets.first_items(limit - found.size) {
+    routes = pens.map(pen => reached.route_to(pen.place))
+    found.push(Penning { routes, waste: waste_of(pens, need) })
+  }
+
+  found
+}
+
+// A penning for each way of a pass, in the order of their needs. Each begins at a different exit.
+pub type Layout = List<Penning>
+
+fn extend_layout(
+  yards: Yards,
+  needs: [Need],
+  is_blocked: [Bool],
+  breadth: Size,
+  edit layout: Layout,
+  edit found: List<Layout>,
+) {
+  need = needs.get(layout.size) else return found.push(layout)
+  for exit in exits {
+    if is_blocked[exit] { continue }
+    reached = routing.reach(yards, exit, is_blocked)
+    options = choices(
+      yards,
+      need,
+      reached,
+      pen => if is_blocked[pen] { 0 } else { yards.places[pen].capacity },
+      breadth,
+    )
+    for penning in take options {
+      var now_blocked = copy is_blocked
+      for route in penning.routes {
+        for place in route { now_blocked[place] = true }
+      }
+
+      layout.push(penning)
+      extend_layout(yards, needs, now_blocked, breadth, edit layout, edit found)
+      _ = layout.pop()
+    }
+  }
+}
+
+fn pens_in(layout: Layout) -> List<List<PlaceId>> {
+  layout.map(penning => penning.routes.map(route => route[route.size - 1]).sorted())
+}
+
+// Ways to pen all the streams of a pass so that they never meet, least wasteful first. Each stream
+// tries `breadth` pennings from each exit. Put the hardest needs first.
+pub fn layouts(yards: Yards, needs: [Need], is_blocked: [Bool], breadth: Size) -> List<Layout> {
+  var found = List<Layout>(), partial = Layout(), seen = Set<List<List<PlaceId>>>()
+  extend_layout(yards, needs, is_blocked, breadth, edit partial, edit found)
+  found.sort_by(layout => layout.sum(penning => penning.waste))
+  found.retain(layout => seen.add(pens_in(layout)))
+  found
+}
