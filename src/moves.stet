@@ -1,0 +1,281 @@
+// The planner's view of the yards partway through a plan, and the steps that could come next.
+// It works with the top of every estimate.
+import ./job { Job, Time, TruckId, day_of, minutes_for, time_at }
+import ./mobs { Catalog, MobId, Parts }
+import ./penning { Layout, Need }
+import ./plan { Load, Pass, Step, Walk, Way, Work }
+import ./routing
+import ./yards { PlaceId, Route, gate, ramp }
+
+pub data Held { mob: MobId, head: Size }
+
+// Cattle that have reached their paddock are out of the way, and so aren't listed.
+pub data Position { pens: List<Held?>, trucks_left: List<TruckId> }
+
+// The steps so far, last first, so that states can share the start of a plan.
+pub data Trail { last: Step, earlier: Frozen<Trail>? }
+
+pub data State {
+  position: Position,
+  now: Time,
+  handling: Int = 0,      // head through the gate, by the estimates
+  lost_minutes: Int = 0,  // spent walking cattle, or by trucks waiting
+  trail: Frozen<Trail>? = none,
+}
+
+// The musters have to fit their pens.
+pub fn State.at_muster(job: Job, catalog: Catalog) -> State {
+  var pens: List<Held?> = List.filled(job.yards.places.size, none)
+  for at, mob in catalog.mustered {
+    fill(job, edit pens, job.musters[at].pens, mob, catalog.mobs[mob].most)
+  }
+
+  trucks_left = List.filled_by(job.trucks.size, id => TruckId(id)).filter(id => job.is_needed(id))
+  State { position: Position { pens, trucks_left }, now: time_at(1, job.day_starts) }
+}
+
+fn fill(job: Job, edit pens: List<Held?>, places: [PlaceId], mob: MobId, head: Size) {
+  var waiting = head
+  for place in places {
+    if job.yards.places[place].kind is :paddock { return }
+    already = pens[place]?.head else 0
+    admitted = min(waiting, job.yards.places[place].capacity - already)
+    if admitted > 0 { pens[place] = Held { mob, head: already + admitted } }
+    waiting -= admitted
+  }
+}
+
+fn destinations(routes: [Route]) -> List<PlaceId> { routes.map(route => route[route.size - 1]) }
+
+pub fn State.steps(self) -> List<Step> {
+  var steps = List<Step>(), trail = @trail
+  while trail is some(link) {
+    steps.push(link.last)
+    trail = link.earlier
+  }
+
+  steps.reversed()
+}
+
+pub fn State.occupied(self) -> List<Bool> { @position.pens.map(held => held is not none) }
+
+pub fn State.mobs(self) -> List<MobId> {
+  var found = List<MobId>()
+  for pen in @position.pens {
+    if pen is some(held) { found.push_unique(held.mob) }
+  }
+
+  found
+}
+
+pub fn State.pens_of(self, mob: MobId) -> List<PlaceId> {
+  var pens = List<PlaceId>()
+  for place, held in @position.pens {
+    if held?.mob == mob { pens.push(place) }
+  }
+
+  pens
+}
+
+pub fn State.head_of(self, mob: MobId) -> Size {
+  @position.pens.sum(pen => if pen is some(held) and held.mob == mob { held.head } else { 0 })
+}
+
+pub fn State.dusk(self, job: Job) -> Time { time_at(day_of(@now), job.day_ends) }
+
+// The first trucks of `trucks_left`, which have to be loaded today.
+pub fn State.trucks_due(self, job: Job) -> [TruckId] {
+  left = @position.trucks_left[..]
+  left[..left.partition_point(truck => day_of(job.trucks[truck].arrives) <= day_of(@now))]
+}
+
+// The mob that has a truck's cattle, which it does until they're all loaded.
+pub fn State.mob_for(self, job: Job, catalog: Catalog, truck: TruckId) -> MobId {
+  group = job.trucks[truck].group
+  pen = @position.pens.first_where(
+    pen => pen is some(held) and catalog.mobs[held.mob].groups.has(group)
+  )
+  (pen else none)?.mob else panic("a truck that's needed has cattle waiting")
+}
+
+fn State.record(edit self, starts: Time, minutes: Int, take work: Work) {
+  @now = starts + minutes
+  @trail = Frozen.of(Trail { last: Step { starts, ends: @now, work }, earlier: @trail })
+}
+
+fn State.need_of(self, catalog: Catalog, id: MobId, head: Size) -> Need {
+  mob = catalog.mobs[id]
+  Need {
+    head,
+    paddock: mob.paddock,
+    needs_one_pen: mob.has_young_calves,
+    wants_water: mob.stays_the_night(@now),
+  }
+}
+
+// How many alternatives to try for each step.
+pub data Breadth { splits: Size, pennings: Size, layouts: Size }
+
+// A mob on its way into the gate. `is_blocked` has its feeds as well as the other cattle.
+data Intake { mob: MobId, head: Size, feeds: List<Route>, is_blocked: List<Bool>, free_room: Int }
+
+fn State.intake(self, job: Job, mob: MobId) -> Intake? {
+  head = @head_of(mob)
+  if @now + minutes_for(head, job.pace.gate) > @dusk(job) { return none }
+  var is_blocked = @occupied()
+  feeds = try routing.routes_out(job.yards, @pens_of(mob), gate, is_blocked)
+  for route in feeds {
+    for place in route { is_blocked[place] = true }
+  }
+
+  var free_room = 0
+  for at, place in job.yards.places {
+    if not is_blocked[at] { free_room += place.capacity }
+  }
+
+  Intake { mob, head, feeds, is_blocked, free_room }
+}
+
+// Only a sorted mob is ever loaded, so a part that isn't the whole mob still has all its cattle.
+fn Intake.head_of(self, catalog: Catalog, part: MobId) -> Size {
+  if part == @mob { @head } else { catalog.mobs[part].most }
+}
+
+fn State.after_pass(
+  self,
+  job: Job,
+  catalog: Catalog,
+  intake: Intake,
+  parts: [MobId],
+  layout: Layout,
+) -> State {
+  var next = copy self, ways = List<Way>()
+  for route in intake.feeds { next.position.pens[route[0]] = none }
+  for at, part in parts {
+    routes = layout[at].routes
+    fill(job, edit next.position.pens, destinations(routes), part, intake.head_of(catalog, part))
+    ways.push(Way { exit: routes[0][0], groups: catalog.mobs[part].groups, routes })
+  }
+
+  ways.sort_by(way => way.exit)
+  mob = catalog.mobs[intake.mob]
+  already_trucked = mob.most - intake.head
+  next.handling += max(mob.estimate - already_trucked, 0)
+  next.record(
+    @now,
+    minutes_for(intake.head, job.pace.gate),
+    :pass(Pass { feeds: intake.feeds, ways }),
+  )
+  next
+}
+
+fn State.passes_by(
+  self,
+  job: Job,
+  edit catalog: Catalog,
+  intake: Intake,
+  split: Parts,
+  breadth: Breadth,
+) -> List<State> {
+  parts = split.map(lots => catalog.mob_of(job, lots))
+  needs = parts.map(part => @need_of(catalog, part, intake.head_of(catalog, part)))
+  layouts = penning.layouts(job.yards, needs, intake.is_blocked, breadth.pennings)
+  layouts.first_items(breadth.layouts)
+    .map(layout => @after_pass(job, catalog, intake, parts, layout))
+}
+
+// Passes of a mob, by the first few splits of each ranking that there are pens for.
+pub fn State.passes(
+  self,
+  job: Job,
+  edit catalog: Catalog,
+  mob: MobId,
+  breadth: Breadth,
+) -> List<State> {
+  intake = @intake(job, mob) else return []
+  if intake.free_room < intake.head { return [] }
+  splits = catalog.splits_of(mob)
+  var found = List<State>(), has_pens: List<Bool?> = List.filled(splits.all.size, none)
+  for ranking in splits.rankings {
+    var wanted = breadth.splits
+    for at in ranking {
+      if wanted == 0 { break }
+      if has_pens[at] is none {
+        states = @passes_by(job, edit catalog, intake, splits.all[at], breadth)
+        has_pens[at] = not states.is_empty()
+        found.append(states)
+      }
+
+      if has_pens[at] == true { wanted -= 1 }
+    }
+  }
+
+  found
+}
+
+// Walks that empty a pen, into clear pens or those that have the rest of its mob.
+pub fn State.walks(
+  self,
+  job: Job,
+  catalog: Catalog,
+  pen: PlaceId,
+  breadth: Breadth,
+) -> List<State> {
+  Held { mob, head } = @position.pens[pen] else return []
+  minutes = minutes_for(head, job.pace.walk)
+  if @now + minutes > @dusk(job) { return [] }
+  reached = routing.reach(job.yards, pen, @occupied())
+  options = penning.choices(job.yards, @need_of(catalog, mob, head), reached, place => {
+    capacity = job.yards.places[place].capacity
+    held = @position.pens[place] else return capacity
+    if held.mob == mob { capacity - held.head } else { 0 }
+  }, breadth.layouts)
+
+  options.map(option => {
+    var next = copy self
+    next.position.pens[pen] = none
+    fill(job, edit next.position.pens, destinations(option.routes), mob, head)
+    next.lost_minutes += minutes
+    next.record(@now, minutes, :walk(Walk {
+      groups: catalog.mobs[mob].groups,
+      routes: option.routes,
+    }))
+
+    next
+  })
+}
+
+// Waits for one of today's trucks and loads it, emptiest pen first, to clear pens soonest.
+pub fn State.load(self, job: Job, catalog: Catalog, id: TruckId) -> State? {
+  truck = job.trucks[id]
+  if @position.trucks_left.any(other => other < id and job.trucks[other].group == truck.group) {
+    return none
+  }
+
+  mob = @mob_for(job, catalog, id)
+  starts = max(@now, truck.arrives)
+  minutes = minutes_for(min(truck.room, @head_of(mob)), job.pace.ramp)
+  if catalog.mobs[mob].is_mixed() or starts + minutes > @dusk(job) { return none }
+  pens = @pens_of(mob).sorted_by(pen => @position.pens[pen]?.head else 0)
+  routes = try routing.routes_out(job.yards, pens, ramp, @occupied())
+  var next = copy self, room = truck.room
+  for route in routes {
+    head = @position.pens[route[0]]?.head else panic("the mob is in this pen")
+    next.position.pens[route[0]] = if head > room { Held { mob, head: head - room } } else { none }
+    room -= min(head, room)
+  }
+
+  next.position.trucks_left.retain(other => other != id)
+  next.lost_minutes += starts - truck.arrives
+  next.record(starts, minutes, :load(Load { truck: id, routes }))
+  next
+}
+
+// Whether the crew could stop for the night.
+pub fn State.can_rest(self, job: Job) -> Bool {
+  for place, held in @position.pens {
+    if held is not none and not job.yards.places[place].has_water { return false }
+  }
+
+  @trucks_due(job).is_empty()
+}

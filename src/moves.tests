@@ -1,0 +1,54 @@
+import ./samples { small_job, sorting_pass }
+import ./stage { Stage }
+
+const wide = Breadth { splits: 9, pennings: 9, layouts: 99 }
+
+fn State.every_move(self, job: Job, edit catalog: Catalog) -> List<State> {
+  var found = @trucks_due(job).filter_map(truck => @load(job, catalog, truck))
+  for mob in @mobs() { found.append(@passes(job, edit catalog, mob, wide)) }
+  for pen in 0..@position.pens.size { found.append(@walks(job, catalog, pen, wide)) }
+  found
+}
+
+test "the passes include the one that sorts the small job" {
+  job = small_job()
+  var catalog = Catalog(job)
+  start = State.at_muster(job, catalog)
+  passes = start.passes(job, edit catalog, catalog.mustered[0], wide)
+  sorted =
+    passes.first_where(state => state.steps()[0].work == sorting_pass()) else panic("it's missing")
+  expect (sorted.handling, sorted.now) == (220, 6 * 60 + 33)
+  expect start.load(job, catalog, 0) is none
+  loaded = sorted.load(job, catalog, 0) else panic("the steers are sorted")
+  expect loaded.steps()[1].starts == 9 * 60
+  expect not start.can_rest(job) and not sorted.can_rest(job) and loaded.can_rest(job)
+}
+
+test "no step runs past the end of the day" {
+  job = small_job()
+  var catalog = Catalog(job), state = State.at_muster(job, catalog)
+  state.now = 18 * 60 - 33
+  expect not state.every_move(job, edit catalog).is_empty()
+  state.now += 1
+  expect state.every_move(job, edit catalog).is_empty()
+}
+
+test "any moves can be carried out, and leave the cattle where the planner thinks" (
+  picks: List<u16>,
+) {
+  job = small_job()
+  var catalog = Catalog(job), state = State.at_muster(job, catalog)
+  var stage = Stage.at_muster(job, job.top_counts())
+  for pick in picks {
+    options = state.every_move(job, edit catalog)
+    if options.is_empty() { return }
+    state = options[Int(pick) % options.size]
+    step = state.trail?.last else panic("a move is a step")
+    expect stage.run(job, step.work) == step.ends - step.starts
+    for at, place in job.yards.places {
+      if place.kind is :pen {
+        expect stage.stock.heads[at] == (state.position.pens[at]?.head else 0)
+      }
+    }
+  }
+}
