@@ -74,9 +74,20 @@ pub fn Job.group_names(self, groups: [GroupId]) -> Text {
   groups.map(group => @groups[group].name).join(", ")
 }
 
-// A truck isn't needed if the earlier ones have room for all of its group.
-pub fn Job.is_needed(self, truck: TruckId) -> Bool {
+pub fn Job.family_most(self, group: GroupId) -> Size {
+  var most = 0
+  for other in 0..@groups.size {
+    if @family(other) == @family(group) { most += @most(other) }
+  }
+
+  most
+}
+
+// The most head that a truck will take, after the earlier ones for its group.
+pub fn Job.load_size(self, truck: TruckId) -> Size {
   group = @trucks[truck].group
   earlier_room = @trucks[..truck].sum(other => if other.group == group { other.room } else { 0 })
-  earlier_room < @family_members(group).sum(member => @most(member))
+  min(max(@family_most(group) - earlier_room, 0), @trucks[truck].room)
 }
+
+pub fn Job.is_needed(self, truck: TruckId) -> Bool { @load_size(truck) > 0 }

@@ -18,8 +18,8 @@ pub data Trail { last: Step, earlier: Frozen<Trail>? }
 pub data State {
   position: Position,
   now: Time,
-  handling: Int = 0,      // head through the gate, by the estimates
-  lost_minutes: Int = 0,  // spent walking cattle, or by trucks waiting
+  handling: Int = 0,    // head through the gate by the estimates, and `walk_handling` for each walk
+  truck_wait: Int = 0,  // minutes
   trail: Frozen<Trail>? = none,
 }
 
@@ -213,6 +213,10 @@ pub fn State.passes(
   found
 }
 
+// A walk is easier on cattle than the gate, so each head counts for a quarter. The rest stands for
+// setting the gates, without which a plan would shuffle small mobs all day to save one short pass.
+fn walk_handling(head: Size) -> Int { head / 4 + 20 }
+
 // Walks that empty a pen, into clear pens or those that have the rest of its mob.
 pub fn State.walks(
   self,
@@ -235,7 +239,7 @@ pub fn State.walks(
     var next = copy self
     next.position.pens[pen] = none
     fill(job, edit next.position.pens, destinations(option.routes), mob, head)
-    next.lost_minutes += minutes
+    next.handling += walk_handling(head)
     next.record(@now, minutes, :walk(Walk {
       groups: catalog.mobs[mob].groups,
       routes: option.routes,
@@ -266,7 +270,7 @@ pub fn State.load(self, job: Job, catalog: Catalog, id: TruckId) -> State? {
   }
 
   next.position.trucks_left.retain(other => other != id)
-  next.lost_minutes += starts - truck.arrives
+  next.truck_wait += starts - truck.arrives
   next.record(starts, minutes, :load(Load { truck: id, routes }))
   next
 }

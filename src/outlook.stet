@@ -1,0 +1,115 @@
+// Judges a partial plan: the best that it could still turn out, and how cramped it leaves the
+// yards.
+import ./job { Job, day_of, minutes_for }
+import ./mobs { Catalog, MobId }
+import ./moves { State }
+import ./routing
+import ./yards { PlaceId, exits, gate, ramp }
+
+// What makes one plan better than another, most important first. Lower is better.
+pub data Score { handling: Int, days: Int, truck_wait: Int }
+pub Score is Ordered
+
+pub data Outlook {
+  best_case: Score,  // no plan that begins this way can do better
+  tasks_left: Int,   // lots to part, lots to put in paddocks and trucks to load
+  troubles: Int,     // mobs that are cut off from where they're going, and pens that are dry
+  crowding: Int,     // pens in use, less the clear ones that the gate can still send cattle to
+  room_used: Int,
+  slack: Int,  // minutes that today's trucks leave for other work
+}
+
+// The least work that has to be done today for the trucks, and the least that they'll wait.
+fn truck_minutes(job: Job, catalog: Catalog, state: State) -> (Int, Int) {
+  var work = 0, waiting = 0, passed = List<MobId>()
+  for id in state.trucks_due(job) {
+    truck = job.trucks[id]
+    mob = state.mob_for(job, catalog, id)
+    var ready = state.now
+    if catalog.mobs[mob].is_mixed() {
+      minutes = minutes_for(catalog.mobs[mob].most, job.pace.gate)
+      ready += minutes
+      if not passed.has(mob) { work += minutes }
+      passed.push_unique(mob)
+    }
+
+    work += minutes_for(job.load_size(id), job.pace.ramp)
+    waiting += max(ready - truck.arrives, 0)
+  }
+
+  (work, waiting)
+}
+
+fn troubles(job: Job, catalog: Catalog, state: State, occupied: [Bool], mobs: [MobId]) -> Int {
+  to_gate = routing.reach(job.yards, gate, occupied)
+  to_ramp = routing.reach(job.yards, ramp, occupied)
+  var count = 0
+  for id in mobs {
+    mob = catalog.mobs[id]
+    pens = state.pens_of(id)
+    is_cut_off = if mob.is_mixed() {
+      not pens.any(pen => to_gate.has(pen))
+    } else if mob.paddock is some(paddock) {
+      to_paddock = routing.reach(job.yards, paddock, occupied)
+      not pens.any(pen => to_paddock.has(pen))
+    } else {
+      has_truck = state.position.trucks_left.any(truck => mob.groups.has(job.trucks[truck].group))
+      has_truck and not pens.any(pen => to_ramp.has(pen))
+    }
+
+    count += Int(is_cut_off)
+    if mob.stays_the_night(state.now) {
+      count += pens.count(pen => not job.yards.places[pen].has_water)
+    }
+  }
+
+  count
+}
+
+fn open_pens(job: Job, occupied: [Bool]) -> Int {
+  reaches = exits.map(exit => routing.reach(job.yards, exit, occupied))
+  var count = 0
+  for at, place in job.yards.places {
+    if place.kind is :pen and not occupied[at] and reaches.any(reached => reached.has(at)) {
+      count += 1
+    }
+  }
+
+  count
+}
+
+// Returns none if today's trucks can no longer all be loaded.
+pub fn outlook(job: Job, catalog: Catalog, state: State) -> Outlook? {
+  (truck_work, waiting) = truck_minutes(job, catalog, state)
+  slack = state.dusk(job) - state.now - truck_work
+  if slack < 0 { return none }
+
+  mobs = state.mobs()
+  trucks = state.position.trucks_left
+  handling_left = mobs.sum(mob => catalog.mobs[mob].least_handling)
+  minutes_left = minutes_for(handling_left, job.pace.gate)
+    + trucks.sum(truck => minutes_for(job.load_size(truck), job.pace.ramp))
+  overrun = max(state.now + minutes_left - state.dusk(job), 0)
+  work_ends = day_of(state.now) + overrun.ceil_div(job.day_ends - job.day_starts)
+  last_truck = trucks.last().map(truck => day_of(job.trucks[truck].arrives)) else 1
+
+  occupied = state.occupied()
+  var room_used = 0
+  for at, place in job.yards.places {
+    if occupied[at] { room_used += place.capacity }
+  }
+
+  Outlook {
+    best_case: Score {
+      handling: state.handling + handling_left,
+      days: max(work_ends, last_truck),
+      truck_wait: state.truck_wait + waiting,
+    },
+    tasks_left: mobs.sum(mob => catalog.mobs[mob].tasks) + trucks.size,
+    troubles: troubles(job, catalog, state, occupied, mobs),
+    crowding: occupied.count(is_used => is_used)
+      - if handling_left > 0 { open_pens(job, occupied) } else { 0 },
+    room_used,
+    slack,
+  }
+}

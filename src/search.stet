@@ -1,0 +1,174 @@
+// Looks for a good plan by beam search. Partial plans that have come equally far compete, and the
+// best few are taken one step further. The search is then repeated with wider beams.
+import ./job { Job, Time, day_of, time_at }
+import ./mobs { Catalog, MobId }
+import ./moves { Breadth, Position, State }
+import ./outlook { Outlook, Score, outlook }
+import ./plan { Step }
+
+// How many partial plans an ordinary search may judge. It's a count and not a time, so that a job
+// gets the same plan on every machine.
+pub const usual_budget = 300_000
+
+// Having no plan at all is worth this many times the budget.
+const persistence = 8
+
+data Candidate {
+  state: State,
+  outlook: Outlook,
+  // A shuffle is a step that finishes no task, such as a walk to make room. An aimless one doesn't
+  // relieve any trouble either. Both count from the last task that was finished.
+  shuffles: Int = 0,
+  aimless: Int = 0,
+  is_idle_today: Bool = false,
+}
+
+// Every step leads to a later level: the day, the tasks left (negated), and then the shuffles.
+type Level = (Int, Int, Int)
+
+fn Candidate.level(self) -> Level { (day_of(@state.now), -@outlook.tasks_left, @shuffles) }
+
+// About what the walk that relieves a trouble adds to the handling.
+const trouble_cost = 60
+
+// No one order suits all yards, so each of these gets a share of the beam.
+type Aim = thrift | room | trucks
+
+fn Candidate.rank(self, aim: Aim) -> (Int, Int, Int, Int, Int, Int) {
+  Outlook { best_case, troubles, crowding, room_used, slack, .. } = @outlook
+  Score { handling, days, truck_wait } = best_case
+  match aim {
+    :thrift => (handling + trouble_cost * troubles, days, troubles, truck_wait, crowding, room_used)
+    :room => (crowding + 2 * troubles, days, room_used, handling, truck_wait, 0)
+    :trucks => (days, -slack, troubles, crowding, handling, room_used)
+  }
+}
+
+data Best { score: Score, state: State }
+
+type Search {
+  catalog: Catalog,
+  best: Best? = none,
+  judged: Int = 0,
+  // These three are for the current round.
+  width: Size = 1,
+  levels: Map<Level, List<Candidate>> = Map(),
+  taken: Map<(Int, Position), (Score, Time)> = Map(),
+}
+
+fn Search.breadth(self) -> Breadth {
+  root = @width.isqrt()
+  Breadth { splits: 1 + root / 2, pennings: 1 + root / 2, layouts: 2 + root }
+}
+
+fn Search.could_improve(self, best_case: Score) -> Bool {
+  if @best is some(best) { best_case < best.score } else { true }
+}
+
+fn Search.judge(edit self, job: Job, take state: State) -> Candidate? {
+  @judged += 1
+  judged = try outlook(job, @catalog, state)
+  if not @could_improve(judged.best_case) { return none }
+  if judged.tasks_left == 0 and state.can_rest(job) {
+    @best = Best { score: judged.best_case, state }
+    return none
+  }
+
+  Candidate { state, outlook: judged }
+}
+
+fn Search.enqueue(edit self, take candidate: Candidate) {
+  @levels.get_or_insert(candidate.level(), []).push(candidate)
+}
+
+fn Search.consider_step(edit self, job: Job, parent: Candidate, take state: State) {
+  var next = @judge(job, state) else return
+  if next.outlook.tasks_left == parent.outlook.tasks_left {
+    next.shuffles = parent.shuffles + 1
+    next.aimless = parent.aimless + Int(next.outlook.troubles >= parent.outlook.troubles)
+    next.is_idle_today = parent.is_idle_today
+    if next.aimless > 1 + @width.isqrt() / 2 { return }
+  }
+
+  @enqueue(next)
+}
+
+// After a day that finished no task, only a truck can make another day any different.
+fn Search.consider_night(edit self, job: Job, parent: Candidate) {
+  if not parent.state.can_rest(job) { return }
+  day = if parent.is_idle_today {
+    truck = parent.state.position.trucks_left.first() else return
+    day_of(job.trucks[truck].arrives)
+  } else {
+    day_of(parent.state.now) + 1
+  }
+
+  rested = @judge(job, State { ..parent.state, now: time_at(day, job.day_starts) }) else return
+  @enqueue(Candidate { ..rested, is_idle_today: true })
+}
+
+fn Search.expand(edit self, job: Job, parent: Candidate) {
+  state = parent.state
+  breadth = @breadth()
+  var next = state.trucks_due(job).filter_map(truck => state.load(job, @catalog, truck))
+  for mob in state.mobs() { next.append(state.passes(job, edit @catalog, mob, breadth)) }
+  for pen in 0..state.position.pens.size { next.append(state.walks(job, @catalog, pen, breadth)) }
+  for stepped in take next { @consider_step(job, parent, stepped) }
+  @consider_night(job, parent)
+}
+
+// Whether no candidate that was as good has been taken from this position today.
+fn Search.is_new(edit self, candidate: Candidate) -> Bool {
+  key = (day_of(candidate.state.now), candidate.state.position)
+  score = candidate.outlook.best_case
+  now = candidate.state.now
+  if @taken.get(key) is some(earlier) and earlier.0 <= score and earlier.1 <= now { return false }
+  @taken[key] = (score, now)
+  true
+}
+
+// Picks the best of a level for each aim. It limits those that differ only in their pens, since
+// they tend to run into the same dead end.
+fn Search.pick(edit self, candidates: [Candidate], share: Size) -> List<Size> {
+  var picked = List<Size>(), order = List.filled_by(candidates.size, at => Size(at))
+  order.retain(at => @could_improve(candidates[at].outlook.best_case))
+  for aim in Aim.all {
+    order.sort_by(at => candidates[at].rank(aim))
+    var alike = Map<List<MobId>, Int>(), wanted = share
+    for at in order {
+      if wanted == 0 { break }
+      edit count = alike.get_or_insert(candidates[at].state.mobs().sorted(), 0)
+      if count > share.isqrt() or not @is_new(candidates[at]) { continue }
+      count += 1
+      wanted -= 1
+      picked.push(at)
+    }
+  }
+
+  picked
+}
+
+fn Search.run_round(edit self, job: Job) {
+  @taken.clear()
+  start = @judge(job, State.at_muster(job, @catalog)) else return
+  @enqueue(start)
+  while @levels.keys().min() is some(level) {
+    candidates = @levels.swap_remove(level) else panic("the level is one of the keys")
+    for at in @pick(candidates, @width.ceil_div(level.2 + 1)) {
+      candidate = candidates[at]
+      @expand(job, candidate)
+    }
+  }
+}
+
+pub fn find_plan(job: Job, budget: Int) -> List<Step>? {
+  var search = Search { catalog: Catalog(job) }
+  loop {
+    search.run_round(job)
+    allowed = if search.best is none { budget * persistence } else { budget }
+    if search.judged * 2 > allowed or search.width * 1000 > allowed { break }
+    search.width *= 2
+  }
+
+  (try search.best).state.steps()
+}

@@ -1,0 +1,92 @@
+import ./job { clock_text }
+import ./job_file
+import ./replay { replay }
+
+// Plans a job and checks the plan. Returns a line for each step, such as "1 06:00 pass a | b".
+fn planned(text: Str) -> List<Text>? {
+  job = job_file.parse(text)
+  steps = try find_plan(job, 30_000)
+  _ = replay(job, steps, job.top_counts())
+  steps.map(step => {
+    work = match step.work {
+      :pass(pass) =>
+        "pass " + pass.ways.map(way => job.group_names(way.groups)).sorted().join(" | ")
+      :walk(walk) => "walk " + job.group_names(walk.groups)
+      :load(load) => "load " + job.groups[job.trucks[load.truck].group].name
+    }
+
+    "{day_of(step.starts)} {clock_text(step.starts)} {work}"
+  })
+}
+
+// Each exit leads to one pen, and a back lane joins them to the ramp and the mustering yard.
+fn three_pens(a: Str, b: Str, c: Str) -> Text {
+  """
+    pen Yard 1000 water
+    pen A {a}
+    pen B {b}
+    pen C {c}
+    junction Back
+    lane gate Yard Back ramp
+    lane left A Back
+    lane middle B Back
+    lane right C Back
+    muster Yard
+
+    """
+}
+
+fn roomy() -> Text { three_pens("600 water", "600 water", "600 water") }
+
+test "a herd that's already sorted needs no steps" { expect planned(roomy() + "group a 100") == [] }
+
+// A pen that cattle can only be walked to.
+const spare_pen = "pen Spare 600 water\nlane Spare Back\n"
+
+test "the largest groups come off first, and the smallest are walked aside to make room" {
+  herd = "group a 20\ngroup b 400\ngroup c 20\ngroup d 360\n"
+  expect planned(roomy() + herd) is none
+  expect planned(roomy() + spare_pen + herd)
+    == ["1 06:00 pass a, c | b | d", "1 08:00 walk a, c", "1 08:02 pass a | c"]
+}
+
+test "a truck frees a pen for the next pass" {
+  herd = "group a 400\ngroup b 360\ngroup c 20\ngroup d 20\n"
+  expect planned(roomy() + herd + "truck day 1 12:00 takes 400 a")
+    == ["1 06:00 pass a | b | c, d", "1 08:00 walk c, d", "1 12:00 load a", "1 13:20 pass c | d"]
+}
+
+test "a group in a dry pen is walked to water, unless its truck comes that day" {
+  yards = three_pens("600 water", "600", "1") + "group a 200\ngroup b 100\n"
+  expect planned(yards) == ["1 06:00 pass a | b", "1 06:45 walk b"]
+  expect planned(yards + "truck day 1 15:00 takes 200 a")
+    == ["1 06:00 pass a | b", "1 15:00 load a"]
+}
+
+test "work that doesn't fit in a day waits for the next" {
+  herd = "group a 300\ngroup b 300\ngroup c 100\ngroup d 100\nhours 06:00 08:20\n"
+  expect planned(roomy() + spare_pen + herd)
+    == ["1 06:00 pass a | b | c, d", "2 06:00 walk c, d", "2 06:06 pass c | d"]
+}
+
+test "the crew waits for a truck that's far in the future" {
+  expect planned(roomy() + "group a 10\ntruck day 1000000 03:00 takes 10 a")
+    == ["1000000 06:00 load a"]
+}
+
+test "a group that no pen holds is spread over two, unless it has young calves" {
+  yards = """
+    pen Yard 300
+    pen A 100 water
+    pen B 100 water
+    pen C 50 water
+    lane gate Yard
+    lane left A B
+    lane right C
+    muster Yard
+    group bulls 10
+
+    """
+  expect planned(yards + "group cows 200") == ["1 06:00 pass bulls | cows"]
+  expect planned(yards + "group cows 120\ngroup calves 80 mothers cows") is none
+}
