@@ -1,0 +1,40 @@
+import ./job { time_at }
+import ./samples { load, small_job, sorting_pass }
+import ./stage { Breach }
+
+fn late_plan(job: Job) -> Text {
+  write(job, [
+    Step { starts: time_at(3, 360), ends: time_at(3, 400), work: sorting_pass() },
+    Step { starts: time_at(3, 540), ends: time_at(3, 560), work: load("B ramp, C ramp") },
+  ])
+}
+
+fn late_job() -> Job {
+  var job = small_job()
+  job.trucks[0].arrives = time_at(3, 540)
+  job
+}
+
+test "nights with no work between them are listed once, and a spread mob has a line for each pen" {
+  text = late_plan(late_job())
+  expect text.contains("\nNights 1 to 2\n  cows    60   Yard, mixed\n")
+  expect text.contains("middle > B > C, until it holds 60\n              then middle > B\n")
+  expect text.contains(
+    "\nNight 3, and after\n  cows    60  River\n  calves  40  River\n  steers  40  C\n"
+  )
+}
+
+test "cattle that may be left over keep their pen, and a spare truck is pointed out" {
+  var job = late_job()
+  job.margin_percent = 5
+  job.trucks[0].room = 110
+  job.pace.ramp = 1000
+  expect late_plan(job).contains("  steers  0 (up to 6)    C\n")
+  job.margin_percent = 0
+  job.trucks.push(job.trucks[0])
+  expect late_plan(job).ends_with("  The truck for steers on day 3 at 09:00 isn't needed.\n")
+}
+
+test "a plan that only works for the bare estimates isn't written" {
+  expect late_plan(Job { ..late_job(), margin_percent: 10 }) fails Breach.overfull
+}
