@@ -4,7 +4,9 @@
 import cli
 import io
 import system
+import ./job { Job }
 import ./job_file
+import ./obstacles
 import ./report
 import ./search
 
@@ -26,11 +28,23 @@ fn read_input(file: cli.File?) -> Text {
   bytes.into_text() else fail Failure.bad_input("the job isn't UTF-8 text")
 }
 
+// The search doesn't try everything, so this doesn't say that there's no plan.
+fn search_failure(job: Job) -> Failure {
+  remedies = obstacles.remedies(job, search.usual_budget / 20)
+  :no_plan(
+    if remedies.is_empty() {
+      "found no plan. Try more pens or lanes, or a higher --effort"
+    } else {
+      "found no plan, but there is one with {remedies.join(", or with ")}"
+    }
+  )
+}
+
 fn plan_text(input: Str, effort: Effort) -> Text {
   job = job_file.parse(input) catch e { fail Failure.bad_input("line {e.line}: {e.message}") }
   if job.groups.is_empty() { fail Failure.bad_input("the job has no groups of cattle") }
-  steps = search.find_plan(job, effort * search.usual_budget)
-    else fail Failure.no_plan("no plan was found")
+  obstacles.check(job) catch e { fail Failure.no_plan("there's no plan: {e.message}") }
+  steps = search.find_plan(job, effort * search.usual_budget) else fail search_failure(job)
   report.write(job, steps) catch breach { panic("the planner broke a rule: {breach.message}") }
 }
 

@@ -40,3 +40,16 @@ test "a reader that goes away ends the tool with 141" with scenarios {
     expect process.wait_for_exit(1m) == 141
   })
 }
+
+test "a job without a plan ends with 1, and says why or what would help" with scenarios {
+  with_tool(() => {
+    herd = "pen Yard 99\npen A 50 water\npen B 50 water\nmuster Yard\ngroup a 60\ngroup b 9\n"
+    lanes = "lane gate Yard\nlane left A\n"
+    expect run_command("", input: herd)
+      == refusal(1, "there's no plan: the muster in Yard has no lane to the gate")
+    expect run_command("", input: herd + lanes + "lane right B")
+      == refusal(1, "found no plan, but there is one with pens twice the size")
+    expect run_command("", input: herd + lanes + "lane right A")
+      == refusal(1, "found no plan. Try more pens or lanes, or a higher --effort")
+  })
+}

@@ -8,7 +8,7 @@ pub type LotId = Size
 pub type MobId = Size
 
 // The time at which cattle leave the pens, if they never do.
-const stays: Time = Int.max_value()
+const never_leaves: Time = Int.max_value()
 
 pub data Lot {
   groups: List<GroupId>,
@@ -22,7 +22,9 @@ pub data Lot {
 fn Lot.of(job: Job, take groups: List<GroupId>) -> Lot {
   most = groups.sum(group => job.most(group))
   paddock = job.groups[groups[0]].paddock
-  var first_truck: Time? = none, leaves = if paddock is none { stays } else { 0 }, left = most
+  var first_truck: Time? = none
+  var leaves = if paddock is none { never_leaves } else { 0 }
+  var left = most
   for truck in job.trucks {
     if left <= 0 or not groups.has(truck.group) { continue }
     if first_truck is none { first_truck = truck.arrives }
@@ -33,6 +35,8 @@ fn Lot.of(job: Job, take groups: List<GroupId>) -> Lot {
   estimate = groups.sum(group => job.groups[group].estimate)
   Lot { groups, estimate, most, paddock, first_truck, leaves }
 }
+
+pub fn Lot.stays(self) -> Bool { @leaves == never_leaves }
 
 pub data Mob {
   lots: List<LotId>,
@@ -118,7 +122,7 @@ fn Catalog.pens_tied(self, parts: Parts) -> Int {
   parts.sum(lots => match @last_to_leave(lots) {
     0 if lots.size == 1 => 0
     0 => 1
-    _ if @last_to_leave(lots) == stays => 3
+    _ if @last_to_leave(lots) == never_leaves => 3
     else => 2
   })
 }
@@ -146,7 +150,7 @@ pub fn Catalog.splits_of(edit self, mob: MobId) -> Frozen<Splits> {
 
   trucked = lots
     .filter(lot => @lots[lot].first_truck is not none)
-    .sorted_by(lot => @lots[lot].first_truck else stays)
+    .sorted_by(lot => @lots[lot].first_truck else never_leaves)
   handling = all.map(parts => parts.sum(part => @least_handling(part)))
   tied = all.map(parts => @pens_tied(parts))
   delay = all.map(parts => @truck_delay(parts, trucked))

@@ -27,7 +27,8 @@ test "groups that end up together are one lot" {
 }
 
 test "a lot leaves with the truck that has room for the last of its margin" {
-  expect Catalog(herd()).lots.map(lot => lot.leaves) == [0, stays, stays, 1440 + 540, stays]
+  expect Catalog(herd()).lots.map(lot => lot.leaves)
+    == [0, never_leaves, never_leaves, 1440 + 540, never_leaves]
 }
 
 test "each ranking puts its own aim first" {

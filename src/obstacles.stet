@@ -1,0 +1,148 @@
+// Tells the crew why a job has no plan, and what might give it one.
+import ./job { Job, Muster, TruckId, clock_text, day_of, minutes_for, time_at }
+import ./mobs { Catalog, Lot }
+import ./routing
+import ./search
+import ./yards { PlaceId, exits, gate, ramp }
+
+// A reason that rules out every plan.
+pub data Obstacle { message: Text }
+
+fn obstacle(message: Str) -> Obstacle { Obstacle { message } }
+
+// The pens and paddocks that a place has a route to while the yards are empty.
+fn reached_from(job: Job, start: PlaceId) -> List<PlaceId> {
+  reached = routing.reach(job.yards, start, List.filled(job.yards.places.size, false))
+  reached.nearest_first.filter(place => job.yards.places[place].kind is :pen | :paddock)
+}
+
+fn check_muster(job: Job, muster: Muster) {
+  pens = muster.pens.map(pen => job.yards.places[pen])
+  name = "the muster in {pens.map(pen => pen.name).join(", ")}"
+  if muster.groups.is_empty() { fail obstacle("{name} has no groups") }
+
+  most = muster.groups.sum(group => job.most(group))
+  room = pens.sum(pen => pen.capacity)
+  if most > room {
+    fail obstacle("{name} may be {most.with_commas()} head, and has room for {room.with_commas()}")
+  }
+
+  // The plan would take this pen to be clear, though the crew says that it has cattle.
+  last = pens[pens.size - 1]
+  if most <= room - last.capacity {
+    fail obstacle("{name} fills its pens in order, which leaves {last.name} empty")
+  }
+
+  if muster.groups.all(group => job.go_together(group, muster.groups[0])) { return }
+  if not muster.pens.all(pen => reached_from(job, gate).has(pen)) {
+    fail obstacle("{name} has no lane to the gate")
+  }
+
+  if exits.count(exit => not reached_from(job, exit).is_empty()) < 2 {
+    fail obstacle("at least two of the gate's exits (left, middle, right) need a lane to a pen")
+  }
+
+  minutes = minutes_for(most, job.pace.gate)
+  if minutes > job.day_ends - job.day_starts {
+    fail obstacle(
+      "{name} needs {minutes.with_commas()} minutes at the gate, which is over a day's work"
+    )
+  }
+}
+
+fn check_paddock(job: Job, paddock: PlaceId) {
+  place = job.yards.places[paddock]
+  var most = 0
+  for id, group in job.groups {
+    if group.paddock == paddock { most += job.most(id) }
+  }
+
+  if most == 0 { return }
+  if not place.has_water { fail obstacle("{place.name} has no water") }
+  if place.neighbors.is_empty() { fail obstacle("{place.name} has no lane") }
+  if most > place.capacity {
+    room = place.capacity.with_commas()
+    fail obstacle("{most.with_commas()} head may go to {place.name}, which has room for {room}")
+  }
+}
+
+fn check_truck(job: Job, id: TruckId) {
+  truck = job.trucks[id]
+  day = day_of(truck.arrives)
+  name = "the truck on day {day} at {clock_text(truck.arrives)}"
+  if reached_from(job, ramp).is_empty() { fail obstacle("no pen has a lane to the ramp") }
+
+  groups = job.family_members(truck.group)
+  most = job.family_most(truck.group)
+  if job.has_young_calves(groups) and most > truck.room {
+    cattle = "all {most.with_commas()} of {job.group_names(groups)}"
+    fail obstacle("{name} has to take {cattle}, or calves could be parted from their mothers")
+  }
+
+  starts = max(truck.arrives, time_at(day, job.day_starts))
+  if starts + minutes_for(job.load_size(id), job.pace.ramp) > time_at(day, job.day_ends) {
+    fail obstacle("{name} can't be loaded by {clock_text(job.day_ends)}")
+  }
+}
+
+// Each lot that doesn't leave needs water, in pens of its own.
+fn check_last_night(job: Job, staying: [Lot]) {
+  watered = job.yards.places.filter(place => place.kind is :pen and place.has_water)
+  if staying.size > watered.size {
+    names = staying.map(lot => job.groups[lot.groups[0]].name).join(", ")
+    needed = staying.size.with_noun("pen")
+    fail obstacle(
+      "the groups that may stay ({names}) need {needed} with water, and the yards have {watered.size}"
+    )
+  }
+
+  for lot in staying {
+    if job.has_young_calves(lot.groups) and watered.all(pen => pen.capacity < lot.most) {
+      names = job.group_names(lot.groups)
+      fail obstacle("{names} need one pen with water that holds {lot.most.with_commas()}")
+    }
+  }
+}
+
+// The search takes for granted that a job has passed this.
+pub fn check(job: Job) {
+  for muster in job.musters { check_muster(job, muster) }
+  for place in 0..job.yards.places.size { check_paddock(job, place) }
+  for truck in 0..job.trucks.size {
+    if job.is_needed(truck) { check_truck(job, truck) }
+  }
+
+  check_last_night(job, Catalog(job).lots.filter(lot => lot.stays()))
+}
+
+table Remedy   | advice: Str {
+  no_margin    | "a margin of 0%"
+  water        | "water in every pen"
+  longer_days  | "longer hours"
+  later_trucks | "every truck a day later"
+  larger_pens  | "pens twice the size"
+}
+
+fn Remedy.apply(self, take job: Job) -> Job {
+  match self {
+    :no_margin => job.margin_percent = 0
+    :water => for edit place in job.yards.places {
+      place.has_water = place.has_water or place.kind is :pen
+    }
+    :longer_days => (job.day_starts, job.day_ends) = (0, 23 * 60 + 59)
+    :later_trucks => for edit truck in job.trucks { truck.arrives += time_at(2, 0) }
+    :larger_pens => for edit place in job.yards.places { place.capacity *= 2 }
+  }
+
+  job
+}
+
+// The changes to a job, each by itself, with which a search finds a plan.
+pub fn remedies(job: Job, budget: Int) -> List<Text> {
+  helpful = Remedy.all.filter(remedy => {
+    eased = remedy.apply(copy job)
+    eased != job and search.find_plan(eased, budget) is not none
+  })
+
+  helpful.map(remedy => "{remedy.advice}")
+}

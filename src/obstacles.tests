@@ -1,0 +1,72 @@
+import ./job_file
+
+const lanes = "lane gate Yard\nlane left A ramp\nlane right B P\n"
+
+fn job_of(herd: Str, with_lanes: Str = lanes) -> Job {
+  job_file.parse(
+    "pen Yard 100\npen A 50 water\npen B 50 water\npaddock P 50 water\n{with_lanes}{herd}"
+  )
+}
+
+fn reason(herd: Str, with_lanes: Str = lanes) -> Text {
+  job = job_of(herd, with_lanes)
+  check(job) catch e { return e.message }
+  "none"
+}
+
+const two_groups = "muster Yard\ngroup a 50\ngroup b 50\n"
+
+test "obstacles at the muster" {
+  expect reason(two_groups) == "none"
+  expect reason(two_groups + "margin 1%")
+    == "the muster in Yard may be 102 head, and has room for 100"
+  expect reason(two_groups + "muster A") == "the muster in A has no groups"
+  expect reason("muster A B\ngroup a 50")
+    == "the muster in A, B fills its pens in order, which leaves B empty"
+  expect reason("muster A B\ngroup a 51") == "none"
+  expect reason(two_groups + "pace gate 8")
+    == "the muster in Yard needs 750 minutes at the gate, which is over a day's work"
+}
+
+test "missing lanes" {
+  expect reason(two_groups, "") == "the muster in Yard has no lane to the gate"
+  expect reason(two_groups, "lane gate Yard\nlane left A B\n")
+    .starts_with("at least two of the gate's exits")
+  expect reason("muster A\ngroup a 5 to P", "") == "P has no lane"
+  expect reason("muster A\ngroup a 5\ntruck day 1 09:00 takes 5 a", "")
+    == "no pen has a lane to the ramp"
+}
+
+test "paddocks need water and room" {
+  expect reason("paddock Q 9\nmuster A\ngroup a 5 to Q") == "Q has no water"
+  expect reason("muster Yard\ngroup a 50 to P\ngroup b 1 to P")
+    == "51 head may go to P, which has room for 50"
+}
+
+test "trucks need time, and room for calves" {
+  expect reason(two_groups + "truck day 2 17:50 takes 50 a") == "none"
+  expect reason(two_groups + "truck day 2 17:51 takes 50 a")
+    == "the truck on day 2 at 17:51 can't be loaded by 18:00"
+  expect reason("muster A\ngroup a 9\ngroup b 9 mothers a\ntruck day 1 09:00 takes 17 a")
+    == "the truck on day 1 at 09:00 has to take all 18 of a, b, or calves could be parted from their mothers"
+}
+
+test "groups that stay need water" {
+  three = "muster Yard\ngroup a 9\ngroup b 9\ngroup c 9\n"
+  expect reason(three + "truck day 1 09:00 takes 8 a")
+    == "the groups that may stay (a, b, c) need 3 pens with water, and the yards have 2"
+  expect reason(three + "truck day 1 09:00 takes 9 a") == "none"
+  expect reason("muster Yard\ngroup a 50\ngroup b 1 mothers a")
+    == "a, b need one pen with water that holds 51"
+}
+
+test "remedies are the changes that lead to a plan" {
+  expect remedies(job_of("muster Yard\ngroup a 50\ngroup b 9\nmargin 10%"), 1000)
+    == ["a margin of 0%", "pens twice the size"]
+  expect remedies(job_of(two_groups + "hours 06:00 06:20\ntruck day 1 06:00 takes 50 a"), 1000)
+    == ["longer hours", "every truck a day later"]
+  expect remedies(
+    job_of("pen C 50\nlane middle C\nmuster Yard\ngroup a 9\ngroup b 9\ngroup c 9"),
+    1000,
+  ) == ["water in every pen"]
+}
