@@ -1,0 +1,126 @@
+// Makes up stations for tests. These types share nothing with the program's.
+import random
+
+pub data Pen { name: Text, capacity: Int, has_water: Bool, is_paddock: Bool }
+
+pub data Herd {
+  name: Text,
+  estimate: Int,
+  muster: Size,
+  mothers: Text? = none,
+  is_weaned: Bool = false,
+  paddock: Text? = none,
+}
+
+pub data Lorry { day: Int, hour: Int, room: Int, group: Text }
+
+pub data Station {
+  margin: Int,
+  musters: List<List<Text>>,
+  pens: List<Pen> = [],
+  lanes: List<(Text, Text)> = [],
+  groups: List<Herd> = [],
+  trucks: List<Lorry> = [],
+}
+
+pub const junctions: List<Text> = ["J0", "J1", "J2", "Back"]
+
+fn Station.add_yards(edit self, edit rng: random.Rng) {
+  for name in @musters.flat_map(pens => pens) {
+    capacity = if @musters == [["Y", "Z"]] and name == "Y" { 30 } else { 150 }
+    @pens.push(Pen { name, capacity, has_water: rng.chance(0.8), is_paddock: false })
+    @lanes.extend([(name, "gate"), (name, "Back")])
+  }
+
+  @lanes.extend([("left", "J0"), ("middle", "J1"), ("right", "J2"), ("Back", "ramp")])
+  count = rng.between(3, 6)
+  for at in 0..count {
+    name = "P{at}"
+    @pens.push(Pen {
+      name,
+      capacity: rng.between(10, 70),
+      has_water: rng.chance(0.7),
+      is_paddock: false,
+    })
+
+    @lanes.push((name, if at >= 3 and rng.chance(0.5) { "P{at - 3}" } else { "J{at % 3}" }))
+    if rng.chance(0.8) { @lanes.push((name, "Back")) }
+    if at > 0 and rng.chance(0.3) { @lanes.push((name, "P{at - 1}")) }
+  }
+
+  @pens.push(Pen { name: "River", capacity: 300, has_water: true, is_paddock: true })
+  @lanes.push(("River", junctions[rng.below(4)]))
+}
+
+fn Station.add_group(edit self, edit rng: random.Rng, muster: Size) {
+  name = "g{@groups.size}"
+  var group = Herd { name, estimate: rng.between(1, 20), muster }
+  cows = @groups.last_where(other => other.muster == muster and other.mothers is none)
+  if cows is some(mothers) and rng.chance(0.3) {
+    group.mothers = mothers.name
+    group.is_weaned = @musters[muster].size > 1 or rng.chance(0.4)
+  }
+
+  if group.mothers is none and rng.chance(0.25) {
+    group.paddock = "River"
+  } else if group.mothers is none or group.is_weaned {
+    for _ in 0..rng.below(3) {
+      @trucks.push(Lorry {
+        day: rng.between(1, 3),
+        hour: rng.between(5, 14),
+        room: rng.between(5, 40),
+        group: name,
+      })
+    }
+  }
+
+  @groups.push(group)
+}
+
+pub fn made_up(seed: Int) -> Station {
+  var rng = random.new(seed)
+  musters: List<List<Text>> = match rng.below(4) {
+    0 => [["Y", "Z"]]
+    1 => [["Y"], ["Z"]]
+    else => [["Y"]]
+  }
+
+  var station = Station { margin: 10 * rng.below(3), musters }
+  station.add_yards(edit rng)
+  for muster in 0..station.musters.size {
+    for _ in 0..rng.between(2, 6 / station.musters.size) { station.add_group(edit rng, muster) }
+  }
+
+  station
+}
+
+// The paces are slow, so that small herds still fill the day.
+pub const head_per_hour = 20
+
+pub fn Station.job_file(self) -> Text {
+  var lines: List<Text> = ["margin {@margin}%"]
+  for work in ["gate", "ramp", "walk"] { lines.push("pace {work} {head_per_hour}") }
+  for name in junctions { lines.push("junction {name}") }
+  for pen in @pens {
+    kind = if pen.is_paddock { "paddock" } else { "pen" }
+    lines.push("{kind} {pen.name} {pen.capacity} {if pen.has_water { "water" } else { "" }}")
+  }
+
+  for (a, b) in @lanes { lines.push("lane {a} {b}") }
+  for muster, pens in @musters {
+    lines.push("muster {pens.join(" ")}")
+    for group in @groups.filter(group => group.muster == muster) {
+      var line = "group {group.name} {group.estimate}"
+      if group.mothers is some(mothers) { line.add(" mothers {mothers}") }
+      if group.is_weaned { line.add(" wean") }
+      if group.paddock is some(paddock) { line.add(" to {paddock}") }
+      lines.push(line)
+    }
+  }
+
+  for truck in @trucks {
+    lines.push("truck day {truck.day} {truck.hour.zero_pad(2)}:00 takes {truck.room} {truck.group}")
+  }
+
+  lines.join("\n")
+}
