@@ -119,8 +119,11 @@ pub data Breadth { splits: Size, pennings: Size, layouts: Size }
 // A mob on its way into the gate. `is_blocked` has its feeds as well as the other cattle.
 data Intake { mob: MobId, head: Size, feeds: List<Route>, is_blocked: List<Bool>, free_room: Int }
 
-fn State.intake(self, job: Job, mob: MobId) -> Intake? {
+fn State.intake(self, job: Job, catalog: Catalog, mob: MobId) -> Intake? {
   head = @head_of(mob)
+
+  // A pass takes a whole mob, so it's too late once some are in their paddock.
+  if catalog.mobs[mob].paddock is not none and head < catalog.mobs[mob].most { return none }
   if @now + minutes_for(head, job.pace.gate) > @dusk(job) { return none }
   var is_blocked = @occupied()
   feeds = try routing.routes_out(job.yards, @pens_of(mob), gate, is_blocked)
@@ -192,7 +195,7 @@ pub fn State.passes(
   mob: MobId,
   breadth: Breadth,
 ) -> List<State> {
-  intake = @intake(job, mob) else return []
+  intake = @intake(job, catalog, mob) else return []
   if intake.free_room < intake.head { return [] }
   splits = catalog.splits_of(mob)
   var found = List<State>(), has_pens: List<Bool?> = List.filled(splits.all.size, none)

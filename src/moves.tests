@@ -1,3 +1,4 @@
+import ./job_file
 import ./samples { small_job, sorting_pass }
 import ./stage { Stage }
 
@@ -51,4 +52,21 @@ test "any moves can be carried out, and leave the cattle where the planner think
       }
     }
   }
+}
+
+test "a mob that's partly in its paddock doesn't go through the gate" {
+  job = job_file.parse("""
+    pen A 10
+    pen B 10
+    paddock P 20 water
+    lane gate A B P left
+    muster A B
+    group cows 20 to P
+    """)
+  var catalog = Catalog(job)
+  start = State.at_muster(job, catalog)
+  expect not start.passes(job, edit catalog, 0, wide).is_empty()
+  [half_out] =
+    start.walks(job, catalog, job.musters[0].pens[1], wide) else panic("B leads only to P")
+  expect half_out.passes(job, edit catalog, 0, wide).is_empty()
 }

@@ -33,6 +33,12 @@ type Report { job: read Job, text: Text = "", passes: Int = 0, walks: Int = 0, g
 
 fn Report.add_line(edit self, line: Str) { @text.add("{line}\n") }
 
+// A paddock may have other groups too, so its own count would mislead.
+fn share_text(job: Job, now: Outcomes, at: PlaceId) -> Text {
+  place = job.yards.places[at]
+  "{if place.kind is :paddock { "some" } else { now.head_in(at).text() }} in {place.name}"
+}
+
 // A row of a night's table: the group, its head and its pens.
 fn whereabouts(job: Job, now: Outcomes, group: GroupId) -> List<Text> {
   name = job.groups[group].name
@@ -41,7 +47,7 @@ fn whereabouts(job: Job, now: Outcomes, group: GroupId) -> List<Text> {
   pens = if places is [only] {
     job.yards.places[only].name
   } else {
-    places.map(pen => "{now.head_in(pen).text()} in {job.yards.places[pen].name}").join(", ")
+    places.map(place => share_text(job, now, place)).join(", ")
   }
 
   is_mixed = now.most.groups[places[0]].any(other => not job.go_together(group, other))
