@@ -29,8 +29,8 @@ fn read_input(file: cli.File?) -> Text {
 }
 
 // The search doesn't try everything, so this doesn't say that there's no plan.
-fn search_failure(job: Job) -> Failure {
-  remedies = obstacles.remedies(job, search.usual_budget / 20)
+fn search_failure(job: Job, budget: Int) -> Failure {
+  remedies = obstacles.remedies(job, budget / 20)
   :no_plan(
     if remedies.is_empty() {
       "found no plan. Try more pens or lanes, or a higher --effort"
@@ -40,18 +40,18 @@ fn search_failure(job: Job) -> Failure {
   )
 }
 
-fn plan_text(input: Str, effort: Effort) -> Text {
+fn plan_text(input: Str, budget: Int) -> Text {
   job = job_file.parse(input) catch e { fail Failure.bad_input("line {e.line}: {e.message}") }
   if job.groups.is_empty() { fail Failure.bad_input("the job has no groups of cattle") }
   obstacles.check(job) catch e { fail Failure.no_plan("there's no plan: {e.message}") }
-  steps = search.find_plan(job, effort * search.usual_budget) else fail search_failure(job)
+  steps = search.find_plan(job, budget) else fail search_failure(job, budget)
   report.write(job, steps) catch breach { panic("the planner broke a rule: {breach.message}") }
 }
 
 fn run(options: Options) {
   claim before io.with_stdout(_) { report.write returned _ }
 
-  output = plan_text(read_input(options.file), options.effort)
+  output = plan_text(read_input(options.file), options.effort * search.usual_budget)
   io.with_stdout(print => print(output)) catch e {
     fail Failure.write_failed("the output is incomplete: {e.text()}")
   }

@@ -1,4 +1,5 @@
 // These tests run the real main on a simulated machine.
+import tasks
 import server/scenarios { CommandResult, run_command, start_command }
 
 const small_job: [u8] = embed "../examples/small.txt"
@@ -52,4 +53,38 @@ test "a job without a plan ends with 1, and says why or what would help" with sc
     expect run_command("", input: herd + lanes + "lane right A")
       == refusal(1, "found no plan. Try more pens or lanes, or a higher --effort")
   })
+}
+
+// Changes one byte of a job, or cuts it off there.
+test "a damaged job gets a plan or a message, and no panic" (position: u16, new_byte: u8?) {
+  var input = copy small_job
+  index = Int(position) % input.size
+  if new_byte is some(byte) { input[index] = byte } else { input.truncate(index) }
+  _ = tasks.isolated(limits: tasks.Limits { cpu: :total(10s), memory: 1 << 28 }, () => {
+    plan_text(input.utf8_lossy(), 1000) catch _ { "refused" }
+  })
+}
+
+test "the largest numbers that a job can have" {
+  plan = plan_text(
+    """
+      pen Yard 1000000 water
+      pen A 1000000 water
+      pen B 1000000 water
+      lane gate Yard
+      lane left A ramp
+      lane right B
+      margin 100%
+      pace gate 1000000
+      pace ramp 1000000
+      pace walk 1
+      muster Yard
+      group a 499999
+      group b 1
+      truck day 1000000 17:00 takes 1000000 a
+      """,
+    1000,
+  )
+  expect plan.contains("\nNights 1 to 999999\n")
+  expect plan.contains("17:00-18:00  Load the 17:00 truck with a: 499,999 (up to 999,998)\n")
 }

@@ -1,6 +1,7 @@
 import ./job { clock_text }
 import ./job_file
 import ./replay { replay }
+import ./splits
 
 // Plans a job and checks the plan. Returns a line for each step, such as "1 06:00 pass a | b".
 fn planned(text: Str) -> List<Text>? {
@@ -89,4 +90,33 @@ test "a group that no pen holds is spread over two, unless it has young calves" 
     """
   expect planned(yards + "group cows 200") == ["1 06:00 pass bulls | cows"]
   expect planned(yards + "group cows 120\ngroup calves 80 mothers cows") is none
+}
+
+type Head = Size where 1 <= it <= 100
+type Counts = List<Head> where 2 <= it.size <= 7
+
+// Every pen holds the whole herd, and has its own lanes to the gate and from each exit.
+fn open_yards(pens: Int, counts: Counts) -> Job {
+  var text = "pace gate 5000\n"
+  for pen in 0..pens {
+    text.add("pen P{pen} 700 water\nlane gate P{pen} left\nlane middle P{pen} right\n")
+  }
+
+  text.add("muster P0\n")
+  for group, count in counts { text.add("group g{group} {count}\n") }
+  job_file.parse(text)
+}
+
+// The last pass needs a pen for each group, and one more to draw from.
+test "one spare pen is needed, and is enough for the least handling" (counts: Counts) {
+  expect find_plan(open_yards(counts.size, counts), 100) is none
+  job = open_yards(counts.size + 1, counts)
+  steps = find_plan(job, 1000) else panic("there's a plan")
+  _ = replay(job, steps, job.estimates())
+  handling = steps.sum(step => {
+    :pass(pass) = step.work else panic("nothing needs walking")
+    pass.groups().sum(group => counts[group])
+  })
+
+  expect handling == splits.least_handling(job.estimates())
 }
