@@ -8,6 +8,9 @@
   don't reach the gate together, and could end up on either side of a fence.
 - Does walking cattle between pens count as handling? Here only going through the gate does. Walks
   are kept short as a lesser aim.
+- How is a muster shared between its pens? Here each is taken to be full before the next has any.
+  The plan's first table shows that, so a crew whose pens differ can see it, and list them as
+  separate musters.
 
 ## Rules that must always hold
 1. No animal is lost or counted twice: those in pens and on trucks add up to the muster.
@@ -18,3 +21,19 @@
 5. Young calves stay with their mothers, unless they're marked for weaning.
 6. A finished plan leaves every group sorted, and each truck takes only its own group, after it has
    arrived.
+
+## Other rules
+- There's one crew, which does one thing at a time. A pass, a walk or a load ends on the day that it
+  starts, and is timed for the top of the margin.
+- A pass takes a whole mob, from all of its pens, and none of those pens is refilled during it.
+- Different mobs are never put in one pen, even to share water, and nor are two musters. Groups that
+  are bound for the same paddock do share it, and needn't be sorted from each other.
+- A mob that no one pen holds is spread over several, each filled before the next.
+- Young calves have to be mustered with their mothers in one pen, and a truck for those mothers has
+  to have room for all of them and their calves.
+- A group's trucks are loaded in order of arrival. One that the earlier trucks leave nothing for is
+  reported as not needed.
+- If a group's trucks don't cover the top of its margin, it keeps a pen with water for those that
+  may be left over.
+- A group with no truck or paddock ends in pens of its own.
+- The same job and `--effort` always give the same plan.

@@ -40,7 +40,7 @@ fn search_failure(job: Job, budget: Int) -> Failure {
   )
 }
 
-fn plan_text(input: Str, budget: Int) -> Text {
+fn plan_text(input: Str, budget: Int) -> Text uses nothing {
   job = job_file.parse(input) catch e { fail Failure.bad_input("line {e.line}: {e.message}") }
   if job.groups.is_empty() { fail Failure.bad_input("the job has no groups of cattle") }
   obstacles.check(job) catch e { fail Failure.no_plan("there's no plan: {e.message}") }
