@@ -1,6 +1,6 @@
 // Reads a job file. README.md describes its lines.
 import time
-import ./job { Group, GroupId, Job, Muster, Truck, time_at }
+import ./job { Group, GroupId, Job, Muster, Truck, day_of, time_at }
 import ./yards { Kind, Place, PlaceId }
 
 // Far more than any station needs, and small enough that no total can overflow.
@@ -30,6 +30,12 @@ fn Keyword.misused(self) -> BadLine { bad("expected: {@usage}") }
 fn read_number(word: Str, what: Str) -> Size {
   if word.to_int() is some(number) and 1 <= number <= max_number { return number }
   fail bad("{what} has to be a whole number from 1 to {max_number}, not '{word}'")
+}
+
+// Whether a file could give this job's capacities and days.
+pub fn has_numbers_in_range(job: Job) -> Bool {
+  job.yards.places.all(place => place.capacity <= max_number)
+    and job.trucks.all(truck => day_of(truck.arrives) <= max_number)
 }
 
 // Returns the minutes since midnight.

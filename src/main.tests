@@ -1,6 +1,7 @@
 // These tests run the real main on a simulated machine.
 import tasks
 import server/scenarios { CommandResult, run_command, start_command }
+import ./stations { Station, made_up }
 
 const small_job: [u8] = embed "../examples/small.txt"
 const small_plan: [u8] = embed "../examples/small.plan.txt"
@@ -53,6 +54,68 @@ test "a job without a plan ends with 1, and says why or what would help" with sc
     expect run_command("", input: herd + lanes + "lane right A")
       == refusal(1, "found no plan. Try more pens or lanes, or a higher --effort")
   })
+}
+
+test "larger pens aren't advised if they'd leave one of a muster's pens empty" with scenarios {
+  with_tool(() => {
+    job = """
+      pen A 100 water
+      pen B 100 water
+      pen C 40 water
+      pen D 40 water
+      lane A gate B
+      lane left C
+      lane middle D
+      muster A B
+      group a 70
+      group b 70
+      """
+    expect run_command("", input: job)
+      == refusal(1, "found no plan. Try more pens or lanes, or a higher --effort")
+  })
+}
+
+// Changes a station as the crew would on reading the advice.
+fn as_advised(take station: Station, advice: Str) -> Text {
+  match advice {
+    "a margin of 0%" => station.margin = 0
+    "water in every pen" => for edit pen in station.pens { pen.has_water = true }
+    "longer hours" => return station.job_file() + "\nhours 00:00 23:59"
+    "every truck a day later" => for edit truck in station.trucks { truck.day += 1 }
+    "pens twice the size" => for edit pen in station.pens {
+      if not pen.is_paddock { pen.capacity *= 2 }
+    }
+    else => panic("unknown advice")
+  }
+
+  station.job_file()
+}
+
+// Returns how many pieces of advice there were.
+fn follow_advice(station: Station) -> Int {
+  message = plan_text(station.job_file(), 200) catch failure {
+    :no_plan(reason) = failure else panic("the job file is well formed")
+    reason
+  }
+
+  list = message.strip_prefix("found no plan, but there is one with ") else return 0
+  pieces = list.split_text(", or with ").list()
+  for advice in pieces { expect plan_text(as_advised(station, advice), 200) succeeds }
+  pieces.size
+}
+
+test "a crew that takes any piece of advice gets a plan" {
+  var pieces = 0
+  for seed in 0..150 {
+    var station = made_up(seed)
+    for edit pen in station.pens {
+      if pen.name.starts_with("P") { pen.capacity /= 3 }
+    }
+
+    pieces += follow_advice(station)
+  }
+
+  expect pieces >= 20
 }
 
 // Changes one byte of a job, or cuts it off there.

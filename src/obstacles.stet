@@ -1,6 +1,8 @@
 // Tells the crew why a job has no plan, and what might give it one.
 import ./job { Job, Muster, TruckId, clock_text, day_of, minutes_for, time_at }
+import ./job_file
 import ./mobs { Catalog, Lot }
+import ./report
 import ./routing
 import ./search
 import ./yards { PlaceId, exits, gate, ramp }
@@ -131,18 +133,36 @@ fn Remedy.apply(self, take job: Job) -> Job {
     }
     :longer_days => (job.day_starts, job.day_ends) = (0, 23 * 60 + 59)
     :later_trucks => for edit truck in job.trucks { truck.arrives += time_at(2, 0) }
-    :larger_pens => for edit place in job.yards.places { place.capacity *= 2 }
+    :larger_pens => for edit place in job.yards.places {
+      if place.kind is :pen { place.capacity *= 2 }
+    }
   }
 
   job
 }
 
-// The changes to a job, each by itself, with which a search finds a plan.
-pub fn remedies(job: Job, budget: Int) -> List<Text> {
-  helpful = Remedy.all.filter(remedy => {
-    eased = remedy.apply(copy job)
-    eased != job and search.find_plan(eased, budget) is not none
-  })
+// Whether the crew would be given a plan, if they wrote this job in a file.
+fn gets_plan(job: Job, budget: Int) -> Bool {
+  if not job_file.has_numbers_in_range(job) { return false }
+  check(job) catch _ { return false }
+  steps = search.find_plan(job, budget) else return false
+  _ = report.write(job, steps) catch breach { panic("the planner broke a rule: {breach.message}") }
+  true
+}
 
-  helpful.map(remedy => "{remedy.advice}")
+// Advice is only given once the changed job has been through all that a real one goes through.
+fn Remedy.helps(self, job: Job, budget: Int) -> Bool {
+  claim if result {
+    any report.write(eased, _) returned _ {
+      eased == @apply(job) and job_file.has_numbers_in_range(eased) and check(eased) returned _
+    }
+  }
+
+  eased = @apply(copy job)
+  eased != job and gets_plan(eased, budget)
+}
+
+// The changes to a job, each by itself, that give it a plan.
+pub fn remedies(job: Job, budget: Int) -> List<Text> {
+  Remedy.all.filter(remedy => remedy.helps(job, budget)).map(remedy => "{remedy.advice}")
 }

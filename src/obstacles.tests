@@ -70,3 +70,18 @@ test "remedies are the changes that lead to a plan" {
     1000,
   ) == ["water in every pen"]
 }
+
+test "a remedy isn't given if the changed job would be refused" {
+  // Without the margin, or in larger pens, this muster would leave A empty.
+  spread = "pen C 60 water\nlane middle C\nlane gate A\nmuster Yard A\ngroup a 90\ngroup b 9\n"
+  expect remedies(job_of(spread + "margin 30%"), 1000) == []
+
+  // A file can't have a pen of over a million, or a later day than that.
+  cramped = "muster Yard\ngroup a 60\ngroup b 9\n"
+  expect remedies(job_of(cramped + "pen Far 500000"), 1000) == ["pens twice the size"]
+  expect remedies(job_of(cramped + "pen Far 500001"), 1000) == []
+  hurried = two_groups + "hours 06:00 06:20\ntruck day 1 06:00 takes 50 a\n"
+  expect remedies(job_of(hurried + "truck day 999999 06:00 takes 50 a"), 1000)
+    == ["longer hours", "every truck a day later"]
+  expect remedies(job_of(hurried + "truck day 1000000 06:00 takes 50 a"), 1000) == ["longer hours"]
+}
