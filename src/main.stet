@@ -48,8 +48,21 @@ fn plan_text(input: Str, budget: Int) -> Text uses nothing {
   report.write(job, steps) catch breach { panic("the planner broke a rule: {breach.message}") }
 }
 
+// Only `run` prints a plan. The other two print the help.
+claim never uses Stdout except [run, cli.read, cli.report]
+
 fn run(options: Options) {
+  // All that's printed is the report on a plan for the job that was read.
+  claim if succeeds {
+    any report.write(job, _) returned text {
+      io.printed() == text.bytes and any read_input(file) returned input {
+        file == options.file and job_file.parse(input) returned job
+      }
+    }
+  }
+
   claim before io.with_stdout(_) { report.write returned _ }
+  claim if fails Failure.no_plan(_) | Failure.bad_input(_) { io.with_stdout never called }
 
   output = plan_text(read_input(options.file), options.effort * search.usual_budget)
   io.with_stdout(print => print(output)) catch e {
