@@ -9,6 +9,9 @@ pub type Time = Int
 
 const minutes_per_day = 24 * 60
 
+// Minutes since midnight.
+pub type TimeOfDay = Int where 0 <= it < minutes_per_day
+
 pub fn time_at(day: Int, minute: Int) -> Time { (day - 1) * minutes_per_day + minute }
 pub fn day_of(time: Time) -> Int { time / minutes_per_day + 1 }
 
@@ -40,8 +43,8 @@ pub data Job {
   musters: List<Muster> = [],
   trucks: List<Truck> = [],  // in order of arrival
   margin_percent: Size = 0,
-  day_starts: Int = 6 * 60,  // minutes since midnight
-  day_ends: Int = 18 * 60,
+  day_starts: TimeOfDay = 6 * 60,
+  day_ends: TimeOfDay = 18 * 60,
   pace: Pace = Pace {},
 }
 

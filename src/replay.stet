@@ -1,6 +1,7 @@
 // Follows a whole plan from the muster to the last night, and checks every rule on the way.
 import ./job { Job, day_of, time_at }
 import ./plan { Step }
+import ./rules { is_done_by_night, keeps_hours }
 import ./stage { Breach, Stage }
 import ./yards { ramp }
 
@@ -9,6 +10,18 @@ pub fn is_night_after(steps: [Step], done: Size) -> Bool {
   if done >= steps.size { return true }
   today = if done == 0 { 1 } else { day_of(steps[done - 1].ends) }
   day_of(steps[done].starts) > today
+}
+
+// Every night falls between two steps, at a point that `is_night_after` picks out.
+proof fn no_night_is_missed(job: Job, steps: [Step], night: Int) {
+  require keeps_hours(job, steps), night >= 1
+  claim any done in 0..=steps.size {
+    is_done_by_night(steps, done, night) and is_night_after(steps, done)
+  }
+
+  done = steps.find_where(step => step.starts >= rules.midnight(night)) else steps.size
+  prove is_done_by_night(steps, done, night)
+  prove is_night_after(steps, done)
 }
 
 // Each of these rules is stated once for the claims, and once more below as the code that tests it.
@@ -51,11 +64,19 @@ fn check_calves(job: Job, stage: Stage) {
 }
 
 fn check_hours(job: Job, steps: [Step]) {
+  claim if succeeds { keeps_hours(job, steps) }
+
   var free_from = 0
-  for step in steps {
+  for at, step in steps {
+    invariant free_from >= 0 and keeps_hours(job, steps[..at])
+    invariant every earlier in steps[..at] { earlier.ends <= free_from }
+
     day = day_of(step.starts)
     earliest = max(free_from, time_at(day, job.day_starts))
-    if step.starts < earliest or step.ends > time_at(day, job.day_ends) { fail Breach.bad_timing }
+    if not earliest <= step.starts <= step.ends <= time_at(day, job.day_ends) {
+      fail Breach.bad_timing
+    }
+
     free_from = step.ends
   }
 }
@@ -82,11 +103,22 @@ fn check_finished(job: Job, stage: Stage) {
 pub fn replay(job: Job, steps: [Step], counts: [Size]) -> List<Stage> {
   claim if succeeds { result.size == steps.size + 1 }
   claim if succeeds {
-    every done, stage in result {
+    every stage in result {
       stage.stock.heads.sum() == counts.sum()
         and stage.stock.yards.places == job.yards.places
         and calves_are_with_mothers(job, stage)
-        and if is_night_after(steps, done) { all_can_drink(job, stage) }
+    }
+  }
+
+  // Every night falls between two steps, and finds all the cattle with water.
+  claim if succeeds { keeps_hours(job, steps) }
+  claim if succeeds {
+    every night: Int {
+      if night >= 1 {
+        any done, stage in result {
+          is_done_by_night(steps, done, night) and all_can_drink(job, stage)
+        }
+      }
     }
   }
 
@@ -104,5 +136,15 @@ pub fn replay(job: Job, steps: [Step], counts: [Size]) -> List<Stage> {
 
   check_trucks(job, steps)
   check_finished(job, stage)
+  prove every night: Int {
+    if night >= 1 {
+      any done, reached in stages {
+        is_done_by_night(steps, done, night) and all_can_drink(job, reached)
+      }
+    }
+  } by {
+    no_night_is_missed(job, steps, night)
+  }
+
   stages
 }
