@@ -1,7 +1,7 @@
 // Follows a whole plan from the muster to the last night, and checks every rule on the way.
 import ./job { Job, day_of, time_at }
 import ./plan { Step }
-import ./rules { is_done_by_night, keeps_hours }
+import ./rules { is_done_by_night, keeps_hours, passes_are_orderly }
 import ./stage { Breach, Stage }
 import ./yards { ramp }
 
@@ -109,6 +109,8 @@ pub fn replay(job: Job, steps: [Step], counts: [Size]) -> List<Stage> {
         and calves_are_with_mothers(job, stage)
     }
   }
+
+  claim if succeeds { passes_are_orderly(steps) }
 
   // Every night falls between two steps, and finds all the cattle with water.
   claim if succeeds { keeps_hours(job, steps) }

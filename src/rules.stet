@@ -2,7 +2,8 @@
 // SPEC.md and NOTES.md, and call none of the code that checks a plan, so that one slip can't change
 // both.
 import ./job { Job }
-import ./plan { Step }
+import ./plan { Pass, Step }
+import ./yards { PlaceId, Route }
 
 // The midnight that ends a day. The first day is day 1.
 pub spec fn midnight(day: Int) -> Int { day * 24 * 60 }
@@ -20,5 +21,38 @@ pub spec fn keeps_hours(job: Job, steps: [Step]) -> Bool {
     dawn = midnight(step.starts / (24 * 60))
     0 <= dawn + job.day_starts <= step.starts <= step.ends <= dawn + job.day_ends
       and every earlier in steps[..at] { earlier.ends <= step.starts }
+  }
+}
+
+spec fn goes_through(routes: [Route], place: PlaceId) -> Bool {
+  any route in routes { route.has(place) }
+}
+
+// No place is used by two of a pass's streams, which are the one into the gate and each way out.
+pub spec fn streams_never_meet(pass: Pass) -> Bool {
+  every at, way in pass.ways {
+    every route in way.routes {
+      every place in route {
+        not goes_through(pass.feeds, place)
+          and every earlier in pass.ways[..at] { not goes_through(earlier.routes, place) }
+      }
+    }
+  }
+}
+
+// The person at the gate is never told to send a group two ways.
+pub spec fn has_one_way_for_each_group(pass: Pass) -> Bool {
+  every at, way in pass.ways {
+    every earlier in pass.ways[..at] {
+      every group in way.groups { not earlier.groups.has(group) }
+    }
+  }
+}
+
+pub spec fn passes_are_orderly(steps: [Step]) -> Bool {
+  every step in steps {
+    if step.work is :pass(pass) {
+      streams_never_meet(pass) and has_one_way_for_each_group(pass)
+    }
   }
 }

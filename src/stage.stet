@@ -2,6 +2,7 @@
 // shares no code with the planner, whose mistakes it's there to catch.
 import ./job { GroupId, Job, minutes_for }
 import ./plan { Load, Pass, Walk, Work }
+import ./rules { has_one_way_for_each_group, streams_never_meet }
 import ./stock { Stock }
 import ./yards { PlaceId, Route, exits, gate, ramp }
 
@@ -107,20 +108,25 @@ fn Stage.let_in(edit self, job: Job, source: PlaceId, routes: [Route], groups: [
   head
 }
 
-// Cattle use all of a pass's routes at once, so those of different streams mustn't touch.
-fn streams_are_apart(pass: Pass) -> Bool {
-  var used = Set.of(pass.feeds.flat_map(route => route))
-  for way in pass.ways {
-    stream = Set.of(way.routes.flat_map(route => route))
-    if used.has_any(stream) { return false }
-    used.add_all(stream)
-  }
+fn share_a_place(some_routes: [Route], others: [Route]) -> Bool {
+  some_routes.any(route => route.any(place => others.any(other => other.has(place))))
+}
 
-  true
+// Cattle use all of a pass's routes at once, so those of different streams mustn't touch.
+fn check_ways(pass: Pass) {
+  claim succeeds == (streams_never_meet(pass) and has_one_way_for_each_group(pass))
+
+  for at, way in pass.ways {
+    if share_a_place(way.routes, pass.feeds) { fail Breach.streams_meet }
+    for earlier in pass.ways[..at] {
+      if share_a_place(way.routes, earlier.routes) { fail Breach.streams_meet }
+      if way.groups.any(group => earlier.groups.has(group)) { fail Breach.wrong_cattle }
+    }
+  }
 }
 
 fn Stage.run_pass(edit self, job: Job, pass: Pass) -> Size {
-  if not streams_are_apart(pass) { fail Breach.streams_meet }
+  check_ways(pass)
   groups = pass.groups()
   head = @head_of(groups)
   var fed = 0
@@ -173,6 +179,9 @@ fn Stage.run_load(edit self, job: Job, load: Load) -> Size {
 pub fn Stage.run(edit self, job: Job, work: Work) -> Int {
   claim @stock.mustered == old @stock.mustered
   claim @stock.yards.places == old @stock.yards.places
+  claim if succeeds and work is :pass(pass) {
+    streams_never_meet(pass) and has_one_way_for_each_group(pass)
+  }
 
   match work {
     :pass(pass) => minutes_for(@run_pass(job, pass), job.pace.gate)

@@ -45,6 +45,12 @@ test "passes that can't be done" {
   expect first_pass("right J River", "middle B C, middle B", "left A") fails Breach.mobs_mixed
 }
 
+test "two streams can't share a junction, though neither stops there" {
+  crossing =
+    pass("Yard gate", [("steers bulls", "left A J B C, left A"), ("cows calves", "right J River")])
+  expect heads_after([crossing]) fails Breach.streams_meet
+}
+
 test "a pass takes a whole mob, and gives each group one way" {
   expect heads_after([pass("Yard gate", [("cows calves", "left A")])]) fails Breach.wrong_cattle
   expect heads_after([
