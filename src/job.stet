@@ -48,6 +48,15 @@ pub data Job {
   pace: Pace = Pace {},
 }
 
+// Whether no pen is listed twice, in one muster or in two.
+pub fn Job.has_separate_musters(self) -> Bool {
+  every done, muster in @musters {
+    every at, pen in muster.pens {
+      not muster.pens[..at].has(pen) and @musters[..done].all(earlier => not earlier.pens.has(pen))
+    }
+  }
+}
+
 // The most head that a group may turn out to have. A plan needs room and time for this many.
 pub fn Job.most(self, group: GroupId) -> Size {
   (@groups[group].estimate * (100 + @margin_percent)).ceil_div(100)

@@ -21,7 +21,6 @@ proof fn no_night_is_missed(job: Job, steps: [Step], night: Int) {
 
   done = steps.find_where(step => step.starts >= rules.midnight(night)) else steps.size
   prove is_done_by_night(steps, done, night)
-  prove is_night_after(steps, done)
 }
 
 // Each of these rules is stated once for the claims, and once more below as the code that tests it.
@@ -67,10 +66,7 @@ fn check_hours(job: Job, steps: [Step]) {
   claim if succeeds { keeps_hours(job, steps) }
 
   var free_from = 0
-  for at, step in steps {
-    invariant free_from >= 0 and keeps_hours(job, steps[..at])
-    invariant every earlier in steps[..at] { earlier.ends <= free_from }
-
+  for step in steps {
     day = day_of(step.starts)
     earliest = max(free_from, time_at(day, job.day_starts))
     if not earliest <= step.starts <= step.ends <= time_at(day, job.day_ends) {

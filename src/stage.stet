@@ -1,10 +1,13 @@
 // Carries out a plan's work on paper, and refuses any that the crew couldn't or mustn't do. It
 // shares no code with the planner, whose mistakes it's there to catch.
-import ./job { GroupId, Job, minutes_for }
+part proofs/stage
+
+import ./herd { Herd, capacity, overflow }
+import ./job { GroupId, Job, Muster, minutes_for }
 import ./plan { Load, Pass, Walk, Work }
 import ./rules { has_one_way_for_each_group, streams_never_meet }
 import ./stock { Stock }
-import ./yards { PlaceId, Route, exits, gate, ramp }
+import ./yards { PlaceId, Route, Yards, exits, gate, ramp }
 
 pub table Breach   | message: Str {
   blocked_route    | "a route has no lane, or goes through cattle"
@@ -32,22 +35,109 @@ pub data Stage {
   on_hand: List<Size>,
 }
 
-// `counts` has the number of head in each group.
-pub fn Stage.at_muster(job: Job, counts: [Size]) -> Stage {
-  claim if succeeds { result.stock.yards.places == job.yards.places }
-  claim if succeeds { result.stock.mustered == counts.sum() }
+// The head counts are this herd's, and each animal in a pen or paddock has its group listed there.
+spec fn Stage.locates(self, herd: Herd) -> Bool {
+  @stock.counts(herd) and @groups.size == @stock.heads.size and every animal in herd.animals {
+    animal.place <= ramp or @groups[animal.place].has(animal.group)
+  }
+}
 
-  var stock = Stock.empty(job.yards), groups = List.filled(job.yards.places.size, List<GroupId>())
-  for muster in job.musters {
-    var waiting = muster.groups.sum(group => counts[group])
-    for pen in muster.pens {
-      if waiting > 0 { groups[pen] = muster.groups }
-      waiting -= stock.bring_in(pen, waiting)
+// Each group's count is the number of its animals that aren't on a truck.
+spec fn Stage.tallies(self, herd: Herd) -> Bool {
+  (every animal in herd.animals { animal.group < @on_hand.size })
+    and every group, head in @on_hand {
+      herd.animals.count(animal => animal.group == group and animal.place != ramp) == head
+    }
+}
+
+// All that the stage records is true of this herd, and no animal is in the gate or its exits.
+pub spec fn Stage.describes(self, herd: Herd) -> Bool {
+  @locates(herd) and @tallies(herd) and every animal in herd.animals { animal.place >= ramp }
+}
+
+fn Stage.bring_in(edit self, yards: Yards, muster: Muster) {
+  proved require yards.has_fixtures() and @stock.yards.places == yards.places
+  proved require every at, pen in muster.pens {
+    not muster.pens[..at].has(pen) and (@stock.heads.get(pen) else 0) == 0
+  }
+
+  claim @stock.yards.places == yards.places
+    and @on_hand == old @on_hand
+    and @groups.size == old @groups.size
+  claim if succeeds {
+    every at in 0..muster.pens.size { @has_share(yards, muster, at) }
+  }
+
+  claim if succeeds {
+    every place in 0..@stock.heads.size {
+      muster.pens.has(place)
+        or (@stock.heads[place] == (old @stock.heads)[place]
+          and @groups.get(place) == (old @groups).get(place))
     }
   }
 
-  if stock.mustered != counts.sum() { fail Breach.overfull }
-  Stage { stock, groups, on_hand: copy counts }
+  var waiting = muster.groups.sum(group => @on_hand[group])
+  for done, pen in muster.pens {
+    invariant waiting == overflow(yards, muster, @on_hand, done)
+    invariant every at in 0..done { @has_share(yards, muster, at) }
+    invariant every place in 0..@stock.heads.size {
+      muster.pens[..done].has(place)
+        or (@stock.heads[place] == (old @stock.heads)[place]
+          and @groups.get(place) == (old @groups).get(place))
+    }
+
+    if yards.places[pen].kind is not :pen { fail Breach.wrong_route }
+    if waiting > 0 { @groups[pen] = muster.groups }
+    waiting -= @stock.bring_in(pen, waiting)
+  }
+}
+
+// `counts` has the number of head in each group.
+pub fn Stage.at_muster(job: Job, counts: [Size]) -> Stage {
+  require job.yards.has_fixtures(), job.has_separate_musters()
+  claim if succeeds { result.stock.yards.places == job.yards.places }
+  claim if succeeds { result.stock.mustered == counts.sum() }
+  claim if succeeds {
+    every herd: Herd {
+      if herd.is_mustered(job, counts) { result.describes(herd) }
+    }
+  }
+
+  var stage = Stage {
+    stock: Stock.empty(job.yards),
+    groups: List.filled(job.yards.places.size, List<GroupId>()),
+    on_hand: copy counts,
+  }
+
+  for done, muster in job.musters {
+    invariant stage.stock.yards.places == job.yards.places
+      and stage.on_hand == counts
+      and stage.groups.size == job.yards.places.size
+    invariant every earlier in job.musters[..done] {
+      every at in 0..earlier.pens.size { stage.has_share(job.yards, earlier, at) }
+    }
+
+    invariant every place, head in stage.stock.heads {
+      head == 0 or any earlier in job.musters[..done] { earlier.pens.has(place) }
+    }
+
+    stage.bring_in(job.yards, muster)
+  }
+
+  if stage.stock.mustered != counts.sum() { fail Breach.overfull }
+  prove every herd: Herd {
+    if herd.is_mustered(job, counts) { stage.describes(herd) }
+  } by {
+    prove every animal in herd.animals {
+      ramp < animal.place < stage.stock.heads.size and herd.head_at(animal.place) > 0
+    }
+
+    prove stage.stock.counts(herd)
+    prove stage.locates(herd)
+    prove stage.tallies(herd)
+  }
+
+  stage
 }
 
 pub fn Stage.head_of(self, groups: [GroupId]) -> Size { groups.sum(group => @on_hand[group]) }

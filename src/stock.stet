@@ -1,5 +1,6 @@
 // How many head are in each place. Cattle only ever move by `Stock.drive`, so the rules about head
 // counts, capacities and lanes are all stated here.
+import ./herd { Herd }
 import ./yards { PlaceId, Yards }
 
 // The gate and its exits count the cattle that are streaming through them during a pass, and the
@@ -17,8 +18,15 @@ pub type Stock {
 
 pub data RouteBlocked {}
 
+// Each place's count is the number of this herd's animals that are in it.
+pub spec fn Stock.counts(self, herd: Herd) -> Bool {
+  (every animal in herd.animals { animal.place < @heads.size })
+    and every place, head in @heads { herd.head_at(place) == head }
+}
+
 pub fn Stock.empty(yards: Yards) -> Stock {
   claim result.mustered == 0 and result.yards.places == yards.places
+  claim every head in result.heads { head == 0 }
 
   Stock { yards: Frozen.of(yards), heads: List.filled(yards.places.size, 0), mustered: 0 }
 }
@@ -32,6 +40,11 @@ fn Stock.admits(self, at: PlaceId, head: Size) -> Size {
 // Musters as many of `head` as fit into a pen, and returns how many that is.
 pub fn Stock.bring_in(edit self, pen: PlaceId, head: Size) -> Size {
   claim result <= head and @mustered == old @mustered + result
+  claim @heads == (old @heads).with_item_at(pen, (old @heads)[pen] + result)
+  claim if @yards.places[pen].kind is :pen {
+    result == min(head, @yards.places[pen].capacity - (old @heads)[pen])
+  }
+
   claim @yards.places == old @yards.places
 
   admitted = @admits(pen, head)

@@ -34,6 +34,11 @@ pub fn Yards.new() -> Yards {
   yards
 }
 
+// Whether the fixtures are where `Yards.new` puts them, and nowhere else.
+pub fn Yards.has_fixtures(self) -> Bool {
+  @places.size > ramp and every at, place in @places { (place.kind is :fixture) == (at <= ramp) }
+}
+
 pub fn Yards.find(self, name: Str) -> PlaceId? { @places.find_where(place => place.name == name) }
 
 // Lanes run both ways.
