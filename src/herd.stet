@@ -1,11 +1,14 @@
 // The herd animal by animal, and what a crew does to it by following a plan. Only claims use this.
 // The replay keeps just head counts and lists of groups, and is proved to agree with it.
 import ./job { GroupId, Job, Muster }
-import ./yards { PlaceId, Yards }
+import ./plan { Walk }
+import ./yards { PlaceId, Route, Yards }
 
 // An animal that's on a truck is at the ramp.
 pub data Animal { group: GroupId, place: PlaceId }
 
+// Whenever only some of a pen's animals move, it's those that come first in this list. The claims
+// are about every herd at every step, so they cover any order that the cattle might come in.
 pub spec data Herd { animals: List<Animal> }
 
 pub spec fn Herd.head_at(self, place: PlaceId) -> Int {
@@ -40,4 +43,75 @@ pub spec fn Herd.is_mustered(self, job: Job, counts: [Size]) -> Bool {
         @head_at(pen) == min(overflow(job.yards, muster, counts, at), capacity(job.yards, pen))
       }
     }
+}
+
+// Each place on the route has a lane to the next, and those between its ends are junctions or pens
+// that no animal is in.
+pub spec fn Herd.is_clear(self, yards: Yards, route: [PlaceId]) -> Bool {
+  route.size >= 2
+    and (every place in route { place < yards.places.size })
+    and (every at in 1..route.size { yards.places[route[at - 1]].neighbors.has(route[at]) })
+    and every at in 1..route.size - 1 {
+      yards.places[route[at]].kind is :pen | :junction and @head_at(route[at]) == 0
+    }
+}
+
+// The first `limit` animals in one place go to another.
+pub spec fn Herd.moved(self, from: PlaceId, to: PlaceId, limit: Int) -> Herd {
+  decreases @animals.size
+
+  last = @animals.last() else return self
+  ahead = Herd { animals: @animals[..@animals.size - 1] }
+  goes = last.place == from and ahead.head_at(from) < limit
+  Herd {
+    animals: ahead.moved(from, to, limit).animals
+      + [if goes { Animal { ..last, place: to } } else { last }],
+  }
+}
+
+// The functions from here on return none if the crew can't do as it's told.
+pub spec fn Herd.driven(self, yards: Yards, route: [PlaceId], limit: Int) -> Herd? {
+  if @is_clear(yards, route) { @moved(route[0], route[route.size - 1], limit) } else { none }
+}
+
+// Each route is used until the pen at its end is full.
+pub spec fn Herd.filling(self, yards: Yards, routes: [Route]) -> Herd? {
+  route = routes.last() else return self
+  herd = try @filling(yards, routes[..routes.size - 1])
+  pen = try route.last()
+  herd.driven(yards, route, capacity(yards, pen) - herd.head_at(pen))
+}
+
+// The pens at the ends of the routes have to take every animal from `source`.
+pub spec fn Herd.penned(self, yards: Yards, source: PlaceId, routes: [Route]) -> Herd? {
+  herd = try @filling(yards, routes)
+  if herd.head_at(source) == 0 { herd } else { none }
+}
+
+pub spec fn Herd.after_walk(self, yards: Yards, walk: Walk) -> Herd? {
+  @penned(yards, try walk.routes.first()?.first(), walk.routes)
+}
+
+// These are the same animals as in `earlier`, and each is where it was or where it may move to.
+pub spec fn Herd.follows(self, earlier: Herd, may_move: fn(Animal, PlaceId) -> Bool) -> Bool {
+  @animals.size == earlier.animals.size and every at, animal in earlier.animals {
+    @animals[at].group == animal.group
+      and (@animals[at].place == animal.place or may_move(animal, @animals[at].place))
+  }
+}
+
+pub proof fn moving_keeps_count(herd: Herd, from: PlaceId, to: PlaceId, limit: Int) {
+  require from != to
+  decreases herd.animals.size
+  claim herd.moved(from, to, limit)
+    .follows(herd, (animal, place) => animal.place == from and place == to)
+  claim every place: PlaceId {
+    gone = max(min(limit, herd.head_at(from)), 0)
+    herd.moved(from, to, limit).head_at(place) - herd.head_at(place)
+      == if place == from { -gone } else if place == to { gone } else { 0 }
+  }
+
+  if herd.animals.size > 0 {
+    moving_keeps_count(Herd { animals: herd.animals[..herd.animals.size - 1] }, from, to, limit)
+  }
 }

@@ -2,7 +2,7 @@
 // shares no code with the planner, whose mistakes it's there to catch.
 part proofs/stage
 
-import ./herd { Herd, capacity, overflow }
+import ./herd { Herd, capacity, moving_keeps_count, overflow }
 import ./job { GroupId, Job, Muster, minutes_for }
 import ./plan { Load, Pass, Walk, Work }
 import ./rules { has_one_way_for_each_group, streams_never_meet }
@@ -56,7 +56,7 @@ pub spec fn Stage.describes(self, herd: Herd) -> Bool {
 }
 
 fn Stage.bring_in(edit self, yards: Yards, muster: Muster) {
-  proved require yards.has_fixtures() and @stock.yards.places == yards.places
+  proved require @stock.yards.places == yards.places
   proved require every at, pen in muster.pens {
     not muster.pens[..at].has(pen) and (@stock.heads.get(pen) else 0) == 0
   }
@@ -94,7 +94,7 @@ fn Stage.bring_in(edit self, yards: Yards, muster: Muster) {
 
 // `counts` has the number of head in each group.
 pub fn Stage.at_muster(job: Job, counts: [Size]) -> Stage {
-  require job.yards.has_fixtures(), job.has_separate_musters()
+  require job.has_separate_musters()
   claim if succeeds { result.stock.yards.places == job.yards.places }
   claim if succeeds { result.stock.mustered == counts.sum() }
   claim if succeeds {
@@ -164,38 +164,103 @@ fn Stage.let_out(
   moved = @drive(route, limit)
   (from, to) = ends_of(route)
   if to != fixture { fail Breach.wrong_route }
-  @note_departure(from, groups)
+  @check_holds(from, groups)
+  @note_departure(from)
   moved
 }
 
-fn Stage.note_departure(edit self, pen: PlaceId, groups: [GroupId]) {
-  if @stock.yards.places[pen].kind is not :pen { fail Breach.wrong_route }
+fn Stage.check_holds(self, pen: PlaceId, groups: [GroupId]) {
+  if @stock.yards.places.get(pen)?.kind is not some(:pen) { fail Breach.wrong_route }
   if not @groups[pen].is_empty() and @groups[pen] != groups { fail Breach.wrong_cattle }
+}
+
+fn Stage.note_departure(edit self, pen: PlaceId) {
   if @stock.heads[pen] == 0 { @groups[pen].clear() }
 }
 
-// Drives all the cattle at `source` along the routes, filling each one's pen in turn.
-fn Stage.let_in(edit self, job: Job, source: PlaceId, routes: [Route], groups: [GroupId]) -> Size {
-  head = @stock.heads[source]
-  for route in routes {
-    moved = @drive(route, head)
-    (from, to) = ends_of(route)
-    if from != source { fail Breach.wrong_route }
-    is_welcome = match job.yards.places[to].kind {
-      :pen => @groups[to].is_empty() or @groups[to] == groups
-      :paddock => groups.all(group => job.groups[group].paddock == to)
-      :junction | :fixture => fail Breach.wrong_route
-    }
+fn Stage.note_arrival(edit self, place: PlaceId, groups: [GroupId]) {
+  claim @groups.size == old @groups.size
+  claim every at, held in old @groups {
+    every group in held { @groups[at].has(group) }
+  }
 
-    if not is_welcome { fail Breach.mobs_mixed }
-    if moved > 0 {
-      for group in groups { @groups[to].push_unique(group) }
-      @groups[to].sort()
+  claim every group in groups { @groups[place].has(group) }
+
+  for group in groups { @groups[place].push_unique(group) }
+  @groups[place].sort()
+}
+
+// Drives cattle of these groups from `source`, until the pen at the end of the route is full.
+fn Stage.fill(edit self, job: Job, source: PlaceId, route: [PlaceId], groups: [GroupId]) {
+  proved require @stock.yards.places == job.yards.places
+  claim if succeeds {
+    every herd: Herd {
+      if (old self).locates(herd) and has_only(herd, source, groups) {
+        route.last() is some(pen)
+          and herd.driven(job.yards, route, capacity(job.yards, pen) - herd.head_at(pen))
+            is some(next)
+          and @locates(next)
+          and is_penned_from(source, herd, next)
+      }
     }
   }
 
+  moved = @drive(route, @stock.heads[source])
+  (from, to) = ends_of(route)
+  if from != source { fail Breach.wrong_route }
+  is_welcome = match job.yards.places[to].kind {
+    :pen => @groups[to].is_empty() or @groups[to] == groups
+    :paddock => groups.all(group => job.groups[group].paddock == to)
+    :junction | :fixture => fail Breach.wrong_route
+  }
+
+  if not is_welcome { fail Breach.mobs_mixed }
+  if moved > 0 { @note_arrival(to, groups) }
+  prove every herd: Herd {
+    if (old self).locates(herd) and has_only(herd, source, groups) {
+      herd.driven(job.yards, route, capacity(job.yards, to) - herd.head_at(to)) is some(next)
+        and @locates(next)
+        and is_penned_from(source, herd, next)
+    }
+  } by {
+    spec room = capacity(job.yards, to) - herd.head_at(to)
+    spec after = herd.moved(from, to, room)
+    moving_keeps_count(herd, from, to, room)
+    prove herd.is_clear(job.yards, route)
+    prove is_penned_from(source, herd, after)
+    prove @stock.counts(after)
+    prove @locates(after)
+  }
+}
+
+// Drives all the cattle at `source` along the routes, filling each one's pen in turn.
+fn Stage.let_in(edit self, job: Job, source: PlaceId, routes: [Route], groups: [GroupId]) {
+  proved require @stock.yards.places == job.yards.places
+  claim if succeeds {
+    every herd: Herd {
+      if (old self).locates(herd) and has_only(herd, source, groups) {
+        herd.penned(job.yards, source, routes) is some(next)
+          and @locates(next)
+          and is_penned_from(source, herd, next)
+      }
+    }
+  }
+
+  for done, route in routes {
+    invariant @stock.yards.places == job.yards.places
+    invariant every herd: Herd {
+      if (old self).locates(herd) and has_only(herd, source, groups) {
+        herd.filling(job.yards, routes[..done]) is some(next)
+          and @locates(next)
+          and is_penned_from(source, herd, next)
+          and has_only(next, source, groups)
+      }
+    }
+
+    @fill(job, source, route, groups)
+  }
+
   if @stock.heads[source] > 0 { fail Breach.overfull }
-  head
 }
 
 fn share_a_place(some_routes: [Route], others: [Route]) -> Bool {
@@ -216,6 +281,8 @@ fn check_ways(pass: Pass) {
 }
 
 fn Stage.run_pass(edit self, job: Job, pass: Pass) -> Size {
+  proved require @stock.yards.places == job.yards.places
+
   check_ways(pass)
   groups = pass.groups()
   head = @head_of(groups)
@@ -225,16 +292,29 @@ fn Stage.run_pass(edit self, job: Job, pass: Pass) -> Size {
   for way in pass.ways {
     if not exits.has(way.exit) { fail Breach.wrong_route }
     _ = @drive([gate, way.exit], @head_of(way.groups))
-    _ = @let_in(job, way.exit, way.routes, way.groups)
+    @let_in(job, way.exit, way.routes, way.groups)
   }
 
   head
 }
 
 fn Stage.run_walk(edit self, job: Job, walk: Walk) -> Size {
+  proved require @stock.yards.places == job.yards.places
+  claim if succeeds {
+    every herd: Herd {
+      if (old self).describes(herd) {
+        herd.after_walk(job.yards, walk) is some(next)
+          and @describes(next)
+          and stays_in_yards(herd, next)
+      }
+    }
+  }
+
   pen = walk.routes.first()?.first() else fail Breach.wrong_route
-  head = @let_in(job, pen, walk.routes, walk.groups)
-  @note_departure(pen, walk.groups)
+  @check_holds(pen, walk.groups)
+  head = @stock.heads[pen]
+  @let_in(job, pen, walk.routes, walk.groups)
+  @note_departure(pen)
   head
 }
 
@@ -267,6 +347,7 @@ fn Stage.run_load(edit self, job: Job, load: Load) -> Size {
 
 // Does the work, and returns how many minutes it needs.
 pub fn Stage.run(edit self, job: Job, work: Work) -> Int {
+  proved require @stock.yards.places == job.yards.places
   claim @stock.mustered == old @stock.mustered
   claim @stock.yards.places == old @stock.yards.places
   claim if succeeds and work is :pass(pass) {

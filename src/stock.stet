@@ -1,7 +1,7 @@
 // How many head are in each place. Cattle only ever move by `Stock.drive`, so the rules about head
 // counts, capacities and lanes are all stated here.
-import ./herd { Herd }
-import ./yards { PlaceId, Yards }
+import ./herd { Herd, moving_keeps_count }
+import ./yards { PlaceId, Yards, ramp }
 
 // The gate and its exits count the cattle that are streaming through them during a pass, and the
 // ramp counts all that have gone on trucks.
@@ -10,7 +10,7 @@ pub type Stock {
   pub readonly heads: List<Size>,
   pub readonly mustered: Int,
 }
-  claim @heads.size == @yards.places.size
+  claim @heads.size == @yards.places.size and @yards.has_fixtures()
   // No animal is lost or counted twice.
   claim @heads.sum() == @mustered
   // No pen or paddock holds more than its capacity.
@@ -25,6 +25,7 @@ pub spec fn Stock.counts(self, herd: Herd) -> Bool {
 }
 
 pub fn Stock.empty(yards: Yards) -> Stock {
+  require yards.has_fixtures()
   claim result.mustered == 0 and result.yards.places == yards.places
   claim every head in result.heads { head == 0 }
 
@@ -84,6 +85,12 @@ pub fn Stock.drive(edit self, route: [PlaceId], limit: Size) -> Size {
   claim succeeds == ((old self).is_clear_route(route) and route.first() != route.last())
   claim if fails { @heads == old @heads }
   claim @mustered == old @mustered and @yards.places == old @yards.places
+
+  claim if succeeds {
+    to = route[route.size - 1]
+    room = @yards.places[to].capacity - (old @heads)[to]
+    result == min(min(limit, (old @heads)[route[0]]), if to > ramp { room } else { limit })
+  }
 
   // Cattle leave one end and reach the other, and nobody else moves.
   claim if succeeds {

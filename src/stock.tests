@@ -1,5 +1,4 @@
 import ./job_file
-import ./yards { ramp }
 
 const a = 5
 const b = 6
