@@ -1,8 +1,8 @@
 // The herd animal by animal, and what a crew does to it by following a plan. Only claims use this.
 // The replay keeps just head counts and lists of groups, and is proved to agree with it.
 import ./job { GroupId, Job, Muster }
-import ./plan { Walk }
-import ./yards { PlaceId, Route, Yards }
+import ./plan { Pass, Walk, Way }
+import ./yards { PlaceId, Route, Yards, gate }
 
 // An animal that's on a truck is at the ramp.
 pub data Animal { group: GroupId, place: PlaceId }
@@ -90,6 +90,38 @@ pub spec fn Herd.penned(self, yards: Yards, source: PlaceId, routes: [Route]) ->
 
 pub spec fn Herd.after_walk(self, yards: Yards, walk: Walk) -> Herd? {
   @penned(yards, try walk.routes.first()?.first(), walk.routes)
+}
+
+// Each route takes every animal from the pen at its start.
+pub spec fn Herd.emptying(self, yards: Yards, routes: [Route]) -> Herd? {
+  route = routes.last() else return self
+  herd = try @emptying(yards, routes[..routes.size - 1])
+  herd.driven(yards, route, herd.head_at(try route.first()))
+}
+
+// The gate sends the animals of a way's groups to its exit.
+pub spec fn Herd.drafted(self, way: Way) -> Herd {
+  Herd {
+    animals: @animals.map(animal => if animal.place == gate and way.groups.has(animal.group) {
+      Animal { ..animal, place: way.exit }
+    } else {
+      animal
+    }),
+  }
+}
+
+pub spec fn Herd.sorting(self, yards: Yards, ways: [Way]) -> Herd? {
+  way = ways.last() else return self
+  herd = try @sorting(yards, ways[..ways.size - 1])
+  herd.drafted(way).penned(yards, way.exit, way.routes)
+}
+
+// This takes a pass's streams one after another, which comes to the same as long as they never
+// meet.
+pub spec fn Herd.after_pass(self, yards: Yards, pass: Pass) -> Herd? {
+  fed = try @emptying(yards, pass.feeds)
+  herd = try fed.sorting(yards, pass.ways)
+  if herd.head_at(gate) == 0 { herd } else { none }
 }
 
 // These are the same animals as in `earlier`, and each is where it was or where it may move to.

@@ -18,4 +18,10 @@ pub data Load { truck: TruckId, routes: List<Route> }
 pub type Work = pass(Pass) | walk(Walk) | load(Load)
 pub data Step { starts: Time, ends: Time, work: Work }
 
-pub fn Pass.groups(self) -> List<GroupId> { @ways.flat_map(way => way.groups).sorted() }
+pub fn Pass.groups(self) -> List<GroupId> {
+  claim every way in @ways {
+    every group in way.groups { result.has(group) }
+  }
+
+  @ways.flat_map(way => way.groups).sorted()
+}

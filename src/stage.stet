@@ -4,7 +4,7 @@ part proofs/stage
 
 import ./herd { Herd, capacity, moving_keeps_count, overflow }
 import ./job { GroupId, Job, Muster, minutes_for }
-import ./plan { Load, Pass, Walk, Work }
+import ./plan { Load, Pass, Walk, Way, Work }
 import ./rules { has_one_way_for_each_group, streams_never_meet }
 import ./stock { Stock }
 import ./yards { PlaceId, Route, Yards, exits, gate, ramp }
@@ -140,7 +140,26 @@ pub fn Stage.at_muster(job: Job, counts: [Size]) -> Stage {
   stage
 }
 
-pub fn Stage.head_of(self, groups: [GroupId]) -> Size { groups.sum(group => @on_hand[group]) }
+pub fn Stage.head_of(self, groups: [GroupId]) -> Size {
+  claim every herd: Herd {
+    if @tallies(herd) { result == in_yards(herd, groups) }
+  }
+
+  var total = 0
+  for group, head in @on_hand {
+    invariant every herd: Herd {
+      if @tallies(herd) {
+        total == herd.animals.count(
+          animal => animal.group < group and groups.has(animal.group) and animal.place != ramp
+        )
+      }
+    }
+
+    if groups.has(group) { total += head }
+  }
+
+  total
+}
 
 pub fn Stage.places_of(self, group: GroupId) -> List<PlaceId> {
   List.filled_by(@groups.size, at => PlaceId(at)).filter(place => @groups[place].has(group))
@@ -161,12 +180,77 @@ fn Stage.let_out(
   groups: [GroupId],
   limit: Size,
 ) -> Size {
+  proved require fixture <= ramp
+  claim if succeeds {
+    result <= limit and @stock.heads[fixture] == (old @stock.heads)[fixture] + result
+  }
+
+  claim if succeeds {
+    every herd: Herd {
+      if (old self).locates(herd) {
+        herd.driven(@stock.yards, route, limit) is some(next)
+          and @locates(next)
+          and is_let_out(groups, fixture, herd, next)
+      }
+    }
+  }
+
   moved = @drive(route, limit)
   (from, to) = ends_of(route)
   if to != fixture { fail Breach.wrong_route }
   @check_holds(from, groups)
   @note_departure(from)
+  prove every herd: Herd {
+    if (old self).locates(herd) {
+      herd.driven(@stock.yards, route, limit) is some(next)
+        and @locates(next)
+        and is_let_out(groups, fixture, herd, next)
+    }
+  } by {
+    spec after = herd.moved(from, to, limit)
+    moving_keeps_count(herd, from, to, limit)
+    prove has_only(herd, from, groups)
+    prove @stock.counts(after)
+    prove every animal in after.animals { after.head_at(animal.place) > 0 }
+    prove @locates(after)
+  }
+
   moved
+}
+
+// Empties the pen at the start of each route, and returns how many head that came to.
+fn Stage.empty_pens(edit self, routes: [Route], fixture: PlaceId, groups: [GroupId]) -> Int {
+  proved require fixture <= ramp
+  claim if succeeds {
+    @stock.heads[fixture] == (old @stock.heads)[fixture] + result
+  }
+
+  claim if succeeds {
+    every herd: Herd {
+      if (old self).locates(herd) {
+        herd.emptying(@stock.yards, routes) is some(next)
+          and @locates(next)
+          and is_let_out(groups, fixture, herd, next)
+      }
+    }
+  }
+
+  var head = 0
+  for done, route in routes {
+    invariant @stock.heads[fixture] == (old @stock.heads)[fixture] + head
+    invariant every herd: Herd {
+      if (old self).locates(herd) {
+        herd.emptying(@stock.yards, routes[..done]) is some(next)
+          and @locates(next)
+          and is_let_out(groups, fixture, herd, next)
+      }
+    }
+
+    pen = route.first() else fail Breach.blocked_route
+    head += @let_out(route, fixture, groups, @stock.heads.get(pen) else fail Breach.blocked_route)
+  }
+
+  head
 }
 
 fn Stage.check_holds(self, pen: PlaceId, groups: [GroupId]) {
@@ -280,21 +364,103 @@ fn check_ways(pass: Pass) {
   }
 }
 
+// Sends all of a way's groups from the gate to their pens.
+fn Stage.run_way(edit self, job: Job, way: Way) {
+  proved require @stock.yards.places == job.yards.places
+  claim if succeeds {
+    every herd: Herd {
+      if (old self).is_midway(herd) and are_at_gate(herd, way.groups) {
+        herd.drafted(way).penned(job.yards, way.exit, way.routes) is some(next)
+          and @is_midway(next)
+          and has_left_gate(way.groups, herd, next)
+      }
+    }
+  }
+
+  if not exits.has(way.exit) { fail Breach.wrong_route }
+  head = @head_of(way.groups)
+  _ = @drive([gate, way.exit], head)
+  prove every herd: Herd {
+    if (old self).is_midway(herd) and are_at_gate(herd, way.groups) {
+      @locates(herd.drafted(way)) and has_only(herd.drafted(way), way.exit, way.groups)
+    }
+  } by {
+    drafting_keeps_count(herd, way)
+  }
+
+  spec drafted = self
+  @let_in(job, way.exit, way.routes, way.groups)
+  prove every herd: Herd {
+    if (old self).is_midway(herd) and are_at_gate(herd, way.groups) {
+      herd.drafted(way).penned(job.yards, way.exit, way.routes) is some(next)
+        and @is_midway(next)
+        and has_left_gate(way.groups, herd, next)
+    }
+  } by {
+    prove drafted.locates(herd.drafted(way))
+    if herd.drafted(way).penned(job.yards, way.exit, way.routes) is some(after) {
+      prove every animal in after.animals { animal.place != way.exit }
+      prove has_left_gate(way.groups, herd, after)
+      prove stays_in_yards(herd, after)
+      prove @tallies(after)
+    }
+  }
+}
+
 fn Stage.run_pass(edit self, job: Job, pass: Pass) -> Size {
   proved require @stock.yards.places == job.yards.places
+  claim if succeeds {
+    streams_never_meet(pass) and has_one_way_for_each_group(pass)
+  }
+
+  claim if succeeds {
+    every herd: Herd {
+      if (old self).describes(herd) {
+        herd.after_pass(job.yards, pass) is some(next)
+          and @describes(next)
+          and stays_in_yards(herd, next)
+      }
+    }
+  }
 
   check_ways(pass)
   groups = pass.groups()
   head = @head_of(groups)
-  var fed = 0
-  for route in pass.feeds { fed += @let_out(route, gate, groups, Size(@stock.mustered)) }
-  if fed != head { fail Breach.miscounted }
-  for way in pass.ways {
-    if not exits.has(way.exit) { fail Breach.wrong_route }
-    _ = @drive([gate, way.exit], @head_of(way.groups))
-    @let_in(job, way.exit, way.routes, way.groups)
+  if @empty_pens(pass.feeds, gate, groups) != head { fail Breach.miscounted }
+  prove every herd: Herd {
+    if (old self).describes(herd) {
+      herd.emptying(job.yards, pass.feeds) is some(fed)
+        and @is_midway(fed)
+        and stays_in_yards(herd, fed)
+        and are_at_gate(fed, groups)
+        and has_only(fed, gate, groups)
+    }
+  } by {
+    if herd.emptying(job.yards, pass.feeds) is some(after) {
+      prove stays_in_yards(herd, after)
+      prove has_only(after, gate, groups)
+      prove @tallies(after)
+      prove after.head_at(gate) == in_yards(after, groups)
+      all_have_come(after, groups)
+    }
   }
 
+  for done, way in pass.ways {
+    invariant @stock.yards.places == job.yards.places
+    invariant every herd: Herd {
+      if (old self).describes(herd) {
+        herd.emptying(job.yards, pass.feeds) is some(fed)
+          and fed.sorting(job.yards, pass.ways[..done]) is some(next)
+          and @is_midway(next)
+          and stays_in_yards(herd, next)
+          and every later in pass.ways[done..] { are_at_gate(next, later.groups) }
+      }
+    }
+
+    @run_way(job, way)
+  }
+
+  if @stock.heads[gate] > 0 { fail Breach.miscounted }
   head
 }
 
@@ -325,9 +491,8 @@ fn Stage.run_load(edit self, job: Job, load: Load) -> Size {
 
   // With fewer cattle than expected, the truck reaches pens that it otherwise wouldn't. So try all
   // the routes, as if it had room for the whole group.
-  var trial = copy self, reached = 0
-  for route in load.routes { reached += trial.let_out(route, ramp, groups, head) }
-  if reached != head { fail Breach.truck_not_filled }
+  var trial = copy self
+  if trial.empty_pens(load.routes, ramp, groups) != head { fail Breach.truck_not_filled }
 
   var room = truck.room
   for route in load.routes {
