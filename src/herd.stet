@@ -1,8 +1,8 @@
 // The herd animal by animal, and what a crew does to it by following a plan. Only claims use this.
 // The replay keeps just head counts and lists of groups, and is proved to agree with it.
 import ./job { GroupId, Job, Muster }
-import ./plan { Pass, Walk, Way }
-import ./yards { PlaceId, Route, Yards, gate }
+import ./plan { Load, Pass, Walk, Way, Work }
+import ./yards { PlaceId, Route, Yards, gate, ramp }
 
 // An animal that's on a truck is at the ramp.
 pub data Animal { group: GroupId, place: PlaceId }
@@ -13,6 +13,11 @@ pub spec data Herd { animals: List<Animal> }
 
 pub spec fn Herd.head_at(self, place: PlaceId) -> Int {
   @animals.count(animal => animal.place == place)
+}
+
+// How many of a group aren't on a truck.
+pub spec fn Herd.left_of(self, group: GroupId) -> Int {
+  @animals.count(animal => animal.group == group and animal.place != ramp)
 }
 
 pub spec fn Herd.has_counts(self, counts: [Size]) -> Bool {
@@ -122,6 +127,28 @@ pub spec fn Herd.after_pass(self, yards: Yards, pass: Pass) -> Herd? {
   fed = try @emptying(yards, pass.feeds)
   herd = try fed.sorting(yards, pass.ways)
   if herd.head_at(gate) == 0 { herd } else { none }
+}
+
+// Each route is used until its pen is empty or the truck is full.
+pub spec fn Herd.loading(self, yards: Yards, routes: [Route], room: Int) -> Herd? {
+  route = routes.last() else return self
+  herd = try @loading(yards, routes[..routes.size - 1], room)
+  room_left = room - (herd.head_at(ramp) - @head_at(ramp))
+  if room_left > 0 { herd.driven(yards, route, room_left) } else { herd }
+}
+
+// Every route has to be clear in its turn, even one that this truck fills up too soon to use.
+pub spec fn Herd.after_load(self, job: Job, load: Load) -> Herd? {
+  _ = try @emptying(job.yards, load.routes)
+  @loading(job.yards, load.routes, try job.trucks.get(load.truck)?.room)
+}
+
+pub spec fn Herd.after(self, job: Job, work: Work) -> Herd? {
+  match work {
+    :pass(pass) => @after_pass(job.yards, pass)
+    :walk(walk) => @after_walk(job.yards, walk)
+    :load(load) => @after_load(job, load)
+  }
 }
 
 // These are the same animals as in `earlier`, and each is where it was or where it may move to.

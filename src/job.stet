@@ -69,6 +69,10 @@ pub fn Job.top_counts(self) -> List<Size> { List.filled_by(@groups.size, group =
 pub fn Job.family(self, group: GroupId) -> GroupId { @groups[group].stays_with else group }
 
 pub fn Job.family_members(self, group: GroupId) -> List<GroupId> {
+  claim every other: GroupId {
+    result.has(other) == (other < @groups.size and @family(other) == @family(group))
+  }
+
   List.filled_by(@groups.size, id => GroupId(id)).filter(other => @family(other) == @family(group))
 }
 

@@ -1,9 +1,10 @@
 // The rules that a plan has to keep, as the claims on `replay` state them. They're written from
 // SPEC.md and NOTES.md, and call none of the code that checks a plan, so that one slip can't change
 // both.
-import ./job { Job }
-import ./plan { Pass, Step }
-import ./yards { PlaceId, Route }
+import ./herd { Herd }
+import ./job { GroupId, Job, Truck }
+import ./plan { Pass, Step, Work }
+import ./yards { PlaceId, Route, ramp }
 
 // The midnight that ends a day. The first day is day 1.
 pub spec fn midnight(day: Int) -> Int { day * 24 * 60 }
@@ -54,5 +55,24 @@ pub spec fn passes_are_orderly(steps: [Step]) -> Bool {
     if step.work is :pass(pass) {
       streams_never_meet(pass) and has_one_way_for_each_group(pass)
     }
+  }
+}
+
+// Whether a truck is for this group, or for the mothers of these young calves.
+pub spec fn may_ride(job: Job, truck: Truck, group: GroupId) -> Bool {
+  group == truck.group or job.groups.get(group)?.stays_with == truck.group
+}
+
+// No animal leaves a truck, or gets on one that isn't for it. A truck takes all of its cattle that
+// it has room for.
+pub spec fn trucks_take_their_own(job: Job, work: Work, before: Herd, after: Herd) -> Bool {
+  if work is :load(load) {
+    truck = job.trucks.get(load.truck) else return false
+    waiting =
+      before.animals.count(animal => may_ride(job, truck, animal.group) and animal.place != ramp)
+    after.follows(before, (animal, place) => may_ride(job, truck, animal.group) and place == ramp)
+      and after.head_at(ramp) - before.head_at(ramp) == min(truck.room, waiting)
+  } else {
+    after.follows(before, (animal, place) => animal.place != ramp and place != ramp)
   }
 }

@@ -5,7 +5,7 @@ part proofs/stage
 import ./herd { Herd, capacity, moving_keeps_count, overflow }
 import ./job { GroupId, Job, Muster, minutes_for }
 import ./plan { Load, Pass, Walk, Way, Work }
-import ./rules { has_one_way_for_each_group, streams_never_meet }
+import ./rules { has_one_way_for_each_group, may_ride, streams_never_meet, trucks_take_their_own }
 import ./stock { Stock }
 import ./yards { PlaceId, Route, Yards, exits, gate, ramp }
 
@@ -45,9 +45,7 @@ spec fn Stage.locates(self, herd: Herd) -> Bool {
 // Each group's count is the number of its animals that aren't on a truck.
 spec fn Stage.tallies(self, herd: Herd) -> Bool {
   (every animal in herd.animals { animal.group < @on_hand.size })
-    and every group, head in @on_hand {
-      herd.animals.count(animal => animal.group == group and animal.place != ramp) == head
-    }
+    and every group, head in @on_hand { herd.left_of(group) == head }
 }
 
 // All that the stage records is true of this herd, and no animal is in the gate or its exits.
@@ -484,8 +482,50 @@ fn Stage.run_walk(edit self, job: Job, walk: Walk) -> Size {
   head
 }
 
+// Fills a truck from the pen at the start of each route, and returns how many head it took.
+fn Stage.fill_truck(edit self, routes: [Route], groups: [GroupId], room: Size) -> Size {
+  claim if succeeds { @stock.heads[ramp] == (old @stock.heads)[ramp] + result }
+  claim if succeeds {
+    every herd: Herd {
+      if (old self).locates(herd) {
+        herd.loading(@stock.yards, routes, room) is some(next)
+          and @locates(next)
+          and is_let_out(groups, ramp, herd, next)
+      }
+    }
+  }
+
+  var head = 0
+  for done, route in routes {
+    invariant 0 <= head <= room and @stock.heads[ramp] == (old @stock.heads)[ramp] + head
+    invariant every herd: Herd {
+      if (old self).locates(herd) {
+        herd.loading(@stock.yards, routes[..done], room) is some(next)
+          and @locates(next)
+          and is_let_out(groups, ramp, herd, next)
+      }
+    }
+
+    if head < room { head += @let_out(route, ramp, groups, room - head) }
+  }
+
+  head
+}
+
 fn Stage.run_load(edit self, job: Job, load: Load) -> Size {
+  proved require @stock.yards.places == job.yards.places
+  claim if succeeds {
+    every herd: Herd {
+      if (old self).describes(herd) {
+        herd.after_load(job, load) is some(next)
+          and @describes(next)
+          and trucks_take_their_own(job, :load(load), herd, next)
+      }
+    }
+  }
+
   truck = job.trucks[load.truck]
+  if job.has_young_calves([truck.group]) { fail Breach.calves_parted }
   groups = job.family_members(truck.group)
   head = @head_of(groups)
 
@@ -494,20 +534,32 @@ fn Stage.run_load(edit self, job: Job, load: Load) -> Size {
   var trial = copy self
   if trial.empty_pens(load.routes, ramp, groups) != head { fail Breach.truck_not_filled }
 
-  var room = truck.room
-  for route in load.routes {
-    if room > 0 { room -= @let_out(route, ramp, groups, room) }
-  }
-
-  if head <= truck.room {
-    for group in groups { @on_hand[group] = 0 }
+  loaded = @fill_truck(load.routes, groups, truck.room)
+  if loaded != min(head, truck.room) { fail Breach.truck_not_filled }
+  if loaded == head {
+    @on_hand =
+      List.filled_by(@on_hand.size, group => if groups.has(group) { 0 } else { @on_hand[group] })
   } else if job.has_young_calves(groups) {
     fail Breach.calves_parted
   } else {
-    @on_hand[truck.group] -= truck.room
+    @on_hand[truck.group] -= loaded
   }
 
-  truck.room - room
+  prove every group: GroupId { groups.has(group) == may_ride(job, truck, group) }
+  prove loaded == head or every group in groups { group == truck.group }
+  prove every herd: Herd {
+    if (old self).describes(herd) {
+      herd.loading(job.yards, load.routes, truck.room) is some(next) and @tallies(next)
+    }
+  } by {
+    if herd.loading(job.yards, load.routes, truck.room) is some(after) {
+      prove every group, count in @on_hand { after.left_of(group) == count } by {
+        loading_keeps_count(groups, group, herd, after)
+      }
+    }
+  }
+
+  loaded
 }
 
 // Does the work, and returns how many minutes it needs.
@@ -517,6 +569,16 @@ pub fn Stage.run(edit self, job: Job, work: Work) -> Int {
   claim @stock.yards.places == old @stock.yards.places
   claim if succeeds and work is :pass(pass) {
     streams_never_meet(pass) and has_one_way_for_each_group(pass)
+  }
+
+  claim if succeeds {
+    every herd: Herd {
+      if (old self).describes(herd) {
+        herd.after(job, work) is some(next)
+          and @describes(next)
+          and trucks_take_their_own(job, work, herd, next)
+      }
+    }
   }
 
   match work {

@@ -85,4 +85,8 @@ test "a truck takes all of a mob with young calves, or none of it" {
   expect heads_after(works, job) fails Breach.calves_parted
   job.trucks[0].room = 100
   expect heads_after(works, job) == [100, 0, 0, 60, 60, 0]
+
+  // A truck can't be for the calves themselves.
+  job.trucks[0].group = 1
+  expect heads_after(works, job) fails Breach.calves_parted
 }

@@ -82,3 +82,31 @@ proof fn all_have_come(herd: Herd, groups: [GroupId]) {
     all_have_come(Herd { animals: herd.animals[..herd.animals.size - 1] }, groups)
   }
 }
+
+// What's left of one group, once some animals of `groups` have gone on a truck.
+proof fn loading_keeps_count(groups: [GroupId], group: GroupId, before: Herd, after: Herd) {
+  require is_let_out(groups, ramp, before, after)
+  decreases before.animals.size
+  claim in_yards(before, groups) - in_yards(after, groups)
+    == after.head_at(ramp) - before.head_at(ramp)
+  claim if groups.has(group) {
+    after.left_of(group) <= in_yards(after, groups)
+  } else {
+    after.left_of(group) == before.left_of(group)
+  }
+
+  claim if groups.has(group) and groups.all(other => other == group) {
+    after.left_of(group) == in_yards(after, groups)
+      and before.left_of(group) == in_yards(before, groups)
+  }
+
+  if before.animals.size > 0 {
+    rest = before.animals.size - 1
+    loading_keeps_count(
+      groups,
+      group,
+      Herd { animals: before.animals[..rest] },
+      Herd { animals: after.animals[..rest] },
+    )
+  }
+}
