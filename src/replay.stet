@@ -1,7 +1,12 @@
 // Follows a whole plan from the muster to the last night, and checks every rule on the way.
+part proofs/replay
+
+import ./herd { Animal, Herd }
 import ./job { Job, day_of, time_at }
-import ./plan { Step }
-import ./rules { is_done_by_night, keeps_hours, passes_are_orderly }
+import ./plan { Step, Work }
+import ./rules {
+  is_done_by_night, keeps_hours, no_calf_is_parted, passes_are_orderly, trucks_take_their_own,
+}
 import ./stage { Breach, Stage }
 import ./yards { ramp }
 
@@ -10,17 +15,6 @@ pub fn is_night_after(steps: [Step], done: Size) -> Bool {
   if done >= steps.size { return true }
   today = if done == 0 { 1 } else { day_of(steps[done - 1].ends) }
   day_of(steps[done].starts) > today
-}
-
-// Every night falls between two steps, at a point that `is_night_after` picks out.
-proof fn no_night_is_missed(job: Job, steps: [Step], night: Int) {
-  require keeps_hours(job, steps), night >= 1
-  claim any done in 0..=steps.size {
-    is_done_by_night(steps, done, night) and is_night_after(steps, done)
-  }
-
-  done = steps.find_where(step => step.starts >= rules.midnight(night)) else steps.size
-  prove is_done_by_night(steps, done, night)
 }
 
 // Each of these rules is stated once for the claims, and once more below as the code that tests it.
@@ -62,6 +56,17 @@ fn check_calves(job: Job, stage: Stage) {
   }
 }
 
+// Young calves and their mothers are all still in the yards, or have all gone on a truck.
+fn check_trucked_calves(job: Job, counts: [Size], stage: Stage) {
+  claim if succeeds { are_trucked_together(job, counts, stage) }
+
+  for calves, group in job.groups {
+    mothers = group.stays_with else continue
+    left = (stage.on_hand[calves], stage.on_hand[mothers])
+    if left != (counts[calves], counts[mothers]) and left != (0, 0) { fail Breach.calves_parted }
+  }
+}
+
 fn check_hours(job: Job, steps: [Step]) {
   claim if succeeds { keeps_hours(job, steps) }
 
@@ -95,6 +100,22 @@ fn check_finished(job: Job, stage: Stage) {
   }
 }
 
+// The herd has as many of each group as were mustered, and is as the stage records it.
+spec fn could_be(herd: Herd, counts: [Size], stage: Stage) -> Bool {
+  herd.has_counts(counts) and stage.describes(herd)
+}
+
+// Wherever each animal is before this work, the crew can do it, and `after` is true of the outcome.
+spec fn leads_to(job: Job, counts: [Size], before: Stage, work: Work, after: Stage) -> Bool {
+  every herd: Herd {
+    if could_be(herd, counts, before) {
+      herd.after(job, work) is some(next)
+        and could_be(next, counts, after)
+        and trucks_take_their_own(job, work, herd, next)
+    }
+  }
+}
+
 // Returns the yards at the muster and after each step, if each group turns out to have `counts`.
 pub fn replay(job: Job, steps: [Step], counts: [Size]) -> List<Stage> {
   claim if succeeds { result.size == steps.size + 1 }
@@ -106,7 +127,28 @@ pub fn replay(job: Job, steps: [Step], counts: [Size]) -> List<Stage> {
     }
   }
 
+  // The stages stay true of the animals, from any muster on, and every route is clear when it's
+  // used.
+  claim if succeeds {
+    every herd: Herd {
+      if herd.is_mustered(job, counts) { could_be(herd, counts, result[0]) }
+    }
+  }
+
+  claim if succeeds {
+    every done, step in steps {
+      leads_to(job, counts, result[done], step.work, result[done + 1])
+    }
+  }
+
   claim if succeeds { passes_are_orderly(steps) }
+  claim if succeeds {
+    every stage in result {
+      every herd: Herd {
+        if could_be(herd, counts, stage) { no_calf_is_parted(job, herd) }
+      }
+    }
+  }
 
   // Every night falls between two steps, and finds all the cattle with water.
   claim if succeeds { keeps_hours(job, steps) }
@@ -121,14 +163,31 @@ pub fn replay(job: Job, steps: [Step], counts: [Size]) -> List<Stage> {
   }
 
   var stage = Stage.at_muster(job, counts), stages: List<Stage> = [stage]
-  for step in steps {
+  spec mustered = stage
+  for done, step in steps {
+    invariant stages.size == done + 1
+      and identical(stages[done], stage)
+      and identical(stages[0], mustered)
+    invariant every reached in stages {
+      reached.stock.mustered == counts.sum() and reached.stock.yards.places == job.yards.places
+    }
+
+    invariant passes_are_orderly(steps[..done])
+    invariant every at in 0..done {
+      leads_to(job, counts, stages[at], steps[at].work, stages[at + 1])
+    }
+
     if stage.run(job, step.work) > step.ends - step.starts { fail Breach.bad_timing }
+    proof counts_are_kept(job, step.work, counts)
+    prove leads_to(job, counts, stages[done], step.work, stage)
     stages.push(stage)
   }
 
   check_hours(job, steps)
   for done, reached in stages {
     check_calves(job, reached)
+    check_trucked_calves(job, counts, reached)
+    proof calves_stay_by_the_record(job, counts, reached)
     if is_night_after(steps, done) { check_water(job, reached) }
   }
 

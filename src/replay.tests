@@ -56,6 +56,19 @@ test "a mob with young calves can't be spread over two pens" {
   expect follow([step_at(1, 6, spread)], job) fails Breach.calves_parted
 }
 
+test "young calves and their mothers go on a truck together, or not at all" {
+  job = small_job()
+  var stage = Stage.at_muster(job, job.estimates())
+  for left in [(60, 40), (0, 0), (0, 40), (60, 0), (30, 20)] {
+    (stage.on_hand[0], stage.on_hand[1]) = left
+    if left == (60, 40) or left == (0, 0) {
+      expect check_trucked_calves(job, job.estimates(), stage) succeeds
+    } else {
+      expect check_trucked_calves(job, job.estimates(), stage) fails Breach.calves_parted
+    }
+  }
+}
+
 test "steps are in order, in working hours and long enough" {
   expect follow([step_at(1, 5, sorting_pass()), step_at(1, 9, loading())]) fails Breach.bad_timing
   expect follow([step_at(1, 6, sorting_pass()), step_at(1, 18, loading())]) fails Breach.bad_timing

@@ -76,3 +76,13 @@ pub spec fn trucks_take_their_own(job: Job, work: Work, before: Herd, after: Her
     after.follows(before, (animal, place) => animal.place != ramp and place != ramp)
   }
 }
+
+// Every young calf is in the same place as all the cows that could be its mother, or they're all on
+// trucks.
+pub spec fn no_calf_is_parted(job: Job, herd: Herd) -> Bool {
+  every calf in herd.animals {
+    every cow in herd.animals {
+      if job.groups.get(calf.group)?.stays_with == cow.group { calf.place == cow.place }
+    }
+  }
+}
