@@ -2,13 +2,14 @@
 part proofs/replay
 
 import ./herd { Animal, Herd }
-import ./job { Job, day_of, time_at }
+import ./job { GroupId, Job, day_of, time_at }
 import ./plan { Step, Work }
 import ./rules {
-  is_done_by_night, keeps_hours, no_calf_is_parted, passes_are_orderly, trucks_take_their_own,
+  is_done_by_night, keeps_hours, is_sorted, no_calf_is_parted, no_truck_is_wasted,
+  trucks_are_on_time, passes_are_orderly, trucks_take_their_own,
 }
 import ./stage { Breach, Stage }
-import ./yards { ramp }
+import ./yards { PlaceId, ramp }
 
 // Whether the cattle spend a night where the first `done` steps leave them.
 pub fn is_night_after(steps: [Step], done: Size) -> Bool {
@@ -83,6 +84,8 @@ fn check_hours(job: Job, steps: [Step]) {
 }
 
 fn check_trucks(job: Job, steps: [Step]) {
+  claim if succeeds { trucks_are_on_time(job, steps) }
+
   for id, truck in job.trucks {
     loads = steps.filter(step => step.work is :load(load) and load.truck == id)
     is_on_time =
@@ -91,12 +94,38 @@ fn check_trucks(job: Job, steps: [Step]) {
   }
 }
 
-fn check_finished(job: Job, stage: Stage) {
-  for place, held in stage.groups {
-    for group in held {
-      is_home = job.groups[group].paddock is none or job.groups[group].paddock == place
-      if not is_home or not job.go_together(group, held[0]) { fail Breach.unfinished }
+// This doesn't trust `Job.is_needed`, which the planner goes by too.
+fn check_unused_trucks(job: Job, steps: [Step], end: Stage) {
+  claim if succeeds {
+    every herd: Herd {
+      if end.describes(herd) { no_truck_is_wasted(job, steps, herd) }
     }
+  }
+
+  for id, truck in job.trucks {
+    if steps.any(step => step.work is :load(load) and load.truck == id) { continue }
+    for group, head in end.on_hand {
+      is_for_truck = group == truck.group or job.groups[group].stays_with == truck.group
+      if is_for_truck and head > 0 { fail Breach.truck_missed }
+    }
+  }
+}
+
+// Whether a group may be left in this place, with the others that are `held` there.
+fn is_home(job: Job, group: GroupId, place: PlaceId, held: [GroupId]) -> Bool {
+  if job.groups[group].paddock is some(paddock) { return place == paddock }
+  job.yards.places[place].kind is :pen and held.all(other => job.family(other) == job.family(group))
+}
+
+fn check_finished(job: Job, stage: Stage) {
+  claim if succeeds {
+    every herd: Herd {
+      if stage.describes(herd) { is_sorted(job, herd) }
+    }
+  }
+
+  for place, held in stage.groups {
+    if not held.all(group => is_home(job, group, place, held)) { fail Breach.unfinished }
   }
 }
 
@@ -150,6 +179,15 @@ pub fn replay(job: Job, steps: [Step], counts: [Size]) -> List<Stage> {
     }
   }
 
+  claim if succeeds { trucks_are_on_time(job, steps) }
+  claim if succeeds {
+    every herd: Herd {
+      if could_be(herd, counts, result[steps.size]) {
+        is_sorted(job, herd) and no_truck_is_wasted(job, steps, herd)
+      }
+    }
+  }
+
   // Every night falls between two steps, and finds all the cattle with water.
   claim if succeeds { keeps_hours(job, steps) }
   claim if succeeds {
@@ -192,6 +230,7 @@ pub fn replay(job: Job, steps: [Step], counts: [Size]) -> List<Stage> {
   }
 
   check_trucks(job, steps)
+  check_unused_trucks(job, steps, stage)
   check_finished(job, stage)
   prove every night: Int {
     if night >= 1 {

@@ -91,6 +91,15 @@ test "a truck is loaded once, after it arrives and on that day" {
   expect follow(good_plan() + [step_at(1, 10, loading())], job) fails Breach.truck_missed
 }
 
+test "a truck isn't sent away while it has cattle waiting" {
+  var job = small_job()
+  for edit place in job.yards.places { place.has_water = true }
+  job.groups[2].estimate = 70
+  job.trucks.push(job.trucks[0])
+  expect replay(job, good_plan(), [60, 40, 70, 10]) succeeds
+  expect replay(job, good_plan(), [60, 40, 71, 10]) fails Breach.truck_missed
+}
+
 test "a plan has to finish the job" {
   var job = small_job()
   job.trucks.clear()

@@ -2,7 +2,7 @@
 // SPEC.md and NOTES.md, and call none of the code that checks a plan, so that one slip can't change
 // both.
 import ./herd { Herd }
-import ./job { GroupId, Job, Truck }
+import ./job { GroupId, Job, Truck, TruckId }
 import ./plan { Pass, Step, Work }
 import ./yards { PlaceId, Route, ramp }
 
@@ -84,5 +84,48 @@ pub spec fn no_calf_is_parted(job: Job, herd: Herd) -> Bool {
     every cow in herd.animals {
       if job.groups.get(calf.group)?.stays_with == cow.group { calf.place == cow.place }
     }
+  }
+}
+
+pub spec fn loads(step: Step, truck: TruckId) -> Bool {
+  step.work is :load(load) and load.truck == truck
+}
+
+// A truck is loaded at most once, after it arrives and before that day is over.
+pub spec fn trucks_are_on_time(job: Job, steps: [Step]) -> Bool {
+  every id, truck in job.trucks {
+    steps.count(step => loads(step, id)) <= 1 and every step in steps {
+      if loads(step, id) {
+        truck.arrives <= step.starts and step.ends < midnight(truck.arrives / (24 * 60) + 1)
+      }
+    }
+  }
+}
+
+// A truck only goes away empty if all of its cattle are on other trucks.
+pub spec fn no_truck_is_wasted(job: Job, steps: [Step], herd: Herd) -> Bool {
+  every id, truck in job.trucks {
+    (any step in steps { loads(step, id) }) or every animal in herd.animals {
+      animal.place == ramp or not may_ride(job, truck, animal.group)
+    }
+  }
+}
+
+spec fn cows_of(job: Job, group: GroupId) -> GroupId {
+  job.groups.get(group)?.stays_with else group
+}
+
+// Each animal that isn't on a truck is in its group's paddock. If its group has none, it's in a pen
+// with only its own group, or with their mothers or their young calves.
+pub spec fn is_sorted(job: Job, herd: Herd) -> Bool {
+  every animal in herd.animals {
+    animal.place == ramp
+      or if job.groups.get(animal.group)?.paddock is some(paddock) {
+        animal.place == paddock
+      } else {
+        job.yards.places.get(animal.place)?.kind is some(:pen) and every other in herd.animals {
+          other.place != animal.place or cows_of(job, other.group) == cows_of(job, animal.group)
+        }
+      }
   }
 }
