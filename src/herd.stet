@@ -20,6 +20,10 @@ pub spec fn Herd.left_of(self, group: GroupId) -> Int {
   @animals.count(animal => animal.group == group and animal.place != ramp)
 }
 
+pub spec fn Herd.trucked_of(self, group: GroupId) -> Int {
+  @animals.count(animal => animal.group == group and animal.place == ramp)
+}
+
 pub spec fn Herd.has_counts(self, counts: [Size]) -> Bool {
   (every animal in @animals { animal.group < counts.size })
     and every group, count in counts { @animals.count(animal => animal.group == group) == count }
@@ -48,6 +52,15 @@ pub spec fn Herd.is_mustered(self, job: Job, counts: [Size]) -> Bool {
         @head_at(pen) == min(overflow(job.yards, muster, counts, at), capacity(job.yards, pen))
       }
     }
+}
+
+// The herd has just been mustered, and has no more of any group than `most`.
+pub spec fn Herd.is_mustered_within(self, job: Job, most: [Size]) -> Bool {
+  any counts: List<Size> {
+    counts.size == most.size
+      and (every group, count in counts { count <= most[group] })
+      and @is_mustered(job, counts)
+  }
 }
 
 // Each place on the route has a lane to the next, and those between its ends are junctions or pens

@@ -19,8 +19,8 @@ pub type Work = pass(Pass) | walk(Walk) | load(Load)
 pub data Step { starts: Time, ends: Time, work: Work }
 
 pub fn Pass.groups(self) -> List<GroupId> {
-  claim every way in @ways {
-    every group in way.groups { result.has(group) }
+  claim every group in result {
+    any way in @ways { way.groups.has(group) }
   }
 
   @ways.flat_map(way => way.groups).sorted()

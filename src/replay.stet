@@ -3,12 +3,12 @@ part proofs/replay
 
 import ./herd { Animal, Herd }
 import ./job { GroupId, Job, day_of, time_at }
-import ./plan { Step, Work }
+import ./plan { Step }
 import ./rules {
   is_done_by_night, keeps_hours, is_sorted, no_calf_is_parted, no_truck_is_wasted,
-  trucks_are_on_time, passes_are_orderly, trucks_take_their_own,
+  trucks_are_on_time, passes_are_orderly,
 }
-import ./stage { Breach, Stage }
+import ./stage { Breach, Stage, leads_to }
 import ./yards { PlaceId, ramp }
 
 // Whether the cattle spend a night where the first `done` steps leave them.
@@ -58,13 +58,15 @@ fn check_calves(job: Job, stage: Stage) {
 }
 
 // Young calves and their mothers are all still in the yards, or have all gone on a truck.
-fn check_trucked_calves(job: Job, counts: [Size], stage: Stage) {
-  claim if succeeds { are_trucked_together(job, counts, stage) }
+fn check_trucked_calves(job: Job, stage: Stage) {
+  claim if succeeds { are_trucked_together(job, stage) }
 
   for calves, group in job.groups {
     mothers = group.stays_with else continue
     left = (stage.on_hand[calves], stage.on_hand[mothers])
-    if left != (counts[calves], counts[mothers]) and left != (0, 0) { fail Breach.calves_parted }
+    if left != (stage.counts[calves], stage.counts[mothers]) and left != (0, 0) {
+      fail Breach.calves_parted
+    }
   }
 }
 
@@ -98,7 +100,7 @@ fn check_trucks(job: Job, steps: [Step]) {
 fn check_unused_trucks(job: Job, steps: [Step], end: Stage) {
   claim if succeeds {
     every herd: Herd {
-      if end.describes(herd) { no_truck_is_wasted(job, steps, herd) }
+      if end.covers(herd) { no_truck_is_wasted(job, steps, herd) }
     }
   }
 
@@ -120,28 +122,12 @@ fn is_home(job: Job, group: GroupId, place: PlaceId, held: [GroupId]) -> Bool {
 fn check_finished(job: Job, stage: Stage) {
   claim if succeeds {
     every herd: Herd {
-      if stage.describes(herd) { is_sorted(job, herd) }
+      if stage.covers(herd) { is_sorted(job, herd) }
     }
   }
 
   for place, held in stage.groups {
     if not held.all(group => is_home(job, group, place, held)) { fail Breach.unfinished }
-  }
-}
-
-// The herd has as many of each group as were mustered, and is as the stage records it.
-spec fn could_be(herd: Herd, counts: [Size], stage: Stage) -> Bool {
-  herd.has_counts(counts) and stage.describes(herd)
-}
-
-// Wherever each animal is before this work, the crew can do it, and `after` is true of the outcome.
-spec fn leads_to(job: Job, counts: [Size], before: Stage, work: Work, after: Stage) -> Bool {
-  every herd: Herd {
-    if could_be(herd, counts, before) {
-      herd.after(job, work) is some(next)
-        and could_be(next, counts, after)
-        and trucks_take_their_own(job, work, herd, next)
-    }
   }
 }
 
@@ -160,13 +146,19 @@ pub fn replay(job: Job, steps: [Step], counts: [Size]) -> List<Stage> {
   // used.
   claim if succeeds {
     every herd: Herd {
-      if herd.is_mustered(job, counts) { could_be(herd, counts, result[0]) }
+      if herd.is_mustered_within(job, counts) { result[0].covers(herd) }
     }
   }
 
   claim if succeeds {
-    every done, step in steps {
-      leads_to(job, counts, result[done], step.work, result[done + 1])
+    every done, step in steps { leads_to(job, result[done], step.work, result[done + 1]) }
+  }
+
+  claim if succeeds {
+    every stage in result {
+      every herd: Herd {
+        if stage.covers(herd) and herd.has_counts(counts) { stage.is_exact(herd) }
+      }
     }
   }
 
@@ -174,7 +166,7 @@ pub fn replay(job: Job, steps: [Step], counts: [Size]) -> List<Stage> {
   claim if succeeds {
     every stage in result {
       every herd: Herd {
-        if could_be(herd, counts, stage) { no_calf_is_parted(job, herd) }
+        if stage.covers(herd) { no_calf_is_parted(job, herd) }
       }
     }
   }
@@ -182,7 +174,7 @@ pub fn replay(job: Job, steps: [Step], counts: [Size]) -> List<Stage> {
   claim if succeeds { trucks_are_on_time(job, steps) }
   claim if succeeds {
     every herd: Herd {
-      if could_be(herd, counts, result[steps.size]) {
+      if result[steps.size].covers(herd) {
         is_sorted(job, herd) and no_truck_is_wasted(job, steps, herd)
       }
     }
@@ -207,25 +199,24 @@ pub fn replay(job: Job, steps: [Step], counts: [Size]) -> List<Stage> {
       and identical(stages[done], stage)
       and identical(stages[0], mustered)
     invariant every reached in stages {
-      reached.stock.mustered == counts.sum() and reached.stock.yards.places == job.yards.places
+      reached.counts == counts
+        and reached.stock.mustered == counts.sum()
+        and reached.stock.yards.places == job.yards.places
     }
 
     invariant passes_are_orderly(steps[..done])
-    invariant every at in 0..done {
-      leads_to(job, counts, stages[at], steps[at].work, stages[at + 1])
-    }
+    invariant every at in 0..done { leads_to(job, stages[at], steps[at].work, stages[at + 1]) }
 
     if stage.run(job, step.work) > step.ends - step.starts { fail Breach.bad_timing }
-    proof counts_are_kept(job, step.work, counts)
-    prove leads_to(job, counts, stages[done], step.work, stage)
     stages.push(stage)
   }
 
   check_hours(job, steps)
   for done, reached in stages {
     check_calves(job, reached)
-    check_trucked_calves(job, counts, reached)
-    proof calves_stay_by_the_record(job, counts, reached)
+    check_trucked_calves(job, reached)
+    proof full_herd_is_exact(reached)
+    proof calves_stay_by_the_record(job, reached)
     if is_night_after(steps, done) { check_water(job, reached) }
   }
 

@@ -62,9 +62,9 @@ test "young calves and their mothers go on a truck together, or not at all" {
   for left in [(60, 40), (0, 0), (0, 40), (60, 0), (30, 20)] {
     (stage.on_hand[0], stage.on_hand[1]) = left
     if left == (60, 40) or left == (0, 0) {
-      expect check_trucked_calves(job, job.estimates(), stage) succeeds
+      expect check_trucked_calves(job, stage) succeeds
     } else {
-      expect check_trucked_calves(job, job.estimates(), stage) fails Breach.calves_parted
+      expect check_trucked_calves(job, stage) fails Breach.calves_parted
     }
   }
 }

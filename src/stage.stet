@@ -31,26 +31,46 @@ pub data Stage {
   // The groups in each pen or paddock, in order. If a mixed mob is spread over several pens, any of
   // them may hold any of its groups.
   groups: List<List<GroupId>>,
-  // How many of each group haven't left on a truck.
+  // How many of each group were mustered, and how many of those haven't left on a truck.
+  counts: List<Size>,
   on_hand: List<Size>,
 }
 
-// The head counts are this herd's, and each animal in a pen or paddock has its group listed there.
+// No pen, paddock or exit has more of this herd than its head count, and each animal in a pen or
+// paddock has its group listed there.
 spec fn Stage.locates(self, herd: Herd) -> Bool {
-  @stock.counts(herd) and @groups.size == @stock.heads.size and every animal in herd.animals {
-    animal.place <= ramp or @groups[animal.place].has(animal.group)
-  }
+  @groups.size == @stock.heads.size
+    and (every place, head in @stock.heads {
+      place == gate or place == ramp or herd.head_at(place) <= head
+    })
+    and every animal in herd.animals {
+      animal.place <= ramp
+        or (animal.place < @groups.size and @groups[animal.place].has(animal.group))
+    }
 }
 
-// Each group's count is the number of its animals that aren't on a truck.
+// No group has more in the yards, or more on trucks, than the stage says.
 spec fn Stage.tallies(self, herd: Herd) -> Bool {
-  (every animal in herd.animals { animal.group < @on_hand.size })
-    and every group, head in @on_hand { herd.left_of(group) == head }
+  @counts.size == @on_hand.size
+    and (every animal in herd.animals { animal.group < @on_hand.size })
+    and every group, head in @on_hand {
+      herd.left_of(group) <= head and herd.trucked_of(group) <= @counts[group] - head
+    }
 }
 
-// All that the stage records is true of this herd, and no animal is in the gate or its exits.
-pub spec fn Stage.describes(self, herd: Herd) -> Bool {
-  @locates(herd) and @tallies(herd) and every animal in herd.animals { animal.place >= ramp }
+// The stage allows for this herd, which may be smaller than the one that was replayed. No animal is
+// in the gate or its exits.
+pub spec fn Stage.covers(self, herd: Herd) -> Bool {
+  @locates(herd)
+    and @tallies(herd)
+    and herd.head_at(ramp) <= @stock.heads[ramp]
+    and every animal in herd.animals { animal.place >= ramp }
+}
+
+// Each place's count and each group's count is exactly this herd's.
+pub spec fn Stage.is_exact(self, herd: Herd) -> Bool {
+  (every place, head in @stock.heads { herd.head_at(place) == head })
+    and every group, head in @on_hand { herd.left_of(group) == head }
 }
 
 fn Stage.bring_in(edit self, yards: Yards, muster: Muster) {
@@ -96,14 +116,19 @@ pub fn Stage.at_muster(job: Job, counts: [Size]) -> Stage {
   claim if succeeds { result.stock.yards.places == job.yards.places }
   claim if succeeds { result.stock.mustered == counts.sum() }
   claim if succeeds {
+    result.counts == counts and result.on_hand == counts and result.stock.heads[ramp] == 0
+  }
+
+  claim if succeeds {
     every herd: Herd {
-      if herd.is_mustered(job, counts) { result.describes(herd) }
+      if herd.is_mustered_within(job, counts) { result.covers(herd) }
     }
   }
 
   var stage = Stage {
     stock: Stock.empty(job.yards),
     groups: List.filled(job.yards.places.size, List<GroupId>()),
+    counts: copy counts,
     on_hand: copy counts,
   }
 
@@ -123,31 +148,20 @@ pub fn Stage.at_muster(job: Job, counts: [Size]) -> Stage {
   }
 
   if stage.stock.mustered != counts.sum() { fail Breach.overfull }
-  prove every herd: Herd {
-    if herd.is_mustered(job, counts) { stage.describes(herd) }
-  } by {
-    prove every animal in herd.animals {
-      ramp < animal.place < stage.stock.heads.size and herd.head_at(animal.place) > 0
-    }
-
-    prove stage.stock.counts(herd)
-    prove stage.locates(herd)
-    prove stage.tallies(herd)
-  }
-
+  proof muster_is_covered(job, stage)
   stage
 }
 
 pub fn Stage.head_of(self, groups: [GroupId]) -> Size {
   claim every herd: Herd {
-    if @tallies(herd) { result == in_yards(herd, groups) }
+    if @tallies(herd) { in_yards(herd, groups) <= result }
   }
 
   var total = 0
   for group, head in @on_hand {
     invariant every herd: Herd {
       if @tallies(herd) {
-        total == herd.animals.count(
+        total >= herd.animals.count(
           animal => animal.group < group and groups.has(animal.group) and animal.place != ramp
         )
       }
@@ -178,71 +192,43 @@ fn Stage.let_out(
   groups: [GroupId],
   limit: Size,
 ) -> Size {
-  proved require fixture <= ramp
+  proved require fixture == gate or fixture == ramp
   claim if succeeds {
-    result <= limit and @stock.heads[fixture] == (old @stock.heads)[fixture] + result
+    leads_out(route, fixture) and result == min(limit, (old @stock.heads)[route[0]])
   }
 
   claim if succeeds {
-    every herd: Herd {
-      if (old self).locates(herd) {
-        herd.driven(@stock.yards, route, limit) is some(next)
-          and @locates(next)
-          and is_let_out(groups, fixture, herd, next)
-      }
-    }
+    @stock.heads[fixture] == (old @stock.heads)[fixture] + result
   }
+
+  claim if succeeds { tracks_letting_out(old self, route, groups, limit, self) }
 
   moved = @drive(route, limit)
   (from, to) = ends_of(route)
   if to != fixture { fail Breach.wrong_route }
   @check_holds(from, groups)
   @note_departure(from)
-  prove every herd: Herd {
-    if (old self).locates(herd) {
-      herd.driven(@stock.yards, route, limit) is some(next)
-        and @locates(next)
-        and is_let_out(groups, fixture, herd, next)
-    }
-  } by {
-    spec after = herd.moved(from, to, limit)
-    moving_keeps_count(herd, from, to, limit)
-    prove has_only(herd, from, groups)
-    prove @stock.counts(after)
-    prove every animal in after.animals { after.head_at(animal.place) > 0 }
-    prove @locates(after)
-  }
-
+  proof letting_out_is_tracked(old self, route, groups, limit, self)
   moved
 }
 
 // Empties the pen at the start of each route, and returns how many head that came to.
 fn Stage.empty_pens(edit self, routes: [Route], fixture: PlaceId, groups: [GroupId]) -> Int {
-  proved require fixture <= ramp
+  proved require fixture == gate or fixture == ramp
+  claim if succeeds {
+    every route in routes { leads_out(route, fixture) }
+  }
+
   claim if succeeds {
     @stock.heads[fixture] == (old @stock.heads)[fixture] + result
   }
 
-  claim if succeeds {
-    every herd: Herd {
-      if (old self).locates(herd) {
-        herd.emptying(@stock.yards, routes) is some(next)
-          and @locates(next)
-          and is_let_out(groups, fixture, herd, next)
-      }
-    }
-  }
+  claim if succeeds { tracks_emptying(old self, routes, fixture, groups, self) }
 
   var head = 0
   for done, route in routes {
     invariant @stock.heads[fixture] == (old @stock.heads)[fixture] + head
-    invariant every herd: Herd {
-      if (old self).locates(herd) {
-        herd.emptying(@stock.yards, routes[..done]) is some(next)
-          and @locates(next)
-          and is_let_out(groups, fixture, herd, next)
-      }
-    }
+    invariant tracks_emptying(old self, routes[..done], fixture, groups, self)
 
     pen = route.first() else fail Breach.blocked_route
     head += @let_out(route, fixture, groups, @stock.heads.get(pen) else fail Breach.blocked_route)
@@ -274,70 +260,39 @@ fn Stage.note_arrival(edit self, place: PlaceId, groups: [GroupId]) {
 
 // Drives cattle of these groups from `source`, until the pen at the end of the route is full.
 fn Stage.fill(edit self, job: Job, source: PlaceId, route: [PlaceId], groups: [GroupId]) {
-  proved require @stock.yards.places == job.yards.places
-  claim if succeeds {
-    every herd: Herd {
-      if (old self).locates(herd) and has_only(herd, source, groups) {
-        route.last() is some(pen)
-          and herd.driven(job.yards, route, capacity(job.yards, pen) - herd.head_at(pen))
-            is some(next)
-          and @locates(next)
-          and is_penned_from(source, herd, next)
-      }
-    }
-  }
+  proved require source != gate and source != ramp
+  claim if succeeds { @stock.heads[ramp] == (old @stock.heads)[ramp] }
+  claim if succeeds { tracks_one_fill(old self, source, route, groups, self) }
 
-  moved = @drive(route, @stock.heads[source])
+  waiting = @stock.heads.get(source) else fail Breach.wrong_route
+  _ = @drive(route, waiting)
   (from, to) = ends_of(route)
   if from != source { fail Breach.wrong_route }
-  is_welcome = match job.yards.places[to].kind {
+  is_welcome = match @stock.yards.places[to].kind {
     :pen => @groups[to].is_empty() or @groups[to] == groups
     :paddock => groups.all(group => job.groups[group].paddock == to)
     :junction | :fixture => fail Breach.wrong_route
   }
 
   if not is_welcome { fail Breach.mobs_mixed }
-  if moved > 0 { @note_arrival(to, groups) }
-  prove every herd: Herd {
-    if (old self).locates(herd) and has_only(herd, source, groups) {
-      herd.driven(job.yards, route, capacity(job.yards, to) - herd.head_at(to)) is some(next)
-        and @locates(next)
-        and is_penned_from(source, herd, next)
-    }
-  } by {
-    spec room = capacity(job.yards, to) - herd.head_at(to)
-    spec after = herd.moved(from, to, room)
-    moving_keeps_count(herd, from, to, room)
-    prove herd.is_clear(job.yards, route)
-    prove is_penned_from(source, herd, after)
-    prove @stock.counts(after)
-    prove @locates(after)
-  }
+
+  // Even if the place was too full to take any, it might not have been with fewer cattle.
+  if waiting > 0 { @note_arrival(to, groups) }
+  proof one_fill_is_tracked(old self, route, groups, self)
 }
 
 // Drives all the cattle at `source` along the routes, filling each one's pen in turn.
 fn Stage.let_in(edit self, job: Job, source: PlaceId, routes: [Route], groups: [GroupId]) {
-  proved require @stock.yards.places == job.yards.places
+  proved require source != gate and source != ramp
   claim if succeeds {
-    every herd: Herd {
-      if (old self).locates(herd) and has_only(herd, source, groups) {
-        herd.penned(job.yards, source, routes) is some(next)
-          and @locates(next)
-          and is_penned_from(source, herd, next)
-      }
-    }
+    @stock.heads[source] == 0 and @stock.heads[ramp] == (old @stock.heads)[ramp]
   }
 
+  claim if succeeds { tracks_filling(old self, source, routes, groups, self) }
+
   for done, route in routes {
-    invariant @stock.yards.places == job.yards.places
-    invariant every herd: Herd {
-      if (old self).locates(herd) and has_only(herd, source, groups) {
-        herd.filling(job.yards, routes[..done]) is some(next)
-          and @locates(next)
-          and is_penned_from(source, herd, next)
-          and has_only(next, source, groups)
-      }
-    }
+    invariant @stock.heads[ramp] == (old @stock.heads)[ramp]
+    invariant tracks_filling(old self, source, routes[..done], groups, self)
 
     @fill(job, source, route, groups)
   }
@@ -364,45 +319,15 @@ fn check_ways(pass: Pass) {
 
 // Sends all of a way's groups from the gate to their pens.
 fn Stage.run_way(edit self, job: Job, way: Way) {
-  proved require @stock.yards.places == job.yards.places
-  claim if succeeds {
-    every herd: Herd {
-      if (old self).is_midway(herd) and are_at_gate(herd, way.groups) {
-        herd.drafted(way).penned(job.yards, way.exit, way.routes) is some(next)
-          and @is_midway(next)
-          and has_left_gate(way.groups, herd, next)
-      }
-    }
-  }
+  claim if succeeds { @stock.heads[ramp] == (old @stock.heads)[ramp] }
+  claim if succeeds { tracks_way(old self, way, self) }
 
   if not exits.has(way.exit) { fail Breach.wrong_route }
   head = @head_of(way.groups)
-  _ = @drive([gate, way.exit], head)
-  prove every herd: Herd {
-    if (old self).is_midway(herd) and are_at_gate(herd, way.groups) {
-      @locates(herd.drafted(way)) and has_only(herd.drafted(way), way.exit, way.groups)
-    }
-  } by {
-    drafting_keeps_count(herd, way)
-  }
-
+  if @drive([gate, way.exit], head) != head { fail Breach.miscounted }
   spec drafted = self
   @let_in(job, way.exit, way.routes, way.groups)
-  prove every herd: Herd {
-    if (old self).is_midway(herd) and are_at_gate(herd, way.groups) {
-      herd.drafted(way).penned(job.yards, way.exit, way.routes) is some(next)
-        and @is_midway(next)
-        and has_left_gate(way.groups, herd, next)
-    }
-  } by {
-    prove drafted.locates(herd.drafted(way))
-    if herd.drafted(way).penned(job.yards, way.exit, way.routes) is some(after) {
-      prove every animal in after.animals { animal.place != way.exit }
-      prove has_left_gate(way.groups, herd, after)
-      prove stays_in_yards(herd, after)
-      prove @tallies(after)
-    }
-  }
+  proof way_is_tracked(old self, way, head, drafted, self)
 }
 
 fn Stage.run_pass(edit self, job: Job, pass: Pass) -> Size {
@@ -411,102 +336,55 @@ fn Stage.run_pass(edit self, job: Job, pass: Pass) -> Size {
     streams_never_meet(pass) and has_one_way_for_each_group(pass)
   }
 
-  claim if succeeds {
-    every herd: Herd {
-      if (old self).describes(herd) {
-        herd.after_pass(job.yards, pass) is some(next)
-          and @describes(next)
-          and stays_in_yards(herd, next)
-      }
-    }
-  }
+  claim if succeeds { @stock.heads[ramp] == (old @stock.heads)[ramp] }
+  claim if succeeds { leads_to(job, old self, :pass(pass), self) }
 
   check_ways(pass)
   groups = pass.groups()
   head = @head_of(groups)
   if @empty_pens(pass.feeds, gate, groups) != head { fail Breach.miscounted }
-  prove every herd: Herd {
-    if (old self).describes(herd) {
-      herd.emptying(job.yards, pass.feeds) is some(fed)
-        and @is_midway(fed)
-        and stays_in_yards(herd, fed)
-        and are_at_gate(fed, groups)
-        and has_only(fed, gate, groups)
-    }
-  } by {
-    if herd.emptying(job.yards, pass.feeds) is some(after) {
-      prove stays_in_yards(herd, after)
-      prove has_only(after, gate, groups)
-      prove @tallies(after)
-      prove after.head_at(gate) == in_yards(after, groups)
-      all_have_come(after, groups)
-    }
-  }
-
+  spec fed = self
   for done, way in pass.ways {
-    invariant @stock.yards.places == job.yards.places
-    invariant every herd: Herd {
-      if (old self).describes(herd) {
-        herd.emptying(job.yards, pass.feeds) is some(fed)
-          and fed.sorting(job.yards, pass.ways[..done]) is some(next)
-          and @is_midway(next)
-          and stays_in_yards(herd, next)
-          and every later in pass.ways[done..] { are_at_gate(next, later.groups) }
-      }
-    }
+    invariant @stock.heads[ramp] == (old @stock.heads)[ramp]
+    invariant tracks_sorting(fed, pass.ways[..done], self)
 
     @run_way(job, way)
   }
 
-  if @stock.heads[gate] > 0 { fail Breach.miscounted }
+  proof pass_is_tracked(job, old self, pass, groups, fed, self)
   head
 }
 
 fn Stage.run_walk(edit self, job: Job, walk: Walk) -> Size {
   proved require @stock.yards.places == job.yards.places
-  claim if succeeds {
-    every herd: Herd {
-      if (old self).describes(herd) {
-        herd.after_walk(job.yards, walk) is some(next)
-          and @describes(next)
-          and stays_in_yards(herd, next)
-      }
-    }
-  }
+  claim if succeeds { @stock.heads[ramp] == (old @stock.heads)[ramp] }
+  claim if succeeds { leads_to(job, old self, :walk(walk), self) }
 
   pen = walk.routes.first()?.first() else fail Breach.wrong_route
   @check_holds(pen, walk.groups)
   head = @stock.heads[pen]
   @let_in(job, pen, walk.routes, walk.groups)
+  spec filled = self
   @note_departure(pen)
+  proof walk_is_tracked(old self, pen, walk, filled, self)
   head
 }
 
 // Fills a truck from the pen at the start of each route, and returns how many head it took.
 fn Stage.fill_truck(edit self, routes: [Route], groups: [GroupId], room: Size) -> Size {
+  proved require every route in routes { leads_out(route, ramp) }
   claim if succeeds { @stock.heads[ramp] == (old @stock.heads)[ramp] + result }
-  claim if succeeds {
-    every herd: Herd {
-      if (old self).locates(herd) {
-        herd.loading(@stock.yards, routes, room) is some(next)
-          and @locates(next)
-          and is_let_out(groups, ramp, herd, next)
-      }
-    }
-  }
+  claim if succeeds { tracks_loading(old self, routes, room, result, self) }
 
   var head = 0
   for done, route in routes {
     invariant 0 <= head <= room and @stock.heads[ramp] == (old @stock.heads)[ramp] + head
-    invariant every herd: Herd {
-      if (old self).locates(herd) {
-        herd.loading(@stock.yards, routes[..done], room) is some(next)
-          and @locates(next)
-          and is_let_out(groups, ramp, herd, next)
-      }
-    }
+    invariant tracks_loading(old self, routes[..done], room, head, self)
 
+    spec was = self
+    spec loaded = head
     if head < room { head += @let_out(route, ramp, groups, room - head) }
+    proof loading_goes_on(old self, routes[..done + 1], groups, room, was, loaded, self, head)
   }
 
   head
@@ -514,15 +392,7 @@ fn Stage.fill_truck(edit self, routes: [Route], groups: [GroupId], room: Size) -
 
 fn Stage.run_load(edit self, job: Job, load: Load) -> Size {
   proved require @stock.yards.places == job.yards.places
-  claim if succeeds {
-    every herd: Herd {
-      if (old self).describes(herd) {
-        herd.after_load(job, load) is some(next)
-          and @describes(next)
-          and trucks_take_their_own(job, :load(load), herd, next)
-      }
-    }
-  }
+  claim if succeeds { leads_to(job, old self, :load(load), self) }
 
   truck = job.trucks[load.truck]
   if job.has_young_calves([truck.group]) { fail Breach.calves_parted }
@@ -532,10 +402,11 @@ fn Stage.run_load(edit self, job: Job, load: Load) -> Size {
   // With fewer cattle than expected, the truck reaches pens that it otherwise wouldn't. So try all
   // the routes, as if it had room for the whole group.
   var trial = copy self
-  if trial.empty_pens(load.routes, ramp, groups) != head { fail Breach.truck_not_filled }
+  _ = trial.empty_pens(load.routes, ramp, groups)
+  if trial.groups.any(held => held.any(group => groups.has(group))) { fail Breach.truck_not_filled }
 
   loaded = @fill_truck(load.routes, groups, truck.room)
-  if loaded != min(head, truck.room) { fail Breach.truck_not_filled }
+  if loaded != min(head, truck.room) { fail Breach.miscounted }
   if loaded == head {
     @on_hand =
       List.filled_by(@on_hand.size, group => if groups.has(group) { 0 } else { @on_hand[group] })
@@ -545,40 +416,30 @@ fn Stage.run_load(edit self, job: Job, load: Load) -> Size {
     @on_hand[truck.group] -= loaded
   }
 
-  prove every group: GroupId { groups.has(group) == may_ride(job, truck, group) }
-  prove loaded == head or every group in groups { group == truck.group }
-  prove every herd: Herd {
-    if (old self).describes(herd) {
-      herd.loading(job.yards, load.routes, truck.room) is some(next) and @tallies(next)
-    }
-  } by {
-    if herd.loading(job.yards, load.routes, truck.room) is some(after) {
-      prove every group, count in @on_hand { after.left_of(group) == count } by {
-        loading_keeps_count(groups, group, herd, after)
-      }
+  proof load_is_tracked(job, old self, load, groups, head, trial, self)
+  loaded
+}
+
+// Take any herd that `before` covers, in any order. The crew can do this work with it, and `after`
+// covers the outcome.
+pub spec fn leads_to(job: Job, before: Stage, work: Work, after: Stage) -> Bool {
+  every herd: Herd {
+    if before.covers(herd) {
+      herd.after(job, work) is some(next)
+        and after.covers(next)
+        and trucks_take_their_own(job, work, herd, next)
     }
   }
-
-  loaded
 }
 
 // Does the work, and returns how many minutes it needs.
 pub fn Stage.run(edit self, job: Job, work: Work) -> Int {
   proved require @stock.yards.places == job.yards.places
-  claim @stock.mustered == old @stock.mustered
+  claim @stock.mustered == old @stock.mustered and @counts == old @counts
   claim @stock.yards.places == old @stock.yards.places
+  claim if succeeds { leads_to(job, old self, work, self) }
   claim if succeeds and work is :pass(pass) {
     streams_never_meet(pass) and has_one_way_for_each_group(pass)
-  }
-
-  claim if succeeds {
-    every herd: Herd {
-      if (old self).describes(herd) {
-        herd.after(job, work) is some(next)
-          and @describes(next)
-          and trucks_take_their_own(job, work, herd, next)
-      }
-    }
   }
 
   match work {

@@ -1,6 +1,5 @@
 // How many head are in each place. Cattle only ever move by `Stock.drive`, so the rules about head
 // counts, capacities and lanes are all stated here.
-import ./herd { Herd, moving_keeps_count }
 import ./yards { PlaceId, Yards, ramp }
 
 // The gate and its exits count the cattle that are streaming through them during a pass, and the
@@ -17,12 +16,6 @@ pub type Stock {
   claim every at, place in @yards.places { place.kind is :fixture or @heads[at] <= place.capacity }
 
 pub data RouteBlocked {}
-
-// Each place's count is the number of this herd's animals that are in it.
-pub spec fn Stock.counts(self, herd: Herd) -> Bool {
-  (every animal in herd.animals { animal.place < @heads.size })
-    and every place, head in @heads { herd.head_at(place) == head }
-}
 
 pub fn Stock.empty(yards: Yards) -> Stock {
   require yards.has_fixtures()

@@ -12,41 +12,28 @@ proof fn no_night_is_missed(job: Job, steps: [Step], night: Int) {
   prove is_done_by_night(steps, done, night)
 }
 
-spec fn are_trucked_together(job: Job, counts: [Size], stage: Stage) -> Bool {
+spec fn are_trucked_together(job: Job, stage: Stage) -> Bool {
   every calves, group in job.groups {
     if group.stays_with is some(mothers) {
-      (stage.on_hand.get(calves) == counts.get(calves)
-          and stage.on_hand.get(mothers) == counts.get(mothers))
+      (stage.on_hand.get(calves) == stage.counts.get(calves)
+          and stage.on_hand.get(mothers) == stage.counts.get(mothers))
         or (stage.on_hand.get(calves) == 0 and stage.on_hand.get(mothers) == 0)
     }
   }
 }
 
-// No animal changes its group, so each group keeps its count.
-proof fn counts_are_kept(job: Job, work: Work, counts: [Size]) {
-  claim every before: Herd {
-    every after: Herd {
-      if trucks_take_their_own(job, work, before, after) and before.has_counts(counts) {
-        after.has_counts(counts)
-      }
-    }
-  }
-}
-
-// An animal is on a truck if none of its group are left, and isn't if they all are.
+// An animal is on a truck if none of its group are left, and isn't if none have gone.
 proof fn all_or_none_left(herd: Herd, animal: Animal) {
   require herd.animals.has(animal)
   claim if herd.left_of(animal.group) == 0 { animal.place == ramp }
-  claim if herd.left_of(animal.group) == herd.animals.count(other => other.group == animal.group) {
-    animal.place != ramp
-  }
+  claim if herd.trucked_of(animal.group) == 0 { animal.place != ramp }
 }
 
 // The checks on the record are enough for the animals themselves.
-proof fn calves_stay_by_the_record(job: Job, counts: [Size], stage: Stage) {
-  require calves_are_with_mothers(job, stage), are_trucked_together(job, counts, stage)
+proof fn calves_stay_by_the_record(job: Job, stage: Stage) {
+  require calves_are_with_mothers(job, stage), are_trucked_together(job, stage)
   claim every herd: Herd {
-    if could_be(herd, counts, stage) { no_calf_is_parted(job, herd) }
+    if stage.covers(herd) { no_calf_is_parted(job, herd) }
   } by {
     prove every calf in herd.animals {
       every cow in herd.animals {
@@ -56,6 +43,42 @@ proof fn calves_stay_by_the_record(job: Job, counts: [Size], stage: Stage) {
       all_or_none_left(herd, calf)
       all_or_none_left(herd, cow)
       prove (calf.place == ramp) == (cow.place == ramp)
+    }
+  }
+}
+
+// Each animal is in one place and in one group, so either way of counting finds them all.
+proof fn counts_add_up(herd: Herd, places: Size, groups: Size) {
+  require every animal in herd.animals { animal.place < places and animal.group < groups }
+  claim range_list(0, places).sum(place => herd.head_at(PlaceId(place))) == herd.animals.size
+  claim range_list(0, groups).sum(group => herd.animals.count(animal => animal.group == group))
+    == herd.animals.size
+
+  count_below(herd.animals, animal => animal.place, places)
+  count_below(herd.animals, animal => animal.group, groups)
+}
+
+proof fn count_below(animals: [Animal], key: fn(Animal) -> Int, limit: Size) {
+  decreases limit
+  claim range_list(0, limit).sum(value => animals.count(animal => key(animal) == value))
+    == animals.count(animal => 0 <= key(animal) < limit)
+
+  if limit > 0 { count_below(animals, key, limit - 1) }
+}
+
+// No count is too low, and they add up to the herd, so none is too high.
+proof fn full_herd_is_exact(stage: Stage) {
+  require stage.stock.heads.sum() == stage.counts.sum()
+  claim every herd: Herd {
+    if stage.covers(herd) and herd.has_counts(stage.counts) { stage.is_exact(herd) }
+  } by {
+    heads = stage.stock.heads
+    counts_add_up(herd, heads.size, stage.counts.size)
+    prove herd.animals.size == stage.counts.sum()
+    prove every place, head in heads { herd.head_at(place) <= head }
+    prove every place, head in heads { herd.head_at(place) == head }
+    prove every group, head in stage.on_hand { herd.left_of(group) == head } by {
+      prove herd.left_of(group) + herd.trucked_of(group) == stage.counts[group]
     }
   }
 }

@@ -31,39 +31,266 @@ spec fn is_let_out(groups: [GroupId], fixture: PlaceId, before: Herd, after: Her
   )
 }
 
-spec fn has_left_gate(groups: [GroupId], before: Herd, after: Herd) -> Bool {
-  after.follows(
-    before,
-    (animal, place) => groups.has(animal.group) and animal.place == gate and place > ramp,
-  )
-}
-
 // How many animals of these groups aren't on a truck.
 spec fn in_yards(herd: Herd, groups: [GroupId]) -> Int {
   herd.animals.count(animal => groups.has(animal.group) and animal.place != ramp)
 }
 
-spec fn are_at_gate(herd: Herd, groups: [GroupId]) -> Bool {
-  every animal in herd.animals {
-    if groups.has(animal.group) { animal.place == gate or animal.place == ramp }
-  }
-}
-
-// As `describes`, but partway through a pass, when there may be animals in the gate.
+// As `covers`, but partway through a pass, when there may be animals in the gate.
 spec fn Stage.is_midway(self, herd: Herd) -> Bool {
   @locates(herd)
     and @tallies(herd)
     and every animal in herd.animals { animal.place == gate or animal.place >= ramp }
 }
 
+spec fn Stage.holds_only(self, pen: PlaceId, groups: [GroupId]) -> Bool {
+  ramp < pen < @groups.size and every group in @groups[pen] { groups.has(group) }
+}
+
+spec fn leads_out(route: [PlaceId], fixture: PlaceId) -> Bool {
+  route.size >= 2 and route[0] > ramp and route[route.size - 1] == fixture
+}
+
+// The muster
+
+proof fn muster_is_covered(job: Job, stage: Stage) {
+  require stage.counts == stage.on_hand, stage.groups.size == stage.stock.heads.size
+  require every muster in job.musters {
+    every at in 0..muster.pens.size { stage.has_share(job.yards, muster, at) }
+  }
+
+  claim every herd: Herd {
+    if herd.is_mustered_within(job, stage.counts) { stage.covers(herd) }
+  }
+
+  prove every herd: Herd {
+    every counts: List<Size> {
+      if counts.size == stage.counts.size
+          and (every group, count in counts { count <= stage.counts[group] })
+          and herd.is_mustered(job, counts) {
+        stage.covers(herd)
+      }
+    }
+  } by {
+    prove every muster in job.musters {
+      every at, pen in muster.pens { herd.head_at(pen) <= stage.stock.heads[pen] }
+    } by {
+      sum_le(
+        muster.groups,
+        group => counts.get(group) else 0,
+        group => stage.counts.get(group) else 0,
+      )
+      prove stage.has_share(job.yards, muster, at)
+    }
+
+    prove every animal in herd.animals {
+      ramp < animal.place < stage.stock.heads.size
+        and 0 < herd.head_at(animal.place) <= stage.stock.heads[animal.place]
+    }
+
+    prove stage.locates(herd)
+    prove stage.tallies(herd)
+  }
+}
+
+// Emptying pens
+//
+// Each `tracks_` function says that part of a step has kept up with any herd that it began with.
+
+// A smaller herd may have more room ahead of it, and so a higher limit.
+spec fn tracks_letting_out(
+  before: Stage,
+  route: [PlaceId],
+  groups: [GroupId],
+  limit: Int,
+  after: Stage,
+) -> Bool {
+  route.size >= 2 and every herd: Herd {
+    every wanted: Int {
+      if before.locates(herd) and wanted >= min(limit, herd.head_at(route[0])) {
+        herd.driven(before.stock.yards, route, wanted) is some(next)
+          and after.locates(next)
+          and is_let_out(groups, route[route.size - 1], herd, next)
+      }
+    }
+  }
+}
+
+proof fn letting_out_is_tracked(
+  before: Stage,
+  route: [PlaceId],
+  groups: [GroupId],
+  limit: Int,
+  after: Stage,
+) {
+  require before.stock.is_clear_route(route), before.holds_only(route[0], groups)
+  require leads_out(route, gate) or leads_out(route, ramp)
+  require after.stock.heads.size == before.stock.heads.size, after.groups.size == before.groups.size
+  require every place, head in before.stock.heads {
+    place == gate
+      or place == ramp
+      or after.stock.heads[place] == if place == route[0] { head - min(limit, head) } else { head }
+  }
+
+  require every place, held in before.groups {
+    after.groups[place] == held or (place == route[0] and after.stock.heads[place] == 0)
+  }
+
+  claim tracks_letting_out(before, route, groups, limit, after)
+
+  (from, to) = (route[0], route[route.size - 1])
+  prove every herd: Herd {
+    every wanted: Int {
+      if before.locates(herd) and wanted >= min(limit, herd.head_at(from)) {
+        herd.is_clear(before.stock.yards, route)
+          and after.locates(herd.moved(from, to, wanted))
+          and is_let_out(groups, to, herd, herd.moved(from, to, wanted))
+      }
+    }
+  } by {
+    next = herd.moved(from, to, wanted)
+    moving_keeps_count(herd, from, to, wanted)
+    prove has_only(herd, from, groups)
+    prove every animal in next.animals { next.head_at(animal.place) > 0 }
+    prove after.locates(next)
+  }
+}
+
+spec fn tracks_emptying(
+  before: Stage,
+  routes: [Route],
+  fixture: PlaceId,
+  groups: [GroupId],
+  after: Stage,
+) -> Bool {
+  every herd: Herd {
+    if before.locates(herd) {
+      herd.emptying(before.stock.yards, routes) is some(next)
+        and after.locates(next)
+        and is_let_out(groups, fixture, herd, next)
+    }
+  }
+}
+
+// Filling pens
+
+spec fn tracks_one_fill(
+  before: Stage,
+  source: PlaceId,
+  route: [PlaceId],
+  groups: [GroupId],
+  after: Stage,
+) -> Bool {
+  pen = route.last() else return false
+  every herd: Herd {
+    if before.locates(herd) and has_only(herd, source, groups) {
+      herd.driven(before.stock.yards, route, capacity(before.stock.yards, pen) - herd.head_at(pen))
+          is some(next)
+        and after.locates(next)
+        and is_penned_from(source, herd, next)
+    }
+  }
+}
+
+proof fn one_fill_is_tracked(before: Stage, route: [PlaceId], groups: [GroupId], after: Stage) {
+  require before.stock.is_clear_route(route), route[0] != gate, route[0] != ramp
+  require route[route.size - 1] > ramp, route[route.size - 1] != route[0]
+  require after.stock.heads.size == before.stock.heads.size, after.groups.size == before.groups.size
+  require every place, head in before.stock.heads {
+    pen = route[route.size - 1]
+    gone =
+      min(before.stock.heads[route[0]], capacity(before.stock.yards, pen) - before.stock.heads[pen])
+    after.stock.heads[place]
+      == if place == route[0] { head - gone } else if place == pen { head + gone } else { head }
+  }
+
+  require every place, held in before.groups {
+    every group in held { after.groups[place].has(group) }
+  }
+
+  require before.stock.heads[route[0]] == 0
+    or every group in groups { after.groups.get(route[route.size - 1])?.has(group) == true }
+  claim tracks_one_fill(before, route[0], route, groups, after)
+
+  (from, to) = (route[0], route[route.size - 1])
+  prove every herd: Herd {
+    if before.locates(herd) and has_only(herd, from, groups) {
+      herd.driven(before.stock.yards, route, capacity(before.stock.yards, to) - herd.head_at(to))
+          is some(next)
+        and after.locates(next)
+        and is_penned_from(from, herd, next)
+    }
+  } by {
+    room = capacity(before.stock.yards, to) - herd.head_at(to)
+    moving_keeps_count(herd, from, to, room)
+    prove herd.is_clear(before.stock.yards, route)
+    prove every animal in herd.animals { herd.head_at(animal.place) > 0 }
+    prove after.locates(herd.moved(from, to, room))
+  }
+}
+
+spec fn tracks_filling(
+  before: Stage,
+  source: PlaceId,
+  routes: [Route],
+  groups: [GroupId],
+  after: Stage,
+) -> Bool {
+  every herd: Herd {
+    if before.locates(herd) and has_only(herd, source, groups) {
+      herd.filling(before.stock.yards, routes) is some(next)
+        and after.locates(next)
+        and is_penned_from(source, herd, next)
+        and has_only(next, source, groups)
+    }
+  }
+}
+
+proof fn walk_is_tracked(before: Stage, pen: PlaceId, walk: Walk, filled: Stage, after: Stage) {
+  require before.holds_only(pen, walk.groups),
+    tracks_filling(before, pen, walk.routes, walk.groups, filled)
+  require filled.stock.heads.get(pen) == 0, filled.stock.heads[ramp] == before.stock.heads[ramp]
+  require after.stock.heads == filled.stock.heads, after.groups.size == filled.groups.size
+  require every place, held in filled.groups { place == pen or after.groups[place] == held }
+  require after.on_hand == before.on_hand, after.counts == before.counts
+  claim every herd: Herd {
+    if before.covers(herd) {
+      herd.penned(before.stock.yards, pen, walk.routes) is some(next)
+        and after.covers(next)
+        and stays_in_yards(herd, next)
+    }
+  } by {
+    prove has_only(herd, pen, walk.groups)
+    if herd.filling(before.stock.yards, walk.routes) is some(walked) {
+      tallies_are_kept(before, herd, walked)
+      prove every animal in walked.animals { animal.place != pen }
+    }
+  }
+}
+
+// Passes
+
+spec fn has_none_at_gate(herd: Herd, groups: [GroupId]) -> Bool {
+  every animal in herd.animals { animal.place != gate or not groups.has(animal.group) }
+}
+
+spec fn tracks_way(before: Stage, way: Way, after: Stage) -> Bool {
+  every herd: Herd {
+    if before.is_midway(herd) {
+      herd.drafted(way).penned(before.stock.yards, way.exit, way.routes) is some(next)
+        and after.is_midway(next)
+        and is_penned_from(gate, herd, next)
+        and has_none_at_gate(next, way.groups)
+    }
+  }
+}
+
 proof fn drafting_keeps_count(herd: Herd, way: Way) {
-  require way.exit != gate, are_at_gate(herd, way.groups)
+  require way.exit != gate
   decreases herd.animals.size
-  claim in_yards(herd, way.groups) <= herd.head_at(gate)
   claim every place: PlaceId {
-    gone = in_yards(herd, way.groups)
-    herd.drafted(way).head_at(place) - herd.head_at(place)
-      == if place == gate { -gone } else if place == way.exit { gone } else { 0 }
+    herd.drafted(way).head_at(place)
+      <= herd.head_at(place) + if place == way.exit { in_yards(herd, way.groups) } else { 0 }
   }
 
   if herd.animals.size > 0 {
@@ -71,15 +298,198 @@ proof fn drafting_keeps_count(herd: Herd, way: Way) {
   }
 }
 
-// If the gate has only these groups, and as many as there are, then none was left behind.
-proof fn all_have_come(herd: Herd, groups: [GroupId]) {
-  require has_only(herd, gate, groups)
+proof fn way_is_tracked(before: Stage, way: Way, head: Int, drafted: Stage, after: Stage) {
+  require gate < way.exit < ramp
+  require every herd: Herd {
+    if before.tallies(herd) { in_yards(herd, way.groups) <= head }
+  }
+
+  require drafted.stock.yards.places == before.stock.yards.places, drafted.groups == before.groups
+  require every place, was in before.stock.heads {
+    place == gate or drafted.stock.heads[place] == if place == way.exit { was + head } else { was }
+  }
+
+  require tracks_filling(drafted, way.exit, way.routes, way.groups, after),
+    after.stock.heads[way.exit] == 0
+  require after.on_hand == before.on_hand, after.counts == before.counts
+  claim tracks_way(before, way, after)
+
+  prove every herd: Herd {
+    if before.is_midway(herd) {
+      herd.drafted(way).penned(before.stock.yards, way.exit, way.routes) is some(next)
+        and after.is_midway(next)
+        and is_penned_from(gate, herd, next)
+        and has_none_at_gate(next, way.groups)
+    }
+  } by {
+    drafting_keeps_count(herd, way)
+    prove drafted.locates(herd.drafted(way)) and has_only(herd.drafted(way), way.exit, way.groups)
+    if herd.drafted(way).filling(before.stock.yards, way.routes) is some(filled) {
+      prove filled.head_at(way.exit) == 0
+      prove every animal in filled.animals { animal.place != way.exit }
+      prove is_penned_from(gate, herd, filled)
+      tallies_are_kept(before, herd, filled)
+    }
+  }
+}
+
+proof fn tallies_are_kept(stage: Stage, before: Herd, after: Herd) {
+  require stage.tallies(before), stays_in_yards(before, after)
+  claim stage.tallies(after) and after.head_at(ramp) == before.head_at(ramp)
+}
+
+spec fn tracks_sorting(before: Stage, ways: [Way], after: Stage) -> Bool {
+  every herd: Herd {
+    if before.is_midway(herd) {
+      herd.sorting(before.stock.yards, ways) is some(next)
+        and after.is_midway(next)
+        and is_penned_from(gate, herd, next)
+        and every way in ways { has_none_at_gate(next, way.groups) }
+    }
+  }
+}
+
+proof fn pass_is_tracked(
+  job: Job,
+  before: Stage,
+  pass: Pass,
+  groups: [GroupId],
+  fed: Stage,
+  after: Stage,
+) {
+  require before.stock.yards.places == job.yards.places, fed.stock.yards.places == job.yards.places
+  require fed.on_hand == before.on_hand,
+    fed.counts == before.counts,
+    after.stock.heads[ramp] == before.stock.heads[ramp]
+  require every group in groups {
+    any way in pass.ways { way.groups.has(group) }
+  }
+
+  require tracks_emptying(before, pass.feeds, gate, groups, fed),
+    tracks_sorting(fed, pass.ways, after)
+  claim every herd: Herd {
+    if before.covers(herd) {
+      herd.after_pass(job.yards, pass) is some(next)
+        and after.covers(next)
+        and stays_in_yards(herd, next)
+    }
+  } by {
+    if herd.emptying(job.yards, pass.feeds) is some(in_gate) {
+      tallies_are_kept(before, herd, in_gate)
+      prove fed.is_midway(in_gate) and has_only(in_gate, gate, groups)
+      if in_gate.sorting(job.yards, pass.ways) is some(sorted) {
+        prove has_only(sorted, gate, groups)
+        prove every animal in sorted.animals { animal.place != gate }
+        tallies_are_kept(before, herd, sorted)
+      }
+    }
+  }
+}
+
+// Loads
+
+spec fn tracks_loading(
+  before: Stage,
+  routes: [Route],
+  room: Int,
+  loaded: Int,
+  after: Stage,
+) -> Bool {
+  every herd: Herd {
+    if before.locates(herd) and herd.loading(before.stock.yards, routes, room) is some(next) {
+      after.locates(next) and 0 <= next.head_at(ramp) - herd.head_at(ramp) <= loaded
+    }
+  }
+}
+
+// A smaller herd has taken no more of the truck's room, so it leaves no more in the next pen.
+proof fn loading_goes_on(
+  start: Stage,
+  routes: [Route],
+  groups: [GroupId],
+  room: Size,
+  before: Stage,
+  was_loaded: Size,
+  after: Stage,
+  loaded: Int,
+) {
+  require routes.size > 0, leads_out(routes[routes.size - 1], ramp), was_loaded <= room
+  require before.stock.yards.places == start.stock.yards.places
+  require tracks_loading(start, routes[..routes.size - 1], room, was_loaded, before)
+  require if was_loaded < room {
+    route = routes[routes.size - 1]
+    tracks_letting_out(before, route, groups, room - was_loaded, after)
+      and route[0] < before.stock.heads.size
+      and loaded == min(room, was_loaded + before.stock.heads[route[0]])
+  } else {
+    identical(after, before) and loaded == room
+  }
+
+  claim every herd: Herd {
+    if start.locates(herd) and herd.loading(start.stock.yards, routes, room) is some(next) {
+      after.locates(next) and 0 <= next.head_at(ramp) - herd.head_at(ramp) <= loaded
+    }
+  } by {
+    route = routes[routes.size - 1]
+    if herd.loading(start.stock.yards, routes[..routes.size - 1], room) is some(earlier) {
+      room_left = room - (earlier.head_at(ramp) - herd.head_at(ramp))
+      moving_keeps_count(earlier, route[0], ramp, room_left)
+      prove before.locates(earlier)
+      if was_loaded < room {
+        prove earlier.driven(before.stock.yards, route, room_left) is some(moved)
+          and after.locates(moved)
+      } else {
+        prove before.locates(earlier.moved(route[0], ramp, room_left))
+      }
+    }
+  }
+}
+
+proof fn any_high_limit_moves_all(herd: Herd, from: PlaceId, to: PlaceId, limit: Int, other: Int) {
+  require limit >= herd.head_at(from), other >= herd.head_at(from)
   decreases herd.animals.size
-  claim herd.head_at(gate) <= in_yards(herd, groups)
-  claim if herd.head_at(gate) == in_yards(herd, groups) { are_at_gate(herd, groups) }
+  claim herd.moved(from, to, limit).animals == herd.moved(from, to, other).animals
 
   if herd.animals.size > 0 {
-    all_have_come(Herd { animals: herd.animals[..herd.animals.size - 1] }, groups)
+    any_high_limit_moves_all(
+      Herd { animals: herd.animals[..herd.animals.size - 1] },
+      from,
+      to,
+      limit,
+      other,
+    )
+  }
+}
+
+// Until the truck is full, loading it is the same as emptying the pens.
+proof fn loading_is_part_of_emptying(herd: Herd, yards: Yards, routes: [Route], room: Size) {
+  require every route in routes { leads_out(route, ramp) }
+  decreases routes.size
+  claim if herd.emptying(yards, routes) is some(all) {
+    herd.loading(yards, routes, room) is some(part)
+      and part.head_at(ramp) == min(herd.head_at(ramp) + room, all.head_at(ramp))
+      and (part.head_at(ramp) == herd.head_at(ramp) + room or identical(part, all))
+      and part.follows(herd, (_, place) => place == ramp)
+      and all.follows(part, (_, place) => place == ramp)
+  }
+
+  if routes.last() is some(route) {
+    earlier = routes[..routes.size - 1]
+    loading_is_part_of_emptying(herd, yards, earlier, room)
+    if herd.emptying(yards, earlier) is some(emptied)
+        and herd.loading(yards, earlier, room) is some(loaded) {
+      room_left = room - (loaded.head_at(ramp) - herd.head_at(ramp))
+      waiting = emptied.head_at(route[0])
+      moving_keeps_count(emptied, route[0], ramp, waiting)
+      moving_keeps_count(loaded, route[0], ramp, room_left)
+      prove every animal in emptied.moved(route[0], ramp, waiting).animals {
+        animal.place != route[0]
+      }
+
+      if room_left >= waiting {
+        any_high_limit_moves_all(emptied, route[0], ramp, room_left, waiting)
+      }
+    }
   }
 }
 
@@ -89,6 +499,8 @@ proof fn loading_keeps_count(groups: [GroupId], group: GroupId, before: Herd, af
   decreases before.animals.size
   claim in_yards(before, groups) - in_yards(after, groups)
     == after.head_at(ramp) - before.head_at(ramp)
+  claim after.left_of(group) + after.trucked_of(group)
+    == before.left_of(group) + before.trucked_of(group)
   claim if groups.has(group) {
     after.left_of(group) <= in_yards(after, groups)
   } else {
@@ -108,5 +520,77 @@ proof fn loading_keeps_count(groups: [GroupId], group: GroupId, before: Herd, af
       Herd { animals: before.animals[..rest] },
       Herd { animals: after.animals[..rest] },
     )
+  }
+}
+
+proof fn load_is_tracked(
+  job: Job,
+  before: Stage,
+  load: Load,
+  groups: [GroupId],
+  head: Size,
+  trial: Stage,
+  after: Stage,
+) {
+  require before.stock.yards.places == job.yards.places, load.truck < job.trucks.size
+  require every group: GroupId {
+    groups.has(group) == may_ride(job, job.trucks[load.truck], group)
+  }
+
+  require every herd: Herd {
+    if before.tallies(herd) { in_yards(herd, groups) <= head }
+  }
+
+  require every route in load.routes { leads_out(route, ramp) }
+  require tracks_emptying(before, load.routes, ramp, groups, trial)
+  require every held in trial.groups {
+    every group in held { not groups.has(group) }
+  }
+
+  require tracks_loading(
+    before,
+    load.routes,
+    job.trucks[load.truck].room,
+    min(head, job.trucks[load.truck].room),
+    after,
+  )
+  require after.stock.heads[ramp]
+    == before.stock.heads[ramp] + min(head, job.trucks[load.truck].room)
+  require after.counts == before.counts, after.on_hand.size == before.on_hand.size
+  require every group, had in before.on_hand {
+    room = job.trucks[load.truck].room
+    if not groups.has(group) {
+      after.on_hand[group] == had
+    } else if head <= room {
+      after.on_hand[group] == 0
+    } else {
+      after.on_hand[group] == had - room and groups.all(other => other == group)
+    }
+  }
+
+  claim every herd: Herd {
+    if before.covers(herd) {
+      herd.after_load(job, load) is some(next)
+        and after.covers(next)
+        and trucks_take_their_own(job, :load(load), herd, next)
+    }
+  } by {
+    truck = job.trucks[load.truck]
+    loading_is_part_of_emptying(herd, job.yards, load.routes, truck.room)
+    if herd.emptying(job.yards, load.routes) is some(all)
+        and herd.loading(job.yards, load.routes, truck.room) is some(part) {
+      prove is_let_out(groups, ramp, herd, part)
+      prove every animal in all.animals { animal.place == ramp or not groups.has(animal.group) }
+      loading_keeps_count(groups, 0, herd, all)
+      loading_keeps_count(groups, 0, herd, part)
+      prove part.head_at(ramp) - herd.head_at(ramp) == min(truck.room, in_yards(herd, groups))
+      prove every group, left in after.on_hand {
+        part.left_of(group) <= left and part.trucked_of(group) <= after.counts[group] - left
+      } by {
+        loading_keeps_count(groups, group, herd, part)
+      }
+
+      prove after.covers(part)
+    }
   }
 }
