@@ -35,7 +35,11 @@ pub data Truck { arrives: Time, room: Size, group: GroupId }
 pub type HeadPerHour = Int where it >= 1
 pub data Pace { gate: HeadPerHour = 400, ramp: HeadPerHour = 300, walk: HeadPerHour = 2000 }
 
-pub fn minutes_for(head: Int, pace: HeadPerHour) -> Int { (head * 60).ceil_div(pace) }
+pub fn minutes_for(head: Int, pace: HeadPerHour) -> Int {
+  claim result * pace >= head * 60
+
+  (head * 60).ceil_div(pace)
+}
 
 pub data Job {
   yards: Yards = Yards.new(),
@@ -63,7 +67,15 @@ pub fn Job.most(self, group: GroupId) -> Size {
 }
 
 pub fn Job.estimates(self) -> List<Size> { @groups.map(group => group.estimate) }
-pub fn Job.top_counts(self) -> List<Size> { List.filled_by(@groups.size, group => @most(group)) }
+
+pub fn Job.top_counts(self) -> List<Size> {
+  // Each is the least whole number that covers the estimate and its margin.
+  claim result.size == @groups.size and every id, group in @groups {
+    0 <= result[id] * 100 - group.estimate * (100 + @margin_percent) < 100
+  }
+
+  List.filled_by(@groups.size, group => @most(group))
+}
 
 // Cows and their young calves are one family, which is known by the cows' group.
 pub fn Job.family(self, group: GroupId) -> GroupId { @groups[group].stays_with else group }

@@ -5,8 +5,8 @@ import ./herd { Animal, Herd }
 import ./job { GroupId, Job, day_of, time_at }
 import ./plan { Step }
 import ./rules {
-  is_done_by_night, keeps_hours, is_sorted, no_calf_is_parted, no_truck_is_wasted,
-  trucks_are_on_time, passes_are_orderly,
+  every_animal_has_water, is_done_by_night, is_sorted, keeps_hours, no_calf_is_parted,
+  no_pen_is_overfull, no_truck_is_wasted, passes_are_orderly, trucks_are_on_time,
 }
 import ./stage { Breach, Stage, leads_to }
 import ./yards { PlaceId, ramp }
@@ -22,6 +22,12 @@ pub fn is_night_after(steps: [Step], done: Size) -> Bool {
 spec fn all_can_drink(job: Job, stage: Stage) -> Bool {
   every at, head in stage.stock.heads {
     if head > 0 and at != ramp { job.yards.places.get(at)?.has_water == true }
+  }
+}
+
+spec fn is_watered(job: Job, stage: Stage) -> Bool {
+  all_can_drink(job, stage) and every herd: Herd {
+    if stage.covers(herd) { every_animal_has_water(job, herd) }
   }
 }
 
@@ -166,7 +172,9 @@ pub fn replay(job: Job, steps: [Step], counts: [Size]) -> List<Stage> {
   claim if succeeds {
     every stage in result {
       every herd: Herd {
-        if stage.covers(herd) { no_calf_is_parted(job, herd) }
+        if stage.covers(herd) {
+          no_pen_is_overfull(job, herd) and no_calf_is_parted(job, herd)
+        }
       }
     }
   }
@@ -186,7 +194,7 @@ pub fn replay(job: Job, steps: [Step], counts: [Size]) -> List<Stage> {
     every night: Int {
       if night >= 1 {
         any done, stage in result {
-          is_done_by_night(steps, done, night) and all_can_drink(job, stage)
+          is_done_by_night(steps, done, night) and is_watered(job, stage)
         }
       }
     }
@@ -217,7 +225,10 @@ pub fn replay(job: Job, steps: [Step], counts: [Size]) -> List<Stage> {
     check_trucked_calves(job, reached)
     proof full_herd_is_exact(reached)
     proof calves_stay_by_the_record(job, reached)
-    if is_night_after(steps, done) { check_water(job, reached) }
+    if is_night_after(steps, done) {
+      check_water(job, reached)
+      proof water_reaches_the_animals(job, reached)
+    }
   }
 
   check_trucks(job, steps)
@@ -226,7 +237,7 @@ pub fn replay(job: Job, steps: [Step], counts: [Size]) -> List<Stage> {
   prove every night: Int {
     if night >= 1 {
       any done, reached in stages {
-        is_done_by_night(steps, done, night) and all_can_drink(job, reached)
+        is_done_by_night(steps, done, night) and is_watered(job, reached)
       }
     }
   } by {

@@ -77,6 +77,18 @@ pub spec fn trucks_take_their_own(job: Job, work: Work, before: Herd, after: Her
   }
 }
 
+pub spec fn no_pen_is_overfull(job: Job, herd: Herd) -> Bool {
+  every at, place in job.yards.places {
+    if place.kind is not :fixture { herd.head_at(at) <= place.capacity }
+  }
+}
+
+pub spec fn every_animal_has_water(job: Job, herd: Herd) -> Bool {
+  every animal in herd.animals {
+    animal.place == ramp or job.yards.places.get(animal.place)?.has_water == true
+  }
+}
+
 // Every young calf is in the same place as all the cows that could be its mother, or they're all on
 // trucks.
 pub spec fn no_calf_is_parted(job: Job, herd: Herd) -> Bool {

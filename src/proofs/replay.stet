@@ -12,6 +12,17 @@ proof fn no_night_is_missed(job: Job, steps: [Step], night: Int) {
   prove is_done_by_night(steps, done, night)
 }
 
+proof fn water_reaches_the_animals(job: Job, stage: Stage) {
+  require all_can_drink(job, stage)
+  claim every herd: Herd {
+    if stage.covers(herd) { every_animal_has_water(job, herd) }
+  } by {
+    prove every animal in herd.animals {
+      animal.place == ramp or 0 < herd.head_at(animal.place) <= stage.stock.heads[animal.place]
+    }
+  }
+}
+
 spec fn are_trucked_together(job: Job, stage: Stage) -> Bool {
   every calves, group in job.groups {
     if group.stays_with is some(mothers) {
