@@ -8,9 +8,13 @@ import ./report
 import ./search
 import ./stations { Herd, Lorry, Pen, Station, head_per_hour, junctions, made_up }
 
+// How the real counts compare with the estimates.
+type Turnout = as_estimated | top_of_margin | anywhere_below
+
 // An animal is the name of its group.
 type Crew {
   station: Station,
+  turnout: Turnout,
   rng: random.Rng,
   pens: Map<Text, List<Text>> = Map(),
   mustered: List<Text> = [],
@@ -19,19 +23,23 @@ type Crew {
   day: Int = 1,
   minute: Int = 0,
   nights: Int = 0,
+  gated: Int = 0,
 }
 
-fn Crew.new(station: Station, seed: Int) -> Crew {
-  var crew = Crew { station, rng: random.new(seed), trucks_left: station.trucks }
+fn Crew.new(station: Station, turnout: Turnout, seed: Int) -> Crew {
+  var crew = Crew { station, turnout, rng: random.new(seed), trucks_left: station.trucks }
   for pen in station.pens { crew.pens[pen.name] = [] }
   for muster, pens in station.musters {
     var animals = List<Text>()
     for group in station.groups.filter(group => group.muster == muster) {
       most = (group.estimate * (100 + station.margin)).ceil_div(100)
-      animals.grow_by(
-        if crew.rng.chance(0.6) { most } else { crew.rng.between(1, most) },
-        group.name,
-      )
+      head = match turnout {
+        :as_estimated => group.estimate
+        :top_of_margin => most
+        :anywhere_below => if crew.rng.chance(0.6) { most } else { crew.rng.between(1, most) }
+      }
+
+      animals.grow_by(head, group.name)
     }
 
     crew.mustered.extend(animals)
@@ -70,6 +78,19 @@ fn Crew.take_one(edit self, pen: Str) -> Text? {
   if animals.is_empty() { none } else { animals.swap_remove(@rng.below(animals.size)) }
 }
 
+// Compares what the crew has counted with a printed "730" or "730 (up to 803)".
+fn Crew.compare(self, head: Int, printed: Str) {
+  numbers = printed.replace(")", "").words().filter_map(word => word.to_int())
+  most = numbers[numbers.size - 1]
+  match @turnout {
+    :as_estimated => expect head == numbers[0]
+    :top_of_margin => expect head == most
+    :anywhere_below => expect head <= most
+  }
+}
+
+fn after_colon(line: Str) -> Str { line.cut_last(':').1 else panic("no colon") }
+
 data Leg { places: List<Text>, until: Int? }
 
 // Reads "then A > B, until it holds 60".
@@ -97,15 +118,16 @@ fn Crew.deliver(edit self, animal: Str, legs: [Leg]) {
   @put(leg.end(), animal)
 }
 
-data Exit { groups: List<Text>, legs: List<Leg> }
+data Exit { name: Text, groups: List<Text>, printed_head: Text, legs: List<Leg> = [] }
 
 fn Crew.pass(edit self, lines: [Str]) -> Int {
-  var feeds = List<Leg>(), exits = List<Exit>(), head = 0
+  var feeds = List<Leg>(), exits = List<Exit>(), seen = List<Text>()
   for line in lines {
     if line.contains(":") {
       exits.push(Exit {
+        name: line.trim()[..8].trim().lower_ascii(),
         groups: line.trim()[8..].cut(':').0.split_text(", ").map(name => "{name}"),
-        legs: [],
+        printed_head: after_colon(line),
       })
     } else if exits.is_empty() {
       feeds.push(leg_of(line))
@@ -122,13 +144,19 @@ fn Crew.pass(edit self, lines: [Str]) -> Int {
     while @take_one(feed.places[0]) is some(animal) {
       @go_along(feed)
       [exit] = exits.filter(exit => exit.groups.has(animal)) else panic("an animal needs one way")
-      expect exit.legs.all(leg => leg.places[0] is "left" | "middle" | "right")
+      expect exit.name is "left" | "middle" | "right"
+      expect exit.legs.all(leg => leg.places[0] == exit.name)
       @deliver(animal, exit.legs)
-      head += 1
+      seen.push(animal)
     }
   }
 
-  head
+  for exit in exits {
+    @compare(seen.count(animal => exit.groups.has(animal)), exit.printed_head)
+  }
+
+  @gated += seen.size
+  seen.size
 }
 
 fn Crew.walk(edit self, legs: [Leg]) -> Int {
@@ -156,6 +184,9 @@ fn Crew.load(edit self, title: Str, legs: [Leg]) -> Int {
 
   truck = @trucks_left.remove(at)
   expect @minute >= truck.hour * 60
+  expect @trucks_left.all(
+    other => other.group != truck.group or (other.day, other.hour) >= (truck.day, truck.hour)
+  )
   var head = 0
   for leg in legs {
     expect leg.end() == "ramp"
@@ -186,6 +217,7 @@ fn Crew.work(edit self, lines: [Str]) {
     else => @load(title, lines[1..].map(line => leg_of(line)))
   }
 
+  @compare(head, after_colon(title))
   expect head * 60 <= (ends - starts) * head_per_hour
   @minute = ends
   expect (@pens.values().flat_map(animals => animals) + @trucked).sorted() == @mustered.sorted()
@@ -195,16 +227,49 @@ fn Crew.work(edit self, lines: [Str]) {
   }
 }
 
+// A row is "cows  60 (up to 66)  40 in A, 20 (up to 26) in B, mixed", or "cows  trucked".
+fn Crew.check_row(self, row: Str) {
+  cells = row.split_text("  ").map(cell => cell.trim()).filter(cell => not cell.is_empty())
+  places = @places_of(cells[0])
+  [name, printed_head, whereabouts] = cells else {
+    expect cells[1..] == ["trucked"] and places.is_empty()
+    return
+  }
+
+  @compare(@pens.values().sum(animals => animals.count(animal => animal == name)), printed_head)
+  var listed = List<Str>()
+  for part in whereabouts.trim_suffix(", mixed").split_text(", ") {
+    (share, pen) = part.cut_text(" in ")
+    listed.push(pen else part)
+    if pen is some(place) and share != "some" { @compare(@head_in(place), share) }
+  }
+
+  expect places.all(pen => listed.has(pen))
+  if whereabouts.ends_with(", mixed") { return }
+  if @turnout is :top_of_margin { expect listed.all(pen => @head_in(pen) > 0) }
+  for pen in places {
+    expect @pens.get(pen)?.all(other => @end_together(name, other)) == true
+  }
+}
+
+fn Crew.end_together(self, a: Str, b: Str) -> Bool {
+  paddock = @group(@family(a)).paddock
+  @family(a) == @family(b) or (paddock is not none and paddock == @group(@family(b)).paddock)
+}
+
+fn Crew.check_table(self, rows: [Str]) {
+  expect rows.map(row => row.words().first() else "")
+    == @station.groups.map(group => group.name[..])
+  for row in rows { @check_row(row) }
+}
+
 // Everyone has water, and is where the table says.
 fn Crew.spend_night(edit self, title: Str, rows: [Str]) {
   numbers = title.words().filter_map(word => word.trim_suffix(",").to_int())
   expect numbers[0] == @nights + 1
   @nights = numbers[numbers.size - 1]
-  expect rows.size == @station.groups.size
-  for row in rows {
-    words = row.words().map(word => word.trim_suffix(","))
-    for pen in @places_of(words[0]) { expect words.has(pen) and @pen(pen).has_water }
-  }
+  @check_table(rows)
+  for pen, animals in @pens { expect animals.is_empty() or @pen(pen).has_water }
 
   // A truck leaves empty only if its cattle have all gone.
   for truck in @trucks_left {
@@ -215,6 +280,7 @@ fn Crew.spend_night(edit self, title: Str, rows: [Str]) {
 fn Crew.follow(edit self, plan: Str) {
   for section in plan.split_text("\n\n") {
     lines = section.lines()
+    if lines[0] == "At the muster" { @check_table(lines[1..]) }
     if lines[0].starts_with("Night") { @spend_night(lines[0], lines[1..]) }
     day = lines[0].strip_prefix("Day ")?.to_int() else continue
     expect day == @nights + 1
@@ -225,6 +291,12 @@ fn Crew.follow(edit self, plan: Str) {
       @work(lines[first..next])
       first = next
     }
+  }
+
+  if @turnout is :as_estimated {
+    kept = @mustered.size - @trucked.size
+    expect plan.contains("  {@mustered.size} head: {@trucked.size} on trucks, and {kept} in pens")
+    expect plan.contains(", with {@gated.with_commas()} head through the gate.")
   }
 
   expect @nights == @day
@@ -246,8 +318,8 @@ fn try_station(seed: Int) -> Bool {
   job = job_file.parse(station.job_file())
   obstacles.check(job) catch _ { return false }
   plan = report.write(job, search.find_plan(job, 1000) else return false)
-  for muster in 0..3 {
-    var crew = Crew(station, muster)
+  for muster in 0..5 {
+    var crew = Crew(station, Turnout.all[min(muster, 2)], muster)
     crew.follow(plan)
   }
 
