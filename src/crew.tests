@@ -6,7 +6,7 @@ import ./job_file
 import ./obstacles
 import ./report
 import ./search
-import ./stations { Herd, Lorry, Pen, Station, head_per_hour, junctions, made_up }
+import ./stations { Herd, Lorry, Pen, Station, head_per_hour, junctions, made_up, tangled }
 
 // How the real counts compare with the estimates.
 type Turnout = as_estimated | top_of_margin | anywhere_below
@@ -313,8 +313,7 @@ fn Crew.follow(edit self, plan: Str) {
 }
 
 // Returns false if the program has no plan for the station.
-fn try_station(seed: Int) -> Bool {
-  station = made_up(seed)
+fn try_station(station: Station) -> Bool {
   job = job_file.parse(station.job_file())
   obstacles.check(job) catch _ { return false }
   plan = report.write(job, search.find_plan(job, 1000) else return false)
@@ -326,8 +325,13 @@ fn try_station(seed: Int) -> Bool {
   true
 }
 
-test "a crew that follows the plan keeps every rule" (seed: u32) { _ = try_station(seed) }
+test "a crew that follows the plan keeps every rule" (seed: u32) { _ = try_station(made_up(seed)) }
+test "the same in tangled yards" (seed: u32) { _ = try_station(tangled(seed)) }
 
 test "most made-up stations get a plan, so the crew has plans to follow" {
-  expect List.filled_by(100, seed => try_station(seed)).count(has_plan => has_plan) >= 50
+  expect List.filled_by(100, seed => try_station(made_up(seed))).count(has_plan => has_plan) >= 50
+}
+
+test "many tangled stations get a plan too" {
+  expect List.filled_by(200, seed => try_station(tangled(seed))).count(has_plan => has_plan) >= 100
 }

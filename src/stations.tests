@@ -94,6 +94,66 @@ pub fn made_up(seed: Int) -> Station {
   station
 }
 
+// Yards that nobody would build: lanes between any two places, several paddocks, musters in up to
+// three small pens that have to be reused, and pens that may be all but useless.
+fn Station.add_tangled_yards(edit self, edit rng: random.Rng) {
+  for at in 0..rng.between(5, 9) {
+    capacity = if rng.chance(0.1) { 1 } else { rng.between(8, 50) }
+    @pens.push(Pen { name: "P{at}", capacity, has_water: rng.chance(0.85), is_paddock: false })
+  }
+
+  stops = @pens.map(pen => pen.name) + junctions
+  for name in ["River", "Hill"] {
+    @pens.push(Pen { name, capacity: rng.between(20, 90), has_water: true, is_paddock: true })
+  }
+
+  for name in stops + ["River", "Hill", "gate", "left", "middle", "right", "ramp"] {
+    for _ in 0..rng.between(1, 4) {
+      other = stops[rng.below(stops.size)]
+      if other != name { @lanes.push((name, other)) }
+    }
+  }
+}
+
+// Makes a muster's pens just large enough, so that it needs the last of them.
+fn Station.fit_pens(edit self, edit rng: random.Rng, muster: Size) {
+  var waiting = @groups.sum(group => {
+    if group.muster == muster { (group.estimate * (100 + @margin)).ceil_div(100) } else { 0 }
+  })
+
+  for at, name in @musters[muster] {
+    edit pen = @pens.first_where(pen => pen.name == name) else panic("no such pen")
+    is_last = at + 1 == @musters[muster].size
+    pen.capacity = max(if is_last { waiting + rng.below(20) } else { waiting / 2 }, 1)
+    waiting -= pen.capacity
+  }
+}
+
+pub fn tangled(seed: Int) -> Station {
+  var rng = random.new(seed)
+  musters: List<List<Text>> = match rng.below(5) {
+    0 => [["P0", "P1", "P2"]]
+    1 => [["P0", "P1"], ["P2"]]
+    2 => [["P0"], ["P1"], ["P2"]]
+    else => [["P0"]]
+  }
+
+  var station = Station { margin: [0, 7, 30, 100][rng.below(4)], musters }
+  station.add_tangled_yards(edit rng)
+  for muster in 0..station.musters.size {
+    for _ in 0..rng.between(1, 5 / station.musters.size + 1) { station.add_group(edit rng, muster) }
+    station.fit_pens(edit rng, muster)
+  }
+
+  // Calves that are being weaned may go to the paddock that their mothers don't.
+  for edit group in station.groups {
+    has_truck = station.trucks.any(truck => truck.group == group.name)
+    if group.is_weaned and not has_truck and rng.chance(0.5) { group.paddock = "Hill" }
+  }
+
+  station
+}
+
 // The paces are slow, so that small herds still fill the day.
 pub const head_per_hour = 20
 
