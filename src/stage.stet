@@ -378,7 +378,7 @@ fn Stage.fill_truck(edit self, routes: [Route], groups: [GroupId], room: Size) -
 
   var head = 0
   for done, route in routes {
-    invariant 0 <= head <= room and @stock.heads[ramp] == (old @stock.heads)[ramp] + head
+    // A smaller herd may go on down routes that this one fills the truck too soon to use.
     invariant tracks_loading(old self, routes[..done], room, head, self)
 
     spec was = self

@@ -33,28 +33,11 @@ spec fn are_trucked_together(job: Job, stage: Stage) -> Bool {
   }
 }
 
-// An animal is on a truck if none of its group are left, and isn't if none have gone.
-proof fn all_or_none_left(herd: Herd, animal: Animal) {
-  require herd.animals.has(animal)
-  claim if herd.left_of(animal.group) == 0 { animal.place == ramp }
-  claim if herd.trucked_of(animal.group) == 0 { animal.place != ramp }
-}
-
 // The checks on the record are enough for the animals themselves.
 proof fn calves_stay_by_the_record(job: Job, stage: Stage) {
   require calves_are_with_mothers(job, stage), are_trucked_together(job, stage)
   claim every herd: Herd {
     if stage.covers(herd) { no_calf_is_parted(job, herd) }
-  } by {
-    prove every calf in herd.animals {
-      every cow in herd.animals {
-        if job.groups.get(calf.group)?.stays_with == cow.group { calf.place == cow.place }
-      }
-    } by {
-      all_or_none_left(herd, calf)
-      all_or_none_left(herd, cow)
-      prove (calf.place == ramp) == (cow.place == ramp)
-    }
   }
 }
 

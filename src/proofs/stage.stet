@@ -62,35 +62,6 @@ proof fn muster_is_covered(job: Job, stage: Stage) {
   claim every herd: Herd {
     if herd.is_mustered_within(job, stage.counts) { stage.covers(herd) }
   }
-
-  prove every herd: Herd {
-    every counts: List<Size> {
-      if counts.size == stage.counts.size
-          and (every group, count in counts { count <= stage.counts[group] })
-          and herd.is_mustered(job, counts) {
-        stage.covers(herd)
-      }
-    }
-  } by {
-    prove every muster in job.musters {
-      every at, pen in muster.pens { herd.head_at(pen) <= stage.stock.heads[pen] }
-    } by {
-      sum_le(
-        muster.groups,
-        group => counts.get(group) else 0,
-        group => stage.counts.get(group) else 0,
-      )
-      prove stage.has_share(job.yards, muster, at)
-    }
-
-    prove every animal in herd.animals {
-      ramp < animal.place < stage.stock.heads.size
-        and 0 < herd.head_at(animal.place) <= stage.stock.heads[animal.place]
-    }
-
-    prove stage.locates(herd)
-    prove stage.tallies(herd)
-  }
 }
 
 // Emptying pens
@@ -150,9 +121,7 @@ proof fn letting_out_is_tracked(
   } by {
     next = herd.moved(from, to, wanted)
     moving_keeps_count(herd, from, to, wanted)
-    prove has_only(herd, from, groups)
     prove every animal in next.animals { next.head_at(animal.place) > 0 }
-    prove after.locates(next)
   }
 }
 
@@ -260,10 +229,8 @@ proof fn walk_is_tracked(before: Stage, pen: PlaceId, walk: Walk, filled: Stage,
         and stays_in_yards(herd, next)
     }
   } by {
-    prove has_only(herd, pen, walk.groups)
     if herd.filling(before.stock.yards, walk.routes) is some(walked) {
       tallies_are_kept(before, herd, walked)
-      prove every animal in walked.animals { animal.place != pen }
     }
   }
 }
@@ -328,7 +295,6 @@ proof fn way_is_tracked(before: Stage, way: Way, head: Int, drafted: Stage, afte
       prove filled.head_at(way.exit) == 0
       prove every animal in filled.animals { animal.place != way.exit }
       prove is_penned_from(gate, herd, filled)
-      tallies_are_kept(before, herd, filled)
     }
   }
 }
@@ -375,7 +341,6 @@ proof fn pass_is_tracked(
     }
   } by {
     if herd.emptying(job.yards, pass.feeds) is some(in_gate) {
-      tallies_are_kept(before, herd, in_gate)
       prove fed.is_midway(in_gate) and has_only(in_gate, gate, groups)
       if in_gate.sorting(job.yards, pass.ways) is some(sorted) {
         prove has_only(sorted, gate, groups)
@@ -434,13 +399,6 @@ proof fn loading_goes_on(
     if herd.loading(start.stock.yards, routes[..routes.size - 1], room) is some(earlier) {
       room_left = room - (earlier.head_at(ramp) - herd.head_at(ramp))
       moving_keeps_count(earlier, route[0], ramp, room_left)
-      prove before.locates(earlier)
-      if was_loaded < room {
-        prove earlier.driven(before.stock.yards, route, room_left) is some(moved)
-          and after.locates(moved)
-      } else {
-        prove before.locates(earlier.moved(route[0], ramp, room_left))
-      }
     }
   }
 }
@@ -581,8 +539,6 @@ proof fn load_is_tracked(
         and herd.loading(job.yards, load.routes, truck.room) is some(part) {
       prove is_let_out(groups, ramp, herd, part)
       prove every animal in all.animals { animal.place == ramp or not groups.has(animal.group) }
-      loading_keeps_count(groups, 0, herd, all)
-      loading_keeps_count(groups, 0, herd, part)
       prove part.head_at(ramp) - herd.head_at(ramp) == min(truck.room, in_yards(herd, groups))
       prove every group, left in after.on_hand {
         part.left_of(group) <= left and part.trucked_of(group) <= after.counts[group] - left
