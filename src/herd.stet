@@ -63,6 +63,19 @@ pub spec fn Herd.is_mustered_within(self, job: Job, most: [Size]) -> Bool {
   }
 }
 
+// The claims would say nothing if no herd counted as mustered, so here's one that does.
+pub proof fn a_short_herd_in_two_pens_is_mustered(job: Job) {
+  require job.musters.size == 1, job.musters[0].pens == [5, 6], job.musters[0].groups == [0, 1]
+  require capacity(job.yards, 5) == 1, capacity(job.yards, 6) == 2
+  claim Herd {
+    animals: [Animal { group: 1, place: 5 }, Animal { group: 0, place: 6 }],
+  }.is_mustered_within(job, [1, 2])
+
+  herd = Herd { animals: [Animal { group: 1, place: 5 }, Animal { group: 0, place: 6 }] }
+  counts: List<Size> = [1, 1]
+  prove herd.is_mustered(job, counts)
+}
+
 // Each place on the route has a lane to the next, and those between its ends are junctions or pens
 // that no animal is in.
 pub spec fn Herd.is_clear(self, yards: Yards, route: [PlaceId]) -> Bool {
