@@ -36,4 +36,6 @@
 - If a group's trucks don't cover the top of its margin, it keeps a pen with water for those that
   may be left over.
 - A group with no truck or paddock ends in pens of its own.
+- A change is only advised if the changed job would be accepted and get a plan. So larger pens or no
+  margin aren't advised if they'd leave one of a muster's pens empty.
 - The same job and `--effort` always give the same plan.

@@ -59,25 +59,51 @@ take about a second in a dozen groups, and a few seconds in forty. `--effort 10`
 times as long.
 
 ## What's proved, checked and tested
-The planner itself isn't proved. Every plan is replayed by separate code, once with the estimates
-and once with every group at the top of its margin.
+The planner isn't proved. Its plan is **checked on every run,** by separate code that replays it
+with the estimates, and again with every group at the top of its margin. If either replay fails, the
+program panics and prints no plan. What's proved is that this check is enough.
 
-**Proved:**
-- No plan is printed unless both replays succeed.
-- In a replay, the head in the yards and on trucks always add up to the muster, and no pen or paddock
-  is ever over its capacity.
-- The operation by which a replay moves cattle takes them only along lanes, and through junctions
-  and empty pens.
+**Proved** of any plan that passes. This holds for any real counts up to the top of the margin, and
+whatever order the cattle come in:
+- No animal is lost or changes its group, and no pen or paddock is over its capacity.
+- Every route follows lanes, and goes only through junctions and pens that are empty when it's used.
+  Every animal that a step moves has somewhere to go.
+- The streams of a pass share no place, and no group is sent two ways.
+- Steps are in order and within the working hours. At every midnight, during the work and after it,
+  each animal that isn't on a truck has water.
+- At the muster and after each step, each young calf is in the same place as its mothers' whole
+  group, or they're all on trucks.
+- A truck takes only its own group and their young calves, and as many of them as it has room for.
+  It's loaded at most once, after it arrives and on that day. It goes away unloaded only if all of
+  its cattle leave on other trucks.
+- At the end, each animal is on a truck, in its group's paddock, or in a pen with only its own group
+  and their mothers or young calves.
+- Each animal is in a place where the replay lists its group. The replay's count for a pen or a group
+  is never too low, and is exact if the herd has the counts that were replayed.
 
-**Checked on every run,** by the replays:
-- Every pen or paddock that has cattle overnight has water, and young calves are in one place with
-  their mothers. It's proved that a replay succeeds only if these hold. Which steps end a day, and
-  the record of which groups are in each pen, are only tested.
-- Every animal that a step moves has room, a pass's streams never meet, steps fit the working day,
-  trucks get their own cattle on their own day, and every group ends up sorted.
+[src/rules.stet](src/rules.stet) states those rules. They're about a crew that follows the plan
+animal by animal, as [src/herd.stet](src/herd.stet) describes, and the claims are on `replay`.
+
+**Also proved:**
+- A run that succeeds prints the report on such a plan, for the job that it read, and nothing else.
+  One that refuses the job prints nothing on standard output.
+- A change is only advised if the changed job passes the checks for obstacles and for numbers that
+  are too large, and then gets a plan that passes both replays.
+
+**Where the proofs stop:**
+- They're about the plan, and not the words that it's printed in, and about the job as it was read.
+- They take it that a muster fills its pens in order, and that no group is over its margin.
+- They take a pass's streams one after another. That this comes to the same as all at once rests on
+  the streams sharing no place.
+- They'd hold of a program that never found a plan, and don't rule out a panic.
+
+**Checked on every run,** with no proof that the check is enough: each step has time for its head,
+different mobs aren't put in one pen along the way, and a paddock takes only the groups that are
+sent to it.
 
 **Only tested:**
-- That the printed words match the plan, and that it works for any counts below the top of the
-  margin. A simulated crew follows the text animal by animal, at made-up stations.
+- That the printed routes, head counts and tables match the plan. A simulated crew follows the text
+  animal by animal, at made-up stations, some with tangled yards.
 - That plans are found, and have the least handling when there are pens to spare.
-- Reading the job file, and the reasons given when there's no plan.
+- Reading the job file, which includes refusing to wean calves into their mothers' paddock.
+- The reasons given when there's no plan, and that a crew which takes the advice gets one.
