@@ -293,7 +293,6 @@ proof fn way_is_tracked(before: Stage, way: Way, head: Int, drafted: Stage, afte
     prove drafted.locates(herd.drafted(way)) and has_only(herd.drafted(way), way.exit, way.groups)
     if herd.drafted(way).filling(before.stock.yards, way.routes) is some(filled) {
       prove filled.head_at(way.exit) == 0
-      prove every animal in filled.animals { animal.place != way.exit }
       prove is_penned_from(gate, herd, filled)
     }
   }
@@ -545,8 +544,6 @@ proof fn load_is_tracked(
       } by {
         loading_keeps_count(groups, group, herd, part)
       }
-
-      prove after.covers(part)
     }
   }
 }
