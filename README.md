@@ -85,8 +85,8 @@ whatever order the cattle come in:
 animal by animal, as [src/herd.stet](src/herd.stet) describes, and the claims are on `replay`.
 
 **Also proved:**
-- A run that succeeds prints the report on such a plan, for the job that it read, and nothing else.
-  One that refuses the job prints nothing on standard output.
+- Apart from `--help`, a run that succeeds prints just the report on such a plan, for the job
+  that it read. One that refuses the job prints nothing on standard output.
 - A change is only advised if the changed job passes the checks for obstacles and for numbers that
   are too large, and then gets a plan that passes both replays.
 
