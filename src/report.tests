@@ -1,4 +1,6 @@
 import ./job { time_at }
+import ./job_file
+import ./search
 import ./samples { load, small_job, sorting_pass }
 import ./stage { Breach }
 
@@ -37,4 +39,22 @@ test "cattle that may be left over keep their pen, and a spare truck is pointed 
 
 test "a plan that only works for the bare estimates isn't written" {
   expect late_plan(Job { ..late_job(), margin_percent: 10 }) fails Breach.overfull
+}
+
+fn plan_for(text: Str) -> Text {
+  job = job_file.parse(text)
+  write(job, search.find_plan(job, 1000) else panic("there's a plan"))
+}
+
+test "a pen's count isn't given as a group's own, if the pen has other groups too" {
+  plan = plan_for("""
+    pen A 100
+    pen B 100
+    paddock River 200 water
+    lane A River B
+    muster A B
+    group cows 70 to River
+    group bulls 70 to River
+    """)
+  expect plan.contains("\n  cows   70  among 100 in A, among 40 in B\n")
 }
