@@ -227,7 +227,8 @@ fn Crew.work(edit self, lines: [Str]) {
   }
 }
 
-// A row is "cows  60 (up to 66)  40 in A, 20 (up to 26) in B, mixed", or "cows  trucked".
+// A row is "cows  60 (up to 66)  40 in A, 20 (up to 26) in B", or "cows  trucked". Each number
+// counts the row's own group, unless it's "among 90 in A", which counts the whole pen.
 fn Crew.check_row(self, row: Str) {
   cells = row.split_text("  ").map(cell => cell.trim()).filter(cell => not cell.is_empty())
   places = @places_of(cells[0])
@@ -241,7 +242,13 @@ fn Crew.check_row(self, row: Str) {
   for part in whereabouts.trim_suffix(", mixed").split_text(", ") {
     (share, pen) = part.cut_text(" in ")
     listed.push(pen else part)
-    if pen is some(place) and share != "some" { @compare(@head_in(place), share) }
+    place = pen else continue
+    if share.starts_with("among ") {
+      @compare(@head_in(place), share)
+    } else if share != "some" {
+      own = @pens.get(place)?.count(animal => animal == name) else panic("no such pen")
+      @compare(own, share)
+    }
   }
 
   expect places.all(pen => listed.has(pen))
