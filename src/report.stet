@@ -33,10 +33,13 @@ type Report { job: read Job, text: Text = "", passes: Int = 0, walks: Int = 0, g
 
 fn Report.add_line(edit self, line: Str) { @text.add("{line}\n") }
 
-// A paddock may have other groups too, so its own count would mislead.
+// How many of a group are in one of its places. If other groups are there too, only the total is
+// known, and a paddock's may include other mobs.
 fn share_text(job: Job, now: Outcomes, at: PlaceId) -> Text {
   place = job.yards.places[at]
-  "{if place.kind is :paddock { "some" } else { now.head_in(at).text() }} in {place.name}"
+  if place.kind is :paddock { return "some in {place.name}" }
+  share = "{now.head_in(at).text()} in {place.name}"
+  if now.most.groups[at].size > 1 { "among {share}" } else { share }
 }
 
 // A row of a night's table: the group, its head and its pens.
