@@ -58,3 +58,16 @@ test "a pen's count isn't given as a group's own, if the pen has other groups to
     """)
   expect plan.contains("\n  cows   70  among 100 in A, among 40 in B\n")
 }
+
+test "trucks that arrive together for one group are told apart" {
+  plan = plan_for("""
+    pen A 100 water
+    lane A ramp
+    muster A
+    group steers 80
+    truck day 1 10:00 takes 100 steers
+    truck day 1 10:00 takes 20 steers
+    """)
+  expect plan.contains("Load the 10:00 truck (1 of 2, room for 100) with steers: 80\n")
+  expect plan.contains("The truck for steers on day 1 at 10:00 (2 of 2, room for 20) isn't needed.")
+}
