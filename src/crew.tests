@@ -173,16 +173,28 @@ fn Crew.family(self, animal: Str) -> Text {
   if group.mothers is some(mothers) and not group.is_weaned { mothers } else { group.name }
 }
 
+// Takes the one truck that a line can mean off the list of those to come. `when` is "09:00", or
+// "09:00 (1 of 2, room for 30)".
+fn Crew.call_truck(edit self, group: Str, day: Int, when: Str) -> Lorry {
+  arrivals = @station.trucks.filter(
+    truck => truck.group == group and (truck.day, truck.hour * 60) == (day, minute_of(when))
+  )
+  numbers = when.split_in(ascii_set(" (,)")).filter_map(word => word.to_int())
+  truck = if numbers is [nth, count, room] {
+    expect count == arrivals.size and room == arrivals[nth - 1].room
+    arrivals[nth - 1]
+  } else {
+    expect arrivals.size == 1
+    arrivals[0]
+  }
+
+  @trucks_left.remove(@trucks_left.find(truck) else panic("this truck has gone"))
+}
+
 // The title is "Load the 09:00 truck with g1, g2: 20".
 fn Crew.load(edit self, title: Str, legs: [Leg]) -> Int {
-  words = title.words().list()
-  at = @trucks_left.find_where(truck => {
-    truck.day == @day
-      and truck.hour * 60 == minute_of(words[2])
-      and truck.group == words[5].trim_chars(ascii_set(",:"))
-  }) else panic("no such truck")
-
-  truck = @trucks_left.remove(at)
+  (when, some(cattle)) = title.trim_prefix("Load the ").cut_text(" with ") else panic("no cattle")
+  truck = @call_truck(cattle.cut(':').0.cut(',').0, @day, when)
   expect @minute >= truck.hour * 60
   expect @trucks_left.all(
     other => other.group != truck.group or (other.day, other.hour) >= (truck.day, truck.hour)
@@ -308,6 +320,14 @@ fn Crew.follow(edit self, plan: Str) {
 
   expect @nights == @day
   for truck in @trucks_left { expect @places_of(truck.group).is_empty() }
+
+  // Each of those is listed, as in "The truck for g1 on day 2 at 09:00 isn't needed."
+  for line in plan.lines().filter(line => line.ends_with(" isn't needed.")) {
+    words = line.words().list()
+    _ = @call_truck(words[3], words[6].to_int() else panic("no day"), words[8..].join(" "))
+  }
+
+  expect @trucks_left.is_empty()
   for pen, animals in @pens {
     for animal in animals {
       if @group(@family(animal)).paddock is some(paddock) {
