@@ -119,3 +119,20 @@ pub fn Job.load_size(self, truck: TruckId) -> Size {
 }
 
 pub fn Job.is_needed(self, truck: TruckId) -> Bool { @load_size(truck) > 0 }
+
+// What to add to a truck's time and group, if another truck has the same.
+pub fn Job.which_truck(self, id: TruckId) -> Text {
+  truck = @trucks[id]
+  together = List
+    .filled_by(@trucks.size, other => TruckId(other))
+    .filter(other => (@trucks[other].arrives, @trucks[other].group) == (truck.arrives, truck.group))
+  if together.size == 1 { return "" }
+  nth = together.count(other => other <= id)
+  " ({nth} of {together.size}, room for {truck.room.with_commas()})"
+}
+
+pub fn Job.truck_name(self, id: TruckId) -> Text {
+  Truck { arrives, group, .. } = @trucks[id]
+  when = "day {day_of(arrives)} at {clock_text(arrives)}"
+  "truck for {@groups[group].name} on {when}{@which_truck(id)}"
+}

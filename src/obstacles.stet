@@ -71,7 +71,7 @@ fn check_paddock(job: Job, paddock: PlaceId) {
 fn check_truck(job: Job, id: TruckId) {
   truck = job.trucks[id]
   day = day_of(truck.arrives)
-  name = "the truck on day {day} at {clock_text(truck.arrives)}"
+  name = "the {job.truck_name(id)}"
   if reached_from(job, ramp).is_empty() { fail obstacle("no pen has a lane to the ramp") }
 
   groups = job.family_members(truck.group)

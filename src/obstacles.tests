@@ -46,9 +46,9 @@ test "paddocks need water and room" {
 test "trucks need time, and room for calves" {
   expect reason(two_groups + "truck day 2 17:50 takes 50 a") == "none"
   expect reason(two_groups + "truck day 2 17:51 takes 50 a")
-    == "the truck on day 2 at 17:51 can't be loaded by 18:00"
+    == "the truck for a on day 2 at 17:51 can't be loaded by 18:00"
   expect reason("muster A\ngroup a 9\ngroup b 9 mothers a\ntruck day 1 09:00 takes 17 a")
-    == "the truck on day 1 at 09:00 has to take all 18 of a, b, or calves could be parted from their mothers"
+    == "the truck for a on day 1 at 09:00 has to take all 18 of a, b, or calves could be parted from their mothers"
 }
 
 test "groups that stay need water" {

@@ -111,7 +111,8 @@ fn Report.add_load(edit self, hours: Str, load: Load, before: Outcomes, after: O
   groups = @job.family_members(truck.group)
   head = before.head_of(groups).minus(after.head_of(groups))
   names = @job.group_names(groups)
-  @add_line("  {hours}  Load the {clock_text(truck.arrives)} truck with {names}: {head.text()}")
+  which = "{clock_text(truck.arrives)} truck{@job.which_truck(load.truck)}"
+  @add_line("  {hours}  Load the {which} with {names}: {head.text()}")
   @add_details(route_lines(@job, load.routes))
 }
 
@@ -135,10 +136,8 @@ fn Report.add_totals(edit self, end: Outcomes) {
   least = Catalog(@job).least_possible()
   @add_line("  {steps}, with {@gated.with_commas()} head through the gate.")
   @add_line("  The fewest that could sort this herd, in any yards, is {least.with_commas()}.")
-  for id, truck in @job.trucks {
-    if @job.is_needed(id) { continue }
-    when = "day {day_of(truck.arrives)} at {clock_text(truck.arrives)}"
-    @add_line("  The truck for {@job.groups[truck.group].name} on {when} isn't needed.")
+  for truck in 0..@job.trucks.size {
+    if not @job.is_needed(truck) { @add_line("  The {@job.truck_name(truck)} isn't needed.") }
   }
 }
 

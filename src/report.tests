@@ -34,7 +34,8 @@ test "cattle that may be left over keep their pen, and a spare truck is pointed 
   expect late_plan(job).contains("  steers  0 (up to 6)    C\n")
   job.margin_percent = 0
   job.trucks.push(job.trucks[0])
-  expect late_plan(job).ends_with("  The truck for steers on day 3 at 09:00 isn't needed.\n")
+  expect late_plan(job)
+    .ends_with("  The truck for steers on day 3 at 09:00 (2 of 2, room for 110) isn't needed.\n")
 }
 
 test "a plan that only works for the bare estimates isn't written" {
