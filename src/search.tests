@@ -120,3 +120,10 @@ test "one spare pen is needed, and is enough for the least handling" (counts: Co
 
   expect handling == splits.least_handling(job.estimates())
 }
+
+test "a day can go on walks alone, ahead of a pass that takes all of the next" {
+  herd = "group a 200\ngroup b 200\ngroup c 190\ngroup d 190\npace walk 100\nhours 06:00 10:00\n"
+  expect planned(
+    three_pens("200 water", "200 water", "400 water") + spare_pen + herd + "pace gate 200"
+  ) == ["1 06:00 pass a | b | c, d", "2 06:00 walk c, d", "3 06:00 pass c | d"]
+}
