@@ -1,7 +1,9 @@
-import ./job { clock_text }
+import ./job { Pace, clock_text }
 import ./job_file
+import ./obstacles
 import ./replay { replay }
 import ./splits
+import ./stations { made_up, tangled }
 
 // Plans a job and checks the plan. Returns a line for each step, such as "1 06:00 pass a | b".
 fn planned(text: Str) -> List<Text>? {
@@ -126,4 +128,24 @@ test "a day can go on walks alone, ahead of a pass that takes all of the next" {
   expect planned(
     three_pens("200 water", "200 water", "400 water") + spare_pen + herd + "pace gate 200"
   ) == ["1 06:00 pass a | b | c, d", "2 06:00 walk c, d", "3 06:00 pass c | d"]
+}
+
+// With water everywhere and no trucks, the crew can stop for the night after any step. So a plan
+// can be spread over more days, as long as each of its steps fits in one.
+test "a job that has a plan still has one if its days are as short as the longest step" {
+  var shortened = 0
+  for seed in 0..60 {
+    var station = if seed % 2 == 0 { made_up(seed) } else { tangled(seed) }
+    station.trucks.clear()
+    for edit pen in station.pens { pen.has_water = true }
+    var job = job_file.parse(station.job_file() + "\nhours 00:00 23:59")
+    job.pace = Pace { gate: 600, walk: 20 }
+    obstacles.check(job) catch _ { continue }
+    steps = find_plan(job, 100) else continue
+    job.day_ends = steps.map(step => step.ends - step.starts).max() else continue
+    _ = replay(job, find_plan(job, 3000) else panic("no plan at station {seed}"), job.top_counts())
+    shortened += 1
+  }
+
+  expect shortened >= 25
 }
