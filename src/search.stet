@@ -93,18 +93,24 @@ fn Search.consider_step(edit self, job: Job, parent: Candidate, take state: Stat
   @enqueue(next)
 }
 
-// After a day that finished no task, only a truck can make another day any different.
+fn Search.consider_morning(edit self, job: Job, state: State, day: Int, aimless: Int = 0) {
+  rested = @judge(job, State { ..state, now: time_at(day, job.day_starts) }) else return
+  @enqueue(Candidate { ..rested, aimless, is_idle_today: true })
+}
+
 fn Search.consider_night(edit self, job: Job, parent: Candidate) {
-  if not parent.state.can_rest(job) { return }
-  day = if parent.is_idle_today {
-    truck = parent.state.position.trucks_left.first() else return
-    day_of(job.trucks[truck].arrives)
-  } else {
-    day_of(parent.state.now) + 1
+  state = parent.state
+  if not state.can_rest(job) { return }
+  tomorrow = day_of(state.now) + 1
+  if not parent.is_idle_today { return @consider_morning(job, state, tomorrow) }
+
+  // After a day that finished no task, another is only any different if it has a truck, or if
+  // today's shuffles made way for it. Their aimless ones still count, so that such days run out.
+  if state.position.trucks_left.first() is some(truck) {
+    @consider_morning(job, state, day_of(job.trucks[truck].arrives))
   }
 
-  rested = @judge(job, State { ..parent.state, now: time_at(day, job.day_starts) }) else return
-  @enqueue(Candidate { ..rested, is_idle_today: true })
+  if parent.shuffles > 0 { @consider_morning(job, state, tomorrow, parent.aimless) }
 }
 
 fn Search.expand(edit self, job: Job, parent: Candidate) {

@@ -6,9 +6,9 @@ import ./splits
 import ./stations { made_up, tangled }
 
 // Plans a job and checks the plan. Returns a line for each step, such as "1 06:00 pass a | b".
-fn planned(text: Str) -> List<Text>? {
+fn planned(text: Str, budget: Int = 30_000) -> List<Text>? {
   job = job_file.parse(text)
-  steps = try find_plan(job, 30_000)
+  steps = try find_plan(job, budget)
   _ = replay(job, steps, job.top_counts())
   steps.map(step => {
     work = match step.work {
@@ -125,9 +125,9 @@ test "one spare pen is needed, and is enough for the least handling" (counts: Co
 
 test "a day can go on walks alone, ahead of a pass that takes all of the next" {
   herd = "group a 200\ngroup b 200\ngroup c 190\ngroup d 190\npace walk 100\nhours 06:00 10:00\n"
-  expect planned(
-    three_pens("200 water", "200 water", "400 water") + spare_pen + herd + "pace gate 200"
-  ) == ["1 06:00 pass a | b | c, d", "2 06:00 walk c, d", "3 06:00 pass c | d"]
+  yards = three_pens("200 water", "200 water", "400 water") + spare_pen
+  expect planned(yards + herd + "pace gate 200", usual_budget)
+    == ["1 06:00 pass a | b | c, d", "2 06:00 walk c, d", "3 06:00 pass c | d"]
 }
 
 // With water everywhere and no trucks, the crew can stop for the night after any step. So a plan
