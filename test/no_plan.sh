@@ -1,0 +1,24 @@
+#!/bin/sh
+# Gives up in reasonable time on a job with many pens, whose trucks all come too soon.
+set -eu
+
+{
+  printf 'margin 10%%\npace gate 28\npen Holding 2600 water\n'
+  printf 'junction %s\n' In Back J0 J1 J2
+  printf 'lane %s\n' 'Holding In gate' 'In Back ramp' 'left J0' 'middle J1' 'right J2'
+  for pen in $(seq 40); do
+    echo "pen P$pen 200 water"
+    echo "lane J$((pen % 3)) P$pen Back"
+  done
+
+  echo 'muster Holding'
+  for group in $(seq 12); do
+    echo "group g$group $((9 + 2 * group))"
+    if [ $((group % 3)) -ne 0 ]; then echo "truck day 1 09:00 takes 100 g$group"; fi
+  done
+} > job
+
+code=0
+timeout 120 "$PROGRAM" job 2> err || code=$?
+[ "$code" = 1 ] || { echo "expected exit code 1, but got $code"; exit 1; }
+grep -q 'there is one with longer hours, or with every truck a day later$' err
