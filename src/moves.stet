@@ -179,21 +179,24 @@ fn State.passes_by(
   intake: Intake,
   split: Parts,
   breadth: Breadth,
+  edit tries: Int,
 ) -> List<State> {
   parts = split.map(lots => catalog.mob_of(job, lots))
   needs = parts.map(part => @need_of(catalog, part, intake.head_of(catalog, part)))
-  layouts = penning.layouts(job.yards, needs, intake.is_blocked, breadth.pennings)
+  layouts = penning.layouts(job.yards, needs, intake.is_blocked, breadth.pennings, edit tries)
   layouts.first_items(breadth.layouts)
     .map(layout => @after_pass(job, catalog, intake, parts, layout))
 }
 
-// Passes of a mob, by the first few splits of each ranking that there are pens for.
+// Passes of a mob, by the first few splits of each ranking that there are pens for. `tries` counts
+// the layouts that were tried.
 pub fn State.passes(
   self,
   job: Job,
   edit catalog: Catalog,
   mob: MobId,
   breadth: Breadth,
+  edit tries: Int,
 ) -> List<State> {
   intake = @intake(job, catalog, mob) else return []
   if intake.free_room < intake.head { return [] }
@@ -204,7 +207,7 @@ pub fn State.passes(
     for at in ranking {
       if wanted == 0 { break }
       if has_pens[at] is none {
-        states = @passes_by(job, edit catalog, intake, splits.all[at], breadth)
+        states = @passes_by(job, edit catalog, intake, splits.all[at], breadth, edit tries)
         has_pens[at] = not states.is_empty()
         found.append(states)
       }

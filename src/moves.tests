@@ -4,9 +4,14 @@ import ./stage { Stage }
 
 const wide = Breadth { splits: 9, pennings: 9, layouts: 99 }
 
+fn State.every_pass(self, job: Job, edit catalog: Catalog, mob: MobId) -> List<State> {
+  var tries = 0
+  @passes(job, edit catalog, mob, wide, edit tries)
+}
+
 fn State.every_move(self, job: Job, edit catalog: Catalog) -> List<State> {
   var found = @trucks_due(job).filter_map(truck => @load(job, catalog, truck))
-  for mob in @mobs() { found.append(@passes(job, edit catalog, mob, wide)) }
+  for mob in @mobs() { found.append(@every_pass(job, edit catalog, mob)) }
   for pen in 0..@position.pens.size { found.append(@walks(job, catalog, pen, wide)) }
   found
 }
@@ -15,7 +20,7 @@ test "the passes include the one that sorts the small job" {
   job = small_job()
   var catalog = Catalog(job)
   start = State.at_muster(job, catalog)
-  passes = start.passes(job, edit catalog, catalog.mustered[0], wide)
+  passes = start.every_pass(job, edit catalog, catalog.mustered[0])
   sorted =
     passes.first_where(state => state.steps()[0].work == sorting_pass()) else panic("it's missing")
   expect (sorted.handling, sorted.now) == (220, 6 * 60 + 33)
@@ -65,8 +70,8 @@ test "a mob that's partly in its paddock doesn't go through the gate" {
     """)
   var catalog = Catalog(job)
   start = State.at_muster(job, catalog)
-  expect not start.passes(job, edit catalog, 0, wide).is_empty()
+  expect not start.every_pass(job, edit catalog, 0).is_empty()
   [half_out] =
     start.walks(job, catalog, job.musters[0].pens[1], wide) else panic("B leads only to P")
-  expect half_out.passes(job, edit catalog, 0, wide).is_empty()
+  expect half_out.every_pass(job, edit catalog, 0).is_empty()
 }

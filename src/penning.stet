@@ -96,7 +96,9 @@ fn extend_layout(
   breadth: Size,
   edit layout: Layout,
   edit found: List<Layout>,
+  edit tries: Int,
 ) {
+  tries += 1
   need = needs.get(layout.size) else return found.push(layout)
   for exit in exits {
     if is_blocked[exit] { continue }
@@ -115,7 +117,7 @@ fn extend_layout(
       }
 
       layout.push(penning)
-      extend_layout(yards, needs, now_blocked, breadth, edit layout, edit found)
+      extend_layout(yards, needs, now_blocked, breadth, edit layout, edit found, edit tries)
       _ = layout.pop()
     }
   }
@@ -126,10 +128,17 @@ fn pens_in(layout: Layout) -> List<List<PlaceId>> {
 }
 
 // Ways to pen all the streams of a pass so that they never meet, least wasteful first. Each stream
-// tries `breadth` pennings from each exit. Put the hardest needs first.
-pub fn layouts(yards: Yards, needs: [Need], is_blocked: [Bool], breadth: Size) -> List<Layout> {
+// tries `breadth` pennings from each exit. Put the hardest needs first. Every layout that's tried,
+// even in part, is added to `tries`.
+pub fn layouts(
+  yards: Yards,
+  needs: [Need],
+  is_blocked: [Bool],
+  breadth: Size,
+  edit tries: Int,
+) -> List<Layout> {
   var found = List<Layout>(), partial = Layout(), seen = Set<List<List<PlaceId>>>()
-  extend_layout(yards, needs, is_blocked, breadth, edit partial, edit found)
+  extend_layout(yards, needs, is_blocked, breadth, edit partial, edit found, edit tries)
   found.sort_by(layout => layout.sum(penning => penning.waste))
   found.retain(layout => seen.add(pens_in(layout)))
   found

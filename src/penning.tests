@@ -4,7 +4,8 @@ import ./samples { routes, small_job }
 fn best_layout(needs: [Need]) -> List<Text>? {
   yards = small_job().yards
   is_blocked = yards.places.map(place => place.name == "Yard")
-  found = layouts(yards, needs, is_blocked, 3)
+  var tries = 0
+  found = layouts(yards, needs, is_blocked, 3, edit tries)
   (try found.first()).map(way => way.routes.map(route => yards.route_text(route)).join(", "))
 }
 

@@ -50,6 +50,7 @@ type Search {
   catalog: Catalog,
   best: Best? = none,
   judged: Int = 0,
+  layouts_tried: Int = 0,
   // These three are for the current round.
   width: Size = 1,
   levels: Map<Level, List<Candidate>> = Map(),
@@ -117,7 +118,10 @@ fn Search.expand(edit self, job: Job, parent: Candidate) {
   state = parent.state
   breadth = @breadth()
   var next = state.trucks_due(job).filter_map(truck => state.load(job, @catalog, truck))
-  for mob in state.mobs() { next.append(state.passes(job, edit @catalog, mob, breadth)) }
+  for mob in state.mobs() {
+    next.append(state.passes(job, edit @catalog, mob, breadth, edit @layouts_tried))
+  }
+
   for pen in 0..state.position.pens.size { next.append(state.walks(job, @catalog, pen, breadth)) }
   for stepped in take next { @consider_step(job, parent, stepped) }
   @consider_night(job, parent)
@@ -167,14 +171,18 @@ fn Search.run_round(edit self, job: Job) {
   }
 }
 
+// Runs wider and wider rounds, until the budget is spent.
+fn Search.widen(edit self, job: Job, budget: Int) {
+  loop {
+    @run_round(job)
+    allowed = if @best is none { budget * persistence } else { budget }
+    if @judged * 2 > allowed or @width * 1000 > allowed { break }
+    @width *= 2
+  }
+}
+
 pub fn find_plan(job: Job, budget: Int) -> List<Step>? {
   var search = Search { catalog: Catalog(job) }
-  loop {
-    search.run_round(job)
-    allowed = if search.best is none { budget * persistence } else { budget }
-    if search.judged * 2 > allowed or search.width * 1000 > allowed { break }
-    search.width *= 2
-  }
-
+  search.widen(job, budget)
   (try search.best).state.steps()
 }

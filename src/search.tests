@@ -149,3 +149,34 @@ test "a job that has a plan still has one if its days are as short as the longes
 
   expect shortened >= 25
 }
+
+// Every exit leads to a third of the pens, and through those to the rest. The gate is too slow for
+// any plan to meet the trucks, which the search only learns after a pass or two.
+fn hopeless_job(pens: Int, groups: Int) -> Job {
+  var text = "pen Yard 1000 water\nlane Yard gate\njunction Back\nlane Yard Back ramp\n"
+  for exit in ["left", "middle", "right"] {
+    text.add("junction to-{exit}\nlane {exit} to-{exit}\n")
+  }
+
+  for pen in 0..pens {
+    text.add("pen P{pen} 200 water\nlane to-{["left", "middle", "right"][pen % 3]} P{pen} Back\n")
+  }
+
+  text.add("pace gate {3 * groups / 2}\nmuster Yard\n")
+  for group in 0..groups {
+    text.add("group g{group} 10\ntruck day 1 09:00 takes 10 g{group}\n")
+  }
+
+  job_file.parse(text)
+}
+
+test "the work of a search that finds nothing goes by its budget, and not by the yards" {
+  set_time_limit(120s)
+  job = hopeless_job(each(12, 60), each(9, 12))
+  budget = 40_000
+  var search = Search { catalog: Catalog(job) }
+  search.widen(job, budget)
+  expect search.best is none
+  expect search.judged <= 20 * budget
+  expect search.layouts_tried <= 200 * budget
+}
