@@ -2,7 +2,7 @@
 // It works with the top of every estimate.
 import ./job { Job, Time, TruckId, day_of, minutes_for, time_at }
 import ./mobs { Catalog, MobId, Parts }
-import ./penning { Layout, Need }
+import ./penning { Layout, Limits, Need }
 import ./plan { Load, Pass, Step, Walk, Way, Work }
 import ./routing
 import ./yards { PlaceId, Route, gate, ramp }
@@ -183,8 +183,8 @@ fn State.passes_by(
 ) -> List<State> {
   parts = split.map(lots => catalog.mob_of(job, lots))
   needs = parts.map(part => @need_of(catalog, part, intake.head_of(catalog, part)))
-  layouts = penning.layouts(job.yards, needs, intake.is_blocked, breadth.pennings, edit tries)
-  layouts.first_items(breadth.layouts)
+  limits = Limits { pennings: breadth.pennings, layouts: breadth.layouts }
+  penning.layouts(job.yards, needs, intake.is_blocked, limits, edit tries)
     .map(layout => @after_pass(job, catalog, intake, parts, layout))
 }
 

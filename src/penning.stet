@@ -89,57 +89,95 @@ pub fn choices(
 // A penning for each way of a pass, in the order of their needs. Each begins at a different exit.
 pub type Layout = List<Penning>
 
-fn extend_layout(
-  yards: Yards,
-  needs: [Need],
-  is_blocked: [Bool],
-  breadth: Size,
-  edit layout: Layout,
-  edit found: List<Layout>,
-  edit tries: Int,
-) {
-  tries += 1
-  need = needs.get(layout.size) else return found.push(layout)
-  for exit in exits {
-    if is_blocked[exit] { continue }
-    reached = routing.reach(yards, exit, is_blocked)
-    options = choices(
-      yards,
-      need,
-      reached,
-      pen => if is_blocked[pen] { 0 } else { yards.places[pen].capacity },
-      breadth,
-    )
-    for penning in take options {
-      var now_blocked = copy is_blocked
-      for route in penning.routes {
-        for place in route { now_blocked[place] = true }
-      }
-
-      layout.push(penning)
-      extend_layout(yards, needs, now_blocked, breadth, edit layout, edit found, edit tries)
-      _ = layout.pop()
-    }
-  }
-}
+fn total_waste(layout: Layout) -> Int { layout.sum(penning => penning.waste) }
 
 fn pens_in(layout: Layout) -> List<List<PlaceId>> {
   layout.map(penning => penning.routes.map(route => route[route.size - 1]).sorted())
 }
 
-// Ways to pen all the streams of a pass so that they never meet, least wasteful first. Each stream
-// tries `breadth` pennings from each exit. Put the hardest needs first. Every layout that's tried,
-// even in part, is added to `tries`.
+// No penning for this need wastes less. Several pens have room for its head, and waste as much
+// again for each pen.
+fn least_waste(yards: Yards, need: Need, is_blocked: [Bool]) -> Int {
+  if need.paddock is not none { return 0 }
+  var wastes = List<Int>()
+  for at, place in yards.places {
+    if place.kind is not :pen or is_blocked[at] { continue }
+    pen = OpenPen { place: at, room: place.capacity, has_water: place.has_water, distance_rank: 0 }
+    wastes.push(if pen.room >= need.head { waste_of([pen], need) } else { 3 * need.head })
+  }
+
+  wastes.min() else 0
+}
+
+// How many pennings each stream tries from each exit, and how many layouts are wanted.
+pub data Limits { pennings: Size, layouts: Size }
+
+// The best layouts so far, and the one that's being built.
+type Shortlist {
+  yards: read Yards,
+  needs: [Need],
+  least_wastes: List<Int>,
+  limits: Limits,
+  partial: Layout = [],
+  best: List<Layout> = [],  // least wasteful first
+  seen: Set<List<List<PlaceId>>> = Set(),
+  tries: Int = 0,
+}
+
+// Whether the partial layout could still be among the best, if its next stream wastes this much.
+fn Shortlist.could_keep(self, waste: Int) -> Bool {
+  worst = @best.get(@limits.layouts - 1) else return true
+  total_waste(@partial) + waste + @least_wastes[@partial.size + 1..].sum() < total_waste(worst)
+}
+
+fn Shortlist.keep(edit self) {
+  if not @seen.add(pens_in(@partial)) { return }
+  @best.insert(
+    @best.partition_point(other => total_waste(other) <= total_waste(@partial)),
+    @partial,
+  )
+  @best.truncate(@limits.layouts)
+}
+
+fn Shortlist.extend(edit self, is_blocked: [Bool]) {
+  @tries += 1
+  need = @needs.get(@partial.size) else return @keep()
+  for exit in exits {
+    if is_blocked[exit] { continue }
+    reached = routing.reach(@yards, exit, is_blocked)
+    options = choices(
+      @yards,
+      need,
+      reached,
+      pen => if is_blocked[pen] { 0 } else { @yards.places[pen].capacity },
+      @limits.pennings,
+    )
+    for penning in take options {
+      if not @could_keep(penning.waste) { break }
+      var now_blocked = copy is_blocked
+      for route in penning.routes {
+        for place in route { now_blocked[place] = true }
+      }
+
+      @partial.push(penning)
+      @extend(now_blocked)
+      _ = @partial.pop()
+    }
+  }
+}
+
+// The least wasteful ways to pen all the streams of a pass so that they never meet, best first. Put
+// the hardest needs first. Every layout that's tried, even in part, is added to `tries`.
 pub fn layouts(
   yards: Yards,
   needs: [Need],
   is_blocked: [Bool],
-  breadth: Size,
+  limits: Limits,
   edit tries: Int,
 ) -> List<Layout> {
-  var found = List<Layout>(), partial = Layout(), seen = Set<List<List<PlaceId>>>()
-  extend_layout(yards, needs, is_blocked, breadth, edit partial, edit found, edit tries)
-  found.sort_by(layout => layout.sum(penning => penning.waste))
-  found.retain(layout => seen.add(pens_in(layout)))
-  found
+  least_wastes = needs.map(need => least_waste(yards, need, is_blocked))
+  var shortlist = Shortlist { yards, needs, least_wastes, limits }
+  shortlist.extend(is_blocked)
+  tries += shortlist.tries
+  shortlist.best
 }

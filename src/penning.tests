@@ -1,11 +1,13 @@
+import ./job_file
 import ./samples { routes, small_job }
+import ./stations { tangled }
 
 // The best layout while the herd is in Yard, as each way's routes.
 fn best_layout(needs: [Need]) -> List<Text>? {
   yards = small_job().yards
   is_blocked = yards.places.map(place => place.name == "Yard")
   var tries = 0
-  found = layouts(yards, needs, is_blocked, 3, edit tries)
+  found = layouts(yards, needs, is_blocked, Limits { pennings: 3, layouts: 1 }, edit tries)
   (try found.first()).map(way => way.routes.map(route => yards.route_text(route)).join(", "))
 }
 
@@ -26,4 +28,17 @@ test "streams never share a junction" {
   expect best_layout([to_river, Need { head: 50 }, Need { head: 50 }])
     == ["right > J > River", "left > A", "middle > B > C"]
   expect best_layout([to_river, Need { head: 150 }]) is none
+}
+
+type Head = Size where 1 <= it <= 60
+type Streams = List<(Head, Bool)> where 1 <= it.size <= 3
+
+test "asking for fewer layouts only drops the worst" (seed: u32, streams: Streams) {
+  yards = job_file.parse(tangled(seed).job_file()).yards
+  needs = streams.map(((head, wants_water)) => Need { head, wants_water })
+  is_blocked = List.filled(yards.places.size, false)
+  var tries = 0
+  all = layouts(yards, needs, is_blocked, Limits { pennings: 4, layouts: 1000 }, edit tries)
+  few = layouts(yards, needs, is_blocked, Limits { pennings: 4, layouts: 3 }, edit tries)
+  expect few == all.first_items(3)
 }

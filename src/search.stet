@@ -13,6 +13,10 @@ pub const usual_budget = 300_000
 // Having no plan at all is worth this many times the budget.
 const persistence = 8
 
+// How many layouts of a pass may be tried, for each partial plan in the budget. Most rounds need
+// far fewer, but a wide one in large yards can try a great many, and find no plan to judge.
+const layouts_per_plan = 20
+
 data Candidate {
   state: State,
   outlook: Outlook,
@@ -158,25 +162,32 @@ fn Search.pick(edit self, candidates: [Candidate], share: Size) -> List<Size> {
   picked
 }
 
-fn Search.run_round(edit self, job: Job) {
+// Returns false if it stopped partway, with more than `most_layouts` tried.
+fn Search.run_round(edit self, job: Job, most_layouts: Int) -> Bool {
+  @levels.clear()
   @taken.clear()
-  start = @judge(job, State.at_muster(job, @catalog)) else return
+  start = @judge(job, State.at_muster(job, @catalog)) else return true
   @enqueue(start)
   while @levels.keys().min() is some(level) {
     candidates = @levels.swap_remove(level) else panic("the level is one of the keys")
     for at in @pick(candidates, @width.ceil_div(level.2 + 1)) {
+      if @layouts_tried > most_layouts { return false }
       candidate = candidates[at]
       @expand(job, candidate)
     }
   }
+
+  true
 }
 
-// Runs wider and wider rounds, until the budget is spent.
+// Runs wider and wider rounds, until the budget is spent. The first always runs to its end, since
+// it's the least that could find a plan.
 fn Search.widen(edit self, job: Job, budget: Int) {
-  loop {
-    @run_round(job)
+  var most_layouts = Int.max_value()
+  while @run_round(job, most_layouts) {
     allowed = if @best is none { budget * persistence } else { budget }
     if @judged * 2 > allowed or @width * 1000 > allowed { break }
+    most_layouts = allowed * layouts_per_plan
     @width *= 2
   }
 }
