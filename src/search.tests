@@ -180,3 +180,23 @@ test "the work of a search that finds nothing goes by its budget, and not by the
   expect search.judged <= 20 * budget
   expect search.layouts_tried <= 200 * budget
 }
+
+test "a mob takes the long way round, if the short cut is another stream's only lane" {
+  job = """
+    pen Holding 2000 water
+    pen A 2000 water
+    pen B 2000 water
+    junction Forcing
+    junction Race
+    junction Lane
+    lane Holding Forcing Race gate
+    lane left Lane A
+    lane right B
+    muster Holding
+    group a 900
+    group b 900
+
+    """
+  expect planned(job) == ["1 06:00 pass a | b"]
+  expect planned(job + "lane Holding Lane gate") == ["1 06:00 pass a | b"]
+}
