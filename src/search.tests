@@ -1,3 +1,4 @@
+import random
 import ./job { Pace, clock_text }
 import ./job_file
 import ./obstacles
@@ -199,4 +200,31 @@ test "a mob takes the long way round, if the short cut is another stream's only 
     """
   expect planned(job) == ["1 06:00 pass a | b"]
   expect planned(job + "lane Holding Lane gate") == ["1 06:00 pass a | b"]
+}
+
+// Each stream of the one pass has a lane of its own, so there's a plan. Other lanes then join
+// those at random, and all are listed in any order.
+fn yards_with_short_cuts(seed: Int) -> Text {
+  var rng = random.new(seed), lanes = List<Text>(), junctions = List<Text>()
+  for (start, end) in [("Yard", "gate"), ("left", "A"), ("middle", "B"), ("right", "River")] {
+    own = List.filled_by(rng.between(1, 3), at => "{start}{at}")
+    lanes.push("lane {start} {own.join(" ")} {end}\n")
+    junctions.extend(own)
+  }
+
+  places = junctions + ["Yard", "A", "B", "River", "gate", "left", "middle", "right"]
+  for _ in 0..rng.between(1, 8) {
+    (from, to) = (junctions[rng.below(junctions.size)], places[rng.below(places.size)])
+    if from != to { lanes.push("lane {from} {to}\n") }
+  }
+
+  rng.shuffle(edit lanes)
+  "pen Yard 90\npen A 30 water\npen B 20 water\npaddock River 40 water\n"
+    + junctions.map(name => "junction {name}\n").join("")
+    + lanes.join("")
+}
+
+test "no extra lanes lose a plan, or add to its handling" (seed: u32) {
+  herd = "muster Yard\ngroup a 30\ngroup b 20\ngroup c 40 to River"
+  expect planned(yards_with_short_cuts(seed) + herd, usual_budget) == ["1 06:00 pass a | b | c"]
 }
