@@ -5,7 +5,7 @@ import ./mobs { Catalog, MobId, Parts }
 import ./penning { Layout, Limits, Need }
 import ./plan { Load, Pass, Step, Walk, Way, Work }
 import ./routing
-import ./yards { PlaceId, Route, gate, ramp }
+import ./yards { PlaceId, Route, destinations, gate, ramp }
 
 pub data Held { mob: MobId, head: Size }
 
@@ -44,8 +44,6 @@ fn fill(job: Job, edit pens: List<Held?>, places: [PlaceId], mob: MobId, head: S
     waiting -= admitted
   }
 }
-
-fn destinations(routes: [Route]) -> List<PlaceId> { routes.map(route => route[route.size - 1]) }
 
 pub fn State.steps(self) -> List<Step> {
   var steps = List<Step>(), trail = @trail
@@ -114,29 +112,48 @@ fn State.need_of(self, catalog: Catalog, id: MobId, head: Size) -> Need {
 }
 
 // How many alternatives to try for each step.
-pub data Breadth { splits: Size, pennings: Size, layouts: Size }
+pub data Breadth { splits: Size, pennings: Size, layouts: Size, detours: Size = 0 }
 
 // A mob on its way into the gate. `is_blocked` has its feeds as well as the other cattle.
 data Intake { mob: MobId, head: Size, feeds: List<Route>, is_blocked: List<Bool>, free_room: Int }
 
-fn State.intake(self, job: Job, catalog: Catalog, mob: MobId) -> Intake? {
-  head = @head_of(mob)
-
-  // A pass takes a whole mob, so it's too late once some are in their paddock.
-  if catalog.mobs[mob].paddock is not none and head < catalog.mobs[mob].most { return none }
-  if @now + minutes_for(head, job.pace.gate) > @dusk(job) { return none }
-  var is_blocked = @occupied()
-  feeds = try routing.routes_out(job.yards, @pens_of(mob), gate, is_blocked)
-  for route in feeds {
-    for place in route { is_blocked[place] = true }
-  }
-
+fn Intake.new(
+  job: Job,
+  mob: MobId,
+  head: Size,
+  take feeds: List<Route>,
+  occupied: [Bool],
+) -> Intake {
+  is_blocked = routing.blocked_by(feeds, copy occupied)
   var free_room = 0
   for at, place in job.yards.places {
     if not is_blocked[at] { free_room += place.capacity }
   }
 
   Intake { mob, head, feeds, is_blocked, free_room }
+}
+
+// The ways to bring a mob to the gate, the shortest first.
+fn State.intakes(
+  self,
+  job: Job,
+  catalog: Catalog,
+  mob: MobId,
+  detours: Size,
+  edit tries: Int,
+) -> List<Intake> {
+  head = @head_of(mob)
+
+  // A pass takes a whole mob, so it's too late once some are in their paddock.
+  if catalog.mobs[mob].paddock is not none and head < catalog.mobs[mob].most { return [] }
+  if @now + minutes_for(head, job.pace.gate) > @dusk(job) { return [] }
+  (pens, occupied) = (@pens_of(mob), @occupied())
+  shortest = routing.routes_out(job.yards, pens, gate, occupied) else return []
+  routings = routing.with_detours(shortest, occupied, detours, edit tries, closed => {
+    routing.routes_out(job.yards, pens, gate, copy closed)
+  })
+
+  routings.map(feeds => Intake(job, mob, head, feeds, occupied))
 }
 
 // Only a sorted mob is ever loaded, so a part that isn't the whole mob still has all its cattle.
@@ -183,24 +200,22 @@ fn State.passes_by(
 ) -> List<State> {
   parts = split.map(lots => catalog.mob_of(job, lots))
   needs = parts.map(part => @need_of(catalog, part, intake.head_of(catalog, part)))
-  limits = Limits { pennings: breadth.pennings, layouts: breadth.layouts }
+  limits = Limits { pennings: breadth.pennings, layouts: breadth.layouts, detours: breadth.detours }
   penning.layouts(job.yards, needs, intake.is_blocked, limits, edit tries)
     .map(layout => @after_pass(job, catalog, intake, parts, layout))
 }
 
-// Passes of a mob, by the first few splits of each ranking that there are pens for. `tries` counts
-// the layouts that were tried.
-pub fn State.passes(
+// Passes of a mob, by the first few splits of each ranking that there are pens for.
+fn State.passes_from(
   self,
   job: Job,
   edit catalog: Catalog,
-  mob: MobId,
+  intake: Intake,
   breadth: Breadth,
   edit tries: Int,
 ) -> List<State> {
-  intake = @intake(job, catalog, mob) else return []
   if intake.free_room < intake.head { return [] }
-  splits = catalog.splits_of(mob)
+  splits = catalog.splits_of(intake.mob)
   var found = List<State>(), has_pens: List<Bool?> = List.filled(splits.all.size, none)
   for ranking in splits.rankings {
     var wanted = breadth.splits
@@ -217,6 +232,19 @@ pub fn State.passes(
   }
 
   found
+}
+
+// `tries` counts the layouts and detours that were tried.
+pub fn State.passes(
+  self,
+  job: Job,
+  edit catalog: Catalog,
+  mob: MobId,
+  breadth: Breadth,
+  edit tries: Int,
+) -> List<State> {
+  intakes = @intakes(job, catalog, mob, breadth.detours, edit tries)
+  intakes.flat_map(intake => @passes_from(job, edit catalog, intake, breadth, edit tries))
 }
 
 // A walk is easier on cattle than the gate, so each head counts for a quarter. The rest stands for

@@ -2,7 +2,7 @@ import ./job_file
 import ./samples { small_job, sorting_pass }
 import ./stage { Stage }
 
-const wide = Breadth { splits: 9, pennings: 9, layouts: 99 }
+const wide = Breadth { splits: 9, pennings: 9, layouts: 99, detours: 9 }
 
 fn State.every_pass(self, job: Job, edit catalog: Catalog, mob: MobId) -> List<State> {
   var tries = 0

@@ -1,6 +1,6 @@
 // Chooses the pens that a mob goes into, and the routes to them.
 import ./routing { Reach }
-import ./yards { PlaceId, Route, Yards, exits }
+import ./yards { PlaceId, Route, Yards, destinations, exits }
 
 pub data Need {
   head: Size,
@@ -92,7 +92,7 @@ pub type Layout = List<Penning>
 fn total_waste(layout: Layout) -> Int { layout.sum(penning => penning.waste) }
 
 fn pens_in(layout: Layout) -> List<List<PlaceId>> {
-  layout.map(penning => penning.routes.map(route => route[route.size - 1]).sorted())
+  layout.map(penning => destinations(penning.routes).sorted())
 }
 
 // No penning for this need wastes less. Several pens have room for its head, and waste as much
@@ -109,8 +109,9 @@ fn least_waste(yards: Yards, need: Need, is_blocked: [Bool]) -> Int {
   wastes.min() else 0
 }
 
-// How many pennings each stream tries from each exit, and how many layouts are wanted.
-pub data Limits { pennings: Size, layouts: Size }
+// How many pennings each stream tries from each exit, how many layouts are wanted, and how many
+// detours are tried for each penning.
+pub data Limits { pennings: Size, layouts: Size, detours: Size = 0 }
 
 // The best layouts so far, and the one that's being built.
 type Shortlist {
@@ -142,6 +143,9 @@ fn Shortlist.keep(edit self) {
 fn Shortlist.extend(edit self, is_blocked: [Bool]) {
   @tries += 1
   need = @needs.get(@partial.size) else return @keep()
+
+  // The last stream is in no other's way.
+  detours = if @partial.size + 1 < @needs.size { @limits.detours } else { 0 }
   for exit in exits {
     if is_blocked[exit] { continue }
     reached = routing.reach(@yards, exit, is_blocked)
@@ -154,14 +158,17 @@ fn Shortlist.extend(edit self, is_blocked: [Bool]) {
     )
     for penning in take options {
       if not @could_keep(penning.waste) { break }
-      var now_blocked = copy is_blocked
-      for route in penning.routes {
-        for place in route { now_blocked[place] = true }
-      }
+      ends = destinations(penning.routes)
+      routings = routing.with_detours(penning.routes, is_blocked, detours, edit @tries, closed => {
+        routing.routes_in(@yards, exit, ends, closed)
+      })
 
-      @partial.push(penning)
-      @extend(now_blocked)
-      _ = @partial.pop()
+      for routes in take routings {
+        now_blocked = routing.blocked_by(routes, copy is_blocked)
+        @partial.push(Penning { routes, waste: penning.waste })
+        @extend(now_blocked)
+        _ = @partial.pop()
+      }
     }
   }
 }

@@ -64,3 +64,66 @@ pub fn routes_out(
 
   routes
 }
+
+// Routes from the start to all of these places, to fill in order. The farthest come first, since a
+// route may go through a nearer one.
+pub fn routes_in(
+  yards: Yards,
+  start: PlaceId,
+  ends: [PlaceId],
+  is_blocked: [Bool],
+) -> List<Route>? {
+  reached = reach(yards, start, is_blocked)
+  if not ends.all(place => reached.has(place)) { return none }
+  reached.nearest_first
+    .filter(place => ends.has(place))
+    .reversed()
+    .map(end => reached.route_to(end))
+}
+
+// The shortest routes, and then those that `find` gives when places along the way are closed. Any
+// routes that leave more of the yards clear avoid one of those places, so enough closures would
+// find them all. It tries up to `limit`, fewest places first, and adds each to `tries`.
+pub fn with_detours(
+  take shortest: List<Route>,
+  is_blocked: [Bool],
+  limit: Size,
+  edit tries: Int,
+  find: fn([Bool]) -> List<Route>?,
+) -> List<List<Route>> {
+  if limit == 0 { return [shortest] }
+  var closures = closures_of(shortest, is_blocked), found: List<List<Route>> = [shortest]
+  for next in 0..limit {
+    closed = closures.get(next) else break
+    tries += 1
+    routes = find(closed) else continue
+    for closure in closures_of(routes, closed) { closures.push_unique(closure) }
+    found.push_unique(routes)
+  }
+
+  found
+}
+
+// For each place that the routes go through, what's blocked if that one is too.
+fn closures_of(routes: [Route], is_blocked: [Bool]) -> List<List<Bool>> {
+  var closures = List<List<Bool>>()
+  for route in routes {
+    for place in route[1..route.size - 1] {
+      if is_blocked[place] { continue }
+      var closed = copy is_blocked
+      closed[place] = true
+      closures.push_unique(closed)
+    }
+  }
+
+  closures
+}
+
+// What's blocked while these routes are in use.
+pub fn blocked_by(routes: [Route], take is_blocked: List<Bool>) -> List<Bool> {
+  for route in routes {
+    for place in route { is_blocked[place] = true }
+  }
+
+  is_blocked
+}

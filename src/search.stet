@@ -52,6 +52,7 @@ data Best { score: Score, state: State }
 
 type Search {
   catalog: Catalog,
+  takes_detours: Bool = false,
   best: Best? = none,
   judged: Int = 0,
   layouts_tried: Int = 0,
@@ -63,7 +64,8 @@ type Search {
 
 fn Search.breadth(self) -> Breadth {
   root = @width.isqrt()
-  Breadth { splits: 1 + root / 2, pennings: 1 + root / 2, layouts: 2 + root }
+  detours = if @takes_detours { 8 * root } else { 0 }
+  Breadth { splits: 1 + root / 2, pennings: 1 + root / 2, layouts: 2 + root, detours }
 }
 
 fn Search.could_improve(self, best_case: Score) -> Bool {
@@ -180,12 +182,21 @@ fn Search.run_round(edit self, job: Job, most_layouts: Int) -> Bool {
   true
 }
 
-// Runs wider and wider rounds, until the budget is spent. The first always runs to its end, since
-// it's the least that could find a plan.
+fn Search.allowance(self, budget: Int) -> Int {
+  if @best is none { budget * persistence } else { budget }
+}
+
+// Runs wider and wider rounds, until the budget is spent. The first by the shortest routes always
+// runs to its end, since it's the least that could find a plan.
 fn Search.widen(edit self, job: Job, budget: Int) {
-  var most_layouts = Int.max_value()
+  var most_layouts = if @takes_detours {
+    @allowance(budget) * layouts_per_plan
+  } else {
+    Int.max_value()
+  }
+
   while @run_round(job, most_layouts) {
-    allowed = if @best is none { budget * persistence } else { budget }
+    allowed = @allowance(budget)
     if @judged * 2 > allowed or @width * 1000 > allowed { break }
     most_layouts = allowed * layouts_per_plan
     @width *= 2
@@ -195,5 +206,9 @@ fn Search.widen(edit self, job: Job, budget: Int) {
 pub fn find_plan(job: Job, budget: Int) -> List<Step>? {
   var search = Search { catalog: Catalog(job) }
   search.widen(job, budget)
-  (try search.best).state.steps()
+
+  // The shortest routes usually do, so detours only get a small budget in which to do better.
+  var detouring = Search { catalog: search.catalog, best: search.best, takes_detours: true }
+  detouring.widen(job, budget / 8)
+  (try detouring.best).state.steps()
 }

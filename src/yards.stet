@@ -6,6 +6,8 @@ pub type PlaceId = Size
 // The places that cattle go through, in order, including both ends.
 pub type Route = List<PlaceId>
 
+pub fn destinations(routes: [Route]) -> List<PlaceId> { routes.map(route => route[route.size - 1]) }
+
 pub type Kind =
   | pen       // holds one mob, and can be walked through while it's clear
   | paddock   // takes the groups that are bound for it, which then stay there
