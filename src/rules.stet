@@ -4,7 +4,7 @@
 import ./herd { Herd }
 import ./job { GroupId, Job, Truck, TruckId }
 import ./plan { Pass, Step, Work }
-import ./yards { PlaceId, Route, ramp }
+import ./yards { PlaceId, Route, exits, ramp }
 
 // The midnight that ends a day. The first day is day 1.
 pub spec fn midnight(day: Int) -> Int { day * 24 * 60 }
@@ -50,11 +50,20 @@ pub spec fn has_one_way_for_each_group(pass: Pass) -> Bool {
   }
 }
 
+// The gate sends cattle three ways at most, each by an exit of its own.
+pub spec fn fits_the_gate(pass: Pass) -> Bool {
+  pass.ways.size <= 3 and every at, way in pass.ways {
+    exits.has(way.exit) and every earlier in pass.ways[..at] { earlier.exit != way.exit }
+  }
+}
+
+pub spec fn is_orderly(pass: Pass) -> Bool {
+  fits_the_gate(pass) and streams_never_meet(pass) and has_one_way_for_each_group(pass)
+}
+
 pub spec fn passes_are_orderly(steps: [Step]) -> Bool {
   every step in steps {
-    if step.work is :pass(pass) {
-      streams_never_meet(pass) and has_one_way_for_each_group(pass)
-    }
+    if step.work is :pass(pass) { is_orderly(pass) }
   }
 }
 

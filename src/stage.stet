@@ -5,13 +5,14 @@ part proofs/stage
 import ./herd { Herd, capacity, moving_keeps_count, overflow }
 import ./job { GroupId, Job, Muster, minutes_for }
 import ./plan { Load, Pass, Walk, Way, Work }
-import ./rules { has_one_way_for_each_group, may_ride, streams_never_meet, trucks_take_their_own }
+import ./rules { is_orderly, may_ride, trucks_take_their_own }
 import ./stock { Stock }
 import ./yards { PlaceId, Route, Yards, exits, gate, ramp }
 
 pub table Breach   | message: Str {
   blocked_route    | "a route has no lane, or goes through cattle"
   wrong_route      | "a route begins or ends in the wrong place"
+  too_many_ways    | "a pass has more ways than the gate"
   streams_meet     | "two streams of a pass share a place"
   wrong_cattle     | "a pen doesn't hold the groups that a step takes from it"
   mobs_mixed       | "cattle are sent in with others, or to the wrong paddock"
@@ -306,12 +307,17 @@ fn share_a_place(some_routes: [Route], others: [Route]) -> Bool {
 
 // Cattle use all of a pass's routes at once, so those of different streams mustn't touch.
 fn check_ways(pass: Pass) {
-  claim succeeds == (streams_never_meet(pass) and has_one_way_for_each_group(pass))
+  claim succeeds == is_orderly(pass)
 
+  if pass.ways.size > exits.size { fail Breach.too_many_ways }
   for at, way in pass.ways {
+    if not exits.has(way.exit) { fail Breach.wrong_route }
     if share_a_place(way.routes, pass.feeds) { fail Breach.streams_meet }
     for earlier in pass.ways[..at] {
-      if share_a_place(way.routes, earlier.routes) { fail Breach.streams_meet }
+      if way.exit == earlier.exit or share_a_place(way.routes, earlier.routes) {
+        fail Breach.streams_meet
+      }
+
       if way.groups.any(group => earlier.groups.has(group)) { fail Breach.wrong_cattle }
     }
   }
@@ -319,10 +325,10 @@ fn check_ways(pass: Pass) {
 
 // Sends all of a way's groups from the gate to their pens.
 fn Stage.run_way(edit self, job: Job, way: Way) {
+  proved require exits.has(way.exit)
   claim if succeeds { @stock.heads[ramp] == (old @stock.heads)[ramp] }
   claim if succeeds { tracks_way(old self, way, self) }
 
-  if not exits.has(way.exit) { fail Breach.wrong_route }
   head = @head_of(way.groups)
   if @drive([gate, way.exit], head) != head { fail Breach.miscounted }
   spec drafted = self
@@ -332,9 +338,7 @@ fn Stage.run_way(edit self, job: Job, way: Way) {
 
 fn Stage.run_pass(edit self, job: Job, pass: Pass) -> Size {
   proved require @stock.yards.places == job.yards.places
-  claim if succeeds {
-    streams_never_meet(pass) and has_one_way_for_each_group(pass)
-  }
+  claim if succeeds { is_orderly(pass) }
 
   claim if succeeds { @stock.heads[ramp] == (old @stock.heads)[ramp] }
   claim if succeeds { leads_to(job, old self, :pass(pass), self) }
@@ -438,9 +442,7 @@ pub fn Stage.run(edit self, job: Job, work: Work) -> Int {
   claim @stock.mustered == old @stock.mustered and @counts == old @counts
   claim @stock.yards.places == old @stock.yards.places
   claim if succeeds { leads_to(job, old self, work, self) }
-  claim if succeeds and work is :pass(pass) {
-    streams_never_meet(pass) and has_one_way_for_each_group(pass)
-  }
+  claim if succeeds and work is :pass(pass) { is_orderly(pass) }
 
   match work {
     :pass(pass) => minutes_for(@run_pass(job, pass), job.pace.gate)

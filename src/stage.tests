@@ -51,6 +51,17 @@ test "two streams can't share a junction, though neither stops there" {
   expect heads_after([crossing]) fails Breach.streams_meet
 }
 
+test "a pass has three ways at most, each by an exit of its own" {
+  :pass(sorting) = sorting_pass() else panic("it's a pass")
+  spare = Way { exit: exits[0], groups: [], routes: [] }
+  expect check_ways(Pass { ..sorting, ways: sorting.ways + [spare] }) fails Breach.too_many_ways
+  expect check_ways(Pass { ..sorting, ways: [spare, spare] }) fails Breach.streams_meet
+  expect check_ways(Pass {
+    ..sorting,
+    ways: [Way { ..spare, exit: ramp }],
+  }) fails Breach.wrong_route
+}
+
 test "a pass takes a whole mob, and gives each group one way" {
   expect heads_after([pass("Yard gate", [("cows calves", "left A")])]) fails Breach.wrong_cattle
   expect heads_after([
