@@ -164,5 +164,9 @@ fn Remedy.helps(self, job: Job, budget: Int) -> Bool {
 
 // The changes to a job, each by itself, that give it a plan.
 pub fn remedies(job: Job, budget: Int) -> List<Text> {
+  claim every advice in result {
+    any Remedy.helps(remedy, tried, _) returned true { tried == job and advice == remedy.advice }
+  }
+
   Remedy.all.filter(remedy => remedy.helps(job, budget)).map(remedy => "{remedy.advice}")
 }
