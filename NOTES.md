@@ -9,14 +9,22 @@
 - Does walking cattle between pens count as handling? Here only going through the gate does. Walks
   are kept short as a lesser aim.
 - How is a muster shared between its pens? Here each is taken to be full before the next has any.
-  The plan's first table shows that, so a crew whose pens differ can see it, and list them as
-  separate musters.
+  The plan's first table shows that. A crew whose pens differ could overfill a pen by following it.
+  They can list separate musters, but a group can only be in one, so its parts would need their own
+  names, pens and trucks. The alternative is a count for each pen in the job file.
+- Does every pen of a group need a clear route to the ramp, even one that its truck would fill up
+  too soon to use? Here it does, since the other pens may have fewer cattle than expected. So
+  there's no plan if the cattle that stay behind can't reach the ramp. The alternative is to let the
+  truck leave with room to spare.
+- Should advice say which pens to enlarge? Here it doubles them all or none, so a muster that fills
+  several pens in order often gets only "Try more pens or lanes", where larger sorting pens would
+  do.
 
 ## Rules that must always hold
 1. No animal is lost or counted twice: those in pens and on trucks add up to the muster.
 2. No pen ever holds more than its capacity.
-3. Cattle move only along lanes and through pens that are clear, and the streams of one pass never
-   meet.
+3. Cattle move only along lanes and through pens that are clear. A pass has three ways at most, and
+   its streams never meet.
 4. Nobody spends a night without water, including the night after the work ends.
 5. Young calves stay with their mothers, unless they're marked for weaning.
 6. A finished plan leaves every group sorted, and each truck takes only its own group, after it has
@@ -26,6 +34,7 @@
 - There's one crew, which does one thing at a time. A pass, a walk or a load ends on the day that it
   starts, and is timed for the top of the margin.
 - A pass takes a whole mob, from all of its pens, and none of those pens is refilled during it.
+- A walk empties one whole pen.
 - Different mobs are never put in one pen, even to share water, and nor are two musters. Groups that
   are bound for the same paddock do share it, and needn't be sorted from each other.
 - A mob that no one pen holds is spread over several, each filled before the next.

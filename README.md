@@ -20,6 +20,9 @@ A plan begins like this one, for [examples/small.txt](examples/small.txt), which
           RIGHT   weaners, bulls: 110 (up to 121)
                   right > South > Lane > North
 
+In a table, `among 100 in A` means that pen A has 100 head in all, and other groups are there too.
+Trucks that arrive together for one group are numbered, as in `10:00 truck (1 of 2, room for 100)`.
+
 With no file, it reads standard input. It exits with 1 if it has no plan, and says why or what would
 help, with 2 for a mistake in the input, and with 3 if the plan couldn't be written.
 
@@ -51,12 +54,13 @@ use a junction where lanes meet.
 It looks for the least handling, then the fewest days, and then the least waiting by trucks.
 Handling is the head through the gate, and a walk between pens counts as a quarter of its head, plus
 20. With pens to spare, the best order is a Huffman tree, which takes the largest groups off first.
-With few pens, a beam search trades that against room, water and trucks.
+With few pens, a beam search trades that against room, water and trucks. It takes the shortest
+routes at first, and then searches again with detours, in case one stream is in another's way.
 
 The search doesn't try everything, so it can miss the best plan, or in very tight yards the only
 one. Each plan ends by comparing itself with the least that any yards would allow. Two thousand head
-take about a second in a dozen groups, and a few seconds in forty. `--effort 10` searches about ten
-times as long.
+take about a second in a dozen groups, and a few seconds in forty. Giving up on a job can take half
+a minute. `--effort 10` searches about ten times as long.
 
 ## What's proved, checked and tested
 The planner isn't proved. Its plan is **checked on every run,** by separate code that replays it
@@ -68,7 +72,8 @@ whatever order the cattle come in:
 - No animal is lost or changes its group, and no pen or paddock is over its capacity.
 - Every route follows lanes, and goes only through junctions and pens that are empty when it's used.
   Every animal that a step moves has somewhere to go.
-- The streams of a pass share no place, and no group is sent two ways.
+- A pass has three ways at most, each by a different one of the gate's exits. Its streams share no
+  place, and no group is sent two ways.
 - Steps are in order and within the working hours. At every midnight, during the work and after it,
   each animal that isn't on a truck has water.
 - At the muster and after each step, each young calf is in the same place as its mothers' whole
@@ -91,7 +96,8 @@ animal by animal, as [src/herd.stet](src/herd.stet) describes, and the claims ar
   are too large, and then gets a plan that passes both replays.
 
 **Where the proofs stop:**
-- They're about the plan, and not the words that it's printed in, and about the job as it was read.
+- They're about the plan and the advice, and not the words that they're printed in, and about the
+  job as it was read.
 - They take it that a muster fills its pens in order, and that no group is over its margin.
 - They take a pass's streams one after another. That this comes to the same as all at once rests on
   the streams sharing no place.
@@ -104,6 +110,8 @@ sent to it.
 **Only tested:**
 - That the printed routes, head counts and tables match the plan. A simulated crew follows the text
   animal by animal, at made-up stations, some with tangled yards.
-- That plans are found, and have the least handling when there are pens to spare.
+- That plans are found, even with short days or extra lanes, and have the least handling when there
+  are pens to spare.
+- That a group's trucks are loaded in order of arrival, and that the search's work is bounded.
 - Reading the job file, which includes refusing to wean calves into their mothers' paddock.
 - The reasons given when there's no plan, and that a crew which takes the advice gets one.
