@@ -1,6 +1,6 @@
 // The herd animal by animal, and what a crew does to it by following a plan. Only claims use this.
 // The replay keeps just head counts and lists of groups, and is proved to agree with it.
-import ./job { GroupId, Job, Muster }
+import ./job { GroupId, Job }
 import ./plan { Load, Pass, Walk, Way, Work }
 import ./yards { PlaceId, Route, Yards, gate, ramp }
 
@@ -33,47 +33,34 @@ pub spec fn capacity(yards: Yards, place: PlaceId) -> Int {
   yards.places.get(place)?.capacity else 0
 }
 
-// The head of a muster that its first few pens have no room for.
-pub spec fn overflow(yards: Yards, muster: Muster, counts: [Size], pens: Int) -> Int {
-  head = muster.groups.sum(group => counts.get(group) else 0)
-  max(head - muster.pens.first_items(max(pens, 0)).sum(pen => capacity(yards, pen)), 0)
-}
-
-// Each animal is in one of its muster's pens, and each of those was filled before the next.
-pub spec fn Herd.is_mustered(self, job: Job, counts: [Size]) -> Bool {
-  @has_counts(counts)
+// The herd has just been mustered, and has no more of any group than `most`. Where a muster has
+// several pens, none is more than the margin over its count, and any may have fewer. Nor has a pen
+// been given more than it holds before the work begins.
+pub spec fn Herd.is_mustered_within(self, job: Job, most: [Size], margin_percent: Size) -> Bool {
+  (every group, count in most { @animals.count(animal => animal.group == group) <= count })
     and (every animal in @animals {
-      any muster in job.musters {
+      animal.group < most.size and any muster in job.musters {
         muster.groups.has(animal.group) and muster.pens.has(animal.place)
       }
     })
     and every muster in job.musters {
       every at, pen in muster.pens {
-        @head_at(pen) == min(overflow(job.yards, muster, counts, at), capacity(job.yards, pen))
+        count = muster.pen_counts.get(at) else 0
+        @head_at(pen) <= capacity(job.yards, pen)
+          and (muster.pens.size == 1 or @head_at(pen) * 100 <= count * (100 + margin_percent))
       }
     }
 }
 
-// The herd has just been mustered, and has no more of any group than `most`.
-pub spec fn Herd.is_mustered_within(self, job: Job, most: [Size]) -> Bool {
-  any counts: List<Size> {
-    counts.size == most.size
-      and (every group, count in counts { count <= most[group] })
-      and @is_mustered(job, counts)
-  }
-}
-
-// The claims would say nothing if no herd counted as mustered, so here's one that does.
+// The claims would say nothing if no herd counted as mustered, so here's one that does. Its first
+// pen is empty, and its second is at the top of the margin.
 pub proof fn a_short_herd_in_two_pens_is_mustered(job: Job) {
   require job.musters.size == 1, job.musters[0].pens == [5, 6], job.musters[0].groups == [0, 1]
-  require capacity(job.yards, 5) == 1, capacity(job.yards, 6) == 2
+  require job.musters[0].pen_counts == [1, 1]
+  require capacity(job.yards, 5) == 1, capacity(job.yards, 6) == 3
   claim Herd {
-    animals: [Animal { group: 1, place: 5 }, Animal { group: 0, place: 6 }],
-  }.is_mustered_within(job, [1, 2])
-
-  herd = Herd { animals: [Animal { group: 1, place: 5 }, Animal { group: 0, place: 6 }] }
-  counts: List<Size> = [1, 1]
-  prove herd.is_mustered(job, counts)
+    animals: [Animal { group: 1, place: 6 }, Animal { group: 0, place: 6 }],
+  }.is_mustered_within(job, [2, 2], 100)
 }
 
 // Each place on the route has a lane to the next, and those between its ends are junctions or pens

@@ -1,4 +1,5 @@
 // All that the crew knows before it starts: the yards, the herd, the trucks and its own pace.
+import ./herd { capacity }
 import ./yards { PlaceId, Yards }
 
 pub type GroupId = Size  // A position in `Job.groups`.
@@ -27,8 +28,12 @@ pub data Group {
   paddock: PlaceId? = none,     // where the group has to end up
 }
 
-// A mixed mob as it was brought in. It fills its pens in order.
-pub data Muster { pens: List<PlaceId>, groups: List<GroupId> = [] }
+// A mixed mob as it was brought in. Any of its groups may be in any of its pens.
+pub data Muster {
+  pens: List<PlaceId>,
+  pen_counts: List<Size> = [],  // the estimated head in each pen, which a lone pen may leave out
+  groups: List<GroupId> = [],
+}
 
 pub data Truck { arrives: Time, room: Size, group: GroupId }
 
@@ -75,6 +80,42 @@ pub fn Job.top_counts(self) -> List<Size> {
   }
 
   List.filled_by(@groups.size, group => @most(group))
+}
+
+// A pen's count and its margin, as far as the pen has room.
+pub spec fn Job.own_share(self, muster: Muster, at: Size, margin_percent: Size) -> Int {
+  pen = muster.pens.get(at) else return 0
+  min((muster.pen_counts.get(at) else 0) * (100 + margin_percent) / 100, capacity(@yards, pen))
+}
+
+// How many to allow for in each of a muster's pens, if it has `head` in all and each pen may be
+// this much over its count.
+pub fn Job.shares(self, muster: Muster, head: Int, margin_percent: Size) -> List<Size> {
+  claim result.size == muster.pens.size
+  claim result.sum() == min(head, muster.pens.sum(pen => capacity(@yards, pen)))
+  claim every at, pen in muster.pens {
+    @own_share(muster, at, margin_percent) <= result[at] <= capacity(@yards, pen)
+  }
+
+  // A pen only has more than its own share if those that are listed before it are full.
+  claim every at, share in result {
+    share == @own_share(muster, at, margin_percent)
+      or every earlier, pen in muster.pens[..at] { result[earlier] == capacity(@yards, pen) }
+  }
+
+  var shares = List.filled(muster.pens.size, Size(0))
+  for at, count in muster.pen_counts {
+    shares[at] = min(count * (100 + margin_percent) / 100, @yards.places[muster.pens[at]].capacity)
+  }
+
+  var rest: Size = head - shares.sum()
+  for at, pen in muster.pens {
+    extra = min(rest, @yards.places[pen].capacity - shares[at])
+    shares[at] += extra
+    rest -= extra
+  }
+
+  shares
 }
 
 // Cows and their young calves are one family, which is known by the cows' group.

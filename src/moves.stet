@@ -27,7 +27,10 @@ pub data State {
 pub fn State.at_muster(job: Job, catalog: Catalog) -> State {
   var pens: List<Held?> = List.filled(job.yards.places.size, none)
   for at, mob in catalog.mustered {
-    fill(job, edit pens, job.musters[at].pens, mob, catalog.mobs[mob].most)
+    muster = job.musters[at]
+    for nth, head in job.shares(muster, catalog.mobs[mob].most, job.margin_percent) {
+      fill(job, edit pens, [muster.pens[nth]], mob, head)
+    }
   }
 
   trucks_left = List.filled_by(job.trucks.size, id => TruckId(id)).filter(id => job.is_needed(id))

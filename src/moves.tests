@@ -44,7 +44,7 @@ test "any moves can be carried out, and leave the cattle where the planner think
 ) {
   job = small_job()
   var catalog = Catalog(job), state = State.at_muster(job, catalog)
-  var stage = Stage.at_muster(job, job.top_counts())
+  var stage = Stage.at_muster(job, job.top_counts(), job.margin_percent)
   for pick in picks {
     options = state.every_move(job, edit catalog)
     if options.is_empty() { return }

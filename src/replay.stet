@@ -137,8 +137,9 @@ fn check_finished(job: Job, stage: Stage) {
   }
 }
 
-// Returns the yards at the muster and after each step, if each group turns out to have `counts`.
-pub fn replay(job: Job, steps: [Step], counts: [Size]) -> List<Stage> {
+// Returns the yards at the muster and after each step, if each group turns out to have `counts`,
+// and each pen of a muster may be the margin over its own count.
+pub fn replay(job: Job, steps: [Step], counts: [Size], margin_percent: Size) -> List<Stage> {
   claim if succeeds { result.size == steps.size + 1 }
   claim if succeeds {
     every stage in result {
@@ -152,7 +153,7 @@ pub fn replay(job: Job, steps: [Step], counts: [Size]) -> List<Stage> {
   // used.
   claim if succeeds {
     every herd: Herd {
-      if herd.is_mustered_within(job, counts) { result[0].covers(herd) }
+      if herd.is_mustered_within(job, counts, margin_percent) { result[0].covers(herd) }
     }
   }
 
@@ -200,7 +201,7 @@ pub fn replay(job: Job, steps: [Step], counts: [Size]) -> List<Stage> {
     }
   }
 
-  var stage = Stage.at_muster(job, counts), stages: List<Stage> = [stage]
+  var stage = Stage.at_muster(job, counts, margin_percent), stages: List<Stage> = [stage]
   spec mustered = stage
   for done, step in steps {
     invariant stages.size == done + 1

@@ -6,7 +6,9 @@ fn step_at(day: Int, hour: Int, work: Work) -> Step {
   Step { starts: time_at(day, hour * 60), ends: time_at(day, hour * 60 + 60), work }
 }
 
-fn follow(steps: [Step], job: Job = small_job()) -> Int { replay(job, steps, job.estimates()).size }
+fn follow(steps: [Step], job: Job = small_job()) -> Int {
+  replay(job, steps, job.estimates(), 0).size
+}
 
 // This empties B, which has no water.
 fn loading() -> Work { load("B ramp, C ramp") }
@@ -15,7 +17,7 @@ fn good_plan() -> List<Step> { [step_at(1, 6, sorting_pass()), step_at(1, 9, loa
 test "a good plan also works with fewer cattle" (short: [u8; 4]) {
   job = small_job()
   counts = List.filled_by(4, group => Size(job.groups[group].estimate * Int(short[group]) / 255))
-  stages = replay(job, good_plan(), counts.map(count => max(count, 1)))
+  stages = replay(job, good_plan(), counts.map(count => max(count, 1)), 0)
   expect stages[2].stock.heads[ramp] == counts[2].clamp(1, 70)
 }
 
@@ -58,7 +60,7 @@ test "a mob with young calves can't be spread over two pens" {
 
 test "young calves and their mothers go on a truck together, or not at all" {
   job = small_job()
-  var stage = Stage.at_muster(job, job.estimates())
+  var stage = Stage.at_muster(job, job.estimates(), 0)
   for left in [(60, 40), (0, 0), (0, 40), (60, 0), (30, 20)] {
     (stage.on_hand[0], stage.on_hand[1]) = left
     if left == (60, 40) or left == (0, 0) {
@@ -96,8 +98,8 @@ test "a truck isn't sent away while it has cattle waiting" {
   for edit place in job.yards.places { place.has_water = true }
   job.groups[2].estimate = 70
   job.trucks.push(job.trucks[0])
-  expect replay(job, good_plan(), [60, 40, 70, 10]) succeeds
-  expect replay(job, good_plan(), [60, 40, 71, 10]) fails Breach.truck_missed
+  expect replay(job, good_plan(), [60, 40, 70, 10], 0) succeeds
+  expect replay(job, good_plan(), [60, 40, 71, 10], 0) fails Breach.truck_missed
 }
 
 test "a plan has to finish the job" {

@@ -143,11 +143,13 @@ fn Report.add_totals(edit self, end: Outcomes) {
 
 // Fails, and so gives the crew nothing, if the plan breaks a rule.
 pub fn write(job: Job, steps: [Step]) -> Text {
-  claim if succeeds { replay(job, steps, job.estimates()) returned _ }
-  claim if succeeds { replay(job, steps, job.top_counts()) returned _ }
+  claim if succeeds { replay(job, steps, job.estimates(), 0) returned _ }
+  claim if succeeds {
+    replay(job, steps, job.top_counts(), job.margin_percent) returned _
+  }
 
-  expected = replay(job, steps, job.estimates())
-  most = replay(job, steps, job.top_counts())
+  expected = replay(job, steps, job.estimates(), 0)
+  most = replay(job, steps, job.top_counts(), job.margin_percent)
   moments = List.filled_by(most.size, at => Outcomes { expected: expected[at], most: most[at] })
 
   var report = Report { job }, today = 1

@@ -10,7 +10,7 @@ import ./stations { made_up, tangled }
 fn planned(text: Str, budget: Int = 30_000) -> List<Text>? {
   job = job_file.parse(text)
   steps = try find_plan(job, budget)
-  _ = replay(job, steps, job.top_counts())
+  _ = replay(job, steps, job.top_counts(), job.margin_percent)
   steps.map(step => {
     work = match step.work {
       :pass(pass) =>
@@ -115,7 +115,7 @@ test "one spare pen is needed, and is enough for the least handling" (counts: Co
   expect find_plan(open_yards(counts.size, counts), 100) is none
   job = open_yards(counts.size + 1, counts)
   steps = find_plan(job, 1000) else panic("there's a plan")
-  _ = replay(job, steps, job.estimates())
+  _ = replay(job, steps, job.estimates(), 0)
   handling = steps.sum(step => {
     :pass(pass) = step.work else panic("nothing needs walking")
     pass.groups().sum(group => counts[group])
@@ -144,7 +144,12 @@ test "a job that has a plan still has one if its days are as short as the longes
     obstacles.check(job) catch _ { continue }
     steps = find_plan(job, 100) else continue
     job.day_ends = steps.map(step => step.ends - step.starts).max() else continue
-    _ = replay(job, find_plan(job, 3000) else panic("no plan at station {seed}"), job.top_counts())
+    _ = replay(
+      job,
+      find_plan(job, 3000) else panic("no plan at station {seed}"),
+      job.top_counts(),
+      job.margin_percent,
+    )
     shortened += 1
   }
 

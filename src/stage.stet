@@ -2,7 +2,7 @@
 // shares no code with the planner, whose mistakes it's there to catch.
 part proofs/stage
 
-import ./herd { Herd, capacity, moving_keeps_count, overflow }
+import ./herd { Herd, capacity, moving_keeps_count }
 import ./job { GroupId, Job, Muster, minutes_for }
 import ./plan { Load, Pass, Walk, Way, Work }
 import ./rules { is_orderly, may_ride, trucks_take_their_own }
@@ -74,17 +74,17 @@ pub spec fn Stage.is_exact(self, herd: Herd) -> Bool {
     and every group, head in @on_hand { herd.left_of(group) == head }
 }
 
-fn Stage.bring_in(edit self, yards: Yards, muster: Muster) {
-  proved require @stock.yards.places == yards.places
+fn Stage.bring_in(edit self, job: Job, muster: Muster, margin_percent: Size) {
+  proved require @stock.yards.places == job.yards.places
   proved require every at, pen in muster.pens {
     not muster.pens[..at].has(pen) and (@stock.heads.get(pen) else 0) == 0
   }
 
-  claim @stock.yards.places == yards.places
+  claim @stock.yards.places == job.yards.places
     and @on_hand == old @on_hand
     and @groups.size == old @groups.size
   claim if succeeds {
-    every at in 0..muster.pens.size { @has_share(yards, muster, at) }
+    every at in 0..muster.pens.size { @has_share(job, muster, at, margin_percent) }
   }
 
   claim if succeeds {
@@ -95,24 +95,22 @@ fn Stage.bring_in(edit self, yards: Yards, muster: Muster) {
     }
   }
 
-  var waiting = muster.groups.sum(group => @on_hand[group])
+  shares = job.shares(muster, muster.groups.sum(group => @on_hand[group]), margin_percent)
   for done, pen in muster.pens {
-    invariant waiting == overflow(yards, muster, @on_hand, done)
-    invariant every at in 0..done { @has_share(yards, muster, at) }
+    invariant every at in 0..done { @has_share(job, muster, at, margin_percent) }
     invariant every place in 0..@stock.heads.size {
       muster.pens[..done].has(place)
         or (@stock.heads[place] == (old @stock.heads)[place]
           and @groups.get(place) == (old @groups).get(place))
     }
 
-    if yards.places[pen].kind is not :pen { fail Breach.wrong_route }
-    if waiting > 0 { @groups[pen] = muster.groups }
-    waiting -= @stock.bring_in(pen, waiting)
+    if job.yards.places[pen].kind is not :pen { fail Breach.wrong_route }
+    if @stock.bring_in(pen, shares[done]) > 0 { @groups[pen] = muster.groups }
   }
 }
 
-// `counts` has the number of head in each group.
-pub fn Stage.at_muster(job: Job, counts: [Size]) -> Stage {
+// `counts` has the number of head in each group, and a pen may be the margin over its own count.
+pub fn Stage.at_muster(job: Job, counts: [Size], margin_percent: Size) -> Stage {
   require job.has_separate_musters()
   claim if succeeds { result.stock.yards.places == job.yards.places }
   claim if succeeds { result.stock.mustered == counts.sum() }
@@ -122,7 +120,7 @@ pub fn Stage.at_muster(job: Job, counts: [Size]) -> Stage {
 
   claim if succeeds {
     every herd: Herd {
-      if herd.is_mustered_within(job, counts) { result.covers(herd) }
+      if herd.is_mustered_within(job, counts, margin_percent) { result.covers(herd) }
     }
   }
 
@@ -138,18 +136,18 @@ pub fn Stage.at_muster(job: Job, counts: [Size]) -> Stage {
       and stage.on_hand == counts
       and stage.groups.size == job.yards.places.size
     invariant every earlier in job.musters[..done] {
-      every at in 0..earlier.pens.size { stage.has_share(job.yards, earlier, at) }
+      every at in 0..earlier.pens.size { stage.has_share(job, earlier, at, margin_percent) }
     }
 
     invariant every place, head in stage.stock.heads {
       head == 0 or any earlier in job.musters[..done] { earlier.pens.has(place) }
     }
 
-    stage.bring_in(job.yards, muster)
+    stage.bring_in(job, muster, margin_percent)
   }
 
   if stage.stock.mustered != counts.sum() { fail Breach.overfull }
-  proof muster_is_covered(job, stage)
+  proof muster_is_covered(job, stage, margin_percent)
   stage
 }
 

@@ -2,7 +2,7 @@ import ./samples { load, pass, small_job, sorting_pass, walk }
 
 // Returns the head on trucks, and then in Yard, A, B, C and River.
 fn heads_after(works: [Work], job: Job = small_job()) -> List<Size> {
-  var stage = Stage.at_muster(job, job.estimates())
+  var stage = Stage.at_muster(job, job.estimates(), 0)
   for work in works { _ = stage.run(job, work) }
   copy stage.stock.heads[ramp..ramp + 6]
 }
@@ -25,7 +25,20 @@ test "a walk can join cattle to the rest of their mob" {
 }
 
 test "a muster has to fit its pens" {
-  expect Stage.at_muster(small_job(), [60, 40, 191, 10]) fails Breach.overfull
+  expect Stage.at_muster(small_job(), [60, 40, 191, 10], 0) fails Breach.overfull
+}
+
+test "a walk needs room for its pen's own count and margin, though the pen before has room" {
+  var job = small_job()
+  (yard, a) = (ramp + 1, ramp + 2)
+  job.musters[0] = Muster { pens: [yard, a], pen_counts: [165, 55], groups: [0, 1, 2, 3] }
+  work = walk("cows calves steers bulls", "A J B")
+  expect heads_after([work], job) == [0, 165, 0, 55, 0, 0]
+
+  job.margin_percent = 11
+  var stage = Stage.at_muster(job, job.top_counts(), 11)
+  expect (stage.stock.heads[yard], stage.stock.heads[a]) == (186, 61)
+  expect stage.run(job, work) fails Breach.overfull
 }
 
 fn first_pass(bulls: Str, steers: Str, cows: Str) -> List<Size> {

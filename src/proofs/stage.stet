@@ -1,12 +1,15 @@
 // Terms and lemmas that only the proofs in stage.stet use.
 part of stage
 
-// A muster's pen has its share of the head, and lists the muster's groups.
-spec fn Stage.has_share(self, yards: Yards, muster: Muster, at: Size) -> Bool {
+// A muster's pen has at least its own share, or all that it can of the muster if it's the only one.
+// It lists the muster's groups.
+spec fn Stage.has_share(self, job: Job, muster: Muster, at: Size, margin_percent: Size) -> Bool {
   pen = muster.pens.get(at) else return false
   head = @stock.heads.get(pen) else return false
+  whole = muster.groups.sum(group => @on_hand.get(group) else 0)
   pen > ramp
-    and head == min(overflow(yards, muster, @on_hand, at), capacity(yards, pen))
+    and head >= job.own_share(muster, at, margin_percent)
+    and (muster.pens.size > 1 or head == min(whole, capacity(job.yards, pen)))
     and (head == 0 or @groups.get(pen) == muster.groups)
 }
 
@@ -53,14 +56,14 @@ spec fn leads_out(route: [PlaceId], fixture: PlaceId) -> Bool {
 
 // The muster
 
-proof fn muster_is_covered(job: Job, stage: Stage) {
+proof fn muster_is_covered(job: Job, stage: Stage, margin_percent: Size) {
   require stage.counts == stage.on_hand, stage.groups.size == stage.stock.heads.size
   require every muster in job.musters {
-    every at in 0..muster.pens.size { stage.has_share(job.yards, muster, at) }
+    every at in 0..muster.pens.size { stage.has_share(job, muster, at, margin_percent) }
   }
 
   claim every herd: Herd {
-    if herd.is_mustered_within(job, stage.counts) { stage.covers(herd) }
+    if herd.is_mustered_within(job, stage.counts, margin_percent) { stage.covers(herd) }
   }
 }
 
