@@ -29,10 +29,10 @@ type Crew {
 fn Crew.new(station: Station, turnout: Turnout, seed: Int) -> Crew {
   var crew = Crew { station, turnout, rng: random.new(seed), trucks_left: station.trucks }
   for pen in station.pens { crew.pens[pen.name] = [] }
-  for muster, pens in station.musters {
+  for muster in 0..station.musters.size {
     var animals = List<Text>()
     for group in station.groups.filter(group => group.muster == muster) {
-      most = (group.estimate * (100 + station.margin)).ceil_div(100)
+      most = crew.most(group)
       head = match turnout {
         :as_estimated => group.estimate
         :top_of_margin => most
@@ -43,16 +43,40 @@ fn Crew.new(station: Station, turnout: Turnout, seed: Int) -> Crew {
     }
 
     crew.mustered.extend(animals)
-    crew.rng.shuffle(edit animals)
-    for animal in animals {
-      pen = pens.first_where(name => crew.head_in(name) < crew.pen(name).capacity)
-        else panic("the muster fits")
-      crew.put(pen, animal)
-    }
+    crew.bring_in(muster, animals)
   }
 
   crew
 }
+
+// The most that each of a muster's pens may have: its count and margin, and then any that are left
+// of the groups and their margin.
+fn Crew.pen_limits(self, muster: Size) -> List<Int> {
+  pens = @station.musters[muster].map(name => @pen(name))
+  if @turnout is :as_estimated { return pens.map(pen => pen.count) }
+  var limits = pens.map(pen => min(pen.count + pen.count * @station.margin / 100, pen.capacity))
+  most = @station.groups.sum(group => if group.muster == muster { @most(group) } else { 0 })
+  while limits.sum() < most {
+    at = List.filled_by(pens.size, at => limits[at] < pens[at].capacity).find(true)
+    limits[at else panic("the muster fits")] += 1
+  }
+
+  limits
+}
+
+// The pens are taken in any order, so a short herd may leave any of them short, or empty.
+fn Crew.bring_in(edit self, muster: Size, take animals: List<Text>) {
+  (pens, limits) = (@station.musters[muster], @pen_limits(muster))
+  var order = List.filled_by(pens.size, at => Size(at))
+  @rng.shuffle(edit order)
+  @rng.shuffle(edit animals)
+  for animal in animals {
+    at = order.first_where(at => @head_in(pens[at]) < limits[at]) else panic("the muster fits")
+    @put(pens[at], animal)
+  }
+}
+
+fn Crew.most(self, group: Herd) -> Int { (group.estimate * (100 + @station.margin)).ceil_div(100) }
 
 fn Crew.pen(self, name: Str) -> Pen {
   @station.pens.first_where(pen => pen.name == name) else panic("no such pen")

@@ -16,7 +16,7 @@ table Keyword | usage: Str {
   paddock     | "paddock NAME CAPACITY [water]"
   junction    | "junction NAME"
   lane        | "lane PLACE PLACE..."
-  muster      | "muster PEN..."
+  muster      | "muster PEN COUNT PEN COUNT..., or muster PEN for just one pen"
   group       | "group NAME COUNT [mothers GROUP [wean]] [to PADDOCK]"
   truck       | "truck day DAY HH:MM takes COUNT GROUP"
   margin      | "margin PERCENT%, from 0% to 100%"
@@ -47,7 +47,11 @@ fn read_clock(word: Str) -> Int {
   fail bad("'{word}' isn't a time of day such as 06:30")
 }
 
-type Reader { job: Job = Job {}, settings_seen: Set<Text> = Set() }
+type Reader {
+  job: Job = Job {},
+  settings_seen: Set<Text> = Set(),
+  muster_lines: List<Int> = [],  // the line number of each muster
+}
 
 fn Reader.place_named(self, name: Str) -> PlaceId {
   @job.yards.find(name) else fail bad("no place named '{name}' is declared above this line")
@@ -93,19 +97,44 @@ fn Reader.group_named(self, name: Str) -> GroupId {
     else fail bad("no group named '{name}' is declared above this line")
 }
 
-fn Reader.read_muster(edit self, names: [Str]) {
-  if names.is_empty() { fail Keyword.muster.misused() }
-  var pens = List<PlaceId>()
-  for name in names {
-    pen = @place_of_kind(name, :pen)
-    if pens.has(pen) or @job.musters.any(muster => muster.pens.has(pen)) {
-      fail bad("'{name}' is already in a muster")
-    }
-
-    pens.push(pen)
+fn Reader.read_pen_count(self, pen: PlaceId, word: Str) -> Size {
+  // This is the next pen, so the count has been left out.
+  if word.to_int() is none and @job.yards.find(word) is not none { fail Keyword.muster.misused() }
+  count = read_number(word, "a count")
+  Place { name, capacity, .. } = @job.yards.places[pen]
+  if count > capacity {
+    fail bad("'{name}' has room for {capacity}, and its count is {count}")
   }
 
-  @job.musters.push(Muster { pens })
+  count
+}
+
+fn Reader.read_muster(edit self, words: [Str], line_number: Int) {
+  if words.is_empty() or (words.size > 1 and words.size % 2 == 1) { fail Keyword.muster.misused() }
+  var muster = Muster { pens: [] }
+  for pair in words.chunks(2) {
+    pen = @place_of_kind(pair[0], :pen)
+    if muster.pens.has(pen) or @job.musters.any(other => other.pens.has(pen)) {
+      fail bad("'{pair[0]}' is already in a muster")
+    }
+
+    muster.pens.push(pen)
+    if pair is [_, count] { muster.pen_counts.push(@read_pen_count(pen, count)) }
+  }
+
+  @job.musters.push(muster)
+  @muster_lines.push(line_number)
+}
+
+// This has to wait until each muster's groups have been read.
+fn Reader.check_totals(self) {
+  for at, muster in @job.musters {
+    in_pens = muster.pen_counts.sum()
+    in_groups = muster.groups.sum(group => @job.groups[group].estimate)
+    if muster.pen_counts.is_empty() or in_pens == in_groups { continue }
+    message = "this muster's counts come to {in_pens}, but its groups come to {in_groups}"
+    fail Mistake { line: @muster_lines[at], message }
+  }
 }
 
 fn Reader.read_group(edit self, words: [Str]) {
@@ -206,7 +235,7 @@ fn Reader.read_pace(edit self, words: [Str]) {
   @set_once("pace {work}")
 }
 
-fn Reader.read_line(edit self, line: Str) {
+fn Reader.read_line(edit self, line: Str, line_number: Int) {
   all_words = line.cut('#').0.words().list()
   first = all_words.first() else return
   if all_words.any(word => word.chars.any(c => c.is_unsafe_to_print())) {
@@ -225,7 +254,7 @@ fn Reader.read_line(edit self, line: Str) {
       @add_place(Place { name, kind: :junction })
     }
     :lane => @read_lane(words)
-    :muster => @read_muster(words)
+    :muster => @read_muster(words, line_number)
     :group => @read_group(words)
     :truck => @read_truck(words)
     :margin => @read_margin(words)
@@ -237,9 +266,12 @@ fn Reader.read_line(edit self, line: Str) {
 pub fn parse(text: Str) -> Job {
   var reader = Reader {}
   for index, line in text.trim_prefix("\u{feff}").lines() {
-    reader.read_line(line) catch e { fail Mistake { line: index + 1, message: e.message } }
+    reader.read_line(line, index + 1) catch e {
+      fail Mistake { line: index + 1, message: e.message }
+    }
   }
 
+  reader.check_totals()
   reader.job.trucks.sort_by(truck => truck.arrives)
   reader.job
 }

@@ -88,13 +88,52 @@ test "settings, and a margin that rounds up" {
 test "mistakes in the herd" {
   expect mistake("group a 1") == "1: a group needs a muster line above it"
   expect mistake(few_yards + "muster P") == "5: 'P' isn't a pen"
-  expect mistake(few_yards + "muster B A") == "5: 'A' is already in a muster"
-  expect mistake(few_yards + "muster B B") == "5: 'B' is already in a muster"
+  expect mistake(few_yards + "muster B 1 A 1") == "5: 'A' is already in a muster"
+  expect mistake(few_yards + "muster B 1 B 1") == "5: 'B' is already in a muster"
   expect mistake(few_yards + "group a 1 to B") == "5: 'B' isn't a paddock"
   expect mistake(few_yards + "group a 1\ngroup a 2") == "6: there's already a group named 'a'"
   expect mistake(few_yards + "group a 1 wean").starts_with("5: expected: group NAME COUNT")
   expect mistake(few_yards + "group a 1 mothers a")
     == "5: no group named 'a' is declared above this line"
+}
+
+// The muster is on line 3.
+fn muster_file(words: Str) -> Text {
+  "pen A 100\npen B 200\nmuster {words}\ngroup a 90\ngroup b 50\n"
+}
+
+test "a muster has a count for each pen, which a lone pen may leave out" {
+  expect parse(muster_file("B 40 A 100")).musters
+    == [Muster { pens: [6, 5], pen_counts: [40, 100], groups: [0, 1] }]
+  expect parse(muster_file("B 140")).musters[0].pen_counts == [140]
+  expect parse(muster_file("A")).musters[0].pen_counts == []
+  expect parse("pen 1 9\npen 2 9\nmuster 1 2 2 1\ngroup a 3").musters
+    == [Muster { pens: [5, 6], pen_counts: [2, 1], groups: [0] }]
+}
+
+test "several pens without a count for each are shown the form" {
+  words = each("", "A B", "A 140 B", "A B 140", "A B 70 70", "A 70 B A")
+  expect mistake(muster_file(words))
+    == "3: expected: muster PEN COUNT PEN COUNT..., or muster PEN for just one pen"
+}
+
+test "a pen's count is a number that the pen has room for" {
+  expect mistake(muster_file("B 39 A 101")) == "3: 'A' has room for 100, and its count is 101"
+  expect mistake(muster_file("A 140")) == "3: 'A' has room for 100, and its count is 140"
+  word = each("0", "-1", "1,000", "few")
+  expect mistake(muster_file("A {word} B 140"))
+    == "3: a count has to be a whole number from 1 to 1000000, not '{word}'"
+}
+
+test "each muster's counts add up to its own groups, or its line is the mistake" {
+  expect mistake(muster_file("A 70 B 80"))
+    == "3: this muster's counts come to 150, but its groups come to 140"
+  expect mistake(muster_file("B 139") + "muster A 11\ngroup c 10")
+    == "3: this muster's counts come to 139, but its groups come to 140"
+  expect mistake(muster_file("B") + "\nmuster A 11\ngroup c 10")
+    == "7: this muster's counts come to 11, but its groups come to 10"
+  expect mistake(muster_file("B") + "muster A 11")
+    == "6: this muster's counts come to 11, but its groups come to 0"
 }
 
 test "a file can't part young calves from their mothers, or keep weaners with them" {
@@ -107,7 +146,7 @@ test "a file can't part young calves from their mothers, or keep weaners with th
     == "7: young calves travel on their mothers' truck, unless they're marked 'wean'"
   expect mistake(cows + "group calves 5 mothers cows\ngroup more 1 mothers calves")
     == "7: 'calves' are young calves, and not mothers"
-  expect mistake("pen A 9\npen B 9\nmuster A B\ngroup cows 9\ngroup calves 5 mothers cows")
+  expect mistake("pen A 9\npen B 9\nmuster A 7 B 7\ngroup cows 9\ngroup calves 5 mothers cows")
     == "5: young calves need a muster in one pen, or some could be apart from their mothers"
   expect mistake(few_yards + "group cows 9 to P\ngroup weaners 5 mothers cows wean to P")
     == "6: calves that are being weaned can't go to their mothers' paddock"

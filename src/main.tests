@@ -56,7 +56,7 @@ test "a job without a plan ends with 1, and says why or what would help" with sc
   })
 }
 
-test "larger pens aren't advised if they'd leave one of a muster's pens empty" with scenarios {
+test "larger pens are advised for a muster in several pens" with scenarios {
   with_tool(() => {
     job = """
       pen A 100 water
@@ -66,12 +66,12 @@ test "larger pens aren't advised if they'd leave one of a muster's pens empty" w
       lane A gate B
       lane left C
       lane middle D
-      muster A B
+      muster A 70 B 70
       group a 70
       group b 70
       """
     expect run_command("", input: job)
-      == refusal(1, "found no plan. Try more pens or lanes, or a higher --effort")
+      == refusal(1, "found no plan, but there is one with pens twice the size")
   })
 }
 

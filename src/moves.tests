@@ -65,7 +65,7 @@ test "a mob that's partly in its paddock doesn't go through the gate" {
     pen B 10
     paddock P 20 water
     lane gate A B P left
-    muster A B
+    muster A 10 B 10
     group cows 20 to P
     """)
   var catalog = Catalog(job)

@@ -29,12 +29,6 @@ fn check_muster(job: Job, muster: Muster) {
     fail obstacle("{name} may be {most.with_commas()} head, and has room for {room.with_commas()}")
   }
 
-  // The plan would take this pen to be clear, though the crew says that it has cattle.
-  last = pens[pens.size - 1]
-  if most <= room - last.capacity {
-    fail obstacle("{name} fills its pens in order, which leaves {last.name} empty")
-  }
-
   if muster.groups.all(group => job.go_together(group, muster.groups[0])) { return }
   if not muster.pens.all(pen => reached_from(job, gate).has(pen)) {
     fail obstacle("{name} has no lane to the gate")

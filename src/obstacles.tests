@@ -21,9 +21,10 @@ test "obstacles at the muster" {
   expect reason(two_groups + "margin 1%")
     == "the muster in Yard may be 102 head, and has room for 100"
   expect reason(two_groups + "muster A") == "the muster in A has no groups"
-  expect reason("muster A B\ngroup a 50")
-    == "the muster in A, B fills its pens in order, which leaves B empty"
-  expect reason("muster A B\ngroup a 51") == "none"
+  expect reason("muster A 25 B 25\ngroup a 50") == "none"
+  expect reason("muster A 50 B 1\ngroup a 51") == "none"
+  expect reason("muster A 50 B 41\ngroup a 91\nmargin 10%")
+    == "the muster in A, B may be 101 head, and has room for 100"
   expect reason(two_groups + "pace gate 8")
     == "the muster in Yard needs 750 minutes at the gate, which is over a day's work"
 }
@@ -71,11 +72,13 @@ test "remedies are the changes that lead to a plan" {
   ) == ["water in every pen"]
 }
 
-test "a remedy isn't given if the changed job would be refused" {
-  // Without the margin, or in larger pens, this muster would leave A empty.
-  spread = "pen C 60 water\nlane middle C\nlane gate A\nmuster Yard A\ngroup a 90\ngroup b 9\n"
-  expect remedies(job_of(spread + "margin 30%"), 1000) == []
+test "a muster in several pens keeps its counts under a remedy" {
+  spread = "pen C 60 water\nlane middle C\nlane gate A\nmuster Yard 90 A 9\n"
+  expect remedies(job_of(spread + "group a 90\ngroup b 9\nmargin 30%"), 1000)
+    == ["pens twice the size"]
+}
 
+test "a remedy isn't given if the changed job would be refused" {
   // A file can't have a pen of over a million, or a later day than that.
   cramped = "muster Yard\ngroup a 60\ngroup b 9\n"
   expect remedies(job_of(cramped + "pen Far 500000"), 1000) == ["pens twice the size"]

@@ -53,7 +53,7 @@ test "a pen's count isn't given as a group's own, if the pen has other groups to
     pen B 100
     paddock River 200 water
     lane A River B
-    muster A B
+    muster A 100 B 40
     group cows 70 to River
     group bulls 70 to River
     """)

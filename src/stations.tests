@@ -1,7 +1,13 @@
 // Makes up stations for tests. These types share nothing with the program's.
 import random
 
-pub data Pen { name: Text, capacity: Int, has_water: Bool, is_paddock: Bool }
+pub data Pen {
+  name: Text,
+  capacity: Int,
+  has_water: Bool,
+  is_paddock: Bool,
+  count: Int = 0,  // the estimated head that are mustered here
+}
 
 pub data Herd {
   name: Text,
@@ -77,6 +83,28 @@ fn Station.add_group(edit self, edit rng: random.Rng, muster: Size) {
   @groups.push(group)
 }
 
+fn Station.pen(self, name: Str) -> edit Pen {
+  @pens.first_where(pen => pen.name == name) else panic("no such pen")
+}
+
+// Shares a muster's estimates between its pens at random, with at least one head in each. None but
+// the last gets more than its capacity.
+fn Station.count_pens(edit self, edit rng: random.Rng, muster: Size) {
+  var waiting = @groups.sum(group => if group.muster == muster { group.estimate } else { 0 })
+  @musters[muster].truncate(waiting)
+  for at, name in copy @musters[muster] {
+    later = @musters[muster].size - 1 - at
+    edit pen = @pen(name)
+    pen.count = if later == 0 {
+      waiting
+    } else {
+      min(rng.between(1, waiting - later), pen.capacity)
+    }
+
+    waiting -= pen.count
+  }
+}
+
 pub fn made_up(seed: Int) -> Station {
   var rng = random.new(seed)
   musters: List<List<Text>> = match rng.below(4) {
@@ -89,6 +117,7 @@ pub fn made_up(seed: Int) -> Station {
   station.add_yards(edit rng)
   for muster in 0..station.musters.size {
     for _ in 0..rng.between(2, 6 / station.musters.size) { station.add_group(edit rng, muster) }
+    station.count_pens(edit rng, muster)
   }
 
   station
@@ -115,16 +144,22 @@ fn Station.add_tangled_yards(edit self, edit rng: random.Rng) {
   }
 }
 
-// Makes a muster's pens just large enough, so that it needs the last of them.
+// Makes a muster's pens just large enough. Some have no room for their margin, which the last
+// takes.
 fn Station.fit_pens(edit self, edit rng: random.Rng, muster: Size) {
   var waiting = @groups.sum(group => {
     if group.muster == muster { (group.estimate * (100 + @margin)).ceil_div(100) } else { 0 }
   })
 
-  for at, name in @musters[muster] {
-    edit pen = @pens.first_where(pen => pen.name == name) else panic("no such pen")
+  for at, name in copy @musters[muster] {
     is_last = at + 1 == @musters[muster].size
-    pen.capacity = max(if is_last { waiting + rng.below(20) } else { waiting / 2 }, 1)
+    edit pen = @pen(name)
+    pen.capacity = if is_last {
+      max(waiting, pen.count) + rng.below(20)
+    } else {
+      pen.count + rng.below(3) * rng.below(10)
+    }
+
     waiting -= pen.capacity
   }
 }
@@ -142,6 +177,7 @@ pub fn tangled(seed: Int) -> Station {
   station.add_tangled_yards(edit rng)
   for muster in 0..station.musters.size {
     for _ in 0..rng.between(1, 5 / station.musters.size + 1) { station.add_group(edit rng, muster) }
+    station.count_pens(edit rng, muster)
     station.fit_pens(edit rng, muster)
   }
 
@@ -168,7 +204,8 @@ pub fn Station.job_file(self) -> Text {
 
   for (a, b) in @lanes { lines.push("lane {a} {b}") }
   for muster, pens in @musters {
-    lines.push("muster {pens.join(" ")}")
+    counted = pens.map(name => "{name} {@pen(name).count}").join(" ")
+    lines.push("muster {if pens is [only] { only } else { counted }}")
     for group in @groups.filter(group => group.muster == muster) {
       var line = "group {group.name} {group.estimate}"
       if group.mothers is some(mothers) { line.add(" mothers {mothers}") }
