@@ -97,13 +97,19 @@ fn Reader.group_named(self, name: Str) -> GroupId {
     else fail bad("no group named '{name}' is declared above this line")
 }
 
+// Where pens have numbers for names, a list of pens with no counts reads as pens and wrong counts.
+fn Reader.form_hint(self, counts: [Size]) -> Text {
+  could_be_pens = counts.all(count => @job.yards.find("{count}") is not none)
+  if could_be_pens { " ({Keyword.muster.misused().message})" } else { "" }
+}
+
 fn Reader.read_pen_count(self, pen: PlaceId, word: Str) -> Size {
   // This is the next pen, so the count has been left out.
   if word.to_int() is none and @job.yards.find(word) is not none { fail Keyword.muster.misused() }
   count = read_number(word, "a count")
   Place { name, capacity, .. } = @job.yards.places[pen]
   if count > capacity {
-    fail bad("'{name}' has room for {capacity}, and its count is {count}")
+    fail bad("'{name}' has room for {capacity}, and its count is {count}{@form_hint([count])}")
   }
 
   count
@@ -133,7 +139,7 @@ fn Reader.check_totals(self) {
     in_groups = muster.groups.sum(group => @job.groups[group].estimate)
     if muster.pen_counts.is_empty() or in_pens == in_groups { continue }
     message = "this muster's counts come to {in_pens}, but its groups come to {in_groups}"
-    fail Mistake { line: @muster_lines[at], message }
+    fail Mistake { line: @muster_lines[at], message: message + @form_hint(muster.pen_counts) }
   }
 }
 

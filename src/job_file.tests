@@ -117,6 +117,15 @@ test "several pens without a count for each are shown the form" {
     == "3: expected: muster PEN COUNT PEN COUNT..., or muster PEN for just one pen"
 }
 
+test "so are pens with numbers for names, whose second reads as a count" {
+  pens = "pen 1 100\npen 2 100\npen 101 100\n"
+  form = "(expected: muster PEN COUNT PEN COUNT..., or muster PEN for just one pen)"
+  expect mistake(pens + "muster 1 2\ngroup a 140")
+    == "4: this muster's counts come to 2, but its groups come to 140 {form}"
+  expect mistake(pens + "muster 1 101\ngroup a 140")
+    == "4: '1' has room for 100, and its count is 101 {form}"
+}
+
 test "a pen's count is a number that the pen has room for" {
   expect mistake(muster_file("B 39 A 101")) == "3: 'A' has room for 100, and its count is 101"
   expect mistake(muster_file("A 140")) == "3: 'A' has room for 100, and its count is 140"
