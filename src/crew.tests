@@ -386,3 +386,9 @@ test "most made-up stations get a plan, so the crew has plans to follow" {
 test "many tangled stations get a plan too" {
   expect List.filled_by(200, seed => try_station(tangled(seed))).count(has_plan => has_plan) >= 100
 }
+
+test "so do many of those with a muster in several pens" {
+  stations = List.filled_by(400, seed => if seed % 2 == 0 { made_up(seed) } else { tangled(seed) })
+  spread = stations.filter(station => station.musters[0].size > 1)
+  expect spread.count(station => try_station(station)) >= 50
+}

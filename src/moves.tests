@@ -39,10 +39,21 @@ test "no step runs past the end of the day" {
   expect state.every_move(job, edit catalog).is_empty()
 }
 
+// The small job with its calves weaned, mustered in two pens that both have room to spare.
+fn spread_job() -> Job {
+  var job = small_job()
+  job.groups[1].stays_with = none
+  job.groups[1].paddock = none
+  job.musters[0].pens.push(job.yards.find("A") else panic("a typo"))
+  job.musters[0].pen_counts = [165, 55]
+  job.margin_percent = 7
+  job
+}
+
 test "any moves can be carried out, and leave the cattle where the planner thinks" (
   picks: List<u16>,
 ) {
-  job = small_job()
+  job = each(small_job(), spread_job())
   var catalog = Catalog(job), state = State.at_muster(job, catalog)
   var stage = Stage.at_muster(job, job.top_counts(), job.margin_percent)
   for pick in picks {
