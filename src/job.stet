@@ -110,6 +110,19 @@ pub fn Job.shares(self, muster: Muster, head: Int, margin_percent: Size) -> List
 
   var rest: Size = head - shares.sum()
   for at, pen in muster.pens {
+    invariant shares.sum() + rest == head
+    invariant every nth, other in muster.pens {
+      own = @own_share(muster, nth, margin_percent)
+      if nth < at { own <= shares[nth] <= capacity(@yards, other) } else { shares[nth] == own }
+    }
+
+    invariant rest == 0
+      or every nth, other in muster.pens[..at] { shares[nth] == capacity(@yards, other) }
+    invariant every nth, share in shares {
+      share == @own_share(muster, nth, margin_percent)
+        or every earlier, other in muster.pens[..nth] { shares[earlier] == capacity(@yards, other) }
+    }
+
     extra = min(rest, @yards.places[pen].capacity - shares[at])
     shares[at] += extra
     rest -= extra

@@ -56,7 +56,21 @@ spec fn leads_out(route: [PlaceId], fixture: PlaceId) -> Bool {
 
 // The muster
 
+proof fn groups_add_up(herd: Herd, groups: [GroupId], most: [Size]) {
+  require every animal in herd.animals { animal.group < most.size }
+  require every group, count in most {
+    herd.animals.count(animal => animal.group == group) <= count
+  }
+
+  decreases groups.size
+  claim herd.animals.count(animal => groups.has(animal.group))
+    <= groups.sum(group => most.get(group) else 0)
+
+  if groups.size > 0 { groups_add_up(herd, groups[..groups.size - 1], most) }
+}
+
 proof fn muster_is_covered(job: Job, stage: Stage, margin_percent: Size) {
+  require job.has_separate_musters()
   require stage.counts == stage.on_hand, stage.groups.size == stage.stock.heads.size
   require every muster in job.musters {
     every at in 0..muster.pens.size { stage.has_share(job, muster, at, margin_percent) }
@@ -64,6 +78,13 @@ proof fn muster_is_covered(job: Job, stage: Stage, margin_percent: Size) {
 
   claim every herd: Herd {
     if herd.is_mustered_within(job, stage.counts, margin_percent) { stage.covers(herd) }
+  } by {
+    prove every muster in job.musters {
+      every at, pen in muster.pens { herd.head_at(pen) <= stage.stock.heads[pen] }
+    } by {
+      groups_add_up(herd, muster.groups, stage.counts)
+      prove has_only(herd, pen, muster.groups)
+    }
   }
 }
 
