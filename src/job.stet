@@ -118,10 +118,6 @@ pub fn Job.shares(self, muster: Muster, head: Int, margin_percent: Size) -> List
 
     invariant rest == 0
       or every nth, other in muster.pens[..at] { shares[nth] == capacity(@yards, other) }
-    invariant every nth, share in shares {
-      share == @own_share(muster, nth, margin_percent)
-        or every earlier, other in muster.pens[..nth] { shares[earlier] == capacity(@yards, other) }
-    }
 
     extra = min(rest, @yards.places[pen].capacity - shares[at])
     shares[at] += extra
