@@ -36,19 +36,29 @@ used. Numbers run from 1 to 1000000, with no commas.
 | `paddock River 1200 water` | Takes only the groups that are sent `to` it, and they stay there. |
 | `junction BackLane` | A stretch of lane that routes share. Cattle can't stop there. |
 | `lane North BackLane ramp` | Joins each place to the next, both ways. |
-| `muster Holding` | The groups below start out mixed in this pen. With several pens, each is taken to be full before the next has any. A job can have several musters. |
+| `muster Holding` | The groups below start out mixed in this pen. A job can have several musters. |
+| `muster North 70 South 70` | The same in several pens, with the estimated head in each. Any of the groups may be in any of the pens. |
 | `group steers 420` | A group and its estimated count. |
 | `group cows 620 to River` | A group that has to end up in a paddock. |
 | `group calves 280 mothers cows` | Young calves, which go wherever their mothers do. |
 | `group weaners 260 mothers cows wean` | Calves to be parted from their mothers. `to` can follow. |
 | `truck day 1 12:00 takes 240 steers` | When a truck arrives, its room and its group. |
-| `margin 10%` | How far over its estimate any group may be. The default is 0%. |
+| `margin 10%` | How far over its count any group, or any pen of a muster, may be. The default is 0%. |
 | `hours 06:00 18:00` | The working day. These are the defaults. |
 | `pace gate 400` | Head an hour. The defaults are `gate 400`, `ramp 300` and `walk 2000`. |
 
 Five places are always there for lanes to join: `gate`, where cattle enter the sorting gate, its
 exits `left`, `middle` and `right`, and the loading `ramp`. A route can't go through one of them, so
 use a junction where lanes meet.
+
+A muster's counts have to add up to the estimates of its groups, and each has to fit its pen. Only a
+muster in one pen may leave its count out. At the top of the margin, a pen has its count plus the
+margin, rounded down, or its capacity if that's less. If the groups then come to more than the pens
+have, the rest are allowed for in the pens in the order listed, as each has room. So with a margin
+of 10%, `muster A 100 B 40` in two pens of 100 is shown as `100 in A, 40 (up to 54) in B`.
+
+**A plan is only safe while no group and no muster pen is over its margin.** Any of them may have
+fewer, whatever the others have.
 
 ## How it plans
 It looks for the least handling, then the fewest days, and then the least waiting by trucks.
@@ -64,11 +74,12 @@ a minute. `--effort 10` searches about ten times as long.
 
 ## What's proved, checked and tested
 The planner isn't proved. Its plan is **checked on every run,** by separate code that replays it
-with the estimates, and again with every group at the top of its margin. If either replay fails, the
-program panics and prints no plan. What's proved is that this check is enough.
+with the estimates, and again with every group and muster pen at the top of its margin. If either
+replay fails, the program panics and prints no plan. What's proved is that this check is enough.
 
-**Proved** of any plan that passes. This holds for any real counts up to the top of the margin, and
-whatever order the cattle come in:
+**Proved** of any plan that passes. This holds for any real herd in which no group and no muster pen
+is over its margin, however the groups are shared between those pens, and whatever order the cattle
+come in:
 - No animal is lost or changes its group, and no pen or paddock is over its capacity.
 - Every route follows lanes, and goes only through junctions and pens that are empty when it's used.
   Every animal that a step moves has somewhere to go.
@@ -83,8 +94,9 @@ whatever order the cattle come in:
   its cattle leave on other trucks.
 - At the end, each animal is on a truck, in its group's paddock, or in a pen with only its own group
   and their mothers or young calves.
-- Each animal is in a place where the replay lists its group. The replay's count for a pen or a group
-  is never too low, and is exact if the herd has the counts that were replayed.
+- Each animal is in a place where the replay lists its group. The replay's count for a pen or a
+  group is never too low, and is exact if the herd's groups and pens have the counts that were
+  replayed.
 
 [src/rules.stet](src/rules.stet) states those rules. They're about a crew that follows the plan
 animal by animal, as [src/herd.stet](src/herd.stet) describes, and the claims are on `replay`.
@@ -92,13 +104,16 @@ animal by animal, as [src/herd.stet](src/herd.stet) describes, and the claims ar
 **Also proved:**
 - Apart from `--help`, a run that succeeds prints just the report on such a plan, for the job
   that it read. One that refuses the job prints nothing on standard output.
+- The function that shares a muster between its pens follows the rule above for the top of the
+  margin. That the tables show its numbers is only tested.
 - A change is only advised if the changed job passes the checks for obstacles and for numbers that
   are too large, and then gets a plan that passes both replays.
 
 **Where the proofs stop:**
 - They're about the plan and the advice, and not the words that they're printed in, and about the
   job as it was read.
-- They take it that a muster fills its pens in order, and that no group is over its margin.
+- They take it that no group or muster pen is over its margin, and that no pen is already over its
+  capacity at the muster.
 - They take a pass's streams one after another. That this comes to the same as all at once rests on
   the streams sharing no place.
 - They'd hold of a program that never found a plan, and don't rule out a panic.
@@ -113,5 +128,6 @@ sent to it.
 - That plans are found, even with short days or extra lanes, and have the least handling when there
   are pens to spare.
 - That a group's trucks are loaded in order of arrival, and that the search's work is bounded.
-- Reading the job file, which includes refusing to wean calves into their mothers' paddock.
+- Reading the job file, which includes checking a muster's counts, and refusing to wean calves into
+  their mothers' paddock.
 - The reasons given when there's no plan, and that a crew which takes the advice gets one.
