@@ -4,17 +4,21 @@
 None.
 
 ## Rules that must always hold
-These hold for any real herd in which no group, and no pen of a muster, is more than the margin over
-its count. Any of those pens may have fewer, whatever the others have.
+A group has a *part* in each muster that lists it. These rules hold for any real herd in which no
+part, and no pen of a muster, is more than its margin over its count. A counted muster has no margin.
+Any of those pens may have fewer, whatever the others have.
 
-1. No animal is lost or counted twice: those in pens and on trucks add up to the muster.
+1. No animal is lost or counted twice: those in pens and on trucks add up to the musters, however
+   many of them its group is in.
 2. No pen ever holds more than its capacity.
 3. Cattle move only along lanes and through pens that are clear. A pass has three ways at most, and
    its streams never meet.
-4. Nobody spends a night without water, including the night after the work ends.
-5. Young calves stay with their mothers, unless they're marked for weaning.
+4. Nobody spends a night without water, from the day of `now` to the night after the work ends.
+5. Young calves stay with the mothers in their own muster, unless they're marked for weaning.
 6. A finished plan leaves every group sorted, and each truck takes only its own group, after it has
-   arrived.
+   arrived and all of the group's parts are sorted.
+7. No step starts before `now`.
+8. A pen takes cattle from two musters only if both are sorted parts of one group.
 
 ## Other rules
 - A muster in several pens gives a count for each, of all its groups together, and any of its groups
@@ -24,15 +28,26 @@ its count. Any of those pens may have fewer, whatever the others have.
   the order listed, as each has room.
 - A muster's words are read as pen, count, pen, count, even if pens have numbers for names. So
   `muster 1 2` is two head in pen 1.
+- `counted` only ends a muster's line if a place comes before it, so a pen can still have that name.
+- A paddock is in one muster at most, and may be given a count as a lone pen may. It needs no lane
+  if all of its cattle are already there.
+- A group's lines have to agree word for word after the count. Young calves are listed below their
+  mothers in each muster.
+- A day's hours are over from the minute that they end. A truck that's still needed that day then
+  leaves the job with no plan.
 - There's one crew, which does one thing at a time. A pass, a walk or a load ends on the day that it
   starts, and is timed for the top of the margin.
 - A pass takes a whole mob, from all of its pens, and none of those pens is refilled during it.
+  Parts that share a pen are one mob, and the gate never parts them again.
 - A walk empties one whole pen. It counts as handling, at the lower rate that README.md gives.
-- Different mobs are never put in one pen, even to share water, and nor are two musters. Groups that
-  are bound for the same paddock do share it, and needn't be sorted from each other.
+- Different mobs are never put in one pen, even to share water, unless they're sorted parts of one
+  group. Groups that are bound for the same paddock do share it, and needn't be sorted from each
+  other. While they're together in a pen, no other part joins them.
 - A mob that's sent where no one pen holds it is spread over several, each filled before the next.
 - A mob with young calves is never spread over pens, or mustered in several, or split between
-  trucks. So a truck for their mothers has to have room for all of them and their calves.
+  trucks. So a truck for their mothers has to have room for all of their parts and their calves. A
+  part of the same cows that has no young calves may be spread, until it's in a pen with some.
+- A step names each group once, in the order of the tables.
 - A truck waits until the end of the day that it arrives, and no longer.
 - Every pen of a trucked group needs a clear route to the ramp, even one whose cattle may stay
   behind. A truck doesn't leave with room to spare while its cattle are in the yards.
@@ -42,5 +57,5 @@ its count. Any of those pens may have fewer, whatever the others have.
   may be left over.
 - A group with no truck or paddock ends in pens of its own.
 - A change is only advised if the changed job would be accepted and get a plan. "Pens twice the
-  size" doubles every pen, and leaves a muster's counts alone.
+  size" doubles every pen, and leaves a muster's counts alone. No advice changes `now` or `counted`.
 - The same job and `--effort` always give the same plan.
