@@ -55,7 +55,11 @@ pub data Job {
   day_starts: TimeOfDay = 6 * 60,
   day_ends: TimeOfDay = 18 * 60,
   pace: Pace = Pace {},
+  now: Time? = none,  // when the cattle stood as the musters say, if the file gives a time
 }
+
+// No step starts before this.
+pub fn Job.begins(self) -> Time { @now else 0 }
 
 // Whether no pen is listed twice, in one muster or in two.
 pub fn Job.has_separate_musters(self) -> Bool {

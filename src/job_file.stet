@@ -1,6 +1,6 @@
 // Reads a job file. README.md describes its lines.
 import time
-import ./job { Group, GroupId, Job, Muster, Truck, day_of, time_at }
+import ./job { Group, GroupId, Job, Muster, Time, Truck, day_of, time_at }
 import ./yards { Kind, Place, PlaceId }
 
 // Far more than any station needs, and small enough that no total can overflow.
@@ -22,6 +22,7 @@ table Keyword | usage: Str {
   margin      | "margin PERCENT%, from 0% to 100%"
   hours       | "hours HH:MM HH:MM"
   pace        | "pace gate|ramp|walk HEAD_PER_HOUR"
+  now         | "now day DAY HH:MM"
 }
 
 fn bad(message: Str) -> BadLine { BadLine { message } }
@@ -47,10 +48,13 @@ fn read_clock(word: Str) -> Int {
   fail bad("'{word}' isn't a time of day such as 06:30")
 }
 
+fn read_time(day: Str, clock: Str) -> Time { time_at(read_number(day, "a day"), read_clock(clock)) }
+
 type Reader {
   job: Job = Job {},
   settings_seen: Set<Text> = Set(),
   muster_lines: List<Int> = [],  // the line number of each muster
+  truck_lines: List<Int> = [],   // and of each truck
 }
 
 fn Reader.place_named(self, name: Str) -> PlaceId {
@@ -196,7 +200,7 @@ fn Reader.keep_with_mothers(self, edit calves: Group, mothers: GroupId) {
   calves.paddock = @job.groups[mothers].paddock
 }
 
-fn Reader.read_truck(edit self, words: [Str]) {
+fn Reader.read_truck(edit self, words: [Str], line_number: Int) {
   ["day", day, clock, "takes", room, name] = words else fail Keyword.truck.misused()
   group = @group_named(name)
   if @job.has_young_calves([group]) {
@@ -204,8 +208,20 @@ fn Reader.read_truck(edit self, words: [Str]) {
   }
 
   if @job.groups[group].paddock is not none { fail bad("'{name}' are going to a paddock") }
-  arrives = time_at(read_number(day, "a day"), read_clock(clock))
+  arrives = read_time(day, clock)
   @job.trucks.push(Truck { arrives, room: read_number(room, "a count"), group })
+  @truck_lines.push(line_number)
+}
+
+// This has to wait for the end of the file, since `now` may come after the trucks.
+fn Reader.check_truck_days(self) {
+  today = day_of(@job.begins())
+  for at, truck in @job.trucks {
+    day = day_of(truck.arrives)
+    if day >= today { continue }
+    message = "this truck was for day {day}, and it's now day {today}"
+    fail Mistake { line: @truck_lines[at], message }
+  }
 }
 
 fn Reader.set_once(edit self, setting: Str) {
@@ -241,6 +257,12 @@ fn Reader.read_pace(edit self, words: [Str]) {
   @set_once("pace {work}")
 }
 
+fn Reader.read_now(edit self, words: [Str]) {
+  ["day", day, clock] = words else fail Keyword.now.misused()
+  @set_once("now")
+  @job.now = read_time(day, clock)
+}
+
 fn Reader.read_line(edit self, line: Str, line_number: Int) {
   all_words = line.cut('#').0.words().list()
   first = all_words.first() else return
@@ -262,10 +284,11 @@ fn Reader.read_line(edit self, line: Str, line_number: Int) {
     :lane => @read_lane(words)
     :muster => @read_muster(words, line_number)
     :group => @read_group(words)
-    :truck => @read_truck(words)
+    :truck => @read_truck(words, line_number)
     :margin => @read_margin(words)
     :hours => @read_hours(words)
     :pace => @read_pace(words)
+    :now => @read_now(words)
   }
 }
 
@@ -278,6 +301,7 @@ pub fn parse(text: Str) -> Job {
   }
 
   reader.check_totals()
+  reader.check_truck_days()
   reader.job.trucks.sort_by(truck => truck.arrives)
   reader.job
 }

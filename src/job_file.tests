@@ -173,3 +173,20 @@ test "mistakes in trucks and settings" {
   expect mistake("pace run 5") == "1: expected: pace gate|ramp|walk HEAD_PER_HOUR"
   expect mistake("pace gate 5\npace ramp 5\npace gate 6") == "3: 'pace gate' is already set"
 }
+
+test "the time may be given once, anywhere in the file" {
+  expect parse(few_yards).now is none
+  expect parse("now day 2 10:30\n" + few_yards).now == 2070
+  expect parse(few_yards + "group a 1\nnow day 1 00:00").now == 0
+  expect mistake("now day 1 06:00\nnow day 1 06:00") == "2: 'now' is already set"
+  expect mistake("now {each("", "10:30", "2 10:30", "day 2")}") == "1: expected: now day DAY HH:MM"
+  expect mistake("now day 0 10:30").starts_with("1: a day has to be a whole number")
+  expect mistake("now day 2 24:00") == "1: '24:00' isn't a time of day such as 06:30"
+}
+
+test "a truck for an earlier day is a mistake on its own line, wherever the time is given" {
+  herd = few_yards + "group a 9\ntruck day 3 00:00 takes 5 a\ntruck day 2 23:59 takes 5 a\n"
+  expect mistake(herd + "now day 2 23:59") == "no mistake"
+  expect mistake(herd + "now day 3 10:00") == "7: this truck was for day 2, and it's now day 3"
+  expect mistake("now day 4 00:00\n" + herd) == "7: this truck was for day 3, and it's now day 4"
+}

@@ -310,3 +310,18 @@ test "the largest numbers that a job can have" {
   expect plan.contains("\nNights 1 to 999999\n")
   expect plan.contains("17:00-18:00  Load the 17:00 truck with a: 499,999 (up to 999,998)\n")
 }
+
+test "a truck for a day that's over ends with 2" with scenarios {
+  job = """
+    pen A 100 water
+    lane A ramp
+    muster A
+    group steers 80
+    truck day 1 14:00 takes 80 steers
+    now day 2 07:00
+    """
+  with_tool(() => {
+    expect run_command("", input: job)
+      == refusal(2, "line 5: this truck was for day 1, and it's now day 2")
+  })
+}

@@ -34,7 +34,11 @@ pub fn State.at_muster(job: Job, catalog: Catalog) -> State {
   }
 
   trucks_left = List.filled_by(job.trucks.size, id => TruckId(id)).filter(id => job.is_needed(id))
-  State { position: Position { pens, trucks_left }, now: time_at(1, job.day_starts) }
+
+  // If the hours are over, this is their end, when no step fits and the crew can only rest.
+  day = day_of(job.begins())
+  now = job.begins().clamp(time_at(day, job.day_starts), time_at(day, job.day_ends))
+  State { position: Position { pens, trucks_left }, now }
 }
 
 fn fill(job: Job, edit pens: List<Held?>, places: [PlaceId], mob: MobId, head: Size) {

@@ -18,6 +18,18 @@ fn reached_from(job: Job, start: PlaceId) -> List<PlaceId> {
   reached.nearest_first.filter(place => job.yards.places[place].kind is :pen | :paddock)
 }
 
+// Once the day's hours are over, cattle spend the night where they are.
+fn check_first_night(job: Job) {
+  day = day_of(job.begins())
+  if job.begins() < time_at(day, job.day_ends) { return }
+  in_use =
+    job.musters.filter(muster => not muster.groups.is_empty()).flat_map(muster => muster.pens)
+  dry = in_use.map(pen => job.yards.places[pen]).filter(pen => not pen.has_water)
+  if dry.is_empty() { return }
+  names = dry.map(pen => pen.name).join(", ")
+  fail obstacle("the hours of day {day} are over, and the cattle in {names} have no water")
+}
+
 fn check_muster(job: Job, muster: Muster) {
   pens = muster.pens.map(pen => job.yards.places[pen])
   name = "the muster in {pens.map(pen => pen.name).join(", ")}"
@@ -75,7 +87,7 @@ fn check_truck(job: Job, id: TruckId) {
     fail obstacle("{name} has to take {cattle}, or calves could be parted from their mothers")
   }
 
-  starts = max(truck.arrives, time_at(day, job.day_starts))
+  starts = max(max(truck.arrives, job.begins()), time_at(day, job.day_starts))
   if starts + minutes_for(job.load_size(id), job.pace.ramp) > time_at(day, job.day_ends) {
     fail obstacle("{name} can't be loaded by {clock_text(job.day_ends)}")
   }
@@ -102,6 +114,7 @@ fn check_last_night(job: Job, staying: [Lot]) {
 
 // The search takes for granted that a job has passed this.
 pub fn check(job: Job) {
+  check_first_night(job)
   for muster in job.musters { check_muster(job, muster) }
   for place in 0..job.yards.places.size { check_paddock(job, place) }
   for truck in 0..job.trucks.size {

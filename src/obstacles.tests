@@ -88,3 +88,22 @@ test "a remedy isn't given if the changed job would be refused" {
     == ["longer hours", "every truck a day later"]
   expect remedies(job_of(hurried + "truck day 1000000 06:00 takes 50 a"), 1000) == ["longer hours"]
 }
+
+test "once the hours are over, no truck is loaded and no dry pen is emptied" {
+  dry = "the hours of day 2 are over, and the cattle in Yard have no water"
+  expect reason(two_groups + "now day 2 {each("00:00", "17:59")}") == "none"
+  expect reason(two_groups + "now day 2 {each("18:00", "23:59")}") == dry
+  expect reason("muster A 5 Yard 5\ngroup a 10\nnow day 2 18:00") == dry
+
+  waiting = "muster A\ngroup a 50\ntruck day 2 07:00 takes 50 a\n"
+  expect reason(waiting + "now day 2 17:50") == "none"
+  expect reason(waiting + "now day 2 {each("17:51", "19:00")}")
+    == "the truck for a on day 2 at 07:00 can't be loaded by 18:00"
+}
+
+test "a remedy leaves the time as it is" {
+  late = two_groups + "now day 2 17:50\n"
+  expect remedies(job_of(late), 1000) == ["water in every pen", "longer hours"]
+  expect remedies(job_of(two_groups + "hours 06:00 23:55\nnow day 2 23:50"), 1000)
+    == ["water in every pen"]
+}

@@ -5,16 +5,17 @@ import ./herd { Animal, Herd }
 import ./job { GroupId, Job, day_of, time_at }
 import ./plan { Step }
 import ./rules {
-  every_animal_has_water, is_done_by_night, is_sorted, keeps_hours, no_calf_is_parted,
-  no_pen_is_overfull, no_truck_is_wasted, passes_are_orderly, trucks_are_on_time,
+  every_animal_has_water, is_done_by_night, is_sorted, is_still_to_come, keeps_hours,
+  no_calf_is_parted, none_starts_before_now, no_pen_is_overfull, no_truck_is_wasted,
+  passes_are_orderly, trucks_are_on_time,
 }
 import ./stage { Breach, Stage, leads_to }
 import ./yards { PlaceId, ramp }
 
 // Whether the cattle spend a night where the first `done` steps leave them.
-pub fn is_night_after(steps: [Step], done: Size) -> Bool {
+pub fn is_night_after(job: Job, steps: [Step], done: Size) -> Bool {
   if done >= steps.size { return true }
-  today = if done == 0 { 1 } else { day_of(steps[done - 1].ends) }
+  today = day_of(if done == 0 { job.begins() } else { steps[done - 1].ends })
   day_of(steps[done].starts) > today
 }
 
@@ -77,9 +78,11 @@ fn check_trucked_calves(job: Job, stage: Stage) {
 }
 
 fn check_hours(job: Job, steps: [Step]) {
-  claim if succeeds { keeps_hours(job, steps) }
+  claim if succeeds {
+    keeps_hours(job, steps) and none_starts_before_now(job, steps)
+  }
 
-  var free_from = 0
+  var free_from = job.begins()
   for step in steps {
     day = day_of(step.starts)
     earliest = max(free_from, time_at(day, job.day_starts))
@@ -189,11 +192,14 @@ pub fn replay(job: Job, steps: [Step], counts: [Size], margin_percent: Size) -> 
     }
   }
 
-  // Every night falls between two steps, and finds all the cattle with water.
-  claim if succeeds { keeps_hours(job, steps) }
+  // Every night from now on falls between two steps, and finds all the cattle with water.
+  claim if succeeds {
+    keeps_hours(job, steps) and none_starts_before_now(job, steps)
+  }
+
   claim if succeeds {
     every night: Int {
-      if night >= 1 {
+      if is_still_to_come(job, night) {
         any done, stage in result {
           is_done_by_night(steps, done, night) and is_watered(job, stage)
         }
@@ -226,7 +232,7 @@ pub fn replay(job: Job, steps: [Step], counts: [Size], margin_percent: Size) -> 
     check_trucked_calves(job, reached)
     proof full_herd_is_exact(reached)
     proof calves_stay_by_the_record(job, reached)
-    if is_night_after(steps, done) {
+    if is_night_after(job, steps, done) {
       check_water(job, reached)
       proof water_reaches_the_animals(job, reached)
     }
@@ -236,7 +242,7 @@ pub fn replay(job: Job, steps: [Step], counts: [Size], margin_percent: Size) -> 
   check_unused_trucks(job, steps, stage)
   check_finished(job, stage)
   prove every night: Int {
-    if night >= 1 {
+    if is_still_to_come(job, night) {
       any done, reached in stages {
         is_done_by_night(steps, done, night) and is_watered(job, reached)
       }

@@ -117,3 +117,13 @@ test "a plan has to finish the job" {
   expect follow([step_at(1, 6, short)], job) fails Breach.unfinished
   expect follow([step_at(1, 6, short), step_at(1, 7, walk("cows calves", "A J River"))], job) == 3
 }
+
+test "no step starts before now, and only the nights from then on need water" {
+  var job = small_job()
+  job.trucks[0].arrives = time_at(2, 0)
+  job.yards.places[job.musters[0].pens[0]].has_water = false
+  steps = [step_at(2, 7, sorting_pass()), step_at(2, 9, loading())]
+  expect follow(steps, Job { ..job, now: time_at(2, each(0, 7 * 60)) }) == 3
+  expect follow(steps, Job { ..job, now: time_at(2, 7 * 60 + 1) }) fails Breach.bad_timing
+  expect follow(steps, Job { ..job, now: time_at(2, 0) - 1 }) fails Breach.dry_night
+}

@@ -152,7 +152,7 @@ pub fn write(job: Job, steps: [Step]) -> Text {
   most = replay(job, steps, job.top_counts(), job.margin_percent)
   moments = List.filled_by(most.size, at => Outcomes { expected: expected[at], most: most[at] })
 
-  var report = Report { job }, today = 1
+  var report = Report { job }, today = day_of(job.begins())
   report.add_line(
     if job.margin_percent == 0 {
       "Counts are taken as exact."
@@ -160,10 +160,11 @@ pub fn write(job: Job, steps: [Step]) -> Text {
       "Counts are estimates, with room and time for {job.margin_percent}% more."
     }
   )
-  report.add_whereabouts("At the muster", moments[0])
+  title = job.now.map(now => "Now, day {today} at {clock_text(now)}") else "At the muster"
+  report.add_whereabouts(title, moments[0])
   for done, step in steps {
     day = day_of(step.starts)
-    if is_night_after(steps, done) {
+    if is_night_after(job, steps, done) {
       nights = if day == today + 1 { "Night {today}" } else { "Nights {today} to {day - 1}" }
       report.add_whereabouts(nights, moments[done])
     }

@@ -72,3 +72,11 @@ test "trucks that arrive together for one group are told apart" {
   expect plan.contains("Load the 10:00 truck (1 of 2, room for 100) with steers: 80\n")
   expect plan.contains("The truck for steers on day 1 at 10:00 (2 of 2, room for 20) isn't needed.")
 }
+
+test "the first table gives the time, and earlier nights aren't shown" {
+  text = late_plan(Job { ..late_job(), now: time_at(2, 630) })
+  expect text.contains("\n\nNow, day 2 at 10:30\n  cows    60   Yard, mixed\n")
+  expect text.lines().filter(line => line.starts_with("Night")) == ["Night 2", "Night 3, and after"]
+  expect plan_for("pen A 9 water\nmuster A\ngroup a 9\nnow day 7 20:00")
+    .contains("Now, day 7 at 20:00\n  a  9  A\n\nNight 7, and after\n")
+}

@@ -9,6 +9,13 @@ import ./yards { PlaceId, Route, exits, ramp }
 // The midnight that ends a day. The first day is day 1.
 pub spec fn midnight(day: Int) -> Int { day * 24 * 60 }
 
+// Whether this night's midnight is after the job's `now`, or after day 1 begins if it has none.
+pub spec fn is_still_to_come(job: Job, night: Int) -> Bool { midnight(night) > (job.now else 0) }
+
+pub spec fn none_starts_before_now(job: Job, steps: [Step]) -> Bool {
+  every step in steps { step.starts >= (job.now else 0) }
+}
+
 // At this midnight the first `done` steps are over, and the rest haven't begun.
 pub spec fn is_done_by_night(steps: [Step], done: Int, night: Int) -> Bool {
   every at, step in steps {

@@ -233,3 +233,15 @@ test "no extra lanes lose a plan, or add to its handling" (seed: u32) {
   herd = "muster Yard\ngroup a 30\ngroup b 20\ngroup c 40 to River"
   expect planned(yards_with_short_cuts(seed) + herd, usual_budget) == ["1 06:00 pass a | b | c"]
 }
+
+test "work begins now, or when the hours next start" {
+  herd = roomy() + "group a 200\ngroup b 200\n"
+  expect planned(herd + "now day 3 05:15") == ["3 06:00 pass a | b"]
+  expect planned(herd + "now day 3 17:00") == ["3 17:00 pass a | b"]
+  expect planned(herd + "now day 3 {each("17:01", "18:00", "23:59")}") == ["4 06:00 pass a | b"]
+}
+
+test "a truck that came earlier that day is waiting" {
+  expect planned(roomy() + "group a 10\ntruck day 2 07:00 takes 10 a\nnow day 2 10:30")
+    == ["2 10:30 load a"]
+}

@@ -3,9 +3,9 @@ part of replay
 
 // Every night falls between two steps, at a point that `is_night_after` picks out.
 proof fn no_night_is_missed(job: Job, steps: [Step], night: Int) {
-  require keeps_hours(job, steps), night >= 1
+  require keeps_hours(job, steps), is_still_to_come(job, night)
   claim any done in 0..=steps.size {
-    is_done_by_night(steps, done, night) and is_night_after(steps, done)
+    is_done_by_night(steps, done, night) and is_night_after(job, steps, done)
   }
 
   done = steps.find_where(step => step.starts >= rules.midnight(night)) else steps.size
