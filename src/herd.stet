@@ -34,8 +34,9 @@ pub spec fn capacity(yards: Yards, place: PlaceId) -> Int {
 }
 
 // The herd has just been mustered, and has no more of any group than `most`. Where a muster has
-// several pens, none is more than the margin over its count, and any may have fewer. Nor has a pen
-// been given more than it holds before the work begins.
+// several pens, none is more than the margin over its count, or over it at all if the muster was
+// counted, and any may have fewer. Nor has a pen been given more than it holds before the work
+// begins.
 pub spec fn Herd.is_mustered_within(self, job: Job, most: [Size], margin_percent: Size) -> Bool {
   (every group, count in most { @animals.count(animal => animal.group == group) <= count })
     and (every animal in @animals {
@@ -46,8 +47,9 @@ pub spec fn Herd.is_mustered_within(self, job: Job, most: [Size], margin_percent
     and every muster in job.musters {
       every at, pen in muster.pens {
         count = muster.pen_counts.get(at) else 0
+        margin = if muster.is_counted { 0 } else { margin_percent }
         @head_at(pen) <= capacity(job.yards, pen)
-          and (muster.pens.size == 1 or @head_at(pen) * 100 <= count * (100 + margin_percent))
+          and (muster.pens.size == 1 or @head_at(pen) * 100 <= count * (100 + margin))
       }
     }
 }
@@ -56,7 +58,7 @@ pub spec fn Herd.is_mustered_within(self, job: Job, most: [Size], margin_percent
 // pen is empty, and its second is at the top of the margin.
 pub proof fn a_short_herd_in_two_pens_is_mustered(job: Job) {
   require job.musters.size == 1, job.musters[0].pens == [5, 6], job.musters[0].groups == [0, 1]
-  require job.musters[0].pen_counts == [1, 1]
+  require job.musters[0].pen_counts == [1, 1], not job.musters[0].is_counted
   require capacity(job.yards, 5) == 1, capacity(job.yards, 6) == 3
   claim Herd {
     animals: [Animal { group: 1, place: 6 }, Animal { group: 0, place: 6 }],

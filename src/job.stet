@@ -26,6 +26,7 @@ pub data Group {
   estimate: Size,
   stays_with: GroupId? = none,  // the mothers of young calves that aren't being weaned
   paddock: PlaceId? = none,     // where the group has to end up
+  is_counted: Bool = false,     // as its muster is
 }
 
 // A mixed mob as it was brought in. Any of its groups may be in any of its pens.
@@ -33,6 +34,7 @@ pub data Muster {
   pens: List<PlaceId>,
   pen_counts: List<Size> = [],  // the estimated head in each pen, which a lone pen may leave out
   groups: List<GroupId> = [],
+  is_counted: Bool = false,  // its groups and pens have no margin
 }
 
 pub data Truck { arrives: Time, room: Size, group: GroupId }
@@ -72,7 +74,12 @@ pub fn Job.has_separate_musters(self) -> Bool {
 
 // The most head that a group may turn out to have. A plan needs room and time for this many.
 pub fn Job.most(self, group: GroupId) -> Size {
-  (@groups[group].estimate * (100 + @margin_percent)).ceil_div(100)
+  Group { estimate, is_counted, .. } = @groups[group]
+  if is_counted { estimate } else { (estimate * (100 + @margin_percent)).ceil_div(100) }
+}
+
+pub fn Job.has_margin(self) -> Bool {
+  @margin_percent > 0 and @musters.any(muster => not muster.is_counted)
 }
 
 pub fn Job.estimates(self) -> List<Size> { @groups.map(group => group.estimate) }
@@ -80,7 +87,8 @@ pub fn Job.estimates(self) -> List<Size> { @groups.map(group => group.estimate) 
 pub fn Job.top_counts(self) -> List<Size> {
   // Each is the least whole number that covers the estimate and its margin.
   claim result.size == @groups.size and every id, group in @groups {
-    0 <= result[id] * 100 - group.estimate * (100 + @margin_percent) < 100
+    margin = if group.is_counted { 0 } else { @margin_percent }
+    0 <= result[id] * 100 - group.estimate * (100 + margin) < 100
   }
 
   List.filled_by(@groups.size, group => @most(group))
@@ -89,11 +97,12 @@ pub fn Job.top_counts(self) -> List<Size> {
 // A pen's count and its margin, as far as the pen has room.
 pub spec fn Job.own_share(self, muster: Muster, at: Size, margin_percent: Size) -> Int {
   pen = muster.pens.get(at) else return 0
-  min((muster.pen_counts.get(at) else 0) * (100 + margin_percent) / 100, capacity(@yards, pen))
+  margin = if muster.is_counted { 0 } else { margin_percent }
+  min((muster.pen_counts.get(at) else 0) * (100 + margin) / 100, capacity(@yards, pen))
 }
 
 // How many to allow for in each of a muster's pens, if it has `head` in all and each pen may be
-// this much over its count.
+// this much over its count, unless it was counted.
 pub fn Job.shares(self, muster: Muster, head: Int, margin_percent: Size) -> List<Size> {
   claim result.size == muster.pens.size
   claim result.sum() == min(head, muster.pens.sum(pen => capacity(@yards, pen)))
@@ -107,9 +116,10 @@ pub fn Job.shares(self, muster: Muster, head: Int, margin_percent: Size) -> List
       or every earlier, pen in muster.pens[..at] { result[earlier] == capacity(@yards, pen) }
   }
 
+  margin = if muster.is_counted { 0 } else { margin_percent }
   var shares = List.filled(muster.pens.size, Size(0))
   for at, count in muster.pen_counts {
-    shares[at] = min(count * (100 + margin_percent) / 100, @yards.places[muster.pens[at]].capacity)
+    shares[at] = min(count * (100 + margin) / 100, @yards.places[muster.pens[at]].capacity)
   }
 
   var rest: Size = head - shares.sum()

@@ -119,9 +119,12 @@ fn Reader.read_pen_count(self, pen: PlaceId, word: Str) -> Size {
   count
 }
 
-fn Reader.read_muster(edit self, words: [Str], line_number: Int) {
+fn Reader.read_muster(edit self, all_words: [Str], line_number: Int) {
+  // By itself, the word is the name of a pen.
+  is_counted = all_words is [_, .., "counted"]
+  words = all_words[..all_words.size - Int(is_counted)]
   if words.is_empty() or (words.size > 1 and words.size % 2 == 1) { fail Keyword.muster.misused() }
-  var muster = Muster { pens: [] }
+  var muster = Muster { pens: [], is_counted }
   for pair in words.chunks(2) {
     pen = @place_of_kind(pair[0], :pen)
     if muster.pens.has(pen) or @job.musters.any(other => other.pens.has(pen)) {
@@ -149,12 +152,13 @@ fn Reader.check_totals(self) {
 
 fn Reader.read_group(edit self, words: [Str]) {
   [name, count, ..] = words else fail Keyword.group.misused()
-  if @job.musters.is_empty() { fail bad("a group needs a muster line above it") }
+  muster = @job.musters.last() else fail bad("a group needs a muster line above it")
   if @job.groups.any(other => other.name == name) {
     fail bad("there's already a group named '{name}'")
   }
 
-  var group = Group { name, estimate: read_number(count, "a count") }, rest = words[2..]
+  estimate = read_number(count, "a count")
+  var group = Group { name, estimate, is_counted: muster.is_counted }, rest = words[2..]
   if rest is [.., "to", paddock] {
     group.paddock = @place_of_kind(paddock, :paddock)
     rest = rest[..rest.size - 2]

@@ -190,3 +190,19 @@ test "a truck for an earlier day is a mistake on its own line, wherever the time
   expect mistake(herd + "now day 3 10:00") == "7: this truck was for day 2, and it's now day 3"
   expect mistake("now day 4 00:00\n" + herd) == "7: this truck was for day 3, and it's now day 4"
 }
+
+test "a counted muster's groups and pens have no margin" {
+  job = parse(muster_file("A 70 B 70 counted") + "pen C 20\nmuster C\ngroup c 10\nmargin 10%")
+  expect job.top_counts() == [90, 50, 11]
+  expect job.shares(job.musters[0], 140, job.margin_percent) == [70, 70]
+  expect parse(muster_file(each("B counted", "B 140 counted")) + "margin 10%").top_counts()
+    == [90, 50]
+  expect mistake(muster_file(each("A B counted", "A 70 B counted", "B counted counted")))
+    .starts_with("3: ")
+}
+
+test "a pen can be named counted" {
+  expect parse("pen counted 9\nmuster counted").musters == [Muster { pens: [5] }]
+  expect parse("pen counted 9\nmuster counted counted").musters
+    == [Muster { pens: [5], is_counted: true }]
+}

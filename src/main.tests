@@ -325,3 +325,70 @@ test "a truck for a day that's over ends with 2" with scenarios {
       == refusal(2, "line 5: this truck was for day 1, and it's now day 2")
   })
 }
+
+test "counted cattle wait for the morning, if their pass doesn't fit in what's left of the day"
+    with scenarios {
+  job = """
+    margin 10%
+    now day 2 17:45
+    pen H 120 water
+    pen S 70
+    pen F 50 water
+    lane H gate
+    lane left S ramp
+    lane middle F
+    muster H counted
+    group steers 70
+    group heifers 50
+    truck day 3 08:00 takes 70 steers
+    """
+  stdout = """
+    Counts are taken as exact.
+
+    Now, day 2 at 17:45
+      steers   70  H, mixed
+      heifers  50  H, mixed
+
+    Night 2
+      steers   70  H, mixed
+      heifers  50  H, mixed
+
+    Day 3
+      06:00-06:18  Pass 1: 120 head through the gate
+          H > gate
+          LEFT    steers: 70
+                  left > S
+          MIDDLE  heifers: 50
+                  middle > F
+      08:00-08:14  Load the 08:00 truck with steers: 70
+          S > ramp
+
+    Night 3, and after
+      steers       trucked
+      heifers  50  F
+
+    In all
+      120 head: 70 on trucks, and 50 in pens and paddocks.
+      1 pass and 0 walks, with 120 head through the gate.
+      The fewest that could sort this herd, in any yards, is 120.
+
+    """
+  with_tool(() => {
+    expect run_command("", input: job) == CommandResult { stdout }
+  })
+}
+
+test "cattle in a dry pen after hours have no plan, and the pen is named" with scenarios {
+  job = """
+    now day 1 18:30
+    pen Cooler 100
+    pen Trough 100 water
+    lane Cooler Trough
+    muster Cooler counted
+    group steers 80
+    """
+  reason = "the hours of day 1 are over, and the cattle in Cooler have no water"
+  with_tool(() => {
+    expect run_command("", input: job) == refusal(1, "there's no plan: {reason}")
+  })
+}

@@ -107,3 +107,8 @@ test "a remedy leaves the time as it is" {
   expect remedies(job_of(two_groups + "hours 06:00 23:55\nnow day 2 23:50"), 1000)
     == ["water in every pen"]
 }
+
+test "a margin of 0% is no remedy for cattle that were counted" {
+  expect remedies(job_of("muster Yard counted\ngroup a 51\ngroup b 9\nmargin 10%"), 1000)
+    == ["pens twice the size"]
+}

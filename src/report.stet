@@ -154,10 +154,10 @@ pub fn write(job: Job, steps: [Step]) -> Text {
 
   var report = Report { job }, today = day_of(job.begins())
   report.add_line(
-    if job.margin_percent == 0 {
-      "Counts are taken as exact."
-    } else {
+    if job.has_margin() {
       "Counts are estimates, with room and time for {job.margin_percent}% more."
+    } else {
+      "Counts are taken as exact."
     }
   )
   title = job.now.map(now => "Now, day {today} at {clock_text(now)}") else "At the muster"

@@ -80,3 +80,12 @@ test "the first table gives the time, and earlier nights aren't shown" {
   expect plan_for("pen A 9 water\nmuster A\ngroup a 9\nnow day 7 20:00")
     .contains("Now, day 7 at 20:00\n  a  9  A\n\nNight 7, and after\n")
 }
+
+test "counts are only taken as exact if every muster is counted" {
+  job = "margin 10%\npen A 20 water\npen B 30 water\nmuster A counted\ngroup a 20\nmuster B"
+  expect plan_for(job + " counted\ngroup b 20")
+    .starts_with("Counts are taken as exact.\n\nAt the muster\n  a  20  A\n  b  20  B\n")
+  expect plan_for(job + "\ngroup b 20").starts_with(
+    "Counts are estimates, with room and time for 10% more.\n\nAt the muster\n  a  20             A\n"
+  )
+}
