@@ -31,7 +31,7 @@ pub data Group {
 
 // A mixed mob as it was brought in. Any of its groups may be in any of its pens.
 pub data Muster {
-  pens: List<PlaceId>,
+  pens: List<PlaceId>,          // or else one paddock, which its groups are bound for
   pen_counts: List<Size> = [],  // the estimated head in each pen, which a lone pen may leave out
   groups: List<GroupId> = [],
   is_counted: Bool = false,  // its groups and pens have no margin

@@ -126,7 +126,8 @@ fn Reader.read_muster(edit self, all_words: [Str], line_number: Int) {
   if words.is_empty() or (words.size > 1 and words.size % 2 == 1) { fail Keyword.muster.misused() }
   var muster = Muster { pens: [], is_counted }
   for pair in words.chunks(2) {
-    pen = @place_of_kind(pair[0], :pen)
+    is_paddock = words.size <= 2 and @job.yards.places[@place_named(pair[0])].kind is :paddock
+    pen = @place_of_kind(pair[0], if is_paddock { :paddock } else { :pen })
     if muster.pens.has(pen) or @job.musters.any(other => other.pens.has(pen)) {
       fail bad("'{pair[0]}' is already in a muster")
     }
@@ -174,6 +175,11 @@ fn Reader.read_group(edit self, words: [Str]) {
       }
     }
     else => fail Keyword.group.misused()
+  }
+
+  place = @job.yards.places[muster.pens[0]]
+  if place.kind is :paddock and group.paddock != muster.pens[0] {
+    fail bad("'{name}' are in {place.name}, and aren't bound for it")
   }
 
   @job.musters[@job.musters.size - 1].groups.push(@job.groups.size)

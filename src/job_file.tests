@@ -87,7 +87,8 @@ test "settings, and a margin that rounds up" {
 
 test "mistakes in the herd" {
   expect mistake("group a 1") == "1: a group needs a muster line above it"
-  expect mistake(few_yards + "muster P") == "5: 'P' isn't a pen"
+  expect mistake(few_yards + "muster {each("P 1 B 1", "B 1 P 1")}") == "5: 'P' isn't a pen"
+  expect mistake(few_yards + "muster gate") == "5: 'gate' isn't a pen"
   expect mistake(few_yards + "muster B 1 A 1") == "5: 'A' is already in a muster"
   expect mistake(few_yards + "muster B 1 B 1") == "5: 'B' is already in a muster"
   expect mistake(few_yards + "group a 1 to B") == "5: 'B' isn't a paddock"
@@ -205,4 +206,16 @@ test "a pen can be named counted" {
   expect parse("pen counted 9\nmuster counted").musters == [Muster { pens: [5] }]
   expect parse("pen counted 9\nmuster counted counted").musters
     == [Muster { pens: [5], is_counted: true }]
+}
+
+test "a muster may be in one paddock, if its groups are bound for it" {
+  herd = "group cows 9 to P\ngroup calves 5 mothers cows\n"
+  expect parse(few_yards + "muster {each("P", "P 14", "P counted")}\n" + herd).musters[1].pens
+    == [7]
+  for line in ["group bulls 2", "group bulls 2 to Q", "group bulls 2 mothers cows wean"] {
+    expect mistake(few_yards + "paddock Q 9\nmuster P\n" + herd + line)
+      == "9: 'bulls' are in P, and aren't bound for it"
+  }
+
+  expect mistake(few_yards + "muster P\nmuster P") == "6: 'P' is already in a muster"
 }

@@ -67,7 +67,11 @@ fn check_paddock(job: Job, paddock: PlaceId) {
 
   if most == 0 { return }
   if not place.has_water { fail obstacle("{place.name} has no water") }
-  if place.neighbors.is_empty() { fail obstacle("{place.name} has no lane") }
+  is_awaited = job.musters.any(muster => {
+    muster.pens != [paddock] and muster.groups.any(group => job.groups[group].paddock == paddock)
+  })
+
+  if is_awaited and place.neighbors.is_empty() { fail obstacle("{place.name} has no lane") }
   if most > place.capacity {
     room = place.capacity.with_commas()
     fail obstacle("{most.with_commas()} head may go to {place.name}, which has room for {room}")

@@ -112,3 +112,12 @@ test "a margin of 0% is no remedy for cattle that were counted" {
   expect remedies(job_of("muster Yard counted\ngroup a 51\ngroup b 9\nmargin 10%"), 1000)
     == ["pens twice the size"]
 }
+
+test "cattle that are already in their paddock take up its room, and need no lane" {
+  home = "muster P\ngroup a 40 to P\n"
+  expect reason(home, "") == "none"
+  expect reason(home + "muster A\ngroup b 10 to P", "") == "P has no lane"
+  expect reason(home + "muster A\ngroup b 10 to P") == "none"
+  expect reason(home + "muster A\ngroup b 11 to P") == "51 head may go to P, which has room for 50"
+  expect reason("paddock Q 9\nmuster Q\ngroup a 5 to Q") == "Q has no water"
+}

@@ -245,3 +245,9 @@ test "a truck that came earlier that day is waiting" {
   expect planned(roomy() + "group a 10\ntruck day 2 07:00 takes 10 a\nnow day 2 10:30")
     == ["2 10:30 load a"]
 }
+
+test "cattle that are already in their paddock stay there" {
+  yards = roomy() + "paddock River 90 water\nlane Back River\n"
+  expect planned(yards + "group a 50 to River\nmuster River\ngroup b 40 to River")
+    == ["1 06:00 walk a"]
+}

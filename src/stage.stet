@@ -74,6 +74,16 @@ pub spec fn Stage.is_exact(self, herd: Herd) -> Bool {
     and every group, head in @on_hand { herd.left_of(group) == head }
 }
 
+fn Stage.check_welcome(self, job: Job, place: PlaceId, groups: [GroupId]) {
+  is_welcome = match @stock.yards.places[place].kind {
+    :pen => @groups[place].is_empty() or @groups[place] == groups
+    :paddock => groups.all(group => job.groups[group].paddock == place)
+    :junction | :fixture => fail Breach.wrong_route
+  }
+
+  if not is_welcome { fail Breach.mobs_mixed }
+}
+
 fn Stage.bring_in(edit self, job: Job, muster: Muster, margin_percent: Size) {
   proved require @stock.yards.places == job.yards.places
   proved require every at, pen in muster.pens {
@@ -104,7 +114,7 @@ fn Stage.bring_in(edit self, job: Job, muster: Muster, margin_percent: Size) {
           and @groups.get(place) == (old @groups).get(place))
     }
 
-    if job.yards.places[pen].kind is not :pen { fail Breach.wrong_route }
+    @check_welcome(job, pen, muster.groups)
     if @stock.bring_in(pen, shares[done]) > 0 { @groups[pen] = muster.groups }
   }
 }
@@ -267,13 +277,7 @@ fn Stage.fill(edit self, job: Job, source: PlaceId, route: [PlaceId], groups: [G
   _ = @drive(route, waiting)
   (from, to) = ends_of(route)
   if from != source { fail Breach.wrong_route }
-  is_welcome = match @stock.yards.places[to].kind {
-    :pen => @groups[to].is_empty() or @groups[to] == groups
-    :paddock => groups.all(group => job.groups[group].paddock == to)
-    :junction | :fixture => fail Breach.wrong_route
-  }
-
-  if not is_welcome { fail Breach.mobs_mixed }
+  @check_welcome(job, to, groups)
 
   // Even if the place was too full to take any, it might not have been with fewer cattle.
   if waiting > 0 { @note_arrival(to, groups) }

@@ -114,3 +114,12 @@ test "a truck takes all of a mob with young calves, or none of it" {
   job.trucks[0].group = 1
   expect heads_after(works, job) fails Breach.calves_parted
 }
+
+test "a muster in a paddock has only the groups that are bound for it" {
+  var job = small_job()
+  job.musters[0].groups = [2, 3]
+  job.musters.push(Muster { pens: [ramp + 5], groups: [0, 1] })
+  expect heads_after([], job) == [0, 120, 0, 0, 0, 100]
+  (job.musters[0].groups, job.musters[1].groups) = ([2], [0, 1, 3])
+  expect heads_after([], job) fails Breach.mobs_mixed
+}

@@ -31,11 +31,11 @@ fn Stock.admits(self, at: PlaceId, head: Size) -> Size {
   if place.kind is :fixture { head } else { min(head, place.capacity - @heads[at]) }
 }
 
-// Musters as many of `head` as fit into a pen, and returns how many that is.
+// Musters as many of `head` as fit into a pen or a paddock, and returns how many that is.
 pub fn Stock.bring_in(edit self, pen: PlaceId, head: Size) -> Size {
   claim result <= head and @mustered == old @mustered + result
   claim @heads == (old @heads).with_item_at(pen, (old @heads)[pen] + result)
-  claim if @yards.places[pen].kind is :pen {
+  claim if @yards.places[pen].kind is :pen | :paddock {
     result == min(head, @yards.places[pen].capacity - (old @heads)[pen])
   }
 
