@@ -4,7 +4,7 @@ import ./job { GroupId, Job }
 import ./plan { Load, Pass, Walk, Way, Work }
 import ./yards { PlaceId, Route, Yards, gate, ramp }
 
-// An animal that's on a truck is at the ramp.
+// An animal that's on a truck is at the ramp. Its group is the part that it was mustered in.
 pub data Animal { group: GroupId, place: PlaceId }
 
 // Whenever only some of a pen's animals move, it's those that come first in this list. The claims
@@ -15,13 +15,18 @@ pub spec fn Herd.head_at(self, place: PlaceId) -> Int {
   @animals.count(animal => animal.place == place)
 }
 
-// How many of a group aren't on a truck.
-pub spec fn Herd.left_of(self, group: GroupId) -> Int {
-  @animals.count(animal => animal.group == group and animal.place != ramp)
+// How many of a whole group aren't on a truck. `wholes` has the group that each part belongs to.
+pub spec fn Herd.left_of(self, wholes: [GroupId], group: GroupId) -> Int {
+  @animals.count(animal => wholes.get(animal.group) == group and animal.place != ramp)
 }
 
-pub spec fn Herd.trucked_of(self, group: GroupId) -> Int {
-  @animals.count(animal => animal.group == group and animal.place == ramp)
+pub spec fn Herd.trucked_of(self, wholes: [GroupId], group: GroupId) -> Int {
+  @animals.count(animal => wholes.get(animal.group) == group and animal.place == ramp)
+}
+
+pub spec fn Herd.has_at_most(self, counts: [Size]) -> Bool {
+  (every animal in @animals { animal.group < counts.size })
+    and every group, count in counts { @animals.count(animal => animal.group == group) <= count }
 }
 
 pub spec fn Herd.has_counts(self, counts: [Size]) -> Bool {
@@ -33,7 +38,7 @@ pub spec fn capacity(yards: Yards, place: PlaceId) -> Int {
   yards.places.get(place)?.capacity else 0
 }
 
-// The herd has just been mustered, and has no more of any group than `most`. Where a muster has
+// The herd has just been mustered, and has no more of any part than `most`. Where a muster has
 // several pens, none is more than the margin over its count, or over it at all if the muster was
 // counted, and any may have fewer. Nor has a pen been given more than it holds before the work
 // begins.

@@ -21,10 +21,13 @@ pub fn clock_text(time: Time) -> Text {
   "{(minute / 60).zero_pad(2)}:{(minute % 60).zero_pad(2)}"
 }
 
+// A group that's listed in several musters has one of these for each, which are its parts. The
+// group as a whole is known by its first part.
 pub data Group {
   name: Text,
   estimate: Size,
-  stays_with: GroupId? = none,  // the mothers of young calves that aren't being weaned
+  first_part: GroupId? = none,  // if this is a later one
+  stays_with: GroupId? = none,  // the mothers, in this muster, of calves that aren't being weaned
   paddock: PlaceId? = none,     // where the group has to end up
   is_counted: Bool = false,     // as its muster is
 }
@@ -141,8 +144,15 @@ pub fn Job.shares(self, muster: Muster, head: Int, margin_percent: Size) -> List
   shares
 }
 
-// Cows and their young calves are one family, which is known by the cows' group.
-pub fn Job.family(self, group: GroupId) -> GroupId { @groups[group].stays_with else group }
+pub fn Job.whole(self, part: GroupId) -> GroupId { @groups[part].first_part else part }
+
+// Cows and their young calves are one family, in all of their parts. It's known by the cows' group.
+pub fn Job.family(self, group: GroupId) -> GroupId { @whole(@groups[group].stays_with else group) }
+
+// Whether these parts count as sorted while they're together.
+pub fn Job.is_one_family(self, groups: [GroupId]) -> Bool {
+  groups.all(group => @family(group) == @family(groups[0]))
+}
 
 pub fn Job.family_members(self, group: GroupId) -> List<GroupId> {
   claim every other: GroupId {

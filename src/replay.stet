@@ -6,8 +6,8 @@ import ./job { GroupId, Job, day_of, time_at }
 import ./plan { Step }
 import ./rules {
   every_animal_has_water, is_done_by_night, is_sorted, is_still_to_come, keeps_hours,
-  no_calf_is_parted, none_starts_before_now, no_pen_is_overfull, no_truck_is_wasted,
-  passes_are_orderly, trucks_are_on_time,
+  musters_are_kept_apart, no_calf_is_parted, none_starts_before_now, no_pen_is_overfull,
+  no_truck_is_wasted, passes_are_orderly, trucks_are_on_time,
 }
 import ./stage { Breach, Stage, leads_to }
 import ./yards { PlaceId, ramp }
@@ -70,9 +70,25 @@ fn check_trucked_calves(job: Job, stage: Stage) {
 
   for calves, group in job.groups {
     mothers = group.stays_with else continue
-    left = (stage.on_hand[calves], stage.on_hand[mothers])
-    if left != (stage.counts[calves], stage.counts[mothers]) and left != (0, 0) {
+    (young, cows) = (stage.wholes[calves], stage.wholes[mothers])
+    left = (stage.on_hand[young], stage.on_hand[cows])
+    if left != (stage.totals[young], stage.totals[cows]) and left != (0, 0) {
       fail Breach.calves_parted
+    }
+  }
+}
+
+fn check_musters_apart(job: Job, stage: Stage) {
+  claim if succeeds {
+    every herd: Herd {
+      if stage.covers(herd) { musters_are_kept_apart(job, herd) }
+    }
+  }
+
+  for place, held in stage.groups {
+    if job.yards.places[place].kind is not :pen or job.is_one_family(held) { continue }
+    if not job.musters.any(muster => held.all(part => muster.groups.has(part))) {
+      fail Breach.mobs_mixed
     }
   }
 }
@@ -115,9 +131,8 @@ fn check_unused_trucks(job: Job, steps: [Step], end: Stage) {
 
   for id, truck in job.trucks {
     if steps.any(step => step.work is :load(load) and load.truck == id) { continue }
-    for group, head in end.on_hand {
-      is_for_truck = group == truck.group or job.groups[group].stays_with == truck.group
-      if is_for_truck and head > 0 { fail Breach.truck_missed }
+    for part in job.family_members(truck.group) {
+      if end.on_hand[end.wholes[part]] > 0 { fail Breach.truck_missed }
     }
   }
 }
@@ -140,7 +155,7 @@ fn check_finished(job: Job, stage: Stage) {
   }
 }
 
-// Returns the yards at the muster and after each step, if each group turns out to have `counts`,
+// Returns the yards at the muster and after each step, if each part turns out to have `counts`,
 // and each pen of a muster may be the margin over its own count.
 pub fn replay(job: Job, steps: [Step], counts: [Size], margin_percent: Size) -> List<Stage> {
   claim if succeeds { result.size == steps.size + 1 }
@@ -172,12 +187,14 @@ pub fn replay(job: Job, steps: [Step], counts: [Size], margin_percent: Size) -> 
     }
   }
 
-  claim if succeeds { passes_are_orderly(steps) }
+  claim if succeeds { passes_are_orderly(job, steps) }
   claim if succeeds {
     every stage in result {
       every herd: Herd {
         if stage.covers(herd) {
-          no_pen_is_overfull(job, herd) and no_calf_is_parted(job, herd)
+          no_pen_is_overfull(job, herd)
+            and no_calf_is_parted(job, herd)
+            and musters_are_kept_apart(job, herd)
         }
       }
     }
@@ -219,7 +236,7 @@ pub fn replay(job: Job, steps: [Step], counts: [Size], margin_percent: Size) -> 
         and reached.stock.yards.places == job.yards.places
     }
 
-    invariant passes_are_orderly(steps[..done])
+    invariant passes_are_orderly(job, steps[..done])
     invariant every at in 0..done { leads_to(job, stages[at], steps[at].work, stages[at + 1]) }
 
     if stage.run(job, step.work) > step.ends - step.starts { fail Breach.bad_timing }
@@ -230,6 +247,7 @@ pub fn replay(job: Job, steps: [Step], counts: [Size], margin_percent: Size) -> 
   for done, reached in stages {
     check_calves(job, reached)
     check_trucked_calves(job, reached)
+    check_musters_apart(job, reached)
     proof full_herd_is_exact(reached)
     proof calves_stay_by_the_record(job, reached)
     if is_night_after(job, steps, done) {

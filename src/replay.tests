@@ -1,5 +1,5 @@
 import ./plan { Work }
-import ./samples { load, pass, small_job, sorting_pass, walk }
+import ./samples { job_with_more, load, pass, small_job, sorting_pass, walk }
 
 // A step that takes one hour.
 fn step_at(day: Int, hour: Int, work: Work) -> Step {
@@ -126,4 +126,13 @@ test "no step starts before now, and only the nights from then on need water" {
   expect follow(steps, Job { ..job, now: time_at(2, each(0, 7 * 60)) }) == 3
   expect follow(steps, Job { ..job, now: time_at(2, 7 * 60 + 1) }) fails Breach.bad_timing
   expect follow(steps, Job { ..job, now: time_at(2, 0) - 1 }) fails Breach.dry_night
+}
+
+test "a pen has cattle from two musters only if they're one group, with its young calves" {
+  job = job_with_more("cows", 5)
+  var stage = Stage.at_muster(job, job.estimates(), 0)
+  stage.groups[ramp + 2] = [0, 1, 4]
+  expect check_musters_apart(job, stage) succeeds
+  stage.groups[ramp + 2] = [each(2, 3), 4]
+  expect check_musters_apart(job, stage) fails Breach.mobs_mixed
 }

@@ -2,7 +2,7 @@
 import unicode
 import ./job { GroupId, Job, clock_text, day_of }
 import ./mobs { Catalog }
-import ./plan { Load, Pass, Step, Walk }
+import ./plan { Load, Pass, Step, Walk, Way }
 import ./replay { is_night_after, replay }
 import ./stage { Stage }
 import ./yards { PlaceId, Route, ramp }
@@ -10,7 +10,7 @@ import ./yards { PlaceId, Route, ramp }
 // The yards at one moment, if the estimates are right and if they're all at the top of the margin.
 data Outcomes { expected: Stage, most: Stage }
 
-data Count { expected: Int, most: Int }
+data Count { expected: Size, most: Size }
 
 fn Count.text(self) -> Text {
   expected = @expected.with_commas()
@@ -23,6 +23,15 @@ fn Outcomes.head_in(self, place: PlaceId) -> Count {
 
 fn Outcomes.head_of(self, groups: [GroupId]) -> Count {
   Count { expected: @expected.head_of(groups), most: @most.head_of(groups) }
+}
+
+fn Outcomes.head_fed(self, pass: Pass) -> Count {
+  heads = pass.feeds.map(route => @head_in(route[0]))
+  Count { expected: heads.sum(head => head.expected), most: heads.sum(head => head.most) }
+}
+
+fn Outcomes.head_for(self, way: Way, fed: Count) -> Count {
+  Count { expected: @expected.head_for(way, fed.expected), most: @most.head_for(way, fed.most) }
 }
 
 fn Count.minus(self, other: Count) -> Count {
@@ -86,7 +95,7 @@ fn Report.add_details(edit self, lines: [Text]) {
 }
 
 fn Report.add_pass(edit self, hours: Str, pass: Pass, before: Outcomes) {
-  head = before.head_of(pass.groups())
+  head = before.head_fed(pass)
   @passes += 1
   @gated += head.expected
   @add_line("  {hours}  Pass {@passes}: {head.text()} head through the gate")
@@ -94,7 +103,7 @@ fn Report.add_pass(edit self, hours: Str, pass: Pass, before: Outcomes) {
   for way in pass.ways {
     exit = @job.yards.places[way.exit].name.upper_ascii()
     names = @job.group_names(way.groups)
-    @add_details(["{exit.pad_end(8)}{names}: {before.head_of(way.groups).text()}"])
+    @add_details(["{exit.pad_end(8)}{names}: {before.head_for(way, head).text()}"])
     @add_details(filling_lines(@job, way.routes).map(line => " ".repeat(8) + line))
   }
 }

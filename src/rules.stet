@@ -48,11 +48,24 @@ pub spec fn streams_never_meet(pass: Pass) -> Bool {
   }
 }
 
-// The person at the gate is never told to send a group two ways.
-pub spec fn has_one_way_for_each_group(pass: Pass) -> Bool {
+// The group that a part belongs to.
+pub spec fn whole_of(job: Job, part: GroupId) -> GroupId {
+  job.groups.get(part)?.first_part else part
+}
+
+// The same, but that of their mothers if they're young calves.
+spec fn cows_of(job: Job, part: GroupId) -> GroupId {
+  whole_of(job, job.groups.get(part)?.stays_with else part)
+}
+
+// The person at the gate is never told to send a group two ways, even by its parts, which look
+// alike.
+pub spec fn has_one_way_for_each_group(job: Job, pass: Pass) -> Bool {
   every at, way in pass.ways {
     every earlier in pass.ways[..at] {
-      every group in way.groups { not earlier.groups.has(group) }
+      every group in way.groups {
+        every other in earlier.groups { whole_of(job, other) != whole_of(job, group) }
+      }
     }
   }
 }
@@ -64,29 +77,42 @@ pub spec fn fits_the_gate(pass: Pass) -> Bool {
   }
 }
 
-pub spec fn is_orderly(pass: Pass) -> Bool {
-  fits_the_gate(pass) and streams_never_meet(pass) and has_one_way_for_each_group(pass)
+pub spec fn is_orderly(job: Job, pass: Pass) -> Bool {
+  fits_the_gate(pass) and streams_never_meet(pass) and has_one_way_for_each_group(job, pass)
 }
 
-pub spec fn passes_are_orderly(steps: [Step]) -> Bool {
+pub spec fn passes_are_orderly(job: Job, steps: [Step]) -> Bool {
   every step in steps {
-    if step.work is :pass(pass) { is_orderly(pass) }
+    if step.work is :pass(pass) { is_orderly(job, pass) }
   }
 }
 
 // Whether a truck is for this group, or for the mothers of these young calves.
 pub spec fn may_ride(job: Job, truck: Truck, group: GroupId) -> Bool {
-  group == truck.group or job.groups.get(group)?.stays_with == truck.group
+  group < job.groups.size and cows_of(job, group) == cows_of(job, truck.group)
+}
+
+// None of the cattle that a truck is for, in any of their parts, is still with other cattle.
+pub spec fn is_ready_for(job: Job, truck: Truck, herd: Herd) -> Bool {
+  every animal in herd.animals {
+    animal.place == ramp or not may_ride(job, truck, animal.group) or every other in herd.animals {
+      other.place != animal.place or may_ride(job, truck, other.group)
+    }
+  }
 }
 
 // No animal leaves a truck, or gets on one that isn't for it. A truck takes all of its cattle that
-// it has room for.
+// it has room for, and none until they're all sorted.
 pub spec fn trucks_take_their_own(job: Job, work: Work, before: Herd, after: Herd) -> Bool {
   if work is :load(load) {
     truck = job.trucks.get(load.truck) else return false
     waiting =
       before.animals.count(animal => may_ride(job, truck, animal.group) and animal.place != ramp)
-    after.follows(before, (animal, place) => may_ride(job, truck, animal.group) and place == ramp)
+    is_ready_for(job, truck, before)
+      and after.follows(
+        before,
+        (animal, place) => may_ride(job, truck, animal.group) and place == ramp,
+      )
       and after.head_at(ramp) - before.head_at(ramp) == min(truck.room, waiting)
   } else {
     after.follows(before, (animal, place) => animal.place != ramp and place != ramp)
@@ -139,8 +165,18 @@ pub spec fn no_truck_is_wasted(job: Job, steps: [Step], herd: Herd) -> Bool {
   }
 }
 
-spec fn cows_of(job: Job, group: GroupId) -> GroupId {
-  job.groups.get(group)?.stays_with else group
+// Any two animals in a pen came in one muster, or are of one group with its young calves. So a pen
+// that has cattle from two musters has nothing else but that group.
+pub spec fn musters_are_kept_apart(job: Job, herd: Herd) -> Bool {
+  every animal in herd.animals {
+    every other in herd.animals {
+      if other.place == animal.place and job.yards.places.get(animal.place)?.kind is some(:pen) {
+        cows_of(job, other.group) == cows_of(job, animal.group) or any muster in job.musters {
+          muster.groups.has(animal.group) and muster.groups.has(other.group)
+        }
+      }
+    }
+  }
 }
 
 // Each animal that isn't on a truck is in its group's paddock. If its group has none, it's in a pen

@@ -1,5 +1,5 @@
 // A small job, and ways to write its steps by name, for tests of the checks.
-import ./job { GroupId, Job }
+import ./job { Group, GroupId, Job, Muster }
 import ./job_file
 import ./plan { Load, Pass, Walk, Way, Work }
 import ./yards { Route }
@@ -27,6 +27,15 @@ pub fn small_job() -> Job {
     """)
 }
 
+// The same with a second muster in C, which has more of one group. Steps call that part "more".
+pub fn job_with_more(name: Str, estimate: Size) -> Job {
+  var job = small_job()
+  first = groups(name)[0]
+  job.musters.push(Muster { pens: routes("C")[0], groups: [job.groups.size] })
+  job.groups.push(Group { ..job.groups[first], estimate, first_part: first })
+  job
+}
+
 // Reads routes such as "A J B, A Yard".
 pub fn routes(text: Str) -> List<Route> {
   yards = small_job().yards
@@ -34,8 +43,8 @@ pub fn routes(text: Str) -> List<Route> {
 }
 
 pub fn groups(names: Str) -> List<GroupId> {
-  known = small_job().groups
-  names.words().map(name => known.find_where(group => group.name == name) else panic("a typo"))
+  known = small_job().groups.map(group => group.name) + ["more"]
+  names.words().map(name => known.find(name) else panic("a typo"))
 }
 
 // Each way is its groups and its routes.

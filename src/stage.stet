@@ -5,7 +5,7 @@ part proofs/stage
 import ./herd { Herd, capacity, moving_keeps_count }
 import ./job { GroupId, Job, Muster, minutes_for }
 import ./plan { Load, Pass, Walk, Way, Work }
-import ./rules { is_orderly, may_ride, trucks_take_their_own }
+import ./rules { is_orderly, is_ready_for, may_ride, trucks_take_their_own, whole_of }
 import ./stock { Stock }
 import ./yards { PlaceId, Route, Yards, exits, gate, ramp }
 
@@ -29,11 +29,15 @@ pub table Breach   | message: Str {
 // The yards between two steps.
 pub data Stage {
   stock: Stock,
-  // The groups in each pen or paddock, in order. If a mixed mob is spread over several pens, any of
-  // them may hold any of its groups.
+  // The parts in each pen or paddock, in order. If a mob is spread over several pens, any of them
+  // may hold any of its parts.
   groups: List<List<GroupId>>,
-  // How many of each group were mustered, and how many of those haven't left on a truck.
+  // How many of each part were mustered, and the group that it belongs to.
   counts: List<Size>,
+  wholes: List<GroupId>,
+  // How many of each whole group were mustered, and how many of those haven't left on a truck.
+  // There's no telling which parts a truck has taken.
+  totals: List<Size>,
   on_hand: List<Size>,
 }
 
@@ -50,13 +54,12 @@ spec fn Stage.locates(self, herd: Herd) -> Bool {
     }
 }
 
-// No group has more in the yards, or more on trucks, than the stage says.
+// No part is larger than the stage says, and no group has more in the yards or more on trucks.
 spec fn Stage.tallies(self, herd: Herd) -> Bool {
-  @counts.size == @on_hand.size
-    and (every animal in herd.animals { animal.group < @on_hand.size })
-    and every group, head in @on_hand {
-      herd.left_of(group) <= head and herd.trucked_of(group) <= @counts[group] - head
-    }
+  @totals.size == @on_hand.size and herd.has_at_most(@counts) and every group, head in @on_hand {
+    herd.left_of(@wholes, group) <= head
+      and herd.trucked_of(@wholes, group) <= @totals[group] - head
+  }
 }
 
 // The stage allows for this herd, which may be smaller than the one that was replayed. No animal is
@@ -71,12 +74,14 @@ pub spec fn Stage.covers(self, herd: Herd) -> Bool {
 // Each place's count and each group's count is exactly this herd's.
 pub spec fn Stage.is_exact(self, herd: Herd) -> Bool {
   (every place, head in @stock.heads { herd.head_at(place) == head })
-    and every group, head in @on_hand { herd.left_of(group) == head }
+    and every group, head in @on_hand { herd.left_of(@wholes, group) == head }
 }
 
 fn Stage.check_welcome(self, job: Job, place: PlaceId, groups: [GroupId]) {
   is_welcome = match @stock.yards.places[place].kind {
-    :pen => @groups[place].is_empty() or @groups[place] == groups
+    :pen => @groups[place].is_empty()
+      or @groups[place] == groups
+      or job.is_one_family(@groups[place] + groups)
     :paddock => groups.all(group => job.groups[group].paddock == place)
     :junction | :fixture => fail Breach.wrong_route
   }
@@ -91,7 +96,7 @@ fn Stage.bring_in(edit self, job: Job, muster: Muster, margin_percent: Size) {
   }
 
   claim @stock.yards.places == job.yards.places
-    and @on_hand == old @on_hand
+    and @counts == old @counts
     and @groups.size == old @groups.size
   claim if succeeds {
     every at in 0..muster.pens.size { @has_share(job, muster, at, margin_percent) }
@@ -105,7 +110,7 @@ fn Stage.bring_in(edit self, job: Job, muster: Muster, margin_percent: Size) {
     }
   }
 
-  shares = job.shares(muster, muster.groups.sum(group => @on_hand[group]), margin_percent)
+  shares = job.shares(muster, muster.groups.sum(group => @counts[group]), margin_percent)
   for done, pen in muster.pens {
     invariant every at in 0..done { @has_share(job, muster, at, margin_percent) }
     invariant every place in 0..@stock.heads.size {
@@ -119,13 +124,20 @@ fn Stage.bring_in(edit self, job: Job, muster: Muster, margin_percent: Size) {
   }
 }
 
-// `counts` has the number of head in each group, and a pen may be the margin over its own count.
+// The head in each whole group, from those in its parts.
+fn totals_of(counts: [Size], wholes: [GroupId]) -> List<Size> {
+  var totals = List.filled(counts.size, Size(0))
+  for part, count in counts { totals[wholes[part]] += count }
+  totals
+}
+
+// `counts` has the number of head in each part, and a pen may be the margin over its own count.
 pub fn Stage.at_muster(job: Job, counts: [Size], margin_percent: Size) -> Stage {
   require job.has_separate_musters()
   claim if succeeds { result.stock.yards.places == job.yards.places }
   claim if succeeds { result.stock.mustered == counts.sum() }
   claim if succeeds {
-    result.counts == counts and result.on_hand == counts and result.stock.heads[ramp] == 0
+    result.counts == counts and result.on_hand == result.totals and result.stock.heads[ramp] == 0
   }
 
   claim if succeeds {
@@ -134,16 +146,20 @@ pub fn Stage.at_muster(job: Job, counts: [Size], margin_percent: Size) -> Stage 
     }
   }
 
+  wholes = List.filled_by(counts.size, part => job.whole(part))
+  totals = totals_of(counts, wholes)
   var stage = Stage {
     stock: Stock.empty(job.yards),
     groups: List.filled(job.yards.places.size, List<GroupId>()),
     counts: copy counts,
-    on_hand: copy counts,
+    wholes,
+    totals,
+    on_hand: totals,
   }
 
   for done, muster in job.musters {
     invariant stage.stock.yards.places == job.yards.places
-      and stage.on_hand == counts
+      and stage.counts == counts
       and stage.groups.size == job.yards.places.size
     invariant every earlier in job.musters[..done] {
       every at in 0..earlier.pens.size { stage.has_share(job, earlier, at, margin_percent) }
@@ -161,9 +177,17 @@ pub fn Stage.at_muster(job: Job, counts: [Size], margin_percent: Size) -> Stage 
   stage
 }
 
+// How many of these whole groups aren't on a truck.
 pub fn Stage.head_of(self, groups: [GroupId]) -> Size {
   claim every herd: Herd {
-    if @tallies(herd) { in_yards(herd, groups) <= result }
+    if @tallies(herd) {
+      result >= herd.animals.count(
+        animal => @wholes.get(animal.group) is some(whole)
+          and whole < @on_hand.size
+          and groups.has(whole)
+          and animal.place != ramp
+      )
+    }
   }
 
   var total = 0
@@ -171,7 +195,10 @@ pub fn Stage.head_of(self, groups: [GroupId]) -> Size {
     invariant every herd: Herd {
       if @tallies(herd) {
         total >= herd.animals.count(
-          animal => animal.group < group and groups.has(animal.group) and animal.place != ramp
+          animal => @wholes.get(animal.group) is some(whole)
+            and whole < group
+            and groups.has(whole)
+            and animal.place != ramp
         )
       }
     }
@@ -182,8 +209,21 @@ pub fn Stage.head_of(self, groups: [GroupId]) -> Size {
   total
 }
 
+// How many take this way, in a pass of `fed` head. Only sorted cattle are ever loaded, and they all
+// take one way. Any other way has all that were mustered of its parts.
+pub fn Stage.head_for(self, way: Way, fed: Size) -> Size {
+  min(way.groups.sum(group => @counts[group]), fed)
+}
+
+// Where any part of a group may be.
 pub fn Stage.places_of(self, group: GroupId) -> List<PlaceId> {
-  List.filled_by(@groups.size, at => PlaceId(at)).filter(place => @groups[place].has(group))
+  List
+    .filled_by(@groups.size, at => PlaceId(at))
+    .filter(place => @groups[place].any(part => @wholes[part] == group))
+}
+
+fn Stage.has_any(self, groups: [GroupId]) -> Bool {
+  @groups.any(held => held.any(group => groups.has(group)))
 }
 
 // The stock has already refused any route with fewer than two places.
@@ -196,6 +236,7 @@ fn Stage.drive(edit self, route: [PlaceId], limit: Size) -> Size {
 // Drives up to `limit` of these groups out of their pen, to the gate or the ramp.
 fn Stage.let_out(
   edit self,
+  job: Job,
   route: [PlaceId],
   fixture: PlaceId,
   groups: [GroupId],
@@ -215,14 +256,20 @@ fn Stage.let_out(
   moved = @drive(route, limit)
   (from, to) = ends_of(route)
   if to != fixture { fail Breach.wrong_route }
-  @check_holds(from, groups)
+  @check_holds(job, from, groups)
   @note_departure(from)
   proof letting_out_is_tracked(old self, route, groups, limit, self)
   moved
 }
 
 // Empties the pen at the start of each route, and returns how many head that came to.
-fn Stage.empty_pens(edit self, routes: [Route], fixture: PlaceId, groups: [GroupId]) -> Int {
+fn Stage.empty_pens(
+  edit self,
+  job: Job,
+  routes: [Route],
+  fixture: PlaceId,
+  groups: [GroupId],
+) -> Size {
   proved require fixture == gate or fixture == ramp
   claim if succeeds {
     every route in routes { leads_out(route, fixture) }
@@ -240,15 +287,27 @@ fn Stage.empty_pens(edit self, routes: [Route], fixture: PlaceId, groups: [Group
     invariant tracks_emptying(old self, routes[..done], fixture, groups, self)
 
     pen = route.first() else fail Breach.blocked_route
-    head += @let_out(route, fixture, groups, @stock.heads.get(pen) else fail Breach.blocked_route)
+    head += @let_out(
+      job,
+      route,
+      fixture,
+      groups,
+      @stock.heads.get(pen) else fail Breach.blocked_route,
+    )
   }
 
   head
 }
 
-fn Stage.check_holds(self, pen: PlaceId, groups: [GroupId]) {
+// Each pen of a mixed mob lists all of its groups, but a pen of sorted cattle needn't have every
+// part.
+fn Stage.check_holds(self, job: Job, pen: PlaceId, groups: [GroupId]) {
   if @stock.yards.places.get(pen)?.kind is not some(:pen) { fail Breach.wrong_route }
-  if not @groups[pen].is_empty() and @groups[pen] != groups { fail Breach.wrong_cattle }
+  held = @groups[pen]
+  if held.is_empty() or held == groups { return }
+  if not job.is_one_family(groups) or held.any(part => not groups.has(part)) {
+    fail Breach.wrong_cattle
+  }
 }
 
 fn Stage.note_departure(edit self, pen: PlaceId) {
@@ -308,8 +367,8 @@ fn share_a_place(some_routes: [Route], others: [Route]) -> Bool {
 }
 
 // Cattle use all of a pass's routes at once, so those of different streams mustn't touch.
-fn check_ways(pass: Pass) {
-  claim succeeds == is_orderly(pass)
+fn check_ways(job: Job, pass: Pass) {
+  claim succeeds == is_orderly(job, pass)
 
   if pass.ways.size > exits.size { fail Breach.too_many_ways }
   for at, way in pass.ways {
@@ -320,18 +379,20 @@ fn check_ways(pass: Pass) {
         fail Breach.streams_meet
       }
 
-      if way.groups.any(group => earlier.groups.has(group)) { fail Breach.wrong_cattle }
+      if way.groups.any(part => earlier.groups.any(other => job.whole(other) == job.whole(part))) {
+        fail Breach.wrong_cattle
+      }
     }
   }
 }
 
 // Sends all of a way's groups from the gate to their pens.
-fn Stage.run_way(edit self, job: Job, way: Way) {
+fn Stage.run_way(edit self, job: Job, way: Way, fed: Size) {
   proved require exits.has(way.exit)
   claim if succeeds { @stock.heads[ramp] == (old @stock.heads)[ramp] }
   claim if succeeds { tracks_way(old self, way, self) }
 
-  head = @head_of(way.groups)
+  head = @head_for(way, fed)
   if @drive([gate, way.exit], head) != head { fail Breach.miscounted }
   spec drafted = self
   @let_in(job, way.exit, way.routes, way.groups)
@@ -340,21 +401,21 @@ fn Stage.run_way(edit self, job: Job, way: Way) {
 
 fn Stage.run_pass(edit self, job: Job, pass: Pass) -> Size {
   proved require @stock.yards.places == job.yards.places
-  claim if succeeds { is_orderly(pass) }
+  claim if succeeds { is_orderly(job, pass) }
 
   claim if succeeds { @stock.heads[ramp] == (old @stock.heads)[ramp] }
   claim if succeeds { leads_to(job, old self, :pass(pass), self) }
 
-  check_ways(pass)
+  check_ways(job, pass)
   groups = pass.groups()
-  head = @head_of(groups)
-  if @empty_pens(pass.feeds, gate, groups) != head { fail Breach.miscounted }
+  head = @empty_pens(job, pass.feeds, gate, groups)
+  if @has_any(groups) { fail Breach.miscounted }
   spec fed = self
   for done, way in pass.ways {
     invariant @stock.heads[ramp] == (old @stock.heads)[ramp]
     invariant tracks_sorting(fed, pass.ways[..done], self)
 
-    @run_way(job, way)
+    @run_way(job, way, head)
   }
 
   proof pass_is_tracked(job, old self, pass, groups, fed, self)
@@ -367,7 +428,7 @@ fn Stage.run_walk(edit self, job: Job, walk: Walk) -> Size {
   claim if succeeds { leads_to(job, old self, :walk(walk), self) }
 
   pen = walk.routes.first()?.first() else fail Breach.wrong_route
-  @check_holds(pen, walk.groups)
+  @check_holds(job, pen, walk.groups)
   head = @stock.heads[pen]
   @let_in(job, pen, walk.routes, walk.groups)
   spec filled = self
@@ -377,7 +438,7 @@ fn Stage.run_walk(edit self, job: Job, walk: Walk) -> Size {
 }
 
 // Fills a truck from the pen at the start of each route, and returns how many head it took.
-fn Stage.fill_truck(edit self, routes: [Route], groups: [GroupId], room: Size) -> Size {
+fn Stage.fill_truck(edit self, job: Job, routes: [Route], groups: [GroupId], room: Size) -> Size {
   proved require every route in routes { leads_out(route, ramp) }
   claim if succeeds { @stock.heads[ramp] == (old @stock.heads)[ramp] + result }
   claim if succeeds { tracks_loading(old self, routes, room, result, self) }
@@ -389,7 +450,7 @@ fn Stage.fill_truck(edit self, routes: [Route], groups: [GroupId], room: Size) -
 
     spec was = self
     spec loaded = head
-    if head < room { head += @let_out(route, ramp, groups, room - head) }
+    if head < room { head += @let_out(job, route, ramp, groups, room - head) }
     proof loading_goes_on(old self, routes[..done + 1], groups, room, was, loaded, self, head)
   }
 
@@ -404,19 +465,22 @@ fn Stage.run_load(edit self, job: Job, load: Load) -> Size {
   if job.has_young_calves([truck.group]) { fail Breach.calves_parted }
   groups = job.family_members(truck.group)
   head = @head_of(groups)
+  for part, whole in @wholes {
+    if groups.has(part) != groups.has(whole) { fail Breach.wrong_cattle }
+  }
 
   // With fewer cattle than expected, the truck reaches pens that it otherwise wouldn't. So try all
   // the routes, as if it had room for the whole group.
   var trial = copy self
-  _ = trial.empty_pens(load.routes, ramp, groups)
-  if trial.groups.any(held => held.any(group => groups.has(group))) { fail Breach.truck_not_filled }
+  _ = trial.empty_pens(job, load.routes, ramp, groups)
+  if trial.has_any(groups) { fail Breach.truck_not_filled }
 
-  loaded = @fill_truck(load.routes, groups, truck.room)
+  loaded = @fill_truck(job, load.routes, groups, truck.room)
   if loaded != min(head, truck.room) { fail Breach.miscounted }
   if loaded == head {
     @on_hand =
       List.filled_by(@on_hand.size, group => if groups.has(group) { 0 } else { @on_hand[group] })
-  } else if job.has_young_calves(groups) {
+  } else if groups.any(part => @wholes[part] != truck.group) {
     fail Breach.calves_parted
   } else {
     @on_hand[truck.group] -= loaded
@@ -444,7 +508,7 @@ pub fn Stage.run(edit self, job: Job, work: Work) -> Int {
   claim @stock.mustered == old @stock.mustered and @counts == old @counts
   claim @stock.yards.places == old @stock.yards.places
   claim if succeeds { leads_to(job, old self, work, self) }
-  claim if succeeds and work is :pass(pass) { is_orderly(pass) }
+  claim if succeeds and work is :pass(pass) { is_orderly(job, pass) }
 
   match work {
     :pass(pass) => minutes_for(@run_pass(job, pass), job.pace.gate)

@@ -1,4 +1,4 @@
-import ./samples { load, pass, small_job, sorting_pass, walk }
+import ./samples { job_with_more, load, pass, small_job, sorting_pass, walk }
 
 // Returns the head on trucks, and then in Yard, A, B, C and River.
 fn heads_after(works: [Work], job: Job = small_job()) -> List<Size> {
@@ -67,9 +67,13 @@ test "two streams can't share a junction, though neither stops there" {
 test "a pass has three ways at most, each by an exit of its own" {
   :pass(sorting) = sorting_pass() else panic("it's a pass")
   spare = Way { exit: exits[0], groups: [], routes: [] }
-  expect check_ways(Pass { ..sorting, ways: sorting.ways + [spare] }) fails Breach.too_many_ways
-  expect check_ways(Pass { ..sorting, ways: [spare, spare] }) fails Breach.streams_meet
-  expect check_ways(Pass {
+  expect check_ways(small_job(), Pass {
+    ..sorting,
+    ways: sorting.ways + [spare],
+  }) fails Breach.too_many_ways
+
+  expect check_ways(small_job(), Pass { ..sorting, ways: [spare, spare] }) fails Breach.streams_meet
+  expect check_ways(small_job(), Pass {
     ..sorting,
     ways: [Way { ..spare, exit: ramp }],
   }) fails Breach.wrong_route
@@ -122,4 +126,68 @@ test "a muster in a paddock has only the groups that are bound for it" {
   expect heads_after([], job) == [0, 120, 0, 0, 0, 100]
   (job.musters[0].groups, job.musters[1].groups) = ([2], [0, 1, 3])
   expect heads_after([], job) fails Breach.mobs_mixed
+}
+
+// C has 5 more bulls, and the truck is for 12 of the 15.
+fn job_with_more_bulls() -> Job {
+  var job = job_with_more("bulls", 5)
+  job.groups[2].estimate = 50
+  (job.trucks[0].group, job.trucks[0].room) = (3, 12)
+  job
+}
+
+fn bulls_to(route: Str) -> Work {
+  pass("Yard gate", [("steers", "left A"), ("bulls", route), ("cows calves", "right J River")])
+}
+
+test "a pass or a walk can join a group's sorted parts" {
+  job = job_with_more_bulls()
+  expect heads_after([bulls_to("middle B C")], job) == [0, 0, 50, 0, 15, 100]
+  expect heads_after([bulls_to("middle B"), walk("more", "C B")], job) == [0, 0, 50, 15, 0, 100]
+}
+
+test "a part that's still mixed joins no other, and is joined by none" {
+  job = job_with_more_bulls()
+  mixed = pass("Yard gate", [("steers bulls", "middle B C, middle B"), ("cows calves", "left A")])
+  expect heads_after([mixed], job) fails Breach.mobs_mixed
+  expect heads_after([walk("more", "C B J A Yard")], job) fails Breach.mobs_mixed
+}
+
+test "a pass takes one mob, and can't send a group's parts two ways" {
+  var job = job_with_more_bulls()
+  job.yards.add_lane(ramp + 4, gate)
+  both = pass("Yard gate, C gate", [("cows calves", "left A"), ("steers bulls more", "right J B")])
+  expect heads_after([both], job) fails Breach.wrong_cattle
+  apart = pass("C gate", [("bulls", "left A Yard"), ("more", "middle B")])
+  expect heads_after([bulls_to("middle B C"), apart], job) fails Breach.wrong_cattle
+}
+
+test "a truck takes from all of a group's parts, and from none until all are sorted" {
+  job = job_with_more_bulls()
+  expect heads_after([load("C ramp")], job) fails Breach.truck_not_filled
+  sort = bulls_to("middle B")
+  expect heads_after([sort, load("B ramp")], job) fails Breach.truck_not_filled
+  expect heads_after([sort, load("C ramp, B ramp")], job) == [12, 0, 50, 3, 0, 100]
+  expect heads_after([sort, load("B ramp, C ramp")], job) == [12, 0, 50, 0, 3, 100]
+}
+
+test "what a truck leaves of a part can go through the gate" {
+  var job = job_with_more_bulls()
+  job.yards.add_lane(ramp + 4, gate)
+  again = pass("C gate", [("more", "middle B")])
+  expect heads_after([bulls_to("middle B"), load("B ramp, C ramp"), again], job)
+    == [12, 0, 50, 3, 0, 100]
+}
+
+test "a truck for cows with young calves needs room for their other parts too" {
+  var job = job_with_more("cows", 5)
+  job.groups[2].estimate = 50
+  (job.trucks[0].group, job.trucks[0].room) = (0, 104)
+  works = [
+    pass("Yard gate", [("cows calves", "left A"), ("steers bulls", "middle B")]),
+    load("A ramp, C ramp"),
+  ]
+  expect heads_after(works, job) fails Breach.calves_parted
+  job.trucks[0].room = 105
+  expect heads_after(works, job) == [105, 0, 0, 60, 0, 0]
 }

@@ -71,8 +71,9 @@ proof fn full_herd_is_exact(stage: Stage) {
     prove herd.animals.size == stage.counts.sum()
     prove every place, head in heads { herd.head_at(place) <= head }
     prove every place, head in heads { herd.head_at(place) == head }
-    prove every group, head in stage.on_hand { herd.left_of(group) == head } by {
-      prove herd.left_of(group) + herd.trucked_of(group) == stage.counts[group]
+    prove every group, head in stage.on_hand { herd.left_of(stage.wholes, group) == head } by {
+      prove herd.left_of(stage.wholes, group) + herd.trucked_of(stage.wholes, group)
+        == stage.totals[group]
     }
   }
 }

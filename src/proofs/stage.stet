@@ -6,7 +6,7 @@ part of stage
 spec fn Stage.has_share(self, job: Job, muster: Muster, at: Size, margin_percent: Size) -> Bool {
   pen = muster.pens.get(at) else return false
   head = @stock.heads.get(pen) else return false
-  whole = muster.groups.sum(group => @on_hand.get(group) else 0)
+  whole = muster.groups.sum(group => @counts.get(group) else 0)
   pen > ramp
     and head >= job.own_share(muster, at, margin_percent)
     and (muster.pens.size > 1 or head == min(whole, capacity(job.yards, pen)))
@@ -475,27 +475,34 @@ proof fn loading_is_part_of_emptying(herd: Herd, yards: Yards, routes: [Route], 
 }
 
 // What's left of one group, once some animals of `groups` have gone on a truck.
-proof fn loading_keeps_count(groups: [GroupId], group: GroupId, before: Herd, after: Herd) {
+proof fn loading_keeps_count(
+  wholes: [GroupId],
+  groups: [GroupId],
+  group: GroupId,
+  before: Herd,
+  after: Herd,
+) {
   require is_let_out(groups, ramp, before, after)
   decreases before.animals.size
   claim in_yards(before, groups) - in_yards(after, groups)
     == after.head_at(ramp) - before.head_at(ramp)
-  claim after.left_of(group) + after.trucked_of(group)
-    == before.left_of(group) + before.trucked_of(group)
+  claim after.left_of(wholes, group) + after.trucked_of(wholes, group)
+    == before.left_of(wholes, group) + before.trucked_of(wholes, group)
   claim if groups.has(group) {
-    after.left_of(group) <= in_yards(after, groups)
+    after.left_of(wholes, group) <= in_yards(after, groups)
   } else {
-    after.left_of(group) == before.left_of(group)
+    after.left_of(wholes, group) == before.left_of(wholes, group)
   }
 
   claim if groups.has(group) and groups.all(other => other == group) {
-    after.left_of(group) == in_yards(after, groups)
-      and before.left_of(group) == in_yards(before, groups)
+    after.left_of(wholes, group) == in_yards(after, groups)
+      and before.left_of(wholes, group) == in_yards(before, groups)
   }
 
   if before.animals.size > 0 {
     rest = before.animals.size - 1
     loading_keeps_count(
+      wholes,
       groups,
       group,
       Herd { animals: before.animals[..rest] },
@@ -564,9 +571,10 @@ proof fn load_is_tracked(
       prove every animal in all.animals { animal.place == ramp or not groups.has(animal.group) }
       prove part.head_at(ramp) - herd.head_at(ramp) == min(truck.room, in_yards(herd, groups))
       prove every group, left in after.on_hand {
-        part.left_of(group) <= left and part.trucked_of(group) <= after.counts[group] - left
+        part.left_of(after.wholes, group) <= left
+          and part.trucked_of(after.wholes, group) <= after.totals[group] - left
       } by {
-        loading_keeps_count(groups, group, herd, part)
+        loading_keeps_count(after.wholes, groups, group, herd, part)
       }
     }
   }
