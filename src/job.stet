@@ -172,14 +172,20 @@ pub fn Job.has_young_calves(self, groups: [GroupId]) -> Bool {
   groups.any(group => @groups[group].stays_with is not none)
 }
 
+// The whole groups that these are parts of, in order.
+pub fn Job.wholes(self, parts: [GroupId]) -> List<GroupId> {
+  Set.of(parts.map(part => @whole(part))).keys().sorted()
+}
+
 pub fn Job.group_names(self, groups: [GroupId]) -> Text {
-  groups.map(group => @groups[group].name).join(", ")
+  @wholes(groups).map(group => @groups[group].name).join(", ")
 }
 
 pub fn Job.family_most(self, group: GroupId) -> Size {
+  family = @family(group)
   var most = 0
   for other in 0..@groups.size {
-    if @family(other) == @family(group) { most += @most(other) }
+    if @family(other) == family { most += @most(other) }
   }
 
   most

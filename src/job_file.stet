@@ -55,6 +55,7 @@ type Reader {
   settings_seen: Set<Text> = Set(),
   muster_lines: List<Int> = [],  // the line number of each muster
   truck_lines: List<Int> = [],   // and of each truck
+  endings: List<Text> = [],      // the words after the count, on each group's line
 }
 
 fn Reader.place_named(self, name: Str) -> PlaceId {
@@ -96,6 +97,7 @@ fn Reader.place_of_kind(self, name: Str, kind: Kind) -> PlaceId {
   place
 }
 
+// Returns the group's first part.
 fn Reader.group_named(self, name: Str) -> GroupId {
   @job.groups.find_where(group => group.name == name)
     else fail bad("no group named '{name}' is declared above this line")
@@ -154,12 +156,19 @@ fn Reader.check_totals(self) {
 fn Reader.read_group(edit self, words: [Str]) {
   [name, count, ..] = words else fail Keyword.group.misused()
   muster = @job.musters.last() else fail bad("a group needs a muster line above it")
-  if @job.groups.any(other => other.name == name) {
+  if muster.groups.any(other => @job.groups[other].name == name) {
     fail bad("there's already a group named '{name}'")
   }
 
   estimate = read_number(count, "a count")
-  var group = Group { name, estimate, is_counted: muster.is_counted }, rest = words[2..]
+  first_part = @job.groups.find_where(other => other.name == name)
+  ending = words[2..].join(" ")
+  if first_part is some(first) and @endings[first] != ending {
+    earlier = if @endings[first].is_empty() { "nothing" } else { "'{@endings[first]}'" }
+    fail bad("the lines for '{name}' have to agree, and the first has {earlier} after its count")
+  }
+
+  var group = Group { name, estimate, first_part, is_counted: muster.is_counted }, rest = words[2..]
   if rest is [.., "to", paddock] {
     group.paddock = @place_of_kind(paddock, :paddock)
     rest = rest[..rest.size - 2]
@@ -184,6 +193,7 @@ fn Reader.read_group(edit self, words: [Str]) {
 
   @job.musters[@job.musters.size - 1].groups.push(@job.groups.size)
   @job.groups.push(group)
+  @endings.push(ending)
 }
 
 fn Reader.mothers_named(self, name: Str) -> GroupId {
@@ -192,11 +202,10 @@ fn Reader.mothers_named(self, name: Str) -> GroupId {
   mothers
 }
 
-fn Reader.keep_with_mothers(self, edit calves: Group, mothers: GroupId) {
+fn Reader.keep_with_mothers(self, edit calves: Group, cows: GroupId) {
   muster = @job.musters[@job.musters.size - 1]
-  if not muster.groups.has(mothers) {
-    fail bad("young calves have to be in the same muster as their mothers")
-  }
+  mothers = muster.groups.first_where(part => @job.whole(part) == cows)
+    else fail bad("young calves have to be in the same muster as their mothers")
 
   if muster.pens.size > 1 {
     fail bad("young calves need a muster in one pen, or some could be apart from their mothers")

@@ -219,3 +219,32 @@ test "a muster may be in one paddock, if its groups are bound for it" {
 
   expect mistake(few_yards + "muster P\nmuster P") == "6: 'P' is already in a muster"
 }
+
+test "a group may have a part in each muster, whose calves stay with that part" {
+  herd = "group cows 10\ngroup calves 5 mothers cows\n"
+  job = parse(
+    few_yards + herd + "truck day 1 09:00 takes 40 cows\nmargin 10%\nmuster B counted\n" + herd
+  )
+  expect job.groups[2..] == [
+    Group { name: "cows", estimate: 10, first_part: 0, is_counted: true },
+    Group { name: "calves", estimate: 5, first_part: 1, stays_with: 2, is_counted: true },
+  ]
+  expect job.top_counts() == [11, 6, 10, 5]
+  expect (job.family_members(job.trucks[0].group), job.load_size(0)) == ([0, 1, 2, 3], 32)
+  expect mistake(few_yards + herd + "muster B\ngroup calves 5 mothers cows")
+    == "8: young calves have to be in the same muster as their mothers"
+  expect mistake(few_yards + herd + "muster B\ngroup cows 1\ngroup cows 2")
+    == "9: there's already a group named 'cows'"
+}
+
+test "a group's lines have to agree after the count" {
+  endings = ["", "to P", "mothers cows", "mothers cows wean", "mothers ewes wean"]
+  (first, later) = (endings[each(0..5)], endings[each(0..5)])
+  mothers = "group cows 1\ngroup ewes 1\n"
+  found = mistake(few_yards + "{mothers}group a 1 {first}\nmuster B\n{mothers}group a 2  {later}")
+  if first == later {
+    expect found == "no mistake"
+  } else {
+    expect found.starts_with("11: the lines for 'a' have to agree")
+  }
+}

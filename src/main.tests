@@ -392,3 +392,69 @@ test "cattle in a dry pen after hours have no plan, and the pen is named" with s
     expect run_command("", input: job) == refusal(1, "there's no plan: {reason}")
   })
 }
+
+test "cattle that are in their paddock are joined there by the rest of their group" with scenarios {
+  job = """
+    now day 3 05:15
+    pen H 200
+    pen W 50 water
+    paddock River 250 water
+    lane H gate
+    lane left River
+    lane right W
+    muster River
+    group cows 100 to River
+    group calves 40 mothers cows
+    muster H
+    group cows 80 to River
+    group calves 30 mothers cows
+    group weaners 50 mothers cows wean
+    """
+  stdout = """
+    Counts are taken as exact.
+
+    Now, day 3 at 05:15
+      cows     180  among 160 in H, some in River, mixed
+      calves   70   among 160 in H, some in River, mixed
+      weaners  50   H, mixed
+
+    Day 3
+      06:00-06:24  Pass 1: 160 head through the gate
+          H > gate
+          LEFT    cows, calves: 110
+                  left > River
+          RIGHT   weaners: 50
+                  right > W
+
+    Night 3, and after
+      cows     180  River
+      calves   70   River
+      weaners  50   W
+
+    In all
+      300 head: 0 on trucks, and 300 in pens and paddocks.
+      1 pass and 0 walks, with 160 head through the gate.
+      The fewest that could sort this herd, in any yards, is 160.
+
+    """
+  with_tool(() => {
+    expect run_command("", input: job) == CommandResult { stdout }
+  })
+}
+
+test "a group's lines that disagree end with 2" with scenarios {
+  job = """
+    pen A 100 water
+    pen B 100 water
+    paddock River 200 water
+    lane A River B
+    muster A
+    group cows 60 to River
+    muster B
+    group cows 40
+    """
+  reason = "the lines for 'cows' have to agree, and the first has 'to River' after its count"
+  with_tool(() => {
+    expect run_command("", input: job) == refusal(2, "line 8: {reason}")
+  })
+}

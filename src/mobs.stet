@@ -12,6 +12,7 @@ const never_leaves: Time = Int.max_value()
 
 pub data Lot {
   groups: List<GroupId>,
+  family: GroupId?,  // unless it has several, which are bound for one paddock
   estimate: Size,
   most: Size,
   paddock: PlaceId?,
@@ -24,16 +25,19 @@ fn Lot.of(job: Job, take groups: List<GroupId>) -> Lot {
   paddock = job.groups[groups[0]].paddock
   var first_truck: Time? = none
   var leaves = if paddock is none { never_leaves } else { 0 }
-  var left = most
+  family: GroupId? = if job.is_one_family(groups) { job.family(groups[0]) } else { none }
+
+  // A truck may take the other parts first.
+  var left: Int = job.family_most(groups[0])
   for truck in job.trucks {
-    if left <= 0 or not groups.has(truck.group) { continue }
+    if left <= 0 or family != truck.group { continue }
     if first_truck is none { first_truck = truck.arrives }
     left -= truck.room
     if left <= 0 { leaves = truck.arrives }
   }
 
   estimate = groups.sum(group => job.groups[group].estimate)
-  Lot { groups, estimate, most, paddock, first_truck, leaves }
+  Lot { groups, family, estimate, most, paddock, first_truck, leaves }
 }
 
 pub fn Lot.stays(self) -> Bool { @leaves == never_leaves }
@@ -41,6 +45,7 @@ pub fn Lot.stays(self) -> Bool { @leaves == never_leaves }
 pub data Mob {
   lots: List<LotId>,
   groups: List<GroupId>,
+  families: List<GroupId>,
   estimate: Size,
   most: Size,
   has_young_calves: Bool,
@@ -92,6 +97,7 @@ pub fn Catalog.mob_of(edit self, job: Job, lots: [LotId]) -> MobId {
   mob = Mob {
     lots: copy lots,
     groups,
+    families: Set.of(groups.map(group => job.family(group))).keys(),
     estimate: lots.sum(lot => @lots[lot].estimate),
     most: lots.sum(lot => @lots[lot].most),
     has_young_calves: job.has_young_calves(groups),

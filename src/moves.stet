@@ -1,6 +1,6 @@
 // The planner's view of the yards partway through a plan, and the steps that could come next.
 // It works with the top of every estimate.
-import ./job { Job, Time, TruckId, day_of, minutes_for, time_at }
+import ./job { GroupId, Job, Time, TruckId, day_of, minutes_for, time_at }
 import ./mobs { Catalog, MobId, Parts }
 import ./penning { Layout, Limits, Need }
 import ./plan { Load, Pass, Step, Walk, Way, Work }
@@ -94,13 +94,16 @@ pub fn State.trucks_due(self, job: Job) -> [TruckId] {
   left[..left.partition_point(truck => day_of(job.trucks[truck].arrives) <= day_of(@now))]
 }
 
-// The mob that has a truck's cattle, which it does until they're all loaded.
-pub fn State.mob_for(self, job: Job, catalog: Catalog, truck: TruckId) -> MobId {
-  group = job.trucks[truck].group
-  pen = @position.pens.first_where(
-    pen => pen is some(held) and catalog.mobs[held.mob].groups.has(group)
-  )
-  (pen else none)?.mob else panic("a truck that's needed has cattle waiting")
+// The pens that have any part of a family, and what each of them holds.
+fn State.pens_with(self, catalog: Catalog, family: GroupId) -> List<(PlaceId, Held)> {
+  var pens = List<(PlaceId, Held)>()
+  for place, pen in @position.pens {
+    if pen is some(held) and catalog.mobs[held.mob].families.has(family) {
+      pens.push((place, held))
+    }
+  }
+
+  pens
 }
 
 fn State.record(edit self, starts: Time, minutes: Int, take work: Work) {
@@ -297,15 +300,16 @@ pub fn State.load(self, job: Job, catalog: Catalog, id: TruckId) -> State? {
     return none
   }
 
-  mob = @mob_for(job, catalog, id)
+  waiting = @pens_with(catalog, truck.group)
   starts = max(@now, truck.arrives)
-  minutes = minutes_for(min(truck.room, @head_of(mob)), job.pace.ramp)
-  if catalog.mobs[mob].is_mixed() or starts + minutes > @dusk(job) { return none }
-  pens = @pens_of(mob).sorted_by(pen => @position.pens[pen]?.head else 0)
+  minutes = minutes_for(min(truck.room, waiting.sum(((_, held)) => held.head)), job.pace.ramp)
+  is_mixed = waiting.any(((_, held)) => catalog.mobs[held.mob].is_mixed())
+  if is_mixed or starts + minutes > @dusk(job) { return none }
+  pens = waiting.sorted_by(((_, held)) => held.head).map(((pen, _)) => pen)
   routes = try routing.routes_out(job.yards, pens, ramp, @occupied())
   var next = copy self, room = truck.room
   for route in routes {
-    head = @position.pens[route[0]]?.head else panic("the mob is in this pen")
+    Held { mob, head } = @position.pens[route[0]] else panic("the group is in this pen")
     next.position.pens[route[0]] = if head > room { Held { mob, head: head - room } } else { none }
     room -= min(head, room)
   }

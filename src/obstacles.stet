@@ -97,12 +97,13 @@ fn check_truck(job: Job, id: TruckId) {
   }
 }
 
-// Each lot that doesn't leave needs water, in pens of its own.
+// Each family that doesn't leave needs water, in pens of its own, which its parts can share.
 fn check_last_night(job: Job, staying: [Lot]) {
   watered = job.yards.places.filter(place => place.kind is :pen and place.has_water)
-  if staying.size > watered.size {
-    names = staying.map(lot => job.groups[lot.groups[0]].name).join(", ")
-    needed = staying.size.with_noun("pen")
+  families = job.wholes(staying.map(lot => lot.groups[0]))
+  if families.size > watered.size {
+    names = job.group_names(families)
+    needed = families.size.with_noun("pen")
     fail obstacle(
       "the groups that may stay ({names}) need {needed} with water, and the yards have {watered.size}"
     )

@@ -121,3 +121,13 @@ test "cattle that are already in their paddock take up its room, and need no lan
   expect reason(home + "muster A\ngroup b 11 to P") == "51 head may go to P, which has room for 50"
   expect reason("paddock Q 9\nmuster Q\ngroup a 5 to Q") == "Q has no water"
 }
+
+test "a group's parts need one pen with water between them, and one truck if any has calves" {
+  parts = "muster A\ngroup a 9\nmuster B\ngroup b 9\nmuster Yard\ngroup b 9\ngroup a 9\n"
+  expect reason(parts) == "none"
+  expect reason(parts + "group c 9\ntruck day 1 09:00 takes 17 a")
+    == "the groups that may stay (a, b, c) need 3 pens with water, and the yards have 2"
+  expect reason(parts + "group c 9\ntruck day 1 09:00 takes 18 a") == "none"
+  expect reason(parts + "group c 2 mothers a\ntruck day 1 09:00 takes 19 a")
+    == "the truck for a on day 1 at 09:00 has to take all 20 of a, c, or calves could be parted from their mothers"
+}

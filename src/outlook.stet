@@ -20,13 +20,16 @@ pub data Outlook {
 }
 
 // The least work that has to be done today for the trucks, and the least that they'll wait.
-fn truck_minutes(job: Job, catalog: Catalog, state: State) -> (Int, Int) {
+fn truck_minutes(job: Job, catalog: Catalog, state: State, mobs: [MobId]) -> (Int, Int) {
   var work = 0, waiting = 0, passed = List<MobId>()
   for id in state.trucks_due(job) {
     truck = job.trucks[id]
-    mob = state.mob_for(job, catalog, id)
     var ready = state.now
-    if catalog.mobs[mob].is_mixed() {
+    for mob in mobs {
+      if not catalog.mobs[mob].is_mixed() or not catalog.mobs[mob].families.has(truck.group) {
+        continue
+      }
+
       minutes = minutes_for(catalog.mobs[mob].most, job.pace.gate)
       ready += minutes
       if not passed.has(mob) { work += minutes }
@@ -53,7 +56,7 @@ fn troubles(job: Job, catalog: Catalog, state: State, occupied: [Bool], mobs: [M
       to_paddock = routing.reach(job.yards, paddock, occupied)
       not pens.any(pen => to_paddock.has(pen))
     } else {
-      has_truck = state.position.trucks_left.any(truck => mob.groups.has(job.trucks[truck].group))
+      has_truck = state.position.trucks_left.any(truck => mob.families.has(job.trucks[truck].group))
       has_truck and not pens.any(pen => to_ramp.has(pen))
     }
 
@@ -80,11 +83,11 @@ fn open_pens(job: Job, occupied: [Bool]) -> Int {
 
 // Returns none if today's trucks can no longer all be loaded.
 pub fn outlook(job: Job, catalog: Catalog, state: State) -> Outlook? {
-  (truck_work, waiting) = truck_minutes(job, catalog, state)
+  mobs = state.mobs()
+  (truck_work, waiting) = truck_minutes(job, catalog, state, mobs)
   slack = state.dusk(job) - state.now - truck_work
   if slack < 0 { return none }
 
-  mobs = state.mobs()
   trucks = state.position.trucks_left
   handling_left = mobs.sum(mob => catalog.mobs[mob].least_handling)
   minutes_left = minutes_for(handling_left, job.pace.gate)

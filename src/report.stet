@@ -48,10 +48,10 @@ fn share_text(job: Job, now: Outcomes, at: PlaceId) -> Text {
   place = job.yards.places[at]
   if place.kind is :paddock { return "some in {place.name}" }
   share = "{now.head_in(at).text()} in {place.name}"
-  if now.most.groups[at].size > 1 { "among {share}" } else { share }
+  if job.wholes(now.most.groups[at]).size > 1 { "among {share}" } else { share }
 }
 
-// A row of a night's table: the group, its head and its pens.
+// A row of a night's table: a whole group, its head and its pens.
 fn whereabouts(job: Job, now: Outcomes, group: GroupId) -> List<Text> {
   name = job.groups[group].name
   places = now.most.places_of(group)
@@ -62,12 +62,13 @@ fn whereabouts(job: Job, now: Outcomes, group: GroupId) -> List<Text> {
     places.map(place => share_text(job, now, place)).join(", ")
   }
 
-  is_mixed = now.most.groups[places[0]].any(other => not job.go_together(group, other))
+  is_mixed =
+    places.any(place => now.most.groups[place].any(other => not job.go_together(group, other)))
   [name, now.head_of([group]).text(), if is_mixed { "{pens}, mixed" } else { pens }]
 }
 
 fn Report.add_whereabouts(edit self, title: Str, now: Outcomes) {
-  rows = List.filled_by(@job.groups.size, group => whereabouts(@job, now, group))
+  rows = @job.wholes(now.most.wholes).map(group => whereabouts(@job, now, group))
   @add_line("\n{title}")
   for line in unicode.format_table(rows, []).lines() { @add_line("  {line}") }
 }

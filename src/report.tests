@@ -89,3 +89,29 @@ test "counts are only taken as exact if every muster is counted" {
     "Counts are estimates, with room and time for 10% more.\n\nAt the muster\n  a  20             A\n"
   )
 }
+
+test "a group has one row, and a step counts only the part that it moves" {
+  plan = plan_for("""
+    pen A 100 water
+    pen B 50 water
+    pen C 50 water
+    pen Yard 100
+    lane Yard gate
+    lane left B
+    lane right C
+    lane A ramp B
+    muster A
+    group steers 60
+    muster Yard
+    group bulls 10
+    group steers 45
+    truck day 2 09:00 takes 50 steers
+    """)
+  expect plan.contains(
+    "At the muster\n  steers  105  60 in A, among 55 in Yard, mixed\n  bulls   10   Yard, mixed\n\n"
+  )
+  expect plan.contains("Pass 1: 55 head") and plan.contains("LEFT    steers: 45\n")
+  expect plan.contains("Night 1\n  steers  105  60 in A, 45 in B\n  bulls   10   C\n\n")
+  expect plan.contains("truck with steers: 50\n      B > ramp\n      then A > ramp\n")
+  expect plan.contains("Night 2, and after\n  steers  55  A\n")
+}

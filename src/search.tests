@@ -251,3 +251,9 @@ test "cattle that are already in their paddock stay there" {
   expect planned(yards + "group a 50 to River\nmuster River\ngroup b 40 to River")
     == ["1 06:00 walk a"]
 }
+
+test "a truck waits until all of its group's parts are sorted" {
+  herd = "group a 20\ngroup b 20\n{spare_pen}muster Spare\ngroup a 100\n"
+  expect planned(roomy() + herd + "truck day 1 06:00 takes 50 a")
+    == ["1 06:00 pass a | b", "1 06:06 load a"]
+}
