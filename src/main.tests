@@ -458,3 +458,112 @@ test "a group's lines that disagree end with 2" with scenarios {
     expect run_command("", input: job) == refusal(2, "line 8: {reason}")
   })
 }
+
+test "a pass puts steers in with those that are already sorted, for a truck that's waiting"
+    with scenarios {
+  job = """
+    margin 10%
+    pen H 200
+    pen S 144 water
+    pen F 80 water
+    lane H gate
+    lane left S ramp
+    lane middle F
+    muster S counted
+    group steers 100
+    muster H
+    group steers 40
+    group heifers 60
+    truck day 1 07:00 takes 144 steers
+    now day 1 08:00
+    """
+  stdout = """
+    Counts are estimates, with room and time for 10% more.
+
+    Now, day 1 at 08:00
+      steers   140 (up to 144)  among 100 (up to 110) in H, 100 in S, mixed
+      heifers  60 (up to 66)    H, mixed
+
+    Day 1
+      08:00-08:17  Pass 1: 100 (up to 110) head through the gate
+          H > gate
+          LEFT    steers: 40 (up to 44)
+                  left > S
+          MIDDLE  heifers: 60 (up to 66)
+                  middle > F
+      08:17-08:46  Load the 07:00 truck with steers: 140 (up to 144)
+          S > ramp
+
+    Night 1, and after
+      steers                  trucked
+      heifers  60 (up to 66)  F
+
+    In all
+      200 head: 140 on trucks, and 60 in pens and paddocks.
+      1 pass and 0 walks, with 100 head through the gate.
+      The fewest that could sort this herd, in any yards, is 100.
+
+    """
+  with_tool(() => {
+    expect run_command("", input: job) == CommandResult { stdout }
+  })
+}
+
+test "but not if their pen is one short of the top of the margin" with scenarios {
+  job = """
+    margin 10%
+    pen H 200
+    pen S 143 water
+    pen F 80 water
+    lane H gate
+    lane left S ramp
+    lane middle F
+    muster S counted
+    group steers 100
+    muster H
+    group steers 40
+    group heifers 60
+    truck day 1 07:00 takes 144 steers
+    now day 1 08:00
+    """
+  with_tool(() => {
+    expect run_command("", input: job) == refusal(
+      1,
+      "found no plan, but there is one with a margin of 0%, or with pens twice the size",
+    )
+  })
+}
+
+test "a part in a dry pen is walked in with the rest of its group" with scenarios {
+  job = """
+    pen A 100 water
+    pen B 50
+    lane A B
+    muster A
+    group steers 60
+    muster B
+    group steers 40
+    """
+  stdout = """
+    Counts are taken as exact.
+
+    At the muster
+      steers  100  60 in A, 40 in B
+
+    Day 1
+      06:00-06:02  Walk steers: 40
+          B > A
+
+    Night 1, and after
+      steers  100  A
+
+    In all
+      100 head: 0 on trucks, and 100 in pens and paddocks.
+      0 passes and 1 walk, with 0 head through the gate.
+      The fewest that could sort this herd, in any yards, is 0.
+
+    """
+  with_tool(() => {
+    expect run_command("", input: job) == CommandResult { stdout }
+  })
+}

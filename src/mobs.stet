@@ -1,5 +1,6 @@
 // What the planner knows about each mob that it considers. A lot is the groups of one muster that
-// end up together, such as cows and their calves, and a mob is one or more lots.
+// end up together, such as cows and their calves, and a mob is one or more lots. A mob's lots are
+// from one muster, unless they're sorted parts of one family that have been joined.
 import ./job { GroupId, Job, Time, day_of }
 import ./splits
 import ./yards { PlaceId }
@@ -12,7 +13,7 @@ const never_leaves: Time = Int.max_value()
 
 pub data Lot {
   groups: List<GroupId>,
-  family: GroupId?,  // unless it has several, which are bound for one paddock
+  has_other_parts: Bool,  // in other musters
   estimate: Size,
   most: Size,
   paddock: PlaceId?,
@@ -25,10 +26,13 @@ fn Lot.of(job: Job, take groups: List<GroupId>) -> Lot {
   paddock = job.groups[groups[0]].paddock
   var first_truck: Time? = none
   var leaves = if paddock is none { never_leaves } else { 0 }
-  family: GroupId? = if job.is_one_family(groups) { job.family(groups[0]) } else { none }
+
+  // A lot only has several families if they're bound for a paddock, and so have no truck.
+  family = job.family(groups[0])
+  has_other_parts = job.family_members(family).any(part => not groups.has(part))
 
   // A truck may take the other parts first.
-  var left: Int = job.family_most(groups[0])
+  var left: Int = job.family_most(family)
   for truck in job.trucks {
     if left <= 0 or family != truck.group { continue }
     if first_truck is none { first_truck = truck.arrives }
@@ -37,7 +41,7 @@ fn Lot.of(job: Job, take groups: List<GroupId>) -> Lot {
   }
 
   estimate = groups.sum(group => job.groups[group].estimate)
-  Lot { groups, family, estimate, most, paddock, first_truck, leaves }
+  Lot { groups, has_other_parts, estimate, most, paddock, first_truck, leaves }
 }
 
 pub fn Lot.stays(self) -> Bool { @leaves == never_leaves }
@@ -52,10 +56,10 @@ pub data Mob {
   paddock: PlaceId?,  // only once it's sorted
   leaves: Time,
   least_handling: Int,
-  tasks: Int,  // lots still to part from the rest, and to put in their paddocks
+  can_join: Bool,  // whether it's sorted, and its family has parts in several musters
 }
 
-pub fn Mob.is_mixed(self) -> Bool { @lots.size > 1 }
+pub fn Mob.is_mixed(self) -> Bool { @lots.size > 1 and not @can_join }
 pub fn Mob.stays_the_night(self, now: Time) -> Bool { day_of(@leaves) > day_of(now) }
 
 // The lots for each way of a pass, the largest way first.
@@ -94,22 +98,44 @@ pub fn Catalog.new(job: Job) -> Catalog {
 pub fn Catalog.mob_of(edit self, job: Job, lots: [LotId]) -> MobId {
   if @ids.get(lots) is some(known) { return known }
   groups = lots.flat_map(lot => @lots[lot].groups).sorted()
+  families = Set.of(groups.map(group => job.family(group))).keys()
+  is_mixed = lots.size > 1 and families.size > 1
   mob = Mob {
     lots: copy lots,
     groups,
-    families: Set.of(groups.map(group => job.family(group))).keys(),
+    families,
     estimate: lots.sum(lot => @lots[lot].estimate),
     most: lots.sum(lot => @lots[lot].most),
     has_young_calves: job.has_young_calves(groups),
-    paddock: if lots is [only] { @lots[only].paddock } else { none },
+    paddock: if is_mixed { none } else { @lots[lots[0]].paddock },
     leaves: @last_to_leave(lots),
-    least_handling: @least_handling(lots),
-    tasks: lots.size - 1 + lots.count(lot => @lots[lot].paddock is not none),
+    least_handling: if is_mixed { @least_handling(lots) } else { 0 },
+    can_join: families.size == 1 and @lots[lots[0]].has_other_parts,
   }
 
   @ids[copy lots] = @mobs.size
   @mobs.push(mob)
   @mobs.size - 1
+}
+
+pub fn Catalog.share_a_lot(self, a: MobId, b: MobId) -> Bool {
+  @mobs[a].lots.any(lot => @mobs[b].lots.has(lot))
+}
+
+pub fn Catalog.joined(edit self, job: Job, a: MobId, b: MobId) -> MobId {
+  if a == b { return a }
+  @mob_of(job, Set.of(@mobs[a].lots + @mobs[b].lots).keys().sorted())
+}
+
+// The lots of these mobs that have still to be parted from the rest, and to be put in their
+// paddocks. A lot that's spread over pens may have joined others in some, and still counts once.
+pub fn Catalog.tasks_in(self, mobs: [MobId]) -> Int {
+  var tasks = mobs.sum(mob => if @mobs[mob].is_mixed() { @mobs[mob].lots.size - 1 } else { 0 })
+  for id, lot in @lots {
+    if lot.paddock is not none and mobs.any(mob => @mobs[mob].lots.has(id)) { tasks += 1 }
+  }
+
+  tasks
 }
 
 fn Catalog.least_handling(self, lots: [LotId]) -> Int {
@@ -148,6 +174,12 @@ fn Catalog.truck_delay(self, parts: Parts, trucked: [LotId]) -> Int {
 pub fn Catalog.splits_of(edit self, mob: MobId) -> Frozen<Splits> {
   if @known_splits.get(mob) is some(known) { return known }
   lots = @mobs[mob].lots
+
+  // The gate can't tell a group's parts apart.
+  if @mobs[mob].can_join {
+    return Frozen.of(Splits { all: [[lots]], rankings: [[0], [0], [0]] })
+  }
+
   leaving_order = positions(lots.size).sorted_by(at => @lots[lots[at]].leaves)
   all = splits.candidates(lots.map(lot => @lots[lot].estimate), leaving_order).map(split => {
     parts = split.map(part => part.map(at => lots[at]))

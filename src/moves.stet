@@ -2,7 +2,7 @@
 // It works with the top of every estimate.
 import ./job { GroupId, Job, Time, TruckId, day_of, minutes_for, time_at }
 import ./mobs { Catalog, MobId, Parts }
-import ./penning { Layout, Limits, Need }
+import ./penning { Layout, Limits, Need, SharedPen }
 import ./plan { Load, Pass, Step, Walk, Way, Work }
 import ./routing
 import ./yards { PlaceId, Route, destinations, gate, ramp }
@@ -29,7 +29,8 @@ pub fn State.at_muster(job: Job, catalog: Catalog) -> State {
   for at, mob in catalog.mustered {
     muster = job.musters[at]
     for nth, head in job.shares(muster, catalog.mobs[mob].most, job.margin_percent) {
-      fill(job, edit pens, [muster.pens[nth]], mob, head)
+      pen = muster.pens[nth]
+      if job.yards.places[pen].kind is :pen and head > 0 { pens[pen] = Held { mob, head } }
     }
   }
 
@@ -41,13 +42,22 @@ pub fn State.at_muster(job: Job, catalog: Catalog) -> State {
   State { position: Position { pens, trucks_left }, now }
 }
 
-fn fill(job: Job, edit pens: List<Held?>, places: [PlaceId], mob: MobId, head: Size) {
+fn fill(
+  job: Job,
+  edit catalog: Catalog,
+  edit pens: List<Held?>,
+  places: [PlaceId],
+  mob: MobId,
+  head: Size,
+) {
   var waiting = head
   for place in places {
     if job.yards.places[place].kind is :paddock { return }
     already = pens[place]?.head else 0
     admitted = min(waiting, job.yards.places[place].capacity - already)
-    if admitted > 0 { pens[place] = Held { mob, head: already + admitted } }
+    if admitted == 0 { continue }
+    joined = catalog.joined(job, pens[place]?.mob else mob, mob)
+    pens[place] = Held { mob: joined, head: already + admitted }
     waiting -= admitted
   }
 }
@@ -82,8 +92,19 @@ pub fn State.pens_of(self, mob: MobId) -> List<PlaceId> {
   pens
 }
 
-pub fn State.head_of(self, mob: MobId) -> Size {
-  @position.pens.sum(pen => if pen is some(held) and held.mob == mob { held.head } else { 0 })
+// All that a pass of this mob has to take, and the pens that it's in. A part that's spread may have
+// joined other parts in some of its pens, and they may be spread too.
+fn State.whole_mob(self, job: Job, edit catalog: Catalog, mob: MobId) -> (MobId, List<PlaceId>) {
+  var whole = mob, pens = @pens_of(mob)
+  if not catalog.mobs[mob].can_join { return (whole, pens) }
+  var others = @mobs().filter(other => other != mob)
+  while others.find_where(other => catalog.share_a_lot(whole, other)) is some(at) {
+    other = others.remove(at)
+    whole = catalog.joined(job, whole, other)
+    pens.extend(@pens_of(other))
+  }
+
+  (whole, pens.sorted())
 }
 
 pub fn State.dusk(self, job: Job) -> Time { time_at(day_of(@now), job.day_ends) }
@@ -111,13 +132,41 @@ fn State.record(edit self, starts: Time, minutes: Int, take work: Work) {
   @trail = Frozen.of(Trail { last: Step { starts, ends: @now, work }, earlier: @trail })
 }
 
-fn State.need_of(self, catalog: Catalog, id: MobId, head: Size) -> Need {
+// The pens with room, whose sorted cattle other parts of their family could join. That leaves out
+// those that the step is `emptying`.
+fn State.shared_pens(
+  self,
+  job: Job,
+  catalog: Catalog,
+  family: GroupId,
+  emptying: [PlaceId],
+) -> List<SharedPen> {
+  var shared = List<SharedPen>()
+  for (place, held) in @pens_with(catalog, family) {
+    room = job.yards.places[place].capacity - held.head
+    if catalog.mobs[held.mob].can_join and room > 0 and not emptying.has(place) {
+      shared.push(SharedPen { place, room })
+    }
+  }
+
+  shared
+}
+
+fn State.need_of(
+  self,
+  job: Job,
+  catalog: Catalog,
+  id: MobId,
+  head: Size,
+  emptying: [PlaceId],
+) -> Need {
   mob = catalog.mobs[id]
   Need {
     head,
     paddock: mob.paddock,
     needs_one_pen: mob.has_young_calves,
     wants_water: mob.stays_the_night(@now),
+    shared: if mob.can_join { @shared_pens(job, catalog, mob.families[0], emptying) } else { [] },
   }
 }
 
@@ -125,45 +174,56 @@ fn State.need_of(self, catalog: Catalog, id: MobId, head: Size) -> Need {
 pub data Breadth { splits: Size, pennings: Size, layouts: Size, detours: Size = 0 }
 
 // A mob on its way into the gate. `is_blocked` has its feeds as well as the other cattle.
-data Intake { mob: MobId, head: Size, feeds: List<Route>, is_blocked: List<Bool>, free_room: Int }
-
-fn Intake.new(
-  job: Job,
+data Intake {
   mob: MobId,
   head: Size,
-  take feeds: List<Route>,
-  occupied: [Bool],
-) -> Intake {
-  is_blocked = routing.blocked_by(feeds, copy occupied)
-  var free_room = 0
+  pens: List<PlaceId>,
+  feeds: List<Route>,
+  is_blocked: List<Bool>,
+}
+
+// No pass of this intake has room for more head than this.
+fn State.free_room(self, job: Job, catalog: Catalog, intake: Intake) -> Int {
+  var room = 0
   for at, place in job.yards.places {
-    if not is_blocked[at] { free_room += place.capacity }
+    if not intake.is_blocked[at] {
+      room += place.capacity
+    } else if @position.pens[at] is some(held) and catalog.mobs[held.mob].can_join {
+      room += place.capacity - held.head
+    }
   }
 
-  Intake { mob, head, feeds, is_blocked, free_room }
+  room
 }
 
 // The ways to bring a mob to the gate, the shortest first.
 fn State.intakes(
   self,
   job: Job,
-  catalog: Catalog,
-  mob: MobId,
+  edit catalog: Catalog,
+  penned: MobId,
   detours: Size,
   edit tries: Int,
 ) -> List<Intake> {
-  head = @head_of(mob)
+  (mob, pens) = @whole_mob(job, edit catalog, penned)
+  head = pens.sum(pen => @position.pens[pen]?.head else panic("the mob is in this pen"))
 
   // A pass takes a whole mob, so it's too late once some are in their paddock.
   if catalog.mobs[mob].paddock is not none and head < catalog.mobs[mob].most { return [] }
   if @now + minutes_for(head, job.pace.gate) > @dusk(job) { return [] }
-  (pens, occupied) = (@pens_of(mob), @occupied())
+  occupied = @occupied()
   shortest = routing.routes_out(job.yards, pens, gate, occupied) else return []
   routings = routing.with_detours(shortest, occupied, detours, edit tries, closed => {
     routing.routes_out(job.yards, pens, gate, copy closed)
   })
 
-  routings.map(feeds => Intake(job, mob, head, feeds, occupied))
+  routings.map(feeds => Intake {
+    mob,
+    head,
+    pens,
+    feeds,
+    is_blocked: routing.blocked_by(feeds, copy occupied),
+  })
 }
 
 // Only a sorted mob is ever loaded, so a part that isn't the whole mob still has all its cattle.
@@ -174,7 +234,7 @@ fn Intake.head_of(self, catalog: Catalog, part: MobId) -> Size {
 fn State.after_pass(
   self,
   job: Job,
-  catalog: Catalog,
+  edit catalog: Catalog,
   intake: Intake,
   parts: [MobId],
   layout: Layout,
@@ -183,7 +243,8 @@ fn State.after_pass(
   for route in intake.feeds { next.position.pens[route[0]] = none }
   for at, part in parts {
     routes = layout[at].routes
-    fill(job, edit next.position.pens, destinations(routes), part, intake.head_of(catalog, part))
+    head = intake.head_of(catalog, part)
+    fill(job, edit catalog, edit next.position.pens, destinations(routes), part, head)
     ways.push(Way { exit: routes[0][0], groups: catalog.mobs[part].groups, routes })
   }
 
@@ -209,10 +270,11 @@ fn State.passes_by(
   edit tries: Int,
 ) -> List<State> {
   parts = split.map(lots => catalog.mob_of(job, lots))
-  needs = parts.map(part => @need_of(catalog, part, intake.head_of(catalog, part)))
+  needs =
+    parts.map(part => @need_of(job, catalog, part, intake.head_of(catalog, part), intake.pens))
   limits = Limits { pennings: breadth.pennings, layouts: breadth.layouts, detours: breadth.detours }
   penning.layouts(job.yards, needs, intake.is_blocked, limits, edit tries)
-    .map(layout => @after_pass(job, catalog, intake, parts, layout))
+    .map(layout => @after_pass(job, edit catalog, intake, parts, layout))
 }
 
 // Passes of a mob, by the first few splits of each ranking that there are pens for.
@@ -224,7 +286,7 @@ fn State.passes_from(
   breadth: Breadth,
   edit tries: Int,
 ) -> List<State> {
-  if intake.free_room < intake.head { return [] }
+  if @free_room(job, catalog, intake) < intake.head { return [] }
   splits = catalog.splits_of(intake.mob)
   var found = List<State>(), has_pens: List<Bool?> = List.filled(splits.all.size, none)
   for ranking in splits.rankings {
@@ -253,7 +315,7 @@ pub fn State.passes(
   breadth: Breadth,
   edit tries: Int,
 ) -> List<State> {
-  intakes = @intakes(job, catalog, mob, breadth.detours, edit tries)
+  intakes = @intakes(job, edit catalog, mob, breadth.detours, edit tries)
   intakes.flat_map(intake => @passes_from(job, edit catalog, intake, breadth, edit tries))
 }
 
@@ -261,11 +323,12 @@ pub fn State.passes(
 // setting the gates, without which a plan would shuffle small mobs all day to save one short pass.
 fn walk_handling(head: Size) -> Int { head / 4 + 20 }
 
-// Walks that empty a pen, into clear pens or those that have the rest of its mob.
+// Walks that empty a pen, into clear pens or those that have the rest of its mob, or other sorted
+// parts of its group.
 pub fn State.walks(
   self,
   job: Job,
-  catalog: Catalog,
+  edit catalog: Catalog,
   pen: PlaceId,
   breadth: Breadth,
 ) -> List<State> {
@@ -273,7 +336,8 @@ pub fn State.walks(
   minutes = minutes_for(head, job.pace.walk)
   if @now + minutes > @dusk(job) { return [] }
   reached = routing.reach(job.yards, pen, @occupied())
-  options = penning.choices(job.yards, @need_of(catalog, mob, head), reached, place => {
+  need = @need_of(job, catalog, mob, head, [pen])
+  options = penning.choices(job.yards, need, reached, place => {
     capacity = job.yards.places[place].capacity
     held = @position.pens[place] else return capacity
     if held.mob == mob { capacity - held.head } else { 0 }
@@ -282,7 +346,7 @@ pub fn State.walks(
   options.map(option => {
     var next = copy self
     next.position.pens[pen] = none
-    fill(job, edit next.position.pens, destinations(option.routes), mob, head)
+    fill(job, edit catalog, edit next.position.pens, destinations(option.routes), mob, head)
     next.handling += walk_handling(head)
     next.record(@now, minutes, :walk(Walk {
       groups: catalog.mobs[mob].groups,

@@ -1,5 +1,5 @@
 import ./job_file
-import ./samples { small_job, sorting_pass }
+import ./samples { job_with_more, small_job, sorting_pass }
 import ./stage { Stage }
 
 const wide = Breadth { splits: 9, pennings: 9, layouts: 99, detours: 9 }
@@ -12,7 +12,7 @@ fn State.every_pass(self, job: Job, edit catalog: Catalog, mob: MobId) -> List<S
 fn State.every_move(self, job: Job, edit catalog: Catalog) -> List<State> {
   var found = @trucks_due(job).filter_map(truck => @load(job, catalog, truck))
   for mob in @mobs() { found.append(@every_pass(job, edit catalog, mob)) }
-  for pen in 0..@position.pens.size { found.append(@walks(job, catalog, pen, wide)) }
+  for pen in 0..@position.pens.size { found.append(@walks(job, edit catalog, pen, wide)) }
   found
 }
 
@@ -53,7 +53,7 @@ fn spread_job() -> Job {
 test "any moves can be carried out, and leave the cattle where the planner thinks" (
   picks: List<u16>,
 ) {
-  job = each(small_job(), spread_job())
+  job = each(small_job(), spread_job(), job_with_more("steers", 30), job_with_more("cows", 30))
   var catalog = Catalog(job), state = State.at_muster(job, catalog)
   var stage = Stage.at_muster(job, job.top_counts(), job.margin_percent)
   for pick in picks {
@@ -83,6 +83,32 @@ test "a mob that's partly in its paddock doesn't go through the gate" {
   start = State.at_muster(job, catalog)
   expect not start.every_pass(job, edit catalog, 0).is_empty()
   [half_out] =
-    start.walks(job, catalog, job.musters[0].pens[1], wide) else panic("B leads only to P")
+    start.walks(job, edit catalog, job.musters[0].pens[1], wide) else panic("B leads only to P")
   expect half_out.every_pass(job, edit catalog, 0).is_empty()
+}
+
+test "a pass takes all the pens of parts that have joined in some" {
+  job = job_file.parse("""
+    pen A 10
+    pen B 20
+    pen C 10
+    pen D 10
+    pen Far 30
+    lane C B A gate
+    lane D gate
+    lane left Far
+    muster A 10 B 10
+    group cows 20
+    muster C
+    group cows 5
+    muster D
+    group cows 5
+    """)
+  var catalog = Catalog(job)
+  [joined] = State.at_muster(job, catalog).walks(job, edit catalog, job.musters[1].pens[0], wide)
+    else panic("C leads only to B")
+  [passed] = joined.every_pass(job, edit catalog, 0) else panic("there's one way through the gate")
+  :pass(pass) = passed.steps()[1].work else panic("it's a pass")
+  expect pass.feeds.map(route => job.yards.route_text(route)) == ["A > gate", "B > A > gate"]
+  expect pass.groups() == [0, 1]
 }

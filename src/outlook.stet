@@ -108,7 +108,7 @@ pub fn outlook(job: Job, catalog: Catalog, state: State) -> Outlook? {
       days: max(work_ends, last_truck),
       truck_wait: state.truck_wait + waiting,
     },
-    tasks_left: mobs.sum(mob => catalog.mobs[mob].tasks) + trucks.size,
+    tasks_left: catalog.tasks_in(mobs) + trucks.size,
     troubles: troubles(job, catalog, state, occupied, mobs),
     crowding: occupied.count(is_used => is_used)
       - if handling_left > 0 { open_pens(job, occupied) } else { 0 },

@@ -2,24 +2,35 @@
 import ./routing { Reach }
 import ./yards { PlaceId, Route, Yards, destinations, exits }
 
+// A pen that has other sorted parts of a mob's group, and how many more it holds.
+pub data SharedPen { place: PlaceId, room: Size }
+
 pub data Need {
   head: Size,
   paddock: PlaceId? = none,  // one that the mob may go to, in place of pens
   needs_one_pen: Bool = false,
   wants_water: Bool = false,
+  shared: List<SharedPen> = [],  // pens that it may go into, though they aren't clear
 }
 
 // Routes to fill in order. The lower its waste, the more of the yards it leaves for other mobs.
 pub data Penning { routes: List<Route>, waste: Int }
 
-data OpenPen { place: PlaceId, room: Size, has_water: Bool, distance_rank: Int }
+data OpenPen {
+  place: PlaceId,
+  room: Size,
+  has_water: Bool,
+  distance_rank: Int,
+  is_shared: Bool = false,
+}
 
 // Waste is counted in head of room. Taking a pen at all wastes as much again as the mob needs, and
-// so does a dry pen that the mob may have to leave by nightfall.
+// so does a dry pen that the mob may have to leave by nightfall. A shared pen is taken already.
 fn waste_of(pens: [OpenPen], need: Need) -> Int {
-  pens.sum(
-    pen => pen.room + need.head + if need.wants_water and not pen.has_water { need.head } else { 0 }
-  )
+  pens.sum(pen => {
+    taking = if pen.is_shared { 0 } else { pen.room + need.head }
+    taking + if need.wants_water and not pen.has_water { need.head } else { 0 }
+  })
 }
 
 // Takes pens in order until they hold `head`, and then gives back any that aren't needed. They come
@@ -56,7 +67,7 @@ fn pen_sets(open: [OpenPen], need: Need) -> List<List<OpenPen>> {
 }
 
 // The least wasteful places for a mob within reach, up to `limit` of them. `room` says how many of
-// this mob a pen can take.
+// this mob a pen can take, if it isn't one of the need's shared ones.
 pub fn choices(
   yards: Yards,
   need: Need,
@@ -66,8 +77,11 @@ pub fn choices(
 ) -> List<Penning> {
   var open = List<OpenPen>(), found = List<Penning>()
   for distance_rank, place in reached.nearest_first[1..] {
-    if yards.places[place].kind is :pen and room(place) > 0 {
-      has_water = yards.places[place].has_water
+    if yards.places[place].kind is not :pen { continue }
+    has_water = yards.places[place].has_water
+    if need.shared.first_where(pen => pen.place == place) is some(pen) {
+      open.push(OpenPen { place, room: pen.room, has_water, distance_rank, is_shared: true })
+    } else if room(place) > 0 {
       open.push(OpenPen { place, room: room(place), has_water, distance_rank })
     }
   }
@@ -98,7 +112,7 @@ fn pens_in(layout: Layout) -> List<List<PlaceId>> {
 // No penning for this need wastes less. Several pens have room for its head, and waste as much
 // again for each pen.
 fn least_waste(yards: Yards, need: Need, is_blocked: [Bool]) -> Int {
-  if need.paddock is not none { return 0 }
+  if need.paddock is not none or not need.shared.is_empty() { return 0 }
   var wastes = List<Int>()
   for at, place in yards.places {
     if place.kind is not :pen or is_blocked[at] { continue }

@@ -128,7 +128,10 @@ fn Search.expand(edit self, job: Job, parent: Candidate) {
     next.append(state.passes(job, edit @catalog, mob, breadth, edit @layouts_tried))
   }
 
-  for pen in 0..state.position.pens.size { next.append(state.walks(job, @catalog, pen, breadth)) }
+  for pen in 0..state.position.pens.size {
+    next.append(state.walks(job, edit @catalog, pen, breadth))
+  }
+
   for stepped in take next { @consider_step(job, parent, stepped) }
   @consider_night(job, parent)
 }

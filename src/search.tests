@@ -257,3 +257,47 @@ test "a truck waits until all of its group's parts are sorted" {
   expect planned(roomy() + herd + "truck day 1 06:00 takes 50 a")
     == ["1 06:00 pass a | b", "1 06:06 load a"]
 }
+
+test "parts are left where they are, unless pens or water are short" {
+  parts = "pen A 100 water\npen B 100 water\nlane A B\nmuster A\ngroup a 40\nmuster B\ngroup a 30\n"
+  expect planned(parts) == []
+  expect planned(parts + "pen C 50\nlane C B\nmuster C\ngroup b 50")
+    == ["1 06:00 walk a", "1 06:01 walk b"]
+}
+
+// A and B have water and cattle, and C is dry.
+fn with_cows_in_c(in_c: Str) -> Text {
+  """
+    pen A 60 water
+    pen B 60 water
+    pen C 60
+    lane A C B
+    muster A
+    group cows 20
+    group calves 20 mothers cows
+    muster B
+    group cows 20
+    group calves 20 mothers cows
+    muster C
+    {in_c}
+    """
+}
+
+test "a part may be spread over pens that have young calves, unless it has some of its own" {
+  expect planned(with_cows_in_c("group cows 40")) == ["1 06:00 walk cows"]
+  expect planned(with_cows_in_c("group cows 10\ngroup calves 10 mothers cows"))
+    == ["1 06:00 walk cows, calves"]
+  expect planned(with_cows_in_c("group cows 20\ngroup calves 20 mothers cows")) is none
+}
+
+test "mobs of several groups never join, even if they are bound for one paddock" {
+  mobs = "pen A 99 water\npen B 99\npaddock P 99 water\nlane A B\nlane gate A P\n"
+  herd = "group a 10 to P\ngroup b 10 to P\n"
+  expect planned("{mobs}muster A\n{herd}muster B\n{herd}")
+    == ["1 06:00 walk a, b", "1 06:01 walk a, b"]
+  job = job_file.parse("{mobs}muster A\n{herd}muster B\n{herd}")
+  var catalog = Catalog(job)
+  breadth = Breadth { splits: 9, pennings: 9, layouts: 9 }
+  expect State.at_muster(job, catalog).walks(job, edit catalog, job.musters[1].pens[0], breadth)
+    == []
+}
