@@ -6,19 +6,24 @@ import ./job_file
 import ./obstacles
 import ./report
 import ./search
-import ./stations { Herd, Lorry, Pen, Station, head_per_hour, junctions, made_up, tangled }
+import ./stations {
+  Herd, Lorry, Pen, Station, clock, head_per_hour, junctions, made_up, partway, tangled,
+}
 
 // How the real counts compare with the estimates.
 type Turnout = as_estimated | top_of_margin | anywhere_below
 
-// An animal is the name of its group.
+// The crew goes only by an animal's group. Its muster is for the checks.
+data Animal { group: Text, muster: Size }
+Animal is Ordered
+
 type Crew {
   station: Station,
   turnout: Turnout,
   rng: random.Rng,
-  pens: Map<Text, List<Text>> = Map(),
-  mustered: List<Text> = [],
-  trucked: List<Text> = [],
+  pens: Map<Text, List<Animal>> = Map(),
+  mustered: List<Animal> = [],
+  trucked: List<Animal> = [],
   trucks_left: List<Lorry> = [],
   day: Int = 1,
   minute: Int = 0,
@@ -28,9 +33,11 @@ type Crew {
 
 fn Crew.new(station: Station, turnout: Turnout, seed: Int) -> Crew {
   var crew = Crew { station, turnout, rng: random.new(seed), trucks_left: station.trucks }
+  crew.day = station.now?.0 else 1
+  crew.nights = crew.day - 1
   for pen in station.pens { crew.pens[pen.name] = [] }
   for muster in 0..station.musters.size {
-    var animals = List<Text>()
+    var animals = List<Animal>()
     for group in station.groups.filter(group => group.muster == muster) {
       most = crew.most(group)
       head = match turnout {
@@ -39,7 +46,7 @@ fn Crew.new(station: Station, turnout: Turnout, seed: Int) -> Crew {
         :anywhere_below => if crew.rng.chance(0.6) { most } else { crew.rng.between(1, most) }
       }
 
-      animals.grow_by(head, group.name)
+      animals.grow_by(head, Animal { group: group.name, muster })
     }
 
     crew.mustered.extend(animals)
@@ -54,7 +61,7 @@ fn Crew.new(station: Station, turnout: Turnout, seed: Int) -> Crew {
 fn Crew.pen_limits(self, muster: Size) -> List<Int> {
   pens = @station.musters[muster].map(name => @pen(name))
   if @turnout is :as_estimated { return pens.map(pen => pen.count) }
-  var limits = pens.map(pen => min(pen.count + pen.count * @station.margin / 100, pen.capacity))
+  var limits = pens.map(pen => min(pen.count + pen.count * @margin(muster) / 100, pen.capacity))
   most = @station.groups.sum(group => if group.muster == muster { @most(group) } else { 0 })
   while limits.sum() < most {
     at = List.filled_by(pens.size, at => limits[at] < pens[at].capacity).find(true)
@@ -65,7 +72,7 @@ fn Crew.pen_limits(self, muster: Size) -> List<Int> {
 }
 
 // The pens are taken in any order, so a short herd may leave any of them short, or empty.
-fn Crew.bring_in(edit self, muster: Size, take animals: List<Text>) {
+fn Crew.bring_in(edit self, muster: Size, take animals: List<Animal>) {
   (pens, limits) = (@station.musters[muster], @pen_limits(muster))
   var order = List.filled_by(pens.size, at => Size(at))
   @rng.shuffle(edit order)
@@ -76,7 +83,13 @@ fn Crew.bring_in(edit self, muster: Size, take animals: List<Text>) {
   }
 }
 
-fn Crew.most(self, group: Herd) -> Int { (group.estimate * (100 + @station.margin)).ceil_div(100) }
+fn Crew.margin(self, muster: Size) -> Int {
+  if @station.counted.has(muster) { 0 } else { @station.margin }
+}
+
+fn Crew.most(self, group: Herd) -> Int {
+  (group.estimate * (100 + @margin(group.muster))).ceil_div(100)
+}
 
 fn Crew.pen(self, name: Str) -> Pen {
   @station.pens.first_where(pen => pen.name == name) else panic("no such pen")
@@ -88,16 +101,25 @@ fn Crew.group(self, name: Str) -> Herd {
 
 fn Crew.head_in(self, pen: Str) -> Int { @pens.get(pen)?.size else panic("no such pen") }
 
+fn Crew.animals_in(self, pen: Str) -> [Animal] { @pens.get(pen) else panic("no such pen") }
+
 fn Crew.places_of(self, group: Str) -> List<Text> {
-  @pens.keys().filter(pen => @pens.get(pen)?.has(group) == true)
+  @pens.keys().filter(pen => @animals_in(pen).any(animal => animal.group == group))
 }
 
-fn Crew.put(edit self, pen: Str, animal: Str) {
+// They came in one muster, or are sorted parts of one group.
+fn Crew.is_one_mob(self, animals: [Animal]) -> Bool {
+  animals.all(animal => animal.muster == animals[0].muster)
+    or animals.all(animal => @family(animal.group) == @family(animals[0].group))
+}
+
+fn Crew.put(edit self, pen: Str, animal: Animal) {
   @pens.get_or_insert(pen, []).push(animal)
   expect @head_in(pen) <= @pen(pen).capacity
+  expect @pen(pen).is_paddock or @is_one_mob(@animals_in(pen))
 }
 
-fn Crew.take_one(edit self, pen: Str) -> Text? {
+fn Crew.take_one(edit self, pen: Str) -> Animal? {
   edit animals = @pens.get(pen) else panic("no such pen")
   if animals.is_empty() { none } else { animals.swap_remove(@rng.below(animals.size)) }
 }
@@ -135,7 +157,7 @@ fn Crew.go_along(self, leg: Leg) {
   }
 }
 
-fn Crew.deliver(edit self, animal: Str, legs: [Leg]) {
+fn Crew.deliver(edit self, animal: Animal, legs: [Leg]) {
   leg = legs.first_where(leg => leg.until is not some(full) or @head_in(leg.end()) < full)
     else panic("the last leg has no limit")
   @go_along(leg)
@@ -145,7 +167,7 @@ fn Crew.deliver(edit self, animal: Str, legs: [Leg]) {
 data Exit { name: Text, groups: List<Text>, printed_head: Text, legs: List<Leg> = [] }
 
 fn Crew.pass(edit self, lines: [Str]) -> Int {
-  var feeds = List<Leg>(), exits = List<Exit>(), seen = List<Text>()
+  var feeds = List<Leg>(), exits = List<Exit>(), seen = List<Animal>()
   for line in lines {
     if line.contains(":") {
       exits.push(Exit {
@@ -167,7 +189,8 @@ fn Crew.pass(edit self, lines: [Str]) -> Int {
     expect feed.end() == "gate"
     while @take_one(feed.places[0]) is some(animal) {
       @go_along(feed)
-      [exit] = exits.filter(exit => exit.groups.has(animal)) else panic("an animal needs one way")
+      [exit] =
+        exits.filter(exit => exit.groups.has(animal.group)) else panic("an animal needs one way")
       expect exit.name is "left" | "middle" | "right"
       expect exit.legs.all(leg => leg.places[0] == exit.name)
       @deliver(animal, exit.legs)
@@ -176,9 +199,10 @@ fn Crew.pass(edit self, lines: [Str]) -> Int {
   }
 
   for exit in exits {
-    @compare(seen.count(animal => exit.groups.has(animal)), exit.printed_head)
+    @compare(seen.count(animal => exit.groups.has(animal.group)), exit.printed_head)
   }
 
+  expect @is_one_mob(seen)
   @gated += seen.size
   seen.size
 }
@@ -192,8 +216,8 @@ fn Crew.walk(edit self, legs: [Leg]) -> Int {
 }
 
 // Young calves count as their mothers' group.
-fn Crew.family(self, animal: Str) -> Text {
-  group = @group(animal)
+fn Crew.family(self, name: Str) -> Text {
+  group = @group(name)
   if group.mothers is some(mothers) and not group.is_weaned { mothers } else { group.name }
 }
 
@@ -223,12 +247,16 @@ fn Crew.load(edit self, title: Str, legs: [Leg]) -> Int {
   expect @trucks_left.all(
     other => other.group != truck.group or (other.day, other.hour) >= (truck.day, truck.hour)
   )
+  for pen in @places_of(truck.group) {
+    expect @animals_in(pen).all(animal => @family(animal.group) == truck.group)
+  }
+
   var head = 0
   for leg in legs {
     expect leg.end() == "ramp"
     while head < truck.room and @take_one(leg.places[0]) is some(animal) {
       @go_along(leg)
-      expect @family(animal) == truck.group
+      expect @family(animal.group) == truck.group
       @trucked.push(animal)
       head += 1
     }
@@ -246,6 +274,7 @@ fn minute_of(clock: Str) -> Int {
 fn Crew.work(edit self, lines: [Str]) {
   (starts, ends, title) = (minute_of(lines[0][2..]), minute_of(lines[0][8..]), lines[0][15..])
   expect max(@minute, 6 * 60) <= starts and ends <= 18 * 60
+  expect (@day, starts) >= (@station.now else (1, 0))
   @minute = starts
   head = match title[..4] {
     "Pass" => @pass(lines[1..])
@@ -258,8 +287,11 @@ fn Crew.work(edit self, lines: [Str]) {
   @minute = ends
   expect (@pens.values().flat_map(animals => animals) + @trucked).sorted() == @mustered.sorted()
   for group in @station.groups.filter(group => @family(group.name) != group.name) {
-    places = @places_of(group.name)
-    expect places.size <= 1 and places == @places_of(@family(group.name))
+    [calves, mothers] = [group.name, @family(group.name)].map(name => {
+      @pens.keys().filter(pen => @animals_in(pen).has(Animal { group: name, muster: group.muster }))
+    }) else panic("there are two names")
+
+    expect calves.size <= 1 and calves == mothers
   }
 }
 
@@ -273,7 +305,10 @@ fn Crew.check_row(self, row: Str) {
     return
   }
 
-  @compare(@pens.values().sum(animals => animals.count(animal => animal == name)), printed_head)
+  @compare(
+    @pens.values().sum(animals => animals.count(animal => animal.group == name)),
+    printed_head,
+  )
   var listed = List<Str>()
   for part in whereabouts.trim_suffix(", mixed").split_text(", ") {
     (share, pen) = part.cut_text(" in ")
@@ -282,16 +317,16 @@ fn Crew.check_row(self, row: Str) {
     if share.starts_with("among ") {
       @compare(@head_in(place), share)
     } else if share != "some" {
-      own = @pens.get(place)?.count(animal => animal == name) else panic("no such pen")
-      @compare(own, share)
+      @compare(@animals_in(place).count(animal => animal.group == name), share)
     }
   }
 
   expect places.all(pen => listed.has(pen))
+  expect listed == @station.pens.map(pen => pen.name[..]).filter(pen => listed.has(pen))
   if whereabouts.ends_with(", mixed") { return }
   if @turnout is :top_of_margin { expect listed.all(pen => @head_in(pen) > 0) }
   for pen in places {
-    expect @pens.get(pen)?.all(other => @end_together(name, other)) == true
+    expect @animals_in(pen).all(other => @end_together(name, other.group))
   }
 }
 
@@ -302,7 +337,7 @@ fn Crew.end_together(self, a: Str, b: Str) -> Bool {
 
 fn Crew.check_table(self, rows: [Str]) {
   expect rows.map(row => row.words().first() else "")
-    == @station.groups.map(group => group.name[..])
+    == Set.of(@station.groups.map(group => group.name)).keys().map(name => name[..])
   for row in rows { @check_row(row) }
 }
 
@@ -321,9 +356,14 @@ fn Crew.spend_night(edit self, title: Str, rows: [Str]) {
 }
 
 fn Crew.follow(edit self, plan: Str) {
+  is_exact = List.filled_by(@station.musters.size, muster => @margin(muster)).sum() == 0
+  expect plan.starts_with("Counts are taken as exact.") == is_exact
+  title =
+    @station.now.map(((day, minute)) => "Now, day {day} at {clock(minute)}") else "At the muster"
+  expect plan.lines()[2] == title
   for section in plan.split_text("\n\n") {
     lines = section.lines()
-    if lines[0] == "At the muster" { @check_table(lines[1..]) }
+    if lines[0] == title { @check_table(lines[1..]) }
     if lines[0].starts_with("Night") { @spend_night(lines[0], lines[1..]) }
     day = lines[0].strip_prefix("Day ")?.to_int() else continue
     expect day == @nights + 1
@@ -354,10 +394,10 @@ fn Crew.follow(edit self, plan: Str) {
   expect @trucks_left.is_empty()
   for pen, animals in @pens {
     for animal in animals {
-      if @group(@family(animal)).paddock is some(paddock) {
+      if @group(@family(animal.group)).paddock is some(paddock) {
         expect pen == paddock
       } else {
-        expect not @pen(pen).is_paddock and @family(animal) == @family(animals[0])
+        expect not @pen(pen).is_paddock and @family(animal.group) == @family(animals[0].group)
       }
     }
   }
@@ -378,6 +418,7 @@ fn try_station(station: Station) -> Bool {
 
 test "a crew that follows the plan keeps every rule" (seed: u32) { _ = try_station(made_up(seed)) }
 test "the same in tangled yards" (seed: u32) { _ = try_station(tangled(seed)) }
+test "the same partway through the work" (seed: u32) { _ = try_station(partway(seed)) }
 
 test "most made-up stations get a plan, so the crew has plans to follow" {
   expect List.filled_by(100, seed => try_station(made_up(seed))).count(has_plan => has_plan) >= 50
@@ -391,4 +432,12 @@ test "so do many of those with a muster in several pens" {
   stations = List.filled_by(400, seed => if seed % 2 == 0 { made_up(seed) } else { tangled(seed) })
   spread = stations.filter(station => station.musters[0].size > 1)
   expect spread.count(station => try_station(station)) >= 50
+}
+
+test "and many with a group in several musters" {
+  stations = List.filled_by(400, seed => partway(seed))
+  in_parts = stations.filter(
+    station => Set.of(station.groups.map(group => group.name)).size < station.groups.size
+  )
+  expect in_parts.count(station => try_station(station)) >= 200
 }

@@ -9,6 +9,7 @@ pub data Pen {
   count: Int = 0,  // the estimated head that are mustered here
 }
 
+// One line of the job file, so a group in several musters has several of these.
 pub data Herd {
   name: Text,
   estimate: Int,
@@ -27,6 +28,8 @@ pub data Station {
   lanes: List<(Text, Text)> = [],
   groups: List<Herd> = [],
   trucks: List<Lorry> = [],
+  counted: List<Size> = [],  // the musters that have no margin
+  now: (Int, Int)? = none,   // the day and the minute
 }
 
 pub const junctions: List<Text> = ["J0", "J1", "J2", "Back"]
@@ -190,8 +193,56 @@ pub fn tangled(seed: Int) -> Station {
   station
 }
 
+// Another muster, in a place that has no cattle yet, with more of some of the groups.
+fn Station.add_parts(edit self, edit rng: random.Rng) {
+  free = @pens.filter(pen => pen.capacity >= 8 and not @musters.any(pens => pens.has(pen.name)))
+  place = rng.choice(free) else return
+  muster = @musters.size
+  is_lone = rng.chance(0.6)
+  var room = place.capacity / 2, parts = List<Herd>()
+  for group in @groups {
+    estimate = rng.between(1, 10)
+    is_wanted = if group.mothers is some(mothers) and not group.is_weaned {
+      parts.any(part => part.name == mothers)
+    } else if place.is_paddock {
+      group.paddock == place.name
+    } else {
+      parts.is_empty() or not is_lone
+    }
+
+    is_new = parts.all(part => part.name != group.name)
+    if is_wanted and is_new and estimate <= room and rng.chance(0.6) {
+      parts.push(Herd { ..group, estimate, muster })
+      room -= estimate
+    }
+  }
+
+  if parts.is_empty() { return }
+  @musters.push([place.name])
+  @groups.append(parts)
+  @count_pens(edit rng, muster)
+}
+
+// A station that's partway through its work: it's later, some cattle have been counted, and groups
+// are in several pens and paddocks.
+pub fn partway(seed: Int) -> Station {
+  var station = if seed % 2 == 0 { made_up(seed) } else { tangled(seed) }
+  var rng = random.new(seed + 1)
+  for _ in 0..rng.between(1, 4) { station.add_parts(edit rng) }
+  for muster in 0..station.musters.size {
+    if rng.chance(0.5) { station.counted.push(muster) }
+  }
+
+  day = rng.between(1, 3)
+  station.now = (day, rng.below(if rng.chance(0.7) { 9 * 60 } else { 24 * 60 }))
+  for edit truck in station.trucks { truck.day += day - rng.below(2) }
+  station
+}
+
 // The paces are slow, so that small herds still fill the day.
 pub const head_per_hour = 20
+
+pub fn clock(minute: Int) -> Text { "{(minute / 60).zero_pad(2)}:{(minute % 60).zero_pad(2)}" }
 
 pub fn Station.job_file(self) -> Text {
   var lines: List<Text> = ["margin {@margin}%"]
@@ -204,8 +255,9 @@ pub fn Station.job_file(self) -> Text {
 
   for (a, b) in @lanes { lines.push("lane {a} {b}") }
   for muster, pens in @musters {
-    counted = pens.map(name => "{name} {@pen(name).count}").join(" ")
-    lines.push("muster {if pens is [only] { only } else { counted }}")
+    counts = pens.map(name => "{name} {@pen(name).count}").join(" ")
+    ending = if @counted.has(muster) { " counted" } else { "" }
+    lines.push("muster {if pens is [only] { only } else { counts }}{ending}")
     for group in @groups.filter(group => group.muster == muster) {
       var line = "group {group.name} {group.estimate}"
       if group.mothers is some(mothers) { line.add(" mothers {mothers}") }
@@ -219,5 +271,6 @@ pub fn Station.job_file(self) -> Text {
     lines.push("truck day {truck.day} {truck.hour.zero_pad(2)}:00 takes {truck.room} {truck.group}")
   }
 
+  if @now is some((day, minute)) { lines.push("now day {day} {clock(minute)}") }
   lines.join("\n")
 }
