@@ -1,10 +1,12 @@
 import random
-import ./job { Pace, clock_text }
+import ./job { GroupId, Pace, clock_text }
 import ./job_file
 import ./obstacles
 import ./replay { replay }
 import ./splits
-import ./stations { made_up, tangled }
+import ./yards { Kind }
+import ./stations { Herd, Station, made_up, tangled }
+import ./stage { Stage }
 
 // Plans a job and checks the plan. Returns a line for each step, such as "1 06:00 pass a | b".
 fn planned(text: Str, budget: Int = 30_000) -> List<Text>? {
@@ -300,4 +302,66 @@ test "mobs of several groups never join, even if they are bound for one paddock"
   breadth = Breadth { splits: 9, pennings: 9, layouts: 9 }
   expect State.at_muster(job, catalog).walks(job, edit catalog, job.musters[1].pens[0], breadth)
     == []
+}
+
+// The yards as a crew would write them down. Each pen of one group is a muster of its own, and any
+// other mob is one muster. Returns none if a mob of several groups is partly in its paddock, since
+// the stage doesn't say which cattle went.
+fn written_down(take station: Station, job: Job, stage: Stage) -> Station? {
+  listed = replace(edit station.groups, [])
+  station.musters.clear()
+  var mobs = List<List<GroupId>>(), unplaced = stage.on_hand
+  for kind in [Kind.pen, Kind.paddock] {
+    for edit pen in station.pens {
+      at = job.yards.find(pen.name) else panic("it's the same station")
+      held = stage.groups[at]
+      if job.yards.places[at].kind != kind or held.is_empty() { continue }
+      pen.count = stage.stock.heads[at]
+      if kind is :pen and held.size > 1 and mobs.find(held) is some(muster) {
+        station.musters[muster].push(pen.name)
+        continue
+      }
+
+      for group in held {
+        estimate = if held.size == 1 { pen.count } else { unplaced[group] }
+        if estimate == 0 or estimate > unplaced[group] { return none }
+        unplaced[group] -= estimate
+        var part = Herd { ..listed[group], estimate, muster: mobs.size }
+        if part.is_weaned { (part.mothers, part.is_weaned) = (none, false) }
+        station.groups.push(part)
+      }
+
+      mobs.push(held)
+      station.musters.push([pen.name])
+    }
+  }
+
+  station
+}
+
+test "a plan that's stopped after any step can be planned again from there" {
+  set_time_limit(120s)
+  var stops = 0
+  for seed in 0..200 {
+    var station = if seed % 2 == 0 { made_up(seed) } else { tangled(seed) }
+    station.margin = 0
+    job = job_file.parse(station.job_file())
+    obstacles.check(job) catch _ { continue }
+    steps = find_plan(job, 100) else continue
+    stages = replay(job, steps, job.estimates(), 0)
+    var trucks =
+      station.trucks.sorted_by(truck => (truck.day, truck.hour)).map(truck => some(truck))
+    for done, step in steps {
+      if step.work is :load(load) { trucks[load.truck] = none }
+      var stopped = written_down(station, job, stages[done + 1]) else continue
+      stopped.now = (day_of(step.ends), step.ends % (24 * 60))
+      stopped.trucks = trucks.filter_map(truck => truck)
+      stopped.trucks.retain(truck => stopped.groups.any(group => group.name == truck.group))
+      expect obstacles.check(job_file.parse(stopped.job_file())) succeeds
+      expect planned(stopped.job_file(), 3000) is not none
+      stops += 1
+    }
+  }
+
+  expect stops >= 500
 }
