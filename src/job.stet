@@ -7,6 +7,7 @@ pub type TruckId = Size  // A position in `Job.trucks`.
 
 // Minutes since the midnight before day 1.
 pub type Time = Int
+pub type StartTime = Time where it >= 0
 
 const minutes_per_day = 24 * 60
 
@@ -60,7 +61,7 @@ pub data Job {
   day_starts: TimeOfDay = 6 * 60,
   day_ends: TimeOfDay = 18 * 60,
   pace: Pace = Pace {},
-  now: Time? = none,  // when the cattle stood as the musters say, if the file gives a time
+  now: StartTime? = none,  // when the cattle stood as the musters say, if the file gives a time
 }
 
 // No step starts before this.

@@ -9,7 +9,7 @@ import ./rules {
   musters_are_kept_apart, no_calf_is_parted, none_starts_before_now, no_pen_is_overfull,
   no_truck_is_wasted, passes_are_orderly, trucks_are_on_time,
 }
-import ./stage { Breach, Stage, leads_to }
+import ./stage { Breach, Stage, are_totals, leads_to }
 import ./yards { PlaceId, ramp }
 
 // Whether the cattle spend a night where the first `done` steps leave them.
@@ -79,6 +79,7 @@ fn check_trucked_calves(job: Job, stage: Stage) {
 }
 
 fn check_musters_apart(job: Job, stage: Stage) {
+  proved require stage.stock.yards.places == job.yards.places
   claim if succeeds {
     every herd: Herd {
       if stage.covers(herd) { musters_are_kept_apart(job, herd) }
@@ -127,12 +128,27 @@ fn check_unused_trucks(job: Job, steps: [Step], end: Stage) {
     every herd: Herd {
       if end.covers(herd) { no_truck_is_wasted(job, steps, herd) }
     }
+  } by {
+    prove every animal in herd.animals {
+      animal.place == ramp or end.on_hand[end.wholes[animal.group]] > 0
+    }
   }
 
   for id, truck in job.trucks {
+    invariant every earlier, gone in job.trucks[..id] {
+      (any step in steps { rules.loads(step, earlier) }) or every part, whole in end.wholes {
+        not rules.may_ride(job, gone, part) or end.on_hand.get(whole) == 0
+      }
+    }
+
     if steps.any(step => step.work is :load(load) and load.truck == id) { continue }
-    for part in job.family_members(truck.group) {
-      if end.on_hand[end.wholes[part]] > 0 { fail Breach.truck_missed }
+    for part, whole in end.wholes {
+      invariant every other in 0..part {
+        not rules.may_ride(job, truck, other) or end.on_hand.get(end.wholes[other]) == 0
+      }
+
+      is_for_truck = job.family(part) == job.family(truck.group)
+      if is_for_truck and end.on_hand[whole] > 0 { fail Breach.truck_missed }
     }
   }
 }
@@ -162,6 +178,7 @@ pub fn replay(job: Job, steps: [Step], counts: [Size], margin_percent: Size) -> 
   claim if succeeds {
     every stage in result {
       stage.stock.heads.sum() == counts.sum()
+        and stage.has_parts_of(job)
         and stage.stock.yards.places == job.yards.places
         and calves_are_with_mothers(job, stage)
     }
@@ -232,6 +249,8 @@ pub fn replay(job: Job, steps: [Step], counts: [Size], margin_percent: Size) -> 
       and identical(stages[0], mustered)
     invariant every reached in stages {
       reached.counts == counts
+        and reached.wholes == mustered.wholes
+        and reached.totals == mustered.totals
         and reached.stock.mustered == counts.sum()
         and reached.stock.yards.places == job.yards.places
     }

@@ -56,10 +56,14 @@ spec fn Stage.locates(self, herd: Herd) -> Bool {
 
 // No part is larger than the stage says, and no group has more in the yards or more on trucks.
 spec fn Stage.tallies(self, herd: Herd) -> Bool {
-  @totals.size == @on_hand.size and herd.has_at_most(@counts) and every group, head in @on_hand {
-    herd.left_of(@wholes, group) <= head
-      and herd.trucked_of(@wholes, group) <= @totals[group] - head
-  }
+  @totals.size == @on_hand.size
+    and @wholes.size == @counts.size
+    and (every whole in @wholes { whole < @on_hand.size })
+    and herd.has_at_most(@counts)
+    and every group, head in @on_hand {
+      herd.left_of(@wholes, group) <= head
+        and herd.trucked_of(@wholes, group) <= @totals[group] - head
+    }
 }
 
 // The stage allows for this herd, which may be smaller than the one that was replayed. No animal is
@@ -75,6 +79,24 @@ pub spec fn Stage.covers(self, herd: Herd) -> Bool {
 pub spec fn Stage.is_exact(self, herd: Herd) -> Bool {
   (every place, head in @stock.heads { herd.head_at(place) == head })
     and every group, head in @on_hand { herd.left_of(@wholes, group) == head }
+}
+
+// The stage counts each part with the group that the job gives it.
+pub spec fn Stage.has_parts_of(self, job: Job) -> Bool {
+  every part, whole in @wholes { whole == whole_of(job, part) }
+}
+
+// Each total is that of a whole group, in any herd that has these counts for its parts.
+pub spec fn are_totals(totals: [Size], counts: [Size], wholes: [GroupId]) -> Bool {
+  wholes.size == counts.size
+    and (every whole in wholes { whole < totals.size })
+    and every herd: Herd {
+      every group, total in totals {
+        head = herd.animals.count(animal => wholes.get(animal.group) == group)
+        (not herd.has_at_most(counts) or head <= total)
+          and (not herd.has_counts(counts) or head == total)
+      }
+    }
 }
 
 fn Stage.check_welcome(self, job: Job, place: PlaceId, groups: [GroupId]) {
@@ -126,8 +148,18 @@ fn Stage.bring_in(edit self, job: Job, muster: Muster, margin_percent: Size) {
 
 // The head in each whole group, from those in its parts.
 fn totals_of(counts: [Size], wholes: [GroupId]) -> List<Size> {
+  proved require wholes.size == counts.size
+  claim are_totals(result, counts, wholes)
+
   var totals = List.filled(counts.size, Size(0))
-  for part, count in counts { totals[wholes[part]] += count }
+  for part, count in counts {
+    invariant totals.size == counts.size
+      and every group, total in totals { total == total_below(counts, wholes, group, part) }
+
+    totals[wholes[part]] += count
+  }
+
+  proof totals_add_up(totals, counts, wholes)
   totals
 }
 
@@ -136,6 +168,10 @@ pub fn Stage.at_muster(job: Job, counts: [Size], margin_percent: Size) -> Stage 
   require job.has_separate_musters()
   claim if succeeds { result.stock.yards.places == job.yards.places }
   claim if succeeds { result.stock.mustered == counts.sum() }
+  claim if succeeds {
+    result.has_parts_of(job) and are_totals(result.totals, counts, result.wholes)
+  }
+
   claim if succeeds {
     result.counts == counts and result.on_hand == result.totals and result.stock.heads[ramp] == 0
   }
@@ -180,24 +216,16 @@ pub fn Stage.at_muster(job: Job, counts: [Size], margin_percent: Size) -> Stage 
 // How many of these whole groups aren't on a truck.
 pub fn Stage.head_of(self, groups: [GroupId]) -> Size {
   claim every herd: Herd {
-    if @tallies(herd) {
-      result >= herd.animals.count(
-        animal => @wholes.get(animal.group) is some(whole)
-          and whole < @on_hand.size
-          and groups.has(whole)
-          and animal.place != ramp
-      )
-    }
+    if @tallies(herd) and has_whole_groups(groups, @wholes) { in_yards(herd, groups) <= result }
   }
 
   var total = 0
   for group, head in @on_hand {
     invariant every herd: Herd {
-      if @tallies(herd) {
+      if @tallies(herd) and has_whole_groups(groups, @wholes) {
         total >= herd.animals.count(
-          animal => @wholes.get(animal.group) is some(whole)
-            and whole < group
-            and groups.has(whole)
+          animal => (@wholes.get(animal.group) else 0) < group
+            and groups.has(animal.group)
             and animal.place != ramp
         )
       }
@@ -212,6 +240,12 @@ pub fn Stage.head_of(self, groups: [GroupId]) -> Size {
 // How many take this way, in a pass of `fed` head. Only sorted cattle are ever loaded, and they all
 // take one way. Any other way has all that were mustered of its parts.
 pub fn Stage.head_for(self, way: Way, fed: Size) -> Size {
+  claim every herd: Herd {
+    if @tallies(herd) and herd.head_at(gate) <= fed { at_gate(herd, way.groups) <= result }
+  } by {
+    groups_add_up(herd, way.groups, @counts)
+  }
+
   min(way.groups.sum(group => @counts[group]), fed)
 }
 
@@ -279,12 +313,14 @@ fn Stage.empty_pens(
     @stock.heads[fixture] == (old @stock.heads)[fixture] + result
   }
 
-  claim if succeeds { tracks_emptying(old self, routes, fixture, groups, self) }
+  claim if succeeds {
+    tracks_emptying(old self, routes, fixture, groups, result, self)
+  }
 
   var head = 0
   for done, route in routes {
     invariant @stock.heads[fixture] == (old @stock.heads)[fixture] + head
-    invariant tracks_emptying(old self, routes[..done], fixture, groups, self)
+    invariant tracks_emptying(old self, routes[..done], fixture, groups, head, self)
 
     pen = route.first() else fail Breach.blocked_route
     head += @let_out(
@@ -390,13 +426,13 @@ fn check_ways(job: Job, pass: Pass) {
 fn Stage.run_way(edit self, job: Job, way: Way, fed: Size) {
   proved require exits.has(way.exit)
   claim if succeeds { @stock.heads[ramp] == (old @stock.heads)[ramp] }
-  claim if succeeds { tracks_way(old self, way, self) }
+  claim if succeeds { tracks_way(old self, way, fed, self) }
 
   head = @head_for(way, fed)
   if @drive([gate, way.exit], head) != head { fail Breach.miscounted }
   spec drafted = self
   @let_in(job, way.exit, way.routes, way.groups)
-  proof way_is_tracked(old self, way, head, drafted, self)
+  proof way_is_tracked(old self, way, fed, head, drafted, self)
 }
 
 fn Stage.run_pass(edit self, job: Job, pass: Pass) -> Size {
@@ -413,12 +449,12 @@ fn Stage.run_pass(edit self, job: Job, pass: Pass) -> Size {
   spec fed = self
   for done, way in pass.ways {
     invariant @stock.heads[ramp] == (old @stock.heads)[ramp]
-    invariant tracks_sorting(fed, pass.ways[..done], self)
+    invariant tracks_sorting(fed, pass.ways[..done], head, self)
 
     @run_way(job, way, head)
   }
 
-  proof pass_is_tracked(job, old self, pass, groups, fed, self)
+  proof pass_is_tracked(job, old self, pass, groups, head, fed, self)
   head
 }
 
@@ -469,10 +505,16 @@ fn Stage.run_load(edit self, job: Job, load: Load) -> Size {
     if groups.has(part) != groups.has(whole) { fail Breach.wrong_cattle }
   }
 
+  if @groups.any(
+    held => held.any(part => groups.has(part)) and held.any(part => not groups.has(part))
+  ) {
+    fail Breach.wrong_cattle
+  }
+
   // With fewer cattle than expected, the truck reaches pens that it otherwise wouldn't. So try all
   // the routes, as if it had room for the whole group.
   var trial = copy self
-  _ = trial.empty_pens(job, load.routes, ramp, groups)
+  _tried = trial.empty_pens(job, load.routes, ramp, groups)
   if trial.has_any(groups) { fail Breach.truck_not_filled }
 
   loaded = @fill_truck(job, load.routes, groups, truck.room)
@@ -486,7 +528,7 @@ fn Stage.run_load(edit self, job: Job, load: Load) -> Size {
     @on_hand[truck.group] -= loaded
   }
 
-  proof load_is_tracked(job, old self, load, groups, head, trial, self)
+  proof load_is_tracked(job, old self, load, groups, head, _tried, trial, self)
   loaded
 }
 
@@ -506,6 +548,7 @@ pub spec fn leads_to(job: Job, before: Stage, work: Work, after: Stage) -> Bool 
 pub fn Stage.run(edit self, job: Job, work: Work) -> Int {
   proved require @stock.yards.places == job.yards.places
   claim @stock.mustered == old @stock.mustered and @counts == old @counts
+  claim @wholes == old @wholes and @totals == old @totals
   claim @stock.yards.places == old @stock.yards.places
   claim if succeeds { leads_to(job, old self, work, self) }
   claim if succeeds and work is :pass(pass) { is_orderly(job, pass) }

@@ -164,7 +164,7 @@ test "a pass takes one mob, and can't send a group's parts two ways" {
 
 test "a truck takes from all of a group's parts, and from none until all are sorted" {
   job = job_with_more_bulls()
-  expect heads_after([load("C ramp")], job) fails Breach.truck_not_filled
+  expect heads_after([load("C ramp")], job) fails Breach.wrong_cattle
   sort = bulls_to("middle B")
   expect heads_after([sort, load("B ramp")], job) fails Breach.truck_not_filled
   expect heads_after([sort, load("C ramp, B ramp")], job) == [12, 0, 50, 3, 0, 100]

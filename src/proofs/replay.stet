@@ -26,9 +26,13 @@ proof fn water_reaches_the_animals(job: Job, stage: Stage) {
 spec fn are_trucked_together(job: Job, stage: Stage) -> Bool {
   every calves, group in job.groups {
     if group.stays_with is some(mothers) {
-      (stage.on_hand.get(calves) == stage.counts.get(calves)
-          and stage.on_hand.get(mothers) == stage.counts.get(mothers))
-        or (stage.on_hand.get(calves) == 0 and stage.on_hand.get(mothers) == 0)
+      stage.wholes.get(calves) is some(young)
+        and stage.wholes.get(mothers) is some(cows)
+        and young < stage.on_hand.size
+        and cows < stage.on_hand.size
+        and ((stage.on_hand.get(young) == stage.totals.get(young)
+            and stage.on_hand.get(cows) == stage.totals.get(cows))
+          or (stage.on_hand[young] == 0 and stage.on_hand[cows] == 0))
     }
   }
 }
@@ -62,7 +66,8 @@ proof fn count_below(animals: [Animal], key: fn(Animal) -> Int, limit: Size) {
 
 // No count is too low, and they add up to the herd, so none is too high.
 proof fn full_herd_is_exact(stage: Stage) {
-  require stage.stock.heads.sum() == stage.counts.sum()
+  require stage.stock.heads.sum() == stage.counts.sum(),
+    are_totals(stage.totals, stage.counts, stage.wholes)
   claim every herd: Herd {
     if stage.covers(herd) and herd.has_counts(stage.counts) { stage.is_exact(herd) }
   } by {

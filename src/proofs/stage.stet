@@ -39,11 +39,27 @@ spec fn in_yards(herd: Herd, groups: [GroupId]) -> Int {
   herd.animals.count(animal => groups.has(animal.group) and animal.place != ramp)
 }
 
+// The list has all of a group's parts, or none of them.
+spec fn has_whole_groups(parts: [GroupId], wholes: [GroupId]) -> Bool {
+  every part, whole in wholes { parts.has(part) == parts.has(whole) }
+}
+
+spec fn at_gate(herd: Herd, groups: [GroupId]) -> Int {
+  herd.animals.count(animal => groups.has(animal.group) and animal.place == gate)
+}
+
 // As `covers`, but partway through a pass, when there may be animals in the gate.
 spec fn Stage.is_midway(self, herd: Herd) -> Bool {
   @locates(herd)
     and @tallies(herd)
     and every animal in herd.animals { animal.place == gate or animal.place >= ramp }
+}
+
+spec fn Stage.has_tallies_of(self, other: Stage) -> Bool {
+  @counts == other.counts
+    and @wholes == other.wholes
+    and @totals == other.totals
+    and @on_hand == other.on_hand
 }
 
 spec fn Stage.holds_only(self, pen: PlaceId, groups: [GroupId]) -> Bool {
@@ -69,9 +85,44 @@ proof fn groups_add_up(herd: Herd, groups: [GroupId], most: [Size]) {
   if groups.size > 0 { groups_add_up(herd, groups[..groups.size - 1], most) }
 }
 
+// The head in those of a group's parts that come before `limit`.
+spec fn total_below(counts: [Size], wholes: [GroupId], group: GroupId, limit: Size) -> Int {
+  decreases limit
+
+  if limit == 0 { return 0 }
+  own = if wholes.get(limit - 1) == group { counts.get(limit - 1) else 0 } else { 0 }
+  total_below(counts, wholes, group, limit - 1) + own
+}
+
+proof fn parts_add_up(herd: Herd, counts: [Size], wholes: [GroupId], group: GroupId, limit: Size) {
+  require limit <= counts.size, herd.has_at_most(counts)
+  decreases limit
+
+  spec head =
+    herd.animals.count(animal => animal.group < limit and wholes.get(animal.group) == group)
+  claim head <= total_below(counts, wholes, group, limit)
+  claim if herd.has_counts(counts) { head == total_below(counts, wholes, group, limit) }
+
+  if limit > 0 { parts_add_up(herd, counts, wholes, group, limit - 1) }
+}
+
+proof fn totals_add_up(totals: [Size], counts: [Size], wholes: [GroupId]) {
+  require every group, total in totals { total == total_below(counts, wholes, group, counts.size) }
+  claim every herd: Herd {
+    every group, total in totals {
+      head = herd.animals.count(animal => wholes.get(animal.group) == group)
+      (not herd.has_at_most(counts) or head <= total)
+        and (not herd.has_counts(counts) or head == total)
+    }
+  } by {
+    if herd.has_at_most(counts) { parts_add_up(herd, counts, wholes, group, counts.size) }
+  }
+}
+
 proof fn muster_is_covered(job: Job, stage: Stage, margin_percent: Size) {
   require job.has_separate_musters()
-  require stage.counts == stage.on_hand, stage.groups.size == stage.stock.heads.size
+  require are_totals(stage.totals, stage.counts, stage.wholes)
+  require stage.totals == stage.on_hand, stage.groups.size == stage.stock.heads.size
   require every muster in job.musters {
     every at in 0..muster.pens.size { stage.has_share(job, muster, at, margin_percent) }
   }
@@ -106,6 +157,8 @@ spec fn tracks_letting_out(
         herd.driven(before.stock.yards, route, wanted) is some(next)
           and after.locates(next)
           and is_let_out(groups, route[route.size - 1], herd, next)
+          and next.head_at(route[route.size - 1])
+            <= herd.head_at(route[route.size - 1]) + herd.head_at(route[0])
       }
     }
   }
@@ -140,6 +193,7 @@ proof fn letting_out_is_tracked(
         herd.is_clear(before.stock.yards, route)
           and after.locates(herd.moved(from, to, wanted))
           and is_let_out(groups, to, herd, herd.moved(from, to, wanted))
+          and herd.moved(from, to, wanted).head_at(to) <= herd.head_at(to) + herd.head_at(from)
       }
     }
   } by {
@@ -154,6 +208,7 @@ spec fn tracks_emptying(
   routes: [Route],
   fixture: PlaceId,
   groups: [GroupId],
+  head: Int,
   after: Stage,
 ) -> Bool {
   every herd: Herd {
@@ -161,6 +216,7 @@ spec fn tracks_emptying(
       herd.emptying(before.stock.yards, routes) is some(next)
         and after.locates(next)
         and is_let_out(groups, fixture, herd, next)
+        and next.head_at(fixture) <= herd.head_at(fixture) + head
     }
   }
 }
@@ -245,7 +301,7 @@ proof fn walk_is_tracked(before: Stage, pen: PlaceId, walk: Walk, filled: Stage,
   require filled.stock.heads.get(pen) == 0, filled.stock.heads[ramp] == before.stock.heads[ramp]
   require after.stock.heads == filled.stock.heads, after.groups.size == filled.groups.size
   require every place, held in filled.groups { place == pen or after.groups[place] == held }
-  require after.on_hand == before.on_hand, after.counts == before.counts
+  require after.has_tallies_of(before)
   claim every herd: Herd {
     if before.covers(herd) {
       herd.penned(before.stock.yards, pen, walk.routes) is some(next)
@@ -265,10 +321,11 @@ spec fn has_none_at_gate(herd: Herd, groups: [GroupId]) -> Bool {
   every animal in herd.animals { animal.place != gate or not groups.has(animal.group) }
 }
 
-spec fn tracks_way(before: Stage, way: Way, after: Stage) -> Bool {
+spec fn tracks_way(before: Stage, way: Way, fed: Int, after: Stage) -> Bool {
   every herd: Herd {
-    if before.is_midway(herd) {
+    if before.is_midway(herd) and herd.head_at(gate) <= fed {
       herd.drafted(way).penned(before.stock.yards, way.exit, way.routes) is some(next)
+        and next.head_at(gate) <= fed
         and after.is_midway(next)
         and is_penned_from(gate, herd, next)
         and has_none_at_gate(next, way.groups)
@@ -281,7 +338,7 @@ proof fn drafting_keeps_count(herd: Herd, way: Way) {
   decreases herd.animals.size
   claim every place: PlaceId {
     herd.drafted(way).head_at(place)
-      <= herd.head_at(place) + if place == way.exit { in_yards(herd, way.groups) } else { 0 }
+      <= herd.head_at(place) + if place == way.exit { at_gate(herd, way.groups) } else { 0 }
   }
 
   if herd.animals.size > 0 {
@@ -289,10 +346,17 @@ proof fn drafting_keeps_count(herd: Herd, way: Way) {
   }
 }
 
-proof fn way_is_tracked(before: Stage, way: Way, head: Int, drafted: Stage, after: Stage) {
+proof fn way_is_tracked(
+  before: Stage,
+  way: Way,
+  fed: Int,
+  head: Int,
+  drafted: Stage,
+  after: Stage,
+) {
   require gate < way.exit < ramp
   require every herd: Herd {
-    if before.tallies(herd) { in_yards(herd, way.groups) <= head }
+    if before.tallies(herd) and herd.head_at(gate) <= fed { at_gate(herd, way.groups) <= head }
   }
 
   require drafted.stock.yards.places == before.stock.yards.places, drafted.groups == before.groups
@@ -302,12 +366,13 @@ proof fn way_is_tracked(before: Stage, way: Way, head: Int, drafted: Stage, afte
 
   require tracks_filling(drafted, way.exit, way.routes, way.groups, after),
     after.stock.heads[way.exit] == 0
-  require after.on_hand == before.on_hand, after.counts == before.counts
-  claim tracks_way(before, way, after)
+  require after.has_tallies_of(before)
+  claim tracks_way(before, way, fed, after)
 
   prove every herd: Herd {
-    if before.is_midway(herd) {
+    if before.is_midway(herd) and herd.head_at(gate) <= fed {
       herd.drafted(way).penned(before.stock.yards, way.exit, way.routes) is some(next)
+        and next.head_at(gate) <= fed
         and after.is_midway(next)
         and is_penned_from(gate, herd, next)
         and has_none_at_gate(next, way.groups)
@@ -318,6 +383,7 @@ proof fn way_is_tracked(before: Stage, way: Way, head: Int, drafted: Stage, afte
     if herd.drafted(way).filling(before.stock.yards, way.routes) is some(filled) {
       prove filled.head_at(way.exit) == 0
       prove is_penned_from(gate, herd, filled)
+      tallies_are_kept(before, herd, filled)
     }
   }
 }
@@ -327,10 +393,11 @@ proof fn tallies_are_kept(stage: Stage, before: Herd, after: Herd) {
   claim stage.tallies(after) and after.head_at(ramp) == before.head_at(ramp)
 }
 
-spec fn tracks_sorting(before: Stage, ways: [Way], after: Stage) -> Bool {
+spec fn tracks_sorting(before: Stage, ways: [Way], fed: Int, after: Stage) -> Bool {
   every herd: Herd {
-    if before.is_midway(herd) {
+    if before.is_midway(herd) and herd.head_at(gate) <= fed {
       herd.sorting(before.stock.yards, ways) is some(next)
+        and next.head_at(gate) <= fed
         and after.is_midway(next)
         and is_penned_from(gate, herd, next)
         and every way in ways { has_none_at_gate(next, way.groups) }
@@ -343,19 +410,18 @@ proof fn pass_is_tracked(
   before: Stage,
   pass: Pass,
   groups: [GroupId],
+  head: Int,
   fed: Stage,
   after: Stage,
 ) {
   require before.stock.yards.places == job.yards.places, fed.stock.yards.places == job.yards.places
-  require fed.on_hand == before.on_hand,
-    fed.counts == before.counts,
-    after.stock.heads[ramp] == before.stock.heads[ramp]
+  require fed.has_tallies_of(before), after.stock.heads[ramp] == before.stock.heads[ramp]
   require every group in groups {
     any way in pass.ways { way.groups.has(group) }
   }
 
-  require tracks_emptying(before, pass.feeds, gate, groups, fed),
-    tracks_sorting(fed, pass.ways, after)
+  require tracks_emptying(before, pass.feeds, gate, groups, head, fed),
+    tracks_sorting(fed, pass.ways, head, after)
   claim every herd: Herd {
     if before.covers(herd) {
       herd.after_pass(job.yards, pass) is some(next)
@@ -483,6 +549,7 @@ proof fn loading_keeps_count(
   after: Herd,
 ) {
   require is_let_out(groups, ramp, before, after)
+  require has_whole_groups(groups, wholes)
   decreases before.animals.size
   claim in_yards(before, groups) - in_yards(after, groups)
     == after.head_at(ramp) - before.head_at(ramp)
@@ -494,7 +561,7 @@ proof fn loading_keeps_count(
     after.left_of(wholes, group) == before.left_of(wholes, group)
   }
 
-  claim if groups.has(group) and groups.all(other => other == group) {
+  claim if groups.has(group) and groups.all(part => wholes.get(part) == group) {
     after.left_of(wholes, group) == in_yards(after, groups)
       and before.left_of(wholes, group) == in_yards(before, groups)
   }
@@ -517,6 +584,7 @@ proof fn load_is_tracked(
   load: Load,
   groups: [GroupId],
   head: Size,
+  tried: Size,
   trial: Stage,
   after: Stage,
 ) {
@@ -530,7 +598,12 @@ proof fn load_is_tracked(
   }
 
   require every route in load.routes { leads_out(route, ramp) }
-  require tracks_emptying(before, load.routes, ramp, groups, trial)
+  require has_whole_groups(groups, before.wholes)
+  require every held in before.groups {
+    (every part in held { groups.has(part) }) or every part in held { not groups.has(part) }
+  }
+
+  require tracks_emptying(before, load.routes, ramp, groups, tried, trial)
   require every held in trial.groups {
     every group in held { not groups.has(group) }
   }
@@ -544,7 +617,10 @@ proof fn load_is_tracked(
   )
   require after.stock.heads[ramp]
     == before.stock.heads[ramp] + min(head, job.trucks[load.truck].room)
-  require after.counts == before.counts, after.on_hand.size == before.on_hand.size
+  require after.counts == before.counts,
+    after.wholes == before.wholes,
+    after.totals == before.totals
+  require after.on_hand.size == before.on_hand.size
   require every group, had in before.on_hand {
     room = job.trucks[load.truck].room
     if not groups.has(group) {
@@ -552,7 +628,9 @@ proof fn load_is_tracked(
     } else if head <= room {
       after.on_hand[group] == 0
     } else {
-      after.on_hand[group] == had - room and groups.all(other => other == group)
+      cows = job.trucks[load.truck].group
+      groups.all(part => before.wholes.get(part) == cows)
+        and after.on_hand[group] == if group == cows { had - room } else { had }
     }
   }
 
@@ -570,6 +648,9 @@ proof fn load_is_tracked(
       prove is_let_out(groups, ramp, herd, part)
       prove every animal in all.animals { animal.place == ramp or not groups.has(animal.group) }
       prove part.head_at(ramp) - herd.head_at(ramp) == min(truck.room, in_yards(herd, groups))
+      prove in_yards(herd, groups)
+        == herd.animals.count(animal => may_ride(job, truck, animal.group) and animal.place != ramp)
+      prove is_ready_for(job, truck, herd)
       prove every group, left in after.on_hand {
         part.left_of(after.wholes, group) <= left
           and part.trucked_of(after.wholes, group) <= after.totals[group] - left
