@@ -128,10 +128,6 @@ fn check_unused_trucks(job: Job, steps: [Step], end: Stage) {
     every herd: Herd {
       if end.covers(herd) { no_truck_is_wasted(job, steps, herd) }
     }
-  } by {
-    prove every animal in herd.animals {
-      animal.place == ramp or end.on_hand[end.wholes[animal.group]] > 0
-    }
   }
 
   for id, truck in job.trucks {
@@ -255,7 +251,10 @@ pub fn replay(job: Job, steps: [Step], counts: [Size], margin_percent: Size) -> 
         and reached.stock.yards.places == job.yards.places
     }
 
+    // Each pass so far was orderly.
     invariant passes_are_orderly(job, steps[..done])
+
+    // Each step so far takes any herd from its stage to the next.
     invariant every at in 0..done { leads_to(job, stages[at], steps[at].work, stages[at + 1]) }
 
     if stage.run(job, step.work) > step.ends - step.starts { fail Breach.bad_timing }
@@ -271,6 +270,8 @@ pub fn replay(job: Job, steps: [Step], counts: [Size], margin_percent: Size) -> 
     proof calves_stay_by_the_record(job, reached)
     if is_night_after(job, steps, done) {
       check_water(job, reached)
+
+      // An animal is only ever in a place whose count is above 0, and those have water.
       proof water_reaches_the_animals(job, reached)
     }
   }

@@ -153,6 +153,7 @@ fn totals_of(counts: [Size], wholes: [GroupId]) -> List<Size> {
 
   var totals = List.filled(counts.size, Size(0))
   for part, count in counts {
+    // Each total has its group's parts so far.
     invariant totals.size == counts.size
       and every group, total in totals { total == total_below(counts, wholes, group, part) }
 
@@ -447,6 +448,9 @@ fn Stage.run_pass(edit self, job: Job, pass: Pass) -> Size {
   head = @empty_pens(job, pass.feeds, gate, groups)
   if @has_any(groups) { fail Breach.miscounted }
   spec fed = self
+
+  // The proof is much slower without this step.
+  prove fed.stock.heads[ramp] == (old @stock.heads)[ramp]
   for done, way in pass.ways {
     invariant @stock.heads[ramp] == (old @stock.heads)[ramp]
     invariant tracks_sorting(fed, pass.ways[..done], head, self)

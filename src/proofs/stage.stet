@@ -333,19 +333,6 @@ spec fn tracks_way(before: Stage, way: Way, fed: Int, after: Stage) -> Bool {
   }
 }
 
-proof fn drafting_keeps_count(herd: Herd, way: Way) {
-  require way.exit != gate
-  decreases herd.animals.size
-  claim every place: PlaceId {
-    herd.drafted(way).head_at(place)
-      <= herd.head_at(place) + if place == way.exit { at_gate(herd, way.groups) } else { 0 }
-  }
-
-  if herd.animals.size > 0 {
-    drafting_keeps_count(Herd { animals: herd.animals[..herd.animals.size - 1] }, way)
-  }
-}
-
 proof fn way_is_tracked(
   before: Stage,
   way: Way,
@@ -378,7 +365,6 @@ proof fn way_is_tracked(
         and has_none_at_gate(next, way.groups)
     }
   } by {
-    drafting_keeps_count(herd, way)
     prove drafted.locates(herd.drafted(way)) and has_only(herd.drafted(way), way.exit, way.groups)
     if herd.drafted(way).filling(before.stock.yards, way.routes) is some(filled) {
       prove filled.head_at(way.exit) == 0
