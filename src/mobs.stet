@@ -63,10 +63,10 @@ pub fn Mob.is_mixed(self) -> Bool { @lots.size > 1 and not @can_join }
 pub fn Mob.stays_the_night(self, now: Time) -> Bool { day_of(@leaves) > day_of(now) }
 
 // The lots for each way of a pass, the largest way first.
-pub type Parts = List<List<LotId>>
+pub type Streams = List<List<LotId>>
 
 // A mob's splits. Each ranking lists their positions, from the best for one aim to the worst.
-pub data Splits { all: List<Parts>, rankings: [List<Size>; 3] }
+pub data Splits { all: List<Streams>, rankings: [List<Size>; 3] }
 
 pub type Catalog {
   pub readonly lots: List<Lot> = [],
@@ -149,9 +149,9 @@ fn Catalog.last_to_leave(self, lots: [LotId]) -> Time {
 // The fewest head through the gate that could sort the whole herd, in any yards.
 pub fn Catalog.least_possible(self) -> Int { @mustered.sum(mob => @mobs[mob].least_handling) }
 
-// How long a split ties up pens: a part that stays counts most, and one for a paddock not at all.
-fn Catalog.pens_tied(self, parts: Parts) -> Int {
-  parts.sum(lots => match @last_to_leave(lots) {
+// How long a split ties up pens: a stream that stays counts most, and one for a paddock not at all.
+fn Catalog.pens_tied(self, streams: Streams) -> Int {
+  streams.sum(lots => match @last_to_leave(lots) {
     0 if lots.size == 1 => 0
     0 => 1
     _ if @last_to_leave(lots) == never_leaves => 3
@@ -160,10 +160,10 @@ fn Catalog.pens_tied(self, parts: Parts) -> Int {
 }
 
 // How many head are still mixed with the lots that trucks come for, counting earlier trucks more.
-fn Catalog.truck_delay(self, parts: Parts, trucked: [LotId]) -> Int {
+fn Catalog.truck_delay(self, streams: Streams, trucked: [LotId]) -> Int {
   var delay = 0
   for rank, lot in trucked {
-    lots = parts.first_where(part => part.has(lot)) else panic("each lot is in a part")
+    lots = streams.first_where(stream => stream.has(lot)) else panic("each lot is in a stream")
     if lots.size > 1 { delay += lots.sum(other => @lots[other].most) / (rank + 1) }
   }
 
@@ -182,16 +182,16 @@ pub fn Catalog.splits_of(edit self, mob: MobId) -> Frozen<Splits> {
 
   leaving_order = positions(lots.size).sorted_by(at => @lots[lots[at]].leaves)
   all = splits.candidates(lots.map(lot => @lots[lot].estimate), leaving_order).map(split => {
-    parts = split.map(part => part.map(at => lots[at]))
-    parts.sorted_by(part => -part.sum(lot => @lots[lot].most))
+    streams = split.map(stream => stream.map(at => lots[at]))
+    streams.sorted_by(stream => -stream.sum(lot => @lots[lot].most))
   })
 
   trucked = lots
     .filter(lot => @lots[lot].first_truck is not none)
     .sorted_by(lot => @lots[lot].first_truck else never_leaves)
-  handling = all.map(parts => parts.sum(part => @least_handling(part)))
-  tied = all.map(parts => @pens_tied(parts))
-  delay = all.map(parts => @truck_delay(parts, trucked))
+  handling = all.map(streams => streams.sum(stream => @least_handling(stream)))
+  tied = all.map(streams => @pens_tied(streams))
+  delay = all.map(streams => @truck_delay(streams, trucked))
   thriftiest = positions(all.size).sorted_by(at => (handling[at], tied[at]))
 
   // A pass that parts nothing ties up few pens, but is a last resort.

@@ -1,7 +1,7 @@
 // The planner's view of the yards partway through a plan, and the steps that could come next.
 // It works with the top of every estimate.
 import ./job { GroupId, Job, Time, TruckId, day_of, minutes_for, time_at }
-import ./mobs { Catalog, MobId, Parts }
+import ./mobs { Catalog, MobId, Streams }
 import ./penning { Layout, Limits, Need, SharedPen }
 import ./plan { Load, Pass, Step, Walk, Way, Work }
 import ./routing
@@ -226,9 +226,9 @@ fn State.intakes(
   })
 }
 
-// Only a sorted mob is ever loaded, so a part that isn't the whole mob still has all its cattle.
-fn Intake.head_of(self, catalog: Catalog, part: MobId) -> Size {
-  if part == @mob { @head } else { catalog.mobs[part].most }
+// Only a sorted mob is ever loaded, so a stream that isn't the whole mob still has all its cattle.
+fn Intake.head_of(self, catalog: Catalog, stream: MobId) -> Size {
+  if stream == @mob { @head } else { catalog.mobs[stream].most }
 }
 
 fn State.after_pass(
@@ -236,16 +236,16 @@ fn State.after_pass(
   job: Job,
   edit catalog: Catalog,
   intake: Intake,
-  parts: [MobId],
+  streams: [MobId],
   layout: Layout,
 ) -> State {
   var next = copy self, ways = List<Way>()
   for route in intake.feeds { next.position.pens[route[0]] = none }
-  for at, part in parts {
+  for at, stream in streams {
     routes = layout[at].routes
-    head = intake.head_of(catalog, part)
-    fill(job, edit catalog, edit next.position.pens, destinations(routes), part, head)
-    ways.push(Way { exit: routes[0][0], groups: catalog.mobs[part].groups, routes })
+    head = intake.head_of(catalog, stream)
+    fill(job, edit catalog, edit next.position.pens, destinations(routes), stream, head)
+    ways.push(Way { exit: routes[0][0], groups: catalog.mobs[stream].groups, routes })
   }
 
   ways.sort_by(way => way.exit)
@@ -265,16 +265,17 @@ fn State.passes_by(
   job: Job,
   edit catalog: Catalog,
   intake: Intake,
-  split: Parts,
+  split: Streams,
   breadth: Breadth,
   edit tries: Int,
 ) -> List<State> {
-  parts = split.map(lots => catalog.mob_of(job, lots))
-  needs =
-    parts.map(part => @need_of(job, catalog, part, intake.head_of(catalog, part), intake.pens))
+  streams = split.map(lots => catalog.mob_of(job, lots))
+  needs = streams.map(
+    stream => @need_of(job, catalog, stream, intake.head_of(catalog, stream), intake.pens)
+  )
   limits = Limits { pennings: breadth.pennings, layouts: breadth.layouts, detours: breadth.detours }
   penning.layouts(job.yards, needs, intake.is_blocked, limits, edit tries)
-    .map(layout => @after_pass(job, edit catalog, intake, parts, layout))
+    .map(layout => @after_pass(job, edit catalog, intake, streams, layout))
 }
 
 // Passes of a mob, by the first few splits of each ranking that there are pens for.
