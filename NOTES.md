@@ -5,8 +5,8 @@ None.
 
 ## Rules that must always hold
 A group has a *part* in each muster that lists it. These rules hold for any real herd in which no
-part, and no pen of a muster, is more than its margin over its count. A counted muster has no margin.
-Any of those pens may have fewer, whatever the others have.
+part, and no pen of a muster, is more than its margin over its count. A counted muster has no
+margin. Any of those pens may have fewer, whatever the others have.
 
 1. No animal is lost or counted twice: those in pens and on trucks add up to the musters, however
    many of them its group is in.

@@ -38,7 +38,9 @@ used. Numbers run from 1 to 1000000, with no commas.
 | `lane North BackLane ramp` | Joins each place to the next, both ways. |
 | `muster Holding` | The groups below start out mixed in this pen. A job can have several musters. |
 | `muster North 70 South 70` | The same in several pens, with the estimated head in each. Any of the groups may be in any of the pens. |
-| `group steers 420` | A group and its estimated count. |
+| `muster River` | The groups below are already in this paddock, and stay there. They have to be bound for it. |
+| `muster Cooler counted` | Any muster's line can end in `counted`. Its groups and pens then have no margin. |
+| `group steers 420` | A group and its estimated count. It can be listed once in each muster. |
 | `group cows 620 to River` | A group that has to end up in a paddock. |
 | `group calves 280 mothers cows` | Young calves, which go wherever their mothers do. |
 | `group weaners 260 mothers cows wean` | Calves to be parted from their mothers. `to` can follow. |
@@ -46,19 +48,74 @@ used. Numbers run from 1 to 1000000, with no commas.
 | `margin 10%` | How far over its count any group, or any pen of a muster, may be. The default is 0%. |
 | `hours 06:00 18:00` | The working day. These are the defaults. |
 | `pace gate 400` | Head an hour. The defaults are `gate 400`, `ramp 300` and `walk 2000`. |
+| `now day 2 10:30` | When the cattle stand as the musters say. It's given once at most, anywhere in the file. |
 
 Five places are always there for lanes to join: `gate`, where cattle enter the sorting gate, its
 exits `left`, `middle` and `right`, and the loading `ramp`. A route can't go through one of them, so
 use a junction where lanes meet.
 
 A muster's counts have to add up to the estimates of its groups, and each has to fit its pen. Only a
-muster in one pen may leave its count out. At the top of the margin, a pen has its count plus the
+muster in one place may leave its count out. At the top of the margin, a pen has its count plus the
 margin, rounded down, or its capacity if that's less. If the groups then come to more than the pens
 have, the rest are allowed for in the pens in the order listed, as each has room. So with a margin
 of 10%, `muster A 100 B 40` in two pens of 100 is shown as `100 in A, 40 (up to 54) in B`.
 
-**A plan is only safe while no group and no muster pen is over its margin.** Any of them may have
-fewer, whatever the others have.
+**A plan is only safe while no group is over its margin in any muster, and no muster pen is.** Any
+of them may have fewer, whatever the others have.
+
+## Planning again
+If a truck is late, a group runs over its margin or a second muster comes in, write down where the
+cattle are. Give the time, and leave out the cattle and trucks that have gone.
+
+Say that the crew at [examples/station.txt](examples/station.txt) is halfway through its first pass,
+and hears that the 12:00 truck won't come until 15:00. They change that truck's line, and put these
+in place of the herd, as in [examples/station_again.txt](examples/station_again.txt):
+
+    now day 1 08:15
+
+    # Still to go through the gate
+    muster Holding
+    group breeders 310 to River
+    group calves 140 mothers breeders
+    group steers 210
+    group weaners 130 mothers breeders wean
+    group heifers 95
+    group cull-cows 70
+    group bulls 25
+    group strays 20
+
+    # Out by the left exit
+    muster River counted
+    group breeders 310 to River
+    group calves 140 mothers breeders
+
+    # Out by the middle exit
+    muster Cooler counted
+    group steers 210
+
+    # Out by the right exit, and still mixed
+    muster Sick 60 Trough 250 South 30
+    group weaners 130 mothers breeders wean
+    group heifers 95
+    group cull-cows 70
+    group bulls 30
+    group strays 15
+
+The plan's first table is headed `Now, day 1 at 08:15`, and its passes put the rest of the steers in
+with those in Cooler. "In all" covers the cattle in the file and the work that's still to do.
+
+- Work begins at `now`, or when the hours next start. If that day's hours are over and cattle are in
+  a dry pen, there's no plan.
+- A truck that came earlier that day is waiting. One for an earlier day is a mistake.
+- A group has a *part* in each muster that lists it, with its own count and margin. Its lines have
+  to agree after the count. Tables add its parts up, and a step counts only the cattle that it
+  moves.
+- A part is sorted once it's with no other group but its own mothers or young calves. Sorted parts
+  of a group may share a pen, and the plan joins them where pens or water are short. Mixed mobs
+  never join, so list a mob that's in several pens as one muster.
+- Young calves stay with the mothers in their own muster, and that part is never split.
+- A group's trucks take from all of its parts, once all are sorted. A truck for cows with young
+  calves needs room for all of their parts.
 
 ## How it plans
 It looks for the least handling, then the fewest days, and then the least waiting by trucks.
@@ -69,33 +126,35 @@ routes at first, and then searches again with detours, in case one stream is in 
 
 The search doesn't try everything, so it can miss the best plan, or in very tight yards the only
 one. Each plan ends by comparing itself with the least that any yards would allow. Two thousand head
-take about a second in a dozen groups, and a few seconds in forty. Giving up on a job can take half
-a minute. `--effort 10` searches about ten times as long.
+take about a second in a dozen groups, and a few seconds in forty, or in forty mixed musters.
+Giving up on a job can take half a minute. `--effort 10` searches about ten times as long.
 
 ## What's proved, checked and tested
 The planner isn't proved. Its plan is **checked on every run,** by separate code that replays it
-with the estimates, and again with every group and muster pen at the top of its margin. If either
+with the estimates, and again with every part and muster pen at the top of its margin. If either
 replay fails, the program panics and prints no plan. What's proved is that this check is enough.
 
-**Proved** of any plan that passes. This holds for any real herd in which no group and no muster pen
-is over its margin, however the groups are shared between those pens, and whatever order the cattle
-come in:
-- No animal is lost or changes its group, and no pen or paddock is over its capacity.
+**Proved** of any plan that passes. This holds for any real herd in which no part of a group and no
+muster pen is over its margin, however the groups are shared between those pens, and whatever order
+the cattle come in:
+- No animal is lost, is counted twice or changes its group, and no pen or paddock is over its
+  capacity.
 - Every route follows lanes, and goes only through junctions and pens that are empty when it's used.
   Every animal that a step moves has somewhere to go.
 - A pass has three ways at most, each by a different one of the gate's exits. Its streams share no
-  place, and no group is sent two ways.
-- Steps are in order and within the working hours. At every midnight, during the work and after it,
-  each animal that isn't on a truck has water.
-- At the muster and after each step, each young calf is in the same place as its mothers' whole
-  group, or they're all on trucks.
-- A truck takes only its own group and their young calves, and as many of them as it has room for.
-  It's loaded at most once, after it arrives and on that day. It goes away unloaded only if all of
-  its cattle leave on other trucks.
+  place, and no group is sent two ways, even by its parts.
+- Steps are in order and within the working hours, and none starts before `now`. At every midnight
+  from then on, during the work and after it, each animal that isn't on a truck has water.
+- At the muster and after each step, each young calf is in the same place as all of its mothers'
+  part, or they're all on trucks. And a pen that has cattle from two musters has only one group,
+  with their young calves.
+- A truck takes only its own group and their young calves, and as many of them as it has room for,
+  from all of their parts. It's loaded at most once, after it arrives and on that day, and not until
+  those are all sorted. It goes away unloaded only if all of its cattle leave on other trucks.
 - At the end, each animal is on a truck, in its group's paddock, or in a pen with only its own group
   and their mothers or young calves.
 - Each animal is in a place where the replay lists its group. The replay's count for a pen or a
-  group is never too low, and is exact if the herd's groups and pens have the counts that were
+  whole group is never too low, and is exact if the herd's parts and pens have the counts that were
   replayed.
 
 [src/rules.stet](src/rules.stet) states those rules. They're about a crew that follows the plan
@@ -105,29 +164,29 @@ animal by animal, as [src/herd.stet](src/herd.stet) describes, and the claims ar
 - Apart from `--help`, a run that succeeds prints just the report on such a plan, for the job
   that it read. One that refuses the job prints nothing on standard output.
 - The function that shares a muster between its pens follows the rule above for the top of the
-  margin. That the tables show its numbers is only tested.
+  margin, which is none if it's counted. That the tables show its numbers is only tested.
 - A change is only advised if the changed job passes the checks for obstacles and for numbers that
   are too large, and then gets a plan that passes both replays.
 
 **Where the proofs stop:**
 - They're about the plan and the advice, and not the words that they're printed in, and about the
   job as it was read.
-- They take it that no group or muster pen is over its margin, and that no pen is already over its
-  capacity at the muster.
+- They take it that no part or muster pen is over its margin, and that no pen or paddock is already
+  over its capacity at the muster.
 - They take a pass's streams one after another. That this comes to the same as all at once rests on
   the streams sharing no place.
 - They'd hold of a program that never found a plan, and don't rule out a panic.
 
 **Checked on every run,** with no proof that the check is enough: each step has time for its head,
-different mobs aren't put in one pen along the way, and a paddock takes only the groups that are
-sent to it.
+different mobs of one muster aren't put in one pen along the way, a pass takes one mob or else
+sorted parts of one group, and a paddock has only the groups that are sent to it.
 
 **Only tested:**
 - That the printed routes, head counts and tables match the plan. A simulated crew follows the text
-  animal by animal, at made-up stations, some with tangled yards.
-- That plans are found, even with short days or extra lanes, and have the least handling when there
-  are pens to spare.
+  animal by animal, at made-up stations, some with tangled yards or partway through their work.
+- That plans are found, even with short days or extra lanes or after another plan was stopped, and
+  have the least handling when there are pens to spare.
 - That a group's trucks are loaded in order of arrival, and that the search's work is bounded.
-- Reading the job file, which includes checking a muster's counts, and refusing to wean calves into
-  their mothers' paddock.
+- Reading the job file, which includes checking a muster's counts, matching a group's parts and
+  their calves, and refusing to wean calves into their mothers' paddock.
 - The reasons given when there's no plan, and that a crew which takes the advice gets one.

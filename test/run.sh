@@ -27,6 +27,11 @@ expect_exit 0 "$PROGRAM" "$examples/station.txt"
 expect_text out '2,000 head: 615 on trucks, and 1,385 in pens and paddocks.'
 expect_text out '2,960 head through the gate'
 
+expect_exit 0 "$PROGRAM" "$examples/station_again.txt"
+expect_text out 'Now, day 1 at 08:15'
+expect_text out '08:15-'
+expect_text out '2,000 head: 615 on trucks, and 1,385 in pens and paddocks.'
+
 expect_exit 2 "$PROGRAM" missing
 expect_text err 'no such file or folder'
 
