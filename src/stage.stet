@@ -286,6 +286,7 @@ fn Stage.let_out(
     @stock.heads[fixture] == (old @stock.heads)[fixture] + result
   }
 
+  claim if succeeds and fixture == gate { @stock.heads[ramp] == (old @stock.heads)[ramp] }
   claim if succeeds { tracks_letting_out(old self, route, groups, limit, self) }
 
   moved = @drive(route, limit)
@@ -314,6 +315,7 @@ fn Stage.empty_pens(
     @stock.heads[fixture] == (old @stock.heads)[fixture] + result
   }
 
+  claim if succeeds and fixture == gate { @stock.heads[ramp] == (old @stock.heads)[ramp] }
   claim if succeeds {
     tracks_emptying(old self, routes, fixture, groups, result, self)
   }
@@ -448,9 +450,6 @@ fn Stage.run_pass(edit self, job: Job, pass: Pass) -> Size {
   head = @empty_pens(job, pass.feeds, gate, groups)
   if @has_any(groups) { fail Breach.miscounted }
   spec fed = self
-
-  // The proof is much slower without this step.
-  prove fed.stock.heads[ramp] == (old @stock.heads)[ramp]
   for done, way in pass.ways {
     invariant @stock.heads[ramp] == (old @stock.heads)[ramp]
     invariant tracks_sorting(fed, pass.ways[..done], head, self)
