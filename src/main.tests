@@ -568,3 +568,57 @@ test "a part in a dry pen is walked in with the rest of its group" with scenario
     expect run_command("", input: job) == CommandResult { stdout }
   })
 }
+
+test "cattle that a truck leaves behind stay in their pen, if it has water" with scenarios {
+  job = """
+    margin 10%
+    pen Holding 700 water
+    pen North 500 water
+    pen Small 100 water
+    pen Bull 40 water
+    junction Back
+    lane Holding gate
+    lane left North Back ramp
+    lane right Small Back Holding
+    lane Bull Back
+    lane Back gate
+    muster North
+    group steers 400
+    muster Bull
+    group bulls 30
+    truck day 1 09:00 takes 400 steers
+    truck day 2 09:00 takes 40 bulls
+    """
+  stdout = """
+    Counts are estimates, with room and time for 10% more.
+
+    At the muster
+      steers  400 (up to 440)  North
+      bulls   30 (up to 33)    Bull
+
+    Day 1
+      09:00-10:20  Load the 09:00 truck with steers: 400
+          North > Back > ramp
+
+    Night 1
+      steers  0 (up to 40)   North
+      bulls   30 (up to 33)  Bull
+
+    Day 2
+      09:00-09:07  Load the 09:00 truck with bulls: 30 (up to 33)
+          Bull > Back > ramp
+
+    Night 2, and after
+      steers  0 (up to 40)  North
+      bulls                 trucked
+
+    In all
+      430 head: 430 on trucks, and 0 in pens and paddocks.
+      0 passes and 0 walks, with 0 head through the gate.
+      The fewest that could sort this herd, in any yards, is 0.
+
+    """
+  with_tool(() => {
+    expect run_command("", input: job) == CommandResult { stdout }
+  })
+}
