@@ -239,6 +239,25 @@ pub fn partway(seed: Int) -> Station {
   station
 }
 
+// A station of any of those kinds. Half of them have a margin, and trucks that are booked for the
+// estimates, so that cattle whose estimate is 0 may be left over.
+pub fn any_kind(seed: Int) -> Station {
+  var station = match seed % 4 {
+    0 => made_up(seed / 8)
+    1 => tangled(seed / 8)
+    else => partway(seed / 8 * 2 + seed % 2)
+  }
+
+  if seed % 8 < 4 { return station }
+  station.margin = max(station.margin, 10)
+  for edit truck in station.trucks {
+    truck.room =
+      station.groups.sum(group => if group.name == truck.group { group.estimate } else { 0 })
+  }
+
+  station
+}
+
 // The paces are slow, so that small herds still fill the day.
 pub const head_per_hour = 20
 
