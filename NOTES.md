@@ -19,6 +19,8 @@ margin. Any of those pens may have fewer, whatever the others have.
    arrived and all of the group's parts are sorted.
 7. No step starts before `now`.
 8. A pen takes cattle from two musters only if both are sorted parts of one group.
+9. No plan has a move of sorted cattle between pens that could just be left out, even if their
+   estimate is 0.
 
 ## Other rules
 - A muster in several pens gives a count for each, of all its groups together, and any of its groups
@@ -40,6 +42,8 @@ margin. Any of those pens may have fewer, whatever the others have.
 - A pass takes a whole mob, from all of its pens, and none of those pens is refilled during it.
   Parts that share a pen are one mob, and the gate never parts them again.
 - A walk empties one whole pen. It counts as handling, at the lower rate that README.md gives.
+- Moves of the same cattle that are only needed because of each other, such as out to a dry pen and
+  back, are left out together. The rest of that day's steps then start as soon as they can.
 - Different mobs are never put in one pen, even to share water, unless they're sorted parts of one
   group. Groups that are bound for the same paddock do share it, and needn't be sorted from each
   other. While they're together in a pen, no other part joins them.

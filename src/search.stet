@@ -5,6 +5,7 @@ import ./mobs { Catalog, MobId }
 import ./moves { Breadth, Position, State }
 import ./outlook { Outlook, Score, outlook }
 import ./plan { Step }
+import ./tidy { tidy }
 
 // How many partial plans an ordinary search may judge. It's a count and not a time, so that a job
 // gets the same plan on every machine.
@@ -213,5 +214,5 @@ pub fn find_plan(job: Job, budget: Int) -> List<Step>? {
   // The shortest routes usually do, so detours only get a small budget in which to do better.
   var detouring = Search { catalog: search.catalog, best: search.best, takes_detours: true }
   detouring.widen(job, budget / 8)
-  (try detouring.best).state.steps()
+  tidy(job, (try detouring.best).state.steps())
 }

@@ -1,0 +1,116 @@
+// Takes needless handling out of a plan that the search has found. The search goes by rates, which
+// can't say whether a step was needed, so this tries the plan without it, and asks the replay.
+import ./job { Job, Time, day_of, time_at }
+import ./plan { Load, Pass, Step, Walk, Work }
+import ./replay { replay }
+import ./stage { Stage }
+import ./yards { PlaceId, Route, destinations }
+
+fn room_in(job: Job, heads: [Size], place: PlaceId) -> Size {
+  job.yards.places[place].capacity - heads[place]
+}
+
+// Those of the routes out of pens that have any cattle to take.
+fn routes_emptied(stage: Stage, routes: [Route]) -> List<Route> {
+  routes.filter(route => stage.stock.heads[route[0]] > 0)
+}
+
+// Those of the routes into pens that any of `head` cattle would take.
+fn routes_filled(job: Job, stage: Stage, routes: [Route], head: Size) -> List<Route> {
+  var waiting: Int = head, used = List<Route>()
+  for at, end in destinations(routes) {
+    room = room_in(job, stage.stock.heads, end)
+    if waiting > 0 and room > 0 { used.push(routes[at]) }
+    waiting -= room
+  }
+
+  used
+}
+
+fn refit_pass(job: Job, stage: Stage, pass: Pass) -> Pass? {
+  feeds = routes_emptied(stage, pass.feeds)
+  var ways = pass.ways
+  if ways.size == 1 {
+    if feeds.is_empty() { return none }
+    ways[0].groups = Set.of(feeds.flat_map(route => stage.groups[route[0]])).keys().sorted()
+  }
+
+  fed = feeds.sum(route => stage.stock.heads[route[0]])
+  for edit way in ways {
+    way.routes = routes_filled(job, stage, way.routes, stage.head_for(way, fed))
+  }
+
+  Pass { feeds, ways }
+}
+
+fn refit_walk(job: Job, stage: Stage, walk: Walk) -> Walk? {
+  pen = walk.routes[0][0]
+  head = stage.stock.heads[pen]
+  if head == 0 { return none }
+  Walk { groups: stage.groups[pen], routes: routes_filled(job, stage, walk.routes, head) }
+}
+
+fn refit_load(stage: Stage, load: Load) -> Load {
+  Load { ..load, routes: routes_emptied(stage, load.routes) }
+}
+
+// The same work, for the cattle that are in its pens now that an earlier step has changed. Returns
+// none if it only moved cattle that no longer come there.
+fn refit(job: Job, stage: Stage, work: Work) -> Work? {
+  match work {
+    :pass(pass) => Work.pass(try refit_pass(job, stage, pass))
+    :walk(walk) => Work.walk(try refit_walk(job, stage, walk))
+    :load(load) => Work.load(refit_load(stage, load))
+  }
+}
+
+// A step starts as soon as it can on its own day.
+fn start_of(job: Job, step: Step, free_from: Time) -> Time {
+  arrival = if step.work is :load(load) { job.trucks[load.truck].arrives } else { 0 }
+  max(max(free_from, arrival), time_at(day_of(step.starts), job.day_starts))
+}
+
+// Refits and times each step in turn. Fails if the plan then breaks a rule.
+fn refit_all(job: Job, steps: [Step]) -> List<Step> {
+  var stage = Stage.at_muster(job, job.top_counts(), job.margin_percent), done = List<Step>()
+  for step in steps {
+    work = refit(job, stage, step.work) else continue
+    minutes = stage.run(job, work)
+    starts = start_of(job, step, done.last()?.ends else job.begins())
+    done.push(Step { starts, ends: starts + minutes, work })
+  }
+
+  _ = replay(job, done, job.top_counts(), job.margin_percent)
+  _ = replay(job, done, job.estimates(), 0)
+  done
+}
+
+// The plan without this step, if it only moves cattle between pens and they could stay.
+fn left_out(job: Job, steps: [Step], at: Size) -> List<Step>? {
+  routes = match steps[at].work {
+    :walk(walk) => walk.routes
+    :pass(pass) if pass.ways.size == 1 => pass.ways[0].routes
+    :pass(_) | :load(_) => return none
+  }
+
+  if job.yards.places[destinations(routes)[0]].kind is :paddock { return none }
+  refit_all(job, steps[..at] + steps[at + 1..]) catch _ { none }
+}
+
+// Tries a change at each step, and returns whether any was made. It starts from the last, since a
+// change leaves the steps before it as they were.
+fn change_each(edit steps: List<Step>, change: fn([Step], Size) -> List<Step>?) -> Bool {
+  var is_changed = false
+  for at in reverse 0..steps.size {
+    steps = change(steps, at) else continue
+    is_changed = true
+  }
+
+  is_changed
+}
+
+// One change can make way for another, so this goes on until there are none.
+pub fn tidy(job: Job, take steps: List<Step>) -> List<Step> {
+  while change_each(edit steps, (plan, at) => left_out(job, plan, at)) {}
+  steps
+}
