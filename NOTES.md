@@ -44,6 +44,7 @@ margin. Any of those pens may have fewer, whatever the others have.
 - A walk empties one whole pen. It counts as handling, at the lower rate that README.md gives.
 - Moves of the same cattle that are only needed because of each other, such as out to a dry pen and
   back, are left out together. The rest of that day's steps then start as soon as they can.
+- A move is left out too if the truck that comes for those cattle can load them from where they were.
 - Different mobs are never put in one pen, even to share water, unless they're sorted parts of one
   group. Groups that are bound for the same paddock do share it, and needn't be sorted from each
   other. While they're together in a pen, no other part joins them.

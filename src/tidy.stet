@@ -3,8 +3,9 @@
 import ./job { Job, Time, day_of, time_at }
 import ./plan { Load, Pass, Step, Walk, Work }
 import ./replay { replay }
-import ./stage { Stage }
-import ./yards { PlaceId, Route, destinations }
+import ./routing
+import ./stage { Breach, Stage }
+import ./yards { PlaceId, Route, destinations, ramp }
 
 fn room_in(job: Job, heads: [Size], place: PlaceId) -> Size {
   job.yards.places[place].capacity - heads[place]
@@ -50,8 +51,17 @@ fn refit_walk(job: Job, stage: Stage, walk: Walk) -> Walk? {
   Walk { groups: stage.groups[pen], routes: routes_filled(job, stage, walk.routes, head) }
 }
 
-fn refit_load(stage: Stage, load: Load) -> Load {
-  Load { ..load, routes: routes_emptied(stage, load.routes) }
+// A load keeps its routes, unless some of its cattle have stayed in a pen that it doesn't go to.
+fn refit_load(job: Job, stage: Stage, load: Load) -> Load {
+  heads = stage.stock.heads
+  pens = stage.places_of(job.trucks[load.truck].group).sorted_by(pen => heads[pen])
+  routes = routes_emptied(stage, load.routes)
+  if routes.size == pens.size { return Load { ..load, routes } }
+  occupied = heads.map(head => head > 0)
+  Load {
+    ..load,
+    routes: routing.routes_out(job.yards, pens, ramp, occupied) else fail Breach.blocked_route,
+  }
 }
 
 // The same work, for the cattle that are in its pens now that an earlier step has changed. Returns
@@ -60,7 +70,7 @@ fn refit(job: Job, stage: Stage, work: Work) -> Work? {
   match work {
     :pass(pass) => Work.pass(try refit_pass(job, stage, pass))
     :walk(walk) => Work.walk(try refit_walk(job, stage, walk))
-    :load(load) => Work.load(refit_load(stage, load))
+    :load(load) => Work.load(refit_load(job, stage, load))
   }
 }
 

@@ -88,3 +88,13 @@ test "a later step no longer takes calves that have stayed behind" {
   job = four_pens + "muster A\ngroup cows 9\ngroup calves 9 mothers cows\nmuster Dry\ngroup cows 9"
   expect tidied(job, ["1 walk A J Dry", "1 walk Dry J B"]) == ["1 06:00 walk Dry J B"]
 }
+
+test "a truck loads cattle from where they were, if it can reach them there" {
+  job = four_pens + "pen Far 50 water\nlane Far A\nmuster Far\ngroup a 10\n"
+  truck = "truck day 1 09:00 takes 10 a"
+  expect tidied(job + truck, ["1 walk Far A J B", "1 load B J ramp"])
+    == ["1 09:00 load Far A J ramp"]
+  expect tidied(job + "muster Dry\ngroup b 30\n" + truck, [
+    "1 walk Far A J B", "1 walk Dry J A", "1 load B J ramp",
+  ]) == ["1 06:00 walk Far A J B", "1 06:10 walk Dry J A", "1 09:00 load B J ramp"]
+}
