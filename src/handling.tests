@@ -1,15 +1,19 @@
 // Looks for needless handling in the plans for made-up stations. It changes a plan in every way
 // that would handle cattle less, and expects each of those to break a rule.
-import ./job { GroupId, Job }
+import ./job { GroupId, Job, minutes_for }
 import ./job_file
 import ./obstacles
-import ./plan { Step }
+import ./plan { Step, Walk }
 import ./replay { replay }
+import ./routing
 import ./search
+import ./stage { Stage }
 import ./stations { any_kind }
+import ./yards { PlaceId, Route, destinations }
 
 fn planned(seed: Int) -> (Job, List<Step>)? {
-  job = job_file.parse(any_kind(seed).job_file())
+  var job = job_file.parse(any_kind(seed).job_file())
+  job.pace.walk = [5, 20, 100][seed % 3]  // slower than the gate, the same or faster
   obstacles.check(job) catch _ { return none }
   steps = try search.find_plan(job, 100)
   expect keeps_every_rule(job, steps)
@@ -57,5 +61,79 @@ test "no move of sorted cattle could be left out" (seed: u32) { _ = check_moves_
 
 test "the same at enough stations to have many such moves" {
   set_time_limit(120s)
-  expect List.filled_by(800, seed => check_moves_are_needed(seed)).sum() >= 500
+  expect List.filled_by(1000, seed => check_moves_are_needed(seed)).sum() >= 500
+}
+
+fn every_order(places: [PlaceId]) -> List<List<PlaceId>> {
+  if places.is_empty() { return [[]] }
+  places.flat_map(first => {
+    every_order(places.filter(place => place != first)).map(rest => [first] + rest)
+  })
+}
+
+// Walks that empty these pens in order. Each fills the ends that it can reach, also in order.
+fn walks_in_order(
+  job: Job,
+  stage: Stage,
+  pens: [PlaceId],
+  ends: [PlaceId],
+  from: Int,
+) -> List<Step> {
+  var heads = stage.stock.heads, steps = List<Step>()
+  for pen in pens {
+    starts = steps.last()?.ends else from
+    minutes = minutes_for(heads[pen], job.pace.walk)
+    var routes = List<Route>()
+    for end in ends {
+      reached = routing.reach(job.yards, pen, heads.map(head => head > 0))
+      moved = min(heads[pen], job.yards.places[end].capacity - heads[end])
+      if moved == 0 or not reached.has(end) { continue }
+      routes.push(reached.route_to(end))
+      heads[pen] -= moved
+      heads[end] += moved
+    }
+
+    work = Walk { groups: stage.groups[pen], routes }
+    steps.push(Step { starts, ends: starts + minutes, work: :walk(work) })
+  }
+
+  steps
+}
+
+// Holds each step back until the one before it has ended.
+fn held_back(take steps: List<Step>) -> List<Step> {
+  for at in 1..steps.size {
+    delay = max(steps[at - 1].ends - steps[at].starts, 0)
+    steps[at].starts += delay
+    steps[at].ends += delay
+  }
+
+  steps
+}
+
+// Tries walks in place of each pass that has one way. Returns how many such passes there were.
+fn check_passes_are_needed(seed: Int) -> Int {
+  (job, steps) = planned(seed) else return 0
+  stages = replay(job, steps, job.top_counts(), job.margin_percent)
+  var count = 0
+  for at, step in steps {
+    :pass(pass) = step.work else continue
+    [way] = pass.ways else continue
+    count += 1
+    for pens in every_order(pass.feeds.map(route => route[0])) {
+      for ends in every_order(destinations(way.routes)) {
+        walks = walks_in_order(job, stages[at], pens, ends, step.starts)
+        expect not keeps_every_rule(job, held_back(steps[..at] + walks + steps[at + 1..]))
+      }
+    }
+  }
+
+  count
+}
+
+test "no walks could take the place of a pass" (seed: u32) { _ = check_passes_are_needed(seed) }
+
+test "the same at enough stations to have many passes with one way" {
+  set_time_limit(120s)
+  expect List.filled_by(1000, seed => check_passes_are_needed(seed)).sum() >= 50
 }
