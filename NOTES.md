@@ -21,6 +21,7 @@ margin. Any of those pens may have fewer, whatever the others have.
 8. A pen takes cattle from two musters only if both are sorted parts of one group.
 9. No plan has a move of sorted cattle between pens that could just be left out, even if their
    estimate is 0.
+10. No pass sends all of its cattle one way where walks could take them to the same place.
 
 ## Other rules
 - A muster in several pens gives a count for each, of all its groups together, and any of its groups
@@ -45,6 +46,8 @@ margin. Any of those pens may have fewer, whatever the others have.
 - Moves of the same cattle that are only needed because of each other, such as out to a dry pen and
   back, are left out together. The rest of that day's steps then start as soon as they can.
 - A move is left out too if the truck that comes for those cattle can load them from where they were.
+- There's time to walk, in place of a pass, if the plan still keeps every rule and ends on the same
+  day. Later steps may be held back for it, even to the next morning, and a truck may wait longer.
 - Different mobs are never put in one pen, even to share water, unless they're sorted parts of one
   group. Groups that are bound for the same paddock do share it, and needn't be sorted from each
   other. While they're together in a pen, no other part joins them.

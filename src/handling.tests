@@ -135,5 +135,5 @@ test "no walks could take the place of a pass" (seed: u32) { _ = check_passes_ar
 
 test "the same at enough stations to have many passes with one way" {
   set_time_limit(120s)
-  expect List.filled_by(1000, seed => check_passes_are_needed(seed)).sum() >= 50
+  expect List.filled_by(2000, seed => check_passes_are_needed(seed)).sum() >= 50
 }

@@ -1,5 +1,6 @@
 // Takes needless handling out of a plan that the search has found. The search goes by rates, which
-// can't say whether a step was needed, so this tries the plan without it, and asks the replay.
+// can't say whether a step is needed. So this tries the plan without it, or with walks in its
+// place, and keeps the change if the replay accepts it.
 import ./job { Job, Time, day_of, time_at }
 import ./plan { Load, Pass, Step, Walk, Work }
 import ./replay { replay }
@@ -74,10 +75,13 @@ fn refit(job: Job, stage: Stage, work: Work) -> Work? {
   }
 }
 
-// A step starts as soon as it can on its own day.
-fn start_of(job: Job, step: Step, free_from: Time) -> Time {
+// A step starts as soon as it can on its own day, or the next morning if it no longer fits.
+fn start_of(job: Job, step: Step, free_from: Time, minutes: Int) -> Time {
+  day = day_of(max(step.starts, free_from))
   arrival = if step.work is :load(load) { job.trucks[load.truck].arrives } else { 0 }
-  max(max(free_from, arrival), time_at(day_of(step.starts), job.day_starts))
+  starts = max(max(free_from, arrival), time_at(day, job.day_starts))
+  fits = starts + minutes <= time_at(day, job.day_ends)
+  if fits { starts } else { time_at(day + 1, job.day_starts) }
 }
 
 // Refits and times each step in turn. Fails if the plan then breaks a rule.
@@ -86,13 +90,21 @@ fn refit_all(job: Job, steps: [Step]) -> List<Step> {
   for step in steps {
     work = refit(job, stage, step.work) else continue
     minutes = stage.run(job, work)
-    starts = start_of(job, step, done.last()?.ends else job.begins())
+    starts = start_of(job, step, done.last()?.ends else job.begins(), minutes)
     done.push(Step { starts, ends: starts + minutes, work })
   }
 
   _ = replay(job, done, job.top_counts(), job.margin_percent)
   _ = replay(job, done, job.estimates(), 0)
   done
+}
+
+// The plan with other work in place of one step, if it keeps every rule and takes no more days.
+fn replaced(job: Job, steps: [Step], at: Size, others: [Work]) -> List<Step>? {
+  changed = steps[..at] + others.map(work => Step { ..steps[at], work }) + steps[at + 1..]
+  done = refit_all(job, changed) catch _ { return none }
+  last_day = day_of(steps[steps.size - 1].ends)
+  if done.any(step => day_of(step.ends) > last_day) { none } else { done }
 }
 
 // The plan without this step, if it only moves cattle between pens and they could stay.
@@ -104,7 +116,80 @@ fn left_out(job: Job, steps: [Step], at: Size) -> List<Step>? {
   }
 
   if job.yards.places[destinations(routes)[0]].kind is :paddock { return none }
-  refit_all(job, steps[..at] + steps[at + 1..]) catch _ { none }
+  replaced(job, steps, at, [])
+}
+
+// How many wrong turns the search for a pass's walks may take. That covers every order of a few
+// pens, and keeps a mob in dozens from taking all day.
+const max_wrong_turns = 1000
+
+// Looks for walks that empty the pens of the pass at `at` into the places at its `ends`. The order
+// matters, since cattle in any of those may be in the way.
+type WalkSearch {
+  job: read Job,
+  steps: [Step],
+  at: Size,
+  pens: List<PlaceId>,
+  ends: List<PlaceId>,
+  seen: Set<List<Size>> = Set(),
+  wrong_turns: Int = 0,
+}
+
+// Whether the ends that aren't cut off have room for the cattle that are still to go.
+fn WalkSearch.could_finish(self, heads: [Size]) -> Bool {
+  waiting = @pens.filter(pen => heads[pen] > 0)
+  var is_blocked = heads.map(head => head > 0)
+  for pen in waiting { is_blocked[pen] = false }
+  open = @ends.filter(end => {
+    reached = routing.reach(@job.yards, end, is_blocked)
+    waiting.any(pen => reached.has(pen))
+  })
+
+  open.sum(end => room_in(@job, heads, end)) >= waiting.sum(pen => heads[pen])
+}
+
+// Goes on from these routes, which have left `heads` in each place, and returns the whole plan.
+fn WalkSearch.finish(edit self, heads: [Size], routes: [Route]) -> List<Step>? {
+  if not @seen.add(copy heads) or not @could_finish(heads) { return none }
+  var pens = @pens.filter(pen => heads[pen] > 0)
+  if pens.is_empty() {
+    // Refitting a walk gives it its groups.
+    walks = routes
+      .chunks_by(route => route[0])
+      .map(own => Work.walk(Walk { groups: [], routes: copy own }))
+    return replaced(@job, @steps, @at, walks)
+  }
+
+  // A walk goes on until its pen is empty.
+  if routes.last() is some(last) and heads[last[0]] > 0 { pens = [last[0]] }
+  for pen in pens {
+    reached = routing.reach(@job.yards, pen, heads.map(head => head > 0))
+    for end in copy @ends {
+      moved = min(heads[pen], room_in(@job, heads, end))
+      if moved == 0 or not reached.has(end) { continue }
+      var next = copy heads
+      next[pen] -= moved
+      next[end] += moved
+      if @finish(next, routes + [reached.route_to(end)]) is some(plan) { return plan }
+      @wrong_turns += 1
+      if @wrong_turns > max_wrong_turns { return none }
+    }
+  }
+
+  none
+}
+
+// The plan with walks in place of this step, if it's a pass that sends all of its cattle one way.
+fn walked(job: Job, steps: [Step], at: Size) -> List<Step>? {
+  :pass(pass) = steps[at].work else return none
+  [way] = pass.ways else return none
+  stages = replay(job, steps, job.top_counts(), job.margin_percent) catch breach {
+    panic("the planner broke a rule: {breach.message}")
+  }
+
+  pens = pass.feeds.map(route => route[0])
+  var search = WalkSearch { job, steps, at, pens, ends: destinations(way.routes) }
+  search.finish(stages[at].stock.heads, [])
 }
 
 // Tries a change at each step, and returns whether any was made. It starts from the last, since a
@@ -119,8 +204,11 @@ fn change_each(edit steps: List<Step>, change: fn([Step], Size) -> List<Step>?) 
   is_changed
 }
 
-// One change can make way for another, so this goes on until there are none.
+// One change can make way for another, so this goes on until there are none. Moves are left out
+// first, or a new walk through a pen that one of them had emptied would make it needed.
 pub fn tidy(job: Job, take steps: List<Step>) -> List<Step> {
-  while change_each(edit steps, (plan, at) => left_out(job, plan, at)) {}
-  steps
+  loop {
+    if change_each(edit steps, (plan, at) => left_out(job, plan, at)) { continue }
+    if not change_each(edit steps, (plan, at) => walked(job, plan, at)) { return steps }
+  }
 }

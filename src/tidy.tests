@@ -98,3 +98,73 @@ test "a truck loads cattle from where they were, if it can reach them there" {
     "1 walk Far A J B", "1 walk Dry J A", "1 load B J ramp",
   ]) == ["1 06:00 walk Far A J B", "1 06:10 walk Dry J A", "1 09:00 load B J ramp"]
 }
+
+test "a pass becomes a walk from each of its pens, and those that can stay do" {
+  pass = ["1 pass Dry J gate, A J gate / left B"]
+  herd = "muster Dry 10 A 20\ngroup a 30\n"
+  expect tidied(four_pens + herd, pass) == ["1 06:00 walk Dry J B"]
+  expect tidied(four_pens.replace("A 100 water", "A 100") + herd, pass)
+    == ["1 06:00 walk Dry J B", "1 06:10 walk A J B"]
+}
+
+test "walks hold back later steps, even to the next morning, but add no day" {
+  job = four_pens
+    + "pen Far 50 water\npaddock River 50 water\nlane Far River\n"
+    + "muster Dry\ngroup a 100\nmuster Far\ngroup b 30 to River\n"
+  pass = "1 pass Dry J gate / left B"
+  expect tidied(job, [pass, "1 walk Far River"])
+    == ["1 06:00 walk Dry J B", "1 07:40 walk Far River"]
+  short_days = job + "hours 06:00 08:00\n"
+  expect tidied(short_days, [pass, "1 walk Far River"])
+    == ["1 06:00 pass Dry J gate / left B", "1 06:15 walk Far River"]
+  expect tidied(short_days + "muster A\ngroup c 5\ntruck day 2 06:00 takes 5 c", [
+    pass,
+    "1 walk Far River",
+    "2 load A J ramp",
+  ]) == ["1 06:00 walk Dry J B", "2 06:00 walk Far River", "2 06:30 load A J ramp"]
+}
+
+test "a pass stays if walks would miss a truck" {
+  job = four_pens + "hours 06:00 07:45\nmuster Dry\ngroup a 100\nmuster A\ngroup b 50\n"
+  expect tidied(job + "truck day 1 06:00 takes 50 b", [
+    "1 pass Dry J gate / left B",
+    "1 load A J ramp",
+  ]) == ["1 06:00 pass Dry J gate / left B", "1 06:15 load A J ramp"]
+}
+
+test "walks share out the pass's pens by which of them each can reach" {
+  job = """
+    pen A 10
+    pen B 10
+    pen C 10 water
+    pen D 10 water
+    lane A gate B
+    lane C left D
+    lane B C A D
+    muster A 10 B 10
+    group a 20
+    """
+  expect tidied(job, ["1 pass A gate, B gate / left C, left D"])
+    == ["1 06:00 walk A D", "1 06:01 walk B C"]
+}
+
+// Forty dry pens, and two with water. From the gate Far is in front of Near, and on foot it's
+// behind.
+fn forty_pens(settings: Str) -> List<Text> {
+  pens = List.filled_by(40, at => "M{at}")
+  job = "{settings}\npen Near 200 water\npen Far 200 water\njunction J\nlane gate J Near Far left\n"
+    + pens.map(pen => "pen {pen} 10\nlane {pen} J\n").join("")
+    + "muster {pens.join(" 10 ")} 10\ngroup a 400"
+  feeds = pens.map(pen => "{pen} J gate").join(", ")
+  tidied(job, ["1 pass {feeds} / left Far Near, left Far"])
+}
+
+test "walks from many pens fill the farthest first" {
+  walks = forty_pens("")
+  expect walks.size == 40
+  expect walks[19..21] == ["1 06:19 walk M19 J Near Far", "1 06:20 walk M20 J Near"]
+}
+
+test "the search for walks from many pens gives up if there's no time for them" {
+  expect forty_pens("pace walk 10") is [pass] and pass.starts_with("1 06:00 pass")
+}
