@@ -7,7 +7,7 @@ import ./obstacles
 import ./report
 import ./search
 import ./stations {
-  Herd, Lorry, Pen, Station, clock, head_per_hour, junctions, made_up, partway, tangled,
+  Herd, Lorry, Pen, Station, any_kind, clock, head_per_hour, junctions, made_up, partway, tangled,
 }
 
 // How the real counts compare with the estimates.
@@ -419,6 +419,10 @@ fn try_station(station: Station) -> Bool {
 test "a crew that follows the plan keeps every rule" (seed: u32) { _ = try_station(made_up(seed)) }
 test "the same in tangled yards" (seed: u32) { _ = try_station(tangled(seed)) }
 test "the same partway through the work" (seed: u32) { _ = try_station(partway(seed)) }
+
+test "the same with trucks that may leave cattle over" (seed: u32) {
+  _ = try_station(any_kind(seed))
+}
 
 test "most made-up stations get a plan, so the crew has plans to follow" {
   expect List.filled_by(100, seed => try_station(made_up(seed))).count(has_plan => has_plan) >= 50

@@ -5,7 +5,7 @@ import ./obstacles
 import ./replay { replay }
 import ./splits
 import ./yards { Kind }
-import ./stations { Herd, Station, made_up, tangled }
+import ./stations { Herd, Station, any_kind, made_up, tangled }
 import ./stage { Stage }
 
 // Plans a job and checks the plan. Returns a line for each step, such as "1 06:00 pass a | b".
@@ -364,4 +364,28 @@ test "a plan that's stopped after any step can be planned again from there" {
   }
 
   expect stops >= 500
+}
+
+// The days that a plan takes, and its head through the gate by the estimates and at most.
+fn days_and_gated(job: Job, steps: [Step]) -> List<Int> {
+  expected = replay(job, steps, job.estimates(), 0)
+  most = replay(job, steps, job.top_counts(), job.margin_percent)
+  var totals: List<Int> = [day_of(steps.last()?.ends else job.begins()), 0, 0]
+  for at, step in steps {
+    :pass(pass) = step.work else continue
+    totals[1] += pass.feeds.sum(route => expected[at].stock.heads[route[0]])
+    totals[2] += pass.feeds.sum(route => most[at].stock.heads[route[0]])
+  }
+
+  totals
+}
+
+test "tidying adds no day to a plan, and no head through the gate" (seed: u32) {
+  job = job_file.parse(any_kind(seed).job_file())
+  obstacles.check(job) catch _ { return }
+  var search = Search { catalog: Catalog(job) }
+  search.widen(job, 100)
+  found = search.best?.state.steps() else return
+  before = days_and_gated(job, found)
+  for at, total in days_and_gated(job, tidy(job, found)) { expect total <= before[at] }
 }
