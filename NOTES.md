@@ -1,7 +1,8 @@
 # Notes
 
 ## Open questions
-None.
+- Should a pass that sends all of its cattle one way give way to walks that need another day? For
+  now it stays, since plans aren't to take more days.
 
 ## Rules that must always hold
 A group has a *part* in each muster that lists it. These rules hold for any real herd in which no
@@ -21,7 +22,8 @@ margin. Any of those pens may have fewer, whatever the others have.
 8. A pen takes cattle from two musters only if both are sorted parts of one group.
 9. No plan has a move of sorted cattle between pens that could just be left out, even if their
    estimate is 0.
-10. No pass sends all of its cattle one way where walks could take them to the same place.
+10. No pass sends all of its cattle one way where there's a clear route and time to walk them to
+    the same place.
 
 ## Other rules
 - A muster in several pens gives a count for each, of all its groups together, and any of its groups
@@ -45,7 +47,7 @@ margin. Any of those pens may have fewer, whatever the others have.
 - A walk empties one whole pen. It counts as handling, at the lower rate that README.md gives.
 - Moves of the same cattle that are only needed because of each other, such as out to a dry pen and
   back, are left out together. The rest of that day's steps then start as soon as they can.
-- A move is left out too if the truck that comes for those cattle can load them from where they were.
+- A move is left out too if the truck that comes for those cattle can load them where they were.
 - There's time to walk, in place of a pass, if the plan still keeps every rule and ends on the same
   day. Later steps may be held back for it, even to the next morning, and a truck may wait longer.
 - Different mobs are never put in one pen, even to share water, unless they're sorted parts of one

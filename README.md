@@ -124,6 +124,15 @@ Handling is the head through the gate, and a walk between pens counts as a quart
 With few pens, a beam search trades that against room, water and trucks. It takes the shortest
 routes at first, and then searches again with detours, in case one stream is in another's way.
 
+The plan that it finds is then tidied, whatever those rates say:
+- A move of sorted cattle between pens is left out if the rest of the plan keeps every rule without
+  it. A truck that comes for them later loads them from where they stayed.
+- A pass that sends all of its cattle one way becomes a walk from each of its pens, to the same
+  places. It stays if there's no clear route, or if walks would break a rule or add a day. Where
+  many pens are emptied into several others, not every order of walks is tried.
+
+Tidying doesn't choose other pens, so cattle may still be walked twice where once would have done.
+
 The search doesn't try everything, so it can miss the best plan, or in very tight yards the only
 one. Each plan ends by comparing itself with the least that any yards would allow. Two thousand head
 take about a second in a dozen groups, and a few seconds in forty, or in forty mixed musters.
@@ -186,6 +195,8 @@ sorted parts of one group, and a paddock has only the groups that are sent to it
   animal by animal, at made-up stations, some with tangled yards or partway through their work.
 - That plans are found, even with short days or extra lanes or after another plan was stopped, and
   have the least handling when there are pens to spare.
+- That no move of sorted cattle could be left out, that no walks could take the place of a pass, and
+  that tidying adds no day and no head through the gate. A tidied plan is checked like any other.
 - That a group's trucks are loaded in order of arrival, and that the search's work is bounded.
 - Reading the job file, which includes checking a muster's counts, matching a group's parts and
   their calves, and refusing to wean calves into their mothers' paddock.
