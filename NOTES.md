@@ -1,8 +1,8 @@
 # Notes
 
 ## Open questions
-- Should a pass that sends all of its cattle one way give way to walks that need another day? For
-  now it stays, since plans aren't to take more days.
+- May two groups be sent to one pen, as they may to one paddock? For now that job has no plan, and
+  exits with 1, since a pen is still a pen and rules 6 and 8 keep its groups apart.
 
 ## Rules that must always hold
 A group has a *part* in each muster that lists it. These rules hold for any real herd in which no
@@ -24,6 +24,8 @@ margin. Any of those pens may have fewer, whatever the others have.
    estimate is 0.
 10. No pass sends all of its cattle one way where there's a clear route and time to walk them to
     the same place.
+11. A group that's sent to a pen ends the plan in that pen, every head of it, from every muster and
+    with its young calves.
 
 ## Other rules
 - A muster in several pens gives a count for each, of all its groups together, and any of its groups
@@ -36,6 +38,9 @@ margin. Any of those pens may have fewer, whatever the others have.
 - `counted` only ends a muster's line if a place comes before it, so a pen can still have that name.
 - A paddock is in one muster at most, and may be given a count as a lone pen may. It needs no lane
   if all of its cattle are already there.
+- A pen that a group is sent to needs water, since the group spends the last night there.
+- A group that's in the pen it's sent to may be moved out and back, if it's in the way.
+- Calves that are being weaned can't be sent to their mothers' pen. That's a mistake in the file.
 - A group's lines have to agree word for word after the count. Young calves are listed below their
   mothers in each muster.
 - A day's hours are over from the minute that they end. A truck that's still needed that day then
@@ -50,6 +55,7 @@ margin. Any of those pens may have fewer, whatever the others have.
 - A move is left out too if the truck that comes for those cattle can load them where they were.
 - There's time to walk, in place of a pass, if the plan still keeps every rule and ends on the same
   day. Later steps may be held back for it, even to the next morning, and a truck may wait longer.
+  If walks would need another day, the pass stays.
 - Different mobs are never put in one pen, even to share water, unless they're sorted parts of one
   group. Groups that are bound for the same paddock do share it, and needn't be sorted from each
   other. While they're together in a pen, no other part joins them.
@@ -65,7 +71,7 @@ margin. Any of those pens may have fewer, whatever the others have.
   reported as not needed.
 - If a group's trucks don't cover the top of its margin, it keeps a pen with water for those that
   may be left over.
-- A group with no truck or paddock ends in pens of its own.
+- A group with no truck or paddock ends in pens of its own, which the plan picks unless `to` does.
 - A change is only advised if the changed job would be accepted and get a plan. "Pens twice the
   size" doubles every pen, and leaves a muster's counts alone. No advice changes `now` or `counted`.
 - The same job and `--effort` always give the same plan.
