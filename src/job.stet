@@ -29,7 +29,7 @@ pub data Group {
   estimate: Size,
   first_part: GroupId? = none,  // if this is a later one
   stays_with: GroupId? = none,  // the mothers, in this muster, of calves that aren't being weaned
-  paddock: PlaceId? = none,     // where the group has to end up
+  sent_to: PlaceId? = none,     // where the group has to end up
   is_counted: Bool = false,     // as its muster is
 }
 
@@ -166,7 +166,7 @@ pub fn Job.family_members(self, group: GroupId) -> List<GroupId> {
 // Whether two groups end up together, so that they needn't be sorted from each other.
 pub fn Job.go_together(self, a: GroupId, b: GroupId) -> Bool {
   @family(a) == @family(b)
-    or (@groups[a].paddock is not none and @groups[a].paddock == @groups[b].paddock)
+    or (@groups[a].sent_to is not none and @groups[a].sent_to == @groups[b].sent_to)
 }
 
 pub fn Job.has_young_calves(self, groups: [GroupId]) -> Bool {

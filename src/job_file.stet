@@ -170,7 +170,7 @@ fn Reader.read_group(edit self, words: [Str]) {
 
   var group = Group { name, estimate, first_part, is_counted: muster.is_counted }, rest = words[2..]
   if rest is [.., "to", paddock] {
-    group.paddock = @place_of_kind(paddock, :paddock)
+    group.sent_to = @place_of_kind(paddock, :paddock)
     rest = rest[..rest.size - 2]
   }
 
@@ -179,7 +179,7 @@ fn Reader.read_group(edit self, words: [Str]) {
     ["mothers", cows] => @keep_with_mothers(edit group, @mothers_named(cows))
     ["mothers", cows, "wean"] => {
       mothers = @job.groups[@mothers_named(cows)]
-      if group.paddock is not none and group.paddock == mothers.paddock {
+      if group.sent_to is not none and group.sent_to == mothers.sent_to {
         fail bad("calves that are being weaned can't go to their mothers' paddock")
       }
     }
@@ -187,7 +187,7 @@ fn Reader.read_group(edit self, words: [Str]) {
   }
 
   place = @job.yards.places[muster.pens[0]]
-  if place.kind is :paddock and group.paddock != muster.pens[0] {
+  if place.kind is :paddock and group.sent_to != muster.pens[0] {
     fail bad("'{name}' are in {place.name}, and aren't bound for it")
   }
 
@@ -211,12 +211,12 @@ fn Reader.keep_with_mothers(self, edit calves: Group, cows: GroupId) {
     fail bad("young calves need a muster in one pen, or some could be apart from their mothers")
   }
 
-  if calves.paddock is not none and calves.paddock != @job.groups[mothers].paddock {
+  if calves.sent_to is not none and calves.sent_to != @job.groups[mothers].sent_to {
     fail bad("young calves go where their mothers go, unless they're marked 'wean'")
   }
 
   calves.stays_with = mothers
-  calves.paddock = @job.groups[mothers].paddock
+  calves.sent_to = @job.groups[mothers].sent_to
 }
 
 fn Reader.read_truck(edit self, words: [Str], line_number: Int) {
@@ -226,7 +226,7 @@ fn Reader.read_truck(edit self, words: [Str], line_number: Int) {
     fail bad("young calves travel on their mothers' truck, unless they're marked 'wean'")
   }
 
-  if @job.groups[group].paddock is not none { fail bad("'{name}' are going to a paddock") }
+  if @job.groups[group].sent_to is not none { fail bad("'{name}' are going to a paddock") }
   arrives = read_time(day, clock)
   @job.trucks.push(Truck { arrives, room: read_number(room, "a count"), group })
   @truck_lines.push(line_number)

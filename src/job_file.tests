@@ -53,10 +53,10 @@ test "young calves go where their mothers go, and weaners don't" {
       """
   )
   expect job.groups == [
-    Group { name: "cows", estimate: 100, paddock: 7 },
-    Group { name: "calves", estimate: 60, stays_with: 0, paddock: 7 },
+    Group { name: "cows", estimate: 100, sent_to: 7 },
+    Group { name: "calves", estimate: 60, stays_with: 0, sent_to: 7 },
     Group { name: "weaners", estimate: 30 },
-    Group { name: "bulls", estimate: 5, paddock: 7 },
+    Group { name: "bulls", estimate: 5, sent_to: 7 },
   ]
   expect job.musters == [Muster { pens: [5], groups: [0, 1, 2] }, Muster { pens: [6], groups: [3] }]
   expect job.go_together(1, 0) and job.go_together(1, 3) and not job.go_together(0, 2)

@@ -23,7 +23,7 @@ pub data Lot {
 
 fn Lot.of(job: Job, take groups: List<GroupId>) -> Lot {
   most = groups.sum(group => job.most(group))
-  paddock = job.groups[groups[0]].paddock
+  paddock = job.groups[groups[0]].sent_to
   var first_truck: Time? = none
   var leaves = if paddock is none { never_leaves } else { 0 }
 

@@ -43,7 +43,7 @@ test "no step runs past the end of the day" {
 fn spread_job() -> Job {
   var job = small_job()
   job.groups[1].stays_with = none
-  job.groups[1].paddock = none
+  job.groups[1].sent_to = none
   job.musters[0].pens.push(job.yards.find("A") else panic("a typo"))
   job.musters[0].pen_counts = [165, 55]
   job.margin_percent = 7

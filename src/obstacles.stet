@@ -62,13 +62,13 @@ fn check_paddock(job: Job, paddock: PlaceId) {
   place = job.yards.places[paddock]
   var most = 0
   for id, group in job.groups {
-    if group.paddock == paddock { most += job.most(id) }
+    if group.sent_to == paddock { most += job.most(id) }
   }
 
   if most == 0 { return }
   if not place.has_water { fail obstacle("{place.name} has no water") }
   is_awaited = job.musters.any(muster => {
-    muster.pens != [paddock] and muster.groups.any(group => job.groups[group].paddock == paddock)
+    muster.pens != [paddock] and muster.groups.any(group => job.groups[group].sent_to == paddock)
   })
 
   if is_awaited and place.neighbors.is_empty() { fail obstacle("{place.name} has no lane") }

@@ -151,7 +151,7 @@ fn check_unused_trucks(job: Job, steps: [Step], end: Stage) {
 
 // Whether a group may be left in this place, with the others that are `held` there.
 fn is_home(job: Job, group: GroupId, place: PlaceId, held: [GroupId]) -> Bool {
-  if job.groups[group].paddock is some(paddock) { return place == paddock }
+  if job.groups[group].sent_to is some(paddock) { return place == paddock }
   job.yards.places[place].kind is :pen and held.all(other => job.family(other) == job.family(group))
 }
 

@@ -113,7 +113,7 @@ test "a plan has to finish the job" {
     ("steers", "middle B C"),
     ("bulls", "right J River"),
   ])
-  job.groups[3].paddock = job.groups[0].paddock
+  job.groups[3].sent_to = job.groups[0].sent_to
   expect follow([step_at(1, 6, short)], job) fails Breach.unfinished
   expect follow([step_at(1, 6, short), step_at(1, 7, walk("cows calves", "A J River"))], job) == 3
 }

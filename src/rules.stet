@@ -184,7 +184,7 @@ pub spec fn musters_are_kept_apart(job: Job, herd: Herd) -> Bool {
 pub spec fn is_sorted(job: Job, herd: Herd) -> Bool {
   every animal in herd.animals {
     animal.place == ramp
-      or if job.groups.get(animal.group)?.paddock is some(paddock) {
+      or if job.groups.get(animal.group)?.sent_to is some(paddock) {
         animal.place == paddock
       } else {
         job.yards.places.get(animal.place)?.kind is some(:pen) and every other in herd.animals {

@@ -104,7 +104,7 @@ fn Stage.check_welcome(self, job: Job, place: PlaceId, groups: [GroupId]) {
     :pen => @groups[place].is_empty()
       or @groups[place] == groups
       or job.is_one_family(@groups[place] + groups)
-    :paddock => groups.all(group => job.groups[group].paddock == place)
+    :paddock => groups.all(group => job.groups[group].sent_to == place)
     :junction | :fixture => fail Breach.wrong_route
   }
 
