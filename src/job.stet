@@ -29,7 +29,7 @@ pub data Group {
   estimate: Size,
   first_part: GroupId? = none,  // if this is a later one
   stays_with: GroupId? = none,  // the mothers, in this muster, of calves that aren't being weaned
-  sent_to: PlaceId? = none,     // where the group has to end up
+  sent_to: PlaceId? = none,     // the pen or paddock where the group has to end up
   is_counted: Bool = false,     // as its muster is
 }
 

@@ -5,9 +5,9 @@ import ./herd { Animal, Herd }
 import ./job { GroupId, Job, day_of, time_at }
 import ./plan { Step }
 import ./rules {
-  every_animal_has_water, is_done_by_night, is_sorted, is_still_to_come, keeps_hours,
-  musters_are_kept_apart, no_calf_is_parted, none_starts_before_now, no_pen_is_overfull,
-  no_truck_is_wasted, passes_are_orderly, trucks_are_on_time,
+  ends_where_it_is_sent, every_animal_has_water, is_done_by_night, is_sorted, is_still_to_come,
+  keeps_hours, musters_are_kept_apart, no_calf_is_parted, none_starts_before_now,
+  no_pen_is_overfull, no_truck_is_wasted, passes_are_orderly, trucks_are_on_time,
 }
 import ./stage { Breach, Stage, are_totals, leads_to }
 import ./yards { PlaceId, ramp }
@@ -151,8 +151,13 @@ fn check_unused_trucks(job: Job, steps: [Step], end: Stage) {
 
 // Whether a group may be left in this place, with the others that are `held` there.
 fn is_home(job: Job, group: GroupId, place: PlaceId, held: [GroupId]) -> Bool {
-  if job.groups[group].sent_to is some(paddock) { return place == paddock }
-  job.yards.places[place].kind is :pen and held.all(other => job.family(other) == job.family(group))
+  kind = job.yards.places[place].kind
+  if job.groups[group].sent_to is some(end) {
+    if place != end { return false }
+    if kind is :paddock { return true }
+  }
+
+  kind is :pen and held.all(other => job.family(other) == job.family(group))
 }
 
 fn check_finished(job: Job, stage: Stage) {
@@ -164,6 +169,25 @@ fn check_finished(job: Job, stage: Stage) {
 
   for place, held in stage.groups {
     if not held.all(group => is_home(job, group, place, held)) { fail Breach.unfinished }
+  }
+}
+
+// This goes by the group's first line, and doesn't trust its other parts or its calves to agree.
+fn check_arrivals(job: Job, end: Stage) {
+  claim if succeeds {
+    every herd: Herd {
+      if end.covers(herd) { ends_where_it_is_sent(job, herd) }
+    }
+  }
+
+  for part, whole in end.wholes {
+    invariant every earlier in 0..part { has_arrived(job, end, earlier) }
+
+    sent_to = job.groups[job.family(part)].sent_to else continue
+    if end.on_hand[whole] != end.totals[whole] { fail Breach.unfinished }
+    for place, held in end.groups {
+      if place != sent_to and held.has(part) { fail Breach.unfinished }
+    }
   }
 }
 
@@ -217,7 +241,9 @@ pub fn replay(job: Job, steps: [Step], counts: [Size], margin_percent: Size) -> 
   claim if succeeds {
     every herd: Herd {
       if result[steps.size].covers(herd) {
-        is_sorted(job, herd) and no_truck_is_wasted(job, steps, herd)
+        is_sorted(job, herd)
+          and ends_where_it_is_sent(job, herd)
+          and no_truck_is_wasted(job, steps, herd)
       }
     }
   }
@@ -279,6 +305,7 @@ pub fn replay(job: Job, steps: [Step], counts: [Size], margin_percent: Size) -> 
   check_trucks(job, steps)
   check_unused_trucks(job, steps, stage)
   check_finished(job, stage)
+  check_arrivals(job, stage)
   prove every night: Int {
     if is_still_to_come(job, night) {
       any done, reached in stages {

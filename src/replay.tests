@@ -136,3 +136,37 @@ test "a pen has cattle from two musters only if they're one group, with its youn
   stage.groups[ramp + 2] = [each(2, 3), 4]
   expect check_musters_apart(job, stage) fails Breach.mobs_mixed
 }
+
+test "a group that's sent to a pen has to end there, every head of it" {
+  (a, c) = (ramp + 2, ramp + 4)
+  var job = small_job()
+  job.groups[3].sent_to = a
+  expect follow(good_plan(), job) == 3
+  job.groups[3].sent_to = c
+  expect follow(good_plan(), job) fails Breach.unfinished
+
+  // The steers that are left are all in C, but the rest have gone on a truck.
+  job = small_job()
+  job.groups[2].sent_to = c
+  expect follow(good_plan(), job) fails Breach.unfinished
+}
+
+test "so does its part in another muster, and so do its young calves" {
+  var job = job_with_more("bulls", 5)
+  job.groups[3].sent_to = ramp + 2
+  var stage = Stage.at_muster(job, job.estimates(), 0)
+  stage.groups[ramp + 1] = []
+  stage.groups[ramp + 2] = [3]
+  expect check_arrivals(job, stage) fails Breach.unfinished
+  (stage.groups[ramp + 2], stage.groups[ramp + 4]) = ([3, 4], [])
+  expect check_arrivals(job, stage) succeeds
+  stage.groups[ramp + 1] = [1]
+  expect check_arrivals(job, stage) fails Breach.unfinished
+}
+
+test "groups that are sent to one pen aren't sorted by being in it" {
+  var job = small_job()
+  job.trucks.clear()
+  for edit group in job.groups { group.sent_to = job.musters[0].pens[0] }
+  expect follow([], job) fails Breach.unfinished
+}

@@ -54,7 +54,7 @@ pub spec fn whole_of(job: Job, part: GroupId) -> GroupId {
 }
 
 // The same, but that of their mothers if they're young calves.
-spec fn cows_of(job: Job, part: GroupId) -> GroupId {
+pub spec fn cows_of(job: Job, part: GroupId) -> GroupId {
   whole_of(job, job.groups.get(part)?.stays_with else part)
 }
 
@@ -179,17 +179,27 @@ pub spec fn musters_are_kept_apart(job: Job, herd: Herd) -> Bool {
   }
 }
 
-// Each animal that isn't on a truck is in its group's paddock. If its group has none, it's in a pen
-// with only its own group, or with their mothers or their young calves.
+// Each animal that isn't on a truck is where its group is sent, if it's sent anywhere. Unless
+// that's a paddock, it's in a pen with only its own group, or with their mothers or their young
+// calves.
 pub spec fn is_sorted(job: Job, herd: Herd) -> Bool {
   every animal in herd.animals {
+    sent_to = job.groups.get(animal.group)?.sent_to
+    kind = job.yards.places.get(animal.place)?.kind
     animal.place == ramp
-      or if job.groups.get(animal.group)?.sent_to is some(paddock) {
-        animal.place == paddock
-      } else {
-        job.yards.places.get(animal.place)?.kind is some(:pen) and every other in herd.animals {
+      or (sent_to == animal.place and kind is some(:paddock))
+      or ((sent_to is none or sent_to == animal.place)
+        and kind is some(:pen)
+        and every other in herd.animals {
           other.place != animal.place or cows_of(job, other.group) == cows_of(job, animal.group)
-        }
-      }
+        })
+  }
+}
+
+// Every head of a group that's sent to a pen or a paddock is in it, from every muster and with its
+// young calves. None is anywhere else, even on a truck.
+pub spec fn ends_where_it_is_sent(job: Job, herd: Herd) -> Bool {
+  every animal in herd.animals {
+    if job.groups.get(cows_of(job, animal.group))?.sent_to is some(end) { animal.place == end }
   }
 }

@@ -23,7 +23,7 @@ pub table Breach   | message: Str {
   dry_night        | "cattle spend a night without water"
   bad_timing       | "a step is hurried, out of hours or overlaps another"
   truck_missed     | "a truck isn't loaded exactly once, on its day and after it arrives"
-  unfinished       | "a group is left mixed, or short of its paddock"
+  unfinished       | "a group is left mixed, or short of the place that it's sent to"
 }
 
 // The yards between two steps.

@@ -45,6 +45,14 @@ proof fn calves_stay_by_the_record(job: Job, stage: Stage) {
   }
 }
 
+// If this part's group is sent somewhere, none of it is on a truck, and it's listed nowhere else.
+spec fn has_arrived(job: Job, stage: Stage, part: GroupId) -> Bool {
+  sent_to = job.groups.get(rules.cows_of(job, part))?.sent_to else return true
+  whole = stage.wholes.get(part) else return false
+  stage.on_hand.get(whole) == stage.totals.get(whole)
+    and every place, held in stage.groups { place == sent_to or not held.has(part) }
+}
+
 // Each animal is in one place and in one group, so either way of counting finds them all.
 proof fn counts_add_up(herd: Herd, places: Size, groups: Size) {
   require every animal in herd.animals { animal.place < places and animal.group < groups }
