@@ -1,6 +1,6 @@
 // All that the crew knows before it starts: the yards, the herd, the trucks and its own pace.
 import ./herd { capacity }
-import ./yards { PlaceId, Yards }
+import ./yards { Kind, PlaceId, Yards }
 
 pub type GroupId = Size  // A position in `Job.groups`.
 pub type TruckId = Size  // A position in `Job.trucks`.
@@ -163,10 +163,16 @@ pub fn Job.family_members(self, group: GroupId) -> List<GroupId> {
   List.filled_by(@groups.size, id => GroupId(id)).filter(other => @family(other) == @family(group))
 }
 
+// The place that a group is sent to, if it's of this kind.
+pub fn Job.bound_for(self, group: GroupId, kind: Kind) -> PlaceId? {
+  place = try @groups[group].sent_to
+  if @yards.places[place].kind == kind { place } else { none }
+}
+
 // Whether two groups end up together, so that they needn't be sorted from each other.
 pub fn Job.go_together(self, a: GroupId, b: GroupId) -> Bool {
   @family(a) == @family(b)
-    or (@groups[a].sent_to is not none and @groups[a].sent_to == @groups[b].sent_to)
+    or (@bound_for(a, :paddock) is some(paddock) and @groups[b].sent_to == paddock)
 }
 
 pub fn Job.has_young_calves(self, groups: [GroupId]) -> Bool {

@@ -17,7 +17,7 @@ table Keyword | usage: Str {
   junction    | "junction NAME"
   lane        | "lane PLACE PLACE..."
   muster      | "muster PEN COUNT PEN COUNT..., or muster PEN for just one pen"
-  group       | "group NAME COUNT [mothers GROUP [wean]] [to PADDOCK]"
+  group       | "group NAME COUNT [mothers GROUP [wean]] [to PEN|PADDOCK]"
   truck       | "truck day DAY HH:MM takes COUNT GROUP"
   margin      | "margin PERCENT%, from 0% to 100%"
   hours       | "hours HH:MM HH:MM"
@@ -97,6 +97,12 @@ fn Reader.place_of_kind(self, name: Str, kind: Kind) -> PlaceId {
   place
 }
 
+fn Reader.enclosure_named(self, name: Str) -> PlaceId {
+  place = @place_named(name)
+  if @job.yards.places[place].kind is :pen | :paddock { return place }
+  fail bad("'{name}' isn't a pen or a paddock")
+}
+
 // Returns the group's first part.
 fn Reader.group_named(self, name: Str) -> GroupId {
   @job.groups.find_where(group => group.name == name)
@@ -169,8 +175,8 @@ fn Reader.read_group(edit self, words: [Str]) {
   }
 
   var group = Group { name, estimate, first_part, is_counted: muster.is_counted }, rest = words[2..]
-  if rest is [.., "to", paddock] {
-    group.sent_to = @place_of_kind(paddock, :paddock)
+  if rest is [.., "to", end] {
+    group.sent_to = @enclosure_named(end)
     rest = rest[..rest.size - 2]
   }
 
@@ -179,8 +185,9 @@ fn Reader.read_group(edit self, words: [Str]) {
     ["mothers", cows] => @keep_with_mothers(edit group, @mothers_named(cows))
     ["mothers", cows, "wean"] => {
       mothers = @job.groups[@mothers_named(cows)]
-      if group.sent_to is not none and group.sent_to == mothers.sent_to {
-        fail bad("calves that are being weaned can't go to their mothers' paddock")
+      if group.sent_to is some(end) and mothers.sent_to == end {
+        kind = @job.yards.places[end].kind
+        fail bad("calves that are being weaned can't go to their mothers' {kind.name}")
       }
     }
     else => fail Keyword.group.misused()
@@ -226,7 +233,10 @@ fn Reader.read_truck(edit self, words: [Str], line_number: Int) {
     fail bad("young calves travel on their mothers' truck, unless they're marked 'wean'")
   }
 
-  if @job.groups[group].sent_to is not none { fail bad("'{name}' are going to a paddock") }
+  if @job.groups[group].sent_to is some(end) {
+    fail bad("'{name}' are going to a {@job.yards.places[end].kind.name}")
+  }
+
   arrives = read_time(day, clock)
   @job.trucks.push(Truck { arrives, room: read_number(room, "a count"), group })
   @truck_lines.push(line_number)

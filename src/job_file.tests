@@ -91,7 +91,7 @@ test "mistakes in the herd" {
   expect mistake(few_yards + "muster gate") == "5: 'gate' isn't a pen"
   expect mistake(few_yards + "muster B 1 A 1") == "5: 'A' is already in a muster"
   expect mistake(few_yards + "muster B 1 B 1") == "5: 'B' is already in a muster"
-  expect mistake(few_yards + "group a 1 to B") == "5: 'B' isn't a paddock"
+  expect mistake(few_yards + "group a 1 to ramp") == "5: 'ramp' isn't a pen or a paddock"
   expect mistake(few_yards + "group a 1\ngroup a 2") == "6: there's already a group named 'a'"
   expect mistake(few_yards + "group a 1 wean").starts_with("5: expected: group NAME COUNT")
   expect mistake(few_yards + "group a 1 mothers a")
@@ -247,4 +247,26 @@ test "a group's lines have to agree after the count" {
   } else {
     expect found.starts_with("11: the lines for 'a' have to agree")
   }
+}
+
+test "a group may be sent to a pen, with its young calves, and shares it with no other" {
+  job = parse(few_yards + "group cows 9 to B\ngroup calves 5 mothers cows\ngroup bulls 2 to B")
+  expect job.groups.all(group => group.sent_to == 6)
+  expect job.go_together(0, 1) and not job.go_together(0, 2)
+  expect mistake(few_yards + "group cows 9 to A\ngroup calves 5 mothers cows to A") == "no mistake"
+}
+
+test "the mistakes in sending a group to a pen are as for a paddock" {
+  cows = few_yards + "group cows 9 to B\n"
+  expect mistake(cows + "truck day 1 09:00 takes 9 cows") == "6: 'cows' are going to a pen"
+  expect mistake(cows + "group calves 5 mothers cows to {each("A", "P")}")
+    == "6: young calves go where their mothers go, unless they're marked 'wean'"
+  expect mistake(cows + "group weaners 5 mothers cows wean to B")
+    == "6: calves that are being weaned can't go to their mothers' pen"
+  expect mistake(cows + "muster B\ngroup cows 1 {each("", "to A")}")
+    == "7: the lines for 'cows' have to agree, and the first has 'to B' after its count"
+  expect mistake(cows + "muster P\ngroup cows 1 to B")
+    == "7: 'cows' are in P, and aren't bound for it"
+  expect mistake(cows + "junction J\ngroup a 1 to J") == "7: 'J' isn't a pen or a paddock"
+  expect mistake(cows + "group a 1 to C") == "6: no place named 'C' is declared above this line"
 }

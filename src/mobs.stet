@@ -1,6 +1,7 @@
 // What the planner knows about each mob that it considers. A lot is the groups of one muster that
 // end up together, such as cows and their calves, and a mob is one or more lots. A mob's lots are
-// from one muster, unless they're sorted parts of one family that have been joined.
+// from one muster, unless they're sorted parts of one family that have been joined. A
+// lot's home is the pen that it's sent to, if any.
 import ./job { GroupId, Job, Time, day_of }
 import ./splits
 import ./yards { PlaceId }
@@ -17,13 +18,15 @@ pub data Lot {
   estimate: Size,
   most: Size,
   paddock: PlaceId?,
+  home: PlaceId?,
   first_truck: Time?,
   leaves: Time,  // the earliest that all of it can be out of the pens
 }
 
 fn Lot.of(job: Job, take groups: List<GroupId>) -> Lot {
   most = groups.sum(group => job.most(group))
-  paddock = job.groups[groups[0]].sent_to
+  paddock = job.bound_for(groups[0], :paddock)
+  home = job.bound_for(groups[0], :pen)
   var first_truck: Time? = none
   var leaves = if paddock is none { never_leaves } else { 0 }
 
@@ -41,7 +44,7 @@ fn Lot.of(job: Job, take groups: List<GroupId>) -> Lot {
   }
 
   estimate = groups.sum(group => job.groups[group].estimate)
-  Lot { groups, has_other_parts, estimate, most, paddock, first_truck, leaves }
+  Lot { groups, has_other_parts, estimate, most, paddock, home, first_truck, leaves }
 }
 
 pub fn Lot.stays(self) -> Bool { @leaves == never_leaves }
@@ -54,6 +57,7 @@ pub data Mob {
   most: Size,
   has_young_calves: Bool,
   paddock: PlaceId?,  // only once it's sorted
+  home: PlaceId?,     // the same
   leaves: Time,
   least_handling: Int,
   can_join: Bool,  // whether it's sorted, and its family has parts in several musters
@@ -108,6 +112,7 @@ pub fn Catalog.mob_of(edit self, job: Job, lots: [LotId]) -> MobId {
     most: lots.sum(lot => @lots[lot].most),
     has_young_calves: job.has_young_calves(groups),
     paddock: if is_mixed { none } else { @lots[lots[0]].paddock },
+    home: if is_mixed { none } else { @lots[lots[0]].home },
     leaves: @last_to_leave(lots),
     least_handling: if is_mixed { @least_handling(lots) } else { 0 },
     can_join: families.size == 1 and @lots[lots[0]].has_other_parts,
@@ -129,8 +134,13 @@ pub fn Catalog.joined(edit self, job: Job, a: MobId, b: MobId) -> MobId {
 
 // The lots of these mobs that have still to be parted from the rest, and to be put in their
 // paddocks. A lot that's spread over pens may have joined others in some, and still counts once.
+// Getting home is a task for each lot that's mixed. Once they're sorted, that goes by their pens.
 pub fn Catalog.tasks_in(self, mobs: [MobId]) -> Int {
-  var tasks = mobs.sum(mob => if @mobs[mob].is_mixed() { @mobs[mob].lots.size - 1 } else { 0 })
+  var tasks = mobs.sum(mob => {
+    if not @mobs[mob].is_mixed() { return 0 }
+    @mobs[mob].lots.size - 1 + @mobs[mob].lots.count(lot => @lots[lot].home is not none)
+  })
+
   for id, lot in @lots {
     if lot.paddock is not none and mobs.any(mob => @mobs[mob].lots.has(id)) { tasks += 1 }
   }

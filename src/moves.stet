@@ -92,6 +92,12 @@ pub fn State.pens_of(self, mob: MobId) -> List<PlaceId> {
   pens
 }
 
+// The pens that a sorted mob has still to leave for its home.
+pub fn State.pens_away(self, catalog: Catalog, mob: MobId) -> List<PlaceId> {
+  home = catalog.mobs[mob].home else return []
+  @pens_of(mob).filter(pen => pen != home)
+}
+
 // All that a pass of this mob has to take, and the pens that it's in. A part that's spread may have
 // joined other parts in some of its pens, and they may be spread too.
 fn State.whole_mob(self, job: Job, edit catalog: Catalog, mob: MobId) -> (MobId, List<PlaceId>) {
@@ -164,6 +170,7 @@ fn State.need_of(
   Need {
     head,
     paddock: mob.paddock,
+    home: mob.home,
     needs_one_pen: mob.has_young_calves,
     wants_water: mob.stays_the_night(@now),
     shared: if mob.can_join { @shared_pens(job, catalog, mob.families[0], emptying) } else { [] },

@@ -12,12 +12,15 @@ pub Score is Ordered
 
 pub data Outlook {
   best_case: Score,  // no plan that begins this way can do better
-  tasks_left: Int,   // lots to part, lots to put in paddocks and trucks to load
+  tasks_left: Int,   // lots to part, cattle to get to their paddocks and homes, and trucks to load
   troubles: Int,     // mobs that are cut off from where they're going, and pens that are dry
   crowding: Int,     // pens in use, less the clear ones that the gate can still send cattle to
   room_used: Int,
   slack: Int,  // minutes that today's trucks leave for other work
 }
+
+// A step that lowers this has a purpose.
+pub fn Outlook.burden(self) -> Int { @tasks_left + @troubles }
 
 // The least work that has to be done today for the trucks, and the least that they'll wait.
 fn truck_minutes(job: Job, catalog: Catalog, state: State, mobs: [MobId]) -> (Int, Int) {
@@ -43,6 +46,22 @@ fn truck_minutes(job: Job, catalog: Catalog, state: State, mobs: [MobId]) -> (In
   (work, waiting)
 }
 
+// Whether some of a sorted mob are away from home, and other cattle are in it or in the way.
+fn is_cut_off_from(
+  job: Job,
+  catalog: Catalog,
+  state: State,
+  occupied: [Bool],
+  mob: MobId,
+  home: PlaceId,
+) -> Bool {
+  pens = state.pens_away(catalog, mob)
+  if pens.is_empty() { return false }
+  if state.position.pens[home] is some(held) and catalog.mobs[held.mob].home != home { return true }
+  to_home = routing.reach(job.yards, home, occupied)
+  not pens.any(pen => to_home.has(pen))
+}
+
 fn troubles(job: Job, catalog: Catalog, state: State, occupied: [Bool], mobs: [MobId]) -> Int {
   to_gate = routing.reach(job.yards, gate, occupied)
   to_ramp = routing.reach(job.yards, ramp, occupied)
@@ -55,6 +74,8 @@ fn troubles(job: Job, catalog: Catalog, state: State, occupied: [Bool], mobs: [M
     } else if mob.paddock is some(paddock) {
       to_paddock = routing.reach(job.yards, paddock, occupied)
       not pens.any(pen => to_paddock.has(pen))
+    } else if mob.home is some(home) {
+      is_cut_off_from(job, catalog, state, occupied, id, home)
     } else {
       has_truck = state.position.trucks_left.any(truck => mob.families.has(job.trucks[truck].group))
       has_truck and not pens.any(pen => to_ramp.has(pen))
@@ -96,6 +117,7 @@ pub fn outlook(job: Job, catalog: Catalog, state: State) -> Outlook? {
   work_ends = day_of(state.now) + overrun.ceil_div(job.day_ends - job.day_starts)
   last_truck = trucks.last().map(truck => day_of(job.trucks[truck].arrives)) else 1
 
+  pens_away = mobs.sum(mob => state.pens_away(catalog, mob).size)
   occupied = state.occupied()
   var room_used = 0
   for at, place in job.yards.places {
@@ -108,7 +130,7 @@ pub fn outlook(job: Job, catalog: Catalog, state: State) -> Outlook? {
       days: max(work_ends, last_truck),
       truck_wait: state.truck_wait + waiting,
     },
-    tasks_left: catalog.tasks_in(mobs) + trucks.size,
+    tasks_left: catalog.tasks_in(mobs) + pens_away + trucks.size,
     troubles: troubles(job, catalog, state, occupied, mobs),
     crowding: occupied.count(is_used => is_used)
       - if handling_left > 0 { open_pens(job, occupied) } else { 0 },

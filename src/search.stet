@@ -21,6 +21,9 @@ const layouts_per_plan = 20
 data Candidate {
   state: State,
   outlook: Outlook,
+  // The fewest tasks that have been left so far. Moving a group out of its home adds one, and
+  // bringing it back then finishes nothing.
+  fewest_tasks: Int,
   // A shuffle is a step that finishes no task, such as a walk to make room. An aimless one doesn't
   // relieve any trouble either. Both count from the last task that was finished.
   shuffles: Int = 0,
@@ -28,10 +31,10 @@ data Candidate {
   is_idle_today: Bool = false,
 }
 
-// Every step leads to a later level: the day, the tasks left (negated), and then the shuffles.
+// Every step leads to a later level: the day, the fewest tasks (negated), and then the shuffles.
 type Level = (Int, Int, Int)
 
-fn Candidate.level(self) -> Level { (day_of(@state.now), -@outlook.tasks_left, @shuffles) }
+fn Candidate.level(self) -> Level { (day_of(@state.now), -@fewest_tasks, @shuffles) }
 
 // About what the walk that relieves a trouble adds to the handling.
 const trouble_cost = 60
@@ -82,7 +85,7 @@ fn Search.judge(edit self, job: Job, take state: State) -> Candidate? {
     return none
   }
 
-  Candidate { state, outlook: judged }
+  Candidate { state, outlook: judged, fewest_tasks: judged.tasks_left }
 }
 
 fn Search.enqueue(edit self, take candidate: Candidate) {
@@ -91,9 +94,10 @@ fn Search.enqueue(edit self, take candidate: Candidate) {
 
 fn Search.consider_step(edit self, job: Job, parent: Candidate, take state: State) {
   var next = @judge(job, state) else return
-  if next.outlook.tasks_left == parent.outlook.tasks_left {
+  if next.outlook.tasks_left >= parent.fewest_tasks {
+    next.fewest_tasks = parent.fewest_tasks
     next.shuffles = parent.shuffles + 1
-    next.aimless = parent.aimless + Int(next.outlook.troubles >= parent.outlook.troubles)
+    next.aimless = parent.aimless + Int(next.outlook.burden() >= parent.outlook.burden())
     next.is_idle_today = parent.is_idle_today
     if next.aimless > 1 + @width.isqrt() / 2 { return }
   }
@@ -101,24 +105,24 @@ fn Search.consider_step(edit self, job: Job, parent: Candidate, take state: Stat
   @enqueue(next)
 }
 
-fn Search.consider_morning(edit self, job: Job, state: State, day: Int, aimless: Int = 0) {
-  rested = @judge(job, State { ..state, now: time_at(day, job.day_starts) }) else return
-  @enqueue(Candidate { ..rested, aimless, is_idle_today: true })
+fn Search.consider_morning(edit self, job: Job, parent: Candidate, day: Int, aimless: Int = 0) {
+  rested = @judge(job, State { ..parent.state, now: time_at(day, job.day_starts) }) else return
+  @enqueue(Candidate { ..rested, fewest_tasks: parent.fewest_tasks, aimless, is_idle_today: true })
 }
 
 fn Search.consider_night(edit self, job: Job, parent: Candidate) {
   state = parent.state
   if not state.can_rest(job) { return }
   tomorrow = day_of(state.now) + 1
-  if not parent.is_idle_today { return @consider_morning(job, state, tomorrow) }
+  if not parent.is_idle_today { return @consider_morning(job, parent, tomorrow) }
 
   // After a day that finished no task, another is only any different if it has a truck, or if
   // today's shuffles made way for it. Their aimless ones still count, so that such days run out.
   if state.position.trucks_left.first() is some(truck) {
-    @consider_morning(job, state, day_of(job.trucks[truck].arrives))
+    @consider_morning(job, parent, day_of(job.trucks[truck].arrives))
   }
 
-  if parent.shuffles > 0 { @consider_morning(job, state, tomorrow, parent.aimless) }
+  if parent.shuffles > 0 { @consider_morning(job, parent, tomorrow, parent.aimless) }
 }
 
 fn Search.expand(edit self, job: Job, parent: Candidate) {

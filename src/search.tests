@@ -389,3 +389,23 @@ test "tidying adds no day to a plan, and no head through the gate" (seed: u32) {
   before = days_and_gated(job, found)
   for at, total in days_and_gated(job, tidy(job, found)) { expect total <= before[at] }
 }
+
+test "two groups swap pens by way of a third" {
+  yards = "pen A 9 water\npen B 9 water\njunction J\nlane A J B\n"
+  herd = "muster A\ngroup a 8 to B\nmuster B\ngroup b 4 to A\n"
+  expect planned(yards + herd) is none
+  expect planned(yards + herd + "pen C 9\nlane C J")
+    == ["1 06:00 walk b", "1 06:01 walk a", "1 06:02 walk b"]
+}
+
+test "a group leaves its pen to let others through, and goes back" {
+  yards = "pen A 9 water\npen B 9 water\npen Aside 5\nlane A B ramp\nlane B Aside\n"
+  herd = "muster A\ngroup a 9\nmuster B\ngroup b 5 to B\ntruck day 2 09:00 takes 9 a"
+  expect planned(yards + herd) == ["2 06:00 walk b", "2 09:00 load a", "2 09:02 walk b"]
+}
+
+test "a group that's spread over many pens is walked to one of them" {
+  pens = List.filled_by(30, at => "P{at}")
+  yards = "junction J\n" + pens.map(pen => "pen {pen} 300 water\nlane {pen} J\n").join("")
+  expect planned(yards + "muster {pens.join(" 10 ")} 10\ngroup a 300 to P7", 100)?.size == 29
+}
