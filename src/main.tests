@@ -1072,3 +1072,35 @@ test "a group's parts and their young calves all end in its pen" with scenarios 
     expect run_command("", input: job) == CommandResult { stdout }
   })
 }
+
+test "a pen that's too small for the group that's sent to it is named" with scenarios {
+  job = """
+    margin 10%
+    pen Weaning 109 water
+    pen South 200 water
+    junction Back
+    lane Weaning Back South
+    muster South
+    group weaners 100 to Weaning
+    """
+  with_tool(() => {
+    expect run_command("", input: job)
+      == refusal(1, "there's no plan: 110 head may go to Weaning, which has room for 109")
+  })
+}
+
+test "a truck for a group that's sent to a pen is a mistake" with scenarios {
+  job = """
+    pen North 100 water
+    pen South 100 water
+    junction Back
+    lane North Back South
+    lane Back ramp
+    muster South
+    group bulls 40 to North
+    truck day 1 09:00 takes 40 bulls
+    """
+  with_tool(() => {
+    expect run_command("", input: job) == refusal(2, "line 8: 'bulls' are going to a pen")
+  })
+}

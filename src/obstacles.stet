@@ -1,5 +1,5 @@
 // Tells the crew why a job has no plan, and what might give it one.
-import ./job { Job, Muster, TruckId, clock_text, day_of, minutes_for, time_at }
+import ./job { GroupId, Job, Muster, TruckId, clock_text, day_of, minutes_for, time_at }
 import ./job_file
 import ./mobs { Catalog, Lot }
 import ./report
@@ -58,17 +58,18 @@ fn check_muster(job: Job, muster: Muster) {
   }
 }
 
-fn check_paddock(job: Job, paddock: PlaceId) {
-  place = job.yards.places[paddock]
+// A pen or a paddock has to take all of the cattle that are sent to it.
+fn check_destination(job: Job, end: PlaceId) {
+  place = job.yards.places[end]
   var most = 0
   for id, group in job.groups {
-    if group.sent_to == paddock { most += job.most(id) }
+    if group.sent_to == end { most += job.most(id) }
   }
 
   if most == 0 { return }
   if not place.has_water { fail obstacle("{place.name} has no water") }
   is_awaited = job.musters.any(muster => {
-    muster.pens != [paddock] and muster.groups.any(group => job.groups[group].sent_to == paddock)
+    muster.pens != [end] and muster.groups.any(group => job.groups[group].sent_to == end)
   })
 
   if is_awaited and place.neighbors.is_empty() { fail obstacle("{place.name} has no lane") }
@@ -76,6 +77,19 @@ fn check_paddock(job: Job, paddock: PlaceId) {
     room = place.capacity.with_commas()
     fail obstacle("{most.with_commas()} head may go to {place.name}, which has room for {room}")
   }
+}
+
+// Unlike a paddock, a pen keeps only one group.
+fn check_home(job: Job, pen: PlaceId) {
+  sent =
+    List.filled_by(job.groups.size, id => GroupId(id)).filter(id => job.groups[id].sent_to == pen)
+  families = job.wholes(sent.map(group => job.family(group)))
+  if families.size > 1 {
+    name = job.yards.places[pen].name
+    fail obstacle("{job.group_names(families)} are sent to {name}, and a pen keeps only one group")
+  }
+
+  check_destination(job, pen)
 }
 
 fn check_truck(job: Job, id: TruckId) {
@@ -119,9 +133,16 @@ fn check_last_night(job: Job, staying: [Lot]) {
 
 // The search takes for granted that a job has passed this.
 pub fn check(job: Job) {
+  for at, place in job.yards.places {
+    if place.kind is :pen { check_home(job, at) }
+  }
+
   check_first_night(job)
   for muster in job.musters { check_muster(job, muster) }
-  for place in 0..job.yards.places.size { check_paddock(job, place) }
+  for at, place in job.yards.places {
+    if place.kind is :paddock { check_destination(job, at) }
+  }
+
   for truck in 0..job.trucks.size {
     if job.is_needed(truck) { check_truck(job, truck) }
   }

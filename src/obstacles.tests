@@ -131,3 +131,32 @@ test "a group's parts need one pen with water between them, and one truck if any
   expect reason(parts + "group c 2 mothers a\ntruck day 1 09:00 takes 19 a")
     == "the truck for a on day 1 at 09:00 has to take all 20 of a, c, or calves could be parted from their mothers"
 }
+
+test "the pen that a group is sent to has to hold every part and young calf, with the margin" {
+  herd = "margin 10%\nmuster B counted\ngroup a 17 to A\nmuster Yard\ngroup a 20 to A\n"
+  expect reason(herd + "group calves 10 mothers a") == "none"
+  expect reason(herd + "group calves 11 mothers a") == "52 head may go to A, which has room for 50"
+  expect reason(herd + "group calves 11 mothers a wean") == "none"
+
+  // It's named even if the muster's pen is too small as well.
+  expect reason("muster B\ngroup a 51 to A") == "51 head may go to A, which has room for 50"
+}
+
+test "it needs water, and a lane unless the group is all there" {
+  expect reason("muster {each("A", "Yard")}\ngroup a 5 to Yard") == "Yard has no water"
+  expect reason("muster A\ngroup a 5 to A", "") == "none"
+  expect reason("muster A 3 B 2\ngroup a 5 to A", "") == "A has no lane"
+}
+
+test "it keeps only one group" {
+  expect reason("muster Yard\ngroup a 5 to A\ngroup calves 5 mothers a\ngroup b 5 to A")
+    == "a, b are sent to A, and a pen keeps only one group"
+  expect reason("muster A\ngroup a 5 to A\nmuster B\ngroup b 5 to A")
+    == "a, b are sent to A, and a pen keeps only one group"
+}
+
+test "a remedy may be what lets a group reach its pen" {
+  swap = "pen C 30\nlane A C B\nlane A B\nmuster A\ngroup a 40 to B\nmuster B\ngroup b 40 to A"
+  expect reason(swap, "") == "none"
+  expect remedies(job_of(swap, ""), 1000) == ["pens twice the size"]
+}
