@@ -8,6 +8,7 @@ import ./report
 import ./search
 import ./stations {
   Herd, Lorry, Pen, Station, any_kind, clock, head_per_hour, junctions, made_up, partway, tangled,
+  with_homes,
 }
 
 // How the real counts compare with the estimates.
@@ -331,8 +332,9 @@ fn Crew.check_row(self, row: Str) {
 }
 
 fn Crew.end_together(self, a: Str, b: Str) -> Bool {
-  paddock = @group(@family(a)).paddock
-  @family(a) == @family(b) or (paddock is not none and paddock == @group(@family(b)).paddock)
+  if @family(a) == @family(b) { return true }
+  place = @group(@family(a)).sent_to else return false
+  @pen(place).is_paddock and @group(@family(b)).sent_to == place
 }
 
 fn Crew.check_table(self, rows: [Str]) {
@@ -394,13 +396,17 @@ fn Crew.follow(edit self, plan: Str) {
   expect @trucks_left.is_empty()
   for pen, animals in @pens {
     for animal in animals {
-      if @group(@family(animal.group)).paddock is some(paddock) {
-        expect pen == paddock
+      if @group(@family(animal.group)).sent_to is some(place) {
+        expect pen == place
       } else {
-        expect not @pen(pen).is_paddock and @family(animal.group) == @family(animals[0].group)
+        expect not @pen(pen).is_paddock
       }
+
+      expect @pen(pen).is_paddock or @family(animal.group) == @family(animals[0].group)
     }
   }
+
+  expect @trucked.all(animal => @group(@family(animal.group)).sent_to is none)
 }
 
 // Returns false if the program has no plan for the station.
@@ -424,6 +430,8 @@ test "the same with trucks that may leave cattle over" (seed: u32) {
   _ = try_station(any_kind(seed))
 }
 
+test "the same with groups that are sent to pens" (seed: u32) { _ = try_station(with_homes(seed)) }
+
 test "most made-up stations get a plan, so the crew has plans to follow" {
   expect List.filled_by(100, seed => try_station(made_up(seed))).count(has_plan => has_plan) >= 50
 }
@@ -444,4 +452,10 @@ test "and many with a group in several musters" {
     station => Set.of(station.groups.map(group => group.name)).size < station.groups.size
   )
   expect in_parts.count(station => try_station(station)) >= 200
+}
+
+test "and many with a group that's sent to a pen" {
+  set_time_limit(120s)
+  stations = List.filled_by(400, seed => with_homes(seed)).filter(station => station.has_homes())
+  expect stations.count(station => try_station(station)) >= 125
 }

@@ -8,11 +8,11 @@ import ./replay { replay }
 import ./routing
 import ./search
 import ./stage { Stage }
-import ./stations { any_kind }
+import ./stations { Station, any_kind, with_homes }
 import ./yards { PlaceId, Route, destinations }
 
-fn planned(seed: Int) -> (Job, List<Step>)? {
-  var job = job_file.parse(any_kind(seed).job_file())
+fn planned(seed: Int, make: fn(Int) -> Station) -> (Job, List<Step>)? {
+  var job = job_file.parse(make(seed).job_file())
   job.pace.walk = [5, 20, 100][seed % 3]  // slower than the gate, the same or faster
   obstacles.check(job) catch _ { return none }
   steps = try search.find_plan(job, 100)
@@ -39,8 +39,8 @@ fn moves_only(job: Job, step: Step, family: GroupId) -> Bool {
 
 // Tries the plan without every set of a family's moves, since a move and the one that undoes it can
 // only be left out together. Returns how many moves there were.
-fn check_moves_are_needed(seed: Int) -> Int {
-  (job, steps) = planned(seed) else return 0
+fn check_moves_are_needed(seed: Int, make: fn(Int) -> Station) -> Int {
+  (job, steps) = planned(seed, make) else return 0
   var count = 0
   for family in 0..job.groups.size {
     var sets: List<List<Step>> = [[]]
@@ -57,11 +57,13 @@ fn check_moves_are_needed(seed: Int) -> Int {
   count
 }
 
-test "no move of sorted cattle could be left out" (seed: u32) { _ = check_moves_are_needed(seed) }
+test "no move of sorted cattle could be left out" (seed: u32) {
+  _ = check_moves_are_needed(seed, any_kind)
+}
 
 test "the same at enough stations to have many such moves" {
   set_time_limit(120s)
-  expect List.filled_by(1000, seed => check_moves_are_needed(seed)).sum() >= 500
+  expect List.filled_by(1000, seed => check_moves_are_needed(seed, any_kind)).sum() >= 500
 }
 
 fn every_order(places: [PlaceId]) -> List<List<PlaceId>> {
@@ -112,8 +114,8 @@ fn held_back(take steps: List<Step>) -> List<Step> {
 }
 
 // Tries walks in place of each pass that has one way. Returns how many such passes there were.
-fn check_passes_are_needed(seed: Int) -> Int {
-  (job, steps) = planned(seed) else return 0
+fn check_passes_are_needed(seed: Int, make: fn(Int) -> Station) -> Int {
+  (job, steps) = planned(seed, make) else return 0
   stages = replay(job, steps, job.top_counts(), job.margin_percent)
   var count = 0
   for at, step in steps {
@@ -131,9 +133,16 @@ fn check_passes_are_needed(seed: Int) -> Int {
   count
 }
 
-test "no walks could take the place of a pass" (seed: u32) { _ = check_passes_are_needed(seed) }
+test "no walks could take the place of a pass" (seed: u32) {
+  _ = check_passes_are_needed(seed, any_kind)
+}
 
 test "the same at enough stations to have many passes with one way" {
   set_time_limit(120s)
-  expect List.filled_by(2000, seed => check_passes_are_needed(seed)).sum() >= 50
+  expect List.filled_by(2000, seed => check_passes_are_needed(seed, any_kind)).sum() >= 50
+}
+
+test "neither fault is in a plan that sends groups to pens" (seed: u32) {
+  _ = check_moves_are_needed(seed, with_homes)
+  _ = check_passes_are_needed(seed, with_homes)
 }

@@ -1,7 +1,7 @@
 // These tests run the real main on a simulated machine.
 import tasks
 import server/scenarios { CommandResult, run_command, start_command }
-import ./stations { Station, made_up, partway, tangled }
+import ./stations { Station, made_up, partway, tangled, with_homes }
 
 const small_job: [u8] = embed "../examples/small.txt"
 const small_plan: [u8] = embed "../examples/small.plan.txt"
@@ -277,6 +277,10 @@ test "a crew that takes any piece of advice gets a plan" {
 
 test "the same in tangled yards" (seed: u32) { _ = follow_advice(tangled(seed)) }
 test "the same partway through the work" (seed: u32) { _ = follow_advice(partway(seed)) }
+
+test "the same with groups that are sent to pens" (seed: u32) {
+  _ = follow_advice(with_homes(seed))
+}
 
 // Changes one byte of a job, or cuts it off there.
 test "a damaged job gets a plan or a message, and no panic" (position: u16, new_byte: u8?) {

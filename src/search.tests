@@ -409,3 +409,28 @@ test "a group that's spread over many pens is walked to one of them" {
   yards = "junction J\n" + pens.map(pen => "pen {pen} 300 water\nlane {pen} J\n").join("")
   expect planned(yards + "muster {pens.join(" 10 ")} 10\ngroup a 300 to P7", 100)?.size == 29
 }
+
+// The plan for the first job is one for the second too.
+test "a job still has a plan if its groups are sent to the pens where they'd have ended anyway" {
+  set_time_limit(120s)
+  var sent = 0
+  for seed in 0..300 {
+    var job = job_file.parse(any_kind(seed).job_file())
+    obstacles.check(job) catch _ { continue }
+    steps = find_plan(job, 100) else continue
+    end = replay(job, steps, job.top_counts(), job.margin_percent)[steps.size]
+    for group in 0..job.groups.size {
+      cows = job.family(group)
+      [place] = end.places_of(cows) else continue
+      if job.trucks.any(truck => truck.group == cows) { continue }
+      job.groups[group].sent_to = place
+      sent += Int(job.yards.places[place].kind is :pen)
+    }
+
+    expect obstacles.check(job) succeeds
+    again = find_plan(job, 3000) else panic("no plan at station {seed}")
+    _ = replay(job, again, job.top_counts(), job.margin_percent)
+  }
+
+  expect sent >= 175
+}

@@ -16,7 +16,7 @@ pub data Herd {
   muster: Size,
   mothers: Text? = none,
   is_weaned: Bool = false,
-  paddock: Text? = none,
+  sent_to: Text? = none,
 }
 
 pub data Lorry { day: Int, hour: Int, room: Int, group: Text }
@@ -71,7 +71,7 @@ fn Station.add_group(edit self, edit rng: random.Rng, muster: Size) {
   }
 
   if group.mothers is none and rng.chance(0.25) {
-    group.paddock = "River"
+    group.sent_to = "River"
   } else if group.mothers is none or group.is_weaned {
     for _ in 0..rng.below(3) {
       @trucks.push(Lorry {
@@ -187,7 +187,7 @@ pub fn tangled(seed: Int) -> Station {
   // Calves that are being weaned may go to the paddock that their mothers don't.
   for edit group in station.groups {
     has_truck = station.trucks.any(truck => truck.group == group.name)
-    if group.is_weaned and not has_truck and rng.chance(0.5) { group.paddock = "Hill" }
+    if group.is_weaned and not has_truck and rng.chance(0.5) { group.sent_to = "Hill" }
   }
 
   station
@@ -205,7 +205,7 @@ fn Station.add_parts(edit self, edit rng: random.Rng) {
     is_wanted = if group.mothers is some(mothers) and not group.is_weaned {
       parts.any(part => part.name == mothers)
     } else if place.is_paddock {
-      group.paddock == place.name
+      group.sent_to == place.name
     } else {
       parts.is_empty() or not is_lone
     }
@@ -258,6 +258,41 @@ pub fn any_kind(seed: Int) -> Station {
   station
 }
 
+// The most head that a group and its young calves may come to, if none was counted.
+fn Station.room_for(self, name: Str) -> Int {
+  @groups.sum(group => {
+    is_theirs = group.name == name or (group.mothers == name and not group.is_weaned)
+    if is_theirs { (group.estimate * (100 + @margin)).ceil_div(100) } else { 0 }
+  })
+}
+
+// A station of any kind, with most of the groups that would stay in the yards sent to a pen. It may
+// be any that has water and room, even one where they or others are mustered.
+pub fn with_homes(seed: Int) -> Station {
+  var station = any_kind(seed), rng = random.new(seed + 2)
+  for group in copy station.groups {
+    is_young = group.mothers is not none and not group.is_weaned
+    is_leaving = station.trucks.any(truck => truck.group == group.name)
+    is_sent = station.groups.any(part => part.name == group.name and part.sent_to is not none)
+    if is_young or is_leaving or is_sent or rng.chance(0.2) { continue }
+    free = station.pens.filter(pen => {
+      is_taken = pen.is_paddock or station.groups.any(other => other.sent_to == pen.name)
+      not is_taken and pen.has_water and pen.capacity >= station.room_for(group.name)
+    })
+
+    home = rng.choice(free) else continue
+    for edit part in station.groups {
+      if part.name == group.name { part.sent_to = home.name }
+    }
+  }
+
+  station
+}
+
+pub fn Station.has_homes(self) -> Bool {
+  @groups.any(group => group.sent_to is some(place) and not @pen(place).is_paddock)
+}
+
 // The paces are slow, so that small herds still fill the day.
 pub const head_per_hour = 20
 
@@ -281,7 +316,7 @@ pub fn Station.job_file(self) -> Text {
       var line = "group {group.name} {group.estimate}"
       if group.mothers is some(mothers) { line.add(" mothers {mothers}") }
       if group.is_weaned { line.add(" wean") }
-      if group.paddock is some(paddock) { line.add(" to {paddock}") }
+      if group.sent_to is some(place) { line.add(" to {place}") }
       lines.push(line)
     }
   }
