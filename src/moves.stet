@@ -92,10 +92,16 @@ pub fn State.pens_of(self, mob: MobId) -> List<PlaceId> {
   pens
 }
 
-// The pens that a sorted mob has still to leave for its home.
-pub fn State.pens_away(self, catalog: Catalog, mob: MobId) -> List<PlaceId> {
-  home = catalog.mobs[mob].home else return []
-  @pens_of(mob).filter(pen => pen != home)
+// The pens of sorted cattle that have still to go to their home, and what each of them holds.
+pub fn State.pens_away(self, catalog: Catalog) -> List<(PlaceId, Held)> {
+  var pens = List<(PlaceId, Held)>()
+  for place, pen in @position.pens {
+    if pen is some(held) and catalog.mobs[held.mob].home is some(home) and place != home {
+      pens.push((place, held))
+    }
+  }
+
+  pens
 }
 
 // All that a pass of this mob has to take, and the pens that it's in. A part that's spread may have
@@ -329,7 +335,7 @@ pub fn State.passes(
 
 // A walk is easier on cattle than the gate, so each head counts for a quarter. The rest stands for
 // setting the gates, without which a plan would shuffle small mobs all day to save one short pass.
-fn walk_handling(head: Size) -> Int { head / 4 + 20 }
+pub fn walk_handling(head: Size) -> Int { head / 4 + 20 }
 
 // Walks that empty a pen, into clear pens or those that have the rest of its mob, or other sorted
 // parts of its group.

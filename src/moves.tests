@@ -112,3 +112,21 @@ test "a pass takes all the pens of parts that have joined in some" {
   expect pass.feeds.map(route => job.yards.route_text(route)) == ["A > gate", "B > A > gate"]
   expect pass.groups() == [0, 1]
 }
+
+test "a sorted group is away in every pen but the one that it's sent to" {
+  job = job_file.parse("""
+    pen A 90
+    pen B 90
+    pen C 90
+    pen D 90
+    muster A 10 B 20
+    group cows 30 to A
+    muster C
+    group cows 5 to A
+    group bulls 5 to B
+    muster D
+    group steers 5
+    """)
+  catalog = Catalog(job)
+  expect State.at_muster(job, catalog).pens_away(catalog) == [(ramp + 2, Held { mob: 0, head: 20 })]
+}

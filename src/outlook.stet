@@ -2,7 +2,7 @@
 // yards.
 import ./job { Job, day_of, minutes_for }
 import ./mobs { Catalog, MobId }
-import ./moves { State }
+import ./moves { Held, State, walk_handling }
 import ./routing
 import ./yards { PlaceId, exits, gate, ramp }
 
@@ -46,20 +46,22 @@ fn truck_minutes(job: Job, catalog: Catalog, state: State, mobs: [MobId]) -> (In
   (work, waiting)
 }
 
-// Whether some of a sorted mob are away from home, and other cattle are in it or in the way.
-fn is_cut_off_from(
-  job: Job,
-  catalog: Catalog,
-  state: State,
-  occupied: [Bool],
-  mob: MobId,
-  home: PlaceId,
-) -> Bool {
-  pens = state.pens_away(catalog, mob)
-  if pens.is_empty() { return false }
-  if state.position.pens[home] is some(held) and catalog.mobs[held.mob].home != home { return true }
-  to_home = routing.reach(job.yards, home, occupied)
-  not pens.any(pen => to_home.has(pen))
+// The least handling that could bring these cattle home: for each mob, a walk from each of its pens
+// or else one pass.
+fn handling_to_homes(catalog: Catalog, away: [(PlaceId, Held)]) -> Int {
+  var total = 0
+  for id, pens in away.group_by(((_, held)) => held.mob) {
+    heads = pens.map(((_, held)) => held.head)
+    margin = catalog.mobs[id].most - catalog.mobs[id].estimate
+    total += min(heads.sum(head => walk_handling(head)), max(heads.sum() - margin, 0))
+  }
+
+  total
+}
+
+// Whether a home has other cattle in it than its own, once they're sorted.
+fn is_taken(catalog: Catalog, state: State, home: PlaceId) -> Bool {
+  state.position.pens[home] is some(held) and catalog.mobs[held.mob].home != home
 }
 
 fn troubles(job: Job, catalog: Catalog, state: State, occupied: [Bool], mobs: [MobId]) -> Int {
@@ -75,7 +77,9 @@ fn troubles(job: Job, catalog: Catalog, state: State, occupied: [Bool], mobs: [M
       to_paddock = routing.reach(job.yards, paddock, occupied)
       not pens.any(pen => to_paddock.has(pen))
     } else if mob.home is some(home) {
-      is_cut_off_from(job, catalog, state, occupied, id, home)
+      if pens == [home] { continue }
+      to_home = routing.reach(job.yards, home, occupied)
+      is_taken(catalog, state, home) or not pens.any(pen => to_home.has(pen))
     } else {
       has_truck = state.position.trucks_left.any(truck => mob.families.has(job.trucks[truck].group))
       has_truck and not pens.any(pen => to_ramp.has(pen))
@@ -117,7 +121,7 @@ pub fn outlook(job: Job, catalog: Catalog, state: State) -> Outlook? {
   work_ends = day_of(state.now) + overrun.ceil_div(job.day_ends - job.day_starts)
   last_truck = trucks.last().map(truck => day_of(job.trucks[truck].arrives)) else 1
 
-  pens_away = mobs.sum(mob => state.pens_away(catalog, mob).size)
+  away = state.pens_away(catalog)
   occupied = state.occupied()
   var room_used = 0
   for at, place in job.yards.places {
@@ -126,11 +130,11 @@ pub fn outlook(job: Job, catalog: Catalog, state: State) -> Outlook? {
 
   Outlook {
     best_case: Score {
-      handling: state.handling + handling_left,
+      handling: state.handling + handling_left + handling_to_homes(catalog, away),
       days: max(work_ends, last_truck),
       truck_wait: state.truck_wait + waiting,
     },
-    tasks_left: catalog.tasks_in(mobs) + pens_away + trucks.size,
+    tasks_left: catalog.tasks_in(mobs) + away.size + trucks.size,
     troubles: troubles(job, catalog, state, occupied, mobs),
     crowding: occupied.count(is_used => is_used)
       - if handling_left > 0 { open_pens(job, occupied) } else { 0 },
