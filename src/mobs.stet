@@ -76,6 +76,7 @@ pub type Catalog {
   pub readonly lots: List<Lot> = [],
   pub readonly mobs: List<Mob> = [],
   pub readonly mustered: List<MobId> = [],  // the mob of each muster
+  pub readonly homes: List<PlaceId> = [],   // of all the lots
   ids: Map<List<LotId>, MobId> = Map(),
   known_splits: Map<MobId, Frozen<Splits>> = Map(),
 }
@@ -95,6 +96,7 @@ pub fn Catalog.new(job: Job) -> Catalog {
     catalog.mustered.push(mob)
   }
 
+  catalog.homes = Set.of(catalog.lots.filter_map(lot => lot.home)).keys()
   catalog
 }
 

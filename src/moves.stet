@@ -177,6 +177,7 @@ fn State.need_of(
     head,
     paddock: mob.paddock,
     home: mob.home,
+    homes: catalog.homes,
     needs_one_pen: mob.has_young_calves,
     wants_water: mob.stays_the_night(@now),
     shared: if mob.can_join { @shared_pens(job, catalog, mob.families[0], emptying) } else { [] },

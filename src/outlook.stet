@@ -91,7 +91,20 @@ fn troubles(job: Job, catalog: Catalog, state: State, occupied: [Bool], mobs: [M
     }
   }
 
-  count
+  count + homes_cut_off(job, catalog, occupied, mobs)
+}
+
+// How many homes of cattle that are still mixed have no clear route to the gate or from its exits.
+// Without this, a row of pens would be filled from the near end.
+fn homes_cut_off(job: Job, catalog: Catalog, occupied: [Bool], mobs: [MobId]) -> Int {
+  if catalog.homes.is_empty() { return 0 }
+  homes = mobs
+    .filter(mob => catalog.mobs[mob].is_mixed())
+    .flat_map(mob => catalog.mobs[mob].lots.filter_map(lot => catalog.lots[lot].home))
+  if homes.is_empty() { return 0 }
+  var reaches = exits.map(exit => routing.reach(job.yards, exit, occupied))
+  reaches.push(routing.reach(job.yards, gate, occupied))
+  catalog.homes.count(home => homes.has(home) and not reaches.any(reached => reached.has(home)))
 }
 
 fn open_pens(job: Job, occupied: [Bool]) -> Int {

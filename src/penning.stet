@@ -7,8 +7,9 @@ pub data SharedPen { place: PlaceId, room: Size }
 
 pub data Need {
   head: Size,
-  paddock: PlaceId? = none,  // one that the mob may go to, in place of pens
-  home: PlaceId? = none,     // the pen that it has to end up in
+  paddock: PlaceId? = none,   // one that the mob may go to, in place of pens
+  home: PlaceId? = none,      // the pen that it has to end up in
+  homes: List<PlaceId> = [],  // the pens that any cattle have to end up in
   needs_one_pen: Bool = false,
   wants_water: Bool = false,
   shared: List<SharedPen> = [],  // pens that it may go into, though they aren't clear
@@ -27,13 +28,15 @@ data OpenPen {
 
 // Waste is counted in head of room. Taking a pen at all wastes as much again as the mob needs, and
 // so does a dry pen that the mob may have to leave by nightfall. A shared pen is taken already.
-// A mob's home wastes nothing, and any other pen is one that it'll have to leave.
+// A mob's home wastes nothing, and any other pen is one that it'll have to leave. Another group's
+// home is taken twice over, since they'll need it.
 fn waste_of(pens: [OpenPen], need: Need) -> Int {
   pens.sum(pen => {
     if need.home == pen.place { return 0 }
     taking = if pen.is_shared { 0 } else { pen.room + need.head }
     has_to_leave = need.home is not none or (need.wants_water and not pen.has_water)
-    taking + if has_to_leave { need.head } else { 0 }
+    in_the_way = if need.homes.has(pen.place) { pen.room + need.head } else { 0 }
+    taking + in_the_way + if has_to_leave { need.head } else { 0 }
   })
 }
 

@@ -23,6 +23,13 @@ test "a large mob fills several pens, the farthest first, unless it needs one pe
   expect best_layout([Need { head: 120, needs_one_pen: true }]) is none
 }
 
+test "a mob goes to its own home if it can, and to another's only if it has to" {
+  (a, c) = (routes("A")[0][0], routes("C")[0][0])
+  expect best_layout([Need { head: 10, home: a, homes: [a, c] }]) == ["left > A"]
+  expect best_layout([Need { head: 60, wants_water: true, homes: [c] }]) == ["left > A"]
+  expect best_layout([Need { head: 100, needs_one_pen: true, homes: [a] }]) == ["left > A"]
+}
+
 test "streams never share a junction" {
   to_river = Need { head: 150, paddock: routes("River")[0][0], needs_one_pen: true }
   expect best_layout([to_river, Need { head: 50 }, Need { head: 50 }])

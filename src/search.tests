@@ -434,3 +434,9 @@ test "a job still has a plan if its groups are sent to the pens where they'd hav
 
   expect sent >= 175
 }
+
+test "a row of pens is filled from the far end" {
+  yards = roomy() + "pen D 600 water\npen E 600 water\nlane A D E\n"
+  herd = "group a 300 to A\ngroup d 200 to D\ngroup e 100 to E\n"
+  expect planned(yards + herd) == ["1 06:00 pass a | d | e", "1 07:30 walk d", "1 07:36 walk a"]
+}
