@@ -185,7 +185,13 @@ fn State.need_of(
 }
 
 // How many alternatives to try for each step.
-pub data Breadth { splits: Size, pennings: Size, layouts: Size, detours: Size = 0 }
+pub data Breadth {
+  splits: Size,
+  pennings: Size,
+  layouts: Size,
+  detours: Size = 0,
+  empties_homes: Bool = true,  // whether to try moving cattle that are where they were sent
+}
 
 // A mob on its way into the gate. `is_blocked` has its feeds as well as the other cattle.
 data Intake {
@@ -330,6 +336,8 @@ pub fn State.passes(
   breadth: Breadth,
   edit tries: Int,
 ) -> List<State> {
+  is_home = catalog.mobs[mob].home is some(home) and @pens_of(mob) == [home]
+  if is_home and not breadth.empties_homes { return [] }
   intakes = @intakes(job, edit catalog, mob, breadth.detours, edit tries)
   intakes.flat_map(intake => @passes_from(job, edit catalog, intake, breadth, edit tries))
 }
@@ -348,6 +356,7 @@ pub fn State.walks(
   breadth: Breadth,
 ) -> List<State> {
   Held { mob, head } = @position.pens[pen] else return []
+  if catalog.mobs[mob].home == pen and not breadth.empties_homes { return [] }
   minutes = minutes_for(head, job.pace.walk)
   if @now + minutes > @dusk(job) { return [] }
   reached = routing.reach(job.yards, pen, @occupied())

@@ -66,10 +66,19 @@ type Search {
   taken: Map<(Int, Position), (Score, Time)> = Map(),
 }
 
-fn Search.breadth(self) -> Breadth {
+fn Search.breadth(self, parent: Candidate) -> Breadth {
   root = @width.isqrt()
   detours = if @takes_detours { 8 * root } else { 0 }
-  Breadth { splits: 1 + root / 2, pennings: 1 + root / 2, layouts: 2 + root, detours }
+
+  // It seldom helps to move cattle that are home, and there may be dozens of pens of them.
+  empties_homes = root > 1 or parent.outlook.troubles > 0
+  Breadth {
+    splits: 1 + root / 2,
+    pennings: 1 + root / 2,
+    layouts: 2 + root,
+    detours,
+    empties_homes,
+  }
 }
 
 fn Search.could_improve(self, best_case: Score) -> Bool {
@@ -127,7 +136,7 @@ fn Search.consider_night(edit self, job: Job, parent: Candidate) {
 
 fn Search.expand(edit self, job: Job, parent: Candidate) {
   state = parent.state
-  breadth = @breadth()
+  breadth = @breadth(parent)
   var next = state.trucks_due(job).filter_map(truck => state.load(job, @catalog, truck))
   for mob in state.mobs() {
     next.append(state.passes(job, edit @catalog, mob, breadth, edit @layouts_tried))
