@@ -3,8 +3,9 @@
 // from one muster, unless they're sorted parts of one family that have been joined. A
 // lot's home is the pen that it's sent to, if any.
 import ./job { GroupId, Job, Time, day_of }
+import ./routing
 import ./splits
-import ./yards { PlaceId }
+import ./yards { PlaceId, exits }
 
 pub type LotId = Size
 pub type MobId = Size
@@ -76,9 +77,16 @@ pub type Catalog {
   pub readonly lots: List<Lot> = [],
   pub readonly mobs: List<Mob> = [],
   pub readonly mustered: List<MobId> = [],  // the mob of each muster
-  pub readonly homes: List<PlaceId> = [],   // of all the lots
+  pub readonly homes: List<PlaceId> = [],   // the farthest from the gate first
   ids: Map<List<LotId>, MobId> = Map(),
   known_splits: Map<MobId, Frozen<Splits>> = Map(),
+}
+
+// How many places are on the shortest route from an exit to a pen, or 0 if there's none.
+fn distance_from_gate(job: Job, pen: PlaceId) -> Int {
+  reached = routing.reach(job.yards, pen, List.filled(job.yards.places.size, false))
+  nearest = reached.nearest_first.first_where(place => exits.has(place)) else return 0
+  reached.route_to(nearest).size
 }
 
 pub fn Catalog.new(job: Job) -> Catalog {
@@ -96,7 +104,8 @@ pub fn Catalog.new(job: Job) -> Catalog {
     catalog.mustered.push(mob)
   }
 
-  catalog.homes = Set.of(catalog.lots.filter_map(lot => lot.home)).keys()
+  homes = Set.of(catalog.lots.filter_map(lot => lot.home)).keys()
+  catalog.homes = homes.sorted_by(home => -distance_from_gate(job, home))
   catalog
 }
 
@@ -171,10 +180,10 @@ fn Catalog.pens_tied(self, streams: Streams) -> Int {
   })
 }
 
-// How many head are still mixed with the lots that trucks come for, counting earlier trucks more.
-fn Catalog.truck_delay(self, streams: Streams, trucked: [LotId]) -> Int {
+// How many head are still mixed with the lots that are wanted soon, counting the first ones more.
+fn Catalog.delay(self, streams: Streams, wanted: [LotId]) -> Int {
   var delay = 0
-  for rank, lot in trucked {
+  for rank, lot in wanted {
     lots = streams.first_where(stream => stream.has(lot)) else panic("each lot is in a stream")
     if lots.size > 1 { delay += lots.sum(other => @lots[other].most) / (rank + 1) }
   }
@@ -182,7 +191,8 @@ fn Catalog.truck_delay(self, streams: Streams, trucked: [LotId]) -> Int {
   delay
 }
 
-// The splits of a mob, ranked by handling, by the pens that they tie up and by delay to trucks.
+// The splits of a mob, ranked by handling, by the pens that they tie up and by delay to trucks
+// and to the farthest homes, whose routes the nearer ones may block.
 pub fn Catalog.splits_of(edit self, mob: MobId) -> Frozen<Splits> {
   if @known_splits.get(mob) is some(known) { return known }
   lots = @mobs[mob].lots
@@ -201,9 +211,10 @@ pub fn Catalog.splits_of(edit self, mob: MobId) -> Frozen<Splits> {
   trucked = lots
     .filter(lot => @lots[lot].first_truck is not none)
     .sorted_by(lot => @lots[lot].first_truck else never_leaves)
+  wanted = trucked + @homes.filter_map(home => lots.first_where(lot => @lots[lot].home == home))
   handling = all.map(streams => streams.sum(stream => @least_handling(stream)))
   tied = all.map(streams => @pens_tied(streams))
-  delay = all.map(streams => @truck_delay(streams, trucked))
+  delay = all.map(streams => @delay(streams, wanted))
   thriftiest = positions(all.size).sorted_by(at => (handling[at], tied[at]))
 
   // A pass that parts nothing ties up few pens, but is a last resort.

@@ -440,3 +440,20 @@ test "a row of pens is filled from the far end" {
   herd = "group a 300 to A\ngroup d 200 to D\ngroup e 100 to E\n"
   expect planned(yards + herd) == ["1 06:00 pass a | d | e", "1 07:30 walk d", "1 07:36 walk a"]
 }
+
+// There are four pens besides the rows, so few groups can wait for their turn.
+test "three long rows are too, though that isn't the order with the least handling" {
+  set_time_limit(120s)
+  var yards = "pace gate 600\npen Yard 2000 water\njunction Back\nlane gate Yard Back\n", herd = ""
+  for row, exit in ["left", "middle", "right"] {
+    yards.add("junction J{row}\npen S{row} 1200 water\nlane {exit} J{row} S{row} Back J{row}\n")
+  }
+
+  for at in 0..15 {
+    ahead = if at < 3 { "J{at}" } else { "P{at - 3}" }
+    yards.add("pen P{at} 300 water\nlane {ahead} P{at}\n")
+    herd.add("group g{at} {170 - 9 * at} to P{at}\n")
+  }
+
+  expect planned("{yards}muster Yard\n{herd}") is not none
+}
