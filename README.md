@@ -42,6 +42,7 @@ used. Numbers run from 1 to 1000000, with no commas.
 | `muster Cooler counted` | Any muster's line can end in `counted`. Its groups and pens then have no margin. |
 | `group steers 420` | A group and its estimated count. It can be listed once in each muster. |
 | `group cows 620 to River` | A group that has to end up in a paddock. |
+| `group bulls 55 to North` | A group that has to end up in a pen. |
 | `group calves 280 mothers cows` | Young calves, which go wherever their mothers do. |
 | `group weaners 260 mothers cows wean` | Calves to be parted from their mothers. `to` can follow. |
 | `truck day 1 12:00 takes 240 steers` | When a truck arrives, its room and its group. |
@@ -62,6 +63,21 @@ of 10%, `muster A 100 B 40` in two pens of 100 is shown as `100 in A, 40 (up to 
 
 **A plan is only safe while no group is over its margin in any muster, and no muster pen is.** Any
 of them may have fewer, whatever the others have.
+
+## Sending a group to a pen
+`to` can name a pen wherever it can name a paddock. Without it the plan picks the pens, and may
+spread a group over several. To finish with the weaners at the example station in Cooler, write:
+
+    group weaners 260 mothers breeders wean to Cooler
+
+- When the plan ends, the whole group is in that pen, from every muster that lists it, with its
+  young calves. If it's sorted and there already, it needs no step, unless it's in others' way.
+- The pen is still a pen. Until the group is in it, other cattle may be mustered there, wait there
+  or go through it, and the group may wait in other pens.
+- The pen needs water, and room for the group and its young calves at the top of the margin. Unlike
+  a paddock, it keeps only one group. Otherwise there's no plan, and the message names the pen.
+- The mistakes are as for a paddock. The group can't have a truck, and weaners can't be sent to
+  their mothers' pen.
 
 ## Planning again
 If a truck is late, a group runs over its margin or a second muster comes in, write down where the
@@ -136,7 +152,8 @@ Tidying doesn't choose other pens, so cattle may still be walked twice where onc
 The search doesn't try everything, so it can miss the best plan, or in very tight yards the only
 one. Each plan ends by comparing itself with the least that any yards would allow. Two thousand head
 take about a second in a dozen groups, and a few seconds in forty, or in forty mixed musters.
-Giving up on a job can take half a minute. `--effort 10` searches about ten times as long.
+Sending each of twenty or more groups to a pen can take ten or fifteen seconds, and giving up on a
+job can take half a minute. `--effort 10` searches about ten times as long.
 
 ## What's proved, checked and tested
 The planner isn't proved. Its plan is **checked on every run,** by separate code that replays it
@@ -162,6 +179,8 @@ the cattle come in:
   those are all sorted. It goes away unloaded only if all of its cattle leave on other trucks.
 - At the end, each animal is on a truck, in its group's paddock, or in a pen with only its own group
   and their mothers or young calves.
+- A group that's sent to a pen or a paddock ends there, every head of it, from every muster and with
+  its young calves. None of it leaves on a truck.
 - Each animal is in a place where the replay lists its group. The replay's count for a pen or a
   whole group is never too low, and is exact if the herd's parts and pens have the counts that were
   replayed.
@@ -192,12 +211,15 @@ sorted parts of one group, and a paddock has only the groups that are sent to it
 
 **Only tested:**
 - That the printed routes, head counts and tables match the plan. A simulated crew follows the text
-  animal by animal, at made-up stations, some with tangled yards or partway through their work.
+  animal by animal, at made-up stations, some with tangled yards, with groups that are sent to pens
+  or partway through their work.
 - That plans are found, even with short days or extra lanes or after another plan was stopped, and
   have the least handling when there are pens to spare.
+- That plans are found for groups that are sent to pens, even if they have to swap pens, step aside
+  or fill a row from its far end.
 - That no move of sorted cattle could be left out, that no walks could take the place of a pass, and
   that tidying adds no day and no head through the gate. A tidied plan is checked like any other.
 - That a group's trucks are loaded in order of arrival, and that the search's work is bounded.
 - Reading the job file, which includes checking a muster's counts, matching a group's parts and
-  their calves, and refusing to wean calves into their mothers' paddock.
+  their calves, and refusing to wean calves into their mothers' pen or paddock.
 - The reasons given when there's no plan, and that a crew which takes the advice gets one.

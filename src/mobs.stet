@@ -1,7 +1,7 @@
 // What the planner knows about each mob that it considers. A lot is the groups of one muster that
 // end up together, such as cows and their calves, and a mob is one or more lots. A mob's lots are
-// from one muster, unless they're sorted parts of one family that have been joined. A
-// lot's home is the pen that it's sent to, if any.
+// from one muster, unless they're sorted parts of one family that have been joined. A lot's
+// home is the pen that it's sent to, if any.
 import ./job { GroupId, Job, Time, day_of }
 import ./routing
 import ./splits
