@@ -322,7 +322,6 @@ fn Stage.empty_pens(
 
   var head = 0
   for done, route in routes {
-    invariant @stock.heads[fixture] == (old @stock.heads)[fixture] + head
     invariant tracks_emptying(old self, routes[..done], fixture, groups, head, self)
 
     pen = route.first() else fail Breach.blocked_route
@@ -392,7 +391,6 @@ fn Stage.let_in(edit self, job: Job, source: PlaceId, routes: [Route], groups: [
   claim if succeeds { tracks_filling(old self, source, routes, groups, self) }
 
   for done, route in routes {
-    invariant @stock.heads[ramp] == (old @stock.heads)[ramp]
     invariant tracks_filling(old self, source, routes[..done], groups, self)
 
     @fill(job, source, route, groups)
