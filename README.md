@@ -168,22 +168,22 @@ the cattle come in:
 - Every route follows lanes, and goes only through junctions and pens that are empty when it's used.
   Every animal that a step moves has somewhere to go.
 - A pass has three ways at most, each by a different one of the gate's exits. Its streams share no
-  place, and no group is sent two ways, even by its parts.
+  place, and no group is sent two ways in one pass.
 - Steps are in order and within the working hours, and none starts before `now`. At every midnight
   from then on, during the work and after it, each animal that isn't on a truck has water.
-- At the muster and after each step, each young calf is in the same place as all of its mothers'
-  part, or they're all on trucks. And a pen that has cattle from two musters has only one group,
-  with their young calves.
+- At the muster and after each step, young calves are in one place with all of the mothers that they
+  were mustered with, or they're all on trucks.
+- A pen that has cattle from two musters has only one group, with their young calves.
 - A truck takes only its own group and their young calves, and as many of them as it has room for,
   from all of their parts. It's loaded at most once, after it arrives and on that day, and not until
   those are all sorted. It goes away unloaded only if all of its cattle leave on other trucks.
-- At the end, each animal is on a truck, in its group's paddock, or in a pen with only its own group
-  and their mothers or young calves.
+- At the end, each animal is on a truck, in its group's paddock, or in a pen with only its own
+  group. Cows and their young calves count as one group for this, and weaners as another.
 - A group that's sent to a pen or a paddock ends there, every head of it, from every muster and with
   its young calves. None of it leaves on a truck.
-- Each animal is in a place where the replay lists its group. The replay's count for a pen or a
-  whole group is never too low, and is exact if the herd's parts and pens have the counts that were
-  replayed.
+- The replay at the top of the margin lists every place where a group's animals are, and its count
+  for a pen or a group is never too low. The replay with the estimates has the exact counts, if
+  every part and muster pen turns out as estimated.
 
 [src/rules.stet](src/rules.stet) states those rules. They're about a crew that follows the plan
 animal by animal, as [src/herd.stet](src/herd.stet) describes, and the claims are on `replay`.
@@ -191,10 +191,10 @@ animal by animal, as [src/herd.stet](src/herd.stet) describes, and the claims ar
 **Also proved:**
 - Apart from `--help`, a run that succeeds prints just the report on such a plan, for the job
   that it read. One that refuses the job prints nothing on standard output.
-- The function that shares a muster between its pens follows the rule above for the top of the
-  margin, which is none if it's counted. That the tables show its numbers is only tested.
-- A change is only advised if the changed job passes the checks for obstacles and for numbers that
-  are too large, and then gets a plan that passes both replays.
+- At the top of the margin, a muster is shared between its pens as "The job file" says. That the
+  tables show those numbers is only tested.
+- When there's no plan, a change is only advised if the changed job was tried, and got a plan that
+  passes both replays. "Longer hours" is tried as 00:00 to 23:59, so a shorter day may not do.
 
 **Where the proofs stop:**
 - They're about the plan and the advice, and not the words that they're printed in, and about the
@@ -203,7 +203,9 @@ animal by animal, as [src/herd.stet](src/herd.stet) describes, and the claims ar
   over its capacity at the muster.
 - They take a pass's streams one after another. That this comes to the same as all at once rests on
   the streams sharing no place.
-- They'd hold of a program that never found a plan, and don't rule out a panic.
+- They don't say that a plan is found, or how much handling or how many days it takes, and they
+  don't rule out a panic. [REVIEWS.md](REVIEWS.md) has jobs that get needless days, a needless walk
+  or no plan.
 
 **Checked on every run,** with no proof that the check is enough: each step has time for its head,
 different mobs of one muster aren't put in one pen along the way, a pass takes one mob or else
