@@ -100,3 +100,124 @@ README.md or NOTES.md names the rule behind each of these, so they aren't counte
   crew could really work may not be enough.
 - **The search can miss a plan in tight yards.** Of 3,755 jobs whose groups were then sent to the
   pens that their own plan ended in, one got no plan, and 14 got over 20% more handling.
+
+## 2027-01-09, at 8794bd3
+The review above followed the plans that were printed. This one asked whether a better plan, or any
+plan, was missed. The code is the same, so bugs 1 and 2 are still open.
+
+**Tried:** 2,271 small jobs that a separate exhaustive search could plan, with up to seven pens,
+four groups, trucks and `to`. The program missed one of them, and had more handling in 58. Then 452
+stations with their lines shuffled and, if they had a plan, with dry pens added, and about 140 roomy
+yards with more and more dry pens. Also a hundred small pens, grids of pens, a month of trucks, a
+pen or a paddock that no route reaches, planning again after cattle have left, and bad options.
+Nothing panicked, and the slowest job took 46 s at the usual effort.
+
+### Bug 3: spare dry pens turn an easy job into needless walks, weeks of work or no plan
+This script writes a job with five groups of 100, and nine pens with water that each hold the whole
+herd. It also lists twelve dry pens, which no route has to go through.
+
+    printf 'pen Holding 500 water\n'
+    printf 'junction %s\n' J0 J1 J2 Back
+    printf 'lane %s\n' 'Holding Back gate' 'left J0' 'middle J1' 'right J2'
+    for n in $(seq 9); do printf "pen W$n 500 water\nlane J$((n % 3)) W$n Back\n"; done
+    for n in $(seq 12); do printf "pen D$n 120\nlane J$((n % 3)) D$n Back\n"; done
+    printf 'muster Holding\n'
+    printf 'group %s 100\n' cows steers heifers bulls strays
+
+**Right:** two passes and no walks, done by 08:00. The program prints that plan at once if the dry
+pens are left out of the file, and it keeps every rule with them there. README.md only warns of a
+missed plan "in very tight yards", and says that plans have the least handling with pens to spare.
+
+**Got:** exit 1 after 8 s, with `found no plan, but there is one with water in every pen`. So the
+owner is told to water twelve pens that the job doesn't need. With three dry pens the plan has three
+needless walks, and with six it has five. With twelve and `--effort 100` it still has five.
+
+It's the same at the size in SPEC.md. In yards of that shape, take a Holding of 2000, eleven pens of
+600 with water, and groups of 55, 111, 166, 222, 277, 333, 388 and 444. They're sorted on day 1,
+with no walks and 3,714 head through the gate. Add eight dry pens of 200, and there's no plan. With
+`--effort 10` there's one of 21 days, with 19 walks and 5,654 head through the gate.
+
+A small case of the needless walks:
+
+    pen Holding 300
+    pen Wet1 500 water
+    pen Wet2 500 water
+    pen Wet3 500 water
+    pen Dry1 100
+    pen Dry2 100
+    pen Dry3 100
+    lane Holding gate
+    lane left Dry1 Wet1
+    lane middle Dry2 Wet2
+    lane right Dry3 Wet3
+    muster Holding
+    group cows 100
+    group steers 100
+    group bulls 100
+
+**Right:** one pass, with each group going on through its dry pen to the water. **Got:** the cows
+and steers are stopped in Dry1 and Dry2, and then walked to Wet1 and Wet2.
+
+### For the owner to decide
+These follow from a gap or a rule that README.md or NOTES.md names, so they aren't counted as bugs.
+- **The order of the `lane` lines can cost a whole pass, even with `--effort 100`.** This job gets
+  two passes and three walks, with 1,413 head through the gate. With `lane left ...` moved below the
+  other lanes, it gets one pass of 998 and no walks.
+
+      margin 10%
+      pen Holding 1250
+      pen A 600 water
+      pen B 300 water
+      pen C 300 water
+      pen D 300 water
+      pen E 100 water
+      junction L
+      junction M
+      junction Back
+      lane Holding gate
+      lane left L A Back Holding
+      lane middle M B
+      lane right C Back
+      lane L D Back
+      lane M E Back
+      muster Holding
+      group steers 387
+      group cows 583
+      group bulls 28
+
+- **A job of two groups and one pass can be refused, even with `--effort 100`.** Here the heifers
+  could go left to C, D and A, and the steers by the middle to E and B. It prints that plan if the
+  lanes from B and E to Back are taken away. As it stands, it advises `pens twice the size`.
+
+      pen Holding 270 water
+      pen A 30 water
+      pen B 50 water
+      pen C 80 water
+      pen D 50 water
+      pen E 80 water
+      junction L
+      junction M
+      junction R
+      junction Back
+      lane Holding gate
+      lane left L A
+      lane middle M B Back
+      lane right R C Back
+      lane L D Back
+      lane M E Back
+      muster Holding
+      group steers 120
+      group heifers 150
+
+- **A truck can't be filled with sorted cattle while any of their group are still mixed** (rule 6).
+  At 17:00, with 200 steers sorted, their truck for 200 waiting and 20 more in a mob of 300, there's
+  no plan. A crew would load the truck, and sort the rest afterwards.
+- **A nearly full muster pen gets no plan, even if there's nothing to do.** 280 steers in a pen of
+  300 with water, at a margin of 10%, are refused since they "may be 308 head". They're in the pen
+  already, so they can't be. The message doesn't suggest `counted`.
+- **Weaners' lines stop being accepted once their mothers have left.** "Planning again" says to
+  leave out the cattle that have gone, and `mothers cows wean` then exits with 2. Those words have
+  to be deleted too, which README.md doesn't say.
+- **A paddock or a pen whose lane leads nowhere isn't named.** If a group is sent there, the search
+  takes 15 to 35 s in yards of 20 to 80 pens, and says `Try more pens or lanes, or a higher
+  --effort`. One with no lane at all is named at once.
