@@ -1108,3 +1108,39 @@ test "a truck for a group that's sent to a pen is a mistake" with scenarios {
     expect run_command("", input: job) == refusal(2, "line 8: 'bulls' are going to a pen")
   })
 }
+
+test "a paddock whose lane leads nowhere is named, with its group" with scenarios {
+  job = """
+    pen Holding 300 water
+    pen North 200 water
+    pen South 200 water
+    paddock River 500 water
+    junction RiverLane
+    lane Holding gate
+    lane left North
+    lane right South
+    lane RiverLane River
+    muster Holding
+    group cows 100 to River
+    group steers 100
+    """
+  with_tool(() => {
+    expect run_command("", input: job)
+      == refusal(1, "there's no plan: cows can't get from Holding to River by way of the gate")
+  })
+}
+
+test "so is the ramp, if no lane joins it to a truck's cattle" with scenarios {
+  job = """
+    pen A 100 water
+    pen B 100 water
+    lane B ramp
+    muster A
+    group steers 80
+    truck day 1 09:00 takes 80 steers
+    """
+  with_tool(() => {
+    expect run_command("", input: job)
+      == refusal(1, "there's no plan: steers can't get from A to the ramp")
+  })
+}
