@@ -1,4 +1,6 @@
+import random
 import ./job_file
+import ./stations { Herd, Station, junctions, with_homes }
 
 const lanes = "lane gate Yard\nlane left A ramp\nlane right B P\n"
 
@@ -159,4 +161,70 @@ test "a remedy may be what lets a group reach its pen" {
   swap = "pen C 30\nlane A C B\nlane A B\nmuster A\ngroup a 40 to B\nmuster B\ngroup b 40 to A"
   expect reason(swap, "") == "none"
   expect remedies(job_of(swap, ""), 1000) == ["pens twice the size"]
+}
+
+// Every place that one route from any of these could end at, in empty yards.
+fn ends_from(station: Station, starts: [Text]) -> Set<Text> {
+  open = junctions + station.pens.filter(pen => not pen.is_paddock).map(pen => pen.name)
+  var ends = Set.of(starts)
+  for _ in station.lanes {
+    for (a, b) in station.lanes + station.lanes.map(((a, b)) => (b, a)) {
+      if ends.has(a) and (starts.has(a) or open.has(a)) { ends.add(b) }
+    }
+  }
+
+  ends
+}
+
+// The group that a line's cattle count as, which for young calves is their mothers.
+fn head_of_family(station: Station, group: Herd) -> Herd {
+  if group.is_weaned { return group }
+  station.groups.first_where(other => other.name == group.mothers) else group
+}
+
+// Whether some walks and passes, and a load, would take a group from a pen to a place.
+fn could_get(station: Station, group: Herd, pen: Str, place: Str) -> Bool {
+  is_mixed = station.groups.any(other => {
+    (ours, theirs) = (head_of_family(station, group), head_of_family(station, other))
+    share_paddock = station.pens.any(end => {
+      end.is_paddock and ours.sent_to == end.name and theirs.sent_to == end.name
+    })
+
+    other.muster == group.muster and ours.name != theirs.name and not share_paddock
+  })
+
+  on_foot = ends_from(station, [pen])
+  if not is_mixed and on_foot.has(place) { return true }
+  if not on_foot.has("gate") { return false }
+  drafted = ends_from(station, ["left", "middle", "right"])
+  if place != "ramp" { return drafted.has(place) }
+  station.pens.any(stop => {
+    not stop.is_paddock and drafted.has(stop.name) and ends_from(station, [stop.name]).has("ramp")
+  })
+}
+
+test "a group is named before any search, with the place, just if lanes can't take it there" {
+  set_time_limit(120s)
+  var named = 0
+  for seed in 0..300 {
+    var station = with_homes(seed), rng = random.new(seed), cut_off = List<Text>()
+    station.lanes.retain(_ => rng.chance(0.8))
+    for group in station.groups {
+      has_truck = station.trucks.any(truck => truck.group == group.name)
+      place = (if has_truck { some(Text("ramp")) } else { group.sent_to }) else continue
+      for pen in station.musters[group.muster] {
+        if could_get(station, group, pen, place) { continue }
+        cut_off.push("{group.name} can't get from {pen} to {place.replace("ramp", "the ramp")}")
+      }
+    }
+
+    job = job_file.parse(station.job_file())
+    var message = ""
+    check(job) catch e { message = e.message }
+    expect message.contains("can't get") == not cut_off.is_empty()
+    expect cut_off.is_empty() or cut_off.any(words => message.contains(words))
+    named += Int(not cut_off.is_empty())
+  }
+
+  expect 75 <= named <= 225
 }
