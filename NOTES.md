@@ -72,6 +72,9 @@ margin. Any of those pens may have fewer, whatever the others have.
 - If a group's trucks don't cover the top of its margin, it keeps a pen with water for those that
   may be left over.
 - A group with no truck or paddock ends in pens of its own, which the plan picks unless `to` does.
+- A group that can't get from a pen of its muster to where it's sent, or to the ramp for its truck,
+  is named with that place before any search, after any other reason that there's no plan. That's
+  judged in empty yards. Sorted cattle may walk or take the gate, and mixed ones have to take it.
 - A change is only advised if the changed job would be accepted and get a plan. "Pens twice the
   size" doubles every pen, and leaves a muster's counts alone. No advice changes `now` or `counted`.
 - The same job and `--effort` always give the same plan.

@@ -18,6 +18,44 @@ fn reached_from(job: Job, start: PlaceId) -> List<PlaceId> {
   reached.nearest_first.filter(place => job.yards.places[place].kind is :pen | :paddock)
 }
 
+fn is_mixed(job: Job, muster: Muster) -> Bool {
+  not muster.groups.all(group => job.go_together(group, muster.groups[0]))
+}
+
+// Where cattle can end up once they're through the gate. A truck only loads them from a pen.
+fn beyond_gate(job: Job) -> List<PlaceId> {
+  places = exits.flat_map(exit => reached_from(job, exit))
+  by_ramp = reached_from(job, ramp).filter(place => job.yards.places[place].kind is :pen)
+  if by_ramp.any(pen => places.has(pen)) { places + [ramp] } else { places }
+}
+
+// The place that a group has to get to, if there is one.
+fn end_of(job: Job, group: GroupId) -> PlaceId? {
+  if job.trucks.any(truck => truck.group == job.family(group)) { return ramp }
+  job.groups[group].sent_to
+}
+
+// Names a group that no lanes would take where it has to go, even in empty yards.
+fn cut_off_group(job: Job) -> Text? {
+  drafted = beyond_gate(job)
+  for muster in job.musters {
+    needs_gate = is_mixed(job, muster)
+    for pen in muster.pens {
+      on_foot = routing.reach(job.yards, pen, List.filled(job.yards.places.size, false))
+      for group in muster.groups {
+        end = end_of(job, group) else continue
+        if on_foot.has(gate) and drafted.has(end) { continue }
+        if not needs_gate and (pen == end or on_foot.has(end)) { continue }
+        to = if end == ramp { "the ramp" } else { job.yards.places[end].name }
+        way = if needs_gate { " by way of the gate" } else { "" }
+        return "{job.groups[group].name} can't get from {job.yards.places[pen].name} to {to}{way}"
+      }
+    }
+  }
+
+  none
+}
+
 // Once the day's hours are over, cattle spend the night where they are.
 fn check_first_night(job: Job) {
   day = day_of(job.begins())
@@ -41,7 +79,7 @@ fn check_muster(job: Job, muster: Muster) {
     fail obstacle("{name} may be {most.with_commas()} head, and has room for {room.with_commas()}")
   }
 
-  if muster.groups.all(group => job.go_together(group, muster.groups[0])) { return }
+  if not is_mixed(job, muster) { return }
   if not muster.pens.all(pen => reached_from(job, gate).has(pen)) {
     fail obstacle("{name} has no lane to the gate")
   }
@@ -131,8 +169,7 @@ fn check_last_night(job: Job, staying: [Lot]) {
   }
 }
 
-// The search takes for granted that a job has passed this.
-pub fn check(job: Job) {
+fn check_places_and_trucks(job: Job) {
   for at, place in job.yards.places {
     if place.kind is :pen { check_home(job, at) }
   }
@@ -148,6 +185,17 @@ pub fn check(job: Job) {
   }
 
   check_last_night(job, Catalog(job).lots.filter(lot => lot.stays()))
+}
+
+// The search takes for granted that a job has passed this. A group that's cut off is named even if
+// there's another obstacle, which is often the lane that it lacks.
+pub fn check(job: Job) {
+  cut_off = cut_off_group(job)
+  check_places_and_trucks(job) catch other {
+    fail obstacle(cut_off.map(group => "{other.message}, and {group}") else other.message)
+  }
+
+  if cut_off is some(group) { fail obstacle(group) }
 }
 
 table Remedy   | advice: Str {

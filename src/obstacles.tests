@@ -35,13 +35,13 @@ test "missing lanes" {
   expect reason(two_groups, "") == "the muster in Yard has no lane to the gate"
   expect reason(two_groups, "lane gate Yard\nlane left A B\n")
     .starts_with("at least two of the gate's exits")
-  expect reason("muster A\ngroup a 5 to P", "") == "P has no lane"
+  expect reason("muster A\ngroup a 5 to P", "") == "P has no lane, and a can't get from A to P"
   expect reason("muster A\ngroup a 5\ntruck day 1 09:00 takes 5 a", "")
-    == "no pen has a lane to the ramp"
+    == "no pen has a lane to the ramp, and a can't get from A to the ramp"
 }
 
 test "paddocks need water and room" {
-  expect reason("paddock Q 9\nmuster A\ngroup a 5 to Q") == "Q has no water"
+  expect reason("paddock Q 9\nlane A Q\nmuster A\ngroup a 5 to Q") == "Q has no water"
   expect reason("muster Yard\ngroup a 50 to P\ngroup b 1 to P")
     == "51 head may go to P, which has room for 50"
 }
@@ -118,9 +118,10 @@ test "a margin of 0% is no remedy for cattle that were counted" {
 test "cattle that are already in their paddock take up its room, and need no lane" {
   home = "muster P\ngroup a 40 to P\n"
   expect reason(home, "") == "none"
-  expect reason(home + "muster A\ngroup b 10 to P", "") == "P has no lane"
-  expect reason(home + "muster A\ngroup b 10 to P") == "none"
-  expect reason(home + "muster A\ngroup b 11 to P") == "51 head may go to P, which has room for 50"
+  expect reason(home + "muster A\ngroup b 10 to P", "")
+    == "P has no lane, and b can't get from A to P"
+  expect reason(home + "muster B\ngroup b 10 to P") == "none"
+  expect reason(home + "muster B\ngroup b 11 to P") == "51 head may go to P, which has room for 50"
   expect reason("paddock Q 9\nmuster Q\ngroup a 5 to Q") == "Q has no water"
 }
 
@@ -135,25 +136,27 @@ test "a group's parts need one pen with water between them, and one truck if any
 }
 
 test "the pen that a group is sent to has to hold every part and young calf, with the margin" {
-  herd = "margin 10%\nmuster B counted\ngroup a 17 to A\nmuster Yard\ngroup a 20 to A\n"
+  herd = "lane A B\nmargin 10%\nmuster B counted\ngroup a 17 to A\nmuster Yard\ngroup a 20 to A\n"
   expect reason(herd + "group calves 10 mothers a") == "none"
   expect reason(herd + "group calves 11 mothers a") == "52 head may go to A, which has room for 50"
   expect reason(herd + "group calves 11 mothers a wean") == "none"
 
   // It's named even if the muster's pen is too small as well.
-  expect reason("muster B\ngroup a 51 to A") == "51 head may go to A, which has room for 50"
+  expect reason("lane A B\nmuster B\ngroup a 51 to A")
+    == "51 head may go to A, which has room for 50"
 }
 
 test "it needs water, and a lane unless the group is all there" {
-  expect reason("muster {each("A", "Yard")}\ngroup a 5 to Yard") == "Yard has no water"
+  expect reason("lane A Yard\nmuster {each("A", "Yard")}\ngroup a 5 to Yard") == "Yard has no water"
   expect reason("muster A\ngroup a 5 to A", "") == "none"
-  expect reason("muster A 3 B 2\ngroup a 5 to A", "") == "A has no lane"
+  expect reason("muster A 3 B 2\ngroup a 5 to A", "")
+    == "A has no lane, and a can't get from B to A"
 }
 
 test "it keeps only one group" {
   expect reason("muster Yard\ngroup a 5 to A\ngroup calves 5 mothers a\ngroup b 5 to A")
     == "a, b are sent to A, and a pen keeps only one group"
-  expect reason("muster A\ngroup a 5 to A\nmuster B\ngroup b 5 to A")
+  expect reason("lane A B\nmuster A\ngroup a 5 to A\nmuster B\ngroup b 5 to A")
     == "a, b are sent to A, and a pen keeps only one group"
 }
 
