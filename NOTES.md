@@ -1,8 +1,7 @@
 # Notes
 
 ## Open questions
-- May two groups be sent to one pen, as they may to one paddock? For now that job has no plan, and
-  exits with 1, since a pen is still a pen and rules 6 and 8 keep its groups apart.
+None.
 
 ## Rules that must always hold
 A group has a *part* in each muster that lists it. These rules hold for any real herd in which no
@@ -38,6 +37,7 @@ margin. Any of those pens may have fewer, whatever the others have.
 - `counted` only ends a muster's line if a place comes before it, so a pen can still have that name.
 - A paddock is in one muster at most, and may be given a count as a lone pen may. It needs no lane
   if all of its cattle are already there.
+- Two groups may not be sent to one pen. That job has no plan, and exits with 1.
 - A pen that a group is sent to needs water, since the group spends the last night there.
 - A group that's in the pen it's sent to may be moved out and back, if it's in the way.
 - Calves that are being weaned can't be sent to their mothers' pen. That's a mistake in the file.
