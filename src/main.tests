@@ -1144,3 +1144,36 @@ test "so is the ramp, if no lane joins it to a truck's cattle" with scenarios {
       == refusal(1, "there's no plan: steers can't get from A to the ramp")
   })
 }
+
+test "a walk that fits in the last minutes of the day isn't left for the morning" with scenarios {
+  job = """
+    pen A 100 water
+    pen B 100 water
+    lane gate A B left
+    now day 1 17:58
+    muster A
+    group bulls 21 to B
+    """
+  stdout = """
+    Counts are taken as exact.
+
+    Now, day 1 at 17:58
+      bulls  21  A
+
+    Day 1
+      17:58-17:59  Walk bulls: 21
+          A > B
+
+    Night 1, and after
+      bulls  21  B
+
+    In all
+      21 head: 0 on trucks, and 21 in pens and paddocks.
+      0 passes and 1 walk, with 0 head through the gate.
+      The fewest that could sort this herd, in any yards, is 0.
+
+    """
+  with_tool(() => {
+    expect run_command("", input: job) == CommandResult { stdout }
+  })
+}

@@ -457,3 +457,31 @@ test "three long rows are too, though that isn't the order with the least handli
 
   expect planned("{yards}muster Yard\n{herd}") is not none
 }
+
+test "an hour's work with no truck to wait for ends on the first day" {
+  set_time_limit(120s)
+  job = """
+    pen P0 178 water
+    pen P1 507 water
+    pen P3 287 water
+    pen P4 240 water
+    pen P5 672 water
+    pen P6 278 water
+    pen P7 767 water
+    junction J1
+    junction J2
+    lane P4 P3 P1 J1 P0 middle
+    lane P7 P1 gate
+    lane P3 P6 P5 J2
+    lane J1 left J2
+    muster P0 29 P5 131 P4 38
+    group bulls 9
+    group cows 135
+    group strays 7
+    group steers 47
+    muster P7 counted
+    group strays 10
+    """
+  steps = planned(job, usual_budget) else panic("there's a plan")
+  expect steps.filter(step => not step.starts_with("1 ")) == []
+}
