@@ -1,6 +1,6 @@
 // Looks for needless handling in the plans for made-up stations. It changes a plan in every way
-// that would handle cattle less, and expects each of those to break a rule.
-import ./job { GroupId, Job, minutes_for }
+// that would handle cattle less or sooner, and expects each of those to break a rule.
+import ./job { GroupId, Job, day_of, minutes_for, time_at }
 import ./job_file
 import ./obstacles
 import ./plan { Step, Walk }
@@ -145,4 +145,48 @@ test "the same at enough stations to have many passes with one way" {
 test "neither fault is in a plan that sends groups to pens" (seed: u32) {
   _ = check_moves_are_needed(seed, with_homes)
   _ = check_passes_are_needed(seed, with_homes)
+}
+
+// The plan with the steps from `first` up to `end` done as soon as they can be on this day.
+fn brought_forward(
+  job: Job,
+  take steps: List<Step>,
+  first: Size,
+  end: Size,
+  day: Int,
+) -> List<Step> {
+  for at in first..end {
+    Step { starts, ends, work } = steps[at]
+    free_from = if at == 0 { job.begins() } else { steps[at - 1].ends }
+    arrival = if work is :load(load) { job.trucks[load.truck].arrives } else { 0 }
+    soonest = max(max(free_from, arrival), time_at(day, job.day_starts))
+    steps[at] = Step { starts: soonest, ends: soonest + ends - starts, work }
+  }
+
+  steps
+}
+
+// Tries every run of steps on every day that's no later. Returns how many nights the plan has.
+fn check_steps_are_prompt(seed: Int, make: fn(Int) -> Station) -> Int {
+  (job, steps) = planned(seed, make) else return 0
+  for first, step in steps {
+    for day in day_of(job.begins())..=day_of(step.starts) {
+      for end in first + 1..=steps.size {
+        sooner = brought_forward(job, steps, first, end, day)
+        expect sooner == steps or not keeps_every_rule(job, sooner)
+      }
+    }
+  }
+
+  day_of(steps.last()?.ends else job.begins()) - day_of(job.begins())
+}
+
+test "no step could be done sooner" (seed: u32) {
+  _ = check_steps_are_prompt(seed, any_kind)
+  _ = check_steps_are_prompt(seed, with_homes)
+}
+
+test "the same at enough stations to have many nights" {
+  set_time_limit(120s)
+  expect List.filled_by(500, seed => check_steps_are_prompt(seed, any_kind)).sum() >= 200
 }
