@@ -25,6 +25,8 @@ margin. Any of those pens may have fewer, whatever the others have.
     the same place.
 11. A group that's sent to a pen ends the plan in that pen, every head of it, from every muster and
     with its young calves.
+12. No step is left for a later day if the same steps, in the same order, could do it sooner and
+    keep every rule.
 
 ## Other rules
 - A muster in several pens gives a count for each, of all its groups together, and any of its groups
@@ -51,7 +53,9 @@ margin. Any of those pens may have fewer, whatever the others have.
   Parts that share a pen are one mob, and the gate never parts them again.
 - A walk empties one whole pen. It counts as handling, at the lower rate that README.md gives.
 - Moves of the same cattle that are only needed because of each other, such as out to a dry pen and
-  back, are left out together. The rest of that day's steps then start as soon as they can.
+  back, are left out together.
+- Every step starts as soon as it can. Steps that leave cattle in a dry pen wait for a day that has
+  time to get them out again, and any truck that they need.
 - A move is left out too if the truck that comes for those cattle can load them where they were.
 - There's time to walk, in place of a pass, if the plan still keeps every rule and ends on the same
   day. Later steps may be held back for it, even to the next morning, and a truck may wait longer.

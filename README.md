@@ -146,6 +146,7 @@ The plan that it finds is then tidied, whatever those rates say:
 - A pass that sends all of its cattle one way becomes a walk from each of its pens, to the same
   places. It stays if there's no clear route, or if walks would break a rule or add a day. Where
   many pens are emptied into several others, not every order of walks is tried.
+- Each day takes as many of the steps, in their order, as the hours, the water and the trucks allow.
 
 Tidying doesn't choose other pens, so cattle may still be walked twice where once would have done.
 
@@ -221,6 +222,7 @@ sorted parts of one group, and a paddock has only the groups that are sent to it
   or fill a row from its far end.
 - That no move of sorted cattle could be left out, that no walks could take the place of a pass, and
   that tidying adds no day and no head through the gate. A tidied plan is checked like any other.
+- That no step could be done sooner, with the steps in the same order.
 - That a group's trucks are loaded in order of arrival, and that the search's work is bounded.
 - Reading the job file, which includes checking a muster's counts, matching a group's parts and
   their calves, and refusing to wean calves into their mothers' pen or paddock.

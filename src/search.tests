@@ -72,7 +72,7 @@ test "a group in a dry pen is walked to water, unless its truck comes that day" 
 test "work that doesn't fit in a day waits for the next" {
   herd = "group a 300\ngroup b 300\ngroup c 100\ngroup d 100\nhours 06:00 08:20\n"
   expect planned(roomy() + spare_pen + herd)
-    == ["1 06:00 pass a | b | c, d", "2 06:00 walk c, d", "2 06:06 pass c | d"]
+    == ["1 06:00 pass a | b | c, d", "1 08:00 walk c, d", "2 06:00 pass c | d"]
 }
 
 test "the crew waits for a truck that's far in the future" {

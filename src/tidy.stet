@@ -1,11 +1,12 @@
-// Takes needless handling out of a plan that the search has found. The search goes by rates, which
-// can't say whether a step is needed. So this tries the plan without it, or with walks in its
-// place, and keeps the change if the replay accepts it.
-import ./job { Job, Time, day_of, time_at }
+// Takes needless handling and waiting out of a plan that the search has found. The search goes by
+// rates, which can't say whether a step is needed. So this tries the plan without it, or with walks
+// in its place, and keeps the change if the replay accepts it.
+import ./job { Job, day_of }
 import ./plan { Load, Pass, Step, Walk, Work }
 import ./replay { replay }
 import ./routing
 import ./stage { Breach, Stage }
+import ./timetable { timetable }
 import ./yards { PlaceId, Route, destinations, ramp }
 
 fn room_in(job: Job, heads: [Size], place: PlaceId) -> Size {
@@ -75,33 +76,26 @@ fn refit(job: Job, stage: Stage, work: Work) -> Work? {
   }
 }
 
-// A step starts as soon as it can on its own day, or the next morning if it no longer fits.
-fn start_of(job: Job, step: Step, free_from: Time, minutes: Int) -> Time {
-  day = day_of(max(step.starts, free_from))
-  arrival = if step.work is :load(load) { job.trucks[load.truck].arrives } else { 0 }
-  starts = max(max(free_from, arrival), time_at(day, job.day_starts))
-  fits = starts + minutes <= time_at(day, job.day_ends)
-  if fits { starts } else { time_at(day + 1, job.day_starts) }
-}
-
-// Refits and times each step in turn. Fails if the plan then breaks a rule.
-fn refit_all(job: Job, steps: [Step]) -> List<Step> {
-  var stage = Stage.at_muster(job, job.top_counts(), job.margin_percent), done = List<Step>()
-  for step in steps {
-    work = refit(job, stage, step.work) else continue
-    minutes = stage.run(job, work)
-    starts = start_of(job, step, done.last()?.ends else job.begins(), minutes)
-    done.push(Step { starts, ends: starts + minutes, work })
+// Refits each step's work in turn, and times it. Fails if the plan then breaks a rule.
+fn refit_all(job: Job, works: [Work]) -> List<Step> {
+  var stage = Stage.at_muster(job, job.top_counts(), job.margin_percent), refitted = List<Work>()
+  for planned in works {
+    work = refit(job, stage, planned) else continue
+    _ = stage.run(job, work)
+    refitted.push(work)
   }
 
-  _ = replay(job, done, job.top_counts(), job.margin_percent)
-  _ = replay(job, done, job.estimates(), 0)
-  done
+  steps = timetable(job, refitted)
+  _ = replay(job, steps, job.top_counts(), job.margin_percent)
+  _ = replay(job, steps, job.estimates(), 0)
+  steps
 }
+
+fn works_of(steps: [Step]) -> List<Work> { steps.map(step => step.work) }
 
 // The plan with other work in place of one step, if it keeps every rule and takes no more days.
 fn replaced(job: Job, steps: [Step], at: Size, others: [Work]) -> List<Step>? {
-  changed = steps[..at] + others.map(work => Step { ..steps[at], work }) + steps[at + 1..]
+  changed = works_of(steps[..at]) + others + works_of(steps[at + 1..])
   done = refit_all(job, changed) catch _ { return none }
   last_day = day_of(steps[steps.size - 1].ends)
   if done.any(step => day_of(step.ends) > last_day) { none } else { done }
@@ -206,7 +200,11 @@ fn change_each(edit steps: List<Step>, change: fn([Step], Size) -> List<Step>?) 
 
 // One change can make way for another, so this goes on until there are none. Moves are left out
 // first, or a new walk through a pen that one of them had emptied would make it needed.
-pub fn tidy(job: Job, take steps: List<Step>) -> List<Step> {
+pub fn tidy(job: Job, found: [Step]) -> List<Step> {
+  var steps = timetable(job, works_of(found)) catch breach {
+    panic("the planner broke a rule: {breach.message}")
+  }
+
   loop {
     if change_each(edit steps, (plan, at) => left_out(job, plan, at)) { continue }
     if not change_each(edit steps, (plan, at) => walked(job, plan, at)) { return steps }

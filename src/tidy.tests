@@ -7,13 +7,12 @@ fn routes(job: Job, text: Str) -> List<Route> {
   text.split(',').map(route => route.words().map(name => job.yards.find(name) else panic("a typo")))
 }
 
-// Reads a step such as "1 walk A B", "2 load A ramp" or "1 pass A gate / left B", which begins with
-// its day. A pass has one way, and a load is for the first truck.
-fn step_of(job: Job, line: Str) -> Step {
-  starts = time_at(line[..1].to_int() else panic("no day"), job.day_starts)
-  (text, way) = line[7..].cut('/')
+// Reads a step such as "walk A B", "load A ramp" or "pass A gate / left B". A pass has one way, and
+// a load is for the first truck.
+fn work_of(job: Job, line: Str) -> Work {
+  (text, way) = line[5..].cut('/')
   first = routes(job, text)
-  work: Work = match line[2..6] {
+  match line[..4] {
     "walk" => :walk(Walk { groups: [], routes: first })
     "load" => :load(Load { truck: 0, routes: first })
     else => {
@@ -21,8 +20,6 @@ fn step_of(job: Job, line: Str) -> Step {
       :pass(Pass { feeds: first, ways: [Way { exit: rest[0][0], groups: [], routes: rest }] })
     }
   }
-
-  Step { starts, ends: starts, work }
 }
 
 fn routes_text(job: Job, listed: [Route]) -> Text {
@@ -32,7 +29,7 @@ fn routes_text(job: Job, listed: [Route]) -> Text {
 // Tidies a plan that keeps every rule, and returns its steps with their times.
 fn tidied(text: Str, lines: [Str]) -> List<Text> {
   job = job_file.parse(text)
-  steps = refit_all(job, lines.map(line => step_of(job, line)))
+  steps = refit_all(job, lines.map(line => work_of(job, line)))
   expect steps.size == lines.size
   tidy(job, steps).map(step => {
     work = match step.work {
@@ -61,46 +58,41 @@ const four_pens = """
   """
 
 test "a move is left out, unless it's to water or out of the way" {
-  expect tidied(four_pens + "muster A\ngroup a 10", ["1 walk A J B"]) == []
-  expect tidied(four_pens + "muster A\ngroup a 10", ["1 pass A J gate / left B"]) == []
+  expect tidied(four_pens + "muster A\ngroup a 10", ["walk A J B"]) == []
+  expect tidied(four_pens + "muster A\ngroup a 10", ["pass A J gate / left B"]) == []
   expect tidied(four_pens + "muster A\ngroup a 10\nmuster Dry\ngroup b 50", [
-    "1 walk A J Small", "1 walk Dry J A",
+    "walk A J Small", "walk Dry J A",
   ]) == ["1 06:00 walk A J Small", "1 06:10 walk Dry J A"]
 }
 
 test "moves that are only needed because of each other go together" {
   job = four_pens + "muster A\ngroup a 30\ntruck day 1 09:00 takes 30 a"
-  expect tidied(job, [
-    "1 walk A J Small, A J Dry",
-    "1 walk Dry J A",
-    "1 walk Small J A",
-    "1 load A J ramp",
-  ]) == ["1 09:00 load A J ramp"]
+  expect tidied(job, ["walk A J Small, A J Dry", "walk Dry J A", "walk Small J A", "load A J ramp"])
+    == ["1 09:00 load A J ramp"]
 }
 
 test "later steps start sooner, and lose the routes that nobody would take" {
   job = four_pens + "muster A\ngroup a 10\nmuster Dry\ngroup a 15"
-  expect tidied(job, ["1 walk A J Small", "1 walk Dry J Small, Dry J B"])
+  expect tidied(job, ["walk A J Small", "walk Dry J Small, Dry J B"])
     == ["1 06:00 walk Dry J Small"]
 }
 
 test "a later step no longer takes calves that have stayed behind" {
   job = four_pens + "muster A\ngroup cows 9\ngroup calves 9 mothers cows\nmuster Dry\ngroup cows 9"
-  expect tidied(job, ["1 walk A J Dry", "1 walk Dry J B"]) == ["1 06:00 walk Dry J B"]
+  expect tidied(job, ["walk A J Dry", "walk Dry J B"]) == ["1 06:00 walk Dry J B"]
 }
 
 test "a truck loads cattle from where they were, if it can reach them there" {
   job = four_pens + "pen Far 50 water\nlane Far A\nmuster Far\ngroup a 10\n"
   truck = "truck day 1 09:00 takes 10 a"
-  expect tidied(job + truck, ["1 walk Far A J B", "1 load B J ramp"])
-    == ["1 09:00 load Far A J ramp"]
+  expect tidied(job + truck, ["walk Far A J B", "load B J ramp"]) == ["1 09:00 load Far A J ramp"]
   expect tidied(job + "muster Dry\ngroup b 30\n" + truck, [
-    "1 walk Far A J B", "1 walk Dry J A", "1 load B J ramp",
+    "walk Far A J B", "walk Dry J A", "load B J ramp",
   ]) == ["1 06:00 walk Far A J B", "1 06:10 walk Dry J A", "1 09:00 load B J ramp"]
 }
 
 test "a pass becomes a walk from each of its pens, and those that can stay do" {
-  pass = ["1 pass Dry J gate, A J gate / left B"]
+  pass = ["pass Dry J gate, A J gate / left B"]
   herd = "muster Dry 10 A 20\ngroup a 30\n"
   expect tidied(four_pens + herd, pass) == ["1 06:00 walk Dry J B"]
   expect tidied(four_pens.replace("A 100 water", "A 100") + herd, pass)
@@ -111,25 +103,22 @@ test "walks hold back later steps, even to the next morning, but add no day" {
   job = four_pens
     + "pen Far 50 water\npaddock River 50 water\nlane Far River\n"
     + "muster Dry\ngroup a 100\nmuster Far\ngroup b 30 to River\n"
-  pass = "1 pass Dry J gate / left B"
-  expect tidied(job, [pass, "1 walk Far River"])
-    == ["1 06:00 walk Dry J B", "1 07:40 walk Far River"]
+  pass = "pass Dry J gate / left B"
+  expect tidied(job, [pass, "walk Far River"]) == ["1 06:00 walk Dry J B", "1 07:40 walk Far River"]
   short_days = job + "hours 06:00 08:00\n"
-  expect tidied(short_days, [pass, "1 walk Far River"])
+  expect tidied(short_days, [pass, "walk Far River"])
     == ["1 06:00 pass Dry J gate / left B", "1 06:15 walk Far River"]
   expect tidied(short_days + "muster A\ngroup c 5\ntruck day 2 06:00 takes 5 c", [
     pass,
-    "1 walk Far River",
-    "2 load A J ramp",
+    "walk Far River",
+    "load A J ramp",
   ]) == ["1 06:00 walk Dry J B", "2 06:00 walk Far River", "2 06:30 load A J ramp"]
 }
 
 test "a pass stays if walks would miss a truck" {
   job = four_pens + "hours 06:00 07:45\nmuster Dry\ngroup a 100\nmuster A\ngroup b 50\n"
-  expect tidied(job + "truck day 1 06:00 takes 50 b", [
-    "1 pass Dry J gate / left B",
-    "1 load A J ramp",
-  ]) == ["1 06:00 pass Dry J gate / left B", "1 06:15 load A J ramp"]
+  expect tidied(job + "truck day 1 06:00 takes 50 b", ["pass Dry J gate / left B", "load A J ramp"])
+    == ["1 06:00 pass Dry J gate / left B", "1 06:15 load A J ramp"]
 }
 
 test "walks share out the pass's pens by which of them each can reach" {
@@ -144,7 +133,7 @@ test "walks share out the pass's pens by which of them each can reach" {
     muster A 10 B 10
     group a 20
     """
-  expect tidied(job, ["1 pass A gate, B gate / left C, left D"])
+  expect tidied(job, ["pass A gate, B gate / left C, left D"])
     == ["1 06:00 walk A D", "1 06:01 walk B C"]
 }
 
@@ -156,7 +145,7 @@ fn forty_pens(settings: Str) -> List<Text> {
     + pens.map(pen => "pen {pen} 10\nlane {pen} J\n").join("")
     + "muster {pens.join(" 10 ")} 10\ngroup a 400"
   feeds = pens.map(pen => "{pen} J gate").join(", ")
-  tidied(job, ["1 pass {feeds} / left Far Near, left Far"])
+  tidied(job, ["pass {feeds} / left Far Near, left Far"])
 }
 
 test "walks from many pens fill the farthest first" {
