@@ -1177,3 +1177,76 @@ test "a walk that fits in the last minutes of the day isn't left for the morning
     expect run_command("", input: job) == CommandResult { stdout }
   })
 }
+
+test "a truck empties a dry pen first, if there's no time to walk its cattle to water" with scenarios {
+  job = """
+    pen Dry 100
+    pen Wet 100 water
+    junction Lane
+    lane Dry Lane Wet
+    lane Lane ramp
+    muster Dry 100 Wet 50
+    group steers 150
+    truck day 1 17:40 takes 100 steers
+    """
+  stdout = """
+    Counts are taken as exact.
+
+    At the muster
+      steers  150  100 in Dry, 50 in Wet
+
+    Day 1
+      17:40-18:00  Load the 17:40 truck with steers: 100
+          Dry > Lane > ramp
+          then Wet > Lane > ramp
+
+    Night 1, and after
+      steers  50  Wet
+
+    In all
+      150 head: 100 on trucks, and 50 in pens and paddocks.
+      0 passes and 0 walks, with 0 head through the gate.
+      The fewest that could sort this herd, in any yards, is 0.
+
+    """
+  with_tool(() => {
+    expect run_command("", input: job) == CommandResult { stdout }
+  })
+}
+
+test "a truck empties a dry pen first, if that saves a walk" with scenarios {
+  job = """
+    margin 10%
+    pen Dry 110
+    pen Wet 100 water
+    junction Lane
+    lane Dry Lane Wet
+    lane Lane ramp
+    muster Dry 100 Wet 50
+    group steers 150
+    truck day 1 09:00 takes 110 steers
+    """
+  stdout = """
+    Counts are estimates, with room and time for 10% more.
+
+    At the muster
+      steers  150 (up to 165)  100 (up to 110) in Dry, 50 (up to 55) in Wet
+
+    Day 1
+      09:00-09:22  Load the 09:00 truck with steers: 110
+          Dry > Lane > ramp
+          then Wet > Lane > ramp
+
+    Night 1, and after
+      steers  40 (up to 55)  Wet
+
+    In all
+      150 head: 110 on trucks, and 40 in pens and paddocks.
+      0 passes and 0 walks, with 0 head through the gate.
+      The fewest that could sort this herd, in any yards, is 0.
+
+    """
+  with_tool(() => {
+    expect run_command("", input: job) == CommandResult { stdout }
+  })
+}

@@ -485,3 +485,21 @@ test "an hour's work with no truck to wait for ends on the first day" {
   steps = planned(job, usual_budget) else panic("there's a plan")
   expect steps.filter(step => not step.starts_with("1 ")) == []
 }
+
+fn steers_in_three_pens(truck_room: Int) -> Text {
+  """
+    pen Dry 100
+    pen Wet 100 water
+    pen Trough 100 water
+    junction Lane
+    lane Dry Lane Wet
+    lane Trough Lane ramp
+    muster Dry 56 Wet 55 Trough 18
+    group steers 129
+    truck day 1 09:00 takes {truck_room} steers
+    """
+}
+
+test "no cattle are walked just so that a dry pen is the emptiest" {
+  expect planned(steers_in_three_pens(79)) == ["1 09:00 load steers"]
+}
