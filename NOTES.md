@@ -71,6 +71,8 @@ margin. Any of those pens may have fewer, whatever the others have.
 - A truck waits until the end of the day that it arrives, and no longer.
 - Every pen of a trucked group needs a clear route to the ramp, even one whose cattle may stay
   behind. A truck doesn't leave with room to spare while its cattle are in the yards.
+- A truck loads the emptiest pen first. It takes dry pens first, with any that are in their way,
+  only where that saves a move or gives the job a plan. A pen that's behind another waits for it.
 - A group's trucks are loaded in order of arrival. One that the earlier trucks leave nothing for is
   reported as not needed.
 - If a group's trucks don't cover the top of its margin, it keeps a pen with water for those that

@@ -143,6 +143,8 @@ routes at first, and then searches again with detours, in case one stream is in 
 The plan that it finds is then tidied, whatever those rates say:
 - A move of sorted cattle between pens is left out if the rest of the plan keeps every rule without
   it. A truck that comes for them later loads them from where they stayed.
+- A truck loads the emptiest pen first, unless taking dry pens first saves a move or gives the job
+  its plan.
 - A pass that sends all of its cattle one way becomes a walk from each of its pens, to the same
   places. It stays if there's no clear route, or if walks would break a rule or add a day. Where
   many pens are emptied into several others, not every order of walks is tried.
@@ -223,6 +225,7 @@ sorted parts of one group, and a paddock has only the groups that are sent to it
 - That no move of sorted cattle could be left out, that no walks could take the place of a pass, and
   that tidying adds no day and no head through the gate. A tidied plan is checked like any other.
 - That no step could be done sooner, with the steps in the same order.
+- That a truck loads dry pens first where that saves a move, and otherwise the emptiest first.
 - That a group's trucks are loaded in order of arrival, and that the search's work is bounded.
 - Reading the job file, which includes checking a muster's counts, matching a group's parts and
   their calves, and refusing to wean calves into their mothers' pen or paddock.

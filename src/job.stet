@@ -207,6 +207,13 @@ pub fn Job.load_size(self, truck: TruckId) -> Size {
 
 pub fn Job.is_needed(self, truck: TruckId) -> Bool { @load_size(truck) > 0 }
 
+// Whether a truck for this group could leave some of them in a dry pen.
+pub fn Job.may_leave_some_dry(self, group: GroupId) -> Bool {
+  @trucks.first_where(truck => truck.group == group) is some(first)
+    and first.room < @family_most(group)
+    and @yards.places.any(place => place.is_dry_pen())
+}
+
 // What to add to a truck's time and group, if another truck has the same.
 pub fn Job.which_truck(self, id: TruckId) -> Text {
   truck = @trucks[id]

@@ -1178,7 +1178,8 @@ test "a walk that fits in the last minutes of the day isn't left for the morning
   })
 }
 
-test "a truck empties a dry pen first, if there's no time to walk its cattle to water" with scenarios {
+test "a truck empties a dry pen first, if there's no time to walk its cattle to water"
+    with scenarios {
   job = """
     pen Dry 100
     pen Wet 100 water

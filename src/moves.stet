@@ -1,11 +1,12 @@
 // The planner's view of the yards partway through a plan, and the steps that could come next.
 // It works with the top of every estimate.
 import ./job { GroupId, Job, Time, TruckId, day_of, minutes_for, time_at }
+import ./loading
 import ./mobs { Catalog, MobId, Streams }
 import ./penning { Layout, Limits, Need, SharedPen }
-import ./plan { Load, Pass, Step, Walk, Way, Work }
+import ./plan { Load, LoadOrder, Pass, Step, Walk, Way, Work }
 import ./routing
-import ./yards { PlaceId, Route, destinations, gate, ramp }
+import ./yards { PlaceId, Route, destinations, gate }
 
 pub data Held { mob: MobId, head: Size }
 
@@ -381,8 +382,14 @@ pub fn State.walks(
   })
 }
 
-// Waits for one of today's trucks and loads it, emptiest pen first, to clear pens soonest.
-pub fn State.load(self, job: Job, catalog: Catalog, id: TruckId) -> State? {
+// Waits for one of today's trucks and loads it.
+fn State.load(
+  self,
+  job: Job,
+  catalog: Catalog,
+  id: TruckId,
+  order: LoadOrder = :emptiest_first,
+) -> State? {
   truck = job.trucks[id]
   if @position.trucks_left.any(other => other < id and job.trucks[other].group == truck.group) {
     return none
@@ -393,8 +400,8 @@ pub fn State.load(self, job: Job, catalog: Catalog, id: TruckId) -> State? {
   minutes = minutes_for(min(truck.room, waiting.sum(((_, held)) => held.head)), job.pace.ramp)
   is_mixed = waiting.any(((_, held)) => catalog.mobs[held.mob].is_mixed())
   if is_mixed or starts + minutes > @dusk(job) { return none }
-  pens = waiting.sorted_by(((_, held)) => held.head).map(((pen, _)) => pen)
-  routes = try routing.routes_out(job.yards, pens, ramp, @occupied())
+  heads = waiting.map(((pen, held)) => (pen, held.head))
+  routes = try loading.routes_to_ramp(job.yards, heads, order, @occupied())
   var next = copy self, room = truck.room
   for route in routes {
     Held { mob, head } = @position.pens[route[0]] else panic("the group is in this pen")
@@ -404,8 +411,21 @@ pub fn State.load(self, job: Job, catalog: Catalog, id: TruckId) -> State? {
 
   next.position.trucks_left.retain(other => other != id)
   next.truck_wait += starts - truck.arrives
-  next.record(starts, minutes, :load(Load { truck: id, routes }))
+  next.record(starts, minutes, :load(Load { truck: id, routes, order }))
   next
+}
+
+// The loads of today's trucks. One from dry pens first is only listed if it leaves other cattle.
+pub fn State.loads(self, job: Job, catalog: Catalog, tries_dry_first: Bool) -> List<State> {
+  var found = List<State>()
+  for truck in @trucks_due(job) {
+    usual = @load(job, catalog, truck) else continue
+    other = if tries_dry_first { @load(job, catalog, truck, :dry_first) } else { none }
+    found.push(usual)
+    if other is some(state) and state.position != usual.position { found.push(state) }
+  }
+
+  found
 }
 
 // Whether the crew could stop for the night.

@@ -1,6 +1,7 @@
 import ./job_file
 import ./samples { job_with_more, small_job, sorting_pass }
 import ./stage { Stage }
+import ./yards { ramp }
 
 const wide = Breadth { splits: 9, pennings: 9, layouts: 99, detours: 9 }
 
@@ -10,7 +11,7 @@ fn State.every_pass(self, job: Job, edit catalog: Catalog, mob: MobId) -> List<S
 }
 
 fn State.every_move(self, job: Job, edit catalog: Catalog) -> List<State> {
-  var found = @trucks_due(job).filter_map(truck => @load(job, catalog, truck))
+  var found = @loads(job, catalog, true)
   for mob in @mobs() { found.append(@every_pass(job, edit catalog, mob)) }
   for pen in 0..@position.pens.size { found.append(@walks(job, edit catalog, pen, wide)) }
   found

@@ -3,12 +3,40 @@
 import ./job { Job, day_of, minutes_for }
 import ./mobs { Catalog, MobId }
 import ./moves { Held, State, walk_handling }
+import ./plan { Step }
+import ./replay { replay }
 import ./routing
 import ./yards { PlaceId, exits, gate, ramp }
 
 // What makes one plan better than another, most important first. Lower is better.
 pub data Score { handling: Int, days: Int, truck_wait: Int }
 pub Score is Ordered
+
+// The score of a whole plan, which has to keep every rule.
+pub fn score_of(job: Job, steps: [Step]) -> Score {
+  (expected, most) = (
+    replay(job, steps, job.estimates(), 0),
+    replay(job, steps, job.top_counts(), job.margin_percent),
+  ) catch breach {
+    panic("the planner broke a rule: {breach.message}")
+  }
+
+  var score = Score {
+    handling: 0,
+    days: day_of(steps.last()?.ends else job.begins()),
+    truck_wait: 0,
+  }
+
+  for at, step in steps {
+    match step.work {
+      :pass(pass) => score.handling += pass.feeds.sum(route => expected[at].stock.heads[route[0]])
+      :walk(walk) => score.handling += walk_handling(most[at].stock.heads[walk.routes[0][0]])
+      :load(load) => score.truck_wait += step.starts - job.trucks[load.truck].arrives
+    }
+  }
+
+  score
+}
 
 pub data Outlook {
   best_case: Score,  // no plan that begins this way can do better

@@ -12,8 +12,13 @@ pub data Pass { feeds: List<Route>, ways: List<Way> }
 // One pen is emptied into others, without the gate. Each is filled before the next.
 pub data Walk { groups: List<GroupId>, routes: List<Route> }
 
-// A truck is filled from its group's pens. Each is emptied before the next.
-pub data Load { truck: TruckId, routes: List<Route> }
+// Taking the emptiest pen first clears pens soonest. Dry pens first leaves the fewest without
+// water.
+pub type LoadOrder = emptiest_first | dry_first
+
+// A truck is filled from its group's pens. Each is emptied before the next. The crew only goes by
+// the routes, and `order` is how they were chosen.
+pub data Load { truck: TruckId, routes: List<Route>, order: LoadOrder = :emptiest_first }
 
 pub type Work = pass(Pass) | walk(Walk) | load(Load)
 pub data Step { starts: Time, ends: Time, work: Work }

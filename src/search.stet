@@ -3,7 +3,7 @@
 import ./job { Job, Time, day_of, time_at }
 import ./mobs { Catalog, MobId }
 import ./moves { Breadth, Position, State }
-import ./outlook { Outlook, Score, outlook }
+import ./outlook { Outlook, Score, outlook, score_of }
 import ./plan { Step }
 import ./tidy { tidy }
 
@@ -57,6 +57,7 @@ data Best { score: Score, state: State }
 type Search {
   catalog: Catalog,
   takes_detours: Bool = false,
+  loads_dry_first: Bool = false,  // as well as the emptiest pen first
   best: Best? = none,
   judged: Int = 0,
   layouts_tried: Int = 0,
@@ -137,7 +138,7 @@ fn Search.consider_night(edit self, job: Job, parent: Candidate) {
 fn Search.expand(edit self, job: Job, parent: Candidate) {
   state = parent.state
   breadth = @breadth(parent)
-  var next = state.trucks_due(job).filter_map(truck => state.load(job, @catalog, truck))
+  var next = state.loads(job, @catalog, @loads_dry_first)
   for mob in state.mobs() {
     next.append(state.passes(job, edit @catalog, mob, breadth, edit @layouts_tried))
   }
@@ -220,6 +221,8 @@ fn Search.widen(edit self, job: Job, budget: Int) {
   }
 }
 
+fn Search.tidied(self, job: Job) -> List<Step>? { tidy(job, (try @best).state.steps()) }
+
 pub fn find_plan(job: Job, budget: Int) -> List<Step>? {
   var search = Search { catalog: Catalog(job) }
   search.widen(job, budget)
@@ -227,5 +230,25 @@ pub fn find_plan(job: Job, budget: Int) -> List<Step>? {
   // The shortest routes usually do, so detours only get a small budget in which to do better.
   var detouring = Search { catalog: search.catalog, best: search.best, takes_detours: true }
   detouring.widen(job, budget / 8)
-  tidy(job, (try detouring.best).state.steps())
+  usual = detouring.tidied(job)
+  if not job.trucks.any(truck => job.may_leave_some_dry(truck.group)) { return usual }
+
+  // Loading dry pens first has a search of its own, since it has to save a move and not only some
+  // handling, and since its partial plans could crowd out one that leads to the only plan.
+  var reloading = Search {
+    catalog: detouring.catalog,
+    best: detouring.best,
+    takes_detours: true,
+    loads_dry_first: true,
+  }
+
+  reloading.widen(job, budget / 8)
+  if reloading.best?.score == detouring.best?.score { return usual }
+  other = reloading.tidied(job) else return usual
+  steps = usual else return other
+  if other.size < steps.size and score_of(job, other) < score_of(job, steps) {
+    other
+  } else {
+    steps
+  }
 }

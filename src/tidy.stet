@@ -1,13 +1,14 @@
 // Takes needless handling and waiting out of a plan that the search has found. The search goes by
 // rates, which can't say whether a step is needed. So this tries the plan without it, or with walks
 // in its place, and keeps the change if the replay accepts it.
-import ./job { Job, day_of }
-import ./plan { Load, Pass, Step, Walk, Work }
+import ./job { GroupId, Job, day_of }
+import ./loading
+import ./plan { Load, LoadOrder, Pass, Step, Walk, Work }
 import ./replay { replay }
 import ./routing
 import ./stage { Breach, Stage }
 import ./timetable { timetable }
-import ./yards { PlaceId, Route, destinations, ramp }
+import ./yards { PlaceId, Route, destinations }
 
 fn room_in(job: Job, heads: [Size], place: PlaceId) -> Size {
   job.yards.places[place].capacity - heads[place]
@@ -56,13 +57,14 @@ fn refit_walk(job: Job, stage: Stage, walk: Walk) -> Walk? {
 // A load keeps its routes, unless some of its cattle have stayed in a pen that it doesn't go to.
 fn refit_load(job: Job, stage: Stage, load: Load) -> Load {
   heads = stage.stock.heads
-  pens = stage.places_of(job.trucks[load.truck].group).sorted_by(pen => heads[pen])
+  pens = stage.places_of(job.trucks[load.truck].group).map(pen => (pen, heads[pen]))
   routes = routes_emptied(stage, load.routes)
   if routes.size == pens.size { return Load { ..load, routes } }
   occupied = heads.map(head => head > 0)
   Load {
     ..load,
-    routes: routing.routes_out(job.yards, pens, ramp, occupied) else fail Breach.blocked_route,
+    routes: loading.routes_to_ramp(job.yards, pens, load.order, occupied)
+      else fail Breach.blocked_route,
   }
 }
 
@@ -101,16 +103,48 @@ fn replaced(job: Job, steps: [Step], at: Size, others: [Work]) -> List<Step>? {
   if done.any(step => day_of(step.ends) > last_day) { none } else { done }
 }
 
-// The plan without this step, if it only moves cattle between pens and they could stay.
+// The steps with a new order for each of a group's loads, which have no routes until they're
+// refitted.
+fn reordered(
+  job: Job,
+  take steps: List<Step>,
+  group: GroupId,
+  order_of: fn(Load) -> LoadOrder,
+) -> List<Step> {
+  for edit step in steps {
+    if step.work is :load(load) and job.trucks[load.truck].group == group {
+      step.work = :load(Load { truck: load.truck, routes: [], order: order_of(load) })
+    }
+  }
+
+  steps
+}
+
+// The plan without this step, if it only moves cattle between pens and they could stay. That may
+// need their trucks to load from dry pens first.
 fn left_out(job: Job, steps: [Step], at: Size) -> List<Step>? {
-  routes = match steps[at].work {
-    :walk(walk) => walk.routes
-    :pass(pass) if pass.ways.size == 1 => pass.ways[0].routes
+  (groups, routes) = match steps[at].work {
+    :walk(walk) => (walk.groups, walk.routes)
+    :pass(pass) if pass.ways.size == 1 => (pass.ways[0].groups, pass.ways[0].routes)
     :pass(_) | :load(_) => return none
   }
 
   if job.yards.places[destinations(routes)[0]].kind is :paddock { return none }
-  replaced(job, steps, at, [])
+  if replaced(job, steps, at, []) is some(plan) { return plan }
+  family = job.family(groups[0])
+  if not job.may_leave_some_dry(family) { return none }
+  replaced(job, reordered(job, copy steps, family, _ => :dry_first), at, [])
+}
+
+// The plan with this load taking the emptiest pen first, if nothing needs it to take dry ones
+// first.
+fn in_usual_order(job: Job, steps: [Step], at: Size) -> List<Step>? {
+  :load(Load { truck, order: :dry_first, .. }) = steps[at].work else return none
+  changed = reordered(job, copy steps, job.trucks[truck].group, load => {
+    if load.truck == truck { :emptiest_first } else { load.order }
+  })
+
+  replaced(job, changed, at, [changed[at].work])
 }
 
 // How many wrong turns the search for a pass's walks may take. That covers every order of a few
@@ -187,10 +221,11 @@ fn walked(job: Job, steps: [Step], at: Size) -> List<Step>? {
 }
 
 // Tries a change at each step, and returns whether any was made. It starts from the last, since a
-// change leaves the steps before it as they were.
+// change mostly leaves the steps before it as they were. A new order of loading can drop some.
 fn change_each(edit steps: List<Step>, change: fn([Step], Size) -> List<Step>?) -> Bool {
   var is_changed = false
   for at in reverse 0..steps.size {
+    if at >= steps.size { continue }
     steps = change(steps, at) else continue
     is_changed = true
   }
@@ -207,6 +242,7 @@ pub fn tidy(job: Job, found: [Step]) -> List<Step> {
 
   loop {
     if change_each(edit steps, (plan, at) => left_out(job, plan, at)) { continue }
-    if not change_each(edit steps, (plan, at) => walked(job, plan, at)) { return steps }
+    if change_each(edit steps, (plan, at) => walked(job, plan, at)) { continue }
+    if not change_each(edit steps, (plan, at) => in_usual_order(job, plan, at)) { return steps }
   }
 }

@@ -91,6 +91,30 @@ test "a truck loads cattle from where they were, if it can reach them there" {
   ]) == ["1 06:00 walk Far A J B", "1 06:10 walk Dry J A", "1 09:00 load B J ramp"]
 }
 
+test "a truck loads a dry pen first if that saves a move, and otherwise the emptiest" {
+  job = four_pens + "muster Dry 50 A 20\ngroup a 70\n"
+  plan = ["load A J ramp, Dry J ramp", "walk Dry J B"]
+  expect tidied(job + "truck day 1 09:00 takes 50 a", plan) == ["1 09:00 load Dry J ramp, A J ramp"]
+  expect tidied(job + "truck day 1 09:00 takes 49 a", plan)
+    == ["1 09:00 load A J ramp, Dry J ramp", "1 09:10 walk Dry J B"]
+}
+
+test "loading dry pens first can save several moves at once" {
+  job = four_pens + "pen Far 50\nlane Far J\nmuster Dry 30 Far 30 A 25 B 25\ngroup a 110\n"
+  plan = ["load A J ramp, B J ramp, Dry J ramp, Far J ramp", "walk Dry J A", "walk Far J A"]
+  expect tidied(job + "truck day 1 09:00 takes 60 a", plan)
+    == ["1 09:00 load Dry J ramp, Far J ramp, A J ramp, B J ramp"]
+}
+
+test "a load from a dry pen first goes back to the usual order, if that needs no more steps" {
+  job = job_file.parse(four_pens + "muster Dry 50 A 20\ngroup a 70\ntruck day 1 09:00 takes 49 a")
+  walk = work_of(job, "walk Dry J B")
+  dry_first = refit_all(job, [:load(Load { truck: 0, routes: [], order: :dry_first }), walk])
+  usual = refit_all(job, [work_of(job, "load A J ramp, Dry J ramp"), walk])
+  expect dry_first[1].ends < usual[1].ends
+  expect tidy(job, dry_first) == usual
+}
+
 test "a pass becomes a walk from each of its pens, and those that can stay do" {
   pass = ["pass Dry J gate, A J gate / left B"]
   herd = "muster Dry 10 A 20\ngroup a 30\n"

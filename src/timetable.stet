@@ -31,7 +31,7 @@ fn on_one_day(job: Job, tasks: [Task], free_from: Time) -> List<Step> {
 
 fn has_cattle_in_dry_pen(job: Job, stage: Stage) -> Bool {
   for at, place in job.yards.places {
-    if place.kind is :pen and not place.has_water and stage.stock.heads[at] > 0 { return true }
+    if place.is_dry_pen() and stage.stock.heads[at] > 0 { return true }
   }
 
   false

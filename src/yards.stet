@@ -22,6 +22,8 @@ pub data Place {
   neighbors: List<PlaceId> = [],
 }
 
+pub fn Place.is_dry_pen(self) -> Bool { @kind is :pen and not @has_water }
+
 // Every set of yards begins with the same fixtures, in this order.
 const fixture_names: List<Text> = ["gate", "left", "middle", "right", "ramp"]
 pub const gate: PlaceId = 0
