@@ -1251,3 +1251,98 @@ test "a truck empties a dry pen first, if that saves a walk" with scenarios {
     expect run_command("", input: job) == CommandResult { stdout }
   })
 }
+
+test "a group is spread over the pens that leave room for the other" with scenarios {
+  job = """
+    pen Holding 190 water
+    pen A 80 water
+    pen B 80 water
+    pen C 30 water
+    lane Holding gate
+    lane right B A
+    lane middle A C
+    muster Holding
+    group steers 80
+    group heifers 110
+    """
+  stdout = """
+    Counts are taken as exact.
+
+    At the muster
+      steers   80   Holding, mixed
+      heifers  110  Holding, mixed
+
+    Day 1
+      06:00-06:29  Pass 1: 190 head through the gate
+          Holding > gate
+          MIDDLE  heifers: 110
+                  middle > A > C, until it holds 30
+                  then middle > A
+          RIGHT   steers: 80
+                  right > B
+
+    Night 1, and after
+      steers   80   B
+      heifers  110  80 in A, 30 in C
+
+    In all
+      190 head: 0 on trucks, and 190 in pens and paddocks.
+      1 pass and 0 walks, with 190 head through the gate.
+      The fewest that could sort this herd, in any yards, is 190.
+
+    """
+  with_tool(() => {
+    expect run_command("", input: job) == CommandResult { stdout }
+  })
+}
+
+test "the same with three groups" with scenarios {
+  job = """
+    pen Holding 270 water
+    pen A 100 water
+    pen B 50 water
+    pen C 50 water
+    pen D 80 water
+    lane Holding gate
+    lane left C A
+    lane middle D
+    lane right A B
+    muster Holding
+    group steers 140
+    group heifers 80
+    group bulls 50
+    """
+  stdout = """
+    Counts are taken as exact.
+
+    At the muster
+      steers   140  Holding, mixed
+      heifers  80   Holding, mixed
+      bulls    50   Holding, mixed
+
+    Day 1
+      06:00-06:41  Pass 1: 270 head through the gate
+          Holding > gate
+          LEFT    bulls: 50
+                  left > C
+          MIDDLE  heifers: 80
+                  middle > D
+          RIGHT   steers: 140
+                  right > A > B, until it holds 50
+                  then right > A
+
+    Night 1, and after
+      steers   140  90 in A, 50 in B
+      heifers  80   D
+      bulls    50   C
+
+    In all
+      270 head: 0 on trucks, and 270 in pens and paddocks.
+      1 pass and 0 walks, with 270 head through the gate.
+      The fewest that could sort this herd, in any yards, is 270.
+
+    """
+  with_tool(() => {
+    expect run_command("", input: job) == CommandResult { stdout }
+  })
+}

@@ -568,3 +568,52 @@ test "a load is the whole plan if any order empties the dry pens, and is empties
 
   expect reordered >= 40
 }
+
+test "the order of the lanes doesn't cost a pass" {
+  set_time_limit(120s)
+  var lanes: List<Text> = ["Holding gate", "middle M B", "right C Back", "L D Back", "M E Back"]
+  lanes.insert(each(1, 5), "left L A Back Holding")
+  job = """
+    margin 10%
+    pen Holding 1250
+    pen A 600 water
+    pen B 300 water
+    pen C 300 water
+    pen D 300 water
+    pen E 100 water
+    junction L
+    junction M
+    junction Back
+    lane {lanes.join("\nlane ")}
+    muster Holding
+    group steers 387
+    group cows 583
+    group bulls 28
+    """
+  expect planned(job) == ["1 06:00 pass bulls | cows | steers"]
+}
+
+test "two groups get their pass, though the lanes offer many ways to block each other" {
+  job = """
+    pen Holding 270 water
+    pen A 30 water
+    pen B 50 water
+    pen C 80 water
+    pen D 50 water
+    pen E 80 water
+    junction L
+    junction M
+    junction R
+    junction Back
+    lane Holding gate
+    lane left L A
+    lane middle M B Back
+    lane right R C Back
+    lane L D Back
+    lane M E Back
+    muster Holding
+    group steers 120
+    group heifers 150
+    """
+  expect planned(job) == ["1 06:00 pass heifers | steers"]
+}
