@@ -5,7 +5,7 @@ import ./obstacles
 import ./replay { replay }
 import ./splits
 import ./yards { Kind }
-import ./stations { Herd, Station, any_kind, made_up, tangled }
+import ./stations { Herd, Station, any_kind, for_one_pass, made_up, tangled }
 import ./stage { Stage }
 
 // Plans a job and checks the plan. Returns a line for each step, such as "1 06:00 pass a | b".
@@ -616,4 +616,17 @@ test "two groups get their pass, though the lanes offer many ways to block each 
     group heifers 150
     """
   expect planned(job) == ["1 06:00 pass heifers | steers"]
+}
+
+fn check_one_pass(seed: Int) {
+  text = for_one_pass(seed).job_file().replace("pace gate 20", "pace gate 400")
+  steps = planned(text, 3000) else panic("no plan at station {seed}")
+  expect steps.filter(step => not step.contains(" load ")) is [only] and only.contains(" pass ")
+}
+
+test "a job that one pass can finish gets that and no walks" (seed: u32) { check_one_pass(seed) }
+
+test "the same at enough stations to have many that are hard" {
+  set_time_limit(120s)
+  for seed in 0..1000 { check_one_pass(seed) }
 }

@@ -328,3 +328,75 @@ pub fn Station.job_file(self) -> Text {
   if @now is some((day, minute)) { lines.push("now day {day} {clock(minute)}") }
   lines.join("\n")
 }
+
+// One stream of a pass, with places of its own that branch out from its exit. The group fills some
+// of their pens, with little or no room to spare, and may only go through the others.
+fn Station.add_stream(edit self, edit rng: random.Rng, exit: Str, junction: Str) {
+  name = "g{@groups.size}"
+  var places: List<Text> = [exit], filled = List<Pen>()
+  if rng.chance(0.5) {
+    @lanes.push((exit, junction))
+    places = [junction]
+  }
+
+  for at in 0..rng.between(1, 3) {
+    is_filled = filled.is_empty() or rng.chance(0.8)
+    pen = Pen {
+      name: "{exit}{at}",
+      capacity: 5 * rng.between(1, 8),
+      has_water: is_filled,
+      is_paddock: false,
+    }
+
+    @lanes.push((places[rng.below(places.size)], pen.name))
+    places.retain(place => place != exit)
+    places.push(pen.name)
+    @pens.push(pen)
+    if is_filled { filled.push(pen) }
+  }
+
+  most = filled.sum(pen => pen.capacity) - rng.below(2) * rng.below(3)
+  var group = Herd { name, estimate: most * 100 / (100 + @margin), muster: 0 }
+  match rng.below(8) {
+    0 if filled.size == 1 => group.sent_to = filled[0].name
+    1 if not @pens.any(pen => pen.is_paddock) => {
+      @pens.push(Pen { name: "River", capacity: most, has_water: true, is_paddock: true })
+      @lanes.push((places[rng.below(places.size)], "River"))
+      group.sent_to = "River"
+    }
+    // A truck comes to the front pen, which needs no water if the truck has room for all of it.
+    2 | 3 => {
+      truck = Lorry { day: rng.between(1, 2), hour: 8, room: rng.between(1, 45), group: name }
+      @lanes.push((filled[0].name, "ramp"))
+      @trucks.push(truck)
+      if truck.day == 1 and truck.room >= filled[0].capacity {
+        @pen(filled[0].name).has_water = false
+      }
+    }
+    else => {}
+  }
+
+  @groups.push(group)
+}
+
+// Tight yards that one pass and no walks can finish, since they're built around it. Other lanes
+// then join their places at random, and the lines are in any order.
+pub fn for_one_pass(seed: Int) -> Station {
+  var rng = random.new(seed), exits: List<Text> = ["left", "middle", "right"]
+  var station = Station { margin: 10 * rng.below(2), musters: [["Y"]] }
+  rng.shuffle(edit exits)
+  for at in 0..rng.between(2, 3) { station.add_stream(edit rng, exits[at], junctions[at]) }
+  station.pens.push(Pen { name: "Y", capacity: 360, has_water: rng.chance(0.5), is_paddock: false })
+  station.lanes.extend([("Y", "Back"), ("Back", "gate")])
+  stops = station.pens.map(pen => pen.name) + junctions
+  places = stops + exits + ["gate"]
+  for _ in 0..rng.below(10) {
+    (from, to) = (stops[rng.below(stops.size)], places[rng.below(places.size)])
+    if from != to { station.lanes.push((from, to)) }
+  }
+
+  rng.shuffle(edit station.pens)
+  rng.shuffle(edit station.lanes)
+  rng.shuffle(edit station.groups)
+  station
+}
