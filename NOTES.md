@@ -63,6 +63,8 @@ margin. Any of those pens may have fewer, whatever the others have.
 - Different mobs are never put in one pen, even to share water, unless they're sorted parts of one
   group. Groups that are bound for the same paddock do share it, and needn't be sorted from each
   other. While they're together in a pen, no other part joins them.
+- A mixed herd that one pass and no walks can finish gets such a plan, with its trucks loaded before
+  or after the pass, within README.md's limit. A herd that's already sorted may be walked instead.
 - A mob that's sent where no one pen holds it is spread over several, each filled before the next.
 - A mob with young calves is never spread over pens, or mustered in several, or split between
   trucks. So a truck for their mothers has to have room for all of their parts and their calves. A

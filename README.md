@@ -140,6 +140,12 @@ Handling is the head through the gate, and a walk between pens counts as a quart
 With few pens, a beam search trades that against room, water and trucks. It takes the shortest
 routes at first, and then searches again with detours, in case one stream is in another's way.
 
+If that doesn't reach the least handling, it tries every choice of exits, pens and routes for a plan
+with one pass and no walks. So a mixed herd that such a plan can finish gets one, whatever the order
+of the file's lines. **The limit** is 1,200,000 tries of a pen, a route or a load, times `--effort`.
+That has been enough for every job that was tried with up to a dozen pens. Larger yards can reach it
+if they're very tight, and so can many trucks on one day.
+
 The plan that it finds is then tidied, whatever those rates say:
 - A move of sorted cattle between pens is left out if the rest of the plan keeps every rule without
   it. A truck that comes for them later loads them from where they stayed.
@@ -220,6 +226,8 @@ sorted parts of one group, and a paddock has only the groups that are sent to it
   or partway through their work.
 - That plans are found, even with short days or extra lanes or after another plan was stopped, and
   have the least handling when there are pens to spare.
+- That a job which one pass and no walks can finish gets such a plan, in tight yards of up to ten
+  pens with their lines in any order.
 - That plans are found for groups that are sent to pens, even if they have to swap pens, step aside
   or fill a row from its far end.
 - That no move of sorted cattle could be left out, that no walks could take the place of a pass, and

@@ -165,7 +165,7 @@ fn State.shared_pens(
   shared
 }
 
-fn State.need_of(
+pub fn State.need_of(
   self,
   job: Job,
   catalog: Catalog,
@@ -195,12 +195,17 @@ pub data Breadth {
 }
 
 // A mob on its way into the gate. `is_blocked` has its feeds as well as the other cattle.
-data Intake {
+pub data Intake {
   mob: MobId,
   head: Size,
   pens: List<PlaceId>,
   feeds: List<Route>,
   is_blocked: List<Bool>,
+}
+
+pub fn Intake.by_routes(self, take feeds: List<Route>, take occupied: List<Bool>) -> Intake {
+  is_blocked = routing.blocked_by(feeds, occupied)
+  Intake { ..self, feeds, is_blocked }
 }
 
 // No pass of this intake has room for more head than this.
@@ -218,7 +223,7 @@ fn State.free_room(self, job: Job, catalog: Catalog, intake: Intake) -> Int {
 }
 
 // The ways to bring a mob to the gate, the shortest first.
-fn State.intakes(
+pub fn State.intakes(
   self,
   job: Job,
   edit catalog: Catalog,
@@ -248,11 +253,11 @@ fn State.intakes(
 }
 
 // Only a sorted mob is ever loaded, so a stream that isn't the whole mob still has all its cattle.
-fn Intake.head_of(self, catalog: Catalog, stream: MobId) -> Size {
+pub fn Intake.head_of(self, catalog: Catalog, stream: MobId) -> Size {
   if stream == @mob { @head } else { catalog.mobs[stream].most }
 }
 
-fn State.after_pass(
+pub fn State.after_pass(
   self,
   job: Job,
   edit catalog: Catalog,

@@ -3,6 +3,7 @@
 import ./job { Job, Time, day_of, time_at }
 import ./mobs { Catalog, MobId }
 import ./moves { Breadth, Position, State }
+import ./one_pass { find_one_pass }
 import ./outlook { Outlook, Score, outlook, score_of }
 import ./plan { Step }
 import ./tidy { tidy }
@@ -17,6 +18,9 @@ const persistence = 8
 // How many layouts of a pass may be tried, for each partial plan in the budget. Most rounds need
 // far fewer, but a wide one in large yards can try a great many, and find no plan to judge.
 const layouts_per_plan = 20
+
+// The same for the tries of the search for one pass. README.md gives the limit that this comes to.
+const tries_per_plan = 4
 
 data Candidate {
   state: State,
@@ -223,7 +227,7 @@ fn Search.widen(edit self, job: Job, budget: Int) {
 
 fn Search.tidied(self, job: Job) -> List<Step>? { tidy(job, (try @best).state.steps()) }
 
-pub fn find_plan(job: Job, budget: Int) -> List<Step>? {
+fn beam_plan(job: Job, budget: Int) -> List<Step>? {
   var search = Search { catalog: Catalog(job) }
   search.widen(job, budget)
 
@@ -251,4 +255,16 @@ pub fn find_plan(job: Job, budget: Int) -> List<Step>? {
   } else {
     steps
   }
+}
+
+pub fn find_plan(job: Job, budget: Int) -> List<Step>? {
+  found = beam_plan(job, budget)
+
+  // One pass is the least handling for a herd that's mixed. A sorted one is better walked.
+  least = Catalog(job).least_possible()
+  if found is some(steps) and (least == 0 or score_of(job, steps).handling == least) {
+    return found
+  }
+
+  find_one_pass(job, budget * tries_per_plan).map(steps => tidy(job, steps)) else found
 }
