@@ -1346,3 +1346,64 @@ test "the same with three groups" with scenarios {
     expect run_command("", input: job) == CommandResult { stdout }
   })
 }
+
+test "a pass sends cattle straight to water, past dry pens that fit them better" with scenarios {
+  job = """
+    pen Holding 740
+    pen Wet1 2000 water
+    pen Wet2 590 water
+    pen Wet3 110 water
+    pen L1 600
+    pen L2 600
+    pen M1 120
+    pen M2 120
+    pen R1 20
+    pen R2 20
+    junction L
+    junction M
+    junction R
+    lane Holding gate
+    lane left L Wet1
+    lane middle M Wet2
+    lane right R Wet3
+    lane L1 L L2
+    lane M1 M M2
+    lane R1 R R2
+    muster Holding
+    group cows 600
+    group steers 120
+    group bulls 20
+    """
+  stdout = """
+    Counts are taken as exact.
+
+    At the muster
+      cows    600  Holding, mixed
+      steers  120  Holding, mixed
+      bulls   20   Holding, mixed
+
+    Day 1
+      06:00-07:51  Pass 1: 740 head through the gate
+          Holding > gate
+          LEFT    cows: 600
+                  left > L > Wet1
+          MIDDLE  steers: 120
+                  middle > M > Wet2
+          RIGHT   bulls: 20
+                  right > R > Wet3
+
+    Night 1, and after
+      cows    600  Wet1
+      steers  120  Wet2
+      bulls   20   Wet3
+
+    In all
+      740 head: 0 on trucks, and 740 in pens and paddocks.
+      1 pass and 0 walks, with 740 head through the gate.
+      The fewest that could sort this herd, in any yards, is 740.
+
+    """
+  with_tool(() => {
+    expect run_command("", input: job) == CommandResult { stdout }
+  })
+}

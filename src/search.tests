@@ -630,3 +630,41 @@ test "the same at enough stations to have many that are hard" {
   set_time_limit(120s)
   for seed in 0..1000 { check_one_pass(seed) }
 }
+
+// Each pen is between one of the exits and the back lane. Those with water are listed first.
+fn side_by_side(watered: [Int], dry: [Int], herd: [Int]) -> Text {
+  var text = "pen Holding {herd.sum()} water\n"
+  for name in ["J0", "J1", "J2", "Back"] { text.add("junction {name}\n") }
+  text.add("lane Holding Back gate\nlane left J0\nlane middle J1\nlane right J2\n")
+  for at, room in watered {
+    text.add("pen W{at} {room} water\nlane J{(at + 1) % 3} W{at} Back\n")
+  }
+
+  for at, room in dry {
+    text.add("pen D{at} {room}\nlane J{(at + 1) % 3} D{at} Back\n")
+  }
+
+  text.add("muster Holding\n")
+  for at, head in herd { text.add("group g{at} {head}\n") }
+  text
+}
+
+// The day that a plan ends, its head through the gate and its number of steps.
+fn summary(text: Str) -> (Int, Int, Int)? {
+  job = job_file.parse(text)
+  steps = try find_plan(job, 30_000)
+  totals = days_and_gated(job, steps)
+  (totals[0], totals[1], steps.size)
+}
+
+test "spare dry pens add nothing to an easy job" {
+  set_time_limit(120s)
+  five = side_by_side(List.filled(9, 500), List.filled(each(3, 6, 12), 120), List.filled(5, 100))
+  expect summary(five) == (1, 800, 2)
+}
+
+test "the same with two thousand head" {
+  set_time_limit(120s)
+  herd = [55, 111, 166, 222, 277, 333, 388, 444]
+  expect summary(side_by_side(List.filled(11, 600), List.filled(8, 200), herd)) == (1, 3714, 4)
+}
