@@ -5,7 +5,7 @@ import ./obstacles
 import ./replay { replay }
 import ./splits
 import ./yards { Kind }
-import ./stations { Herd, Station, any_kind, for_one_pass, made_up, tangled }
+import ./stations { Herd, Station, any_kind, for_one_pass, made_up, tangled, with_homes }
 import ./stage { Stage }
 
 // Plans a job and checks the plan. Returns a line for each step, such as "1 06:00 pass a | b".
@@ -667,4 +667,56 @@ test "the same with two thousand head" {
   set_time_limit(120s)
   herd = [55, 111, 166, 222, 277, 333, 388, 444]
   expect summary(side_by_side(List.filled(11, 600), List.filled(8, 200), herd)) == (1, 3714, 4)
+}
+
+// The head through the gate, and what README.md counts for each walk.
+fn handling_in(job: Job, steps: [Step]) -> Int {
+  most = replay(job, steps, job.top_counts(), job.margin_percent)
+  var handling = days_and_gated(job, steps)[1]
+  for at, step in steps {
+    if step.work is :walk(walk) { handling += most[at].stock.heads[walk.routes[0][0]] / 4 + 20 }
+  }
+
+  handling
+}
+
+// Returns false if the job has no plan without its dry pens.
+fn check_dry_pens_do_no_harm(without: Str, with_dry: Str) -> Bool {
+  (fewer, job) = (job_file.parse(without), job_file.parse(with_dry))
+  obstacles.check(fewer) catch _ { return false }
+  plain = find_plan(fewer, 1000) else return false
+  expect obstacles.check(job) succeeds
+  steps = find_plan(job, 1000) else panic("the dry pens have lost the plan")
+
+  // A dry pen may open a route for walks in place of such a pass, whatever they count for.
+  if plain.any(step => step.work is :pass(pass) and pass.ways.size == 1) { return true }
+  expect handling_in(job, steps) <= handling_in(fewer, plain)
+  true
+}
+
+fn check_without_dry_pens(station: Station) -> Bool {
+  mustered = station.musters.flat_map(pens => pens)
+  spare = station.pens.filter(pen => not pen.has_water and not mustered.has(pen.name))
+  var fewer = copy station
+  fewer.pens.retain(pen => not spare.has(pen))
+  fewer.lanes.retain(((a, b)) => spare.all(pen => pen.name != a and pen.name != b))
+  not spare.is_empty() and check_dry_pens_do_no_harm(fewer.job_file(), station.job_file())
+}
+
+test "a job's empty dry pens cost it no plan, and no handling" (seed: u32) {
+  _ = check_without_dry_pens(with_homes(seed))
+}
+
+test "the same at enough stations to have many with such pens" {
+  set_time_limit(120s)
+  stations = List.filled_by(600, seed => any_kind(seed))
+  expect stations.count(station => check_without_dry_pens(station)) >= 150
+}
+
+test "the same in roomy yards with many of them" (seed: u32) {
+  var rng = random.new(seed)
+  herd = List.filled_by(rng.between(4, 6), _ => rng.between(30, 200))
+  watered = List.filled_by(herd.size + rng.between(1, 4), _ => rng.between(200, 900))
+  dry = List.filled_by(rng.between(1, 12), _ => rng.between(50, 250))
+  _ = check_dry_pens_do_no_harm(side_by_side(watered, [], herd), side_by_side(watered, dry, herd))
 }
