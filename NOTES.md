@@ -63,6 +63,9 @@ margin. Any of those pens may have fewer, whatever the others have.
 - Different mobs are never put in one pen, even to share water, unless they're sorted parts of one
   group. Groups that are bound for the same paddock do share it, and needn't be sorted from each
   other. While they're together in a pen, no other part joins them.
+- A job that gets a plan with its empty dry pens left out gets one with them. It has no more
+  handling, unless rule 10 turns a pass into walks, or finding that plan would take over about twice
+  the time.
 - A mixed herd that one pass and no walks can finish gets such a plan, with its trucks loaded before
   or after the pass, within README.md's limit. A herd that's already sorted may be walked instead.
 - A mob that's sent where no one pen holds it is spread over several, each filled before the next.

@@ -144,7 +144,13 @@ If that doesn't reach the least handling, it tries every choice of exits, pens a
 with one pass and no walks. So a mixed herd that such a plan can finish gets one, whatever the order
 of the file's lines. **The limit** is 1,200,000 tries of a pen, a route or a load, times `--effort`.
 That has been enough for every job that was tried with up to a dozen pens. Larger yards can reach it
-if they're very tight, and so can many trucks on one day.
+if they're tight or their lanes form a grid, and so can many trucks on one day.
+
+If the plan might still be bettered, or there's none, the job is planned again as if its empty dry
+pens weren't in the file, and more briefly with them as mere lanes. The best plan is kept. So spare
+dry pens never cost a job its plan. They add no handling either, with two exceptions. Once there's a
+plan, the second search gets a little less time than the first took, and in rare jobs that may be
+too short. And a dry pen may open a route for walks in place of a small pass, as below.
 
 The plan that it finds is then tidied, whatever those rates say:
 - A move of sorted cattle between pens is left out if the rest of the plan keeps every rule without
@@ -158,11 +164,15 @@ The plan that it finds is then tidied, whatever those rates say:
 
 Tidying doesn't choose other pens, so cattle may still be walked twice where once would have done.
 
-The search doesn't try everything, so it can miss the best plan, or in very tight yards the only
-one. Each plan ends by comparing itself with the least that any yards would allow. Two thousand head
-take about a second in a dozen groups, and a few seconds in forty, or in forty mixed musters.
-Sending each of twenty or more groups to a pen can take ten or fifteen seconds, and giving up on a
-job can take half a minute. `--effort 10` searches about ten times as long.
+For a job that needs a walk or a second pass, the search doesn't try everything. It can miss the
+best plan, even with pens to spare, and it can refuse a job that has a plan. What it finds can
+depend on the order of the file's lines. Each plan ends by comparing itself with the least that any
+yards would allow.
+
+Two thousand head take about a second in a dozen groups, and a few seconds in forty, or in forty
+mixed musters. Sending each of twenty or more groups to a pen can take ten or fifteen seconds, and
+giving up on a job can take half a minute. Empty dry pens can double those times. `--effort 10`
+searches about ten times as long.
 
 ## What's proved, checked and tested
 The planner isn't proved. Its plan is **checked on every run,** by separate code that replays it
@@ -213,8 +223,7 @@ animal by animal, as [src/herd.stet](src/herd.stet) describes, and the claims ar
 - They take a pass's streams one after another. That this comes to the same as all at once rests on
   the streams sharing no place.
 - They don't say that a plan is found, or how much handling or how many days it takes, and they
-  don't rule out a panic. [REVIEWS.md](REVIEWS.md) has jobs that get needless days, a needless walk
-  or no plan.
+  don't rule out a panic.
 
 **Checked on every run,** with no proof that the check is enough: each step has time for its head,
 different mobs of one muster aren't put in one pen along the way, a pass takes one mob or else
@@ -225,7 +234,8 @@ sorted parts of one group, and a paddock has only the groups that are sent to it
   animal by animal, at made-up stations, some with tangled yards, with groups that are sent to pens
   or partway through their work.
 - That plans are found, even with short days or extra lanes or after another plan was stopped, and
-  have the least handling when there are pens to spare.
+  have the least handling when every pen has water and holds the herd, and there's one to spare.
+- That empty dry pens cost a job no plan, and add no handling.
 - That a job which one pass and no walks can finish gets such a plan, in tight yards of up to ten
   pens with their lines in any order.
 - That plans are found for groups that are sent to pens, even if they have to swap pens, step aside
@@ -237,4 +247,5 @@ sorted parts of one group, and a paddock has only the groups that are sent to it
 - That a group's trucks are loaded in order of arrival, and that the search's work is bounded.
 - Reading the job file, which includes checking a muster's counts, matching a group's parts and
   their calves, and refusing to wean calves into their mothers' pen or paddock.
-- The reasons given when there's no plan, and that a crew which takes the advice gets one.
+- The reasons given when there's no plan, which include naming a group that no lanes would take to
+  its pen, paddock or truck, and that a crew which takes the advice gets a plan.

@@ -76,6 +76,15 @@ pub fn Job.has_separate_musters(self) -> Bool {
   }
 }
 
+// The dry pens that aren't in any muster.
+pub fn Job.empty_dry_pens(self) -> List<PlaceId> {
+  List
+    .filled_by(@yards.places.size, at => PlaceId(at))
+    .filter(
+      at => @yards.places[at].is_dry_pen() and not @musters.any(muster => muster.pens.has(at))
+    )
+}
+
 // The most head that a group may turn out to have. A plan needs room and time for this many.
 pub fn Job.most(self, group: GroupId) -> Size {
   Group { estimate, is_counted, .. } = @groups[group]

@@ -720,3 +720,41 @@ test "the same in roomy yards with many of them" (seed: u32) {
   dry = List.filled_by(rng.between(1, 12), _ => rng.between(50, 250))
   _ = check_dry_pens_do_no_harm(side_by_side(watered, [], herd), side_by_side(watered, dry, herd))
 }
+
+test "dry pens that cattle have to go through are used as lanes" {
+  set_time_limit(120s)
+  var job = side_by_side(List.filled(9, 500), List.filled(12, 120), List.filled(5, 100))
+  for at, exit in ["left", "middle", "right"] {
+    job = job.replace("lane {exit} J{at}", "pen Race{at} 100\nlane {exit} Race{at} J{at}")
+  }
+
+  expect summary(job) == (1, 800, 2)
+}
+
+test "a search that's given a limit on its work stops soon after it" {
+  job = hopeless_job(12, 9)
+  var search = Search { catalog: Catalog(job), most_work: 1_000_000 }
+  search.widen(job, usual_budget)
+  expect 1_000_000 < search.work(job) < 1_100_000
+}
+
+test "a search that pauses goes on just as it would have" (seed: u32) {
+  job = job_file.parse(any_kind(seed).job_file())
+  obstacles.check(job) catch _ { return }
+  var paused = Search { catalog: Catalog(job) }, unbroken = Search { catalog: Catalog(job) }
+  paused.widen(job, 1000, patience: 1)
+  paused.widen(job, 1000)
+  unbroken.widen(job, 1000)
+  expect (paused.judged, paused.tidied(job)) == (unbroken.judged, unbroken.tidied(job))
+}
+
+test "a pass sends each group on through its dry pen to the water" {
+  var job = "pen Holding 300\nlane Holding gate\nmuster Holding\n"
+  for at, exit in ["left", "middle", "right"] {
+    job.add(
+      "pen Wet{at} 500 water\npen Dry{at} 100\nlane {exit} Dry{at} Wet{at}\ngroup g{at} 100\n"
+    )
+  }
+
+  expect planned(job) == ["1 06:00 pass g0 | g1 | g2"]
+}

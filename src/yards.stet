@@ -51,6 +51,26 @@ pub fn Yards.add_lane(edit self, a: PlaceId, b: PlaceId) {
   @places[b].neighbors.push_unique(a)
 }
 
+// The same yards, but cattle can only go through these places.
+pub fn Yards.with_junctions_at(self, places: [PlaceId]) -> Yards {
+  var yards = copy self
+  for at in places {
+    (yards.places[at].kind, yards.places[at].capacity) = (:junction, 0)
+  }
+
+  yards
+}
+
+// The same yards, as if these places and their lanes weren't there. The others keep their ids.
+pub fn Yards.without(self, places: [PlaceId]) -> Yards {
+  var yards = @with_junctions_at(places)
+  for at, edit place in yards.places {
+    place.neighbors.retain(other => not places.has(at) and not places.has(other))
+  }
+
+  yards
+}
+
 pub fn Yards.route_text(self, route: [PlaceId]) -> Text {
   route.map(place => @places[place].name).join(" > ")
 }
