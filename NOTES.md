@@ -1,7 +1,9 @@
 # Notes
 
 ## Open questions
-None.
+- Which matters more where they clash: that empty dry pens add no handling, or that planning takes
+  at most about twice as long as it would with one search? For now it's the time. About one tight
+  job in 600 gets more handling than it would without those pens.
 
 ## Rules that must always hold
 A group has a *part* in each muster that lists it. These rules hold for any real herd in which no

@@ -149,8 +149,8 @@ if they're tight or their lanes form a grid, and so can many trucks on one day.
 If the plan might still be bettered, or there's none, the job is planned again as if its empty dry
 pens weren't in the file, and more briefly with them as mere lanes. The best plan is kept. So spare
 dry pens never cost a job its plan. They add no handling either, with two exceptions. Once there's a
-plan, the second search gets a little less time than the first took, and in rare jobs that may be
-too short. And a dry pen may open a route for walks in place of a small pass, as below.
+plan, the second search gets a little less time than the first took, and in rare jobs that's too
+short. And a dry pen may open a route for walks in place of a small pass, as below.
 
 The plan that it finds is then tidied, whatever those rates say:
 - A move of sorted cattle between pens is left out if the rest of the plan keeps every rule without
@@ -235,7 +235,7 @@ sorted parts of one group, and a paddock has only the groups that are sent to it
   or partway through their work.
 - That plans are found, even with short days or extra lanes or after another plan was stopped, and
   have the least handling when every pen has water and holds the herd, and there's one to spare.
-- That empty dry pens cost a job no plan, and add no handling.
+- That empty dry pens cost a job no plan, and add no handling but for the two exceptions above.
 - That a job which one pass and no walks can finish gets such a plan, in tight yards of up to ten
   pens with their lines in any order.
 - That plans are found for groups that are sent to pens, even if they have to swap pens, step aside

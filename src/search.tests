@@ -680,8 +680,15 @@ fn handling_in(job: Job, steps: [Step]) -> Int {
   handling
 }
 
-// Returns false if the job has no plan without its dry pens.
-fn check_dry_pens_do_no_harm(without: Str, with_dry: Str) -> Bool {
+fn work_of(job: Job) -> Int {
+  var search = Search { catalog: Catalog(job) }
+  _ = search.plan(job, 1000)
+  search.work(job)
+}
+
+// Returns false if the job has no plan without its dry pens. With `may_be_slow`, a better plan may
+// be missed if the job takes longer to search without them than with them.
+fn check_dry_pens_do_no_harm(without: Str, with_dry: Str, may_be_slow: Bool = false) -> Bool {
   (fewer, job) = (job_file.parse(without), job_file.parse(with_dry))
   obstacles.check(fewer) catch _ { return false }
   plain = find_plan(fewer, 1000) else return false
@@ -691,29 +698,42 @@ fn check_dry_pens_do_no_harm(without: Str, with_dry: Str) -> Bool {
   // A dry pen may open a route for walks in place of such a pass, whatever they count for.
   if plain.any(step => step.work is :pass(pass) and pass.ways.size == 1) { return true }
   expect handling_in(job, steps) <= handling_in(fewer, plain)
+    or (may_be_slow and work_of(fewer) > max(work_of(job) * 3 / 4, trifling_work))
   true
 }
 
-fn check_without_dry_pens(station: Station) -> Bool {
+fn check_without_dry_pens(station: Station, may_be_slow: Bool = false) -> Bool {
   mustered = station.musters.flat_map(pens => pens)
   spare = station.pens.filter(pen => not pen.has_water and not mustered.has(pen.name))
   var fewer = copy station
   fewer.pens.retain(pen => not spare.has(pen))
   fewer.lanes.retain(((a, b)) => spare.all(pen => pen.name != a and pen.name != b))
-  not spare.is_empty() and check_dry_pens_do_no_harm(fewer.job_file(), station.job_file())
+  not spare.is_empty()
+    and check_dry_pens_do_no_harm(fewer.job_file(), station.job_file(), may_be_slow)
 }
 
-test "a job's empty dry pens cost it no plan, and no handling" (seed: u32) {
-  _ = check_without_dry_pens(with_homes(seed))
+test "a job's empty dry pens cost it no plan, and no handling that there was time to save" (
+  seed: u32,
+) {
+  _ = check_without_dry_pens(with_homes(seed), may_be_slow: true)
 }
 
-test "the same at enough stations to have many with such pens" {
+test "they add no handling at all at these stations" {
   set_time_limit(120s)
   stations = List.filled_by(600, seed => any_kind(seed))
   expect stations.count(station => check_without_dry_pens(station)) >= 150
 }
 
-test "the same in roomy yards with many of them" (seed: u32) {
+test "a tight job that needs the usual budget for it gets no more handling from its dry pens" {
+  set_time_limit(120s)
+  job = job_file.parse(with_homes(29).job_file())
+  fewer = Job { ..job, yards: job.yards.without(job.empty_dry_pens()) }
+  steps = find_plan(job, usual_budget) else panic("there's a plan")
+  plain = find_plan(fewer, usual_budget) else panic("there's a plan")
+  expect handling_in(job, steps) <= handling_in(fewer, plain)
+}
+
+test "dry pens add no handling in roomy yards, however many there are" (seed: u32) {
   var rng = random.new(seed)
   herd = List.filled_by(rng.between(4, 6), _ => rng.between(30, 200))
   watered = List.filled_by(herd.size + rng.between(1, 4), _ => rng.between(200, 900))
