@@ -7,6 +7,7 @@ import system
 import ./job { Job }
 import ./job_file
 import ./obstacles
+import ./replay { planner_bug }
 import ./report
 import ./search
 
@@ -45,7 +46,7 @@ fn plan_text(input: Str, budget: Int) -> Text uses nothing {
   if job.groups.is_empty() { fail Failure.bad_input("the job has no groups of cattle") }
   obstacles.check(job) catch e { fail Failure.no_plan("there's no plan: {e.message}") }
   steps = search.find_plan(job, budget) else fail search_failure(job, budget)
-  report.write(job, steps) catch breach { panic("the planner broke a rule: {breach.message}") }
+  report.write(job, steps) catch breach { planner_bug(breach) }
 }
 
 // Only `run` prints a plan. The other two print the help.

@@ -2,6 +2,7 @@
 import ./job { GroupId, Job, Muster, TruckId, clock_text, day_of, minutes_for, time_at }
 import ./job_file
 import ./mobs { Catalog, Lot }
+import ./replay { planner_bug }
 import ./report
 import ./routing
 import ./search
@@ -227,7 +228,7 @@ fn gets_plan(job: Job, budget: Int) -> Bool {
   if not job_file.has_numbers_in_range(job) { return false }
   check(job) catch _ { return false }
   steps = search.find_plan(job, budget) else return false
-  _ = report.write(job, steps) catch breach { panic("the planner broke a rule: {breach.message}") }
+  _ = report.write(job, steps) catch breach { planner_bug(breach) }
   true
 }
 

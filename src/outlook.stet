@@ -4,7 +4,7 @@ import ./job { Job, day_of, minutes_for }
 import ./mobs { Catalog, MobId }
 import ./moves { Held, State, walk_handling }
 import ./plan { Step }
-import ./replay { replay }
+import ./replay { Replays, check_plan, planner_bug }
 import ./routing
 import ./yards { PlaceId, exits, gate, ramp }
 
@@ -14,13 +14,7 @@ pub Score is Ordered
 
 // The score of a whole plan, which has to keep every rule.
 pub fn score_of(job: Job, steps: [Step]) -> Score {
-  (expected, most) = (
-    replay(job, steps, job.estimates(), 0),
-    replay(job, steps, job.top_counts(), job.margin_percent),
-  ) catch breach {
-    panic("the planner broke a rule: {breach.message}")
-  }
-
+  Replays { expected, most } = check_plan(job, steps) catch breach { planner_bug(breach) }
   var score = Score {
     handling: 0,
     days: day_of(steps.last()?.ends else job.begins()),

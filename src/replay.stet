@@ -318,3 +318,17 @@ pub fn replay(job: Job, steps: [Step], counts: [Size], margin_percent: Size) -> 
 
   stages
 }
+
+// The yards at the muster and after each step, if the estimates are right and if they're all at the
+// top of the margin.
+pub data Replays { expected: List<Stage>, most: List<Stage> }
+
+// A plan is only accepted if it passes both of these replays.
+pub fn check_plan(job: Job, steps: [Step]) -> Replays {
+  // The top of the margin goes first, since a bad plan is likelier to fail there.
+  most = replay(job, steps, job.top_counts(), job.margin_percent)
+  Replays { expected: replay(job, steps, job.estimates(), 0), most }
+}
+
+// Ends the program over a breach in a plan that the planner gave as sound.
+pub fn planner_bug(breach: Breach) -> never { panic("the planner broke a rule: {breach.message}") }

@@ -170,3 +170,10 @@ test "groups that are sent to one pen aren't sorted by being in it" {
   for edit group in job.groups { group.sent_to = job.musters[0].pens[0] }
   expect follow([], job) fails Breach.unfinished
 }
+
+test "a plan has to pass with the top of the margin as well as with the estimates" {
+  job = Job { ..small_job(), margin_percent: 10 }
+  expect follow(good_plan(), job) == 3
+  expect check_plan(job, good_plan()) fails Breach.overfull
+  expect check_plan(small_job(), good_plan()) succeeds
+}

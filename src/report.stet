@@ -3,7 +3,7 @@ import unicode
 import ./job { GroupId, Job, clock_text, day_of }
 import ./mobs { Catalog }
 import ./plan { Load, Pass, Step, Walk, Way }
-import ./replay { is_night_after, replay }
+import ./replay { Replays, check_plan, is_night_after, replay }
 import ./stage { Stage }
 import ./yards { PlaceId, Route, ramp }
 
@@ -158,8 +158,7 @@ pub fn write(job: Job, steps: [Step]) -> Text {
     replay(job, steps, job.top_counts(), job.margin_percent) returned _
   }
 
-  expected = replay(job, steps, job.estimates(), 0)
-  most = replay(job, steps, job.top_counts(), job.margin_percent)
+  Replays { expected, most } = check_plan(job, steps)
   moments = List.filled_by(most.size, at => Outcomes { expected: expected[at], most: most[at] })
 
   var report = Report { job }, today = day_of(job.begins())

@@ -4,7 +4,7 @@
 import ./job { GroupId, Job, day_of }
 import ./loading
 import ./plan { Load, LoadOrder, Pass, Step, Walk, Work }
-import ./replay { replay }
+import ./replay { check_plan, planner_bug, replay }
 import ./routing
 import ./stage { Breach, Stage }
 import ./timetable { timetable }
@@ -88,8 +88,7 @@ fn refit_all(job: Job, works: [Work]) -> List<Step> {
   }
 
   steps = timetable(job, refitted)
-  _ = replay(job, steps, job.top_counts(), job.margin_percent)
-  _ = replay(job, steps, job.estimates(), 0)
+  _ = check_plan(job, steps)
   steps
 }
 
@@ -212,7 +211,7 @@ fn walked(job: Job, steps: [Step], at: Size) -> List<Step>? {
   :pass(pass) = steps[at].work else return none
   [way] = pass.ways else return none
   stages = replay(job, steps, job.top_counts(), job.margin_percent) catch breach {
-    panic("the planner broke a rule: {breach.message}")
+    planner_bug(breach)
   }
 
   pens = pass.feeds.map(route => route[0])
@@ -236,9 +235,7 @@ fn change_each(edit steps: List<Step>, change: fn([Step], Size) -> List<Step>?) 
 // One change can make way for another, so this goes on until there are none. Moves are left out
 // first, or a new walk through a pen that one of them had emptied would make it needed.
 pub fn tidy(job: Job, found: [Step]) -> List<Step> {
-  var steps = timetable(job, works_of(found)) catch breach {
-    panic("the planner broke a rule: {breach.message}")
-  }
+  var steps = timetable(job, works_of(found)) catch breach { planner_bug(breach) }
 
   loop {
     if change_each(edit steps, (plan, at) => left_out(job, plan, at)) { continue }
