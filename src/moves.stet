@@ -6,6 +6,7 @@ import ./mobs { Catalog, MobId, Streams }
 import ./penning { Layout, Limits, Need, SharedPen }
 import ./plan { Load, LoadOrder, Pass, Step, Walk, Way, Work }
 import ./routing
+import ./score { foreseen_pass_handling, walk_handling }
 import ./yards { PlaceId, Route, destinations, gate }
 
 pub data Held { mob: MobId, head: Size }
@@ -19,7 +20,7 @@ pub data Trail { last: Step, earlier: Frozen<Trail>? }
 pub data State {
   position: Position,
   now: Time,
-  handling: Int = 0,    // head through the gate by the estimates, and `walk_handling` for each walk
+  handling: Int = 0,    // of the steps so far, as score.stet describes
   truck_wait: Int = 0,  // minutes
   trail: Frozen<Trail>? = none,
 }
@@ -275,9 +276,7 @@ pub fn State.after_pass(
   }
 
   ways.sort_by(way => way.exit)
-  mob = catalog.mobs[intake.mob]
-  already_trucked = mob.most - intake.head
-  next.handling += max(mob.estimate - already_trucked, 0)
+  next.handling += foreseen_pass_handling(catalog.mobs[intake.mob], intake.head)
   next.record(
     @now,
     minutes_for(intake.head, job.pace.gate),
@@ -347,10 +346,6 @@ pub fn State.passes(
   intakes = @intakes(job, edit catalog, mob, breadth.detours, edit tries)
   intakes.flat_map(intake => @passes_from(job, edit catalog, intake, breadth, edit tries))
 }
-
-// A walk is easier on cattle than the gate, so each head counts for a quarter. The rest stands for
-// setting the gates, without which a plan would shuffle small mobs all day to save one short pass.
-pub fn walk_handling(head: Size) -> Int { head / 4 + 20 }
 
 // Walks that empty a pen, into clear pens or those that have the rest of its mob, or other sorted
 // parts of its group.

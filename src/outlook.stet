@@ -2,35 +2,10 @@
 // yards.
 import ./job { Job, day_of, minutes_for }
 import ./mobs { Catalog, MobId }
-import ./moves { Held, State, walk_handling }
-import ./plan { Step }
-import ./replay { Replays, check_plan, planner_bug }
+import ./moves { Held, State }
 import ./routing
+import ./score { Score, foreseen_pass_handling, walk_handling }
 import ./yards { PlaceId, exits, gate, ramp }
-
-// What makes one plan better than another, most important first. Lower is better.
-pub data Score { handling: Int, days: Int, truck_wait: Int }
-pub Score is Ordered
-
-// The score of a whole plan, which has to keep every rule.
-pub fn score_of(job: Job, steps: [Step]) -> Score {
-  Replays { expected, most } = check_plan(job, steps) catch breach { planner_bug(breach) }
-  var score = Score {
-    handling: 0,
-    days: day_of(steps.last()?.ends else job.begins()),
-    truck_wait: 0,
-  }
-
-  for at, step in steps {
-    match step.work {
-      :pass(pass) => score.handling += pass.feeds.sum(route => expected[at].stock.heads[route[0]])
-      :walk(walk) => score.handling += walk_handling(most[at].stock.heads[walk.routes[0][0]])
-      :load(load) => score.truck_wait += step.starts - job.trucks[load.truck].arrives
-    }
-  }
-
-  score
-}
 
 pub data Outlook {
   best_case: Score,  // no plan that begins this way can do better
@@ -74,8 +49,8 @@ fn handling_to_homes(catalog: Catalog, away: [(PlaceId, Held)]) -> Int {
   var total = 0
   for id, pens in away.group_by(((_, held)) => held.mob) {
     heads = pens.map(((_, held)) => held.head)
-    margin = catalog.mobs[id].most - catalog.mobs[id].estimate
-    total += min(heads.sum(head => walk_handling(head)), max(heads.sum() - margin, 0))
+    by_pass = foreseen_pass_handling(catalog.mobs[id], heads.sum())
+    total += min(heads.sum(head => walk_handling(head)), by_pass)
   }
 
   total

@@ -5,8 +5,9 @@ import ./mobs { Catalog, MobId }
 import ./moves { Breadth, Position, State }
 import ./obstacles
 import ./one_pass { find_one_pass }
-import ./outlook { Outlook, Score, outlook, score_of }
+import ./outlook { Outlook, outlook }
 import ./plan { Step }
+import ./score { Score, score_of }
 import ./tidy { tidy }
 import ./yards { Yards }
 
