@@ -4,6 +4,7 @@
 import cli
 import io
 import system
+import ./advice
 import ./job { Job }
 import ./job_file
 import ./obstacles
@@ -29,9 +30,12 @@ fn read_input(file: cli.File?) -> Text {
   bytes.into_text() else fail Failure.bad_input("the job isn't UTF-8 text")
 }
 
+// The crew has waited for one search already, so each remedy only gets a twentieth of its budget.
+const advice_budget_divisor = 20
+
 // The search doesn't try everything, so this doesn't say that there's no plan.
 fn search_failure(job: Job, budget: Int) -> Failure {
-  remedies = obstacles.remedies(job, budget / 20)
+  remedies = advice.remedies(job, budget / advice_budget_divisor)
   :no_plan(
     if remedies.is_empty() {
       "found no plan. Try more pens or lanes, or a higher --effort"

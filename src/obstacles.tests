@@ -1,22 +1,13 @@
 import random
 import ./job_file
+import ./samples { two_groups, two_pen_job, two_pen_lanes }
 import ./stations { Herd, Station, junctions, with_homes }
 
-const lanes = "lane gate Yard\nlane left A ramp\nlane right B P\n"
-
-fn job_of(herd: Str, with_lanes: Str = lanes) -> Job {
-  job_file.parse(
-    "pen Yard 100\npen A 50 water\npen B 50 water\npaddock P 50 water\n{with_lanes}{herd}"
-  )
-}
-
-fn reason(herd: Str, with_lanes: Str = lanes) -> Text {
-  job = job_of(herd, with_lanes)
+fn reason(herd: Str, with_lanes: Str = two_pen_lanes) -> Text {
+  job = two_pen_job(herd, with_lanes)
   check(job) catch e { return e.message }
   "none"
 }
-
-const two_groups = "muster Yard\ngroup a 50\ngroup b 50\n"
 
 test "obstacles at the muster" {
   expect reason(two_groups) == "none"
@@ -63,34 +54,6 @@ test "groups that stay need water" {
     == "a, b need one pen with water that holds 51"
 }
 
-test "remedies are the changes that lead to a plan" {
-  expect remedies(job_of("muster Yard\ngroup a 50\ngroup b 9\nmargin 10%"), 1000)
-    == ["a margin of 0%", "pens twice the size"]
-  expect remedies(job_of(two_groups + "hours 06:00 06:20\ntruck day 1 06:00 takes 50 a"), 1000)
-    == ["longer hours", "every truck a day later"]
-  expect remedies(
-    job_of("pen C 50\nlane middle C\nmuster Yard\ngroup a 9\ngroup b 9\ngroup c 9"),
-    1000,
-  ) == ["water in every pen"]
-}
-
-test "a muster in several pens keeps its counts under a remedy" {
-  spread = "pen C 60 water\nlane middle C\nlane gate A\nmuster Yard 90 A 9\n"
-  expect remedies(job_of(spread + "group a 90\ngroup b 9\nmargin 30%"), 1000)
-    == ["pens twice the size"]
-}
-
-test "a remedy isn't given if the changed job would be refused" {
-  // A file can't have a pen of over a million, or a later day than that.
-  cramped = "muster Yard\ngroup a 60\ngroup b 9\n"
-  expect remedies(job_of(cramped + "pen Far 500000"), 1000) == ["pens twice the size"]
-  expect remedies(job_of(cramped + "pen Far 500001"), 1000) == []
-  hurried = two_groups + "hours 06:00 06:20\ntruck day 1 06:00 takes 50 a\n"
-  expect remedies(job_of(hurried + "truck day 999999 06:00 takes 50 a"), 1000)
-    == ["longer hours", "every truck a day later"]
-  expect remedies(job_of(hurried + "truck day 1000000 06:00 takes 50 a"), 1000) == ["longer hours"]
-}
-
 test "once the hours are over, no truck is loaded and no dry pen is emptied" {
   dry = "the hours of day 2 are over, and the cattle in Yard have no water"
   expect reason(two_groups + "now day 2 {each("00:00", "17:59")}") == "none"
@@ -101,18 +64,6 @@ test "once the hours are over, no truck is loaded and no dry pen is emptied" {
   expect reason(waiting + "now day 2 17:50") == "none"
   expect reason(waiting + "now day 2 {each("17:51", "19:00")}")
     == "the truck for a on day 2 at 07:00 can't be loaded by 18:00"
-}
-
-test "a remedy leaves the time as it is" {
-  late = two_groups + "now day 2 17:50\n"
-  expect remedies(job_of(late), 1000) == ["water in every pen", "longer hours"]
-  expect remedies(job_of(two_groups + "hours 06:00 23:55\nnow day 2 23:50"), 1000)
-    == ["water in every pen"]
-}
-
-test "a margin of 0% is no remedy for cattle that were counted" {
-  expect remedies(job_of("muster Yard counted\ngroup a 51\ngroup b 9\nmargin 10%"), 1000)
-    == ["pens twice the size"]
 }
 
 test "cattle that are already in their paddock take up its room, and need no lane" {
@@ -158,12 +109,6 @@ test "it keeps only one group" {
     == "a, b are sent to A, and a pen keeps only one group"
   expect reason("lane A B\nmuster A\ngroup a 5 to A\nmuster B\ngroup b 5 to A")
     == "a, b are sent to A, and a pen keeps only one group"
-}
-
-test "a remedy may be what lets a group reach its pen" {
-  swap = "pen C 30\nlane A C B\nlane A B\nmuster A\ngroup a 40 to B\nmuster B\ngroup b 40 to A"
-  expect reason(swap, "") == "none"
-  expect remedies(job_of(swap, ""), 1000) == ["pens twice the size"]
 }
 
 // Every place that one route from any of these could end at, in empty yards.

@@ -1,4 +1,4 @@
-// A small job, and ways to write its steps by name, for tests of the checks.
+// Small jobs that several files test with, and ways to write their steps by name.
 import ./job { Group, GroupId, Job, Muster }
 import ./job_file
 import ./plan { Load, Pass, Walk, Way, Work }
@@ -73,3 +73,13 @@ pub fn sorting_pass() -> Work {
     ("cows calves", "right J River"),
   ])
 }
+
+pub const two_pen_lanes = "lane gate Yard\nlane left A ramp\nlane right B P\n"
+
+// A dry yard to muster in, two pens with water and a paddock.
+pub fn two_pen_job(herd: Str, lanes: Str = two_pen_lanes) -> Job {
+  job_file.parse("pen Yard 100\npen A 50 water\npen B 50 water\npaddock P 50 water\n{lanes}{herd}")
+}
+
+// A herd that just fits those yards.
+pub const two_groups = "muster Yard\ngroup a 50\ngroup b 50\n"
