@@ -84,7 +84,7 @@ pub type Catalog {
 
 // How many places are on the shortest route from an exit to a pen, or 0 if there's none.
 fn distance_from_gate(job: Job, pen: PlaceId) -> Int {
-  reached = routing.reach(job.yards, pen, List.filled(job.yards.places.size, false))
+  reached = routing.reach_when_empty(job.yards, pen)
   nearest = reached.nearest_first.first_where(place => exits.has(place)) else return 0
   reached.route_to(nearest).size
 }

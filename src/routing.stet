@@ -26,6 +26,11 @@ pub fn reach(yards: Yards, start: PlaceId, is_blocked: [Bool]) -> Reach {
   Reach { nearest_first, came_from }
 }
 
+// Where cattle could get to from one place, if no others were in the yards.
+pub fn reach_when_empty(yards: Yards, start: PlaceId) -> Reach {
+  reach(yards, start, List.filled(yards.places.size, false))
+}
+
 // Whether there's a route to a place other than the start.
 pub fn Reach.has(self, place: PlaceId) -> Bool { @came_from[place] is not none }
 
