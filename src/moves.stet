@@ -383,13 +383,7 @@ pub fn State.walks(
 }
 
 // Waits for one of today's trucks and loads it.
-fn State.load(
-  self,
-  job: Job,
-  catalog: Catalog,
-  id: TruckId,
-  order: LoadOrder = :emptiest_first,
-) -> State? {
+fn State.load(self, job: Job, catalog: Catalog, id: TruckId, order: LoadOrder) -> State? {
   truck = job.trucks[id]
   if @position.trucks_left.any(other => other < id and job.trucks[other].group == truck.group) {
     return none
@@ -415,14 +409,17 @@ fn State.load(
   next
 }
 
-// The loads of today's trucks. One from dry pens first is only listed if it leaves other cattle.
-pub fn State.loads(self, job: Job, catalog: Catalog, tries_dry_first: Bool) -> List<State> {
+// The loads of today's trucks, in each of these orders. A later order is only listed if it leaves
+// other cattle behind.
+pub fn State.loads(self, job: Job, catalog: Catalog, orders: [LoadOrder]) -> List<State> {
   var found = List<State>()
   for truck in @trucks_due(job) {
-    usual = @load(job, catalog, truck) else continue
-    other = if tries_dry_first { @load(job, catalog, truck, :dry_first) } else { none }
-    found.push(usual)
-    if other is some(state) and state.position != usual.position { found.push(state) }
+    first = found.size
+    for order in orders {
+      // If one order has no routes or no time, neither has any other.
+      loaded = @load(job, catalog, truck, order) else break
+      if found[first..].all(other => other.position != loaded.position) { found.push(loaded) }
+    }
   }
 
   found

@@ -11,7 +11,7 @@ fn State.every_pass(self, job: Job, edit catalog: Catalog, mob: MobId) -> List<S
 }
 
 fn State.every_move(self, job: Job, edit catalog: Catalog) -> List<State> {
-  var found = @loads(job, catalog, true)
+  var found = @loads(job, catalog, LoadOrder.all)
   for mob in @mobs() { found.append(@every_pass(job, edit catalog, mob)) }
   for pen in 0..@position.pens.size { found.append(@walks(job, edit catalog, pen, wide)) }
   found
@@ -25,8 +25,8 @@ test "the passes include the one that sorts the small job" {
   sorted =
     passes.first_where(state => state.steps()[0].work == sorting_pass()) else panic("it's missing")
   expect (sorted.handling, sorted.now) == (220, 6 * 60 + 33)
-  expect start.load(job, catalog, 0) is none
-  loaded = sorted.load(job, catalog, 0) else panic("the steers are sorted")
+  expect start.load(job, catalog, 0, :emptiest_first) is none
+  loaded = sorted.load(job, catalog, 0, :emptiest_first) else panic("the steers are sorted")
   expect loaded.steps()[1].starts == 9 * 60
   expect not start.can_rest(job) and not sorted.can_rest(job) and loaded.can_rest(job)
 }

@@ -5,7 +5,7 @@ import ./job { Job, Time, day_of, time_at }
 import ./mobs { Catalog, MobId }
 import ./moves { Intake, Position, State }
 import ./penning { Need, Penning }
-import ./plan { Step }
+import ./plan { LoadOrder, Step }
 import ./routing
 import ./streams { Stream, closed_to, route_apart }
 import ./yards { PlaceId, exits, gate }
@@ -100,7 +100,10 @@ fn Trial.fill_pens(
   routed = try route_apart(@job.yards, streams, state.occupied(), edit @tries_left)
   layout = routed[..at].map(routes => Penning { routes, waste: 0 })
   fed = intake.by_routes(routed[at], state.occupied())
-  @finish(state.after_pass(@job, edit @catalog, fed, drafts.map(draft => draft.mob), layout), false)
+  @finish(
+    state.after_pass(@job, edit @catalog, fed, drafts.map(draft => draft.mob), layout),
+    may_pass: false,
+  )
 }
 
 // Drops the places that a way can no longer have or get to. Returns false if too few are left.
@@ -195,7 +198,7 @@ fn Trial.finish(edit self, state: State, may_pass: Bool) -> State? {
     return none
   }
 
-  loads = state.loads(@job, @catalog, true)
+  loads = state.loads(@job, @catalog, LoadOrder.all)
   @tries_left -= loads.size
   waiting = loads.partition_point(next => next.trail?.last.starts == state.now)
   for next in loads[..waiting] {
@@ -218,5 +221,5 @@ fn Trial.finish(edit self, state: State, may_pass: Bool) -> State? {
 // It gives up after this many tries of pens, routes and loads.
 pub fn find_one_pass(job: Job, tries: Int) -> List<Step>? {
   var trial = Trial { job, catalog: Catalog(job), tries_left: tries }
-  trial.finish(State.at_muster(job, trial.catalog), true)?.steps()
+  trial.finish(State.at_muster(job, trial.catalog), may_pass: true)?.steps()
 }

@@ -16,8 +16,8 @@ fn handling_after_truck(herd: Str) -> (Int, Int) {
     truck day 1 09:00 takes 105 steers
     """)
   var catalog = Catalog(job), tries = 0
-  [loaded] =
-    State.at_muster(job, catalog).loads(job, catalog, false) else panic("there's one truck")
+  [loaded] = State.at_muster(job, catalog).loads(job, catalog, [:emptiest_first])
+    else panic("there's one truck")
   breadth = Breadth { splits: 1, pennings: 1, layouts: 1 }
   [passed] = loaded.passes(job, edit catalog, catalog.mustered[0], breadth, edit tries)
     else panic("there's one way through the gate")

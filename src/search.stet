@@ -6,7 +6,7 @@ import ./moves { Breadth, Position, State }
 import ./obstacles
 import ./one_pass { find_one_pass }
 import ./outlook { Outlook, outlook }
-import ./plan { Step }
+import ./plan { LoadOrder, Step }
 import ./score { Score, score_of }
 import ./tidy { tidy }
 import ./yards { Yards }
@@ -62,12 +62,18 @@ fn Candidate.rank(self, aim: Aim) -> (Int, Int, Int, Int, Int, Int) {
   }
 }
 
+// The steps that a search may take. Each tactic allows more than the one before it.
+table Tactic      | takes_detours: Bool | load_orders: [LoadOrder] {
+  shortest_routes | false               | [:emptiest_first]
+  detours         | true                | [:emptiest_first]
+  dry_pens_first  | true                | [:emptiest_first, :dry_first]
+}
+
 data Best { score: Score, state: State }
 
 type Search {
   catalog: Catalog,
-  takes_detours: Bool = false,
-  loads_dry_first: Bool = false,  // as well as the emptiest pen first
+  tactic: Tactic = :shortest_routes,
   best: Best? = none,
   judged: Int = 0,
   kept: Int = 0,
@@ -90,7 +96,7 @@ fn Search.work(self, job: Job) -> Int {
 
 fn Search.breadth(self, parent: Candidate) -> Breadth {
   root = @width.isqrt()
-  detours = if @takes_detours { 8 * root } else { 0 }
+  detours = if @tactic.takes_detours { 8 * root } else { 0 }
 
   // It seldom helps to move cattle that are home, and there may be dozens of pens of them.
   empties_homes = root > 1 or parent.outlook.troubles > 0
@@ -160,7 +166,7 @@ fn Search.consider_night(edit self, job: Job, parent: Candidate) {
 fn Search.expand(edit self, job: Job, parent: Candidate) {
   state = parent.state
   breadth = @breadth(parent)
-  var next = state.loads(job, @catalog, @loads_dry_first)
+  var next = state.loads(job, @catalog, @tactic.load_orders)
   for mob in state.mobs() {
     next.append(state.passes(job, edit @catalog, mob, breadth, edit @layouts_tried))
   }
@@ -231,7 +237,7 @@ fn Search.allowance(self, budget: Int) -> Int {
 // partial plans and found none that's whole, it pauses, and another call goes on from there.
 fn Search.widen(edit self, job: Job, budget: Int, patience: Int = Int.max_value()) {
   while not @is_spent and (@best is not none or @judged < patience) {
-    is_first = @width == 1 and not @takes_detours
+    is_first = @width == 1 and not @tactic.takes_detours
     most_layouts = if is_first { Int.max_value() } else { @allowance(budget) * layouts_per_plan }
     has_ended = @run_round(job, most_layouts)
     allowed = @allowance(budget)
@@ -241,12 +247,11 @@ fn Search.widen(edit self, job: Job, budget: Int, patience: Int = Int.max_value(
 }
 
 // The shortest routes usually do, so detours only get a small budget in which to do better.
-fn Search.again_with_detours(edit self, job: Job, budget: Int, loads_dry_first: Bool) {
+fn Search.again_with_detours(edit self, job: Job, budget: Int, tactic: Tactic) {
   self = Search {
     catalog: @catalog,
     best: @best,
-    takes_detours: true,
-    loads_dry_first,
+    tactic,
     earlier_work: @work(job),
     most_work: max(@most_work, @work(job) + trifling_work),
   }
@@ -258,7 +263,7 @@ fn Search.tidied(self, job: Job) -> List<Step>? { tidy(job, (try @best).state.st
 
 fn Search.beam_plan(edit self, job: Job, budget: Int) -> List<Step>? {
   @widen(job, budget)
-  @again_with_detours(job, budget, loads_dry_first: false)
+  @again_with_detours(job, budget, :detours)
   usual = @tidied(job)
   if not job.trucks.any(truck => job.may_leave_some_dry(truck.group)) { return usual }
 
@@ -266,7 +271,7 @@ fn Search.beam_plan(edit self, job: Job, budget: Int) -> List<Step>? {
   // handling, and since its partial plans could crowd out one that leads to the only plan.
   score = @best?.score
   if usual is not none { @most_work = min(@most_work, @work(job) + @work(job) / 8) }
-  @again_with_detours(job, budget, loads_dry_first: true)
+  @again_with_detours(job, budget, :dry_pens_first)
   if @best?.score == score { return usual }
   other = try @tidied(job)
   if usual is some(steps) and other.size >= steps.size { usual } else { better(job, usual, other) }

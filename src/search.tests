@@ -182,7 +182,11 @@ test "the work of a search that finds nothing goes by its budget, and not by the
   set_time_limit(120s)
   job = hopeless_job(each(12, 60), each(9, 12))
   budget = 40_000
-  var search = Search { catalog: Catalog(job), takes_detours: each(false, true) }
+  var search = Search {
+    catalog: Catalog(job),
+    tactic: each(Tactic.shortest_routes, Tactic.detours),
+  }
+
   search.widen(job, budget)
   expect search.best is none
   expect search.judged <= 20 * budget
