@@ -2,9 +2,9 @@
 import ./job { Job, time_at }
 import ./job_file
 import ./obstacles { check }
+import ./planner
 import ./replay { planner_bug }
 import ./report
-import ./search
 
 table Remedy   | advice: Str {
   no_margin    | "a margin of 0%"
@@ -34,7 +34,7 @@ fn Remedy.apply(self, take job: Job) -> Job {
 fn gets_plan(job: Job, budget: Int) -> Bool {
   if not job_file.has_numbers_in_range(job) { return false }
   check(job) catch _ { return false }
-  steps = search.find_plan(job, budget) else return false
+  steps = planner.find_plan(job, budget) else return false
   _ = report.write(job, steps) catch breach { planner_bug(breach) }
   true
 }

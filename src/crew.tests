@@ -4,8 +4,8 @@
 import random
 import ./job_file
 import ./obstacles
+import ./planner
 import ./report
-import ./search
 import ./stations {
   Herd, Lorry, Pen, Station, any_kind, clock, head_per_hour, junctions, made_up, partway, tangled,
   with_homes,
@@ -413,7 +413,7 @@ fn Crew.follow(edit self, plan: Str) {
 fn try_station(station: Station) -> Bool {
   job = job_file.parse(station.job_file())
   obstacles.check(job) catch _ { return false }
-  plan = report.write(job, search.find_plan(job, 1000) else return false)
+  plan = report.write(job, planner.find_plan(job, 1000) else return false)
   for muster in 0..5 {
     var crew = Crew(station, Turnout.all[min(muster, 2)], muster)
     crew.follow(plan)

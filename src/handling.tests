@@ -4,9 +4,9 @@ import ./job { GroupId, Job, day_of, minutes_for, time_at }
 import ./job_file
 import ./obstacles
 import ./plan { Step, Walk }
+import ./planner
 import ./replay { replay }
 import ./routing
-import ./search
 import ./stage { Stage }
 import ./stations { Station, any_kind, with_homes }
 import ./yards { PlaceId, Route, destinations }
@@ -15,7 +15,7 @@ fn planned(seed: Int, make: fn(Int) -> Station) -> (Job, List<Step>)? {
   var job = job_file.parse(make(seed).job_file())
   job.pace.walk = [5, 20, 100][seed % 3]  // slower than the gate, the same or faster
   obstacles.check(job) catch _ { return none }
-  steps = try search.find_plan(job, 100)
+  steps = try planner.find_plan(job, 100)
   expect keeps_every_rule(job, steps)
   (job, steps)
 }

@@ -8,9 +8,9 @@ import ./advice
 import ./job { Job }
 import ./job_file
 import ./obstacles
+import ./planner
 import ./replay { planner_bug }
 import ./report
-import ./search
 
 // Plans how to sort a mixed herd through a three-way gate.
 data Options {
@@ -49,7 +49,7 @@ fn plan_text(input: Str, budget: Int) -> Text uses nothing {
   job = job_file.parse(input) catch e { fail Failure.bad_input("line {e.line}: {e.message}") }
   if job.groups.is_empty() { fail Failure.bad_input("the job has no groups of cattle") }
   obstacles.check(job) catch e { fail Failure.no_plan("there's no plan: {e.message}") }
-  steps = search.find_plan(job, budget) else fail search_failure(job, budget)
+  steps = planner.find_plan(job, budget) else fail search_failure(job, budget)
   report.write(job, steps) catch breach { planner_bug(breach) }
 }
 
@@ -69,7 +69,7 @@ fn run(options: Options) {
   claim before io.with_stdout(_) { report.write returned _ }
   claim if fails Failure.no_plan(_) | Failure.bad_input(_) { io.with_stdout never called }
 
-  output = plan_text(read_input(options.file), options.effort * search.usual_budget)
+  output = plan_text(read_input(options.file), options.effort * planner.usual_budget)
   io.with_stdout(print => print(output)) catch e {
     fail Failure.write_failed("the output is incomplete: {e.text()}")
   }

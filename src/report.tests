@@ -1,6 +1,6 @@
 import ./job { time_at }
 import ./job_file
-import ./search
+import ./planner
 import ./samples { load, small_job, sorting_pass }
 import ./stage { Breach }
 
@@ -44,7 +44,7 @@ test "a plan that only works for the bare estimates isn't written" {
 
 fn plan_for(text: Str) -> Text {
   job = job_file.parse(text)
-  write(job, search.find_plan(job, 1000) else panic("there's a plan"))
+  write(job, planner.find_plan(job, 1000) else panic("there's a plan"))
 }
 
 test "a pen's count isn't given as a group's own, if the pen has other groups too" {

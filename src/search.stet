@@ -1,19 +1,21 @@
 // Looks for a good plan by beam search. Partial plans that have come equally far compete, and the
 // best few are taken one step further. The search is then repeated with wider beams.
+// planner.stet decides which searches a job gets, and what each is allowed.
 import ./job { Job, Time, day_of, time_at }
 import ./mobs { Catalog, MobId }
 import ./moves { Breadth, Position, State }
-import ./obstacles
-import ./one_pass { find_one_pass }
 import ./outlook { Outlook, outlook }
 import ./plan { LoadOrder, Step }
-import ./score { Score, score_of }
-import ./tidy { tidy }
-import ./yards { Yards }
+import ./score { Score }
 
-// How many partial plans an ordinary search may judge. It's a count and not a time, so that a job
-// gets the same plan on every machine.
-pub const usual_budget = 300_000
+// A search stops at whichever of these it reaches first. They're counts and not times, so that a
+// job gets the same plan on every machine.
+pub data Allowance {
+  // About how many partial plans it may judge. That sets how wide its beams get, in any yards.
+  budget: Int,
+  // How long it may run, as `Search.ticks` counts. This can stop it partway through a round.
+  ticks: Int = Int.max_value(),
+}
 
 // Having no plan at all is worth this many times the budget.
 const persistence = 8
@@ -21,12 +23,6 @@ const persistence = 8
 // How many layouts of a pass may be tried, for each partial plan in the budget. Most rounds need
 // far fewer, but a wide one in large yards can try a great many, and find no plan to judge.
 const layouts_per_plan = 20
-
-// The same for the tries of the search for one pass. README.md gives the limit that this comes to.
-const tries_per_plan = 4
-
-// A few milliseconds' worth, which isn't worth denying to any search.
-const trifling_work = 300_000
 
 data Candidate {
   state: State,
@@ -63,7 +59,7 @@ fn Candidate.rank(self, aim: Aim) -> (Int, Int, Int, Int, Int, Int) {
 }
 
 // The steps that a search may take. Each tactic allows more than the one before it.
-table Tactic      | takes_detours: Bool | load_orders: [LoadOrder] {
+pub table Tactic  | takes_detours: Bool | load_orders: [LoadOrder] {
   shortest_routes | false               | [:emptiest_first]
   detours         | true                | [:emptiest_first]
   dry_pens_first  | true                | [:emptiest_first, :dry_first]
@@ -71,27 +67,39 @@ table Tactic      | takes_detours: Bool | load_orders: [LoadOrder] {
 
 data Best { score: Score, state: State }
 
-type Search {
-  catalog: Catalog,
+pub type Search {
+  pub readonly catalog: Catalog,
+  pub readonly allowance: Allowance,
   tactic: Tactic = :shortest_routes,
   best: Best? = none,
   judged: Int = 0,
   kept: Int = 0,
   layouts_tried: Int = 0,
-  earlier_work: Int = 0,  // of the searches that this one follows
-  most_work: Int = Int.max_value(),
-  is_spent: Bool = false,
+  pub readonly is_spent: Bool = false,
   // These three are for the current round.
   width: Size = 1,
   levels: Map<Level, List<Candidate>> = Map(),
   taken: Map<(Int, Position), (Score, Time)> = Map(),
 }
 
+// A search by the shortest routes.
+pub fn Search.new(job: Job, allowance: Allowance) -> Search {
+  Search { catalog: Catalog(job), allowance }
+}
+
+// A new search that has to beat this one's best plan. Its counts start again from 0.
+pub fn Search.followed_by(take self, tactic: Tactic, allowance: Allowance) -> Search {
+  Search { catalog: take @catalog, allowance, tactic, best: take @best }
+}
+
+pub fn Search.best_score(self) -> Score? { @best?.score }
+pub fn Search.best_steps(self) -> List<Step>? { @best?.state.steps() }
+
 // A count that goes roughly by the time taken. Judging a partial plan, or keeping one, takes about
 // as long as trying four layouts, and all of those take longer in larger yards.
-fn Search.work(self, job: Job) -> Int {
+pub fn Search.ticks(self, job: Job) -> Int {
   size = job.yards.places.count(place => not place.neighbors.is_empty())
-  @earlier_work + size * (4 * (@judged + @kept) + @layouts_tried)
+  size * (4 * (@judged + @kept) + @layouts_tried)
 }
 
 fn Search.breadth(self, parent: Candidate) -> Breadth {
@@ -210,7 +218,7 @@ fn Search.pick(edit self, candidates: [Candidate], share: Size) -> List<Size> {
   picked
 }
 
-// Returns false if it stopped partway, with more than `most_layouts` tried or too much work done.
+// Returns false if it stopped partway, with more than `most_layouts` tried or its ticks used up.
 fn Search.run_round(edit self, job: Job, most_layouts: Int) -> Bool {
   @levels.clear()
   @taken.clear()
@@ -219,7 +227,7 @@ fn Search.run_round(edit self, job: Job, most_layouts: Int) -> Bool {
   while @levels.keys().min() is some(level) {
     candidates = @levels.swap_remove(level) else panic("the level is one of the keys")
     for at in @pick(candidates, @width.ceil_div(level.2 + 1)) {
-      if @layouts_tried > most_layouts or @work(job) > @most_work { return false }
+      if @layouts_tried > most_layouts or @ticks(job) > @allowance.ticks { return false }
       candidate = candidates[at]
       @expand(job, candidate)
     }
@@ -228,113 +236,20 @@ fn Search.run_round(edit self, job: Job, most_layouts: Int) -> Bool {
   true
 }
 
-fn Search.allowance(self, budget: Int) -> Int {
-  if @best is none { budget * persistence } else { budget }
+fn Search.most_judged(self) -> Int {
+  if @best is none { @allowance.budget * persistence } else { @allowance.budget }
 }
 
-// Runs wider and wider rounds, until the budget is spent. The first by the shortest routes may try
-// any number of layouts, since it's the least that could find a plan. If it has judged `patience`
-// partial plans and found none that's whole, it pauses, and another call goes on from there.
-fn Search.widen(edit self, job: Job, budget: Int, patience: Int = Int.max_value()) {
+// Runs wider and wider rounds, until its allowance is spent. The first by the shortest routes may
+// try any number of layouts, since it's the least that could find a plan. If it has judged
+// `patience` partial plans and found none that's whole, it pauses, and another call goes on from
+// there.
+pub fn Search.run(edit self, job: Job, patience: Int = Int.max_value()) {
   while not @is_spent and (@best is not none or @judged < patience) {
     is_first = @width == 1 and not @tactic.takes_detours
-    most_layouts = if is_first { Int.max_value() } else { @allowance(budget) * layouts_per_plan }
+    most_layouts = if is_first { Int.max_value() } else { @most_judged() * layouts_per_plan }
     has_ended = @run_round(job, most_layouts)
-    allowed = @allowance(budget)
-    @is_spent = not has_ended or @judged * 2 > allowed or @width * 1000 > allowed
+    @is_spent = not has_ended or @judged * 2 > @most_judged() or @width * 1000 > @most_judged()
     @width *= 2
   }
-}
-
-// The shortest routes usually do, so detours only get a small budget in which to do better.
-fn Search.again_with_detours(edit self, job: Job, budget: Int, tactic: Tactic) {
-  self = Search {
-    catalog: @catalog,
-    best: @best,
-    tactic,
-    earlier_work: @work(job),
-    most_work: max(@most_work, @work(job) + trifling_work),
-  }
-
-  @widen(job, budget / 8)
-}
-
-fn Search.tidied(self, job: Job) -> List<Step>? { tidy(job, (try @best).state.steps()) }
-
-fn Search.beam_plan(edit self, job: Job, budget: Int) -> List<Step>? {
-  @widen(job, budget)
-  @again_with_detours(job, budget, :detours)
-  usual = @tidied(job)
-  if not job.trucks.any(truck => job.may_leave_some_dry(truck.group)) { return usual }
-
-  // Loading dry pens first has a search of its own, since it has to save a move and not only some
-  // handling, and since its partial plans could crowd out one that leads to the only plan.
-  score = @best?.score
-  if usual is not none { @most_work = min(@most_work, @work(job) + @work(job) / 8) }
-  @again_with_detours(job, budget, :dry_pens_first)
-  if @best?.score == score { return usual }
-  other = try @tidied(job)
-  if usual is some(steps) and other.size >= steps.size { usual } else { better(job, usual, other) }
-}
-
-// The better of two plans, or the first if they're as good.
-fn better(job: Job, take first: List<Step>?, take second: List<Step>?) -> List<Step>? {
-  steps = first else return second
-  if second is some(other) and score_of(job, other) < score_of(job, steps) { second } else { first }
-}
-
-fn Search.plan(edit self, job: Job, budget: Int) -> List<Step>? {
-  found = @beam_plan(job, budget)
-
-  // One pass is the least handling for a herd that's mixed. A sorted one is better walked.
-  least = @catalog.least_possible()
-  if found is some(steps) and (least == 0 or score_of(job, steps).handling == least) {
-    return found
-  }
-
-  find_one_pass(job, budget * tries_per_plan).map(steps => tidy(job, steps)) else found
-}
-
-// Whether no plan could have less handling, or take fewer days.
-fn Search.is_unbeatable(self, job: Job, steps: [Step]) -> Bool {
-  start = outlook(job, @catalog, State.at_muster(job, @catalog)) else panic("there's a plan")
-  score = score_of(job, steps)
-  score.handling <= start.best_case.handling and score.days <= start.best_case.days
-}
-
-// The plan for yards that have fewer pens than the job's, as a plan for the job.
-fn plan_in(job: Job, take yards: Yards, budget: Int, most_work: Int) -> List<Step>? {
-  if yards == job.yards { return none }
-  fewer = Job { ..job, yards }
-  obstacles.check(fewer) catch _ { return none }
-  var search = Search { catalog: Catalog(fewer), most_work: max(most_work, trifling_work) }
-  tidy(job, try search.plan(fewer, budget))
-}
-
-// Dry pens that fit a mob well can crowd those with water out of the search. So this plans the job
-// without the empty ones, just as if they weren't in the file. Cattle may have to go through some,
-// so it also has a short look for a plan that only uses them as lanes.
-fn Search.plan_without_dry_pens(self, job: Job, budget: Int, most_work: Int) -> List<Step>? {
-  spare = job.empty_dry_pens()
-  found = plan_in(job, job.yards.without(spare), budget, most_work)
-  if found is some(steps) and @is_unbeatable(job, steps) { return found }
-  better(job, found, plan_in(job, job.yards.with_junctions_at(spare), budget, @work(job) / 16))
-}
-
-pub fn find_plan(job: Job, budget: Int) -> List<Step>? {
-  var search = Search { catalog: Catalog(job) }
-
-  // A search that dry pens are spoiling would take a long time to give up.
-  search.widen(job, budget, patience: budget / 8)
-  if not search.is_spent
-      and search.plan_without_dry_pens(job, budget, search.work(job) / 4) is some(steps) {
-    if search.is_unbeatable(job, steps) { return steps }
-  }
-
-  found = search.plan(job, budget)
-  if found is some(steps) and search.is_unbeatable(job, steps) { return found }
-
-  // Once there's a plan, looking for a better one may take almost as long again.
-  most_work = if found is none { Int.max_value() } else { search.work(job) * 3 / 4 }
-  better(job, found, search.plan_without_dry_pens(job, budget, most_work))
 }
