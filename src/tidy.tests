@@ -1,6 +1,5 @@
 import ./job { clock_text }
 import ./job_file
-import ./plan { Way }
 
 // Reads routes such as "A Back B, A Back C".
 fn routes(job: Job, text: Str) -> List<Route> {
@@ -9,16 +8,13 @@ fn routes(job: Job, text: Str) -> List<Route> {
 
 // Reads a step such as "walk A B", "load A ramp" or "pass A gate / left B". A pass has one way, and
 // a load is for the first truck.
-fn work_of(job: Job, line: Str) -> Work {
+fn sketch_of(job: Job, line: Str) -> Sketch {
   (text, way) = line[5..].cut('/')
   first = routes(job, text)
   match line[..4] {
-    "walk" => :walk(Walk { groups: [], routes: first })
+    "walk" => :walk(first)
     "load" => :load(Load { truck: 0, routes: first })
-    else => {
-      rest = routes(job, way else panic("no way"))
-      :pass(Pass { feeds: first, ways: [Way { exit: rest[0][0], groups: [], routes: rest }] })
-    }
+    else => :one_way_pass(first, routes(job, way else panic("no way")))
   }
 }
 
@@ -29,7 +25,7 @@ fn routes_text(job: Job, listed: [Route]) -> Text {
 // Tidies a plan that keeps every rule, and returns its steps with their times.
 fn tidied(text: Str, lines: [Str]) -> List<Text> {
   job = job_file.parse(text)
-  steps = refit_all(job, lines.map(line => work_of(job, line)))
+  steps = refit(job, lines.map(line => sketch_of(job, line)))
   expect steps.size == lines.size
   tidy(job, steps).map(step => {
     work = match step.work {
@@ -108,9 +104,9 @@ test "loading dry pens first can save several moves at once" {
 
 test "a load from a dry pen first goes back to the usual order, if that needs no more steps" {
   job = job_file.parse(four_pens + "muster Dry 50 A 20\ngroup a 70\ntruck day 1 09:00 takes 49 a")
-  walk = work_of(job, "walk Dry J B")
-  dry_first = refit_all(job, [:load(Load { truck: 0, routes: [], order: :dry_first }), walk])
-  usual = refit_all(job, [work_of(job, "load A J ramp, Dry J ramp"), walk])
+  walk = sketch_of(job, "walk Dry J B")
+  dry_first = refit(job, [:rerouted_load(0, :dry_first), walk])
+  usual = refit(job, [sketch_of(job, "load A J ramp, Dry J ramp"), walk])
   expect dry_first[1].ends < usual[1].ends
   expect tidy(job, dry_first) == usual
 }

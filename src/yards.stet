@@ -45,6 +45,11 @@ pub fn Yards.has_fixtures(self) -> Bool {
 
 pub fn Yards.find(self, name: Str) -> PlaceId? { @places.find_where(place => place.name == name) }
 
+// How many more a pen or a paddock holds, if each place has `heads`.
+pub fn Yards.room_in(self, place: PlaceId, heads: [Size]) -> Size {
+  @places[place].capacity - heads[place]
+}
+
 // Lanes run both ways.
 pub fn Yards.add_lane(edit self, a: PlaceId, b: PlaceId) {
   @places[a].neighbors.push_unique(b)
