@@ -5,9 +5,9 @@ import ./job { GroupId, Job, day_of }
 import ./plan { Load, LoadOrder, Step }
 import ./refit { Sketch, refit }
 import ./replay { planner_bug, replay }
-import ./routing
 import ./timetable { timetable }
-import ./yards { PlaceId, Route, destinations }
+import ./walk_search { find_walks }
+import ./yards { destinations }
 
 fn sketches_of(steps: [Step]) -> List<Sketch> { steps.map(step => Sketch.of(step.work)) }
 
@@ -67,63 +67,6 @@ fn in_usual_order(job: Job, steps: [Step], at: Size) -> List<Step>? {
   accepted(job, steps, changed)
 }
 
-// How many wrong turns the search for a pass's walks may take. That covers every order of a few
-// pens, and keeps a mob in dozens from taking all day.
-const max_wrong_turns = 1000
-
-// Looks for walks that empty the pens of the pass at `at` into the places at its `ends`. The order
-// matters, since cattle in any of those may be in the way.
-type WalkSearch {
-  job: read Job,
-  steps: [Step],
-  at: Size,
-  pens: List<PlaceId>,
-  ends: List<PlaceId>,
-  seen: Set<List<Size>> = Set(),
-  wrong_turns: Int = 0,
-}
-
-// Whether the ends that aren't cut off have room for the cattle that are still to go.
-fn WalkSearch.could_finish(self, heads: [Size]) -> Bool {
-  waiting = @pens.filter(pen => heads[pen] > 0)
-  var is_blocked = heads.map(head => head > 0)
-  for pen in waiting { is_blocked[pen] = false }
-  open = @ends.filter(end => {
-    reached = routing.reach(@job.yards, end, is_blocked)
-    waiting.any(pen => reached.has(pen))
-  })
-
-  open.sum(end => @job.yards.room_in(end, heads)) >= waiting.sum(pen => heads[pen])
-}
-
-// Goes on from these routes, which have left `heads` in each place, and returns the whole plan.
-fn WalkSearch.finish(edit self, heads: [Size], routes: [Route]) -> List<Step>? {
-  if not @seen.add(copy heads) or not @could_finish(heads) { return none }
-  var pens = @pens.filter(pen => heads[pen] > 0)
-  if pens.is_empty() {
-    walks = routes.chunks_by(route => route[0]).map(own => Sketch.walk(copy own))
-    return accepted(@job, @steps, replaced(@steps, @at, walks))
-  }
-
-  // A walk goes on until its pen is empty.
-  if routes.last() is some(last) and heads[last[0]] > 0 { pens = [last[0]] }
-  for pen in pens {
-    reached = routing.reach(@job.yards, pen, heads.map(head => head > 0))
-    for end in copy @ends {
-      moved = min(heads[pen], @job.yards.room_in(end, heads))
-      if moved == 0 or not reached.has(end) { continue }
-      var next = copy heads
-      next[pen] -= moved
-      next[end] += moved
-      if @finish(next, routes + [reached.route_to(end)]) is some(plan) { return plan }
-      @wrong_turns += 1
-      if @wrong_turns > max_wrong_turns { return none }
-    }
-  }
-
-  none
-}
-
 // The plan with walks in place of this step, if it's a pass that sends all of its cattle one way.
 fn walked(job: Job, steps: [Step], at: Size) -> List<Step>? {
   :pass(pass) = steps[at].work else return none
@@ -133,8 +76,9 @@ fn walked(job: Job, steps: [Step], at: Size) -> List<Step>? {
   }
 
   pens = pass.feeds.map(route => route[0])
-  var search = WalkSearch { job, steps, at, pens, ends: destinations(way.routes) }
-  search.finish(stages[at].stock.heads, [])
+  find_walks(job.yards, stages[at].stock.heads, pens, destinations(way.routes), walks => {
+    accepted(job, steps, replaced(steps, at, walks.map(routes => Sketch.walk(routes))))
+  })
 }
 
 // Tries a change at each step, and returns whether any was made. It starts from the last, since a

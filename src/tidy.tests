@@ -1,5 +1,6 @@
 import ./job { clock_text }
 import ./job_file
+import ./yards { Route }
 
 // Reads routes such as "A Back B, A Back C".
 fn routes(job: Job, text: Str) -> List<Route> {
