@@ -7,8 +7,8 @@ import ./obstacles
 import ./planner
 import ./report
 import ./stations {
-  Herd, Lorry, Pen, Station, any_kind, clock, head_per_hour, junctions, made_up, partway, tangled,
-  with_homes,
+  GroupLine, Lorry, Pen, Station, any_kind, clock, head_per_hour, junctions, made_up, partway,
+  tangled, with_homes,
 }
 
 // How the real counts compare with the estimates.
@@ -88,7 +88,7 @@ fn Crew.margin(self, muster: Size) -> Int {
   if @station.counted.has(muster) { 0 } else { @station.margin }
 }
 
-fn Crew.most(self, group: Herd) -> Int {
+fn Crew.most(self, group: GroupLine) -> Int {
   (group.estimate * (100 + @margin(group.muster))).ceil_div(100)
 }
 
@@ -96,7 +96,7 @@ fn Crew.pen(self, name: Str) -> Pen {
   @station.pens.first_where(pen => pen.name == name) else panic("no such pen")
 }
 
-fn Crew.group(self, name: Str) -> Herd {
+fn Crew.group(self, name: Str) -> GroupLine {
   @station.groups.first_where(group => group.name == name) else panic("no such group")
 }
 

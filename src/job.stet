@@ -1,4 +1,19 @@
 // All that the crew knows before it starts: the yards, the herd, the trucks and its own pace.
+//
+// The whole program has these words for cattle.
+//   group   The cattle that have one name in the job file, such as the steers.
+//   part    Those of a group that came in one muster. Each `group` line is one.
+//   family  A group of cows and their young calves, in all of their parts. Any other group is a
+//           family by itself. Cattle are sorted once they're with no other family.
+//   lot     The parts of one muster that end up together, so that the gate needn't separate them.
+//           They're of one family, or else are all bound for one paddock.
+//   mob     One or more lots that are together, in one pen or spread over several. They came in one
+//           muster, unless they're sorted lots of one family that have been joined.
+//
+// And it has these for where they go.
+//   home    The pen that a group is sent to. A paddock is never called that.
+//   way     The groups that a pass sends out by one exit, and their routes.
+//   stream  Cattle on the move in a pass, from their pens to the gate or along one of its ways.
 import ./herd { capacity }
 import ./yards { Kind, PlaceId, Yards }
 
@@ -22,8 +37,7 @@ pub fn clock_text(time: Time) -> Text {
   "{(minute / 60).zero_pad(2)}:{(minute % 60).zero_pad(2)}"
 }
 
-// A group that's listed in several musters has one of these for each, which are its parts. The
-// group as a whole is known by its first part.
+// There's one of these for each part. A group as a whole is known by its first part.
 pub data Group {
   name: Text,
   estimate: Size,
@@ -156,7 +170,7 @@ pub fn Job.shares(self, muster: Muster, head: Int, margin_percent: Size) -> List
 
 pub fn Job.whole(self, part: GroupId) -> GroupId { @groups[part].first_part else part }
 
-// Cows and their young calves are one family, in all of their parts. It's known by the cows' group.
+// A family is known by the group of its cows.
 pub fn Job.family(self, group: GroupId) -> GroupId { @whole(@groups[group].stays_with else group) }
 
 // Whether these parts count as sorted while they're together.

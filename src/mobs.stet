@@ -1,7 +1,5 @@
-// What the planner knows about each mob that it considers. A lot is the groups of one muster that
-// end up together, such as cows and their calves, and a mob is one or more lots. A mob's lots are
-// from one muster, unless they're sorted parts of one family that have been joined. A lot's
-// home is the pen that it's sent to, if any.
+// What the planner knows about each lot, and each mob that it considers. job.stet explains those
+// words.
 import ./job { GroupId, Job, Time, day_of }
 import ./routing
 import ./splits
@@ -68,10 +66,10 @@ pub fn Mob.is_mixed(self) -> Bool { @lots.size > 1 and not @can_join }
 pub fn Mob.stays_the_night(self, now: Time) -> Bool { day_of(@leaves) > day_of(now) }
 
 // The lots for each way of a pass, the largest way first.
-pub type Streams = List<List<LotId>>
+pub type LotsByWay = List<List<LotId>>
 
 // A mob's splits. Each ranking lists their positions, from the best for one aim to the worst.
-pub data Splits { all: List<Streams>, rankings: [List<Size>; 3] }
+pub data Splits { all: List<LotsByWay>, rankings: [List<Size>; 3] }
 
 pub type Catalog {
   pub readonly lots: List<Lot> = [],
@@ -170,9 +168,9 @@ fn Catalog.last_to_leave(self, lots: [LotId]) -> Time {
 // The fewest head through the gate that could sort the whole herd, in any yards.
 pub fn Catalog.least_possible(self) -> Int { @mustered.sum(mob => @mobs[mob].least_handling) }
 
-// How long a split ties up pens: a stream that stays counts most, and one for a paddock not at all.
-fn Catalog.pens_tied(self, streams: Streams) -> Int {
-  streams.sum(lots => match @last_to_leave(lots) {
+// How long a split ties up pens: a way that stays counts most, and one for a paddock not at all.
+fn Catalog.pens_tied(self, ways: LotsByWay) -> Int {
+  ways.sum(lots => match @last_to_leave(lots) {
     0 if lots.size == 1 => 0
     0 => 1
     _ if @last_to_leave(lots) == never_leaves => 3
@@ -181,10 +179,10 @@ fn Catalog.pens_tied(self, streams: Streams) -> Int {
 }
 
 // How many head are still mixed with the lots that are wanted soon, counting the first ones more.
-fn Catalog.delay(self, streams: Streams, wanted: [LotId]) -> Int {
+fn Catalog.delay(self, ways: LotsByWay, wanted: [LotId]) -> Int {
   var delay = 0
   for rank, lot in wanted {
-    lots = streams.first_where(stream => stream.has(lot)) else panic("each lot is in a stream")
+    lots = ways.first_where(way => way.has(lot)) else panic("each lot takes a way")
     if lots.size > 1 { delay += lots.sum(other => @lots[other].most) / (rank + 1) }
   }
 
@@ -204,17 +202,17 @@ pub fn Catalog.splits_of(edit self, mob: MobId) -> Frozen<Splits> {
 
   leaving_order = positions(lots.size).sorted_by(at => @lots[lots[at]].leaves)
   all = splits.candidates(lots.map(lot => @lots[lot].estimate), leaving_order).map(split => {
-    streams = split.map(stream => stream.map(at => lots[at]))
-    streams.sorted_by(stream => -stream.sum(lot => @lots[lot].most))
+    ways = split.map(way => way.map(at => lots[at]))
+    ways.sorted_by(way => -way.sum(lot => @lots[lot].most))
   })
 
   trucked = lots
     .filter(lot => @lots[lot].first_truck is not none)
     .sorted_by(lot => @lots[lot].first_truck else never_leaves)
   wanted = trucked + @homes.filter_map(home => lots.first_where(lot => @lots[lot].home == home))
-  handling = all.map(streams => streams.sum(stream => @least_handling(stream)))
-  tied = all.map(streams => @pens_tied(streams))
-  delay = all.map(streams => @delay(streams, wanted))
+  handling = all.map(ways => ways.sum(way => @least_handling(way)))
+  tied = all.map(ways => @pens_tied(ways))
+  delay = all.map(ways => @delay(ways, wanted))
   thriftiest = positions(all.size).sorted_by(at => (handling[at], tied[at]))
 
   // A pass that parts nothing ties up few pens, but is a last resort.

@@ -2,7 +2,7 @@
 // It works with the top of every estimate.
 import ./job { GroupId, Job, Time, TruckId, day_of, minutes_for, time_at }
 import ./loading
-import ./mobs { Catalog, MobId, Streams }
+import ./mobs { Catalog, LotsByWay, MobId }
 import ./penning { Layout, Limits, Need, SharedPen }
 import ./plan { Load, LoadOrder, Pass, Step, Walk, Way, Work }
 import ./routing
@@ -253,9 +253,9 @@ pub fn State.intakes(
   })
 }
 
-// Only a sorted mob is ever loaded, so a stream that isn't the whole mob still has all its cattle.
-pub fn Intake.head_of(self, catalog: Catalog, stream: MobId) -> Size {
-  if stream == @mob { @head } else { catalog.mobs[stream].most }
+// Only a sorted mob is ever loaded, so a way that doesn't take the whole intake has all its cattle.
+pub fn Intake.head_of(self, catalog: Catalog, way_mob: MobId) -> Size {
+  if way_mob == @mob { @head } else { catalog.mobs[way_mob].most }
 }
 
 pub fn State.after_pass(
@@ -263,16 +263,16 @@ pub fn State.after_pass(
   job: Job,
   edit catalog: Catalog,
   intake: Intake,
-  streams: [MobId],
+  way_mobs: [MobId],
   layout: Layout,
 ) -> State {
   var next = copy self, ways = List<Way>()
   for route in intake.feeds { next.position.pens[route[0]] = none }
-  for at, stream in streams {
+  for at, way_mob in way_mobs {
     routes = layout[at].routes
-    head = intake.head_of(catalog, stream)
-    fill(job, edit catalog, edit next.position.pens, destinations(routes), stream, head)
-    ways.push(Way { exit: routes[0][0], groups: catalog.mobs[stream].groups, routes })
+    head = intake.head_of(catalog, way_mob)
+    fill(job, edit catalog, edit next.position.pens, destinations(routes), way_mob, head)
+    ways.push(Way { exit: routes[0][0], groups: catalog.mobs[way_mob].groups, routes })
   }
 
   ways.sort_by(way => way.exit)
@@ -290,17 +290,17 @@ fn State.passes_by(
   job: Job,
   edit catalog: Catalog,
   intake: Intake,
-  split: Streams,
+  split: LotsByWay,
   breadth: Breadth,
   edit tries: Int,
 ) -> List<State> {
-  streams = split.map(lots => catalog.mob_of(job, lots))
-  needs = streams.map(
-    stream => @need_of(job, catalog, stream, intake.head_of(catalog, stream), intake.pens)
+  way_mobs = split.map(lots => catalog.mob_of(job, lots))
+  needs = way_mobs.map(
+    way_mob => @need_of(job, catalog, way_mob, intake.head_of(catalog, way_mob), intake.pens)
   )
   limits = Limits { pennings: breadth.pennings, layouts: breadth.layouts, detours: breadth.detours }
   penning.layouts(job.yards, needs, intake.is_blocked, limits, edit tries)
-    .map(layout => @after_pass(job, edit catalog, intake, streams, layout))
+    .map(layout => @after_pass(job, edit catalog, intake, way_mobs, layout))
 }
 
 // Passes of a mob, by the first few splits of each ranking that there are pens for.

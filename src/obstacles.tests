@@ -1,7 +1,7 @@
 import random
 import ./job_file
 import ./samples { two_groups, two_pen_job, two_pen_lanes }
-import ./stations { Herd, Station, junctions, with_homes }
+import ./stations { GroupLine, Station, junctions, with_homes }
 
 fn reason(herd: Str, with_lanes: Str = two_pen_lanes) -> Text {
   job = two_pen_job(herd, with_lanes)
@@ -67,12 +67,13 @@ test "once the hours are over, no truck is loaded and no dry pen is emptied" {
 }
 
 test "cattle that are already in their paddock take up its room, and need no lane" {
-  home = "muster P\ngroup a 40 to P\n"
-  expect reason(home, "") == "none"
-  expect reason(home + "muster A\ngroup b 10 to P", "")
+  in_paddock = "muster P\ngroup a 40 to P\n"
+  expect reason(in_paddock, "") == "none"
+  expect reason(in_paddock + "muster A\ngroup b 10 to P", "")
     == "P has no lane, and b can't get from A to P"
-  expect reason(home + "muster B\ngroup b 10 to P") == "none"
-  expect reason(home + "muster B\ngroup b 11 to P") == "51 head may go to P, which has room for 50"
+  expect reason(in_paddock + "muster B\ngroup b 10 to P") == "none"
+  expect reason(in_paddock + "muster B\ngroup b 11 to P")
+    == "51 head may go to P, which has room for 50"
   expect reason("paddock Q 9\nmuster Q\ngroup a 5 to Q") == "Q has no water"
 }
 
@@ -125,13 +126,13 @@ fn ends_from(station: Station, starts: [Text]) -> Set<Text> {
 }
 
 // The group that a line's cattle count as, which for young calves is their mothers.
-fn head_of_family(station: Station, group: Herd) -> Herd {
+fn head_of_family(station: Station, group: GroupLine) -> GroupLine {
   if group.is_weaned { return group }
   station.groups.first_where(other => other.name == group.mothers) else group
 }
 
 // Whether some walks and passes, and a load, would take a group from a pen to a place.
-fn could_get(station: Station, group: Herd, pen: Str, place: Str) -> Bool {
+fn could_get(station: Station, group: GroupLine, pen: Str, place: Str) -> Bool {
   is_mixed = station.groups.any(other => {
     (ours, theirs) = (head_of_family(station, group), head_of_family(station, other))
     share_paddock = station.pens.any(end => {

@@ -19,9 +19,10 @@ pub data Outlook {
 // A step that lowers this has a purpose.
 pub fn Outlook.burden(self) -> Int { @tasks_left + @troubles }
 
-// The least work that has to be done today for the trucks, and the least that they'll wait.
+// The fewest minutes that the crew has to spend today for the trucks, and the least that they'll
+// wait.
 fn truck_minutes(job: Job, catalog: Catalog, state: State, mobs: [MobId]) -> (Int, Int) {
-  var work = 0, waiting = 0, passed = List<MobId>()
+  var busy = 0, waiting = 0, passed = List<MobId>()
   for id in state.trucks_due(job) {
     truck = job.trucks[id]
     var ready = state.now
@@ -32,15 +33,15 @@ fn truck_minutes(job: Job, catalog: Catalog, state: State, mobs: [MobId]) -> (In
 
       minutes = minutes_for(catalog.mobs[mob].most, job.pace.gate)
       ready += minutes
-      if not passed.has(mob) { work += minutes }
+      if not passed.has(mob) { busy += minutes }
       passed.push_unique(mob)
     }
 
-    work += minutes_for(job.load_size(id), job.pace.ramp)
+    busy += minutes_for(job.load_size(id), job.pace.ramp)
     waiting += max(ready - truck.arrives, 0)
   }
 
-  (work, waiting)
+  (busy, waiting)
 }
 
 // The least handling that could bring these cattle home: for each mob, a walk from each of its pens
@@ -119,8 +120,8 @@ fn open_pens(job: Job, occupied: [Bool]) -> Int {
 // Returns none if today's trucks can no longer all be loaded.
 pub fn outlook(job: Job, catalog: Catalog, state: State) -> Outlook? {
   mobs = state.mobs()
-  (truck_work, waiting) = truck_minutes(job, catalog, state, mobs)
-  slack = state.dusk(job) - state.now - truck_work
+  (busy, waiting) = truck_minutes(job, catalog, state, mobs)
+  slack = state.dusk(job) - state.now - busy
   if slack < 0 { return none }
 
   trucks = state.position.trucks_left

@@ -38,11 +38,11 @@ test "streams never share a junction" {
 }
 
 type Head = Size where 1 <= it <= 60
-type Streams = List<(Head, Bool)> where 1 <= it.size <= 3
+type Mobs = List<(Head, Bool)> where 1 <= it.size <= 3
 
-test "asking for fewer layouts only drops the worst" (seed: u32, streams: Streams) {
+test "asking for fewer layouts only drops the worst" (seed: u32, mobs: Mobs) {
   yards = job_file.parse(tangled(seed).job_file()).yards
-  needs = streams.map(((head, wants_water)) => Need { head, wants_water })
+  needs = mobs.map(((head, wants_water)) => Need { head, wants_water })
   is_blocked = List.filled(yards.places.size, false)
   var tries = 0
   all = layouts(yards, needs, is_blocked, Limits { pennings: 4, layouts: 1000 }, edit tries)

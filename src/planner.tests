@@ -6,7 +6,7 @@ import ./moves { Breadth }
 import ./replay { replay }
 import ./splits
 import ./yards { Kind }
-import ./stations { Herd, Station, any_kind, for_one_pass, made_up, tangled, with_homes }
+import ./stations { GroupLine, Station, any_kind, for_one_pass, made_up, tangled, with_homes }
 import ./stage { Stage }
 
 // Plans a job and checks the plan. Returns a line for each step, such as "1 06:00 pass a | b".
@@ -296,7 +296,7 @@ fn written_down(take station: Station, job: Job, stage: Stage) -> Station? {
         estimate = if held.size == 1 { pen.count } else { unplaced[group] }
         if estimate == 0 or estimate > unplaced[group] { return none }
         unplaced[group] -= estimate
-        var part = Herd { ..listed[group], estimate, muster: mobs.size }
+        var part = GroupLine { ..listed[group], estimate, muster: mobs.size }
         if part.is_weaned { (part.mothers, part.is_weaned) = (none, false) }
         station.groups.push(part)
       }

@@ -2,7 +2,7 @@
 // cattle in their pens, so their groups, routes and times all have to be worked out again.
 import ./job { Job, TruckId }
 import ./loading
-import ./plan { Load, LoadOrder, Pass, Walk, Step, Way, Work }
+import ./plan { Load, LoadOrder, Pass, Step, Walk, Way, Work }
 import ./replay { check_plan }
 import ./stage { Breach, Stage }
 import ./timetable { timetable }

@@ -150,7 +150,7 @@ fn check_unused_trucks(job: Job, steps: [Step], end: Stage) {
 }
 
 // Whether a group may be left in this place, with the others that are `held` there.
-fn is_home(job: Job, group: GroupId, place: PlaceId, held: [GroupId]) -> Bool {
+fn may_be_left(job: Job, group: GroupId, place: PlaceId, held: [GroupId]) -> Bool {
   kind = job.yards.places[place].kind
   if job.groups[group].sent_to is some(end) {
     if place != end { return false }
@@ -168,7 +168,7 @@ fn check_finished(job: Job, stage: Stage) {
   }
 
   for place, held in stage.groups {
-    if not held.all(group => is_home(job, group, place, held)) { fail Breach.unfinished }
+    if not held.all(group => may_be_left(job, group, place, held)) { fail Breach.unfinished }
   }
 }
 

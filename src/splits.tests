@@ -9,10 +9,10 @@ fn least_by_trying_all(heads: [Size]) -> Int {
   if heads.size <= 1 { return 0 }
   var least = Int.max_value()
   for code in 0..Int(3).pow(heads.size - 1) {
-    var parts = List.filled(3, List<Size>())
-    for lot, head in heads { parts[code / Int(3).pow(lot) % 3].push(head) }
-    if parts.any(part => part.size == heads.size) { continue }
-    least = min(least, heads.sum() + parts.sum(part => least_by_trying_all(part)))
+    var ways = List.filled(3, List<Size>())
+    for lot, head in heads { ways[code / Int(3).pow(lot) % 3].push(head) }
+    if ways.any(way => way.size == heads.size) { continue }
+    least = min(least, heads.sum() + ways.sum(way => least_by_trying_all(way)))
   }
 
   least
@@ -40,10 +40,9 @@ test "each split has every lot once, and one of them is the best" (lots: ManyLot
   heads = lots.map(head => Size(head))
   splits = candidates(heads, in_order(heads.size))
   expect splits.all(
-    split => split.size <= 3 and split.flat_map(part => part).sorted() == in_order(heads.size)
+    split => split.size <= 3 and split.flat_map(way => way).sorted() == in_order(heads.size)
   )
-  costs = splits.map(
-    split => heads.sum() + split.sum(part => least_handling(part.map(lot => heads[lot])))
-  )
+  costs =
+    splits.map(split => heads.sum() + split.sum(way => least_handling(way.map(lot => heads[lot]))))
   if heads.size > 1 { expect costs.min() == least_handling(heads) }
 }

@@ -1,5 +1,7 @@
 // Carries out a plan's work on paper, and refuses any that the crew couldn't or mustn't do. It
-// shares no code with the planner, whose mistakes it's there to catch.
+// calls none of the code that chooses steps, whose mistakes it's there to catch. Tidying and the
+// timetable do run it, to learn where the cattle are, so a slip here could reach both a plan and
+// its check. Its claims guard against that, by tying it to the animals of herd.stet.
 part proofs/stage
 
 import ./herd { Herd, capacity, moving_keeps_count }

@@ -9,8 +9,8 @@ pub data Pen {
   count: Int = 0,  // the estimated head that are mustered here
 }
 
-// One line of the job file, so a group in several musters has several of these.
-pub data Herd {
+// One `group` line of the job file, so a group in several musters has several of these.
+pub data GroupLine {
   name: Text,
   estimate: Int,
   muster: Size,
@@ -26,7 +26,7 @@ pub data Station {
   musters: List<List<Text>>,
   pens: List<Pen> = [],
   lanes: List<(Text, Text)> = [],
-  groups: List<Herd> = [],
+  groups: List<GroupLine> = [],
   trucks: List<Lorry> = [],
   counted: List<Size> = [],  // the musters that have no margin
   now: (Int, Int)? = none,   // the day and the minute
@@ -63,7 +63,7 @@ fn Station.add_yards(edit self, edit rng: random.Rng) {
 
 fn Station.add_group(edit self, edit rng: random.Rng, muster: Size) {
   name = "g{@groups.size}"
-  var group = Herd { name, estimate: rng.between(1, 20), muster }
+  var group = GroupLine { name, estimate: rng.between(1, 20), muster }
   cows = @groups.last_where(other => other.muster == muster and other.mothers is none)
   if cows is some(mothers) and rng.chance(0.3) {
     group.mothers = mothers.name
@@ -199,7 +199,7 @@ fn Station.add_parts(edit self, edit rng: random.Rng) {
   place = rng.choice(free) else return
   muster = @musters.size
   is_lone = rng.chance(0.6)
-  var room = place.capacity / 2, parts = List<Herd>()
+  var room = place.capacity / 2, parts = List<GroupLine>()
   for group in @groups {
     estimate = rng.between(1, 10)
     is_wanted = if group.mothers is some(mothers) and not group.is_weaned {
@@ -212,7 +212,7 @@ fn Station.add_parts(edit self, edit rng: random.Rng) {
 
     is_new = parts.all(part => part.name != group.name)
     if is_wanted and is_new and estimate <= room and rng.chance(0.6) {
-      parts.push(Herd { ..group, estimate, muster })
+      parts.push(GroupLine { ..group, estimate, muster })
       room -= estimate
     }
   }
@@ -356,7 +356,7 @@ fn Station.add_stream(edit self, edit rng: random.Rng, exit: Str, junction: Str)
   }
 
   most = filled.sum(pen => pen.capacity) - rng.below(2) * rng.below(3)
-  var group = Herd { name, estimate: most * 100 / (100 + @margin), muster: 0 }
+  var group = GroupLine { name, estimate: most * 100 / (100 + @margin), muster: 0 }
   match rng.below(8) {
     0 if filled.size == 1 => group.sent_to = filled[0].name
     1 if not @pens.any(pen => pen.is_paddock) => {
