@@ -2,9 +2,7 @@
 // estimates and cattle that come in any order. It's written from the spec and README.md, and uses
 // the program only to get the text.
 import random
-import ./job_file
-import ./obstacles
-import ./planner
+import ./planning { job_at, planned }
 import ./report
 import ./stations {
   GroupLine, Lorry, Pen, Station, any_kind, clock, head_per_hour, junctions, made_up, partway,
@@ -411,9 +409,8 @@ fn Crew.follow(edit self, plan: Str) {
 
 // Returns false if the program has no plan for the station.
 fn try_station(station: Station) -> Bool {
-  job = job_file.parse(station.job_file())
-  obstacles.check(job) catch _ { return false }
-  plan = report.write(job, planner.find_plan(job, 1000) else return false)
+  found = planned(job_at(station), 1000) else return false
+  plan = report.write(found.job, found.steps)
   for muster in 0..5 {
     var crew = Crew(station, Turnout.all[min(muster, 2)], muster)
     crew.follow(plan)

@@ -1,28 +1,21 @@
 // Looks for needless handling in the plans for made-up stations. It changes a plan in every way
 // that would handle cattle less or sooner, and expects each of those to break a rule.
 import ./job { GroupId, Job, day_of, minutes_for, time_at }
-import ./job_file
-import ./obstacles
 import ./plan { Step, Walk }
-import ./planner
-import ./replay { replay }
+import ./planning { Planned, job_at, planned, replayed }
 import ./routing
 import ./stage { Stage }
 import ./stations { Station, any_kind, with_homes }
 import ./yards { PlaceId, Route, destinations }
 
-fn planned(seed: Int, make: fn(Int) -> Station) -> (Job, List<Step>)? {
-  var job = job_file.parse(make(seed).job_file())
+fn plan_at(seed: Int, make: fn(Int) -> Station) -> Planned? {
+  var job = job_at(make(seed))
   job.pace.walk = [5, 20, 100][seed % 3]  // slower than the gate, the same or faster
-  obstacles.check(job) catch _ { return none }
-  steps = try planner.find_plan(job, 100)
-  expect keeps_every_rule(job, steps)
-  (job, steps)
+  planned(job, 100)
 }
 
 fn keeps_every_rule(job: Job, steps: [Step]) -> Bool {
-  _ = replay(job, steps, job.top_counts(), job.margin_percent) catch _ { return false }
-  _ = replay(job, steps, job.estimates(), 0) catch _ { return false }
+  _ = replayed(job, steps) catch _ { return false }
   true
 }
 
@@ -40,7 +33,7 @@ fn moves_only(job: Job, step: Step, family: GroupId) -> Bool {
 // Tries the plan without every set of a family's moves, since a move and the one that undoes it can
 // only be left out together. Returns how many moves there were.
 fn check_moves_are_needed(seed: Int, make: fn(Int) -> Station) -> Int {
-  (job, steps) = planned(seed, make) else return 0
+  Planned { job, steps, .. } = plan_at(seed, make) else return 0
   var count = 0
   for family in 0..job.groups.size {
     var sets: List<List<Step>> = [[]]
@@ -115,8 +108,7 @@ fn held_back(take steps: List<Step>) -> List<Step> {
 
 // Tries walks in place of each pass that has one way. Returns how many such passes there were.
 fn check_passes_are_needed(seed: Int, make: fn(Int) -> Station) -> Int {
-  (job, steps) = planned(seed, make) else return 0
-  stages = replay(job, steps, job.top_counts(), job.margin_percent)
+  Planned { job, steps, most, .. } = plan_at(seed, make) else return 0
   var count = 0
   for at, step in steps {
     :pass(pass) = step.work else continue
@@ -124,7 +116,7 @@ fn check_passes_are_needed(seed: Int, make: fn(Int) -> Station) -> Int {
     count += 1
     for pens in every_order(pass.feeds.map(route => route[0])) {
       for ends in every_order(destinations(way.routes)) {
-        walks = walks_in_order(job, stages[at], pens, ends, step.starts)
+        walks = walks_in_order(job, most[at], pens, ends, step.starts)
         expect not keeps_every_rule(job, held_back(steps[..at] + walks + steps[at + 1..]))
       }
     }
@@ -168,7 +160,7 @@ fn brought_forward(
 
 // Tries every run of steps on every day that's no later. Returns how many nights the plan has.
 fn check_steps_are_prompt(seed: Int, make: fn(Int) -> Station) -> Int {
-  (job, steps) = planned(seed, make) else return 0
+  Planned { job, steps, .. } = plan_at(seed, make) else return 0
   for first, step in steps {
     for day in day_of(job.begins())..=day_of(step.starts) {
       for end in first + 1..=steps.size {

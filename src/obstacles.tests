@@ -1,5 +1,5 @@
 import random
-import ./job_file
+import ./planning { job_at }
 import ./samples { two_groups, two_pen_job, two_pen_lanes }
 import ./stations { GroupLine, Station, junctions, with_homes }
 
@@ -167,7 +167,7 @@ test "a group is named before any search, with the place, just if lanes can't ta
       }
     }
 
-    job = job_file.parse(station.job_file())
+    job = job_at(station)
     var message = ""
     check(job) catch e { message = e.message }
     expect message.contains("can't get") == not cut_off.is_empty()

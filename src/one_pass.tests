@@ -1,15 +1,13 @@
 import ./job_file
 import ./plan { Work }
-import ./replay { replay }
+import ./planning { replayed }
 
 // Finds the plan and checks it. Returns each step's day and kind, and the places where its routes
 // end, or for a load where they begin.
 fn one_pass(text: Str, tries: Int = 10_000) -> List<Text>? {
   job = job_file.parse(text)
-  steps = try find_one_pass(job, tries)
-  _ = replay(job, steps, job.top_counts(), job.margin_percent)
-  _ = replay(job, steps, job.estimates(), 0)
-  steps.map(step => "{day_of(step.starts)} {work_text(job, step.work)}")
+  plan = replayed(job, try find_one_pass(job, tries))
+  plan.steps.map(step => "{day_of(step.starts)} {work_text(job, step.work)}")
 }
 
 fn work_text(job: Job, work: Work) -> Text {

@@ -1,4 +1,4 @@
-import ./job_file
+import ./planning { job_at }
 import ./samples { routes, small_job }
 import ./stations { tangled }
 
@@ -41,7 +41,7 @@ type Head = Size where 1 <= it <= 60
 type Mobs = List<(Head, Bool)> where 1 <= it.size <= 3
 
 test "asking for fewer layouts only drops the worst" (seed: u32, mobs: Mobs) {
-  yards = job_file.parse(tangled(seed).job_file()).yards
+  yards = job_at(tangled(seed)).yards
   needs = mobs.map(((head, wants_water)) => Need { head, wants_water })
   is_blocked = List.filled(yards.places.size, false)
   var tries = 0

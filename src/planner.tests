@@ -1,30 +1,13 @@
 import random
-import ./job { GroupId, Pace, clock_text, day_of }
+import ./job { GroupId, Pace, day_of }
 import ./job_file
 import ./mobs { Catalog }
 import ./moves { Breadth }
-import ./replay { replay }
+import ./planning { Planned, has_obstacle, job_at, outline, planned, replayed }
 import ./splits
 import ./yards { Kind }
 import ./stations { GroupLine, Station, any_kind, for_one_pass, made_up, tangled, with_homes }
 import ./stage { Stage }
-
-// Plans a job and checks the plan. Returns a line for each step, such as "1 06:00 pass a | b".
-fn planned(text: Str, budget: Int = 30_000) -> List<Text>? {
-  job = job_file.parse(text)
-  steps = try find_plan(job, budget)
-  _ = replay(job, steps, job.top_counts(), job.margin_percent)
-  steps.map(step => {
-    work = match step.work {
-      :pass(pass) =>
-        "pass " + pass.ways.map(way => job.group_names(way.groups)).sorted().join(" | ")
-      :walk(walk) => "walk " + job.group_names(walk.groups)
-      :load(load) => "load " + job.groups[job.trucks[load.truck].group].name
-    }
-
-    "{day_of(step.starts)} {clock_text(step.starts)} {work}"
-  })
-}
 
 // Each exit leads to one pen, and a back lane joins them to the ramp and the mustering yard.
 fn three_pens(a: Str, b: Str, c: Str) -> Text {
@@ -45,39 +28,39 @@ fn three_pens(a: Str, b: Str, c: Str) -> Text {
 
 fn roomy() -> Text { three_pens("600 water", "600 water", "600 water") }
 
-test "a herd that's already sorted needs no steps" { expect planned(roomy() + "group a 100") == [] }
+test "a herd that's already sorted needs no steps" { expect outline(roomy() + "group a 100") == [] }
 
 // A pen that cattle can only be walked to.
 const spare_pen = "pen Spare 600 water\nlane Spare Back\n"
 
 test "the largest groups come off first, and the smallest are walked aside to make room" {
   herd = "group a 20\ngroup b 400\ngroup c 20\ngroup d 360\n"
-  expect planned(roomy() + herd) is none
-  expect planned(roomy() + spare_pen + herd)
+  expect outline(roomy() + herd) is none
+  expect outline(roomy() + spare_pen + herd)
     == ["1 06:00 pass a, c | b | d", "1 08:00 walk a, c", "1 08:02 pass a | c"]
 }
 
 test "a truck frees a pen for the next pass" {
   herd = "group a 400\ngroup b 360\ngroup c 20\ngroup d 20\n"
-  expect planned(roomy() + herd + "truck day 1 12:00 takes 400 a")
+  expect outline(roomy() + herd + "truck day 1 12:00 takes 400 a")
     == ["1 06:00 pass a | b | c, d", "1 08:00 walk c, d", "1 12:00 load a", "1 13:20 pass c | d"]
 }
 
 test "a group in a dry pen is walked to water, unless its truck comes that day" {
   yards = three_pens("600 water", "600", "1") + "group a 200\ngroup b 100\n"
-  expect planned(yards) == ["1 06:00 pass a | b", "1 06:45 walk b"]
-  expect planned(yards + "truck day 1 15:00 takes 200 a")
+  expect outline(yards) == ["1 06:00 pass a | b", "1 06:45 walk b"]
+  expect outline(yards + "truck day 1 15:00 takes 200 a")
     == ["1 06:00 pass a | b", "1 15:00 load a"]
 }
 
 test "work that doesn't fit in a day waits for the next" {
   herd = "group a 300\ngroup b 300\ngroup c 100\ngroup d 100\nhours 06:00 08:20\n"
-  expect planned(roomy() + spare_pen + herd)
+  expect outline(roomy() + spare_pen + herd)
     == ["1 06:00 pass a | b | c, d", "1 08:00 walk c, d", "2 06:00 pass c | d"]
 }
 
 test "the crew waits for a truck that's far in the future" {
-  expect planned(roomy() + "group a 10\ntruck day 1000000 03:00 takes 10 a")
+  expect outline(roomy() + "group a 10\ntruck day 1000000 03:00 takes 10 a")
     == ["1000000 06:00 load a"]
 }
 
@@ -94,8 +77,8 @@ test "a group that no pen holds is spread over two, unless it has young calves" 
     group bulls 10
 
     """
-  expect planned(yards + "group cows 200") == ["1 06:00 pass bulls | cows"]
-  expect planned(yards + "group cows 120\ngroup calves 80 mothers cows") is none
+  expect outline(yards + "group cows 200") == ["1 06:00 pass bulls | cows"]
+  expect outline(yards + "group cows 120\ngroup calves 80 mothers cows") is none
 }
 
 type Head = Size where 1 <= it <= 100
@@ -117,9 +100,8 @@ fn open_yards(pens: Int, counts: Counts) -> Job {
 test "one spare pen is needed, and is enough for the least handling" (counts: Counts) {
   expect find_plan(open_yards(counts.size, counts), 100) is none
   job = open_yards(counts.size + 1, counts)
-  steps = find_plan(job, 1000) else panic("there's a plan")
-  _ = replay(job, steps, job.estimates(), 0)
-  handling = steps.sum(step => {
+  plan = planned(job, 1000) else panic("there's a plan")
+  handling = plan.steps.sum(step => {
     :pass(pass) = step.work else panic("nothing needs walking")
     pass.groups().sum(group => counts[group])
   })
@@ -130,7 +112,7 @@ test "one spare pen is needed, and is enough for the least handling" (counts: Co
 test "a day can go on walks alone, ahead of a pass that takes all of the next" {
   herd = "group a 200\ngroup b 200\ngroup c 190\ngroup d 190\npace walk 100\nhours 06:00 10:00\n"
   yards = three_pens("200 water", "200 water", "400 water") + spare_pen
-  expect planned(yards + herd + "pace gate 200", usual_budget)
+  expect outline(yards + herd + "pace gate 200", usual_budget)
     == ["1 06:00 pass a | b | c, d", "2 06:00 walk c, d", "3 06:00 pass c | d"]
 }
 
@@ -144,15 +126,9 @@ test "a job that has a plan still has one if its days are as short as the longes
     for edit pen in station.pens { pen.has_water = true }
     var job = job_file.parse(station.job_file() + "\nhours 00:00 23:59")
     job.pace = Pace { gate: 600, walk: 20 }
-    obstacles.check(job) catch _ { continue }
-    steps = find_plan(job, 100) else continue
-    job.day_ends = steps.map(step => step.ends - step.starts).max() else continue
-    _ = replay(
-      job,
-      find_plan(job, 3000) else panic("no plan at station {seed}"),
-      job.top_counts(),
-      job.margin_percent,
-    )
+    plan = planned(job, 100) else continue
+    job.day_ends = plan.steps.map(step => step.ends - step.starts).max() else continue
+    _ = planned(job, 3000) else panic("no plan at station {seed}")
     shortened += 1
   }
 
@@ -175,8 +151,8 @@ test "a mob takes the long way round, if the short cut is another stream's only 
     group b 900
 
     """
-  expect planned(job) == ["1 06:00 pass a | b"]
-  expect planned(job + "lane Holding Lane gate") == ["1 06:00 pass a | b"]
+  expect outline(job) == ["1 06:00 pass a | b"]
+  expect outline(job + "lane Holding Lane gate") == ["1 06:00 pass a | b"]
 }
 
 // Each stream of the one pass has a lane of its own, so there's a plan. Other lanes then join
@@ -203,37 +179,37 @@ fn yards_with_short_cuts(seed: Int) -> Text {
 
 test "no extra lanes lose a plan, or add to its handling" (seed: u32) {
   herd = "muster Yard\ngroup a 30\ngroup b 20\ngroup c 40 to River"
-  expect planned(yards_with_short_cuts(seed) + herd, usual_budget) == ["1 06:00 pass a | b | c"]
+  expect outline(yards_with_short_cuts(seed) + herd, usual_budget) == ["1 06:00 pass a | b | c"]
 }
 
 test "work begins now, or when the hours next start" {
   herd = roomy() + "group a 200\ngroup b 200\n"
-  expect planned(herd + "now day 3 05:15") == ["3 06:00 pass a | b"]
-  expect planned(herd + "now day 3 17:00") == ["3 17:00 pass a | b"]
-  expect planned(herd + "now day 3 {each("17:01", "18:00", "23:59")}") == ["4 06:00 pass a | b"]
+  expect outline(herd + "now day 3 05:15") == ["3 06:00 pass a | b"]
+  expect outline(herd + "now day 3 17:00") == ["3 17:00 pass a | b"]
+  expect outline(herd + "now day 3 {each("17:01", "18:00", "23:59")}") == ["4 06:00 pass a | b"]
 }
 
 test "a truck that came earlier that day is waiting" {
-  expect planned(roomy() + "group a 10\ntruck day 2 07:00 takes 10 a\nnow day 2 10:30")
+  expect outline(roomy() + "group a 10\ntruck day 2 07:00 takes 10 a\nnow day 2 10:30")
     == ["2 10:30 load a"]
 }
 
 test "cattle that are already in their paddock stay there" {
   yards = roomy() + "paddock River 90 water\nlane Back River\n"
-  expect planned(yards + "group a 50 to River\nmuster River\ngroup b 40 to River")
+  expect outline(yards + "group a 50 to River\nmuster River\ngroup b 40 to River")
     == ["1 06:00 walk a"]
 }
 
 test "a truck waits until all of its group's parts are sorted" {
   herd = "group a 20\ngroup b 20\n{spare_pen}muster Spare\ngroup a 100\n"
-  expect planned(roomy() + herd + "truck day 1 06:00 takes 50 a")
+  expect outline(roomy() + herd + "truck day 1 06:00 takes 50 a")
     == ["1 06:00 pass a | b", "1 06:06 load a"]
 }
 
 test "parts are left where they are, unless pens or water are short" {
   parts = "pen A 100 water\npen B 100 water\nlane A B\nmuster A\ngroup a 40\nmuster B\ngroup a 30\n"
-  expect planned(parts) == []
-  expect planned(parts + "pen C 50\nlane C B\nmuster C\ngroup b 50")
+  expect outline(parts) == []
+  expect outline(parts + "pen C 50\nlane C B\nmuster C\ngroup b 50")
     == ["1 06:00 walk a", "1 06:01 walk b"]
 }
 
@@ -256,16 +232,16 @@ fn with_cows_in_c(in_c: Str) -> Text {
 }
 
 test "a part may be spread over pens that have young calves, unless it has some of its own" {
-  expect planned(with_cows_in_c("group cows 40")) == ["1 06:00 walk cows"]
-  expect planned(with_cows_in_c("group cows 10\ngroup calves 10 mothers cows"))
+  expect outline(with_cows_in_c("group cows 40")) == ["1 06:00 walk cows"]
+  expect outline(with_cows_in_c("group cows 10\ngroup calves 10 mothers cows"))
     == ["1 06:00 walk cows, calves"]
-  expect planned(with_cows_in_c("group cows 20\ngroup calves 20 mothers cows")) is none
+  expect outline(with_cows_in_c("group cows 20\ngroup calves 20 mothers cows")) is none
 }
 
 test "mobs of several groups never join, even if they are bound for one paddock" {
   mobs = "pen A 99 water\npen B 99\npaddock P 99 water\nlane A B\nlane gate A P\n"
   herd = "group a 10 to P\ngroup b 10 to P\n"
-  expect planned("{mobs}muster A\n{herd}muster B\n{herd}")
+  expect outline("{mobs}muster A\n{herd}muster B\n{herd}")
     == ["1 06:00 walk a, b", "1 06:01 walk a, b"]
   job = job_file.parse("{mobs}muster A\n{herd}muster B\n{herd}")
   var catalog = Catalog(job)
@@ -315,20 +291,16 @@ test "a plan that's stopped after any step can be planned again from there" {
   for seed in 0..200 {
     var station = if seed % 2 == 0 { made_up(seed) } else { tangled(seed) }
     station.margin = 0
-    job = job_file.parse(station.job_file())
-    obstacles.check(job) catch _ { continue }
-    steps = find_plan(job, 100) else continue
-    stages = replay(job, steps, job.estimates(), 0)
+    plan = planned(job_at(station), 100) else continue
     var trucks =
       station.trucks.sorted_by(truck => (truck.day, truck.hour)).map(truck => some(truck))
-    for done, step in steps {
+    for done, step in plan.steps {
       if step.work is :load(load) { trucks[load.truck] = none }
-      var stopped = written_down(station, job, stages[done + 1]) else continue
+      var stopped = written_down(station, plan.job, plan.expected[done + 1]) else continue
       stopped.now = (day_of(step.ends), step.ends % (24 * 60))
       stopped.trucks = trucks.filter_map(truck => truck)
       stopped.trucks.retain(truck => stopped.groups.any(group => group.name == truck.group))
-      expect obstacles.check(job_file.parse(stopped.job_file())) succeeds
-      expect planned(stopped.job_file(), 3000) is not none
+      expect planned(job_at(stopped), 3000) is not none
       stops += 1
     }
   }
@@ -336,48 +308,35 @@ test "a plan that's stopped after any step can be planned again from there" {
   expect stops >= 500
 }
 
-// The days that a plan takes, and its head through the gate by the estimates and at most.
-fn days_and_gated(job: Job, steps: [Step]) -> List<Int> {
-  expected = replay(job, steps, job.estimates(), 0)
-  most = replay(job, steps, job.top_counts(), job.margin_percent)
-  var totals: List<Int> = [day_of(steps.last()?.ends else job.begins()), 0, 0]
-  for at, step in steps {
-    :pass(pass) = step.work else continue
-    totals[1] += pass.feeds.sum(route => expected[at].stock.heads[route[0]])
-    totals[2] += pass.feeds.sum(route => most[at].stock.heads[route[0]])
-  }
-
-  totals
-}
-
 test "tidying adds no day to a plan, and no head through the gate" (seed: u32) {
-  job = job_file.parse(any_kind(seed).job_file())
-  obstacles.check(job) catch _ { return }
+  job = job_at(any_kind(seed))
+  if has_obstacle(job) { return }
   var search = Search(job, Allowance { budget: 100 })
   search.run(job)
   found = search.best_steps() else return
-  before = days_and_gated(job, found)
-  for at, total in days_and_gated(job, tidy(job, found)) { expect total <= before[at] }
+  (before, after) = (replayed(job, found), replayed(job, tidy(job, found)))
+  expect after.last_day() <= before.last_day()
+  expect after.gated().0 <= before.gated().0 and after.gated().1 <= before.gated().1
 }
 
 test "two groups swap pens by way of a third" {
   yards = "pen A 9 water\npen B 9 water\njunction J\nlane A J B\n"
   herd = "muster A\ngroup a 8 to B\nmuster B\ngroup b 4 to A\n"
-  expect planned(yards + herd) is none
-  expect planned(yards + herd + "pen C 9\nlane C J")
+  expect outline(yards + herd) is none
+  expect outline(yards + herd + "pen C 9\nlane C J")
     == ["1 06:00 walk b", "1 06:01 walk a", "1 06:02 walk b"]
 }
 
 test "a group leaves its pen to let others through, and goes back" {
   yards = "pen A 9 water\npen B 9 water\npen Aside 5\nlane A B ramp\nlane B Aside\n"
   herd = "muster A\ngroup a 9\nmuster B\ngroup b 5 to B\ntruck day 2 09:00 takes 9 a"
-  expect planned(yards + herd) == ["2 06:00 walk b", "2 09:00 load a", "2 09:02 walk b"]
+  expect outline(yards + herd) == ["2 06:00 walk b", "2 09:00 load a", "2 09:02 walk b"]
 }
 
 test "a group that's spread over many pens is walked to one of them" {
   pens = List.filled_by(30, at => "P{at}")
   yards = "junction J\n" + pens.map(pen => "pen {pen} 300 water\nlane {pen} J\n").join("")
-  expect planned(yards + "muster {pens.join(" 10 ")} 10\ngroup a 300 to P7", 100)?.size == 29
+  expect outline(yards + "muster {pens.join(" 10 ")} 10\ngroup a 300 to P7", 100)?.size == 29
 }
 
 // The plan for the first job is one for the second too.
@@ -385,10 +344,9 @@ test "a job still has a plan if its groups are sent to the pens where they'd hav
   set_time_limit(120s)
   var sent = 0
   for seed in 0..300 {
-    var job = job_file.parse(any_kind(seed).job_file())
-    obstacles.check(job) catch _ { continue }
-    steps = find_plan(job, 100) else continue
-    end = replay(job, steps, job.top_counts(), job.margin_percent)[steps.size]
+    var job = job_at(any_kind(seed))
+    plan = planned(job, 100) else continue
+    end = plan.most[plan.steps.size]
     for group in 0..job.groups.size {
       cows = job.family(group)
       [place] = end.places_of(cows) else continue
@@ -397,9 +355,7 @@ test "a job still has a plan if its groups are sent to the pens where they'd hav
       sent += Int(job.yards.places[place].kind is :pen)
     }
 
-    expect obstacles.check(job) succeeds
-    again = find_plan(job, 3000) else panic("no plan at station {seed}")
-    _ = replay(job, again, job.top_counts(), job.margin_percent)
+    _ = planned(job, 3000) else panic("no plan at station {seed}")
   }
 
   expect sent >= 175
@@ -408,7 +364,7 @@ test "a job still has a plan if its groups are sent to the pens where they'd hav
 test "a row of pens is filled from the far end" {
   yards = roomy() + "pen D 600 water\npen E 600 water\nlane A D E\n"
   herd = "group a 300 to A\ngroup d 200 to D\ngroup e 100 to E\n"
-  expect planned(yards + herd) == ["1 06:00 pass a | d | e", "1 07:30 walk d", "1 07:36 walk a"]
+  expect outline(yards + herd) == ["1 06:00 pass a | d | e", "1 07:30 walk d", "1 07:36 walk a"]
 }
 
 // There are four pens besides the rows, so few groups can wait for their turn.
@@ -425,7 +381,7 @@ test "three long rows are too, though that isn't the order with the least handli
     herd.add("group g{at} {170 - 9 * at} to P{at}\n")
   }
 
-  expect planned("{yards}muster Yard\n{herd}") is not none
+  expect outline("{yards}muster Yard\n{herd}") is not none
 }
 
 test "an hour's work with no truck to wait for ends on the first day" {
@@ -452,7 +408,7 @@ test "an hour's work with no truck to wait for ends on the first day" {
     muster P7 counted
     group strays 10
     """
-  steps = planned(job, usual_budget) else panic("there's a plan")
+  steps = outline(job, usual_budget) else panic("there's a plan")
   expect steps.filter(step => not step.starts_with("1 ")) == []
 }
 
@@ -471,7 +427,7 @@ fn steers_in_three_pens(truck_room: Int) -> Text {
 }
 
 test "no cattle are walked just so that a dry pen is the emptiest" {
-  expect planned(steers_in_three_pens(79)) == ["1 09:00 load steers"]
+  expect outline(steers_in_three_pens(79)) == ["1 09:00 load steers"]
 }
 
 // A pen of steers. Its lane goes to an earlier pen, or to the ramp's if there's no such pen.
@@ -560,7 +516,7 @@ test "the order of the lanes doesn't cost a pass" {
     group cows 583
     group bulls 28
     """
-  expect planned(job) == ["1 06:00 pass bulls | cows | steers"]
+  expect outline(job) == ["1 06:00 pass bulls | cows | steers"]
 }
 
 test "two groups get their pass, though the lanes offer many ways to block each other" {
@@ -585,12 +541,12 @@ test "two groups get their pass, though the lanes offer many ways to block each 
     group steers 120
     group heifers 150
     """
-  expect planned(job) == ["1 06:00 pass heifers | steers"]
+  expect outline(job) == ["1 06:00 pass heifers | steers"]
 }
 
 fn check_one_pass(seed: Int) {
   text = for_one_pass(seed).job_file().replace("pace gate 20", "pace gate 400")
-  steps = planned(text, 3000) else panic("no plan at station {seed}")
+  steps = outline(text, 3000) else panic("no plan at station {seed}")
   expect steps.filter(step => not step.contains(" load ")) is [only] and only.contains(" pass ")
 }
 
@@ -621,10 +577,8 @@ fn side_by_side(watered: [Int], dry: [Int], herd: [Int]) -> Text {
 
 // The day that a plan ends, its head through the gate and its number of steps.
 fn summary(text: Str) -> (Int, Int, Int)? {
-  job = job_file.parse(text)
-  steps = try find_plan(job, 30_000)
-  totals = days_and_gated(job, steps)
-  (totals[0], totals[1], steps.size)
+  plan = try planned(job_file.parse(text), 30_000)
+  (plan.last_day(), plan.gated().0, plan.steps.size)
 }
 
 test "spare dry pens add nothing to an easy job" {
@@ -640,11 +594,11 @@ test "the same with two thousand head" {
 }
 
 // The head through the gate, and what README.md counts for each walk.
-fn handling_in(job: Job, steps: [Step]) -> Int {
-  most = replay(job, steps, job.top_counts(), job.margin_percent)
-  var handling = days_and_gated(job, steps)[1]
-  for at, step in steps {
-    if step.work is :walk(walk) { handling += most[at].stock.heads[walk.routes[0][0]] / 4 + 20 }
+fn handling_in(plan: Planned) -> Int {
+  var handling = plan.gated().0
+  for at, step in plan.steps {
+    :walk(walk) = step.work else continue
+    handling += plan.most[at].stock.heads[walk.routes[0][0]] / 4 + 20
   }
 
   handling
@@ -656,14 +610,12 @@ fn ticks_for(job: Job) -> Int { attempt(job, Search(job, Allowance { budget: 100
 // be missed if the job takes longer to search without them than with them.
 fn check_dry_pens_do_no_harm(without: Str, with_dry: Str, may_be_slow: Bool = false) -> Bool {
   (fewer, job) = (job_file.parse(without), job_file.parse(with_dry))
-  obstacles.check(fewer) catch _ { return false }
-  plain = find_plan(fewer, 1000) else return false
-  expect obstacles.check(job) succeeds
-  steps = find_plan(job, 1000) else panic("the dry pens have lost the plan")
+  plain = planned(fewer, 1000) else return false
+  plan = planned(job, 1000) else panic("the dry pens have lost the plan")
 
   // A dry pen may open a route for walks in place of such a pass, whatever they count for.
-  if plain.any(step => step.work is :pass(pass) and pass.ways.size == 1) { return true }
-  expect handling_in(job, steps) <= handling_in(fewer, plain)
+  if plain.steps.any(step => step.work is :pass(pass) and pass.ways.size == 1) { return true }
+  expect handling_in(plan) <= handling_in(plain)
     or (may_be_slow and ticks_for(fewer) > max(ticks_for(job) * 3 / 4, trifling_ticks))
   true
 }
@@ -692,11 +644,11 @@ test "they add no handling at all at these stations" {
 
 test "a tight job that needs the usual budget for it gets no more handling from its dry pens" {
   set_time_limit(120s)
-  job = job_file.parse(with_homes(29).job_file())
+  job = job_at(with_homes(29))
   fewer = Job { ..job, yards: job.yards.without(job.empty_dry_pens()) }
-  steps = find_plan(job, usual_budget) else panic("there's a plan")
-  plain = find_plan(fewer, usual_budget) else panic("there's a plan")
-  expect handling_in(job, steps) <= handling_in(fewer, plain)
+  plan = planned(job, usual_budget) else panic("there's a plan")
+  plain = planned(fewer, usual_budget) else panic("there's a plan")
+  expect handling_in(plan) <= handling_in(plain)
 }
 
 test "dry pens add no handling in roomy yards, however many there are" (seed: u32) {
@@ -725,5 +677,5 @@ test "a pass sends each group on through its dry pen to the water" {
     )
   }
 
-  expect planned(job) == ["1 06:00 pass g0 | g1 | g2"]
+  expect outline(job) == ["1 06:00 pass g0 | g1 | g2"]
 }

@@ -1,6 +1,6 @@
 import ./job_file
-import ./obstacles
 import ./planner { usual_budget }
+import ./planning { has_obstacle, job_at }
 import ./stations { any_kind }
 
 // Every exit leads to a third of the pens, and through those to the rest. The gate is too slow for
@@ -43,8 +43,8 @@ test "a search that's given a limit on its ticks stops soon after it" {
 }
 
 test "a search that pauses goes on just as it would have" (seed: u32) {
-  job = job_file.parse(any_kind(seed).job_file())
-  obstacles.check(job) catch _ { return }
+  job = job_at(any_kind(seed))
+  if has_obstacle(job) { return }
   allowance = Allowance { budget: 1000 }
   var paused = Search(job, allowance), unbroken = Search(job, allowance)
   paused.run(job, patience: 1)
