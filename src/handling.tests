@@ -2,7 +2,7 @@
 // that would handle cattle less or sooner, and expects each of those to break a rule.
 import ./job { GroupId, Job, day_of, minutes_for, time_at }
 import ./plan { Step, Walk }
-import ./planning { Planned, job_at, planned, replayed }
+import ./planning { Planned, every_order, job_at, planned, replayed }
 import ./routing
 import ./stage { Stage }
 import ./stations { Station, any_kind, with_homes }
@@ -57,13 +57,6 @@ test "no move of sorted cattle could be left out" (seed: u32) {
 test "the same at enough stations to have many such moves" {
   set_time_limit(120s)
   expect List.filled_by(1000, seed => check_moves_are_needed(seed, any_kind)).sum() >= 500
-}
-
-fn every_order(places: [PlaceId]) -> List<List<PlaceId>> {
-  if places.is_empty() { return [[]] }
-  places.flat_map(first => {
-    every_order(places.filter(place => place != first)).map(rest => [first] + rest)
-  })
 }
 
 // Walks that empty these pens in order. Each fills the ends that it can reach, also in order.

@@ -1,9 +1,11 @@
 import ./job_file
+import ./samples { place }
 
 // The shares of three pens that each hold 100.
 fn shares_of(pen_counts: List<Size>, head: Int, margin_percent: Size) -> List<Size> {
   job = job_file.parse("pen A 100\npen B 100\npen C 100")
-  job.shares(Muster { pens: [5, 6, 7], pen_counts }, head, margin_percent)
+  pens = ["A", "B", "C"].map(name => place(name, job))
+  job.shares(Muster { pens, pen_counts }, head, margin_percent)
 }
 
 test "a muster's pen has its count and its margin, rounded down, or its capacity" {

@@ -1,7 +1,6 @@
 import ./job_file
-import ./samples { job_with_more, small_job, sorting_pass }
+import ./samples { job_with_more, place, small_job, sorting_pass }
 import ./stage { Stage }
-import ./yards { ramp }
 
 const wide = Breadth { splits: 9, pennings: 9, layouts: 99, detours: 9 }
 
@@ -45,7 +44,7 @@ fn spread_job() -> Job {
   var job = small_job()
   job.groups[1].stays_with = none
   job.groups[1].sent_to = none
-  job.musters[0].pens.push(job.yards.find("A") else panic("a typo"))
+  job.musters[0].pens.push(place("A"))
   job.musters[0].pen_counts = [165, 55]
   job.margin_percent = 7
   job
@@ -63,8 +62,8 @@ test "any moves can be carried out, and leave the cattle where the planner think
     state = options[Int(pick) % options.size]
     step = state.trail?.last else panic("a move is a step")
     expect stage.run(job, step.work) == step.ends - step.starts
-    for at, place in job.yards.places {
-      if place.kind is :pen {
+    for at, listed in job.yards.places {
+      if listed.kind is :pen {
         expect stage.stock.heads[at] == (state.position.pens[at]?.head else 0)
       }
     }
@@ -83,8 +82,7 @@ test "a mob that's partly in its paddock doesn't go through the gate" {
   var catalog = Catalog(job)
   start = State.at_muster(job, catalog)
   expect not start.every_pass(job, edit catalog, 0).is_empty()
-  [half_out] =
-    start.walks(job, edit catalog, job.musters[0].pens[1], wide) else panic("B leads only to P")
+  [half_out] = start.walks(job, edit catalog, place("B", job), wide) else panic("B leads only to P")
   expect half_out.every_pass(job, edit catalog, 0).is_empty()
 }
 
@@ -106,7 +104,7 @@ test "a pass takes all the pens of parts that have joined in some" {
     group cows 5
     """)
   var catalog = Catalog(job)
-  [joined] = State.at_muster(job, catalog).walks(job, edit catalog, job.musters[1].pens[0], wide)
+  [joined] = State.at_muster(job, catalog).walks(job, edit catalog, place("C", job), wide)
     else panic("C leads only to B")
   [passed] = joined.every_pass(job, edit catalog, 0) else panic("there's one way through the gate")
   :pass(pass) = passed.steps()[1].work else panic("it's a pass")
@@ -129,5 +127,6 @@ test "a sorted group is away in every pen but the one that it's sent to" {
     group steers 5
     """)
   catalog = Catalog(job)
-  expect State.at_muster(job, catalog).pens_away(catalog) == [(ramp + 2, Held { mob: 0, head: 20 })]
+  expect State.at_muster(job, catalog).pens_away(catalog)
+    == [(place("B", job), Held { mob: 0, head: 20 })]
 }

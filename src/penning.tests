@@ -1,11 +1,11 @@
 import ./planning { job_at }
-import ./samples { routes, small_job }
+import ./samples { place, small_job }
 import ./stations { tangled }
 
 // The best layout while the herd is in Yard, as each way's routes.
 fn best_layout(needs: [Need]) -> List<Text>? {
   yards = small_job().yards
-  is_blocked = yards.places.map(place => place.name == "Yard")
+  is_blocked = yards.places.map(pen => pen.name == "Yard")
   var tries = 0
   found = layouts(yards, needs, is_blocked, Limits { pennings: 3, layouts: 1 }, edit tries)
   (try found.first()).map(way => way.routes.map(route => yards.route_text(route)).join(", "))
@@ -24,14 +24,14 @@ test "a large mob fills several pens, the farthest first, unless it needs one pe
 }
 
 test "a mob goes to its own home if it can, and to another's only if it has to" {
-  (a, c) = (routes("A")[0][0], routes("C")[0][0])
+  (a, c) = (place("A"), place("C"))
   expect best_layout([Need { head: 10, home: a, homes: [a, c] }]) == ["left > A"]
   expect best_layout([Need { head: 60, wants_water: true, homes: [c] }]) == ["left > A"]
   expect best_layout([Need { head: 100, needs_one_pen: true, homes: [a] }]) == ["left > A"]
 }
 
 test "streams never share a junction" {
-  to_river = Need { head: 150, paddock: routes("River")[0][0], needs_one_pen: true }
+  to_river = Need { head: 150, paddock: place("River"), needs_one_pen: true }
   expect best_layout([to_river, Need { head: 50 }, Need { head: 50 }])
     == ["right > J > River", "left > A", "middle > B > C"]
   expect best_layout([to_river, Need { head: 150 }]) is none

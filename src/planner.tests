@@ -3,7 +3,7 @@ import ./job { GroupId, Pace, day_of }
 import ./job_file
 import ./mobs { Catalog }
 import ./moves { Breadth }
-import ./planning { Planned, has_obstacle, job_at, outline, planned, replayed }
+import ./planning { Planned, every_order, has_obstacle, job_at, outline, planned, replayed }
 import ./splits
 import ./yards { Kind }
 import ./stations { GroupLine, Station, any_kind, for_one_pass, made_up, tangled, with_homes }
@@ -450,13 +450,6 @@ fn empties_dry_pens(pens: [SteerPen], order: [Size], room: Int) -> Bool {
   order[..last_dry + 1].sum(at => pens[at].head) <= room
 }
 
-fn every_order(count: Size) -> List<List<Size>> {
-  if count == 0 { return [[]] }
-  every_order(count - 1).flat_map(rest => {
-    List.filled_by(count, at => rest[..at] + [Size(count - 1)] + rest[at..])
-  })
-}
-
 test "a load is the whole plan if any order empties the dry pens, and is emptiest first if that does" {
   set_time_limit(120s)
   var reordered = 0
@@ -477,13 +470,14 @@ test "a load is the whole plan if any order empties the dry pens, and is empties
       muster.add(" P{at} {pen.head}")
     }
 
-    orders = every_order(pens.size).map(wanted => loading_order(pens, wanted))
+    listed = List.filled_by(pens.size, at => Size(at))
+    orders = every_order(listed).map(wanted => loading_order(pens, wanted))
     if not orders.any(order => empties_dry_pens(pens, order, room)) { continue }
     job = job_file.parse("{text}{muster}\ngroup a {total}\ntruck day 1 09:00 takes {room} a")
     steps = find_plan(job, 3000) else panic("no plan at station {seed}")
     [step] = steps else panic("needless moves at station {seed}")
     :load(load) = step.work else panic("the truck needs a load")
-    by_size = List.filled_by(pens.size, at => Size(at)).sorted_by(at => pens[at].head)
+    by_size = listed.sorted_by(at => pens[at].head)
     usual = loading_order(pens, by_size)
     if empties_dry_pens(pens, usual, room) {
       expect load.routes.map(route => job.yards.places[route[0]].name) == usual.map(at => "P{at}")

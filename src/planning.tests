@@ -61,3 +61,11 @@ pub fn outline(text: Str, budget: Int = 30_000) -> List<Text>? {
     "{day_of(step.starts)} {clock_text(step.starts)} {work}"
   })
 }
+
+// For the models that try everything.
+pub fn every_order(items: [Size]) -> List<List<Size>> {
+  if items.is_empty() { return [[]] }
+  items.flat_map(first => {
+    every_order(items.filter(item => item != first)).map(rest => [first] + rest)
+  })
+}

@@ -1,5 +1,5 @@
 import ./plan { Work }
-import ./samples { job_with_more, load, pass, small_job, sorting_pass, walk }
+import ./samples { job_with_more, load, pass, place, small_job, sorting_pass, walk }
 
 // A step that takes one hour.
 fn step_at(day: Int, hour: Int, work: Work) -> Step {
@@ -131,14 +131,14 @@ test "no step starts before now, and only the nights from then on need water" {
 test "a pen has cattle from two musters only if they're one group, with its young calves" {
   job = job_with_more("cows", 5)
   var stage = Stage.at_muster(job, job.estimates(), 0)
-  stage.groups[ramp + 2] = [0, 1, 4]
+  stage.groups[place("A")] = [0, 1, 4]
   expect check_musters_apart(job, stage) succeeds
-  stage.groups[ramp + 2] = [each(2, 3), 4]
+  stage.groups[place("A")] = [each(2, 3), 4]
   expect check_musters_apart(job, stage) fails Breach.mobs_mixed
 }
 
 test "a group that's sent to a pen has to end there, every head of it" {
-  (a, c) = (ramp + 2, ramp + 4)
+  (a, c) = (place("A"), place("C"))
   var job = small_job()
   job.groups[3].sent_to = a
   expect follow(good_plan(), job) == 3
@@ -153,14 +153,14 @@ test "a group that's sent to a pen has to end there, every head of it" {
 
 test "so does its part in another muster, and so do its young calves" {
   var job = job_with_more("bulls", 5)
-  job.groups[3].sent_to = ramp + 2
+  job.groups[3].sent_to = place("A")
   var stage = Stage.at_muster(job, job.estimates(), 0)
-  stage.groups[ramp + 1] = []
-  stage.groups[ramp + 2] = [3]
+  stage.groups[place("Yard")] = []
+  stage.groups[place("A")] = [3]
   expect check_arrivals(job, stage) fails Breach.unfinished
-  (stage.groups[ramp + 2], stage.groups[ramp + 4]) = ([3, 4], [])
+  (stage.groups[place("A")], stage.groups[place("C")]) = ([3, 4], [])
   expect check_arrivals(job, stage) succeeds
-  stage.groups[ramp + 1] = [1]
+  stage.groups[place("Yard")] = [1]
   expect check_arrivals(job, stage) fails Breach.unfinished
 }
 

@@ -2,7 +2,7 @@
 import ./job { Group, GroupId, Job, Muster }
 import ./job_file
 import ./plan { Load, Pass, Walk, Way, Work }
-import ./yards { Route }
+import ./yards { PlaceId, Route }
 
 pub fn small_job() -> Job {
   job_file.parse("""
@@ -31,15 +31,18 @@ pub fn small_job() -> Job {
 pub fn job_with_more(name: Str, estimate: Size) -> Job {
   var job = small_job()
   first = groups(name)[0]
-  job.musters.push(Muster { pens: routes("C")[0], groups: [job.groups.size] })
+  job.musters.push(Muster { pens: [place("C")], groups: [job.groups.size] })
   job.groups.push(Group { ..job.groups[first], estimate, first_part: first })
   job
 }
 
+pub fn place(name: Str, job: Job = small_job()) -> PlaceId {
+  job.yards.find(name) else panic("a typo")
+}
+
 // Reads routes such as "A J B, A Yard".
-pub fn routes(text: Str) -> List<Route> {
-  yards = small_job().yards
-  text.split(',').map(route => route.words().map(name => yards.find(name) else panic("a typo")))
+pub fn routes(text: Str, job: Job = small_job()) -> List<Route> {
+  text.split(',').map(route => route.words().map(name => place(name, job)))
 }
 
 pub fn groups(names: Str) -> List<GroupId> {

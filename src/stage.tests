@@ -1,10 +1,10 @@
-import ./samples { job_with_more, load, pass, small_job, sorting_pass, walk }
+import ./samples { job_with_more, load, pass, place, small_job, sorting_pass, walk }
 
 // Returns the head on trucks, and then in Yard, A, B, C and River.
 fn heads_after(works: [Work], job: Job = small_job()) -> List<Size> {
   var stage = Stage.at_muster(job, job.estimates(), 0)
   for work in works { _ = stage.run(job, work) }
-  copy stage.stock.heads[ramp..ramp + 6]
+  ["ramp", "Yard", "A", "B", "C", "River"].map(name => stage.stock.heads[place(name, job)])
 }
 
 test "a pass, a load and a walk" {
@@ -30,7 +30,7 @@ test "a muster has to fit its pens" {
 
 test "a walk needs room for its pen's own count and margin, though the pen before has room" {
   var job = small_job()
-  (yard, a) = (ramp + 1, ramp + 2)
+  (yard, a) = (place("Yard"), place("A"))
   job.musters[0] = Muster { pens: [yard, a], pen_counts: [165, 55], groups: [0, 1, 2, 3] }
   work = walk("cows calves steers bulls", "A J B")
   expect heads_after([work], job) == [0, 165, 0, 55, 0, 0]
@@ -122,7 +122,7 @@ test "a truck takes all of a mob with young calves, or none of it" {
 test "a muster in a paddock has only the groups that are bound for it" {
   var job = small_job()
   job.musters[0].groups = [2, 3]
-  job.musters.push(Muster { pens: [ramp + 5], groups: [0, 1] })
+  job.musters.push(Muster { pens: [place("River")], groups: [0, 1] })
   expect heads_after([], job) == [0, 120, 0, 0, 0, 100]
   (job.musters[0].groups, job.musters[1].groups) = ([2], [0, 1, 3])
   expect heads_after([], job) fails Breach.mobs_mixed
@@ -155,7 +155,7 @@ test "a part that's still mixed joins no other, and is joined by none" {
 
 test "a pass takes one mob, and can't send a group's parts two ways" {
   var job = job_with_more_bulls()
-  job.yards.add_lane(ramp + 4, gate)
+  job.yards.add_lane(place("C"), gate)
   both = pass("Yard gate, C gate", [("cows calves", "left A"), ("steers bulls more", "right J B")])
   expect heads_after([both], job) fails Breach.wrong_cattle
   apart = pass("C gate", [("bulls", "left A Yard"), ("more", "middle B")])
@@ -173,7 +173,7 @@ test "a truck takes from all of a group's parts, and from none until all are sor
 
 test "what a truck leaves of a part can go through the gate" {
   var job = job_with_more_bulls()
-  job.yards.add_lane(ramp + 4, gate)
+  job.yards.add_lane(place("C"), gate)
   again = pass("C gate", [("more", "middle B")])
   expect heads_after([bulls_to("middle B"), load("B ramp, C ramp"), again], job)
     == [12, 0, 50, 3, 0, 100]

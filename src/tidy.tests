@@ -1,21 +1,17 @@
 import ./job { clock_text }
 import ./job_file
+import ./samples { routes }
 import ./yards { Route }
-
-// Reads routes such as "A Back B, A Back C".
-fn routes(job: Job, text: Str) -> List<Route> {
-  text.split(',').map(route => route.words().map(name => job.yards.find(name) else panic("a typo")))
-}
 
 // Reads a step such as "walk A B", "load A ramp" or "pass A gate / left B". A pass has one way, and
 // a load is for the first truck.
 fn sketch_of(job: Job, line: Str) -> Sketch {
   (text, way) = line[5..].cut('/')
-  first = routes(job, text)
+  first = routes(text, job)
   match line[..4] {
     "walk" => :walk(first)
     "load" => :load(Load { truck: 0, routes: first })
-    else => :one_way_pass(first, routes(job, way else panic("no way")))
+    else => :one_way_pass(first, routes(way else panic("no way"), job))
   }
 }
 
