@@ -1,6 +1,7 @@
 import ./job_file
 import ./plan { Work }
-import ./planning { replayed }
+import ./planning { outline, replayed }
+import ./stations { for_one_pass }
 
 // Finds the plan and checks it. Returns each step's day and kind, and the places where its routes
 // end, or for a load where they begin.
@@ -85,4 +86,68 @@ test "young calves aren't spread over pens" {
 test "a sorted mob may take the pass" {
   job = "pen Dry 50\npen A 50 water\nlane Dry gate\nlane left A\nmuster Dry\ngroup a 50"
   expect one_pass(job) == ["1 pass A"]
+}
+
+// The rest go through the whole planner, which only runs this search if its others fall short.
+
+test "the order of the lanes doesn't cost a pass" {
+  set_time_limit(120s)
+  var lanes: List<Text> = ["Holding gate", "middle M B", "right C Back", "L D Back", "M E Back"]
+  lanes.insert(each(1, 5), "left L A Back Holding")
+  job = """
+    margin 10%
+    pen Holding 1250
+    pen A 600 water
+    pen B 300 water
+    pen C 300 water
+    pen D 300 water
+    pen E 100 water
+    junction L
+    junction M
+    junction Back
+    lane {lanes.join("\nlane ")}
+    muster Holding
+    group steers 387
+    group cows 583
+    group bulls 28
+    """
+  expect outline(job) == ["1 06:00 pass bulls | cows | steers"]
+}
+
+test "two groups get their pass, though the lanes offer many ways to block each other" {
+  job = """
+    pen Holding 270 water
+    pen A 30 water
+    pen B 50 water
+    pen C 80 water
+    pen D 50 water
+    pen E 80 water
+    junction L
+    junction M
+    junction R
+    junction Back
+    lane Holding gate
+    lane left L A
+    lane middle M B Back
+    lane right R C Back
+    lane L D Back
+    lane M E Back
+    muster Holding
+    group steers 120
+    group heifers 150
+    """
+  expect outline(job) == ["1 06:00 pass heifers | steers"]
+}
+
+fn check_one_pass(seed: Int) {
+  text = for_one_pass(seed).job_file().replace("pace gate 20", "pace gate 400")
+  steps = outline(text, 3000) else panic("no plan at station {seed}")
+  expect steps.filter(step => not step.contains(" load ")) is [only] and only.contains(" pass ")
+}
+
+test "a job that one pass can finish gets that and no walks" (seed: u32) { check_one_pass(seed) }
+
+test "the same at enough stations to have many that are hard" {
+  set_time_limit(120s)
+  for seed in 0..1000 { check_one_pass(seed) }
 }

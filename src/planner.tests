@@ -1,37 +1,12 @@
 import random
-import ./job { GroupId, Pace, day_of }
+import ./job { Pace }
 import ./job_file
-import ./mobs { Catalog }
-import ./moves { Breadth }
-import ./planning { Planned, every_order, has_obstacle, job_at, outline, planned, replayed }
+import ./planning { Planned, job_at, outline, planned }
+import ./samples { roomy, spare_pen, three_pens }
 import ./splits
-import ./yards { Kind }
-import ./stations { GroupLine, Station, any_kind, for_one_pass, made_up, tangled, with_homes }
-import ./stage { Stage }
-
-// Each exit leads to one pen, and a back lane joins them to the ramp and the mustering yard.
-fn three_pens(a: Str, b: Str, c: Str) -> Text {
-  """
-    pen Yard 1000 water
-    pen A {a}
-    pen B {b}
-    pen C {c}
-    junction Back
-    lane gate Yard Back ramp
-    lane left A Back
-    lane middle B Back
-    lane right C Back
-    muster Yard
-
-    """
-}
-
-fn roomy() -> Text { three_pens("600 water", "600 water", "600 water") }
+import ./stations { Station, any_kind, made_up, tangled, with_homes }
 
 test "a herd that's already sorted needs no steps" { expect outline(roomy() + "group a 100") == [] }
-
-// A pen that cattle can only be walked to.
-const spare_pen = "pen Spare 600 water\nlane Spare Back\n"
 
 test "the largest groups come off first, and the smallest are walked aside to make room" {
   herd = "group a 20\ngroup b 400\ngroup c 20\ngroup d 360\n"
@@ -182,208 +157,6 @@ test "no extra lanes lose a plan, or add to its handling" (seed: u32) {
   expect outline(yards_with_short_cuts(seed) + herd, usual_budget) == ["1 06:00 pass a | b | c"]
 }
 
-test "work begins now, or when the hours next start" {
-  herd = roomy() + "group a 200\ngroup b 200\n"
-  expect outline(herd + "now day 3 05:15") == ["3 06:00 pass a | b"]
-  expect outline(herd + "now day 3 17:00") == ["3 17:00 pass a | b"]
-  expect outline(herd + "now day 3 {each("17:01", "18:00", "23:59")}") == ["4 06:00 pass a | b"]
-}
-
-test "a truck that came earlier that day is waiting" {
-  expect outline(roomy() + "group a 10\ntruck day 2 07:00 takes 10 a\nnow day 2 10:30")
-    == ["2 10:30 load a"]
-}
-
-test "cattle that are already in their paddock stay there" {
-  yards = roomy() + "paddock River 90 water\nlane Back River\n"
-  expect outline(yards + "group a 50 to River\nmuster River\ngroup b 40 to River")
-    == ["1 06:00 walk a"]
-}
-
-test "a truck waits until all of its group's parts are sorted" {
-  herd = "group a 20\ngroup b 20\n{spare_pen}muster Spare\ngroup a 100\n"
-  expect outline(roomy() + herd + "truck day 1 06:00 takes 50 a")
-    == ["1 06:00 pass a | b", "1 06:06 load a"]
-}
-
-test "parts are left where they are, unless pens or water are short" {
-  parts = "pen A 100 water\npen B 100 water\nlane A B\nmuster A\ngroup a 40\nmuster B\ngroup a 30\n"
-  expect outline(parts) == []
-  expect outline(parts + "pen C 50\nlane C B\nmuster C\ngroup b 50")
-    == ["1 06:00 walk a", "1 06:01 walk b"]
-}
-
-// A and B have water and cattle, and C is dry.
-fn with_cows_in_c(in_c: Str) -> Text {
-  """
-    pen A 60 water
-    pen B 60 water
-    pen C 60
-    lane A C B
-    muster A
-    group cows 20
-    group calves 20 mothers cows
-    muster B
-    group cows 20
-    group calves 20 mothers cows
-    muster C
-    {in_c}
-    """
-}
-
-test "a part may be spread over pens that have young calves, unless it has some of its own" {
-  expect outline(with_cows_in_c("group cows 40")) == ["1 06:00 walk cows"]
-  expect outline(with_cows_in_c("group cows 10\ngroup calves 10 mothers cows"))
-    == ["1 06:00 walk cows, calves"]
-  expect outline(with_cows_in_c("group cows 20\ngroup calves 20 mothers cows")) is none
-}
-
-test "mobs of several groups never join, even if they are bound for one paddock" {
-  mobs = "pen A 99 water\npen B 99\npaddock P 99 water\nlane A B\nlane gate A P\n"
-  herd = "group a 10 to P\ngroup b 10 to P\n"
-  expect outline("{mobs}muster A\n{herd}muster B\n{herd}")
-    == ["1 06:00 walk a, b", "1 06:01 walk a, b"]
-  job = job_file.parse("{mobs}muster A\n{herd}muster B\n{herd}")
-  var catalog = Catalog(job)
-  breadth = Breadth { splits: 9, pennings: 9, layouts: 9 }
-  expect State.at_muster(job, catalog).walks(job, edit catalog, job.musters[1].pens[0], breadth)
-    == []
-}
-
-// The yards as a crew would write them down. Each pen of one group is a muster of its own, and any
-// other mob is one muster. Returns none if a mob of several groups is partly in its paddock, since
-// the stage doesn't say which cattle went.
-fn written_down(take station: Station, job: Job, stage: Stage) -> Station? {
-  listed = replace(edit station.groups, [])
-  station.musters.clear()
-  var mobs = List<List<GroupId>>(), unplaced = stage.on_hand
-  for kind in [Kind.pen, Kind.paddock] {
-    for edit pen in station.pens {
-      at = job.yards.find(pen.name) else panic("it's the same station")
-      held = stage.groups[at]
-      if job.yards.places[at].kind != kind or held.is_empty() { continue }
-      pen.count = stage.stock.heads[at]
-      if kind is :pen and held.size > 1 and mobs.find(held) is some(muster) {
-        station.musters[muster].push(pen.name)
-        continue
-      }
-
-      for group in held {
-        estimate = if held.size == 1 { pen.count } else { unplaced[group] }
-        if estimate == 0 or estimate > unplaced[group] { return none }
-        unplaced[group] -= estimate
-        var part = GroupLine { ..listed[group], estimate, muster: mobs.size }
-        if part.is_weaned { (part.mothers, part.is_weaned) = (none, false) }
-        station.groups.push(part)
-      }
-
-      mobs.push(held)
-      station.musters.push([pen.name])
-    }
-  }
-
-  station
-}
-
-test "a plan that's stopped after any step can be planned again from there" {
-  set_time_limit(120s)
-  var stops = 0
-  for seed in 0..200 {
-    var station = if seed % 2 == 0 { made_up(seed) } else { tangled(seed) }
-    station.margin = 0
-    plan = planned(job_at(station), 100) else continue
-    var trucks =
-      station.trucks.sorted_by(truck => (truck.day, truck.hour)).map(truck => some(truck))
-    for done, step in plan.steps {
-      if step.work is :load(load) { trucks[load.truck] = none }
-      var stopped = written_down(station, plan.job, plan.expected[done + 1]) else continue
-      stopped.now = (day_of(step.ends), step.ends % (24 * 60))
-      stopped.trucks = trucks.filter_map(truck => truck)
-      stopped.trucks.retain(truck => stopped.groups.any(group => group.name == truck.group))
-      expect planned(job_at(stopped), 3000) is not none
-      stops += 1
-    }
-  }
-
-  expect stops >= 500
-}
-
-test "tidying adds no day to a plan, and no head through the gate" (seed: u32) {
-  job = job_at(any_kind(seed))
-  if has_obstacle(job) { return }
-  var search = Search(job, Allowance { budget: 100 })
-  search.run(job)
-  found = search.best_steps() else return
-  (before, after) = (replayed(job, found), replayed(job, tidy(job, found)))
-  expect after.last_day() <= before.last_day()
-  expect after.gated().0 <= before.gated().0 and after.gated().1 <= before.gated().1
-}
-
-test "two groups swap pens by way of a third" {
-  yards = "pen A 9 water\npen B 9 water\njunction J\nlane A J B\n"
-  herd = "muster A\ngroup a 8 to B\nmuster B\ngroup b 4 to A\n"
-  expect outline(yards + herd) is none
-  expect outline(yards + herd + "pen C 9\nlane C J")
-    == ["1 06:00 walk b", "1 06:01 walk a", "1 06:02 walk b"]
-}
-
-test "a group leaves its pen to let others through, and goes back" {
-  yards = "pen A 9 water\npen B 9 water\npen Aside 5\nlane A B ramp\nlane B Aside\n"
-  herd = "muster A\ngroup a 9\nmuster B\ngroup b 5 to B\ntruck day 2 09:00 takes 9 a"
-  expect outline(yards + herd) == ["2 06:00 walk b", "2 09:00 load a", "2 09:02 walk b"]
-}
-
-test "a group that's spread over many pens is walked to one of them" {
-  pens = List.filled_by(30, at => "P{at}")
-  yards = "junction J\n" + pens.map(pen => "pen {pen} 300 water\nlane {pen} J\n").join("")
-  expect outline(yards + "muster {pens.join(" 10 ")} 10\ngroup a 300 to P7", 100)?.size == 29
-}
-
-// The plan for the first job is one for the second too.
-test "a job still has a plan if its groups are sent to the pens where they'd have ended anyway" {
-  set_time_limit(120s)
-  var sent = 0
-  for seed in 0..300 {
-    var job = job_at(any_kind(seed))
-    plan = planned(job, 100) else continue
-    end = plan.most[plan.steps.size]
-    for group in 0..job.groups.size {
-      cows = job.family(group)
-      [place] = end.places_of(cows) else continue
-      if job.trucks.any(truck => truck.group == cows) { continue }
-      job.groups[group].sent_to = place
-      sent += Int(job.yards.places[place].kind is :pen)
-    }
-
-    _ = planned(job, 3000) else panic("no plan at station {seed}")
-  }
-
-  expect sent >= 175
-}
-
-test "a row of pens is filled from the far end" {
-  yards = roomy() + "pen D 600 water\npen E 600 water\nlane A D E\n"
-  herd = "group a 300 to A\ngroup d 200 to D\ngroup e 100 to E\n"
-  expect outline(yards + herd) == ["1 06:00 pass a | d | e", "1 07:30 walk d", "1 07:36 walk a"]
-}
-
-// There are four pens besides the rows, so few groups can wait for their turn.
-test "three long rows are too, though that isn't the order with the least handling" {
-  set_time_limit(120s)
-  var yards = "pace gate 600\npen Yard 2000 water\njunction Back\nlane gate Yard Back\n", herd = ""
-  for row, exit in ["left", "middle", "right"] {
-    yards.add("junction J{row}\npen S{row} 1200 water\nlane {exit} J{row} S{row} Back J{row}\n")
-  }
-
-  for at in 0..15 {
-    ahead = if at < 3 { "J{at}" } else { "P{at - 3}" }
-    yards.add("pen P{at} 300 water\nlane {ahead} P{at}\n")
-    herd.add("group g{at} {170 - 9 * at} to P{at}\n")
-  }
-
-  expect outline("{yards}muster Yard\n{herd}") is not none
-}
-
 test "an hour's work with no truck to wait for ends on the first day" {
   set_time_limit(120s)
   job = """
@@ -410,145 +183,6 @@ test "an hour's work with no truck to wait for ends on the first day" {
     """
   steps = outline(job, usual_budget) else panic("there's a plan")
   expect steps.filter(step => not step.starts_with("1 ")) == []
-}
-
-fn steers_in_three_pens(truck_room: Int) -> Text {
-  """
-    pen Dry 100
-    pen Wet 100 water
-    pen Trough 100 water
-    junction Lane
-    lane Dry Lane Wet
-    lane Trough Lane ramp
-    muster Dry 56 Wet 55 Trough 18
-    group steers 129
-    truck day 1 09:00 takes {truck_room} steers
-    """
-}
-
-test "no cattle are walked just so that a dry pen is the emptiest" {
-  expect outline(steers_in_three_pens(79)) == ["1 09:00 load steers"]
-}
-
-// A pen of steers. Its lane goes to an earlier pen, or to the ramp's if there's no such pen.
-data SteerPen { head: Head, has_water: Bool, behind: Size }
-
-// The order in which a truck empties the pens, if it always takes the first of these that it can.
-fn loading_order(pens: [SteerPen], wanted: [Size]) -> List<Size> {
-  var order = List<Size>()
-  while wanted.first_where(at => {
-    not order.has(at) and (pens[at].behind >= at or order.has(pens[at].behind))
-  }) is some(next) {
-    order.push(next)
-  }
-
-  order
-}
-
-fn empties_dry_pens(pens: [SteerPen], order: [Size], room: Int) -> Bool {
-  last_dry = order.find_last_where(at => not pens[at].has_water) else return true
-  order[..last_dry + 1].sum(at => pens[at].head) <= room
-}
-
-test "a load is the whole plan if any order empties the dry pens, and is emptiest first if that does" {
-  set_time_limit(120s)
-  var reordered = 0
-  for seed in 0..600 {
-    var rng = random.new(seed)
-    pens = List.filled_by(rng.between(2, 5), _ => SteerPen {
-      head: rng.between(1, 100),
-      has_water: rng.chance(0.6),
-      behind: rng.below(8),
-    })
-
-    total = pens.sum(pen => pen.head)
-    room = rng.between(1, total)
-    var text = "junction Lane\nlane Lane ramp\n", muster = "muster"
-    for at, pen in pens {
-      text.add("pen P{at} 100 {if pen.has_water { "water" } else { "" }}\n")
-      text.add("lane P{at} {if pen.behind < at { "P{pen.behind}" } else { "Lane" }}\n")
-      muster.add(" P{at} {pen.head}")
-    }
-
-    listed = List.filled_by(pens.size, at => Size(at))
-    orders = every_order(listed).map(wanted => loading_order(pens, wanted))
-    if not orders.any(order => empties_dry_pens(pens, order, room)) { continue }
-    job = job_file.parse("{text}{muster}\ngroup a {total}\ntruck day 1 09:00 takes {room} a")
-    steps = find_plan(job, 3000) else panic("no plan at station {seed}")
-    [step] = steps else panic("needless moves at station {seed}")
-    :load(load) = step.work else panic("the truck needs a load")
-    by_size = listed.sorted_by(at => pens[at].head)
-    usual = loading_order(pens, by_size)
-    if empties_dry_pens(pens, usual, room) {
-      expect load.routes.map(route => job.yards.places[route[0]].name) == usual.map(at => "P{at}")
-    } else {
-      reordered += 1
-    }
-  }
-
-  expect reordered >= 40
-}
-
-test "the order of the lanes doesn't cost a pass" {
-  set_time_limit(120s)
-  var lanes: List<Text> = ["Holding gate", "middle M B", "right C Back", "L D Back", "M E Back"]
-  lanes.insert(each(1, 5), "left L A Back Holding")
-  job = """
-    margin 10%
-    pen Holding 1250
-    pen A 600 water
-    pen B 300 water
-    pen C 300 water
-    pen D 300 water
-    pen E 100 water
-    junction L
-    junction M
-    junction Back
-    lane {lanes.join("\nlane ")}
-    muster Holding
-    group steers 387
-    group cows 583
-    group bulls 28
-    """
-  expect outline(job) == ["1 06:00 pass bulls | cows | steers"]
-}
-
-test "two groups get their pass, though the lanes offer many ways to block each other" {
-  job = """
-    pen Holding 270 water
-    pen A 30 water
-    pen B 50 water
-    pen C 80 water
-    pen D 50 water
-    pen E 80 water
-    junction L
-    junction M
-    junction R
-    junction Back
-    lane Holding gate
-    lane left L A
-    lane middle M B Back
-    lane right R C Back
-    lane L D Back
-    lane M E Back
-    muster Holding
-    group steers 120
-    group heifers 150
-    """
-  expect outline(job) == ["1 06:00 pass heifers | steers"]
-}
-
-fn check_one_pass(seed: Int) {
-  text = for_one_pass(seed).job_file().replace("pace gate 20", "pace gate 400")
-  steps = outline(text, 3000) else panic("no plan at station {seed}")
-  expect steps.filter(step => not step.contains(" load ")) is [only] and only.contains(" pass ")
-}
-
-test "a job that one pass can finish gets that and no walks" (seed: u32) { check_one_pass(seed) }
-
-test "the same at enough stations to have many that are hard" {
-  set_time_limit(120s)
-  for seed in 0..1000 { check_one_pass(seed) }
 }
 
 // Each pen is between one of the exits and the back lane. Those with water are listed first.

@@ -86,3 +86,25 @@ pub fn two_pen_job(herd: Str, lanes: Str = two_pen_lanes) -> Job {
 
 // A herd that just fits those yards.
 pub const two_groups = "muster Yard\ngroup a 50\ngroup b 50\n"
+
+// Each exit leads to one pen, and a back lane joins them to the ramp and the mustering yard.
+pub fn three_pens(a: Str, b: Str, c: Str) -> Text {
+  """
+    pen Yard 1000 water
+    pen A {a}
+    pen B {b}
+    pen C {c}
+    junction Back
+    lane gate Yard Back ramp
+    lane left A Back
+    lane middle B Back
+    lane right C Back
+    muster Yard
+
+    """
+}
+
+pub fn roomy() -> Text { three_pens("600 water", "600 water", "600 water") }
+
+// A pen that cattle can only be walked to.
+pub const spare_pen = "pen Spare 600 water\nlane Spare Back\n"

@@ -1,6 +1,9 @@
 import ./job { clock_text }
 import ./job_file
+import ./planning { has_obstacle, job_at, replayed }
 import ./samples { routes }
+import ./search { Allowance, Search }
+import ./stations { any_kind }
 import ./yards { Route }
 
 // Reads a step such as "walk A B", "load A ramp" or "pass A gate / left B". A pass has one way, and
@@ -173,4 +176,15 @@ test "walks from many pens fill the farthest first" {
 
 test "the search for walks from many pens gives up if there's no time for them" {
   expect forty_pens("pace walk 10") is [pass] and pass.starts_with("1 06:00 pass")
+}
+
+test "tidying adds no day to a plan, and no head through the gate" (seed: u32) {
+  job = job_at(any_kind(seed))
+  if has_obstacle(job) { return }
+  var search = Search(job, Allowance { budget: 100 })
+  search.run(job)
+  found = search.best_steps() else return
+  (before, after) = (replayed(job, found), replayed(job, tidy(job, found)))
+  expect after.last_day() <= before.last_day()
+  expect after.gated().0 <= before.gated().0 and after.gated().1 <= before.gated().1
 }
