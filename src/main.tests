@@ -6,15 +6,31 @@ import ./stations { Station, made_up, partway, tangled, with_homes }
 const small_job: [u8] = embed "../examples/small.txt"
 const small_plan: [u8] = embed "../examples/small.plan.txt"
 
+with scenarios
+
 fn with_tool(scene: fn()) {
   scenarios.run(main, autostart: false, files: [("job", small_job.utf8_lossy())], scene)
 }
 
-fn refusal(exit_code: u8, message: Str) -> CommandResult {
+// Runs the command with a job on its standard input.
+pub fn answer_to(job: Str) -> CommandResult {
+  var answer: CommandResult? = none
+  with_tool(() => { answer = run_command("", input: job) })
+  answer else panic("the scene has run")
+}
+
+// The plan that it prints, which has to come with no message and an exit code of 0.
+pub fn plan_for(job: Str) -> Text {
+  answer = answer_to(job)
+  expect answer == CommandResult { stdout: answer.stdout }
+  answer.stdout
+}
+
+pub fn refusal(exit_code: u8, message: Str) -> CommandResult {
   CommandResult { exit_code, stderr: "yardplan: {message}\n" }
 }
 
-test "the small example, from a file or standard input" with scenarios {
+test "the small example, from a file or standard input" {
   with_tool(() => {
     expected = CommandResult { stdout: small_plan.utf8_lossy() }
     expect run_command("job") == expected
@@ -22,7 +38,7 @@ test "the small example, from a file or standard input" with scenarios {
   })
 }
 
-test "bad input ends with 2" with scenarios {
+test "bad input ends with 2" {
   with_tool(() => {
     expect run_command("x") == refusal(2, "\"x\": no such file or folder")
     expect run_command("", input: "") == refusal(2, "the job has no groups of cattle")
@@ -35,7 +51,7 @@ test "bad input ends with 2" with scenarios {
   })
 }
 
-test "a reader that goes away ends the tool with 141" with scenarios {
+test "a reader that goes away ends the tool with 141" {
   with_tool(() => {
     process = start_command("job")
     process.close_output()
@@ -43,38 +59,33 @@ test "a reader that goes away ends the tool with 141" with scenarios {
   })
 }
 
-test "a job without a plan ends with 1, and says why or what would help" with scenarios {
-  with_tool(() => {
-    herd = "pen Yard 99\npen A 50 water\npen B 50 water\nmuster Yard\ngroup a 60\ngroup b 9\n"
-    lanes = "lane gate Yard\nlane left A\n"
-    expect run_command("", input: herd)
-      == refusal(1, "there's no plan: the muster in Yard has no lane to the gate")
-    expect run_command("", input: herd + lanes + "lane right B")
-      == refusal(1, "found no plan, but there is one with pens twice the size")
-    expect run_command("", input: herd + lanes + "lane right A")
-      == refusal(1, "found no plan. Try more pens or lanes, or a higher --effort")
-  })
+test "a job without a plan ends with 1, and says why or what would help" {
+  herd = "pen Yard 99\npen A 50 water\npen B 50 water\nmuster Yard\ngroup a 60\ngroup b 9\n"
+  lanes = "lane gate Yard\nlane left A\n"
+  expect answer_to(herd)
+    == refusal(1, "there's no plan: the muster in Yard has no lane to the gate")
+  expect answer_to(herd + lanes + "lane right B")
+    == refusal(1, "found no plan, but there is one with pens twice the size")
+  expect answer_to(herd + lanes + "lane right A")
+    == refusal(1, "found no plan. Try more pens or lanes, or a higher --effort")
 }
 
-test "larger pens are advised for a muster in several pens" with scenarios {
-  with_tool(() => {
-    job = """
-      pen A 100 water
-      pen B 100 water
-      pen C 40 water
-      pen D 40 water
-      junction F
-      lane A F gate
-      lane B F
-      lane left C
-      lane middle D
-      muster A 70 B 70
-      group a 70
-      group b 70
-      """
-    expect run_command("", input: job)
-      == refusal(1, "found no plan, but there is one with pens twice the size")
-  })
+test "larger pens are advised for a muster in several pens" {
+  job = """
+    pen A 100 water
+    pen B 100 water
+    pen C 40 water
+    pen D 40 water
+    junction F
+    lane A F gate
+    lane B F
+    lane left C
+    lane middle D
+    muster A 70 B 70
+    group a 70
+    group b 70
+    """
+  expect answer_to(job) == refusal(1, "found no plan, but there is one with pens twice the size")
 }
 
 // B has no water, and only leads to C, which holds 40.
@@ -82,30 +93,24 @@ fn steers_in(muster: Str) -> Text {
   "pen A 100 water\npen B 100\npen C 40 water\nlane B C\nmuster {muster}\ngroup steers 140\n"
 }
 
-test "a muster's pen isn't walked into one that's too small for its count" with scenarios {
-  with_tool(() => {
-    expect run_command("", input: steers_in("A 70 B 70")) == refusal(
-      1,
-      "found no plan, but there is one with water in every pen, or with pens twice the size",
-    )
-    expect run_command("", input: steers_in("A 100 B 40")).stdout.contains("Walk steers: 40\n")
-  })
+test "a muster's pen isn't walked into one that's too small for its count" {
+  expect answer_to(steers_in("A 70 B 70")) == refusal(
+    1,
+    "found no plan, but there is one with water in every pen, or with pens twice the size",
+  )
+  expect plan_for(steers_in("A 100 B 40")).contains("Walk steers: 40\n")
 }
 
-test "a mistake in a muster's counts ends with 2, and gives its line" with scenarios {
-  with_tool(() => {
-    expect run_command("", input: steers_in("A B")) == refusal(
-      2,
-      "line 5: expected: muster PEN COUNT PEN COUNT..., or muster PEN for just one pen",
-    )
-    expect run_command("", input: steers_in("A 70 B 80"))
-      == refusal(2, "line 5: this muster's counts come to 150, but its groups come to 140")
-    expect run_command("", input: steers_in("A 110 B 30"))
-      == refusal(2, "line 5: 'A' has room for 100, and its count is 110")
-  })
+test "a mistake in a muster's counts ends with 2, and gives its line" {
+  expect answer_to(steers_in("A B"))
+    == refusal(2, "line 5: expected: muster PEN COUNT PEN COUNT..., or muster PEN for just one pen")
+  expect answer_to(steers_in("A 70 B 80"))
+    == refusal(2, "line 5: this muster's counts come to 150, but its groups come to 140")
+  expect answer_to(steers_in("A 110 B 30"))
+    == refusal(2, "line 5: 'A' has room for 100, and its count is 110")
 }
 
-test "the margin covers each pen of a muster" with scenarios {
+test "the margin covers each pen of a muster" {
   job = """
     margin 10%
     pen A 100 water
@@ -115,7 +120,7 @@ test "the margin covers each pen of a muster" with scenarios {
     muster A 70 B 70
     group steers 140
     """
-  stdout = """
+  expect plan_for(job) == """
     Counts are estimates, with room and time for 10% more.
 
     At the muster
@@ -134,12 +139,9 @@ test "the margin covers each pen of a muster" with scenarios {
       The fewest that could sort this herd, in any yards, is 0.
 
     """
-  with_tool(() => {
-    expect run_command("", input: job) == CommandResult { stdout }
-  })
 }
 
-test "the margin that a full pen has no room for is allowed for in the next" with scenarios {
+test "the margin that a full pen has no room for is allowed for in the next" {
   job = """
     margin 10%
     pen A 100 water
@@ -149,7 +151,7 @@ test "the margin that a full pen has no room for is allowed for in the next" wit
     muster A 100 B 40
     group steers 140
     """
-  stdout = """
+  expect plan_for(job) == """
     Counts are estimates, with room and time for 10% more.
 
     At the muster
@@ -168,12 +170,9 @@ test "the margin that a full pen has no room for is allowed for in the next" wit
       The fewest that could sort this herd, in any yards, is 0.
 
     """
-  with_tool(() => {
-    expect run_command("", input: job) == CommandResult { stdout }
-  })
 }
 
-test "any of a muster's groups may be in any of its pens" with scenarios {
+test "any of a muster's groups may be in any of its pens" {
   job = """
     pen A 100 water
     pen B 100 water
@@ -188,7 +187,7 @@ test "any of a muster's groups may be in any of its pens" with scenarios {
     group steers 80
     group heifers 60
     """
-  stdout = """
+  expect plan_for(job) == """
     Counts are taken as exact.
 
     At the muster
@@ -214,12 +213,9 @@ test "any of a muster's groups may be in any of its pens" with scenarios {
       The fewest that could sort this herd, in any yards, is 140.
 
     """
-  with_tool(() => {
-    expect run_command("", input: job) == CommandResult { stdout }
-  })
 }
 
-fn answer_to(input: Str) -> Text {
+fn reply_to(input: Str) -> Text {
   plan_text(input, 200) catch failure {
     :no_plan(reason) = failure else panic("the job file is well formed")
     reason
@@ -233,7 +229,7 @@ test "a muster in one pen gets the same answer with its count as without" (seed:
     counted = counted.replace("muster {pen.name}\n", "muster {pen.name} {pen.count}\n")
   }
 
-  expect answer_to(counted) == answer_to(station.job_file())
+  expect reply_to(counted) == reply_to(station.job_file())
 }
 
 // Changes a station as the crew would on reading the advice.
@@ -254,7 +250,7 @@ fn as_advised(take station: Station, advice: Str) -> Text {
 
 // Returns how many pieces of advice there were.
 fn follow_advice(station: Station) -> Int {
-  message = answer_to(station.job_file())
+  message = reply_to(station.job_file())
   list = message.strip_prefix("found no plan, but there is one with ") else return 0
   pieces = list.split_text(", or with ").list()
   for advice in pieces { expect plan_text(as_advised(station, advice), 200) succeeds }
@@ -316,7 +312,7 @@ test "the largest numbers that a job can have" {
   expect plan.contains("17:00-18:00  Load the 17:00 truck with a: 499,999 (up to 999,998)\n")
 }
 
-test "a truck for a day that's over ends with 2" with scenarios {
+test "a truck for a day that's over ends with 2" {
   job = """
     pen A 100 water
     lane A ramp
@@ -325,14 +321,10 @@ test "a truck for a day that's over ends with 2" with scenarios {
     truck day 1 14:00 takes 80 steers
     now day 2 07:00
     """
-  with_tool(() => {
-    expect run_command("", input: job)
-      == refusal(2, "line 5: this truck was for day 1, and it's now day 2")
-  })
+  expect answer_to(job) == refusal(2, "line 5: this truck was for day 1, and it's now day 2")
 }
 
-test "counted cattle wait for the morning, if their pass doesn't fit in what's left of the day"
-    with scenarios {
+test "counted cattle wait for the morning, if their pass doesn't fit in what's left of the day" {
   job = """
     margin 10%
     now day 2 17:45
@@ -347,7 +339,7 @@ test "counted cattle wait for the morning, if their pass doesn't fit in what's l
     group heifers 50
     truck day 3 08:00 takes 70 steers
     """
-  stdout = """
+  expect plan_for(job) == """
     Counts are taken as exact.
 
     Now, day 2 at 17:45
@@ -378,12 +370,9 @@ test "counted cattle wait for the morning, if their pass doesn't fit in what's l
       The fewest that could sort this herd, in any yards, is 120.
 
     """
-  with_tool(() => {
-    expect run_command("", input: job) == CommandResult { stdout }
-  })
 }
 
-test "cattle in a dry pen after hours have no plan, and the pen is named" with scenarios {
+test "cattle in a dry pen after hours have no plan, and the pen is named" {
   job = """
     now day 1 18:30
     pen Cooler 100
@@ -393,12 +382,10 @@ test "cattle in a dry pen after hours have no plan, and the pen is named" with s
     group steers 80
     """
   reason = "the hours of day 1 are over, and the cattle in Cooler have no water"
-  with_tool(() => {
-    expect run_command("", input: job) == refusal(1, "there's no plan: {reason}")
-  })
+  expect answer_to(job) == refusal(1, "there's no plan: {reason}")
 }
 
-test "cattle that are in their paddock are joined there by the rest of their group" with scenarios {
+test "cattle that are in their paddock are joined there by the rest of their group" {
   job = """
     now day 3 05:15
     pen H 200
@@ -415,7 +402,7 @@ test "cattle that are in their paddock are joined there by the rest of their gro
     group calves 30 mothers cows
     group weaners 50 mothers cows wean
     """
-  stdout = """
+  expect plan_for(job) == """
     Counts are taken as exact.
 
     Now, day 3 at 05:15
@@ -442,12 +429,9 @@ test "cattle that are in their paddock are joined there by the rest of their gro
       The fewest that could sort this herd, in any yards, is 160.
 
     """
-  with_tool(() => {
-    expect run_command("", input: job) == CommandResult { stdout }
-  })
 }
 
-test "a group's lines that disagree end with 2" with scenarios {
+test "a group's lines that disagree end with 2" {
   job = """
     pen A 100 water
     pen B 100 water
@@ -459,13 +443,10 @@ test "a group's lines that disagree end with 2" with scenarios {
     group cows 40
     """
   reason = "the lines for 'cows' have to agree, and the first has 'to River' after its count"
-  with_tool(() => {
-    expect run_command("", input: job) == refusal(2, "line 8: {reason}")
-  })
+  expect answer_to(job) == refusal(2, "line 8: {reason}")
 }
 
-test "a pass puts steers in with those that are already sorted, for a truck that's waiting"
-    with scenarios {
+test "a pass puts steers in with those that are already sorted, for a truck that's waiting" {
   job = """
     margin 10%
     pen H 200
@@ -482,7 +463,7 @@ test "a pass puts steers in with those that are already sorted, for a truck that
     truck day 1 07:00 takes 144 steers
     now day 1 08:00
     """
-  stdout = """
+  expect plan_for(job) == """
     Counts are estimates, with room and time for 10% more.
 
     Now, day 1 at 08:00
@@ -509,12 +490,9 @@ test "a pass puts steers in with those that are already sorted, for a truck that
       The fewest that could sort this herd, in any yards, is 100.
 
     """
-  with_tool(() => {
-    expect run_command("", input: job) == CommandResult { stdout }
-  })
 }
 
-test "but not if their pen is one short of the top of the margin" with scenarios {
+test "but not if their pen is one short of the top of the margin" {
   job = """
     margin 10%
     pen H 200
@@ -531,15 +509,13 @@ test "but not if their pen is one short of the top of the margin" with scenarios
     truck day 1 07:00 takes 144 steers
     now day 1 08:00
     """
-  with_tool(() => {
-    expect run_command("", input: job) == refusal(
-      1,
-      "found no plan, but there is one with a margin of 0%, or with pens twice the size",
-    )
-  })
+  expect answer_to(job) == refusal(
+    1,
+    "found no plan, but there is one with a margin of 0%, or with pens twice the size",
+  )
 }
 
-test "a part in a dry pen is walked in with the rest of its group" with scenarios {
+test "a part in a dry pen is walked in with the rest of its group" {
   job = """
     pen A 100 water
     pen B 50
@@ -549,7 +525,7 @@ test "a part in a dry pen is walked in with the rest of its group" with scenario
     muster B
     group steers 40
     """
-  stdout = """
+  expect plan_for(job) == """
     Counts are taken as exact.
 
     At the muster
@@ -568,12 +544,9 @@ test "a part in a dry pen is walked in with the rest of its group" with scenario
       The fewest that could sort this herd, in any yards, is 0.
 
     """
-  with_tool(() => {
-    expect run_command("", input: job) == CommandResult { stdout }
-  })
 }
 
-test "cattle that a truck leaves behind stay in their pen, if it has water" with scenarios {
+test "cattle that a truck leaves behind stay in their pen, if it has water" {
   job = """
     margin 10%
     pen Holding 700 water
@@ -593,7 +566,7 @@ test "cattle that a truck leaves behind stay in their pen, if it has water" with
     truck day 1 09:00 takes 400 steers
     truck day 2 09:00 takes 40 bulls
     """
-  stdout = """
+  expect plan_for(job) == """
     Counts are estimates, with room and time for 10% more.
 
     At the muster
@@ -622,12 +595,9 @@ test "cattle that a truck leaves behind stay in their pen, if it has water" with
       The fewest that could sort this herd, in any yards, is 0.
 
     """
-  with_tool(() => {
-    expect run_command("", input: job) == CommandResult { stdout }
-  })
 }
 
-test "a few bulls are walked to water, and don't go through the gate" with scenarios {
+test "a few bulls are walked to water, and don't go through the gate" {
   job = """
     pen North 500 water
     pen South 250
@@ -637,7 +607,7 @@ test "a few bulls are walked to water, and don't go through the gate" with scena
     muster South
     group bulls 10
     """
-  stdout = """
+  expect plan_for(job) == """
     Counts are taken as exact.
 
     At the muster
@@ -656,12 +626,9 @@ test "a few bulls are walked to water, and don't go through the gate" with scena
       The fewest that could sort this herd, in any yards, is 0.
 
     """
-  with_tool(() => {
-    expect run_command("", input: job) == CommandResult { stdout }
-  })
 }
 
-test "leftovers are walked to water" with scenarios {
+test "leftovers are walked to water" {
   job = """
     margin 10%
     pen North 50 water
@@ -673,7 +640,7 @@ test "leftovers are walked to water" with scenarios {
     group steers 200
     truck day 1 09:00 takes 200 steers
     """
-  stdout = """
+  expect plan_for(job) == """
     Counts are estimates, with room and time for 10% more.
 
     At the muster
@@ -694,12 +661,9 @@ test "leftovers are walked to water" with scenarios {
       The fewest that could sort this herd, in any yards, is 0.
 
     """
-  with_tool(() => {
-    expect run_command("", input: job) == CommandResult { stdout }
-  })
 }
 
-test "a small part is walked in with its group" with scenarios {
+test "a small part is walked in with its group" {
   job = """
     now day 2 14:00
     pen North 500 water
@@ -712,7 +676,7 @@ test "a small part is walked in with its group" with scenarios {
     muster South counted
     group steers 12
     """
-  stdout = """
+  expect plan_for(job) == """
     Counts are taken as exact.
 
     Now, day 2 at 14:00
@@ -731,12 +695,9 @@ test "a small part is walked in with its group" with scenarios {
       The fewest that could sort this herd, in any yards, is 0.
 
     """
-  with_tool(() => {
-    expect run_command("", input: job) == CommandResult { stdout }
-  })
 }
 
-test "a small mob is walked to its paddock" with scenarios {
+test "a small mob is walked to its paddock" {
   job = """
     pen Holding 300 water
     paddock River 500 water
@@ -748,7 +709,7 @@ test "a small mob is walked to its paddock" with scenarios {
     group cows 12 to River
     group calves 8 mothers cows
     """
-  stdout = """
+  expect plan_for(job) == """
     Counts are taken as exact.
 
     At the muster
@@ -769,12 +730,9 @@ test "a small mob is walked to its paddock" with scenarios {
       The fewest that could sort this herd, in any yards, is 0.
 
     """
-  with_tool(() => {
-    expect run_command("", input: job) == CommandResult { stdout }
-  })
 }
 
-test "cattle go through the gate if it's the only way" with scenarios {
+test "cattle go through the gate if it's the only way" {
   job = """
     pen North 500 water
     pen South 250
@@ -783,7 +741,7 @@ test "cattle go through the gate if it's the only way" with scenarios {
     muster South
     group bulls 10
     """
-  stdout = """
+  expect plan_for(job) == """
     Counts are taken as exact.
 
     At the muster
@@ -804,12 +762,9 @@ test "cattle go through the gate if it's the only way" with scenarios {
       The fewest that could sort this herd, in any yards, is 0.
 
     """
-  with_tool(() => {
-    expect run_command("", input: job) == CommandResult { stdout }
-  })
 }
 
-test "cattle go through the gate if there's no time to walk them" with scenarios {
+test "cattle go through the gate if there's no time to walk them" {
   job = """
     pace walk 10
     now day 1 17:00
@@ -821,7 +776,7 @@ test "cattle go through the gate if there's no time to walk them" with scenarios
     muster South
     group bulls 20
     """
-  stdout = """
+  expect plan_for(job) == """
     Counts are taken as exact.
 
     Now, day 1 at 17:00
@@ -842,12 +797,9 @@ test "cattle go through the gate if there's no time to walk them" with scenarios
       The fewest that could sort this herd, in any yards, is 0.
 
     """
-  with_tool(() => {
-    expect run_command("", input: job) == CommandResult { stdout }
-  })
 }
 
-test "weaners are drafted straight into the pen that they're sent to" with scenarios {
+test "weaners are drafted straight into the pen that they're sent to" {
   job = """
     margin 10%
     pen Holding 250
@@ -860,7 +812,7 @@ test "weaners are drafted straight into the pen that they're sent to" with scena
     group cows 120
     group weaners 100 mothers cows wean to Weaning
     """
-  stdout = """
+  expect plan_for(job) == """
     Counts are estimates, with room and time for 10% more.
 
     At the muster
@@ -885,12 +837,9 @@ test "weaners are drafted straight into the pen that they're sent to" with scena
       The fewest that could sort this herd, in any yards, is 220.
 
     """
-  with_tool(() => {
-    expect run_command("", input: job) == CommandResult { stdout }
-  })
 }
 
-test "a group is walked to the pen that it's sent to" with scenarios {
+test "a group is walked to the pen that it's sent to" {
   job = """
     pen North 100 water
     pen South 100 water
@@ -899,7 +848,7 @@ test "a group is walked to the pen that it's sent to" with scenarios {
     muster South
     group bulls 40 to North
     """
-  stdout = """
+  expect plan_for(job) == """
     Counts are taken as exact.
 
     At the muster
@@ -918,12 +867,9 @@ test "a group is walked to the pen that it's sent to" with scenarios {
       The fewest that could sort this herd, in any yards, is 0.
 
     """
-  with_tool(() => {
-    expect run_command("", input: job) == CommandResult { stdout }
-  })
 }
 
-test "a group that's in its pen already needs no step" with scenarios {
+test "a group that's in its pen already needs no step" {
   job = """
     pen North 100 water
     pen South 100 water
@@ -932,7 +878,7 @@ test "a group that's in its pen already needs no step" with scenarios {
     muster South
     group bulls 40 to South
     """
-  stdout = """
+  expect plan_for(job) == """
     Counts are taken as exact.
 
     At the muster
@@ -947,12 +893,9 @@ test "a group that's in its pen already needs no step" with scenarios {
       The fewest that could sort this herd, in any yards, is 0.
 
     """
-  with_tool(() => {
-    expect run_command("", input: job) == CommandResult { stdout }
-  })
 }
 
-test "a group waits in another pen while its own is the muster's" with scenarios {
+test "a group waits in another pen while its own is the muster's" {
   job = """
     pen Weaning 200 water
     pen North 120 water
@@ -965,7 +908,7 @@ test "a group waits in another pen while its own is the muster's" with scenarios
     group cows 120
     group weaners 80 mothers cows wean to Weaning
     """
-  stdout = """
+  expect plan_for(job) == """
     Counts are taken as exact.
 
     At the muster
@@ -992,12 +935,9 @@ test "a group waits in another pen while its own is the muster's" with scenarios
       The fewest that could sort this herd, in any yards, is 200.
 
     """
-  with_tool(() => {
-    expect run_command("", input: job) == CommandResult { stdout }
-  })
 }
 
-test "a group waits for a truck to empty its pen" with scenarios {
+test "a group waits for a truck to empty its pen" {
   job = """
     pen Cooler 150 water
     pen South 100 water
@@ -1009,7 +949,7 @@ test "a group waits for a truck to empty its pen" with scenarios {
     group heifers 100 to Cooler
     truck day 1 10:00 takes 150 steers
     """
-  stdout = """
+  expect plan_for(job) == """
     Counts are taken as exact.
 
     At the muster
@@ -1032,12 +972,9 @@ test "a group waits for a truck to empty its pen" with scenarios {
       The fewest that could sort this herd, in any yards, is 0.
 
     """
-  with_tool(() => {
-    expect run_command("", input: job) == CommandResult { stdout }
-  })
 }
 
-test "a group's parts and their young calves all end in its pen" with scenarios {
+test "a group's parts and their young calves all end in its pen" {
   job = """
     margin 10%
     pen North 129 water
@@ -1051,7 +988,7 @@ test "a group's parts and their young calves all end in its pen" with scenarios 
     group cows 50 to North
     group calves 40 mothers cows
     """
-  stdout = """
+  expect plan_for(job) == """
     Counts are estimates, with room and time for 10% more.
 
     Now, day 2 at 10:30
@@ -1072,12 +1009,9 @@ test "a group's parts and their young calves all end in its pen" with scenarios 
       The fewest that could sort this herd, in any yards, is 0.
 
     """
-  with_tool(() => {
-    expect run_command("", input: job) == CommandResult { stdout }
-  })
 }
 
-test "a pen that's too small for the group that's sent to it is named" with scenarios {
+test "a pen that's too small for the group that's sent to it is named" {
   job = """
     margin 10%
     pen Weaning 109 water
@@ -1087,13 +1021,11 @@ test "a pen that's too small for the group that's sent to it is named" with scen
     muster South
     group weaners 100 to Weaning
     """
-  with_tool(() => {
-    expect run_command("", input: job)
-      == refusal(1, "there's no plan: 110 head may go to Weaning, which has room for 109")
-  })
+  expect answer_to(job)
+    == refusal(1, "there's no plan: 110 head may go to Weaning, which has room for 109")
 }
 
-test "a truck for a group that's sent to a pen is a mistake" with scenarios {
+test "a truck for a group that's sent to a pen is a mistake" {
   job = """
     pen North 100 water
     pen South 100 water
@@ -1104,12 +1036,10 @@ test "a truck for a group that's sent to a pen is a mistake" with scenarios {
     group bulls 40 to North
     truck day 1 09:00 takes 40 bulls
     """
-  with_tool(() => {
-    expect run_command("", input: job) == refusal(2, "line 8: 'bulls' are going to a pen")
-  })
+  expect answer_to(job) == refusal(2, "line 8: 'bulls' are going to a pen")
 }
 
-test "a paddock whose lane leads nowhere is named, with its group" with scenarios {
+test "a paddock whose lane leads nowhere is named, with its group" {
   job = """
     pen Holding 300 water
     pen North 200 water
@@ -1124,13 +1054,11 @@ test "a paddock whose lane leads nowhere is named, with its group" with scenario
     group cows 100 to River
     group steers 100
     """
-  with_tool(() => {
-    expect run_command("", input: job)
-      == refusal(1, "there's no plan: cows can't get from Holding to River by way of the gate")
-  })
+  expect answer_to(job)
+    == refusal(1, "there's no plan: cows can't get from Holding to River by way of the gate")
 }
 
-test "so is the ramp, if no lane joins it to a truck's cattle" with scenarios {
+test "so is the ramp, if no lane joins it to a truck's cattle" {
   job = """
     pen A 100 water
     pen B 100 water
@@ -1139,13 +1067,10 @@ test "so is the ramp, if no lane joins it to a truck's cattle" with scenarios {
     group steers 80
     truck day 1 09:00 takes 80 steers
     """
-  with_tool(() => {
-    expect run_command("", input: job)
-      == refusal(1, "there's no plan: steers can't get from A to the ramp")
-  })
+  expect answer_to(job) == refusal(1, "there's no plan: steers can't get from A to the ramp")
 }
 
-test "a walk that fits in the last minutes of the day isn't left for the morning" with scenarios {
+test "a walk that fits in the last minutes of the day isn't left for the morning" {
   job = """
     pen A 100 water
     pen B 100 water
@@ -1154,7 +1079,7 @@ test "a walk that fits in the last minutes of the day isn't left for the morning
     muster A
     group bulls 21 to B
     """
-  stdout = """
+  expect plan_for(job) == """
     Counts are taken as exact.
 
     Now, day 1 at 17:58
@@ -1173,13 +1098,9 @@ test "a walk that fits in the last minutes of the day isn't left for the morning
       The fewest that could sort this herd, in any yards, is 0.
 
     """
-  with_tool(() => {
-    expect run_command("", input: job) == CommandResult { stdout }
-  })
 }
 
-test "a truck empties a dry pen first, if there's no time to walk its cattle to water"
-    with scenarios {
+test "a truck empties a dry pen first, if there's no time to walk its cattle to water" {
   job = """
     pen Dry 100
     pen Wet 100 water
@@ -1190,7 +1111,7 @@ test "a truck empties a dry pen first, if there's no time to walk its cattle to 
     group steers 150
     truck day 1 17:40 takes 100 steers
     """
-  stdout = """
+  expect plan_for(job) == """
     Counts are taken as exact.
 
     At the muster
@@ -1210,12 +1131,9 @@ test "a truck empties a dry pen first, if there's no time to walk its cattle to 
       The fewest that could sort this herd, in any yards, is 0.
 
     """
-  with_tool(() => {
-    expect run_command("", input: job) == CommandResult { stdout }
-  })
 }
 
-test "a truck empties a dry pen first, if that saves a walk" with scenarios {
+test "a truck empties a dry pen first, if that saves a walk" {
   job = """
     margin 10%
     pen Dry 110
@@ -1227,7 +1145,7 @@ test "a truck empties a dry pen first, if that saves a walk" with scenarios {
     group steers 150
     truck day 1 09:00 takes 110 steers
     """
-  stdout = """
+  expect plan_for(job) == """
     Counts are estimates, with room and time for 10% more.
 
     At the muster
@@ -1247,12 +1165,9 @@ test "a truck empties a dry pen first, if that saves a walk" with scenarios {
       The fewest that could sort this herd, in any yards, is 0.
 
     """
-  with_tool(() => {
-    expect run_command("", input: job) == CommandResult { stdout }
-  })
 }
 
-test "a group is spread over the pens that leave room for the other" with scenarios {
+test "a group is spread over the pens that leave room for the other" {
   job = """
     pen Holding 190 water
     pen A 80 water
@@ -1265,7 +1180,7 @@ test "a group is spread over the pens that leave room for the other" with scenar
     group steers 80
     group heifers 110
     """
-  stdout = """
+  expect plan_for(job) == """
     Counts are taken as exact.
 
     At the muster
@@ -1291,12 +1206,9 @@ test "a group is spread over the pens that leave room for the other" with scenar
       The fewest that could sort this herd, in any yards, is 190.
 
     """
-  with_tool(() => {
-    expect run_command("", input: job) == CommandResult { stdout }
-  })
 }
 
-test "the same with three groups" with scenarios {
+test "the same with three groups" {
   job = """
     pen Holding 270 water
     pen A 100 water
@@ -1312,7 +1224,7 @@ test "the same with three groups" with scenarios {
     group heifers 80
     group bulls 50
     """
-  stdout = """
+  expect plan_for(job) == """
     Counts are taken as exact.
 
     At the muster
@@ -1342,12 +1254,9 @@ test "the same with three groups" with scenarios {
       The fewest that could sort this herd, in any yards, is 270.
 
     """
-  with_tool(() => {
-    expect run_command("", input: job) == CommandResult { stdout }
-  })
 }
 
-test "a pass sends cattle straight to water, past dry pens that fit them better" with scenarios {
+test "a pass sends cattle straight to water, past dry pens that fit them better" {
   job = """
     pen Holding 740
     pen Wet1 2000 water
@@ -1374,7 +1283,7 @@ test "a pass sends cattle straight to water, past dry pens that fit them better"
     group steers 120
     group bulls 20
     """
-  stdout = """
+  expect plan_for(job) == """
     Counts are taken as exact.
 
     At the muster
@@ -1403,7 +1312,4 @@ test "a pass sends cattle straight to water, past dry pens that fit them better"
       The fewest that could sort this herd, in any yards, is 740.
 
     """
-  with_tool(() => {
-    expect run_command("", input: job) == CommandResult { stdout }
-  })
 }
