@@ -420,30 +420,35 @@ fn try_station(station: Station) -> Bool {
 }
 
 test "a crew that follows the plan keeps every rule" (seed: u32) { _ = try_station(made_up(seed)) }
-test "the same in tangled yards" (seed: u32) { _ = try_station(tangled(seed)) }
-test "the same partway through the work" (seed: u32) { _ = try_station(partway(seed)) }
+test "a crew keeps every rule in tangled yards" (seed: u32) { _ = try_station(tangled(seed)) }
 
-test "the same with trucks that may leave cattle over" (seed: u32) {
+test "a crew keeps every rule when it starts partway through the work" (seed: u32) {
+  _ = try_station(partway(seed))
+}
+
+test "a crew keeps every rule with trucks that may leave cattle over" (seed: u32) {
   _ = try_station(any_kind(seed))
 }
 
-test "the same with groups that are sent to pens" (seed: u32) { _ = try_station(with_homes(seed)) }
+test "a crew keeps every rule with groups that are sent to pens" (seed: u32) {
+  _ = try_station(with_homes(seed))
+}
 
 test "most made-up stations get a plan, so the crew has plans to follow" {
   expect List.filled_by(100, seed => try_station(made_up(seed))).count(has_plan => has_plan) >= 50
 }
 
-test "many tangled stations get a plan too" {
+test "many tangled stations get a plan" {
   expect List.filled_by(200, seed => try_station(tangled(seed))).count(has_plan => has_plan) >= 100
 }
 
-test "so do many of those with a muster in several pens" {
+test "many stations with a muster in several pens get a plan" {
   stations = List.filled_by(400, seed => if seed % 2 == 0 { made_up(seed) } else { tangled(seed) })
   spread = stations.filter(station => station.musters[0].size > 1)
   expect spread.count(station => try_station(station)) >= 50
 }
 
-test "and many with a group in several musters" {
+test "many stations with a group in several musters get a plan" {
   stations = List.filled_by(400, seed => partway(seed))
   in_parts = stations.filter(
     station => Set.of(station.groups.map(group => group.name)).size < station.groups.size
@@ -451,7 +456,7 @@ test "and many with a group in several musters" {
   expect in_parts.count(station => try_station(station)) >= 200
 }
 
-test "and many with a group that's sent to a pen" {
+test "many stations with a group that's sent to a pen get a plan" {
   set_time_limit(120s)
   stations = List.filled_by(400, seed => with_homes(seed)).filter(station => station.has_homes())
   expect stations.count(station => try_station(station)) >= 125

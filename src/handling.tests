@@ -54,7 +54,7 @@ test "no move of sorted cattle could be left out" (seed: u32) {
   _ = check_moves_are_needed(seed, any_kind)
 }
 
-test "the same at enough stations to have many such moves" {
+test "none of 500 moves of sorted cattle could be left out" {
   set_time_limit(120s)
   expect List.filled_by(1000, seed => check_moves_are_needed(seed, any_kind)).sum() >= 500
 }
@@ -122,12 +122,12 @@ test "no walks could take the place of a pass" (seed: u32) {
   _ = check_passes_are_needed(seed, any_kind)
 }
 
-test "the same at enough stations to have many passes with one way" {
+test "no walks could take the place of any of 50 passes with one way" {
   set_time_limit(120s)
   expect List.filled_by(2000, seed => check_passes_are_needed(seed, any_kind)).sum() >= 50
 }
 
-test "neither fault is in a plan that sends groups to pens" (seed: u32) {
+test "a plan that sends groups to pens has no needless move or pass" (seed: u32) {
   _ = check_moves_are_needed(seed, with_homes)
   _ = check_passes_are_needed(seed, with_homes)
 }
@@ -171,7 +171,7 @@ test "no step could be done sooner" (seed: u32) {
   _ = check_steps_are_prompt(seed, with_homes)
 }
 
-test "the same at enough stations to have many nights" {
+test "no step could be done sooner, in plans with 200 nights between them" {
   set_time_limit(120s)
   expect List.filled_by(500, seed => check_steps_are_prompt(seed, any_kind)).sum() >= 200
 }

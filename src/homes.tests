@@ -52,7 +52,7 @@ test "a row of pens is filled from the far end" {
 }
 
 // There are four pens besides the rows, so few groups can wait for their turn.
-test "three long rows are too, though that isn't the order with the least handling" {
+test "three long rows are filled from the far end, though another order has less handling" {
   set_time_limit(120s)
   var yards = "pace gate 600\npen Yard 2000 water\njunction Back\nlane gate Yard Back\n", herd = ""
   for row, exit in ["left", "middle", "right"] {

@@ -15,7 +15,7 @@ test "a muster's pen has its count and its margin, rounded down, or its capacity
   expect shares_of([100, 40, 10], 165, 10) == [100, 54, 11]
 }
 
-test "the rest go in the pens in order, as each has room" {
+test "a muster's head beyond its pens' own shares go in the pens in order, as each has room" {
   expect shares_of([90, 10, 100], 220, 10) == [100, 20, 100]
   expect shares_of([100, 60, 1], 242, 50) == [100, 100, 42]
   expect shares_of([100, 60, 1], 322, 100) == [100, 100, 100]

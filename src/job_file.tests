@@ -118,7 +118,7 @@ test "several pens without a count for each are shown the form" {
     == "3: expected: muster PEN COUNT PEN COUNT..., or muster PEN for just one pen"
 }
 
-test "so are pens with numbers for names, whose second reads as a count" {
+test "a muster is shown the form if a pen with a number for its name reads as a count" {
   pens = "pen 1 100\npen 2 100\npen 101 100\n"
   form = "(expected: muster PEN COUNT PEN COUNT..., or muster PEN for just one pen)"
   expect mistake(pens + "muster 1 2\ngroup a 140")

@@ -116,10 +116,13 @@ test "a crew that takes any piece of advice gets a plan" {
   expect pieces >= 20
 }
 
-test "the same in tangled yards" (seed: u32) { _ = follow_advice(tangled(seed)) }
-test "the same partway through the work" (seed: u32) { _ = follow_advice(partway(seed)) }
+test "advice leads to a plan in tangled yards" (seed: u32) { _ = follow_advice(tangled(seed)) }
 
-test "the same with groups that are sent to pens" (seed: u32) {
+test "advice leads to a plan partway through the work" (seed: u32) {
+  _ = follow_advice(partway(seed))
+}
+
+test "advice leads to a plan with groups that are sent to pens" (seed: u32) {
   _ = follow_advice(with_homes(seed))
 }
 

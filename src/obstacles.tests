@@ -98,14 +98,14 @@ test "the pen that a group is sent to has to hold every part and young calf, wit
     == "51 head may go to A, which has room for 50"
 }
 
-test "it needs water, and a lane unless the group is all there" {
+test "the pen that a group is sent to needs water, and a lane unless the group is all there" {
   expect reason("lane A Yard\nmuster {each("A", "Yard")}\ngroup a 5 to Yard") == "Yard has no water"
   expect reason("muster A\ngroup a 5 to A", "") == "none"
   expect reason("muster A 3 B 2\ngroup a 5 to A", "")
     == "A has no lane, and a can't get from B to A"
 }
 
-test "it keeps only one group" {
+test "the pen that a group is sent to keeps only one group" {
   expect reason("muster Yard\ngroup a 5 to A\ngroup calves 5 mothers a\ngroup b 5 to A")
     == "a, b are sent to A, and a pen keeps only one group"
   expect reason("lane A B\nmuster A\ngroup a 5 to A\nmuster B\ngroup b 5 to A")

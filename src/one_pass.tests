@@ -37,12 +37,12 @@ const two_pens = """
 
   """
 
-test "it gives up when its tries run out" {
+test "the search for one pass gives up when its tries run out" {
   expect one_pass(two_pens) == ["1 pass A | B"]
   expect one_pass(two_pens, 3) is none
 }
 
-test "there's none for more lots than ways, or for two mobs that have to move" {
+test "one pass can't finish more lots than ways, or two mobs that have to move" {
   more = two_pens + "pen C 30 water\npen D 30 water\nlane middle C D\n"
   expect one_pass(more + "group c 1") is not none
   expect one_pass(more + "group c 1\ngroup d 1") is none
@@ -147,7 +147,7 @@ fn check_one_pass(seed: Int) {
 
 test "a job that one pass can finish gets that and no walks" (seed: u32) { check_one_pass(seed) }
 
-test "the same at enough stations to have many that are hard" {
+test "a thousand jobs that one pass can finish all get that and no walks" {
   set_time_limit(120s)
   for seed in 0..1000 { check_one_pass(seed) }
 }

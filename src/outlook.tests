@@ -31,7 +31,7 @@ test "a group is in trouble if other cattle are in its home, or in the way" {
   expect outlook_of(herd + "muster {each("Near", "Far")}\ngroup b 5").troubles == 1
 }
 
-test "so is one that's still mixed, if its home is behind other cattle" {
+test "a group that's still mixed is in trouble if its home is behind other cattle" {
   herd = "muster Yard\ngroup a 20 to Far\ngroup c 20\n"
   expect outlook_of(herd + "muster Side\ngroup b 5 to Side").troubles == 0
   expect outlook_of(herd + "muster Near\ngroup b 5 to Near").troubles == 1

@@ -215,7 +215,7 @@ test "spare dry pens add nothing to an easy job" {
   expect summary(five) == (1, 800, 2)
 }
 
-test "the same with two thousand head" {
+test "spare dry pens add nothing to a job of two thousand head" {
   set_time_limit(120s)
   herd = [55, 111, 166, 222, 277, 333, 388, 444]
   expect summary(side_by_side(List.filled(11, 600), List.filled(8, 200), herd)) == (1, 3714, 4)
@@ -264,7 +264,7 @@ test "a job's empty dry pens cost it no plan, and no handling that there was tim
   _ = check_without_dry_pens(with_homes(seed), may_be_slow: true)
 }
 
-test "they add no handling at all at these stations" {
+test "empty dry pens add no handling at all at 600 made-up stations" {
   set_time_limit(120s)
   stations = List.filled_by(600, seed => any_kind(seed))
   expect stations.count(station => check_without_dry_pens(station)) >= 150

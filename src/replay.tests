@@ -151,7 +151,7 @@ test "a group that's sent to a pen has to end there, every head of it" {
   expect follow(good_plan(), job) fails Breach.unfinished
 }
 
-test "so does its part in another muster, and so do its young calves" {
+test "a group's other parts and its young calves have to end in its pen too" {
   var job = job_with_more("bulls", 5)
   job.groups[3].sent_to = place("A")
   var stage = Stage.at_muster(job, job.estimates(), 0)

@@ -45,7 +45,7 @@ test "a group is spread over the pens that leave room for the other" {
     """
 }
 
-test "the same with three groups" {
+test "the largest of three groups is spread over the pens that leave room for the others" {
   job = """
     pen Holding 270 water
     pen A 100 water

@@ -34,7 +34,7 @@ test "a paddock whose lane leads nowhere is named, with its group" {
     == refusal(1, "there's no plan: cows can't get from Holding to River by way of the gate")
 }
 
-test "so is the ramp, if no lane joins it to a truck's cattle" {
+test "the ramp is named, if no lane joins it to a truck's cattle" {
   job = """
     pen A 100 water
     pen B 100 water

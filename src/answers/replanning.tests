@@ -184,7 +184,7 @@ test "a pass puts steers in with those that are already sorted, for a truck that
     """
 }
 
-test "but not if their pen is one short of the top of the margin" {
+test "steers can't join those that are sorted, if their pen is one short of the margin" {
   job = """
     margin 10%
     pen H 200
