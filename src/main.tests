@@ -39,6 +39,77 @@ test "the small example, from a file or standard input" {
   })
 }
 
+test "a job with comments and a short day, at a higher effort" {
+  job = """
+    # Four groups, and a short day
+    hours 07:00 08:30
+    pen Holding 550
+    pen A 300 water
+    pen B 200 water
+    pen C 50 water   # the only pen with a lane back to the gate
+    pen D 40 water
+    pen E 10 water
+    lane Holding gate
+    lane A left D
+    lane B middle E
+    lane right C gate
+    muster Holding
+    group steers 300
+    group cows 200
+    group heifers 40
+    group bulls 10
+    """
+  stdout = """
+    Counts are taken as exact.
+
+    At the muster
+      steers   300  Holding, mixed
+      cows     200  Holding, mixed
+      heifers  40   Holding, mixed
+      bulls    10   Holding, mixed
+
+    Day 1
+      07:00-08:23  Pass 1: 550 head through the gate
+          Holding > gate
+          LEFT    steers: 300
+                  left > A
+          MIDDLE  cows: 200
+                  middle > B
+          RIGHT   heifers, bulls: 50
+                  right > C
+
+    Night 1
+      steers   300  A
+      cows     200  B
+      heifers  40   C, mixed
+      bulls    10   C, mixed
+
+    Day 2
+      07:00-07:08  Pass 2: 50 head through the gate
+          C > gate
+          LEFT    heifers: 40
+                  left > D
+          MIDDLE  bulls: 10
+                  middle > E
+
+    Night 2, and after
+      steers   300  A
+      cows     200  B
+      heifers  40   D
+      bulls    10   E
+
+    In all
+      550 head: 0 on trucks, and 550 in pens and paddocks.
+      2 passes and 0 walks, with 600 head through the gate.
+      The fewest that could sort this herd, in any yards, is 600.
+
+    """
+  with_tool(() => {
+    scenarios.write_file("job.txt", job)
+    expect run_command("--effort 2 job.txt") == CommandResult { stdout }
+  })
+}
+
 test "bad input ends with 2" {
   with_tool(() => {
     expect run_command("x") == refusal(2, "\"x\": no such file or folder")

@@ -243,3 +243,17 @@ test "a truck for a group that's sent to a pen is a mistake" {
     """
   expect answer_to(job) == refusal(2, "line 8: 'bulls' are going to a pen")
 }
+
+test "two groups can't be sent to one pen" {
+  job = """
+    pen North 200 water
+    pen South 200 water
+    lane North South
+    muster North
+    group cows 50 to North
+    muster South
+    group bulls 20 to North
+    """
+  expect answer_to(job)
+    == refusal(1, "there's no plan: cows, bulls are sent to North, and a pen keeps only one group")
+}

@@ -1,4 +1,4 @@
-// A muster in several pens.
+// How a muster's pens are counted.
 import server/scenarios
 import /src/main { answer_to, plan_for, refusal }
 
@@ -147,4 +147,16 @@ test "any of a muster's groups may be in any of its pens" {
       The fewest that could sort this herd, in any yards, is 140.
 
     """
+}
+
+test "a muster's pen needs room for the top of the margin, unless it's counted" {
+  job = """
+    margin 10%
+    pen North 300 water
+    muster North
+    group steers 280
+    """
+  expect answer_to(job)
+    == refusal(1, "there's no plan: the muster in North may be 308 head, and has room for 300")
+  expect plan_for(job.replace("muster North", "muster North counted")).contains("  280  North\n")
 }

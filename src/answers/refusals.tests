@@ -45,3 +45,25 @@ test "the ramp is named, if no lane joins it to a truck's cattle" {
     """
   expect answer_to(job) == refusal(1, "there's no plan: steers can't get from A to the ramp")
 }
+
+test "longer hours are advised, though a slightly longer day wouldn't do" {
+  job = """
+    hours 06:00 07:00
+    pen Holding 400 water
+    pen A 200 water
+    pen B 200 water
+    lane Holding gate
+    lane left A ramp
+    lane right B
+    muster Holding
+    group steers 200
+    group heifers 200
+    truck day 1 06:00 takes 200 steers
+    """
+  expect answer_to(job) == refusal(
+    1,
+    "found no plan, but there is one with longer hours, or with every truck a day later",
+  )
+  expect answer_to(job.replace("07:00", "07:30")).exit_code == 1
+  expect answer_to(job.replace("06:00 07:00", "00:00 23:59")).exit_code == 0
+}

@@ -237,3 +237,14 @@ test "a part in a dry pen is walked in with the rest of its group" {
 
     """
 }
+
+test "weaners can't name their mothers once those have left" {
+  job = """
+    now day 2 07:00
+    pen Weaning 100 water
+    muster Weaning counted
+    group weaners 80 mothers cows wean
+    """
+  expect answer_to(job) == refusal(2, "line 4: no group named 'cows' is declared above this line")
+  expect plan_for(job.replace(" mothers cows wean", "")).contains("  weaners  80  Weaning\n")
+}

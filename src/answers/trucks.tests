@@ -1,6 +1,6 @@
 // How trucks are loaded.
 import server/scenarios
-import /src/main { plan_for }
+import /src/main { answer_to, plan_for, refusal }
 
 with scenarios
 
@@ -120,4 +120,100 @@ test "a truck empties a dry pen first, if that saves a walk" {
       The fewest that could sort this herd, in any yards, is 0.
 
     """
+}
+
+test "trucks that arrive together are loaded in turn, and a later one isn't needed" {
+  job = """
+    pace ramp 120
+    pen A 200 water
+    lane A ramp
+    muster A
+    group steers 150
+    truck day 3 10:00 takes 100 steers
+    truck day 3 10:00 takes 60 steers
+    truck day 4 09:00 takes 100 steers
+    """
+  expect plan_for(job) == """
+    Counts are taken as exact.
+
+    At the muster
+      steers  150  A
+
+    Nights 1 to 2
+      steers  150  A
+
+    Day 3
+      10:00-10:50  Load the 10:00 truck (1 of 2, room for 100) with steers: 100
+          A > ramp
+      10:50-11:15  Load the 10:00 truck (2 of 2, room for 60) with steers: 50
+          A > ramp
+
+    Night 3, and after
+      steers    trucked
+
+    In all
+      150 head: 150 on trucks, and 0 in pens and paddocks.
+      0 passes and 0 walks, with 0 head through the gate.
+      The fewest that could sort this herd, in any yards, is 0.
+      The truck for steers on day 4 at 09:00 isn't needed.
+
+    """
+}
+
+// There are up to 165 cows and young calves.
+fn cows_for_truck(room: Int) -> Text {
+  """
+    margin 10%
+    pace gate 300
+    pen Holding 220
+    pen Front 165
+    pen Weaning 55 water
+    lane Holding gate
+    lane left Front ramp
+    lane right Weaning
+    muster Holding
+    group cows 100
+    group calves 50 mothers cows
+    group weaners 50 mothers cows wean
+    truck day 1 11:00 takes {room} cows
+    """
+}
+
+test "a truck takes cows with their young calves, and leaves the weaners" {
+  expect plan_for(cows_for_truck(165)) == """
+    Counts are estimates, with room and time for 10% more.
+
+    At the muster
+      cows     100 (up to 110)  Holding, mixed
+      calves   50 (up to 55)    Holding, mixed
+      weaners  50 (up to 55)    Holding, mixed
+
+    Day 1
+      06:00-06:44  Pass 1: 200 (up to 220) head through the gate
+          Holding > gate
+          LEFT    cows, calves: 150 (up to 165)
+                  left > Front
+          RIGHT   weaners: 50 (up to 55)
+                  right > Weaning
+      11:00-11:33  Load the 11:00 truck with cows, calves: 150 (up to 165)
+          Front > ramp
+
+    Night 1, and after
+      cows                    trucked
+      calves                  trucked
+      weaners  50 (up to 55)  Weaning
+
+    In all
+      200 head: 150 on trucks, and 50 in pens and paddocks.
+      1 pass and 0 walks, with 200 head through the gate.
+      The fewest that could sort this herd, in any yards, is 200.
+
+    """
+}
+
+test "a truck that's one short for cows and their young calves leaves the job with no plan" {
+  expect answer_to(cows_for_truck(164)) == refusal(
+    1,
+    "there's no plan: the truck for cows on day 1 at 11:00 has to take all 165 of cows, calves, or calves could be parted from their mothers",
+  )
 }
