@@ -1,16 +1,12 @@
 #!/bin/sh
 # Plans two thousand head in forty groups, each sent to a pen of its own, with four pens to spare.
 set -eu
+. "$(dirname "$0")/yards.sh"
 
 {
-  printf 'margin 10%%\npace gate 600\npen Holding 2600 water\n'
-  printf 'junction %s\n' In Back J0 J1 J2
-  printf 'lane %s\n' 'Holding In gate' 'In Back ramp' 'left J0' 'middle J1' 'right J2'
-  for pen in $(seq 44); do
-    if [ "$pen" -gt 40 ]; then capacity=1200; else capacity=200; fi
-    printf 'pen P%s %s water\nlane J%s P%s Back\n' "$pen" "$capacity" "$((pen % 3))" "$pen"
-  done
-
+  three_lanes 600
+  pens 1 40 200
+  pens 41 44 1200
   echo 'muster Holding'
   for group in $(seq 40); do
     echo "group g$group $((9 + 2 * group)) to P$((group * 7 % 40 + 1))"

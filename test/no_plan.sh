@@ -1,16 +1,11 @@
 #!/bin/sh
 # Gives up in reasonable time on a job with many pens, whose trucks all come too soon.
 set -eu
+. "$(dirname "$0")/yards.sh"
 
 {
-  printf 'margin 10%%\npace gate 28\npen Holding 2600 water\n'
-  printf 'junction %s\n' In Back J0 J1 J2
-  printf 'lane %s\n' 'Holding In gate' 'In Back ramp' 'left J0' 'middle J1' 'right J2'
-  for pen in $(seq 40); do
-    echo "pen P$pen 200 water"
-    echo "lane J$((pen % 3)) P$pen Back"
-  done
-
+  three_lanes 28
+  pens 1 40 200
   echo 'muster Holding'
   for group in $(seq 12); do
     echo "group g$group $((9 + 2 * group))"
