@@ -51,12 +51,9 @@ the others have.
 - A mob that's sent where no one pen holds it is spread over several, each filled before the next.
   That includes a part with no young calves whose other parts have some, until it's in a pen with
   them.
-- A mixed herd gets a plan of one pass whether its trucks have to be loaded before or after that
-  pass. A herd that's already sorted may be walked instead.
 
 ### Trucks
-- A truck waits until the end of the day that it arrives, and no longer. If it's needed and can't be
-  loaded by then, the job has no plan.
+- A truck waits until the end of the day that it arrives, and no longer.
 - Every pen of a trucked group needs a clear route to the ramp, even one whose cattle may stay
   behind. A pen that's behind another waits for it, and a truck that takes dry pens first also takes
   any that are in their way.

@@ -1,14 +1,57 @@
 # yardplan
 
-Plans how to sort a mixed herd into many groups, with a three-way gate and few pens. Give it your
-pens, lanes, estimated counts and trucks. It prints gate instructions for each pass, and where every
-group spends the night.
+After a muster, a crew has to sort a mixed herd into many groups, with few pens and a gate that only
+sends cattle three ways at a time. yardplan works out how to do that with little repeat handling.
+You give it a job file that lists your pens, lanes, estimated counts and trucks. It prints gate
+instructions for each pass, and says where every group spends the night.
+
+Every plan is checked before it's printed. It loses no animal, overfills no pen, uses only clear
+routes, leaves nobody without water overnight and keeps young calves with their mothers. It's proved
+that this check is enough, but it's only tested that the program finds a plan, and a good one.
+["What's proved, checked and tested"](#whats-proved-checked-and-tested) has the details.
+
+## A first plan
+This job is in [examples/small.txt](examples/small.txt). It has five groups, four pens, a paddock
+and one truck.
+
+    margin 10%
+
+    pen Holding 900 water
+    pen North 350 water
+    pen Middle 250 water
+    pen South 200
+    paddock River 600 water
+    junction Lane
+
+    lane gate Holding Lane ramp
+    lane left River
+    lane middle Middle North Lane
+    lane right South Lane
+
+    muster Holding
+    group cows 300 to River
+    group calves 120 mothers cows
+    group steers 200
+    group weaners 90 mothers cows wean
+    group bulls 20
+
+    truck day 1 10:00 takes 220 steers
+
+Build the program and run it on that file, from the top of this project:
 
     stet build
-    tmp/main examples/station.txt
+    tmp/main examples/small.txt
 
-A plan begins like this one, for [examples/small.txt](examples/small.txt), which goes on in
-[examples/small.plan.txt](examples/small.plan.txt):
+It prints this plan:
+
+    Counts are estimates, with room and time for 10% more.
+
+    At the muster
+      cows     300 (up to 330)  Holding, mixed
+      calves   120 (up to 132)  Holding, mixed
+      steers   200 (up to 220)  Holding, mixed
+      weaners  90 (up to 99)    Holding, mixed
+      bulls    20 (up to 22)    Holding, mixed
 
     Day 1
       06:00-08:01  Pass 1: 730 (up to 803) head through the gate
@@ -19,12 +62,39 @@ A plan begins like this one, for [examples/small.txt](examples/small.txt), which
                   middle > Middle
           RIGHT   weaners, bulls: 110 (up to 121)
                   right > South > Lane > North
+      08:01-08:05  Walk weaners, bulls: 110 (up to 121)
+          North > Lane > Holding
+      10:00-10:44  Load the 10:00 truck with steers: 200 (up to 220)
+          Middle > North > Lane > ramp
+      10:44-11:03  Pass 2: 110 (up to 121) head through the gate
+          Holding > gate
+          MIDDLE  weaners: 90 (up to 99)
+                  middle > Middle
+          RIGHT   bulls: 20 (up to 22)
+                  right > South > Lane > North
+
+    Night 1, and after
+      cows     300 (up to 330)  River
+      calves   120 (up to 132)  River
+      steers                    trucked
+      weaners  90 (up to 99)    Middle
+      bulls    20 (up to 22)    North
+
+    In all
+      730 head: 200 on trucks, and 530 in pens and paddocks.
+      2 passes and 1 walk, with 840 head through the gate.
+      The fewest that could sort this herd, in any yards, is 840.
+
+A plan has three kinds of step. A *pass* takes a mob through the gate, a *walk* empties a pen into
+other places without the gate, and a *load* fills a truck. The lines under a step are its routes.
+Each count is the estimate, followed by the most that the margin allows for.
 
 In a table, `among 100 in A` means that pen A has 100 head in all, and other groups are there too.
 Trucks that arrive together for one group are numbered, as in `10:00 truck (1 of 2, room for 100)`.
 
-With no file, it reads standard input. It exits with 1 if it has no plan, and says why or what would
-help, with 2 for a mistake in the input, and with 3 if the plan couldn't be written.
+[examples/station.txt](examples/station.txt) is a larger job, with two thousand head. If you name no
+file, the program reads standard input. It exits with 1 if it has no plan, with 2 for a mistake in
+the input, and with 3 if the plan couldn't be written.
 
 ## The job file
 Each line is one of these, and `#` begins a comment. A name is one word, and is declared before it's
@@ -55,6 +125,10 @@ Five places are always there for lanes to join: `gate`, where cattle enter the s
 exits `left`, `middle` and `right`, and the loading `ramp`. A route can't go through one of them, so
 use a junction where lanes meet.
 
+A muster's pens need room for all of its groups at the top of the margin, unless it's `counted`. So
+280 steers in a pen of 300 have no plan at a margin of 10%, since they may be 308. If you know their
+number, add `counted` to the muster's line.
+
 A muster's counts have to add up to the estimates of its groups, and each has to fit its pen. Only a
 muster in one place may leave its count out. At the top of the margin, a pen has its count plus the
 margin, rounded down, or its capacity if that's less. If the groups then come to more than the pens
@@ -83,9 +157,16 @@ spread a group over several. To finish with the weaners at the example station i
 If a truck is late, a group runs over its margin or a second muster comes in, write down where the
 cattle are. Give the time, and leave out the cattle and trucks that have gone.
 
-Say that the crew at [examples/station.txt](examples/station.txt) is halfway through its first pass,
-and hears that the 12:00 truck won't come until 15:00. They change that truck's line, and put these
-in place of the herd, as in [examples/station_again.txt](examples/station_again.txt):
+Finish a pass before you plan again, if you can. Mixed mobs never join, so mixed cattle that have
+been through the gate would be sorted apart from those still to come, with more pens and passes.
+
+Once the mothers have left, delete `mothers cows wean` from the weaners' line. It would name a group
+that's no longer in the file, which is a mistake.
+
+A pass that can't be finished is written down like this. Say that the crew at
+[examples/station.txt](examples/station.txt) is halfway through its first pass, and hears that the
+12:00 truck won't come until 15:00. They change that truck's line, and put these in place of the
+herd, as in [examples/station_again.txt](examples/station_again.txt):
 
     now day 1 08:15
 
@@ -133,26 +214,29 @@ with those in Cooler. "In all" covers the cattle in the file and the work that's
 - A group's trucks take from all of its parts, once all are sorted. A truck for cows with young
   calves needs room for all of their parts.
 
-## How it plans
-It looks for the least handling, then the fewest days, and then the least waiting by trucks.
-Handling is the head through the gate, and a walk between pens counts as a quarter of its head, plus
-20. With pens to spare, the best order is a Huffman tree, which takes the largest groups off first.
-With few pens, a beam search trades that against room, water and trucks. It takes the shortest
-routes at first, and then searches again with detours, in case one stream is in another's way.
+## When there's no plan
+The program gives the reason if it can see one, such as a missing lane or a pen that's too small.
+Two reasons are easy to miss:
+- A mixed muster that needs over a day at the gate has no plan, since a pass takes a whole mob and
+  ends on the day that it starts.
+- One needed truck that can't be loaded leaves the whole job with no plan. It may come too late in
+  the day, or be too small for all of the cows and their young calves, even if a later truck has
+  room for them.
 
-If that doesn't reach the least handling, it tries every choice of exits, pens and routes for a plan
-with one pass and no walks. So a mixed herd that such a plan can finish gets one, whatever the order
-of the file's lines. **The limit** is 1,200,000 tries of a pen, a route or a load, times `--effort`.
-That has been enough for every job that was tried with up to a dozen pens. Larger yards can reach it
-if they're tight or their lanes form a grid, and so can many trucks on one day.
+Otherwise it says that it found no plan, and advises any of these changes that gives it one: a
+margin of 0%, water in every pen, longer hours, every truck a day later, or pens twice the size.
+"Longer hours" means the whole day, from 00:00 to 23:59, so a shorter day may not do. Put the hours
+that you could work in the file, and run it again.
 
-If the plan might still be bettered, or there's none, the job is planned again as if its empty dry
-pens weren't in the file, and more briefly with them as mere lanes. The best plan is kept. So spare
-dry pens never cost a job its plan. They add no handling either, with two exceptions. Once there's a
-plan, the second search gets a little less time than the first took, and in rare jobs that's too
-short. And a dry pen may open a route for walks in place of a small pass, as below.
+The program can refuse a job that has a plan. `--effort 10` makes it search about ten times as long,
+and the effort can be from 1 to 100.
 
-The plan that it finds is then tidied, whatever those rates say:
+## What to expect of a plan
+The program looks for the least handling, then the fewest days, and then the least waiting by
+trucks. Handling is the head through the gate, and a walk between pens counts as a quarter of its
+head, plus 20. Each plan ends by comparing itself with the least that any yards would allow.
+
+Whatever those rates say, a plan keeps these rules:
 - A move of sorted cattle between pens is left out if the rest of the plan keeps every rule without
   it. A truck that comes for them later loads them from where they stayed.
 - A truck loads the emptiest pen first, unless taking dry pens first saves a move or gives the job
@@ -162,17 +246,24 @@ The plan that it finds is then tidied, whatever those rates say:
   many pens are emptied into several others, not every order of walks is tried.
 - Each day takes as many of the steps, in their order, as the hours, the water and the trucks allow.
 
-Tidying doesn't choose other pens, so cattle may still be walked twice where once would have done.
+A mixed herd that one pass and no walks can finish gets such a plan, whatever the order of the
+file's lines, and whether its trucks are loaded before or after the pass. There's a limit on that
+search, which has been enough for every job that was tried with up to a dozen pens. Larger yards can
+reach it if they're tight or their lanes form a grid, and so can many trucks on one day. A herd
+that's already sorted may be walked instead.
 
-For a job that needs a walk or a second pass, the search doesn't try everything. It can miss the
-best plan, even with pens to spare, and it can refuse a job that has a plan. What it finds can
-depend on the order of the file's lines. Each plan ends by comparing itself with the least that any
-yards would allow.
+For a job that needs a walk or a second pass, the program doesn't try everything. It can miss the
+best plan, even with pens to spare, and cattle may be walked twice where once would have done. What
+it finds can depend on the order of the file's lines.
+
+Empty dry pens never cost a job its plan. They add no handling either, with two exceptions. Once
+there's a plan, the program takes no more than about as long again to look for a better one without
+them, and in rare jobs that's too short. And a dry pen may open a route for walks in place of a
+small pass, as above.
 
 Two thousand head take about a second in a dozen groups, and a few seconds in forty, or in forty
 mixed musters. Sending each of twenty or more groups to a pen can take ten or fifteen seconds, and
-giving up on a job can take half a minute. Empty dry pens can double those times. `--effort 10`
-searches about ten times as long.
+giving up on a job can take half a minute. Empty dry pens can double those times.
 
 ## What's proved, checked and tested
 The planner isn't proved. Its plan is **checked on every run,** by separate code that replays it
@@ -213,7 +304,7 @@ animal by animal, as [src/herd.stet](src/herd.stet) describes, and the claims ar
 - At the top of the margin, a muster is shared between its pens as "The job file" says. That the
   tables show those numbers is only tested.
 - When there's no plan, a change is only advised if the changed job was tried, and got a plan that
-  passes both replays. "Longer hours" is tried as 00:00 to 23:59, so a shorter day may not do.
+  passes both replays.
 
 **Where the proofs stop:**
 - They're about the plan and the advice, and not the words that they're printed in, and about the
@@ -249,3 +340,33 @@ sorted parts of one group, and a paddock has only the groups that are sent to it
   their calves, and refusing to wean calves into their mothers' pen or paddock.
 - The reasons given when there's no plan, which include naming a group that no lanes would take to
   its pen, paddock or truck, and that a crew which takes the advice gets a plan.
+
+## Inside the planner
+This section is for programmers, and a crew doesn't need it. The top of [src/job.stet](src/job.stet)
+explains the code's words, such as part, family, lot and mob. [NOTES.md](NOTES.md) has the rules
+that must always hold, and the smaller ones that this page leaves out.
+
+With pens to spare, the best order of passes is a Huffman tree, which takes the largest groups off
+first. With few pens, a beam search trades that against room, water and trucks. It takes the
+shortest routes at first, and then searches again with detours. If that doesn't reach the least
+handling, another search tries every choice of exits, pens and routes for a plan with one pass. Its
+limit is 1,200,000 tries of a pen, a route or a load, times `--effort`.
+
+If the plan might still be bettered, or there's none, the job is planned again as if its empty dry
+pens weren't in the file, and more briefly with them as mere lanes. The best plan is kept. Each is
+tidied first, which takes out needless moves and waiting but doesn't choose other pens.
+
+| To see how it | Start in src/ with |
+|-|-|
+| reads a job | job_file.stet |
+| refuses a job without a search | obstacles.stet |
+| decides which searches run, and for how long | planner.stet |
+| searches | search.stet and one_pass.stet, which both take their steps from moves.stet |
+| compares plans | score.stet, and outlook.stet for those that aren't finished |
+| tidies a plan | tidy.stet |
+| checks a plan | replay.stet |
+| prints a plan, or advice | report.stet and advice.stet |
+
+`stet prove` proves the claims, and `stet test --scripts` runs the tests. Those in src/answers/ each
+show one job and its whole answer. The others share the small jobs in src/samples.tests, the made-up
+stations in src/stations.tests and the helpers in src/planning.tests.

@@ -6,6 +6,7 @@ import ./stations { Station, made_up, partway, tangled, with_homes }
 
 const small_job: [u8] = embed "../examples/small.txt"
 const small_plan: [u8] = embed "../examples/small.plan.txt"
+const readme: [u8] = embed "../README.md"
 
 with scenarios
 
@@ -37,6 +38,12 @@ test "the small example, from a file or standard input" {
     expect run_command("job") == expected
     expect run_command("", input: small_job.utf8_lossy()) == expected
   })
+}
+
+test "README.md shows the small example's job and plan in full" {
+  lines =
+    each(small_job, small_plan).utf8_lossy().lines().map(line => "    {line}".trim_end() + "\n")
+  expect readme.contains(lines.join(""))
 }
 
 test "a job with comments and a short day, at a higher effort" {
