@@ -11,8 +11,8 @@
 // lanes. It stops at a plan that can't be beaten, and otherwise keeps the best.
 //
 // Three counts say how long all this takes.
-//   - The budget is how many partial plans a search may judge. Each attempt gets the job's whole
-//     budget, and gives a share of it to the searches after its first.
+//   - The budget is how many partial plans a beam search may judge. Each attempt gets the job's
+//     whole budget, and gives a share of it to searches 2 and 3.
 //   - Patience is a share of the budget too. If the job's first search has no plan by then, it
 //     pauses while the other two attempts get a short early turn.
 //   - Ticks stand for time, which the budget doesn't, since a partial plan takes longer in larger
@@ -62,6 +62,8 @@ type Planner {
 
 pub fn find_plan(job: Job, budget: Int) -> List<Step>? {
   var first = Search(job, Allowance { budget })
+
+  // There's no outlook if the first day's trucks can't all be loaded, and so there's no plan.
   start = try outlook(job, first.catalog, State.at_muster(job, first.catalog))
   planner = Planner { job, budget, best_case: start.best_case }
 
